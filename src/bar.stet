@@ -1,0 +1,57 @@
+// The plain check: how one bar rests on the heights beneath it, and the gap that it leaves.
+import ./units { Height, max_span }
+
+// The heights under a bar, from one end to the other.
+pub type Profile = List<Height> where 3 <= it.size <= max_span + 1
+
+// A bar that lies on the points `left` and `right`, with its widest gap over `deepest`. The gap is
+// rounded up, so that it's over a whole-number tolerance just when the exact one is.
+pub data Rest { left: Size, right: Size, deepest: Size, gap: Size }
+
+// How far a bar through `left` and `right` is above the point `at`, times `right - left`.
+fn clearance(profile: Profile, left: Size, right: Size, at: Size) -> Int {
+  require left < right < profile.size, at < profile.size
+
+  rise = Int(profile[right]) - profile[left]
+  (Int(profile[left]) - profile[at]) * (right - left) + (at - left) * rise
+}
+
+// The farthest point that a bar touches when it's lowered from a hinge at `left`.
+fn first_contact(profile: Profile, left: Size) -> Size {
+  require left + 1 < profile.size
+
+  var right: Size = left + 1
+  for at in left + 2..profile.size {
+    if clearance(profile, left, right, at) <= 0 { right = at }
+  }
+
+  right
+}
+
+// Returns none if the bar would tip off these two points, or the floor would poke through it.
+fn rest_on(profile: Profile, left: Size, right: Size) -> Rest? {
+  require left < right < profile.size
+
+  if not (2 * left <= profile.size - 1 <= 2 * right) { return none }
+  var deepest: Size = left, widest: Size = 0
+  for at in 0..profile.size {
+    room = clearance(profile, left, right, at)
+    if room < 0 { return none }
+    if room > widest { (deepest, widest) = (at, room) }
+  }
+
+  Rest { left, right, deepest, gap: widest.ceil_div(right - left) }
+}
+
+// Lays the bar down under its own weight. If it balances on its middle point it can tip either way,
+// and this returns the way that leaves the wider gap.
+pub fn lay(profile: Profile) -> Rest {
+  var worst: Rest? = none
+  for left in 0..=(profile.size - 1) / 2 {
+    rest = rest_on(profile, left, first_contact(profile, left)) else continue
+    if worst is some(known) and known.gap >= rest.gap { continue }
+    worst = rest
+  }
+
+  worst else panic("a bar always comes to rest")
+}

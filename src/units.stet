@@ -1,0 +1,10 @@
+// Heights, gaps and depths are all whole numbers of tenths of a millimeter.
+
+// These two limits keep a height times a bar's span well inside a 32-bit vector lane.
+pub const max_height = 100_000  // 10 m
+pub const max_span = 4_000
+
+pub type Height = i32 where -max_height <= it <= max_height
+
+// The number of steps from one end of a bar to the other. It covers one more point than that.
+pub type Span = Int where 2 <= it <= max_span
