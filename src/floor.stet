@@ -1,0 +1,23 @@
+// A grid of scanned heights, and the lines across it that a bar can follow.
+import ./units { Height }
+
+// Points are numbered row by row from 0. Where there's no floor, such as in a wall, the height
+// is 0.
+pub data Floor { rows: Size, columns: Size, heights: List<Height>, is_floor: List<Bool> }
+  where heights.size == rows * columns and is_floor.size == heights.size and columns > 0
+
+pub table Direction | label: Str   | row_step: Int | column_step: Int {
+  right             | "right"      | 0             | 1
+  down              | "down"       | 1             | 0
+  down_right        | "down-right" | 1             | 1
+  down_left         | "down-left"  | 1             | -1
+}
+
+pub fn Floor.has_floor_at(self, row: Int, column: Int) -> Bool {
+  0 <= row < @rows and 0 <= column < @columns and @is_floor[row * @columns + column]
+}
+
+// What one step in a direction adds to a point's number.
+pub fn Floor.stride(self, direction: Direction) -> Size {
+  direction.row_step * @columns + direction.column_step
+}

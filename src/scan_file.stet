@@ -1,0 +1,68 @@
+// The text form of a floor: a line for each row, with a whole number or an x for each point.
+import ./floor { Floor }
+import ./units { Height }
+
+pub type ScanError =
+  | no_rows
+  | bad_height(line: Int, column: Int)
+  | uneven_row(line: Int, found: Int, expected: Int)
+
+pub fn ScanError.message(self) -> Text {
+  match self {
+    :no_rows => "the scan has no rows"
+    :bad_height(line, column) => "line {line}, column {column}: expected x, or a whole number of "
+      + "tenths of a millimeter from {-units.max_height} to {units.max_height}"
+    :uneven_row(line, found, expected) =>
+      "line {line} has {found.with_noun("point", "points")}, but the first row has {expected}"
+  }
+}
+
+const blanks = ascii_set(" \t\r")
+const value_bytes = ascii_set_where(byte => byte is not ' ' | '\t' | '\r' | ',')
+
+// Adds a row's points. A comma needs a value on each side, so that an empty cell can't shift a row.
+fn read_row(row: [u8], line: Int, edit heights: List<Height>, edit is_floor: List<Bool>) {
+  var at: Size = 0, column = 1
+  loop {
+    end = row.skip(at, value_bytes)
+    word = row[at..end]
+    is_missing = word.size == 1 and word[0] is 'x' | 'X'
+    number = if is_missing { 0 } else { word.to_int() else fail ScanError.bad_height(line, column) }
+    heights.push(Height.of(number) else fail ScanError.bad_height(line, column))
+    is_floor.push(not is_missing)
+
+    at = row.skip(end, blanks)
+    if at == row.size { return }
+    if row[at] == ',' { at = row.skip(at + 1, blanks) }
+    column += 1
+  }
+}
+
+pub fn parse(text: [u8]) -> Floor {
+  var heights = List<Height>(), is_floor = List<Bool>()
+  var rows: Size = 0, columns: Size = 0, line = 0
+  for raw in (text.strip_prefix("\u{feff}") else text).split('\n') {
+    line += 1
+    row = raw.trim()
+    if row.is_empty() or row[0] == '#' { continue }
+
+    read_row(row, line, edit heights, edit is_floor)
+    found = heights.size - rows * columns
+    if rows == 0 { columns = found }
+    if found != columns { fail ScanError.uneven_row(line, found, columns) }
+    rows += 1
+  }
+
+  if rows == 0 { fail ScanError.no_rows }
+  Floor { rows, columns, heights, is_floor }
+}
+
+pub fn format(floor: Floor) -> Text {
+  var text = ""
+  for point, height in floor.heights {
+    if floor.is_floor[point] { text.add_int(height) } else { text.push('x') }
+    text.push(if (point + 1) % floor.columns == 0 { '\n' } else { ' ' })
+  }
+
+  text
+}
