@@ -8,3 +8,8 @@ pub type Height = i32 where -max_height <= it <= max_height
 
 // The number of steps from one end of a bar to the other. It covers one more point than that.
 pub type Span = Int where 2 <= it <= max_span
+
+// The bar's length and the scan's spacing are in whole millimeters.
+pub type Length = Int where 1 <= it <= 100_000
+
+pub fn millimeters(tenths: Size) -> Text { "{tenths / 10}.{tenths % 10} mm" }

@@ -1,0 +1,50 @@
+// These tests run the real main on a simulated machine.
+import server/scenarios { CommandResult, run_command }
+
+const dip = """
+  0 0 0 0 0
+  0 0 0 0 0
+  0 0 -42 0 0
+  0 0 0 0 0
+  0 0 0 0 x
+  """
+
+fn with_tool(scene: fn()) {
+  scenarios.run(main, autostart: false, files: [("dip", dip)], scene)
+}
+
+fn refused(message: Str) -> CommandResult {
+  CommandResult { exit_code: 2, stderr: "straightedge: {message}\n" }
+}
+
+test "--at shows the working for one position" with scenarios {
+  stdout = """
+    Bar         3,1,right, to 3,5
+    Heights     0 0 -42 0 0
+    Rests on    3,1 and 3,5
+    Widest at   3,3
+    Working     0 + (0 - 0) * 2 / 4 - -42, rounded up
+    Gap         42 (4.2 mm)
+
+    """
+  with_tool(() => {
+    expect run_command("dip --spacing 500 --at 3,1,right") == CommandResult { exit_code: 1, stdout }
+    expect run_command("- --spacing 500 --at 3,1,right --tolerance 4.2", input: dip)
+      == CommandResult { stdout }
+    expect run_command("dip --spacing 500 --at 5,1,right")
+      == refused("the bar doesn't fit on the floor at 5,1,right")
+  })
+}
+
+test "bad input gets no verdict" with scenarios {
+  with_tool(() => {
+    expect run_command("gone --spacing 500") == refused("\"gone\": no such file or folder")
+    expect run_command("- --spacing 500", input: "1 2\n3\n")
+      == refused("line 2 has 1 point, but the first row has 2")
+    expect run_command("dip --spacing 1000")
+      == refused("--bar has to be from 2.83 to 4000 times --spacing")
+    for options in ["", "--spacing 0", "--spacing 500 --tolerance -1", "--spacing 500 --at 1,1"] {
+      expect run_command("dip {options}") is CommandResult { exit_code: 2, stdout: "", .. }
+    }
+  })
+}
