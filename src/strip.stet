@@ -1,0 +1,133 @@
+// The fast check: 16 bars side by side, one in each vector lane. Bars that start at neighboring
+// points stay neighbors all along their length, so each step along them is one plain load.
+//
+// A bar rests on the highest line that joins a point of its left half to a point of its right half.
+// The search starts from the two ends. A pass finds the point in each half that's highest above the
+// current line, and moves the line to those two, which raises its middle. When a pass finds nothing
+// above the line, the bar is at rest, and the same pass has found the widest gap.
+import ./bar
+import ./units { Height, Span }
+
+pub const width = 16
+
+type Lanes = [i32; width]
+
+// A contact is a point's height and its step along the bar in one number, so that a single blend
+// keeps both.
+const step_bits = 12
+const step_mask: i32 = (1 << step_bits) - 1
+
+inline fn contact(height: Height, step: i32) -> i32 { (height <<% step_bits) | step }
+inline fn height_of(packed: i32) -> i32 { packed >> step_bits }
+inline fn step_of(packed: i32) -> i32 { packed & step_mask }
+
+// A point's score is `height * run - step * rise`, which is the same for all the points of a line,
+// and larger above it. The limits on Height and Span keep a score within 1.2e9, and the difference
+// of two within 1.6e9, so the wrapping operators in this file never wrap. They only spare a guard.
+data Line { run: Lanes, rise: Lanes, score: Lanes }
+
+inline fn line_through(left: Lanes, right: Lanes) -> Line {
+  var line = Line { run: [0; width], rise: [0; width], score: [0; width] }
+  for k in 0..width {
+    line.run[k] = step_of(right[k]) - step_of(left[k])
+    line.rise[k] = height_of(right[k]) - height_of(left[k])
+    line.score[k] = height_of(left[k]) *% line.run[k] -% step_of(left[k]) *% line.rise[k]
+  }
+
+  line
+}
+
+// Moves `support` to the point in steps `from..to` that's highest above the line, if any is above
+// it, and brings `lowest` down to the least score there.
+inline fn search_half(
+  heights: [Height],
+  stride: Size,
+  from: Size,
+  to: Size,
+  line: Line,
+  edit support: Lanes,
+  edit lowest: Lanes,
+) {
+  var highest = line.score, climb: Lanes = [0; width]
+  for k in 0..width { climb[k] = i32(from) *% line.rise[k] }
+
+  var at = from * stride
+  for step in i32(from)..i32(to) {
+    row = heights[at..at + width]
+    for k in 0..width {
+      score = row[k] *% line.run[k] -% climb[k]
+      support[k] = if score > highest[k] { contact(row[k], step) } else { support[k] }
+      highest[k] = max(highest[k], score)
+      lowest[k] = min(lowest[k], score)
+      climb[k] = climb[k] +% line.rise[k]
+    }
+
+    at += stride
+  }
+}
+
+// Rests the bars on one point before the step `split` and one from it on, and raises `widest` to
+// their gaps. Returns true if any of them lies on the point at `split`.
+inline fn settle(
+  heights: [Height],
+  stride: Size,
+  span: Span,
+  split: Size,
+  edit widest: Lanes,
+) -> Bool {
+  var left: Lanes = [0; width], right: Lanes = [0; width]
+  for k in 0..width { left[k] = contact(heights[k], 0) }
+  far_end = heights[span * stride..span * stride + width]
+  for k in 0..width { right[k] = contact(far_end[k], i32(span)) }
+
+  loop {
+    line = line_through(left, right)
+    var next_left = left, next_right = right, lowest = copy line.score
+    search_half(heights, stride, 0, split, line, edit next_left, edit lowest)
+    search_half(heights, stride, split, span + 1, line, edit next_right, edit lowest)
+
+    var moved: i32 = 0
+    for k in 0..width {
+      moved |= (next_left[k] ^ left[k]) | (next_right[k] ^ right[k])
+    }
+
+    (left, right) = (next_left, next_right)
+    if moved != 0 { continue }
+
+    var is_on_split: i32 = 0
+    for k in 0..width {
+      widest[k] = max(widest[k], (line.score[k] -% lowest[k]).ceil_div(line.run[k]))
+      is_on_split |= if step_of(right[k]) == i32(split) { 1 } else { 0 }
+    }
+
+    return is_on_split != 0
+  }
+}
+
+// Returns the gaps under the bars that start at `heights[0]` to `heights[15]`.
+pub simd fn gaps(heights: [Height], stride: Size, span: Span) -> Lanes {
+  require span * stride + width <= heights.size
+  tested claim same as plain_gaps
+
+  var widest: Lanes = [0; width]
+  split = (span + 1) / 2
+  is_on_split = settle(heights, stride, span, split, edit widest)
+
+  // With an even span that's the very middle, so such a bar can also tip the other way.
+  if is_on_split and span % 2 == 0 { _ = settle(heights, stride, span, split + 1, edit widest) }
+  widest
+}
+
+pub fn plain_gap(heights: [Height], stride: Size, span: Span) -> i32 {
+  require span * stride < heights.size
+
+  i32(bar.lay(List.filled_by(span + 1, step => heights[step * stride])).gap)
+}
+
+fn plain_gaps(heights: [Height], stride: Size, span: Span) -> Lanes {
+  require span * stride + width <= heights.size
+
+  var found: Lanes = [0; width]
+  for k in 0..width { found[k] = plain_gap(heights[k..], stride, span) }
+  found
+}
