@@ -7,6 +7,7 @@ import ./floor { Floor }
 import ./placement { Placement, Reach }
 import ./report
 import ./scan_file
+import ./survey { Standard }
 import ./units { Length }
 
 type Tenths = Decimal(1)
@@ -21,6 +22,7 @@ data Options {
   spacing: Length,             // millimeters between neighboring points
   bar: Length = 2000,          // the bar's length in millimeters
   tolerance: Millimeters = 3,  // the widest gap that passes
+  failures: Bool,              // list every failing position and its gap
   at: Placement?,              // only show the plain check of one position, such as 3,12,down-left
 }
 
@@ -53,20 +55,35 @@ fn print(text: Str) {
   io.with_stdout(add => add(text)) catch e { fail refuse("the output is incomplete: {e}") }
 }
 
-fn check_one(placement: Placement, floor: Floor, reach: Reach, tolerance: Int) -> Outcome {
-  profile = placement.profile(floor, reach)
+fn check_one(placement: Placement, floor: Floor, standard: Standard) -> Outcome {
+  profile = placement.profile(floor, standard.reach)
     else fail refuse("the bar doesn't fit on the floor at {placement}")
   rest = bar.lay(profile)
   print(report.working(placement, profile, rest))
-  if rest.gap <= tolerance { :passed } else { :failed }
+  if rest.gap <= standard.tolerance { :passed } else { :failed }
+}
+
+fn check_floor(floor: Floor, standard: Standard, options: Options) -> Outcome {
+  found = survey.whole_floor(floor, standard)
+  if found.placements == 0 { fail refuse("the bar doesn't fit anywhere on this floor") }
+
+  var text = report.heading(floor, options.spacing, options.bar, standard)
+  text.add("Check     {report.summary(found)}\n")
+  if options.failures {
+    for failure in found.failures { text.add(report.failure_line("fails", failure, floor)) }
+  }
+
+  print(text)
+  if found.passes() { :passed } else { :failed }
 }
 
 fn run(options: Options) -> Outcome {
   reach = Reach.of(options.bar, options.spacing)
     else fail refuse("--bar has to be from 2.83 to {units.max_span} times --spacing")
   floor = read_floor(options.scan)
-  placement = options.at else fail refuse("--at is required")
-  check_one(placement, floor, reach, options.tolerance.units)
+  standard = Standard { reach, tolerance: options.tolerance.units }
+  if options.at is some(placement) { return check_one(placement, floor, standard) }
+  check_floor(floor, standard, options)
 }
 
 fn main() -> u8 {

@@ -41,10 +41,24 @@ test "bad input gets no verdict" with scenarios {
     expect run_command("gone --spacing 500") == refused("\"gone\": no such file or folder")
     expect run_command("- --spacing 500", input: "1 2\n3\n")
       == refused("line 2 has 1 point, but the first row has 2")
+    expect run_command("dip --spacing 50") == refused("the bar doesn't fit anywhere on this floor")
     expect run_command("dip --spacing 1000")
       == refused("--bar has to be from 2.83 to 4000 times --spacing")
     for options in ["", "--spacing 0", "--spacing 500 --tolerance -1", "--spacing 500 --at 1,1"] {
       expect run_command("dip {options}") is CommandResult { exit_code: 2, stdout: "", .. }
+    }
+  })
+}
+
+test "--at reproduces each failure that's listed" with scenarios {
+  with_tool(() => {
+    result = run_command("dip --spacing 500 --failures")
+    expect result.exit_code == 1
+    listed = result.stdout.lines().filter(line => line.starts_with("fails "))
+    expect listed.size == 7  // a row, a column, and the five diagonal bars that miss the x
+    for line in listed {
+      [_, position, _, gap] = line.words().list() else panic("a line has four words")
+      expect run_command("dip --spacing 500 --at {position}").stdout.contains("Gap         {gap} (")
     }
   })
 }

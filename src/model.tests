@@ -1,4 +1,5 @@
 // A slow model of the check, written from the README's words. It calls none of the program's code.
+import ./floor { Floor }
 
 // Tries the bar on every two points that have its middle between them, keeps the ways that don't
 // cut into the floor, and finds the thinnest whole-number shim that no gap is wider than.
@@ -18,4 +19,32 @@ pub fn gap(heights: [Int]) -> Int {
   }
 
   shim
+}
+
+pub data Measured { row: Int, column: Int, direction: Str, gap: Int }
+
+// Every position where the whole bar is over floor, by row, then direction, then column.
+pub fn measure_all(floor: Floor, straight: Int, diagonal: Int) -> List<Measured> {
+  var found = List<Measured>()
+  ways = [("right", 0, 1), ("down", 1, 0), ("down-right", 1, 1), ("down-left", 1, -1)]
+  for row in 0..floor.rows {
+    for (direction, down, across) in ways {
+      steps = if down == 0 or across == 0 { straight } else { diagonal }
+      for column in 0..floor.columns {
+        var heights = List<Int>()
+        for k in 0..=steps {
+          (r, c) = (row + k * down, column + k * across)
+          if r < floor.rows and 0 <= c < floor.columns and floor.is_floor[r * floor.columns + c] {
+            heights.push(floor.heights[r * floor.columns + c])
+          }
+        }
+
+        if heights.size > steps {
+          found.push(Measured { row, column, direction, gap: gap(heights) })
+        }
+      }
+    }
+  }
+
+  found
 }

@@ -1,7 +1,9 @@
 // The words that the command prints.
 import ./bar { Profile, Rest }
+import ./floor { Floor }
 import ./placement { Placement }
-import ./units { millimeters }
+import ./survey { Failure, Standard, Survey }
+import ./units { Length, millimeters }
 
 fn point_text(placement: Placement, steps: Int) -> Text {
   (row, column) = placement.after(steps)
@@ -22,4 +24,23 @@ pub fn working(placement: Placement, profile: Profile, rest: Rest) -> Text {
     Gap         {gap_text(rest.gap)}
 
     """
+}
+
+pub fn heading(floor: Floor, spacing: Length, bar: Length, standard: Standard) -> Text {
+  """
+    Floor     {floor.rows.with_noun("row", "rows")} by {floor.columns.with_noun("column", "columns")}, {spacing} mm apart
+    Bar       {bar} mm, over {standard.reach.straight + 1} points, or {standard.reach.diagonal + 1} on a diagonal
+    Passes    a gap of up to {gap_text(standard.tolerance)}
+
+    """
+}
+
+pub fn summary(survey: Survey) -> Text {
+  counts = "{survey.failures.size.with_commas()} of {survey.placements.with_commas()}"
+  "{counts} placements fail, and the widest gap is {gap_text(survey.widest_gap)}"
+}
+
+// A line for each failure, whose position `--at` accepts.
+pub fn failure_line(label: Str, failure: Failure, floor: Floor) -> Text {
+  "{label} {failure.placement(floor)} gap {failure.gap}\n"
 }

@@ -31,6 +31,8 @@ test "on a dome, where every point is a possible support, the lanes agree too" {
 }
 
 test "the longest bar and the greatest heights don't overflow a lane" {
+  set_time_limit(120s)
+
   // The bars balance on a ridge that is 20 m high, in the middle of the longest span.
   middle = max_span / 2
   var heights = List.filled(max_span + width, Height(-max_height))

@@ -1,0 +1,34 @@
+// Floors for tests.
+import random
+import ./floor { Floor }
+import ./placement { Reach }
+import ./survey { Standard }
+import ./units { Height }
+
+// A floor whose height at each row and column is `height_at`, or none where there's no floor.
+pub fn floor_of(rows: Size, columns: Size, height_at: fn(Int, Int) -> Int?) -> Floor {
+  points = List.filled_by(rows * columns, i => height_at(i / columns, i % columns))
+  heights = points.map(point => Height(point else 0))
+  Floor { rows, columns, heights, is_floor: points.map(point => point is not none) }
+}
+
+pub fn standard(straight: Int, diagonal: Int, tolerance: Size) -> Standard {
+  Standard { reach: Reach { straight, diagonal }, tolerance }
+}
+
+pub data Site { floor: Floor, standard: Standard }
+
+// A small sloping floor with some holes, pits and bumps. It may be narrower than the bar or a
+// strip.
+pub fn random_site(seed: u32) -> Site {
+  var rng = random.new(seed)
+  (rows, columns) = (1 + rng.below(12), 1 + rng.below(36))
+  (holes, flaws, noise) = (rng.below(3) * 4, rng.below(4) * rng.below(4), 1 + rng.below(20))
+  floor = floor_of(rows, columns, (row, column) => {
+    if rng.below(100) < holes { return none }
+    flaw = if rng.below(100) < flaws { rng.below(161) - 80 } else { 0 }
+    3 * row - 2 * column + rng.below(noise) + flaw
+  })
+
+  Site { floor, standard: standard(2 + rng.below(6), 2 + rng.below(4), rng.below(40)) }
+}

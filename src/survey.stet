@@ -1,0 +1,101 @@
+// Slides the bar over the whole floor, and collects the placements that fail.
+import parallel
+import ./floor { Direction, Floor }
+import ./placement { Placement, Reach }
+import ./strip
+
+// What a floor is held to: no gap wider than `tolerance`, under a bar of this reach.
+pub data Standard { reach: Reach, tolerance: Size }
+
+pub data Failure { start: Size, direction: Direction, gap: i32 }
+
+pub fn Failure.placement(self, floor: Floor) -> Placement {
+  Placement { row: @start / floor.columns, column: @start % floor.columns, direction: @direction }
+}
+
+// The failures are in order of row, then direction, then column.
+pub data Survey { placements: Size = 0, widest_gap: Size = 0, failures: List<Failure> = [] }
+
+pub fn Survey.passes(self) -> Bool { @failures.is_empty() }
+
+// Where the bar fits. That depends only on the floor's outline, so a repair doesn't change it.
+pub type Layout {
+  starts: List<u8>,  // for each point, a bit for each direction in which a bar can start there
+}
+
+fn bit(direction: Direction) -> u8 { u8(1) << Int(direction) }
+
+pub fn Layout.new(floor: Floor, reach: Reach) -> Layout {
+  var starts = List.filled(floor.heights.size, u8(0))
+
+  // How many points of unbroken floor lie ahead of each point, itself included, up to a bar's
+  // worth.
+  var ahead = List.filled(floor.heights.size, u16(0))
+  for direction in Direction.all {
+    (stride, needed) = (floor.stride(direction), u16(reach.span(direction) + 1))
+    for row in reverse 0..floor.rows {
+      for column in reverse 0..floor.columns {
+        point = row * floor.columns + column
+        if not floor.is_floor[point] { continue }
+        goes_on = floor.has_floor_at(row + direction.row_step, column + direction.column_step)
+        ahead[point] = if goes_on { min(ahead[point + stride] + 1, needed) } else { 1 }
+        if ahead[point] == needed { starts[point] |= bit(direction) }
+      }
+    }
+  }
+
+  Layout { starts }
+}
+
+// Adds the bars that start in `first..end`, which is at most a strip's width of one row.
+fn Survey.add_strip(
+  edit self,
+  floor: Floor,
+  layout: Layout,
+  standard: Standard,
+  direction: Direction,
+  first: Size,
+  end: Size,
+) {
+  starts = layout.starts[first..end]
+  if not starts.any(bits => (bits & bit(direction)) != 0) { return }
+
+  // Lanes where no bar fits measure whatever heights they meet, and are ignored. Only at the very
+  // end of the scan would they run out of heights.
+  (stride, span) = (floor.stride(direction), standard.reach.span(direction))
+  heights = floor.heights[first..]
+  has_room = span * stride + strip.width <= heights.size
+  gaps: [i32; strip.width]? = if has_room { strip.gaps(heights, stride, span) } else { none }
+  for k, bits in starts {
+    if (bits & bit(direction)) == 0 { continue }
+    gap = if gaps is some(found) { found[k] } else { strip.plain_gap(heights[k..], stride, span) }
+    @placements += 1
+    @widest_gap = max(@widest_gap, Size(gap))
+    if gap > standard.tolerance { @failures.push(Failure { start: first + k, direction, gap }) }
+  }
+}
+
+fn survey_row(floor: Floor, layout: Layout, standard: Standard, row: Size) -> Survey {
+  var found = Survey {}
+  row_end = (row + 1) * floor.columns
+  for direction in Direction.all {
+    for first in row * floor.columns..row_end by strip.width {
+      found.add_strip(floor, layout, standard, direction, first, min(first + strip.width, row_end))
+    }
+  }
+
+  found
+}
+
+// Checks every placement.
+pub fn whole_floor(floor: Floor, standard: Standard) -> Survey {
+  layout = Layout(floor, standard.reach)
+  var total = Survey {}
+  for part in parallel.filled_by(floor.rows, row => survey_row(floor, layout, standard, row)) {
+    total.placements += part.placements
+    total.widest_gap = max(total.widest_gap, part.widest_gap)
+    total.failures.extend(part.failures)
+  }
+
+  total
+}

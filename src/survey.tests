@@ -1,0 +1,38 @@
+import ./model
+import ./samples { floor_of }
+
+test "finds just the model's failures, with the same gaps" (seed: u32) {
+  samples.Site { floor, standard } = samples.random_site(seed)
+  expected = model.measure_all(floor, standard.reach.straight, standard.reach.diagonal)
+  found = whole_floor(floor, standard)
+  expect found.placements == expected.size
+  expect found.widest_gap == (expected.map(each => each.gap).max() else 0)
+
+  named = found.failures.map(failure => {
+    Placement { row, column, direction } = failure.placement(floor)
+    model.Measured { row, column, direction: direction.label, gap: failure.gap }
+  })
+
+  expect named == expected.filter(each => each.gap > standard.tolerance)
+}
+
+test "a flat floor passes with no tolerance at any slope" (level: i16, down: i8, across: i8) {
+  floor = floor_of(12, 37, (row, column) => {
+    if row == 5 and column == 9 { none } else { level + row * down + column * across }
+  })
+
+  found = whole_floor(floor, samples.standard(8, 5, 0))
+  expect found.passes() and found.widest_gap == 0 and found.placements > 0
+}
+
+test "a twist that rows and columns can't see fails on the diagonals" {
+  found = whole_floor(floor_of(9, 9, (row, column) => 5 * row * column), samples.standard(8, 5, 29))
+  expect found.failures.size == 32
+  expect found.failures.all(failure => failure.direction is :down_right | :down_left)
+}
+
+test "a gap that equals the tolerance passes" {
+  floor = floor_of(1, 5, (_, column) => if column == 2 { -30 } else { 0 })
+  expect whole_floor(floor, samples.standard(4, 2, 30)).passes()
+  expect not whole_floor(floor, samples.standard(4, 2, 29)).passes()
+}
