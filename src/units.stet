@@ -6,6 +6,8 @@ pub const max_span = 4_000
 
 pub type Height = i32 where -max_height <= it <= max_height
 
+pub type Depth = i32 where 0 <= it <= max_height
+
 // The number of steps from one end of a bar to the other. It covers one more point than that.
 pub type Span = Int where 2 <= it <= max_span
 

@@ -1,0 +1,139 @@
+// Proposes grinding and filling, and then rechecks the floor that would result.
+//
+// The search works in rounds. Each failing bar draws the straight line that best fits the floor
+// beneath it. A point under such bars is moved from its scanned height to within some slack of
+// their average line, as far as the allowed depths permit. The slack shrinks for as long as the
+// point is under a failing bar, so the worst spots are worked first and the rest is left alone if
+// it can be.
+//
+// That's a heuristic, so nothing relies on it. The verdict comes from a fresh survey at the end.
+import ./floor { Floor }
+import ./survey { Failure, Standard, Survey }
+import ./units { Depth, Height, max_height }
+
+// The deepest that any point may be ground or filled.
+pub data Depths { grind: Depth, fill: Depth }
+
+fn Depths.lowest(self, scanned: Height) -> Height { Height(max(scanned - @grind, -max_height)) }
+fn Depths.highest(self, scanned: Height) -> Height { Height(min(scanned + @fill, max_height)) }
+
+pub type Repair { pub readonly floor: Floor, pub readonly recheck: Survey }
+
+pub fn Repair.is_sufficient(self) -> Bool { @recheck.passes() }
+
+// Floors that can be repaired usually take 10 to 90 rounds.
+const max_rounds = 200
+
+// A point's slack goes from the whole tolerance to nothing in this many rounds.
+const slack_steps: u8 = 10
+
+// The heights that a bar would like the floor to have.
+data Line { start: F64, slope: F64 }
+
+fn Line.at(self, step: Int) -> F64 { @start + @slope * F64(step) }
+
+fn least_squares(heights: [Height], stride: Size, span: Size) -> Line {
+  var total = 0, moment = 0
+  for step in 0..=span {
+    total += heights[step * stride]
+    moment += (2 * step - span) * heights[step * stride]
+  }
+
+  slope = 6.0 * F64(moment) / F64(span * (span + 1) * (span + 2))
+  Line { start: F64(total) / F64(span + 1) - slope * F64(span) / 2.0, slope }
+}
+
+// The best fit, raised toward any point that can't be ground down near it, and lowered toward any
+// that can't be filled up near it. Otherwise the floor would hardly move to meet such a point.
+fn target(
+  failure: Failure,
+  floor: Floor,
+  scanned: Floor,
+  standard: Standard,
+  depths: Depths,
+) -> Line {
+  (stride, span) = (floor.stride(failure.direction), standard.reach.span(failure.direction))
+  fit = least_squares(floor.heights[failure.start..], stride, span)
+
+  var above = -F64.infinity(), below = -F64.infinity()
+  for step in 0..=span {
+    offset = F64(scanned.heights[failure.start + step * stride]) - fit.at(step)
+    if offset > above { above = offset }
+    if -offset > below { below = -offset }
+  }
+
+  near = F64(standard.tolerance) / 3.0
+  lift = max(above - F64(depths.grind) - near, 0.0) - max(below - F64(depths.fill) - near, 0.0)
+  Line { ..fit, start: fit.start + lift }
+}
+
+// What the failing bars of this round want of one point.
+data Votes { total: F64 = 0.0, count: u32 = 0 }
+
+type Search {
+  floor: Floor,
+  votes: List<Votes>,
+  pressure: List<u8>,  // for each point, how many steps of its slack are gone
+}
+
+// Returns the points that got a vote.
+fn Search.collect_votes(
+  edit self,
+  failures: [Failure],
+  scanned: Floor,
+  standard: Standard,
+  depths: Depths,
+) -> List<Size> {
+  var points = List<Size>()
+  for failure in failures {
+    line = target(failure, @floor, scanned, standard, depths)
+    stride = scanned.stride(failure.direction)
+    for step in 0..=standard.reach.span(failure.direction) {
+      point = failure.start + step * stride
+      edit votes = @votes[point]
+      if votes.count == 0 { points.push(point) }
+      votes.total += line.at(step)
+      votes.count += 1
+    }
+  }
+
+  points
+}
+
+// Moves a point as its votes ask, and clears them. Returns false if that changed nothing.
+fn Search.move(edit self, point: Size, scanned: Height, tolerance: Size, depths: Depths) -> Bool {
+  votes = replace(edit @votes[point], Votes {})
+  had_slack = @pressure[point] < slack_steps
+  if had_slack { @pressure[point] += 1 }
+
+  aim = votes.total / F64(votes.count)
+  slack = F64(tolerance) * F64(slack_steps - @pressure[point]) / F64(slack_steps)
+  wanted = F64(scanned).clamp(aim - slack, aim + slack).round()
+  height = Height(wanted.to_int_clamped(depths.lowest(scanned), depths.highest(scanned)))
+  replace(edit @floor.heights[point], height) != height or had_slack
+}
+
+// `found` is the survey of the scanned floor.
+pub fn propose(scanned: Floor, found: Survey, standard: Standard, depths: Depths) -> Repair {
+  var search = Search {
+    floor: scanned,
+    votes: List.filled(scanned.heights.size, Votes {}),
+    pressure: List.filled(scanned.heights.size, 0),
+  }
+
+  var failures = found.failures
+  for _ in 0..max_rounds {
+    var has_changed = false
+    for point in search.collect_votes(failures, scanned, standard, depths) {
+      if search.move(point, scanned.heights[point], standard.tolerance, depths) {
+        has_changed = true
+      }
+    }
+
+    if not has_changed { break }
+    failures = survey.whole_floor(search.floor, standard).failures
+  }
+
+  recheck = survey.whole_floor(search.floor, standard)
+  Repair { floor: take search.floor, recheck }
+}
