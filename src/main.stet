@@ -5,10 +5,12 @@ import system
 import ./bar
 import ./floor { Floor }
 import ./placement { Placement, Reach }
+import ./repair { Depths }
 import ./report
 import ./scan_file
 import ./survey { Standard }
-import ./units { Length }
+import ./units { Depth, Length }
+import ./work
 
 type Tenths = Decimal(1)
 type Millimeters = Tenths where 0 <= it <= 1000
@@ -22,21 +24,29 @@ data Options {
   spacing: Length,             // millimeters between neighboring points
   bar: Length = 2000,          // the bar's length in millimeters
   tolerance: Millimeters = 3,  // the widest gap that passes
+  grind: Millimeters = 5,      // the deepest that any point may be ground
+  fill: Millimeters = 15,      // the deepest that any point may be filled
+  repaired: cli.File?,         // save the repaired floor as a scan
   failures: Bool,              // list every failing position and its gap
   at: Placement?,              // only show the plain check of one position, such as 3,12,down-left
 }
+  where at is none or (repaired is none and not failures),
+    "--at checks one position, so it takes neither --repaired nor --failures"
 
 Options is cli.Cli {
   scan as "SCAN",
   spacing as "--spacing MM",
   bar as "--bar MM",
   tolerance as "--tolerance MM",
+  grind as "--grind MM",
+  fill as "--fill MM",
   at as "--at POSITION"
 }
 
 table Outcome | exit_code: u8 {
   passed      | 0
   failed      | 1
+  unrepaired  | 3
 }
 
 // A reason that there's no verdict, in words for the user.
@@ -49,6 +59,17 @@ fn refuse(message: Text) -> Refusal { Refusal { message } }
 fn read_floor(scan: cli.FileOrDash) -> Floor {
   text = io.reader_or_stdin(scan.path()).read_all() catch e { fail refuse("{e}") }
   scan_file.parse(text) catch e { fail refuse(e.message()) }
+}
+
+fn save_repaired(floor: Floor, options: Options) {
+  file = options.repaired else return
+  io.save_or_print(file.path(), add => add(scan_file.format(floor))) catch e { fail refuse("{e}") }
+}
+
+// The scan is the only record of the floor as it is, so it mustn't be saved over.
+fn would_replace_scan(options: Options) -> Bool {
+  (some(scan), some(output)) = (options.scan.path(), options.repaired) else return false
+  io.is_same_file(scan, output.path()) catch e { fail refuse("{e}") }
 }
 
 fn print(text: Str) {
@@ -69,17 +90,34 @@ fn check_floor(floor: Floor, standard: Standard, options: Options) -> Outcome {
 
   var text = report.heading(floor, options.spacing, options.bar, standard)
   text.add("Check     {report.summary(found)}\n")
-  if options.failures {
-    for failure in found.failures { text.add(report.failure_line("fails", failure, floor)) }
+  if found.passes() {
+    save_repaired(floor, options)
+    print(text + report.pass_verdict)
+    return :passed
   }
 
+  depths = Depths { grind: Depth(options.grind.units), fill: Depth(options.fill.units) }
+  proposal = repair.propose(floor, found, standard, depths)
+  text.add(
+    report.repair_summary(proposal, work.between(floor, proposal.floor), depths, options.spacing)
+  )
+  if options.failures {
+    text.add("\n")
+    for failure in found.failures { text.add(report.failure_line("fails", failure, floor)) }
+    for failure in proposal.recheck.failures {
+      text.add(report.failure_line("remains", failure, floor))
+    }
+  }
+
+  save_repaired(proposal.floor, options)
   print(text)
-  if found.passes() { :passed } else { :failed }
+  if proposal.is_sufficient() { :failed } else { :unrepaired }
 }
 
 fn run(options: Options) -> Outcome {
   reach = Reach.of(options.bar, options.spacing)
     else fail refuse("--bar has to be from 2.83 to {units.max_span} times --spacing")
+  if would_replace_scan(options) { fail refuse("--repaired names the scan itself") }
   floor = read_floor(options.scan)
   standard = Standard { reach, tolerance: options.tolerance.units }
   if options.at is some(placement) { return check_one(placement, floor, standard) }

@@ -1,5 +1,5 @@
 // These tests run the real main on a simulated machine.
-import server/scenarios { CommandResult, run_command }
+import server/scenarios { CommandResult, read_file, run_command }
 
 const dip = """
   0 0 0 0 0
@@ -60,5 +60,34 @@ test "--at reproduces each failure that's listed" with scenarios {
       [_, position, _, gap] = line.words().list() else panic("a line has four words")
       expect run_command("dip --spacing 500 --at {position}").stdout.contains("Gap         {gap} (")
     }
+  })
+}
+
+test "a sufficient repair is saved as a scan that passes" with scenarios {
+  with_tool(() => {
+    result = run_command("dip --spacing 500 --repaired mended")
+    expect result.exit_code == 1 and result.stdout.contains("is SUFFICIENT")
+    again = run_command("mended --spacing 500")
+    expect again.exit_code == 0 and again.stdout.contains("PASSES")
+  })
+}
+
+test "a repair that the depths rule out is reported, with what remains" with scenarios {
+  with_tool(() => {
+    result = run_command("dip --spacing 500 --grind 0 --fill 1 --failures --repaired tried")
+    expect result.exit_code == 3 and not result.stdout.contains("SUFFICIENT")
+    expect result.stdout.contains("\nremains 3,1,right gap 32\n")
+    expect run_command("tried --spacing 500 --at 3,1,right").stdout.contains("Gap         32 (")
+  })
+}
+
+test "the scan is never saved over, and a failed save gets no verdict" with scenarios {
+  with_tool(() => {
+    expect run_command("dip --spacing 500 --repaired ./dip")
+      == refused("--repaired names the scan itself")
+    expect read_file("dip") == dip
+    expect run_command("dip --spacing 500 --repaired no/folder")
+      is CommandResult { exit_code: 2, stdout: "", .. }
+    expect run_command("dip --spacing 500 --repaired out --at 3,1,right").exit_code == 2
   })
 }

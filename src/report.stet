@@ -2,8 +2,10 @@
 import ./bar { Profile, Rest }
 import ./floor { Floor }
 import ./placement { Placement }
+import ./repair { Depths, Repair }
 import ./survey { Failure, Standard, Survey }
 import ./units { Length, millimeters }
+import ./work { Amount, Work }
 
 fn point_text(placement: Placement, steps: Int) -> Text {
   (row, column) = placement.after(steps)
@@ -44,3 +46,32 @@ pub fn summary(survey: Survey) -> Text {
 pub fn failure_line(label: Str, failure: Failure, floor: Floor) -> Text {
   "{label} {failure.placement(floor)} gap {failure.gap}\n"
 }
+
+fn liters(amount: Amount, spacing: Length) -> Text {
+  centiliters = amount.centiliters(spacing)
+  "{(centiliters / 100).with_commas()}.{(centiliters % 100).zero_pad(2)} L"
+}
+
+fn amount_text(amount: Amount) -> Text {
+  if amount.points == 0 { return "nothing" }
+  "{amount.points.with_noun("point", "points")}, up to {millimeters(amount.deepest)} deep"
+}
+
+pub fn repair_summary(repair: Repair, work: Work, depths: Depths, spacing: Length) -> Text {
+  verdict = if repair.is_sufficient() {
+    "The floor FAILS as it is. This repair is SUFFICIENT."
+  } else {
+    "The floor FAILS as it is, and STILL FAILS after this repair. No passing one was found."
+  }
+
+  """
+    Grind     {amount_text(work.grind)} ({millimeters(depths.grind)} allowed)
+    Fill      {amount_text(work.fill)} ({millimeters(depths.fill)} allowed)
+    Filler    {liters(work.fill, spacing)}, with nothing added for waste
+    Recheck   {summary(repair.recheck)}
+    Verdict   {verdict}
+
+    """
+}
+
+pub const pass_verdict = "Verdict   The floor PASSES, and needs no filler.\n"

@@ -1,0 +1,32 @@
+// Adds up grinding and filling. Each point stands for a square that's one spacing wide.
+import ./floor { Floor }
+import ./units { Height, Length }
+
+// One kind of work. `total` is the sum of its depths.
+pub data Amount { points: Size = 0, deepest: Size = 0, total: Size = 0 }
+
+fn Amount.add(edit self, depth: Size) {
+  @points += 1
+  @deepest = max(@deepest, depth)
+  @total += depth
+}
+
+pub fn Amount.centiliters(self, spacing: Length) -> Int {
+  // A depth is in tenths of a millimeter, and a centiliter is 10,000 cubic millimeters.
+  Int((i128(@total) * (spacing * spacing) + 99_999) / 100_000)
+}
+
+pub data Work { grind: Amount = Amount {}, fill: Amount = Amount {} }
+
+pub fn Work.add(edit self, scanned: Height, repaired: Height) {
+  if repaired > scanned { @fill.add(Size(repaired - scanned)) }
+  if repaired < scanned { @grind.add(Size(scanned - repaired)) }
+}
+
+pub fn between(scanned: Floor, repaired: Floor) -> Work {
+  require scanned.heights.size == repaired.heights.size
+
+  var work = Work {}
+  for point, height in scanned.heights { work.add(height, repaired.heights[point]) }
+  work
+}

@@ -1,0 +1,16 @@
+import ./scan_file { parse }
+
+test "grinding doesn't cancel filling" {
+  expect between(parse("0 0 5 9 x"), parse("20 3 5 2 x")) == Work {
+    grind: Amount { points: 1, deepest: 7, total: 7 },
+    fill: Amount { points: 2, deepest: 20, total: 23 },
+  }
+}
+
+test "a millimeter over a square meter is a liter, and any more is rounded up" {
+  expect Amount { total: 10 }.centiliters(1000) == 100
+  expect Amount { total: 4001 }.centiliters(50) == 101
+  expect Amount {}.centiliters(50) == 0
+}
+
+expect Amount { total: 10_000_000_000 }.centiliters(100_000) == 1_000_000_000_000_000
