@@ -7,8 +7,9 @@
 // it can be.
 //
 // That's a heuristic, so nothing relies on it. The verdict comes from a fresh survey at the end.
+import parallel
 import ./floor { Floor }
-import ./survey { Failure, Standard, Survey }
+import ./survey { Failure, Layout, Standard, Survey }
 import ./units { Depth, Height, max_height }
 
 // The deepest that any point may be ground or filled.
@@ -84,9 +85,11 @@ fn Search.collect_votes(
   standard: Standard,
   depths: Depths,
 ) -> List<Size> {
+  floor = @floor
+  lines = parallel.map(failures, failure => target(failure, floor, scanned, standard, depths))
   var points = List<Size>()
-  for failure in failures {
-    line = target(failure, @floor, scanned, standard, depths)
+  for index, failure in failures {
+    line = lines[index]
     stride = scanned.stride(failure.direction)
     for step in 0..=standard.reach.span(failure.direction) {
       point = failure.start + step * stride
@@ -121,17 +124,21 @@ pub fn propose(scanned: Floor, found: Survey, standard: Standard, depths: Depths
     pressure: List.filled(scanned.heights.size, 0),
   }
 
+  layout = Layout(scanned, standard.reach)
   var failures = found.failures
   for _ in 0..max_rounds {
     var has_changed = false
-    for point in search.collect_votes(failures, scanned, standard, depths) {
+    points = search.collect_votes(failures, scanned, standard, depths)
+    for point in points {
       if search.move(point, scanned.heights[point], standard.tolerance, depths) {
         has_changed = true
       }
     }
 
     if not has_changed { break }
-    failures = survey.whole_floor(search.floor, standard).failures
+
+    // A bar that covers none of these points passed before, and nothing under it has moved.
+    failures = survey.failures_over(points, search.floor, layout, standard)
   }
 
   recheck = survey.whole_floor(search.floor, standard)

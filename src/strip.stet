@@ -66,6 +66,12 @@ inline fn search_half(
   }
 }
 
+// Vectors can only divide floats. An F64 holds both numbers exactly, and a quotient that isn't
+// whole is at least 1/4000 from one that is, so rounding it up gives the integer answer.
+inline fn divide_up(room: i32, run: i32) -> i32 {
+  i32((F64(room) / F64(run)).ceil().to_int_clamped(0, i32.max_value()))
+}
+
 // Rests the bars on one point before the step `split` and one from it on, and raises `widest` to
 // their gaps. Returns true if any of them lies on the point at `split`.
 inline fn settle(
@@ -96,7 +102,7 @@ inline fn settle(
 
     var is_on_split: i32 = 0
     for k in 0..width {
-      widest[k] = max(widest[k], (line.score[k] -% lowest[k]).ceil_div(line.run[k]))
+      widest[k] = max(widest[k], divide_up(line.score[k] -% lowest[k], line.run[k]))
       is_on_split |= if step_of(right[k]) == i32(split) { 1 } else { 0 }
     }
 

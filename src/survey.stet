@@ -75,27 +75,77 @@ fn Survey.add_strip(
   }
 }
 
-fn survey_row(floor: Floor, layout: Layout, standard: Standard, row: Size) -> Survey {
-  var found = Survey {}
-  row_end = (row + 1) * floor.columns
+// The strips to measure. Each row is cut into strips, and each has a bit for each direction.
+type Selection { per_row: Size, strips: List<u8> }
+
+fn Selection.filled(floor: Floor, bits: u8) -> Selection {
+  per_row = floor.columns.ceil_div(strip.width)
+  Selection { per_row, strips: List.filled(floor.rows * per_row, bits) }
+}
+
+// Adds every strip with a bar that could cross the strip's worth of points from `column` on.
+fn Selection.add_crossing(edit self, floor: Floor, reach: Reach, row: Size, column: Size) {
   for direction in Direction.all {
-    for first in row * floor.columns..row_end by strip.width {
-      found.add_strip(floor, layout, standard, direction, first, min(first + strip.width, row_end))
+    for steps in 0..=reach.span(direction) {
+      (start_row, first) = Placement { row, column, direction }.after(-steps)
+      if start_row < 0 { break }
+      for start_column in [first, min(first + strip.width, floor.columns) - 1] {
+        if not (0 <= start_column < floor.columns) { continue }
+        @strips[start_row * @per_row + start_column / strip.width] |= bit(direction)
+      }
+    }
+  }
+}
+
+fn survey_row(floor: Floor, layout: Layout, standard: Standard, row: Size, strips: [u8]) -> Survey {
+  var found = Survey {}
+  for direction in Direction.all {
+    for index, bits in strips {
+      if (bits & bit(direction)) == 0 { continue }
+      first = row * floor.columns + index * strip.width
+      end = min(first + strip.width, (row + 1) * floor.columns)
+      found.add_strip(floor, layout, standard, direction, first, end)
     }
   }
 
   found
 }
 
-// Checks every placement.
-pub fn whole_floor(floor: Floor, standard: Standard) -> Survey {
-  layout = Layout(floor, standard.reach)
+fn survey_strips(floor: Floor, layout: Layout, standard: Standard, selection: Selection) -> Survey {
+  parts = parallel.filled_by(floor.rows, row => {
+    strips = selection.strips[row * selection.per_row..(row + 1) * selection.per_row]
+    survey_row(floor, layout, standard, row, strips)
+  })
+
   var total = Survey {}
-  for part in parallel.filled_by(floor.rows, row => survey_row(floor, layout, standard, row)) {
+  for part in parts {
     total.placements += part.placements
     total.widest_gap = max(total.widest_gap, part.widest_gap)
     total.failures.extend(part.failures)
   }
 
   total
+}
+
+// Checks every placement.
+pub fn whole_floor(floor: Floor, standard: Standard) -> Survey {
+  survey_strips(floor, Layout(floor, standard.reach), standard, Selection.filled(floor, 0xff))
+}
+
+// Finds every failure whose bar covers one of these points, and perhaps others near them.
+pub fn failures_over(
+  points: [Size],
+  floor: Floor,
+  layout: Layout,
+  standard: Standard,
+) -> List<Failure> {
+  var selection = Selection.filled(floor, 0)
+  var is_added = List.filled(selection.strips.size, false)
+  for point in points {
+    (row, index) = (point / floor.columns, point % floor.columns / strip.width)
+    if replace(edit is_added[row * selection.per_row + index], true) { continue }
+    selection.add_crossing(floor, standard.reach, row, index * strip.width)
+  }
+
+  survey_strips(floor, layout, standard, selection).failures
 }

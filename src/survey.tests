@@ -1,3 +1,4 @@
+import random
 import ./model
 import ./samples { floor_of }
 
@@ -35,4 +36,20 @@ test "a gap that equals the tolerance passes" {
   floor = floor_of(1, 5, (_, column) => if column == 2 { -30 } else { 0 })
   expect whole_floor(floor, samples.standard(4, 2, 30)).passes()
   expect not whole_floor(floor, samples.standard(4, 2, 29)).passes()
+}
+
+test "a survey around a point finds every failure that covers it" (seed: u32, choice: u16) {
+  // Some of these bars are longer than a strip, and nearly all of them fail.
+  var rng = random.new(seed)
+  floor = floor_of(1 + rng.below(22), 1 + rng.below(50), (_, _) => rng.below(40))
+  standard = samples.standard(2 + rng.below(20), 2 + rng.below(20), 5)
+  point = Int(choice) % floor.heights.size
+  nearby = failures_over([point], floor, Layout(floor, standard.reach), standard)
+  for failure in whole_floor(floor, standard).failures {
+    for steps in 0..=standard.reach.span(failure.direction) {
+      if failure.start + steps * floor.stride(failure.direction) == point {
+        expect nearby.has(failure)
+      }
+    }
+  }
 }
