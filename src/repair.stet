@@ -22,8 +22,8 @@ pub type Repair { pub readonly floor: Floor, pub readonly recheck: Survey }
 
 pub fn Repair.is_sufficient(self) -> Bool { @recheck.passes() }
 
-// Floors that can be repaired usually take 10 to 90 rounds.
-const max_rounds = 200
+// The search gives up after this many rounds in which the failures don't fall by a twentieth.
+const patience = 100
 
 // A point's slack goes from the whole tolerance to nothing in this many rounds.
 const slack_steps: u8 = 10
@@ -125,8 +125,8 @@ pub fn propose(scanned: Floor, found: Survey, standard: Standard, depths: Depths
   }
 
   layout = Layout(scanned, standard.reach)
-  var failures = found.failures
-  for _ in 0..max_rounds {
+  var failures = found.failures, fewest = failures.size, idle_rounds = 0
+  while idle_rounds < patience {
     var has_changed = false
     points = search.collect_votes(failures, scanned, standard, depths)
     for point in points {
@@ -139,6 +139,8 @@ pub fn propose(scanned: Floor, found: Survey, standard: Standard, depths: Depths
 
     // A bar that covers none of these points passed before, and nothing under it has moved.
     failures = survey.failures_over(points, search.floor, layout, standard)
+    idle_rounds += 1
+    if 20 * failures.size < 19 * fewest { (fewest, idle_rounds) = (failures.size, 0) }
   }
 
   recheck = survey.whole_floor(search.floor, standard)
