@@ -4,6 +4,7 @@ import io
 import system
 import ./bar
 import ./floor { Floor }
+import ./patches
 import ./placement { Placement, Reach }
 import ./repair { Depths }
 import ./report
@@ -98,6 +99,11 @@ fn check_floor(floor: Floor, standard: Standard, options: Options) -> Outcome {
 
   depths = Depths { grind: Depth(options.grind.units), fill: Depth(options.fill.units) }
   proposal = repair.propose(floor, found, standard, depths)
+  for index, patch in patches.group(floor, found, proposal) {
+    text.add("\n{report.patch_text(index + 1, patch, floor, options.spacing)}")
+  }
+
+  text.add("\n")
   text.add(
     report.repair_summary(proposal, work.between(floor, proposal.floor), depths, options.spacing)
   )

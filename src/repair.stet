@@ -18,7 +18,11 @@ pub data Depths { grind: Depth, fill: Depth }
 fn Depths.lowest(self, scanned: Height) -> Height { Height(max(scanned - @grind, -max_height)) }
 fn Depths.highest(self, scanned: Height) -> Height { Height(min(scanned + @fill, max_height)) }
 
-pub type Repair { pub readonly floor: Floor, pub readonly recheck: Survey }
+pub type Repair {
+  pub readonly floor: Floor,
+  pub readonly recheck: Survey,
+  pub readonly is_troubled: List<Bool>,  // for each point, whether a bar over it ever failed
+}
 
 pub fn Repair.is_sufficient(self) -> Bool { @recheck.passes() }
 
@@ -144,5 +148,12 @@ pub fn propose(scanned: Floor, found: Survey, standard: Standard, depths: Depths
   }
 
   recheck = survey.whole_floor(search.floor, standard)
-  Repair { floor: take search.floor, recheck }
+  var is_troubled = search.pressure.map(steps => steps > 0)
+  for failure in recheck.failures {
+    for step in 0..=standard.reach.span(failure.direction) {
+      is_troubled[failure.start + step * scanned.stride(failure.direction)] = true
+    }
+  }
+
+  Repair { floor: take search.floor, recheck, is_troubled }
 }

@@ -1,6 +1,7 @@
 // The words that the command prints.
 import ./bar { Profile, Rest }
 import ./floor { Floor }
+import ./patches { Patch, Tally }
 import ./placement { Placement }
 import ./repair { Depths, Repair }
 import ./survey { Failure, Standard, Survey }
@@ -75,3 +76,20 @@ pub fn repair_summary(repair: Repair, work: Work, depths: Depths, spacing: Lengt
 }
 
 pub const pass_verdict = "Verdict   The floor PASSES, and needs no filler.\n"
+
+fn tally_text(tally: Tally, floor: Floor) -> Text {
+  worst = tally.worst else return "none"
+  "{tally.count.with_commas()}, the worst at {worst.placement(floor)} with gap {gap_text(Size(worst.gap))}"
+}
+
+pub fn patch_text(number: Int, patch: Patch, floor: Floor, spacing: Length) -> Text {
+  filler = if patch.work.fill.points == 0 { "" } else { ", {liters(patch.work.fill, spacing)}" }
+  """
+    Patch {number}: rows {patch.top + 1} to {patch.bottom + 1}, columns {patch.left + 1} to {patch.right + 1}
+      Failures  {tally_text(patch.before, floor)}
+      Grind     {amount_text(patch.work.grind)}
+      Fill      {amount_text(patch.work.fill)}{filler}
+      Remaining {tally_text(patch.after, floor)}
+
+    """
+}

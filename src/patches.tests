@@ -1,0 +1,45 @@
+import ./repair { Depths }
+import ./samples { floor_of }
+
+fn patches_with_pits(first_column: Int, second_column: Int) -> List<Patch> {
+  floor = floor_of(9, 30, (row, column) => {
+    if row != 4 {
+      0
+    } else if column == first_column {
+      -40
+    } else if column == second_column {
+      -90
+    } else {
+      0
+    }
+  })
+
+  standard = samples.standard(3, 2, 30)
+  found = survey.whole_floor(floor, standard)
+  group(floor, found, repair.propose(floor, found, standard, Depths { grind: 0, fill: 20 }))
+}
+
+test "pits that are far apart are separate patches, each with its own recheck" {
+  // The search spreads out around the pit that it cannot mend, so that patch starts higher up.
+  [deep, shallow] = patches_with_pits(5, 22) else panic("expected two patches")
+  expect (shallow.top, shallow.bottom, shallow.left, shallow.right) == (1, 7, 2, 8)
+  expect shallow.before.count == 14 and shallow.before.worst?.gap == 40
+  expect shallow.after == Tally {} and shallow.work.fill.points == 1
+  expect deep.before.worst?.gap == 90 and deep.after.count > 0
+}
+
+test "pits whose failing bars meet are one patch" { expect patches_with_pits(5, 11).size == 1 }
+
+test "the patches account for every failure and all of the work" (seed: u32, grind: u8, fill: u8) {
+  samples.Site { floor, standard } = samples.random_site(seed)
+  found = survey.whole_floor(floor, standard)
+  proposal = repair.propose(floor, found, standard, Depths { grind, fill })
+  patches = group(floor, found, proposal)
+  expect patches.all(patch => patch.before.count > 0)
+  expect patches.sum(patch => patch.before.count) == found.failures.size
+  expect patches.sum(patch => patch.after.count) == proposal.recheck.failures.size
+
+  whole = work.between(floor, proposal.floor)
+  expect patches.sum(patch => patch.work.fill.total) == whole.fill.total
+  expect patches.sum(patch => patch.work.grind.total) == whole.grind.total
+}
