@@ -4,17 +4,17 @@ import io
 import system
 import ./bar
 import ./floor { Floor }
-import ./patches
 import ./placement { Placement, Reach }
-import ./repair { Depths }
+import ./plan
+import ./repair { Depths, Verdict }
 import ./report
 import ./scan_file
 import ./survey { Standard }
 import ./units { Depth, Length }
-import ./work
 
 type Tenths = Decimal(1)
 type Millimeters = Tenths where 0 <= it <= 1000
+type CellSize = Int where 1 <= it <= 1_000_000
 
 // Slides a straightedge over a scanned floor, and marks where to grind or fill.
 //
@@ -27,6 +27,7 @@ data Options {
   tolerance: Millimeters = 3,  // the widest gap that passes
   grind: Millimeters = 5,      // the deepest that any point may be ground
   fill: Millimeters = 15,      // the deepest that any point may be filled
+  cell: CellSize?,             // points along the side of each mark on the plan
   repaired: cli.File?,         // save the repaired floor as a scan
   failures: Bool,              // list every failing position and its gap
   at: Placement?,              // only show the plain check of one position, such as 3,12,down-left
@@ -41,13 +42,14 @@ Options is cli.Cli {
   tolerance as "--tolerance MM",
   grind as "--grind MM",
   fill as "--fill MM",
+  cell as "--cell POINTS",
   at as "--at POSITION"
 }
 
-table Outcome | exit_code: u8 {
-  passed      | 0
-  failed      | 1
-  unrepaired  | 3
+table exit_code(verdict: Verdict) -> u8 {
+  :passes       => 0
+  :sufficient   => 1
+  :insufficient => 3
 }
 
 // A reason that there's no verdict, in words for the user.
@@ -77,64 +79,51 @@ fn print(text: Str) {
   io.with_stdout(add => add(text)) catch e { fail refuse("the output is incomplete: {e}") }
 }
 
-fn check_one(placement: Placement, floor: Floor, standard: Standard) -> Outcome {
+// Returns true if the gap passes.
+fn check_one(placement: Placement, floor: Floor, standard: Standard) -> Bool {
   profile = placement.profile(floor, standard.reach)
     else fail refuse("the bar doesn't fit on the floor at {placement}")
   rest = bar.lay(profile)
   print(report.working(placement, profile, rest))
-  if rest.gap <= standard.tolerance { :passed } else { :failed }
+  rest.gap <= standard.tolerance
 }
 
-fn check_floor(floor: Floor, standard: Standard, options: Options) -> Outcome {
-  found = survey.whole_floor(floor, standard)
-  if found.placements == 0 { fail refuse("the bar doesn't fit anywhere on this floor") }
-
-  var text = report.heading(floor, options.spacing, options.bar, standard)
-  text.add("Check     {report.summary(found)}\n")
-  if found.passes() {
-    save_repaired(floor, options)
-    print(text + report.pass_verdict)
-    return :passed
-  }
-
+fn check_floor(floor: Floor, standard: Standard, options: Options) -> Verdict {
   depths = Depths { grind: Depth(options.grind.units), fill: Depth(options.fill.units) }
-  proposal = repair.propose(floor, found, standard, depths)
-  for index, patch in patches.group(floor, found, proposal) {
-    text.add("\n{report.patch_text(index + 1, patch, floor, options.spacing)}")
-  }
-
-  text.add("\n")
-  text.add(
-    report.repair_summary(proposal, work.between(floor, proposal.floor), depths, options.spacing)
-  )
-  if options.failures {
-    text.add("\n")
-    for failure in found.failures { text.add(report.failure_line("fails", failure, floor)) }
-    for failure in proposal.recheck.failures {
-      text.add(report.failure_line("remains", failure, floor))
-    }
-  }
+  proposal = repair.propose(floor, standard, depths)
+  if proposal.check.placements == 0 { fail refuse("the bar doesn't fit anywhere on this floor") }
 
   save_repaired(proposal.floor, options)
-  print(text)
-  if proposal.is_sufficient() { :failed } else { :unrepaired }
+  cell_size = options.cell else plan.default_cell_size(floor)
+  request = report.Request {
+    spacing: options.spacing,
+    bar: options.bar,
+    standard,
+    depths,
+    cell_size,
+  }
+
+  print(report.full(floor, proposal, request))
+  if options.failures { print(report.failure_list(proposal)) }
+  proposal.verdict()
 }
 
-fn run(options: Options) -> Outcome {
+fn run(options: Options) -> u8 {
   reach = Reach.of(options.bar, options.spacing)
     else fail refuse("--bar has to be from 2.83 to {units.max_span} times --spacing")
   if would_replace_scan(options) { fail refuse("--repaired names the scan itself") }
   floor = read_floor(options.scan)
   standard = Standard { reach, tolerance: options.tolerance.units }
-  if options.at is some(placement) { return check_one(placement, floor, standard) }
-  check_floor(floor, standard, options)
+  if options.at is some(placement) {
+    return if check_one(placement, floor, standard) { 0 } else { 1 }
+  }
+
+  exit_code(check_floor(floor, standard, options))
 }
 
 fn main() -> u8 {
   options = cli.read<Options>("straightedge") catch e { return cli.report(e) }
-  outcome = run(options) catch refusal {
-    return io.report(refusal_exit_code, "straightedge: {system.unquoted_line(refusal.message)}")
+  run(options) catch refusal {
+    io.report(refusal_exit_code, "straightedge: {system.unquoted_line(refusal.message)}")
   }
-
-  outcome.exit_code
 }

@@ -91,3 +91,28 @@ test "the scan is never saved over, and a failed save gets no verdict" with scen
     expect run_command("dip --spacing 500 --repaired out --at 3,1,right").exit_code == 2
   })
 }
+
+test "a sloping flat floor passes, and what the bar can't reach is owned up to" with scenarios {
+  stdout = """
+    Floor     2 rows by 7 columns, 500 mm apart
+    Bar       2000 mm, over 5 points, or 3 on a diagonal
+    Passes    a gap of up to 0 (0.0 mm)
+
+       1         6
+    1  . . . . .##??
+    2  . . . . .##??
+
+    Each mark covers 500 mm square, and shows the deepest work in it.
+     -2 grind up to 2 mm   +3 fill up to 3 mm   -- or ++ over 9 mm   . leave
+     XX middle of a bar that still fails   ?? no bar reaches   ## no floor
+
+    Check     0 of 2 placements fail, and the widest gap is 0 (0.0 mm)
+    Unchecked 2 points that no bar reaches
+    Verdict   The floor PASSES as it is.
+
+    """
+  with_tool(() => {
+    input = "0 50 100 150 200 x 7\n9 59 109 159 209 x 900\n"
+    expect run_command("- --spacing 500 --tolerance 0", input: input) == CommandResult { stdout }
+  })
+}

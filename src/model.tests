@@ -21,7 +21,7 @@ pub fn gap(heights: [Int]) -> Int {
   shim
 }
 
-pub data Measured { row: Int, column: Int, direction: Str, gap: Int }
+pub data Measured { row: Int, column: Int, direction: Str, points: List<Int>, gap: Int }
 
 // Every position where the whole bar is over floor, by row, then direction, then column.
 pub fn measure_all(floor: Floor, straight: Int, diagonal: Int) -> List<Measured> {
@@ -31,16 +31,17 @@ pub fn measure_all(floor: Floor, straight: Int, diagonal: Int) -> List<Measured>
     for (direction, down, across) in ways {
       steps = if down == 0 or across == 0 { straight } else { diagonal }
       for column in 0..floor.columns {
-        var heights = List<Int>()
+        var points = List<Int>()
         for k in 0..=steps {
           (r, c) = (row + k * down, column + k * across)
           if r < floor.rows and 0 <= c < floor.columns and floor.is_floor[r * floor.columns + c] {
-            heights.push(floor.heights[r * floor.columns + c])
+            points.push(r * floor.columns + c)
           }
         }
 
-        if heights.size > steps {
-          found.push(Measured { row, column, direction, gap: gap(heights) })
+        if points.size > steps {
+          heights = points.map(point => Int(floor.heights[point]))
+          found.push(Measured { row, column, direction, points, gap: gap(heights) })
         }
       }
     }

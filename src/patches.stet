@@ -2,7 +2,7 @@
 // area of floor that's under failing bars, whether before, during or after the repair.
 import ./floor { Floor }
 import ./repair { Repair }
-import ./survey { Failure, Survey }
+import ./survey { Failure }
 import ./work { Work }
 
 // `worst` is the first of the failures with the widest gap.
@@ -50,8 +50,8 @@ fn flood(seed: Size, number: u32, scanned: Floor, repair: Repair, edit numbers: 
   patch
 }
 
-// Returns the patches from the top of the scan down. `found` is the survey that led to the repair.
-pub fn group(scanned: Floor, found: Survey, repair: Repair) -> List<Patch> {
+// Returns the patches from the top of the scan down.
+pub fn group(scanned: Floor, repair: Repair) -> List<Patch> {
   var patches = List<Patch>()
   var numbers = List.filled(scanned.heights.size, u32(0))  // each point's patch, counting from 1
   for point, is_troubled in repair.is_troubled {
@@ -59,7 +59,7 @@ pub fn group(scanned: Floor, found: Survey, repair: Repair) -> List<Patch> {
     patches.push(flood(point, u32(patches.size + 1), scanned, repair, edit numbers))
   }
 
-  for failure in found.failures { patches[numbers[failure.start] - 1].before.add(failure) }
+  for failure in repair.check.failures { patches[numbers[failure.start] - 1].before.add(failure) }
   for failure in repair.recheck.failures { patches[numbers[failure.start] - 1].after.add(failure) }
   patches
 }

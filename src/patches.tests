@@ -15,8 +15,7 @@ fn patches_with_pits(first_column: Int, second_column: Int) -> List<Patch> {
   })
 
   standard = samples.standard(3, 2, 30)
-  found = survey.whole_floor(floor, standard)
-  group(floor, found, repair.propose(floor, found, standard, Depths { grind: 0, fill: 20 }))
+  group(floor, repair.propose(floor, standard, Depths { grind: 0, fill: 20 }))
 }
 
 test "pits that are far apart are separate patches, each with its own recheck" {
@@ -32,11 +31,10 @@ test "pits whose failing bars meet are one patch" { expect patches_with_pits(5, 
 
 test "the patches account for every failure and all of the work" (seed: u32, grind: u8, fill: u8) {
   samples.Site { floor, standard } = samples.random_site(seed)
-  found = survey.whole_floor(floor, standard)
-  proposal = repair.propose(floor, found, standard, Depths { grind, fill })
-  patches = group(floor, found, proposal)
+  proposal = repair.propose(floor, standard, Depths { grind, fill })
+  patches = group(floor, proposal)
   expect patches.all(patch => patch.before.count > 0)
-  expect patches.sum(patch => patch.before.count) == found.failures.size
+  expect patches.sum(patch => patch.before.count) == proposal.check.failures.size
   expect patches.sum(patch => patch.after.count) == proposal.recheck.failures.size
 
   whole = work.between(floor, proposal.floor)

@@ -19,12 +19,17 @@ fn Depths.lowest(self, scanned: Height) -> Height { Height(max(scanned - @grind,
 fn Depths.highest(self, scanned: Height) -> Height { Height(min(scanned + @fill, max_height)) }
 
 pub type Repair {
+  pub readonly check: Survey,  // of the floor as it was scanned
   pub readonly floor: Floor,
   pub readonly recheck: Survey,
   pub readonly is_troubled: List<Bool>,  // for each point, whether a bar over it ever failed
 }
 
-pub fn Repair.is_sufficient(self) -> Bool { @recheck.passes() }
+pub type Verdict = passes | sufficient | insufficient
+
+pub fn Repair.verdict(self) -> Verdict {
+  if @check.passes() { :passes } else if @recheck.passes() { :sufficient } else { :insufficient }
+}
 
 // The search gives up after this many rounds in which the failures don't fall by a twentieth.
 const patience = 100
@@ -120,8 +125,14 @@ fn Search.move(edit self, point: Size, scanned: Height, tolerance: Size, depths:
   replace(edit @floor.heights[point], height) != height or had_slack
 }
 
-// `found` is the survey of the scanned floor.
-pub fn propose(scanned: Floor, found: Survey, standard: Standard, depths: Depths) -> Repair {
+// A floor that passes is left as it is.
+pub fn propose(scanned: Floor, standard: Standard, depths: Depths) -> Repair {
+  check = survey.whole_floor(scanned, standard)
+  if check.passes() {
+    is_troubled = List.filled(scanned.heights.size, false)
+    return Repair { check, floor: scanned, recheck: check, is_troubled }
+  }
+
   var search = Search {
     floor: scanned,
     votes: List.filled(scanned.heights.size, Votes {}),
@@ -129,7 +140,7 @@ pub fn propose(scanned: Floor, found: Survey, standard: Standard, depths: Depths
   }
 
   layout = Layout(scanned, standard.reach)
-  var failures = found.failures, fewest = failures.size, idle_rounds = 0
+  var failures = check.failures, fewest = failures.size, idle_rounds = 0
   while idle_rounds < patience {
     var has_changed = false
     points = search.collect_votes(failures, scanned, standard, depths)
@@ -155,5 +166,5 @@ pub fn propose(scanned: Floor, found: Survey, standard: Standard, depths: Depths
     }
   }
 
-  Repair { floor: take search.floor, recheck, is_troubled }
+  Repair { check, floor: take search.floor, recheck, is_troubled }
 }

@@ -2,7 +2,7 @@ import ./model
 import ./samples { floor_of }
 
 fn repair_of(floor: Floor, standard: Standard, grind: Depth, fill: Depth) -> Repair {
-  propose(floor, survey.whole_floor(floor, standard), standard, Depths { grind, fill })
+  propose(floor, standard, Depths { grind, fill })
 }
 
 // A sloping floor with a round hump or dip of this height in the middle.
@@ -25,19 +25,19 @@ test "stays within the depths, and its verdict is the model's" (seed: u32, grind
   }
 
   measured = model.measure_all(repair.floor, standard.reach.straight, standard.reach.diagonal)
-  expect repair.is_sufficient() == measured.all(each => each.gap <= standard.tolerance)
+  expect (repair.verdict() != :insufficient) == measured.all(each => each.gap <= standard.tolerance)
   expect repair.recheck.placements == measured.size
 }
 
 test "a floor that passes is left alone" {
   repair = repair_of(blemished(-30, 2), usual, 50, 150)
-  expect repair.is_sufficient() and repair.floor == blemished(-30, 2)
+  expect repair.verdict() == :passes and repair.floor == blemished(-30, 2)
 }
 
 test "a lone spike is ground and a lone pit is filled, and nothing else is touched" {
   floor = blemished(each(50, -80), 1)
   repair = repair_of(floor, usual, 50, 150)
-  expect repair.is_sufficient()
+  expect repair.verdict() == :sufficient
   for point, height in floor.heights {
     expect (repair.floor.heights[point] == height) == (point != 10 * 21 + 10)
   }
@@ -45,15 +45,16 @@ test "a lone spike is ground and a lone pit is filled, and nothing else is touch
 
 test "humps and dips are repaired, even by only grinding or only filling" {
   (grind, fill) = each((50, 150), (0, 150), (100, 0))
-  expect repair_of(blemished(each(70, -70), 3), usual, Depth(grind), Depth(fill)).is_sufficient()
+  expect repair_of(blemished(each(70, -70), 3), usual, Depth(grind), Depth(fill)).verdict()
+    == :sufficient
 }
 
 test "a pit that's deeper than the depths can mend isn't called repaired" {
-  expect not repair_of(blemished(-231, 1), usual, 50, 150).is_sufficient()
+  expect repair_of(blemished(-231, 1), usual, 50, 150).verdict() == :insufficient
 }
 
 test "a repair stays inside the range that a scan can hold" {
   edge = each(max_height, -max_height)
   floor = floor_of(1, 9, (_, column) => if column < 5 { edge } else { edge - edge / 1000 * column })
-  expect repair_of(floor, usual, max_height, max_height).is_sufficient()
+  expect repair_of(floor, usual, max_height, max_height).verdict() == :sufficient
 }

@@ -3,10 +3,11 @@ import ./bar { Profile, Rest }
 import ./floor { Floor }
 import ./patches { Patch, Tally }
 import ./placement { Placement }
-import ./repair { Depths, Repair }
+import ./plan { Plan }
+import ./repair { Depths, Repair, Verdict }
 import ./survey { Failure, Standard, Survey }
 import ./units { Length, millimeters }
-import ./work { Amount, Work }
+import ./work { Amount }
 
 fn point_text(placement: Placement, steps: Int) -> Text {
   (row, column) = placement.after(steps)
@@ -29,23 +30,9 @@ pub fn working(placement: Placement, profile: Profile, rest: Rest) -> Text {
     """
 }
 
-pub fn heading(floor: Floor, spacing: Length, bar: Length, standard: Standard) -> Text {
-  """
-    Floor     {floor.rows.with_noun("row", "rows")} by {floor.columns.with_noun("column", "columns")}, {spacing} mm apart
-    Bar       {bar} mm, over {standard.reach.straight + 1} points, or {standard.reach.diagonal + 1} on a diagonal
-    Passes    a gap of up to {gap_text(standard.tolerance)}
-
-    """
-}
-
-pub fn summary(survey: Survey) -> Text {
+fn summary(survey: Survey) -> Text {
   counts = "{survey.failures.size.with_commas()} of {survey.placements.with_commas()}"
   "{counts} placements fail, and the widest gap is {gap_text(survey.widest_gap)}"
-}
-
-// A line for each failure, whose position `--at` accepts.
-pub fn failure_line(label: Str, failure: Failure, floor: Floor) -> Text {
-  "{label} {failure.placement(floor)} gap {failure.gap}\n"
 }
 
 fn liters(amount: Amount, spacing: Length) -> Text {
@@ -58,31 +45,12 @@ fn amount_text(amount: Amount) -> Text {
   "{amount.points.with_noun("point", "points")}, up to {millimeters(amount.deepest)} deep"
 }
 
-pub fn repair_summary(repair: Repair, work: Work, depths: Depths, spacing: Length) -> Text {
-  verdict = if repair.is_sufficient() {
-    "The floor FAILS as it is. This repair is SUFFICIENT."
-  } else {
-    "The floor FAILS as it is, and STILL FAILS after this repair. No passing one was found."
-  }
-
-  """
-    Grind     {amount_text(work.grind)} ({millimeters(depths.grind)} allowed)
-    Fill      {amount_text(work.fill)} ({millimeters(depths.fill)} allowed)
-    Filler    {liters(work.fill, spacing)}, with nothing added for waste
-    Recheck   {summary(repair.recheck)}
-    Verdict   {verdict}
-
-    """
-}
-
-pub const pass_verdict = "Verdict   The floor PASSES, and needs no filler.\n"
-
 fn tally_text(tally: Tally, floor: Floor) -> Text {
   worst = tally.worst else return "none"
   "{tally.count.with_commas()}, the worst at {worst.placement(floor)} with gap {gap_text(Size(worst.gap))}"
 }
 
-pub fn patch_text(number: Int, patch: Patch, floor: Floor, spacing: Length) -> Text {
+fn patch_text(number: Int, patch: Patch, floor: Floor, spacing: Length) -> Text {
   filler = if patch.work.fill.points == 0 { "" } else { ", {liters(patch.work.fill, spacing)}" }
   """
     Patch {number}: rows {patch.top + 1} to {patch.bottom + 1}, columns {patch.left + 1} to {patch.right + 1}
@@ -92,4 +60,74 @@ pub fn patch_text(number: Int, patch: Patch, floor: Floor, spacing: Length) -> T
       Remaining {tally_text(patch.after, floor)}
 
     """
+}
+
+table verdict_text(verdict: Verdict) -> Str {
+  :passes       => "The floor PASSES as it is."
+  :sufficient   => "The floor FAILS as it is. This repair is SUFFICIENT."
+  :insufficient => "The floor FAILS, and STILL FAILS after this repair. No passing one was found."
+}
+
+// What the user asked for. `cell_size` is the number of points along the side of a plan's mark.
+pub data Request {
+  spacing: Length,
+  bar: Length,
+  standard: Standard,
+  depths: Depths,
+  cell_size: Size,
+} where cell_size > 0
+
+fn heading(floor: Floor, request: Request) -> Text {
+  reach = request.standard.reach
+  size = "{floor.rows.with_noun("row", "rows")} by {floor.columns.with_noun("column", "columns")}"
+  """
+    Floor     {size}, {request.spacing} mm apart
+    Bar       {request.bar} mm, over {reach.straight + 1} points, or {reach.diagonal + 1} on a diagonal
+    Passes    a gap of up to {gap_text(request.standard.tolerance)}
+
+    """
+}
+
+fn repair_summary(scanned: Floor, repair: Repair, request: Request) -> Text {
+  total = work.between(scanned, repair.floor)
+  """
+    Grind     {amount_text(total.grind)} ({millimeters(request.depths.grind)} allowed)
+    Fill      {amount_text(total.fill)} ({millimeters(request.depths.fill)} allowed)
+    Filler    {liters(total.fill, request.spacing)}, with nothing added for waste
+    Recheck   {summary(repair.recheck)}
+
+    """
+}
+
+// The plan, the patches, the totals and the verdict.
+pub fn full(scanned: Floor, repair: Repair, request: Request) -> Text {
+  is_reached = survey.reached_points(scanned, request.standard.reach)
+  plan = Plan(scanned, repair, request.standard, is_reached, request.cell_size)
+  var text = "{heading(scanned, request)}\n{plan.draw(request.spacing)}\n"
+  for index, patch in patches.group(scanned, repair) {
+    text.add("{patch_text(index + 1, patch, scanned, request.spacing)}\n")
+  }
+
+  text.add("Check     {summary(repair.check)}\n")
+  if not repair.check.passes() { text.add(repair_summary(scanned, repair, request)) }
+  unreached = scanned.is_floor.count(is_so => is_so) - is_reached.count(is_so => is_so)
+  if unreached > 0 {
+    text.add("Unchecked {unreached.with_noun("point", "points")} that no bar reaches\n")
+  }
+
+  text + "Verdict   {verdict_text(repair.verdict())}\n"
+}
+
+// A line for each failure before and after the repair, with a position that `--at` accepts.
+pub fn failure_list(repair: Repair) -> Text {
+  var text = ""
+  for failure in repair.check.failures {
+    text.add("fails {failure.placement(repair.floor)} gap {failure.gap}\n")
+  }
+
+  for failure in repair.recheck.failures {
+    text.add("remains {failure.placement(repair.floor)} gap {failure.gap}\n")
+  }
+
+  text
 }

@@ -47,6 +47,26 @@ pub fn Layout.new(floor: Floor, reach: Reach) -> Layout {
   Layout { starts }
 }
 
+// For each point, whether any placement covers it. A closet may be too small for the bar.
+pub fn reached_points(floor: Floor, reach: Reach) -> List<Bool> {
+  starts = Layout(floor, reach).starts
+  var is_reached = List.filled(starts.size, false)
+
+  // How many more points the latest bar over each point goes on for.
+  var remaining = List.filled(starts.size, u16(0))
+  for direction in Direction.all {
+    (stride, span) = (floor.stride(direction), u16(reach.span(direction)))
+    for point, bits in starts {
+      left_before = if point >= stride { remaining[point - stride] } else { 0 }
+      starts_here = (bits & bit(direction)) != 0
+      remaining[point] = if starts_here { span } else { left_before.saturating_sub(1) }
+      if starts_here or left_before > 0 { is_reached[point] = true }
+    }
+  }
+
+  is_reached
+}
+
 // Adds the bars that start in `first..end`, which is at most a strip's width of one row.
 fn Survey.add_strip(
   edit self,

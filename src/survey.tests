@@ -11,10 +11,11 @@ test "finds just the model's failures, with the same gaps" (seed: u32) {
 
   named = found.failures.map(failure => {
     Placement { row, column, direction } = failure.placement(floor)
-    model.Measured { row, column, direction: direction.label, gap: failure.gap }
+    (Int(row), Int(column), direction.label, Int(failure.gap))
   })
 
-  expect named == expected.filter(each => each.gap > standard.tolerance)
+  failing = expected.filter(each => each.gap > standard.tolerance)
+  expect named == failing.map(each => (each.row, each.column, each.direction, each.gap))
 }
 
 test "a flat floor passes with no tolerance at any slope" (level: i16, down: i8, across: i8) {
@@ -52,4 +53,14 @@ test "a survey around a point finds every failure that covers it" (seed: u32, ch
       }
     }
   }
+}
+
+test "a point is reached just when some placement covers it" (seed: u32) {
+  samples.Site { floor, standard } = samples.random_site(seed)
+  var expected = List.filled(floor.heights.size, false)
+  for bar in model.measure_all(floor, standard.reach.straight, standard.reach.diagonal) {
+    for point in bar.points { expected[point] = true }
+  }
+
+  expect reached_points(floor, standard.reach) == expected
 }
