@@ -1,6 +1,11 @@
-// Groups the failures into patches, each of which can be worked as one job. A patch is a connected
-// area of floor that's under failing bars, whether before, during or after the repair.
+// Groups the failures, and the work that mends them, into patches of about a bar's length.
+//
+// The middle of the worst failing bar starts a patch. So does that of each next worst, unless a
+// patch already starts within a bar's length of it. Every point then goes to the nearest start, by
+// a walk that can't cross a wall. Joining all the bars that overlap would make most rooms a single
+// patch.
 import ./floor { Floor }
+import ./placement { Reach }
 import ./repair { Repair }
 import ./survey { Failure }
 import ./work { Work }
@@ -14,6 +19,7 @@ fn Tally.add(edit self, failure: Failure) {
   @worst = failure
 }
 
+// The bounds take in all of its work, and the middle of each of its failing bars.
 pub data Patch {
   top: Size,
   bottom: Size,
@@ -24,42 +30,93 @@ pub data Patch {
   after: Tally = Tally {},
 }
 
-// Gives `number` to all the troubled points that are connected to `seed`, even by a corner.
-fn flood(seed: Size, number: u32, scanned: Floor, repair: Repair, edit numbers: [u32]) -> Patch {
-  (top, left) = (seed / scanned.columns, seed % scanned.columns)
-  var patch = Patch { top, bottom: top, left, right: left }
-  var waiting: List<Size> = [seed]
-  numbers[seed] = number
-  while waiting.pop() is some(point) {
-    (row, column) = (point / scanned.columns, point % scanned.columns)
-    patch.bottom = max(patch.bottom, row)
-    patch.left = min(patch.left, column)
-    patch.right = max(patch.right, column)
-    patch.work.add(scanned.heights[point], repair.floor.heights[point])
-
-    for near_row in max(row - 1, 0)..min(row + 2, scanned.rows) {
-      for near_column in max(column - 1, 0)..min(column + 2, scanned.columns) {
-        neighbor = near_row * scanned.columns + near_column
-        if not repair.is_troubled[neighbor] or numbers[neighbor] != 0 { continue }
-        numbers[neighbor] = number
-        waiting.push(neighbor)
-      }
-    }
-  }
-
-  patch
+fn Patch.stretch_to(edit self, point: Size, floor: Floor) {
+  (row, column) = (point / floor.columns, point % floor.columns)
+  (@top, @bottom) = (min(@top, row), max(@bottom, row))
+  (@left, @right) = (min(@left, column), max(@right, column))
 }
 
-// Returns the patches from the top of the scan down.
-pub fn group(scanned: Floor, repair: Repair) -> List<Patch> {
+// The patch that a point is nearest to, and the number of steps to its start.
+data Nearest { patch: u32, steps: u32 }
+
+const unreached = Nearest { patch: u32.max_value(), steps: u32.max_value() }
+
+// Walks outward from `from`, up to `max_steps` from a start, taking the points that it's nearer to.
+fn spread(floor: Floor, take from: List<Size>, max_steps: u32, edit nearest: [Nearest]) {
+  var frontier = from
+  while not frontier.is_empty() {
+    var next = List<Size>()
+    for point in frontier {
+      if nearest[point].steps == max_steps { continue }
+      onward = Nearest { ..nearest[point], steps: nearest[point].steps + 1 }
+      (row, column) = (point / floor.columns, point % floor.columns)
+      for near_row in max(row - 1, 0)..min(row + 2, floor.rows) {
+        for near_column in max(column - 1, 0)..min(column + 2, floor.columns) {
+          neighbor = near_row * floor.columns + near_column
+          if nearest[neighbor].steps <= onward.steps or not floor.is_floor[neighbor] { continue }
+          nearest[neighbor] = onward
+          next.push(neighbor)
+        }
+      }
+    }
+
+    frontier = next
+  }
+}
+
+// Returns an empty patch at each start, and fills in `nearest`.
+fn divide(floor: Floor, failures: [Failure], reach: Reach, edit nearest: [Nearest]) -> List<Patch> {
+  var worst_first = copy failures
+  worst_first.sort_by_int(failure => -Int(failure.gap))
+
+  radius = u32(reach.straight)
   var patches = List<Patch>()
-  var numbers = List.filled(scanned.heights.size, u32(0))  // each point's patch, counting from 1
-  for point, is_troubled in repair.is_troubled {
-    if not is_troubled or numbers[point] != 0 { continue }
-    patches.push(flood(point, u32(patches.size + 1), scanned, repair, edit numbers))
+  for failure in worst_first {
+    start = failure.middle(floor, reach)
+    if nearest[start] != unreached { continue }
+    nearest[start] = Nearest { patch: u32(patches.size), steps: 0 }
+    spread(floor, [start], radius, edit nearest)
+    (top, left) = (start / floor.columns, start % floor.columns)
+    patches.push(Patch { top, bottom: top, left, right: left })
   }
 
-  for failure in repair.check.failures { patches[numbers[failure.start] - 1].before.add(failure) }
-  for failure in repair.recheck.failures { patches[numbers[failure.start] - 1].after.add(failure) }
+  // A repair can feather out further than the failures did.
+  var rims = List<Size>()
+  for point, found in nearest {
+    if found.steps == radius { rims.push(point) }
+  }
+
+  spread(floor, rims, unreached.steps, edit nearest)
+  patches
+}
+
+// Returns the patches, the worst first.
+pub fn group(scanned: Floor, repair: Repair, reach: Reach) -> List<Patch> {
+  var nearest = List.filled(scanned.heights.size, unreached)
+  var patches = divide(scanned, repair.check.failures, reach, edit nearest)
+
+  // All work, and so every new failure, is joined by floor to a failure that the check found.
+  for point, height in scanned.heights {
+    if repair.floor.heights[point] == height { continue }
+    edit patch = patches[nearest[point].patch]
+    patch.stretch_to(point, scanned)
+    patch.work.add(height, repair.floor.heights[point])
+  }
+
+  for failure in repair.check.failures {
+    edit patch = patches[nearest[failure.middle(scanned, reach)].patch]
+    patch.stretch_to(failure.middle(scanned, reach), scanned)
+    patch.before.add(failure)
+  }
+
+  for failure in repair.recheck.failures {
+    edit patch = patches[nearest[failure.middle(scanned, reach)].patch]
+    patch.stretch_to(failure.middle(scanned, reach), scanned)
+    patch.after.add(failure)
+  }
+
+  patches.sort_by_int(
+    patch => -Int(patch.before.worst?.gap else panic("a failure starts each patch"))
+  )
   patches
 }

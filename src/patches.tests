@@ -1,5 +1,6 @@
 import ./repair { Depths }
 import ./samples { floor_of }
+import ./scan_file
 
 fn patches_with_pits(first_column: Int, second_column: Int) -> List<Patch> {
   floor = floor_of(9, 30, (row, column) => {
@@ -15,24 +16,33 @@ fn patches_with_pits(first_column: Int, second_column: Int) -> List<Patch> {
   })
 
   standard = samples.standard(3, 2, 30)
-  group(floor, repair.propose(floor, standard, Depths { grind: 0, fill: 20 }))
+  group(floor, repair.propose(floor, standard, Depths { grind: 0, fill: 20 }), standard.reach)
 }
 
 test "pits that are far apart are separate patches, each with its own recheck" {
-  // The search spreads out around the pit that it cannot mend, so that patch starts higher up.
   [deep, shallow] = patches_with_pits(5, 22) else panic("expected two patches")
-  expect (shallow.top, shallow.bottom, shallow.left, shallow.right) == (1, 7, 2, 8)
+  expect (shallow.top, shallow.bottom, shallow.left, shallow.right) == (2, 5, 3, 6)
   expect shallow.before.count == 14 and shallow.before.worst?.gap == 40
   expect shallow.after == Tally {} and shallow.work.fill.points == 1
   expect deep.before.worst?.gap == 90 and deep.after.count > 0
 }
 
-test "pits whose failing bars meet are one patch" { expect patches_with_pits(5, 11).size == 1 }
+test "pits are one patch only if they're close" {
+  expect patches_with_pits(5, 6).size == 1
+  expect patches_with_pits(5, 11).size == 2
+}
+
+test "a patch doesn't reach through a wall" {
+  floor = scan_file.parse("0 0 -40 0 0\nx x x x x\n0 0 -50 0 0")
+  standard = samples.standard(4, 2, 30)
+  proposal = repair.propose(floor, standard, Depths { grind: 0, fill: 50 })
+  expect group(floor, proposal, standard.reach).size == 2
+}
 
 test "the patches account for every failure and all of the work" (seed: u32, grind: u8, fill: u8) {
   samples.Site { floor, standard } = samples.random_site(seed)
   proposal = repair.propose(floor, standard, Depths { grind, fill })
-  patches = group(floor, proposal)
+  patches = group(floor, proposal, standard.reach)
   expect patches.all(patch => patch.before.count > 0)
   expect patches.sum(patch => patch.before.count) == proposal.check.failures.size
   expect patches.sum(patch => patch.after.count) == proposal.recheck.failures.size

@@ -37,8 +37,8 @@ fn Cell.mark(self) -> Text {
 pub data Plan { cell_size: Size, columns: Size, cells: List<Cell> }
   where cell_size > 0 and columns > 0
 
-fn Plan.index(self, row: Int, column: Int) -> Size {
-  row / @cell_size * @columns + column / @cell_size
+fn Plan.index(self, point: Size, floor: Floor) -> Size {
+  point / floor.columns / @cell_size * @columns + point % floor.columns / @cell_size
 }
 
 pub fn Plan.new(
@@ -55,7 +55,7 @@ pub fn Plan.new(
   var plan = Plan { cell_size, columns, cells }
   for point, height in scanned.heights {
     if not scanned.is_floor[point] { continue }
-    index = plan.index(point / scanned.columns, point % scanned.columns)
+    index = plan.index(point, scanned)
     edit cell = plan.cells[index]
     cell.has_floor = true
     if not is_reached[point] { cell.is_unreached = true }
@@ -63,8 +63,7 @@ pub fn Plan.new(
   }
 
   for failure in repair.recheck.failures {
-    (row, column) = failure.placement(scanned).after(standard.reach.span(failure.direction) / 2)
-    index = plan.index(row, column)
+    index = plan.index(failure.middle(scanned, standard.reach), scanned)
     plan.cells[index].still_fails = true
   }
 

@@ -22,7 +22,6 @@ pub type Repair {
   pub readonly check: Survey,  // of the floor as it was scanned
   pub readonly floor: Floor,
   pub readonly recheck: Survey,
-  pub readonly is_troubled: List<Bool>,  // for each point, whether a bar over it ever failed
 }
 
 pub type Verdict = passes | sufficient | insufficient
@@ -128,10 +127,7 @@ fn Search.move(edit self, point: Size, scanned: Height, tolerance: Size, depths:
 // A floor that passes is left as it is.
 pub fn propose(scanned: Floor, standard: Standard, depths: Depths) -> Repair {
   check = survey.whole_floor(scanned, standard)
-  if check.passes() {
-    is_troubled = List.filled(scanned.heights.size, false)
-    return Repair { check, floor: scanned, recheck: check, is_troubled }
-  }
+  if check.passes() { return Repair { check, floor: scanned, recheck: check } }
 
   var search = Search {
     floor: scanned,
@@ -159,12 +155,5 @@ pub fn propose(scanned: Floor, standard: Standard, depths: Depths) -> Repair {
   }
 
   recheck = survey.whole_floor(search.floor, standard)
-  var is_troubled = search.pressure.map(steps => steps > 0)
-  for failure in recheck.failures {
-    for step in 0..=standard.reach.span(failure.direction) {
-      is_troubled[failure.start + step * scanned.stride(failure.direction)] = true
-    }
-  }
-
-  Repair { check, floor: take search.floor, recheck, is_troubled }
+  Repair { check, floor: take search.floor, recheck }
 }

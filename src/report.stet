@@ -104,7 +104,7 @@ pub fn full(scanned: Floor, repair: Repair, request: Request) -> Text {
   is_reached = survey.reached_points(scanned, request.standard.reach)
   plan = Plan(scanned, repair, request.standard, is_reached, request.cell_size)
   var text = "{heading(scanned, request)}\n{plan.draw(request.spacing)}\n"
-  for index, patch in patches.group(scanned, repair) {
+  for index, patch in patches.group(scanned, repair, request.standard.reach) {
     text.add("{patch_text(index + 1, patch, scanned, request.spacing)}\n")
   }
 

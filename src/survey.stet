@@ -13,6 +13,11 @@ pub fn Failure.placement(self, floor: Floor) -> Placement {
   Placement { row: @start / floor.columns, column: @start % floor.columns, direction: @direction }
 }
 
+// The point under the middle of the bar, or just before it.
+pub fn Failure.middle(self, floor: Floor, reach: Reach) -> Size {
+  @start + reach.span(@direction) / 2 * floor.stride(@direction)
+}
+
 // The failures are in order of row, then direction, then column.
 pub data Survey { placements: Size = 0, widest_gap: Size = 0, failures: List<Failure> = [] }
 
