@@ -8,9 +8,32 @@ pub type Profile = List<Height> where 3 <= it.size <= max_span + 1
 // rounded up, so that it's over a whole-number tolerance just when the exact one is.
 pub data Rest { left: Size, right: Size, deepest: Size, gap: Size }
 
+// The height of the line through `left` and `right` over the point `at`, less the floor's height
+// there, times `right - left`. It's worded apart from `clearance`, so that one slip can't be in
+// both.
+spec fn room_at(profile: [Height], left: Int, right: Int, at: Int) -> Int {
+  require 0 <= left < right < profile.size, 0 <= at < profile.size
+
+  profile[left] * (right - at) + profile[right] * (at - left) - profile[at] * (right - left)
+}
+
+// The bar has its middle between its two supports, and no point pokes through it. No space beneath
+// it is wider than `gap`, and the one at `deepest` is wider than `gap - 1`.
+pub spec fn is_true_rest(profile: [Height], rest: Rest) -> Bool {
+  rest.left < rest.right < profile.size
+    and rest.deepest < profile.size
+    and 2 * rest.left <= profile.size - 1 <= 2 * rest.right
+    and room_at(profile, rest.left, rest.right, rest.deepest)
+      > (rest.gap - 1) * (rest.right - rest.left)
+    and every at in 0..profile.size {
+      0 <= room_at(profile, rest.left, rest.right, at) <= rest.gap * (rest.right - rest.left)
+    }
+}
+
 // How far a bar through `left` and `right` is above the point `at`, times `right - left`.
 fn clearance(profile: Profile, left: Size, right: Size, at: Size) -> Int {
   require left < right < profile.size, at < profile.size
+  claim result == room_at(profile, left, right, at)
 
   rise = Int(profile[right]) - profile[left]
   (Int(profile[left]) - profile[at]) * (right - left) + (at - left) * rise
@@ -31,10 +54,14 @@ fn first_contact(profile: Profile, left: Size) -> Size {
 // Returns none if the bar would tip off these two points, or the floor would poke through it.
 fn rest_on(profile: Profile, left: Size, right: Size) -> Rest? {
   require left < right < profile.size
+  claim if result is some(rest) { is_true_rest(profile, rest) }
 
   if not (2 * left <= profile.size - 1 <= 2 * right) { return none }
   var deepest: Size = left, widest: Size = 0
   for at in 0..profile.size {
+    invariant deepest < profile.size and widest == room_at(profile, left, right, deepest)
+    invariant every done in 0..at { 0 <= room_at(profile, left, right, done) <= widest }
+
     room = clearance(profile, left, right, at)
     if room < 0 { return none }
     if room > widest { (deepest, widest) = (at, room) }
@@ -46,12 +73,21 @@ fn rest_on(profile: Profile, left: Size, right: Size) -> Rest? {
 // Lays the bar down under its own weight. If it balances on its middle point it can tip either way,
 // and this returns the way that leaves the wider gap.
 pub fn lay(profile: Profile) -> Rest {
+  claim is_true_rest(profile, result)
+
   var worst: Rest? = none
   for left in 0..=(profile.size - 1) / 2 {
+    invariant if worst is some(known) { is_true_rest(profile, known) }
+
     rest = rest_on(profile, left, first_contact(profile, left)) else continue
     if worst is some(known) and known.gap >= rest.gap { continue }
     worst = rest
   }
 
   worst else panic("a bar always comes to rest")
+}
+
+pub proof fn a_slope_leaves_no_gap(profile: Profile, start: Int, slope: Int) {
+  require every at in 0..profile.size { profile[at] == start + slope * at }
+  claim if lay(profile) returns rest { rest.gap == 0 }
 }

@@ -18,6 +18,17 @@ pub data Depths { grind: Depth, fill: Depth }
 fn Depths.lowest(self, scanned: Height) -> Height { Height(max(scanned - @grind, -max_height)) }
 fn Depths.highest(self, scanned: Height) -> Height { Height(min(scanned + @fill, max_height)) }
 
+// Only heights differ, and none by more than the depths allow.
+pub spec fn is_within(repaired: Floor, scanned: Floor, depths: Depths) -> Bool {
+  repaired.rows == scanned.rows
+    and repaired.columns == scanned.columns
+    and repaired.is_floor == scanned.is_floor
+    and repaired.heights.size == scanned.heights.size
+    and every point in 0..scanned.heights.size {
+      -depths.grind <= repaired.heights[point] - scanned.heights[point] <= depths.fill
+    }
+}
+
 pub type Repair {
   pub readonly check: Survey,  // of the floor as it was scanned
   pub readonly floor: Floor,
@@ -126,6 +137,13 @@ fn Search.move(edit self, point: Size, scanned: Height, tolerance: Size, depths:
 
 // A floor that passes is left as it is.
 pub fn propose(scanned: Floor, standard: Standard, depths: Depths) -> Repair {
+  claim is_within(result.floor, scanned, depths)
+  claim result.check == survey.whole_floor(scanned, standard)
+  claim result.recheck == survey.whole_floor(result.floor, standard)
+  claim (result.verdict() == :passes) == survey.whole_floor(scanned, standard).failures.is_empty()
+  claim (result.verdict() == :insufficient)
+    == not survey.whole_floor(result.floor, standard).failures.is_empty()
+
   check = survey.whole_floor(scanned, standard)
   if check.passes() { return Repair { check, floor: scanned, recheck: check } }
 
@@ -138,9 +156,13 @@ pub fn propose(scanned: Floor, standard: Standard, depths: Depths) -> Repair {
   layout = Layout(scanned, standard.reach)
   var failures = check.failures, fewest = failures.size, idle_rounds = 0
   while idle_rounds < patience {
+    invariant is_within(search.floor, scanned, depths)
+
     var has_changed = false
     points = search.collect_votes(failures, scanned, standard, depths)
     for point in points {
+      invariant is_within(search.floor, scanned, depths)
+
       if search.move(point, scanned.heights[point], standard.tolerance, depths) {
         has_changed = true
       }

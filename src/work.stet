@@ -12,6 +12,8 @@ fn Amount.add(edit self, depth: Size) {
 }
 
 pub fn Amount.centiliters(self, spacing: Length) -> Int {
+  claim (result - 1) * 100_000 < @total * spacing * spacing <= result * 100_000
+
   // A depth is in tenths of a millimeter, and a centiliter is 10,000 cubic millimeters.
   Int((i128(@total) * (spacing * spacing) + 99_999) / 100_000)
 }
@@ -23,10 +25,24 @@ pub fn Work.add(edit self, scanned: Height, repaired: Height) {
   if repaired < scanned { @grind.add(Size(scanned - repaired)) }
 }
 
+// The sum of the depths by which the first `count` points were raised.
+spec fn fill_before(scanned: [Height], repaired: [Height], count: Int) -> Int {
+  require 0 <= count <= scanned.size, scanned.size == repaired.size
+
+  if count == 0 { return 0 }
+  fill_before(scanned, repaired, count - 1) + max(repaired[count - 1] - scanned[count - 1], 0)
+}
+
 pub fn between(scanned: Floor, repaired: Floor) -> Work {
   require scanned.heights.size == repaired.heights.size
+  claim result.fill.total == fill_before(scanned.heights, repaired.heights, scanned.heights.size)
 
   var work = Work {}
-  for point, height in scanned.heights { work.add(height, repaired.heights[point]) }
+  for point, height in scanned.heights {
+    invariant work.fill.total == fill_before(scanned.heights, repaired.heights, point)
+
+    work.add(height, repaired.heights[point])
+  }
+
   work
 }
