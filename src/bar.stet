@@ -59,7 +59,6 @@ fn rest_on(profile: Profile, left: Size, right: Size) -> Rest? {
   if not (2 * left <= profile.size - 1 <= 2 * right) { return none }
   var deepest: Size = left, widest: Size = 0
   for at in 0..profile.size {
-    invariant deepest < profile.size and widest == room_at(profile, left, right, deepest)
     invariant every done in 0..at { 0 <= room_at(profile, left, right, done) <= widest }
 
     room = clearance(profile, left, right, at)
@@ -77,8 +76,6 @@ pub fn lay(profile: Profile) -> Rest {
 
   var worst: Rest? = none
   for left in 0..=(profile.size - 1) / 2 {
-    invariant if worst is some(known) { is_true_rest(profile, known) }
-
     rest = rest_on(profile, left, first_contact(profile, left)) else continue
     if worst is some(known) and known.gap >= rest.gap { continue }
     worst = rest

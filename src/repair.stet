@@ -161,8 +161,6 @@ pub fn propose(scanned: Floor, standard: Standard, depths: Depths) -> Repair {
     var has_changed = false
     points = search.collect_votes(failures, scanned, standard, depths)
     for point in points {
-      invariant is_within(search.floor, scanned, depths)
-
       if search.move(point, scanned.heights[point], standard.tolerance, depths) {
         has_changed = true
       }

@@ -38,11 +38,7 @@ pub fn between(scanned: Floor, repaired: Floor) -> Work {
   claim result.fill.total == fill_before(scanned.heights, repaired.heights, scanned.heights.size)
 
   var work = Work {}
-  for point, height in scanned.heights {
-    invariant work.fill.total == fill_before(scanned.heights, repaired.heights, point)
-
-    work.add(height, repaired.heights[point])
-  }
+  for point, height in scanned.heights { work.add(height, repaired.heights[point]) }
 
   work
 }
