@@ -1,9 +1,8 @@
-// Groups the failures, and the work that mends them, into patches of about a bar's length.
+// Groups the failures, and the work that mends them, into patches around the worst spots.
 //
 // The middle of the worst failing bar starts a patch. So does that of each next worst, unless a
-// patch already starts within a bar's length of it. Every point then goes to the nearest start, by
-// a walk that can't cross a wall. Joining all the bars that overlap would make most rooms a single
-// patch.
+// patch already starts nearby. Every point then goes to the nearest start, by a walk that can't
+// cross a wall. Joining all the bars that overlap would make most rooms a single patch.
 import ./floor { Floor }
 import ./placement { Reach }
 import ./repair { Repair }
@@ -69,7 +68,9 @@ fn divide(floor: Floor, failures: [Failure], reach: Reach, edit nearest: [Neares
   var worst_first = copy failures
   worst_first.sort_by_int(failure => -Int(failure.gap))
 
-  radius = u32(reach.straight)
+  // Bars that fail at opposite edges of one flaw have their middles a bar's length apart, plus the
+  // flaw's width.
+  radius = u32(reach.straight * 3 / 2)
   var patches = List<Patch>()
   for failure in worst_first {
     start = failure.middle(floor, reach)

@@ -51,3 +51,10 @@ test "the patches account for every failure and all of the work" (seed: u32, gri
   expect patches.sum(patch => patch.work.fill.total) == whole.fill.total
   expect patches.sum(patch => patch.work.grind.total) == whole.grind.total
 }
+
+test "a wide hollow is one patch, though its worst bar is off center" {
+  floor = floor_of(1, 40, (_, column) => if 18 <= column <= 21 { -60 } else { 0 })
+  standard = samples.standard(8, 5, 30)
+  proposal = repair.propose(floor, standard, Depths { grind: 50, fill: 150 })
+  expect group(floor, proposal, standard.reach).size == 1
+}
