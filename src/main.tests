@@ -116,3 +116,15 @@ test "a sloping flat floor passes, and what the bar can't reach is owned up to" 
     expect run_command("- --spacing 500 --tolerance 0", input: input) == CommandResult { stdout }
   })
 }
+
+const kitchen: [u8] = embed "../examples/kitchen.txt"
+const kitchen_report: [u8] = embed "../examples/kitchen.report"
+
+test "the README's kitchen gets the whole report that it shows" with scenarios {
+  with_tool(() => {
+    expect run_command("- --spacing 200", input: kitchen.utf8_lossy())
+      == CommandResult { exit_code: 1, stdout: kitchen_report.utf8_lossy() }
+    expect run_command("- --spacing 200 --cell 9", input: kitchen.utf8_lossy()).stdout
+      .contains("\n 1 -3-1-1-1\n10 +1+1+3-2\n")
+  })
+}
