@@ -15,3 +15,18 @@
 4. I'm never told to grind or fill deeper than I allowed.
 5. A repair is called sufficient only after the repaired floor passes every placement.
 6. The filler that I'm told to buy is enough for the plan.
+
+## Other rules
+- A floor on which the bar fits nowhere is refused, and not passed.
+- Points that no bar reaches are counted and marked, but don't stop a floor from passing.
+- A slope that the scan had to round can show a gap of up to 0.2 mm, so a finer tolerance may fail it.
+- A height with decimals, an empty cell between commas or a row of another length is refused.
+- The search gives up after 100 rounds in which the failures don't fall by a twentieth. Its last
+  attempt is still shown and saved, and may use much filler around a spot that it couldn't mend.
+- A repair never takes a point more than 10 m from zero, so that it can be read as a scan.
+- `--repaired` saves a passing floor unchanged, and refuses the path of the scan itself.
+- Patches are listed worst first. Each starts at the middle of a failing bar, and takes in the
+  failures within about one and a half bars of it. Their bounds can overlap, but their work doesn't.
+- Each point stands for a square that's one spacing wide. Each patch's filler is rounded up by
+  itself, so the patches can add up to slightly more than the total.
+- A mark on the plan shows only the deepest work in its square, and filling if there's a tie.

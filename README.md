@@ -1,3 +1,129 @@
 # straightedge
 
-Slides an imaginary straightedge over a scanned concrete floor, and marks where to grind or fill.
+Slides an imaginary straightedge over a scanned concrete floor, along every row, column and diagonal.
+It groups the failures, proposes where to grind or fill, and rechecks the floor that would result.
+
+## Running it
+
+```
+$ stet build -o tmp/straightedge
+$ tmp/straightedge examples/kitchen.txt --spacing 200
+Floor     18 rows by 31 columns, 200 mm apart
+Bar       2000 mm, over 11 points, or 8 on a diagonal
+Passes    a gap of up to 30 (3.0 mm)
+
+    1         6         11        16        21        26        31
+ 1  . . . . .+1+1+1+1+1 . . . . . . . . . . .+1 .+1+1 . . . . . .
+ 2  . . . . .+1+1+1+1 . . . . . . . . . . . . . . . . . . . . . .
+ 3  . . .+1 . .+1+1+1+1+1 . . . . . . . . . . . . . . . . . . . .
+ 4  . . .+1+1 . .-1 . .+1 . . . . . . . . . . . . . . . . . . . .
+ 5  . .+1+1 .-1-1-2-1-1+1+1 . . . . . . . . . . . . . . . . . . .
+ 6  . .+1+1+1-1-2-3-2-1+1 . .+1 . . . . . . .-1 .-1-1 . . . . . .
+ 7  . . .+1+1-1-2-3-2-1 .+1+1+1 . . . . .-1-1-1-1-1-1-1 . . . . .
+ 8  . . .+1+1 . . . . .+1+1 . . . . . .-1-1-1-1-1-1-1-1-1-1 . . .
+ 9  . . . . .+1 . . .+1+1 . . . . . . . .-1-1 .-1 . . .-1-1-1 . .
+10  . . . . .+1 . .+1 . . . . . . . .-1-1-1-1 .+1+2+1 . .-1 . . .
+11  . . . . .+1 .+1 .+1 . . .+1 . . . .-1-1 .+1+2+3+2+1 .-1-1 . .
+12  . . . . . . . . . . . . . . . . . .-1-1 .+2+3+3+3+2 .-1-1 . .
+13 ########################+1 . . . . .-2-2-1+1+2+3+3+1 .-1-2-1 .
+14 ########################+1 . . . .-1-1 . . .+1+2+1 .-1-1-1 . .
+15 ######################## . . . . . .-1-1-1-1-1 . . .-1-1-1 . .
+16 ######################## . . . . . . .-1-1-1-1-2-1-1-1-1 . . .
+17 ######################## . . . . . . . .-1-1-2-2-1-1-1-1 . . .
+18 ######################## . . . . . . . . . .-1-1-1 . . . . . .
+
+Each mark covers 200 mm square, and shows the deepest work in it.
+ -2 grind up to 2 mm   +3 fill up to 3 mm   -- or ++ over 9 mm   . leave
+ XX middle of a bar that still fails   ?? no bar reaches   ## no floor
+
+Patch 1: rows 1 to 14, columns 3 to 14
+  Failures  64, the worst at 6,3,right with gap 81 (8.1 mm)
+  Grind     16 points, up to 2.8 mm deep
+  Fill      47 points, up to 1.0 mm deep, 0.52 L
+  Remaining none
+
+Patch 2: rows 1 to 18, columns 17 to 30
+  Failures  149, the worst at 12,19,right with gap 65 (6.5 mm)
+  Grind     78 points, up to 1.4 mm deep
+  Fill      24 points, up to 2.9 mm deep, 1.21 L
+  Remaining none
+
+Check     213 of 893 placements fail, and the widest gap is 81 (8.1 mm)
+Grind     94 points, up to 2.8 mm deep (5.0 mm allowed)
+Fill      71 points, up to 2.9 mm deep (15.0 mm allowed)
+Filler    1.72 L, with nothing added for waste
+Recheck   0 of 893 placements fail, and the widest gap is 30 (3.0 mm)
+Verdict   The floor FAILS as it is. This repair is SUFFICIENT.
+```
+
+A scan is a text file, or `-` for standard input, with a line for each row of a square grid. A point
+is a height in **whole tenths of a millimeter**, within 10 m of zero, or `x` where there's no floor.
+Spaces, tabs or commas separate points, and a line that starts with `#` is a comment.
+
+| Option | Meaning | Default |
+|-|-|-|
+| `--spacing MM` | The distance between neighboring points | required |
+| `--bar MM` | The bar's length, from 2.83 to 4,000 times the spacing | 2000 |
+| `--tolerance MM` | The widest gap that passes, to one decimal place | 3 |
+| `--grind MM`, `--fill MM` | The deepest work allowed at any point. 0 rules that kind out | 5, 15 |
+| `--repaired PATH` | Save the repaired floor as a scan | |
+| `--failures` | List every failure, before (`fails`) and after (`remains`) the repair | |
+| `--cell POINTS` | Points along the side of each mark on the plan | fits a page |
+| `--at POSITION` | Only show the plain check of one position | |
+
+It exits with 0 if the floor passes, 1 if it fails and the repair is sufficient, 3 if it still fails
+after the repair, and 2 for bad input or a file that it can't read or write. With `--at`, 0 is a pass
+and 1 is a failure.
+
+## The check
+
+The bar covers as many points as fit under its length, and is laid wherever all of them are floor. It
+rests on two points that have its middle between them, with no point above it. The gap is the widest
+vertical space beneath it, rounded up to a whole tenth of a millimeter. A bar that balances on its
+middle point can tip either way, and the wider gap counts.
+
+A position is the row and column of the bar's first end, counted from 1, and one of `right`, `down`,
+`down-right` and `down-left`. `--at` measures it without the vector code, and shows its working:
+
+```
+$ tmp/straightedge examples/kitchen.txt --spacing 200 --at 6,3,right
+Bar         6,3,right, to 6,13
+Heights     182 181 185 195 208 214 202 185 170 168 165
+Rests on    6,8 and 6,13
+Widest at   6,3
+Working     214 + (165 - 214) * -5 / 5 - 182, rounded up
+Gap         81 (8.1 mm)
+```
+
+## The repair
+
+The search is a heuristic. Its repair may not be the smallest, and its finding none doesn't show that
+none exists. The verdict is about the exact heights that `--repaired` saves, which the plan only
+summarizes, and a repair usually only just passes. For a margin, ask for a smaller tolerance.
+
+## Speed
+
+The check measures 16 neighboring placements at once in vector lanes, on all cores. On four cores with
+AVX-512, a slab of 100 m by 100 m at 50 mm, with 15.6 million placements, takes 0.4 s if it passes,
+about 2 s with 100 flaws to repair, and 10 s with 1,500. The slowest case is a floor that fails
+everywhere and can't be repaired: a million points of noise take about 75 s.
+
+## What's proved and what's tested
+
+Proved, for every call that returns:
+- The plain check's bar has its middle between its supports, no point is above it, and its gap is the
+  widest space beneath it, rounded up. Heights on a straight line leave a gap of 0 at any slope.
+- The repaired floor has the scan's outline, and no point is ground or filled deeper than allowed.
+- A repair's verdict is sufficient just when the survey of the scan finds a failure, and a survey of
+  the whole repaired floor finds none. That a survey finds every failure is only tested.
+- The total of filler adds up every raised point, and is rounded up to the next 0.01 L.
+
+Checked on every call: the plain check finds a way for the bar to rest.
+
+Only tested:
+- The vector code gives the plain check's gaps, and a survey misses no placement, so that a flat
+  sloping floor passes. Both are compared with a slow model, and the built program with a check in
+  Python, up to the longest bar and the greatest heights.
+- A balanced bar is tipped the worse way.
+- The search finds repairs for ordinary humps, hollows and steps.
+- Reading and saving scans, the patches, the plan, the printed text and the exit codes.
