@@ -19,6 +19,7 @@
 ## Other rules
 - A floor on which the bar fits nowhere is refused, and not passed.
 - Points that no bar reaches are counted and marked, but don't stop a floor from passing.
+- A corridor narrower than the bar is only checked along its length, and counts as reached.
 - A slope that the scan had to round can show a gap of up to 0.2 mm, so a finer tolerance may fail it.
 - A height with decimals, an empty cell between commas or a row of another length is refused.
 - The search gives up after 100 rounds in which the failures don't fall by a twentieth. Its last
