@@ -1,10 +1,11 @@
 // A grid of scanned heights, and the lines across it that a bar can follow.
+import ./point_set { PointSet }
 import ./units { Height }
 
 // Points are numbered row by row from 0. Where there's no floor, such as in a wall, the height
 // is 0.
-pub data Floor { rows: Size, columns: Size, heights: List<Height>, is_floor: List<Bool> }
-  where heights.size == rows * columns and is_floor.size == heights.size and columns > 0
+pub data Floor { rows: Size, columns: Size, heights: List<Height>, outline: PointSet }
+  where heights.size == rows * columns and columns > 0
 
 pub table Direction | label: Str   | row_step: Int | column_step: Int {
   right             | "right"      | 0             | 1
@@ -14,7 +15,7 @@ pub table Direction | label: Str   | row_step: Int | column_step: Int {
 }
 
 pub fn Floor.has_floor_at(self, row: Int, column: Int) -> Bool {
-  0 <= row < @rows and 0 <= column < @columns and @is_floor[row * @columns + column]
+  0 <= row < @rows and 0 <= column < @columns and @outline.has(row, column)
 }
 
 // What one step in a direction adds to a point's number.

@@ -34,7 +34,7 @@ pub fn measure_all(floor: Floor, straight: Int, diagonal: Int) -> List<Measured>
         var points = List<Int>()
         for k in 0..=steps {
           (r, c) = (row + k * down, column + k * across)
-          if r < floor.rows and 0 <= c < floor.columns and floor.is_floor[r * floor.columns + c] {
+          if r < floor.rows and 0 <= c < floor.columns and floor.outline.has(r, c) {
             points.push(r * floor.columns + c)
           }
         }

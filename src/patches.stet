@@ -52,7 +52,8 @@ fn spread(floor: Floor, take from: List<Size>, max_steps: u32, edit nearest: [Ne
       for near_row in max(row - 1, 0)..min(row + 2, floor.rows) {
         for near_column in max(column - 1, 0)..min(column + 2, floor.columns) {
           neighbor = near_row * floor.columns + near_column
-          if nearest[neighbor].steps <= onward.steps or not floor.is_floor[neighbor] { continue }
+          if nearest[neighbor].steps <= onward.steps { continue }
+          if not floor.has_floor_at(near_row, near_column) { continue }
           nearest[neighbor] = onward
           next.push(neighbor)
         }

@@ -1,6 +1,7 @@
 // Draws the floor from above. A cell is a square of points, and is two characters wide so that it
 // looks square too. It shows the most urgent thing that's true of any of its points.
 import ./floor { Floor }
+import ./point_set { PointSet }
 import ./repair { Repair }
 import ./survey { Standard }
 import ./units { Length }
@@ -45,7 +46,7 @@ pub fn Plan.new(
   scanned: Floor,
   repair: Repair,
   standard: Standard,
-  is_reached: [Bool],
+  unreached: PointSet,
   cell_size: Size,
 ) -> Plan {
   require cell_size > 0
@@ -54,11 +55,12 @@ pub fn Plan.new(
   cells = List.filled(scanned.rows.ceil_div(cell_size) * columns, Cell {})
   var plan = Plan { cell_size, columns, cells }
   for point, height in scanned.heights {
-    if not scanned.is_floor[point] { continue }
+    (row, column) = (point / scanned.columns, point % scanned.columns)
+    if not scanned.has_floor_at(row, column) { continue }
     index = plan.index(point, scanned)
     edit cell = plan.cells[index]
     cell.has_floor = true
-    if not is_reached[point] { cell.is_unreached = true }
+    if unreached.has(row, column) { cell.is_unreached = true }
     cell.work.add(height, repair.floor.heights[point])
   }
 

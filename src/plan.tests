@@ -6,7 +6,7 @@ import ./samples
 fn drawn(scan: Str, depths: Depths, cell_size: Size) -> List<Text> {
   (floor, standard) = (scan_file.parse(scan), samples.standard(2, 2, 0))
   proposal = repair.propose(floor, standard, depths)
-  plan = Plan(floor, proposal, standard, survey.reached_points(floor, standard.reach), cell_size)
+  plan = Plan(floor, proposal, standard, survey.unreached_points(floor, standard.reach), cell_size)
   plan.draw(100).cut_text("\n\n").0.lines().map(line => copy line)
 }
 

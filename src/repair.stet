@@ -22,7 +22,7 @@ fn Depths.highest(self, scanned: Height) -> Height { Height(min(scanned + @fill,
 pub spec fn is_within(repaired: Floor, scanned: Floor, depths: Depths) -> Bool {
   repaired.rows == scanned.rows
     and repaired.columns == scanned.columns
-    and repaired.is_floor == scanned.is_floor
+    and repaired.outline == scanned.outline
     and repaired.heights.size == scanned.heights.size
     and every point in 0..scanned.heights.size {
       -depths.grind <= repaired.heights[point] - scanned.heights[point] <= depths.fill

@@ -18,10 +18,10 @@ const usual = samples.standard(8, 5, 30)
 test "stays within the depths, and its verdict is the model's" (seed: u32, grind: u8, fill: u8) {
   samples.Site { floor, standard } = samples.random_site(seed)
   repair = repair_of(floor, standard, grind, fill)
-  expect repair.floor.is_floor == floor.is_floor
+  expect repair.floor.outline == floor.outline
   for point, height in repair.floor.heights {
     expect -Int(grind) <= height - floor.heights[point] <= fill
-    if not floor.is_floor[point] { expect height == 0 }
+    if not floor.has_floor_at(point / floor.columns, point % floor.columns) { expect height == 0 }
   }
 
   measured = model.measure_all(repair.floor, standard.reach.straight, standard.reach.diagonal)

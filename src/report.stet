@@ -101,8 +101,8 @@ fn repair_summary(scanned: Floor, repair: Repair, request: Request) -> Text {
 
 // The plan, the patches, the totals and the verdict.
 pub fn full(scanned: Floor, repair: Repair, request: Request) -> Text {
-  is_reached = survey.reached_points(scanned, request.standard.reach)
-  plan = Plan(scanned, repair, request.standard, is_reached, request.cell_size)
+  unreached = survey.unreached_points(scanned, request.standard.reach)
+  plan = Plan(scanned, repair, request.standard, unreached, request.cell_size)
   var text = "{heading(scanned, request)}\n{plan.draw(request.spacing)}\n"
   for index, patch in patches.group(scanned, repair, request.standard.reach) {
     text.add("{patch_text(index + 1, patch, scanned, request.spacing)}\n")
@@ -110,9 +110,8 @@ pub fn full(scanned: Floor, repair: Repair, request: Request) -> Text {
 
   text.add("Check     {summary(repair.check)}\n")
   if not repair.check.passes() { text.add(repair_summary(scanned, repair, request)) }
-  unreached = scanned.is_floor.count(is_so => is_so) - is_reached.count(is_so => is_so)
-  if unreached > 0 {
-    text.add("Unchecked {unreached.with_noun("point", "points")} that no bar reaches\n")
+  if unreached.count() > 0 {
+    text.add("Unchecked {unreached.count().with_noun("point", "points")} that no bar reaches\n")
   }
 
   text + "Verdict   {verdict_text(repair.verdict())}\n"

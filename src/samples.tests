@@ -2,6 +2,7 @@
 import random
 import ./floor { Floor }
 import ./placement { Reach }
+import ./point_set { PointSet }
 import ./survey { Standard }
 import ./units { Height }
 
@@ -9,7 +10,12 @@ import ./units { Height }
 pub fn floor_of(rows: Size, columns: Size, height_at: fn(Int, Int) -> Int?) -> Floor {
   points = List.filled_by(rows * columns, i => height_at(i / columns, i % columns))
   heights = points.map(point => Height(point else 0))
-  Floor { rows, columns, heights, is_floor: points.map(point => point is not none) }
+  var outline = PointSet.empty(rows, columns)
+  for i, point in points {
+    if point is not none { outline.add(i / columns, i % columns) }
+  }
+
+  Floor { rows, columns, heights, outline }
 }
 
 pub fn standard(straight: Int, diagonal: Int, tolerance: Size) -> Standard {

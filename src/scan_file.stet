@@ -1,5 +1,6 @@
 // The text form of a floor: a line for each row, with a whole number or an x for each point.
 import ./floor { Floor }
+import ./point_set { PointSet }
 import ./units { Height }
 
 pub type ScanError =
@@ -54,13 +55,21 @@ pub fn parse(text: [u8]) -> Floor {
   }
 
   if rows == 0 { fail ScanError.no_rows }
-  Floor { rows, columns, heights, is_floor }
+  var outline = PointSet.empty(rows, columns)
+  for row in 0..rows {
+    for column in 0..columns {
+      if is_floor[row * columns + column] { outline.add(row, column) }
+    }
+  }
+
+  Floor { rows, columns, heights, outline }
 }
 
 pub fn format(floor: Floor) -> Text {
   var text = ""
   for point, height in floor.heights {
-    if floor.is_floor[point] { text.add_int(height) } else { text.push('x') }
+    is_floor = floor.has_floor_at(point / floor.columns, point % floor.columns)
+    if is_floor { text.add_int(height) } else { text.push('x') }
     text.push(if (point + 1) % floor.columns == 0 { '\n' } else { ' ' })
   }
 

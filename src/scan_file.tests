@@ -1,3 +1,5 @@
+import ./samples
+
 test "points are separated by spaces, tabs or commas" {
   scan = "\u{feff}# kitchen\r\n 1\t-2  +3 \r\n\r\n4, x ,100000"
   expect format(parse(scan)) == "1 -2 3\n4 x 100000\n"
@@ -14,13 +16,11 @@ test "a scan is refused at its first mistake" {
 test "a floor reads back as it was written" (first: [Height?; 3], more: List<[Height?; 3]>) {
   var points = copy first[..]
   for row in more { points.extend(row) }
-  floor = Floor {
-    rows: 1 + more.size,
-    columns: 3,
-    heights: points.map(point => point else 0),
-    is_floor: points.map(point => point is not none),
-  }
-
+  floor = samples.floor_of(
+    1 + more.size,
+    3,
+    (row, column) => points[3 * row + column].map(height => Int(height)),
+  )
   expect parse(format(floor)) == floor
 }
 

@@ -2,6 +2,7 @@
 import parallel
 import ./floor { Direction, Floor }
 import ./placement { Placement, Reach }
+import ./point_set { PointSet }
 import ./strip
 
 // What a floor is held to: no gap wider than `tolerance`, under a bar of this reach.
@@ -25,51 +26,30 @@ pub fn Survey.passes(self) -> Bool { @failures.is_empty() }
 
 // Where the bar fits. That depends only on the floor's outline, so a repair doesn't change it.
 pub type Layout {
-  starts: List<u8>,  // for each point, a bit for each direction in which a bar can start there
+  starts: List<PointSet>,  // for each direction, the points at which a bar can start
 }
 
 fn bit(direction: Direction) -> u8 { u8(1) << Int(direction) }
 
-pub fn Layout.new(floor: Floor, reach: Reach) -> Layout {
-  var starts = List.filled(floor.heights.size, u8(0))
-
-  // How many points of unbroken floor lie ahead of each point, itself included, up to a bar's
-  // worth.
-  var ahead = List.filled(floor.heights.size, u16(0))
-  for direction in Direction.all {
-    (stride, needed) = (floor.stride(direction), u16(reach.span(direction) + 1))
-    for row in reverse 0..floor.rows {
-      for column in reverse 0..floor.columns {
-        point = row * floor.columns + column
-        if not floor.is_floor[point] { continue }
-        goes_on = floor.has_floor_at(row + direction.row_step, column + direction.column_step)
-        ahead[point] = if goes_on { min(ahead[point + stride] + 1, needed) } else { 1 }
-        if ahead[point] == needed { starts[point] |= bit(direction) }
-      }
-    }
-  }
-
-  Layout { starts }
+fn bar_starts(floor: Floor, reach: Reach, direction: Direction) -> PointSet {
+  floor.outline.line_starts(direction.row_step, direction.column_step, reach.span(direction) + 1)
 }
 
-// For each point, whether any placement covers it. A closet may be too small for the bar.
-pub fn reached_points(floor: Floor, reach: Reach) -> List<Bool> {
-  starts = Layout(floor, reach).starts
-  var is_reached = List.filled(starts.size, false)
+pub fn Layout.new(floor: Floor, reach: Reach) -> Layout {
+  Layout { starts: parallel.map(Direction.all, direction => bar_starts(floor, reach, direction)) }
+}
 
-  // How many more points the latest bar over each point goes on for.
-  var remaining = List.filled(starts.size, u16(0))
+// The floor that no placement covers. A closet may be too small for the bar.
+pub fn unreached_points(floor: Floor, reach: Reach) -> PointSet {
+  var unreached = copy floor.outline
   for direction in Direction.all {
-    (stride, span) = (floor.stride(direction), u16(reach.span(direction)))
-    for point, bits in starts {
-      left_before = if point >= stride { remaining[point - stride] } else { 0 }
-      starts_here = (bits & bit(direction)) != 0
-      remaining[point] = if starts_here { span } else { left_before.saturating_sub(1) }
-      if starts_here or left_before > 0 { is_reached[point] = true }
-    }
+    starts = bar_starts(floor, reach, direction)
+    size = reach.span(direction) + 1
+    unreached.remove_all(starts.lines_from(direction.row_step, direction.column_step, size))
+    if unreached.count() == 0 { break }
   }
 
-  is_reached
+  unreached
 }
 
 // Adds the bars that start in `first..end`, which is at most a strip's width of one row.
@@ -82,8 +62,8 @@ fn Survey.add_strip(
   first: Size,
   end: Size,
 ) {
-  starts = layout.starts[first..end]
-  if not starts.any(bits => (bits & bit(direction)) != 0) { return }
+  starts = layout.starts[Int(direction)].bits_at(first / floor.columns, first % floor.columns)
+  if u16.wrap(starts) == 0 { return }
 
   // Lanes where no bar fits measure whatever heights they meet, and are ignored. Only at the very
   // end of the scan would they run out of heights.
@@ -91,8 +71,8 @@ fn Survey.add_strip(
   heights = floor.heights[first..]
   has_room = span * stride + strip.width <= heights.size
   gaps: [i32; strip.width]? = if has_room { strip.gaps(heights, stride, span) } else { none }
-  for k, bits in starts {
-    if (bits & bit(direction)) == 0 { continue }
+  for k in 0..end - first {
+    if ((starts >> k) & 1) == 0 { continue }
     gap = if gaps is some(found) { found[k] } else { strip.plain_gap(heights[k..], stride, span) }
     @placements += 1
     @widest_gap = max(@widest_gap, Size(gap))

@@ -62,5 +62,11 @@ test "a point is reached just when some placement covers it" (seed: u32) {
     for point in bar.points { expected[point] = true }
   }
 
-  expect reached_points(floor, standard.reach) == expected
+  unreached = unreached_points(floor, standard.reach)
+  for point, is_reached in expected {
+    (row, column) = (point / floor.columns, point % floor.columns)
+    expect unreached.has(row, column) == (floor.has_floor_at(row, column) and not is_reached)
+  }
+
+  expect unreached.count() + expected.count(is_reached => is_reached) == floor.outline.count()
 }

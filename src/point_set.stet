@@ -1,0 +1,94 @@
+// A set of a grid's points, with a bit for each, so that 64 of them are handled at once.
+
+// A row has at least this many spare bits after it, which are never set. So a line of points can't
+// run on into another row, and neither can 16 neighbors of which one is on the grid.
+const min_spare_bits = 16
+
+pub data PointSet { words_per_row: Size, words: List<u64> }
+
+pub fn words_for(columns: Size) -> Size { (columns + min_spare_bits).ceil_div(64) }
+
+pub fn PointSet.empty(rows: Size, columns: Size) -> PointSet {
+  PointSet { words_per_row: words_for(columns), words: List.filled(rows * words_for(columns), 0) }
+}
+
+pub inline fn PointSet.has(self, row: Size, column: Size) -> Bool {
+  ((@words[row * @words_per_row + (column >> 6)] >> (column & 63)) & 1) != 0
+}
+
+pub inline fn PointSet.add(edit self, row: Size, column: Size) {
+  @words[row * @words_per_row + (column >> 6)] |= u64(1) << (column & 63)
+}
+
+// The 64 bits from this point on, with zeros for any that are above or below the grid.
+pub inline fn PointSet.bits_at(self, row: Int, column: Int) -> u64 {
+  word = row * @words_per_row + (column >> 6)
+  joined(@words.get(word) else 0, @words.get(word + 1) else 0, column)
+}
+
+// The 64 bits of two neighboring words that start at the bit `offset % 64` of the lower.
+inline fn joined(low: u64, high: u64, offset: Int) -> u64 {
+  (low >> (offset & 63)) | ((high <<% 1) <<% (63 - (offset & 63)))
+}
+
+pub simd fn PointSet.count(self) -> Size {
+  var count: Size = 0
+  for word in @words { count += word.count_ones() }
+  count
+}
+
+pub simd fn PointSet.remove_all(edit self, other: PointSet) {
+  require other.words.size == @words.size
+
+  for index, edit word in @words { word &= ~other.words[index] }
+}
+
+// Makes each bit of `into` the bit of `words` that is `offset` further on, or 0 if there's none.
+simd fn shift(words: [u64], offset: Int, edit into: [u64]) {
+  require into.size == words.size
+
+  skip = offset >> 6
+  from = max(-skip, 0).clamp(0, words.size)
+  to = (words.size - 1 - skip).clamp(from, words.size)
+  if from < to {
+    (low, high) = (words[from + skip..to + skip], words[from + skip + 1..to + skip + 1])
+    for index, edit word in into[from..to] { word = joined(low[index], high[index], offset) }
+  }
+
+  for (start, end) in [(0, from), (to, words.size)] {
+    for index in start..end {
+      into[index] =
+        joined(words.get(index + skip) else 0, words.get(index + skip + 1) else 0, offset)
+    }
+  }
+}
+
+type Quantifier = all | any
+
+// The points for which all, or any, of the `size` points from there on are in the set, when each is
+// `stride` bits after the last. Each pass doubles the number that have been looked at.
+simd fn PointSet.look_ahead(self, stride: Int, size: Size, quantifier: Quantifier) -> PointSet {
+  var words = copy @words, ahead = List.filled(@words.size, u64(0)), seen = 1
+  while seen < size {
+    steps = min(seen, size - seen)
+    shift(words, steps * stride, edit ahead)
+    match quantifier {
+      :all => for index, edit word in words { word &= ahead[index] }
+      :any => for index, edit word in words { word |= ahead[index] }
+    }
+
+    seen += steps
+  }
+
+  PointSet { words_per_row: @words_per_row, words }
+}
+
+// The points at which a line of `size` points can start, and stay in the set.
+pub fn PointSet.line_starts(self, row_step: Int, column_step: Int, size: Size) -> PointSet {
+  @look_ahead(row_step * @words_per_row * 64 + column_step, size, :all)
+}
+
+// The points of the lines that start in the set. Each line has to stay on the grid.
+pub fn PointSet.lines_from(self, row_step: Int, column_step: Int, size: Size) -> PointSet {
+  @look_ahead(-(row_step * @words_per_row * 64 + column_step), size, :any)
+}

@@ -1,0 +1,27 @@
+fn row_with(columns: Size, has: fn(Int) -> Bool) -> PointSet {
+  var set = PointSet.empty(1, columns)
+  for column in 0..columns {
+    if has(column) { set.add(0, column) }
+  }
+
+  set
+}
+
+test "bits are read across words, and are zeros off the grid" {
+  set = row_with(130, column => column is 0 | 63 | 64 | 129)
+  expect set.count() == 4 and set.has(0, 64) and not set.has(0, 65)
+  expect set.bits_at(0, 62) == 0b110 and set.bits_at(0, 128) == 0b10
+  expect set.bits_at(0, -2) == 0b100 and set.bits_at(each(-2, 1), 0) == 0
+}
+
+test "lines of any size stop at a hole and at the edge" (hole: u8, extra: u8) {
+  size = 1 + Int(extra)
+  set = row_with(300, column => column != hole)
+  starts = set.line_starts(0, 1, size)
+  expect starts == row_with(300, column => column + size <= 300 and not (0 <= hole - column < size))
+  expect starts.lines_from(0, 1, size) == row_with(300, column => if column < hole {
+    hole >= size
+  } else {
+    hole < min(column, 300 - size)
+  })
+}
