@@ -10,7 +10,7 @@ import ./units { Height, Span }
 
 pub const width = 16
 
-type Lanes = [i32; width]
+pub type Lanes = [i32; width]
 
 // A contact is a point's height and its step along the bar in one number, so that a single blend
 // keeps both.
