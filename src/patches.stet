@@ -95,7 +95,8 @@ fn divide(floor: Floor, failures: [Failure], reach: Reach, edit nearest: [Neares
 // Returns the patches, the worst first.
 pub fn group(scanned: Floor, repair: Repair, reach: Reach) -> List<Patch> {
   var nearest = List.filled(scanned.heights.size, unreached)
-  var patches = divide(scanned, repair.check.failures, reach, edit nearest)
+  failures = repair.check.failures(scanned)
+  var patches = divide(scanned, failures, reach, edit nearest)
 
   // All work, and so every new failure, is joined by floor to a failure that the check found.
   for point, height in scanned.heights {
@@ -105,13 +106,13 @@ pub fn group(scanned: Floor, repair: Repair, reach: Reach) -> List<Patch> {
     patch.work.add(height, repair.floor.heights[point])
   }
 
-  for failure in repair.check.failures {
+  for failure in failures {
     edit patch = patches[nearest[failure.middle(scanned, reach)].patch]
     patch.stretch_to(failure.middle(scanned, reach), scanned)
     patch.before.add(failure)
   }
 
-  for failure in repair.recheck.failures {
+  for failure in repair.recheck.failures(scanned) {
     edit patch = patches[nearest[failure.middle(scanned, reach)].patch]
     patch.stretch_to(failure.middle(scanned, reach), scanned)
     patch.after.add(failure)

@@ -64,7 +64,7 @@ pub fn Plan.new(
     cell.work.add(height, repair.floor.heights[point])
   }
 
-  for failure in repair.recheck.failures {
+  for failure in repair.recheck.failures(scanned) {
     index = plan.index(failure.middle(scanned, standard.reach), scanned)
     plan.cells[index].still_fails = true
   }

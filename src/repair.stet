@@ -140,9 +140,9 @@ pub fn propose(scanned: Floor, standard: Standard, depths: Depths) -> Repair {
   claim is_within(result.floor, scanned, depths)
   claim result.check == survey.whole_floor(scanned, standard)
   claim result.recheck == survey.whole_floor(result.floor, standard)
-  claim (result.verdict() == :passes) == survey.whole_floor(scanned, standard).failures.is_empty()
+  claim (result.verdict() == :passes) == survey.whole_floor(scanned, standard).runs.is_empty()
   claim (result.verdict() == :insufficient)
-    == not survey.whole_floor(result.floor, standard).failures.is_empty()
+    == not survey.whole_floor(result.floor, standard).runs.is_empty()
 
   check = survey.whole_floor(scanned, standard)
   if check.passes() { return Repair { check, floor: scanned, recheck: check } }
@@ -154,7 +154,7 @@ pub fn propose(scanned: Floor, standard: Standard, depths: Depths) -> Repair {
   }
 
   layout = Layout(scanned, standard.reach)
-  var failures = check.failures, fewest = failures.size, idle_rounds = 0
+  var failures = check.failures(scanned), fewest = failures.size, idle_rounds = 0
   while idle_rounds < patience {
     invariant is_within(search.floor, scanned, depths)
 

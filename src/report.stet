@@ -31,7 +31,7 @@ pub fn working(placement: Placement, profile: Profile, rest: Rest) -> Text {
 }
 
 fn summary(survey: Survey) -> Text {
-  counts = "{survey.failures.size.with_commas()} of {survey.placements.with_commas()}"
+  counts = "{survey.failure_count().with_commas()} of {survey.placements.with_commas()}"
   "{counts} placements fail, and the widest gap is {gap_text(survey.widest_gap)}"
 }
 
@@ -120,11 +120,11 @@ pub fn full(scanned: Floor, repair: Repair, request: Request) -> Text {
 // A line for each failure before and after the repair, with a position that `--at` accepts.
 pub fn failure_list(repair: Repair) -> Text {
   var text = ""
-  for failure in repair.check.failures {
+  for failure in repair.check.failures(repair.floor) {
     text.add("fails {failure.placement(repair.floor)} gap {failure.gap}\n")
   }
 
-  for failure in repair.recheck.failures {
+  for failure in repair.recheck.failures(repair.floor) {
     text.add("remains {failure.placement(repair.floor)} gap {failure.gap}\n")
   }
 

@@ -1,9 +1,12 @@
 // Slides the bar over the whole floor, and collects the placements that fail.
+import masks
 import parallel
+import ./band { Band, Stretch }
 import ./floor { Direction, Floor }
 import ./placement { Placement, Reach }
 import ./point_set { PointSet }
-import ./strip
+import ./strip { Lanes, width }
+import ./sweep
 
 // What a floor is held to: no gap wider than `tolerance`, under a bar of this reach.
 pub data Standard { reach: Reach, tolerance: Size }
@@ -19,10 +22,54 @@ pub fn Failure.middle(self, floor: Floor, reach: Reach) -> Size {
   @start + reach.span(@direction) / 2 * floor.stride(@direction)
 }
 
-// The failures are in order of row, then direction, then column.
-pub data Survey { placements: Size = 0, widest_gap: Size = 0, failures: List<Failure> = [] }
+// Failures that are close together in one band. `lanes` has a bit for each failing bar, at each
+// step from `from` on, and neither its first nor its last step is empty.
+pub data Run { band: Band, from: Int, lanes: List<u16>, gaps: List<i32> = [] }
 
-pub fn Survey.passes(self) -> Bool { @failures.is_empty() }
+pub fn Run.stretch(self) -> Stretch {
+  Stretch { band: @band, from: @from, to: @from + @lanes.size }
+}
+
+// Passes `visit` the row and column at which each failing bar starts, and its gap.
+pub inline fn Run.each_failure(self, visit: fn(Int, Int, i32)) {
+  var index: Size = 0
+  for offset, lanes in @lanes {
+    var rest = u64(lanes)
+    while rest != 0 {
+      (row, column) = @band.point(@from + offset, masks.first_set_bit(rest))
+      visit(row, column, @gaps[index])
+      (index, rest) = (index + 1, masks.clear_first_set_bit(rest))
+    }
+  }
+}
+
+pub data Survey { placements: Size = 0, widest_gap: Size = 0, runs: List<Run> = [] }
+
+pub fn Survey.passes(self) -> Bool { @runs.is_empty() }
+
+pub fn Survey.failure_count(self) -> Size { @runs.sum(run => run.gaps.size) }
+
+// Failures are listed in order of row, then direction, then column.
+pub fn Failure.rank(self, floor: Floor) -> Int {
+  (@start / floor.columns * 3 + Int(@direction)) * floor.columns + @start
+}
+
+pub fn Survey.failures(self, floor: Floor) -> List<Failure> {
+  var failures = List<Failure>()
+  failures.reserve_exact(@failure_count())
+  for run in @runs {
+    run.each_failure((row, column, gap) => {
+      failures.push(Failure {
+        start: row * floor.columns + column,
+        direction: run.band.direction,
+        gap,
+      })
+    })
+  }
+
+  failures.sort_by_int(failure => failure.rank(floor))
+  failures
+}
 
 // Where the bar fits. That depends only on the floor's outline, so a repair doesn't change it.
 pub type Layout {
@@ -52,8 +99,10 @@ pub fn unreached_points(floor: Floor, reach: Reach) -> PointSet {
   unreached
 }
 
+data Found { placements: Size = 0, widest_gap: Size = 0, failures: List<Failure> = [] }
+
 // Adds the bars that start in `first..end`, which is at most a strip's width of one row.
-fn Survey.add_strip(
+fn Found.add_strip(
   edit self,
   floor: Floor,
   layout: Layout,
@@ -102,8 +151,8 @@ fn Selection.add_crossing(edit self, floor: Floor, reach: Reach, row: Size, colu
   }
 }
 
-fn survey_row(floor: Floor, layout: Layout, standard: Standard, row: Size, strips: [u8]) -> Survey {
-  var found = Survey {}
+fn survey_row(floor: Floor, layout: Layout, standard: Standard, row: Size, strips: [u8]) -> Found {
+  var found = Found {}
   for direction in Direction.all {
     for index, bits in strips {
       if (bits & bit(direction)) == 0 { continue }
@@ -116,13 +165,13 @@ fn survey_row(floor: Floor, layout: Layout, standard: Standard, row: Size, strip
   found
 }
 
-fn survey_strips(floor: Floor, layout: Layout, standard: Standard, selection: Selection) -> Survey {
+fn survey_strips(floor: Floor, layout: Layout, standard: Standard, selection: Selection) -> Found {
   parts = parallel.filled_by(floor.rows, row => {
     strips = selection.strips[row * selection.per_row..(row + 1) * selection.per_row]
     survey_row(floor, layout, standard, row, strips)
   })
 
-  var total = Survey {}
+  var total = Found {}
   for part in parts {
     total.placements += part.placements
     total.widest_gap = max(total.widest_gap, part.widest_gap)
@@ -132,9 +181,90 @@ fn survey_strips(floor: Floor, layout: Layout, standard: Standard, selection: Se
   total
 }
 
+// A run ends at this many steps in a row with no failure.
+const run_break = 16
+
+// Groups a stretch's failing lanes into runs, which have no gaps yet.
+fn runs_in(stretch: Stretch, failing: [u16]) -> List<Run> {
+  var runs = List<Run>(), at: Size = 0
+  while failing[at..].find_where(lanes => lanes != 0) is some(skipped) {
+    start = at + skipped
+    var end = start + 1
+    at = end
+    while at < min(failing.size, end + run_break) {
+      end = if failing[at] != 0 { at + 1 } else { end }
+      at += 1
+    }
+
+    runs.push(Run {
+      band: stretch.band,
+      from: stretch.from + start,
+      lanes: copy failing[start..end],
+    })
+  }
+
+  runs
+}
+
+fn Run.keep_gaps(edit self, gaps: [Lanes]) {
+  @gaps.reserve_exact(@lanes.sum(lanes => lanes.count_ones()))
+  for offset, lanes in @lanes {
+    var rest = u64(lanes)
+    while rest != 0 {
+      @gaps.push(gaps[offset][masks.first_set_bit(rest)])
+      rest = masks.clear_first_set_bit(rest)
+    }
+  }
+}
+
+// Measures the bars that start in a stretch, and lie within the floor's area.
+simd fn measure(stretch: Stretch, floor: Floor, layout: Layout, standard: Standard) -> Survey {
+  fits = stretch.lanes_in(layout.starts[Int(stretch.band.direction)])
+  span = standard.reach.span(stretch.band.direction)
+  gaps = sweep.gaps(Stretch { ..stretch, to: stretch.to + span }.heights(floor), span, fits)
+
+  tolerance = i32.of(standard.tolerance) else i32.max_value()
+  var failing = List.filled(gaps.size, u16(0)), widest: Lanes = [0; width]
+  for offset, row in gaps {
+    failing[offset] = masks.bitmask_x16(k => row[k] > tolerance)
+    for k in 0..width { widest[k] = max(widest[k], row[k]) }
+  }
+
+  var runs = runs_in(stretch, failing)
+  for edit run in runs { run.keep_gaps(gaps[run.from - stretch.from..]) }
+  Survey { widest_gap: Size(widest.max() else 0), runs }
+}
+
+// Adds the part of a stretch where a bar could start, in pieces that stay in a core's cache.
+fn add_pieces(edit pieces: List<Stretch>, stretch: Stretch, floor: Floor, reach: Reach) {
+  span = reach.span(stretch.band.direction)
+  on_floor = stretch.band.within(band.whole_area(floor))
+  starts = stretch.limited_to(on_floor.from, on_floor.to - span)
+  size = max(256, 4 * span)
+  for from in starts.from..starts.to by size { pieces.push(starts.limited_to(from, from + size)) }
+}
+
 // Checks every placement.
 pub fn whole_floor(floor: Floor, standard: Standard) -> Survey {
-  survey_strips(floor, Layout(floor, standard.reach), standard, Selection.filled(floor, 0xff))
+  (layout, area) = (Layout(floor, standard.reach), band.whole_area(floor))
+  var pieces = List<Stretch>(), placements: Size = 0
+  for direction in Direction.all {
+    count = layout.starts[Int(direction)].count()
+    if count == 0 { continue }
+    placements += count
+    (lowest, highest) = area.lines(direction)
+    for line in lowest & -width..highest + 1 by width {
+      add_pieces(edit pieces, Band.of_line(direction, line).within(area), floor, standard.reach)
+    }
+  }
+
+  var total = Survey { placements }
+  for part in take parallel.map(pieces, piece => measure(piece, floor, layout, standard)) {
+    total.widest_gap = max(total.widest_gap, part.widest_gap)
+    total.runs.append(take part.runs)
+  }
+
+  total
 }
 
 // Finds every failure whose bar covers one of these points, and perhaps others near them.

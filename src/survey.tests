@@ -9,7 +9,7 @@ test "finds just the model's failures, with the same gaps" (seed: u32) {
   expect found.placements == expected.size
   expect found.widest_gap == (expected.map(each => each.gap).max() else 0)
 
-  named = found.failures.map(failure => {
+  named = found.failures(floor).map(failure => {
     Placement { row, column, direction } = failure.placement(floor)
     (Int(row), Int(column), direction.label, Int(failure.gap))
   })
@@ -28,9 +28,10 @@ test "a flat floor passes with no tolerance at any slope" (level: i16, down: i8,
 }
 
 test "a twist that rows and columns can't see fails on the diagonals" {
-  found = whole_floor(floor_of(9, 9, (row, column) => 5 * row * column), samples.standard(8, 5, 29))
-  expect found.failures.size == 32
-  expect found.failures.all(failure => failure.direction is :down_right | :down_left)
+  floor = floor_of(9, 9, (row, column) => 5 * row * column)
+  found = whole_floor(floor, samples.standard(8, 5, 29))
+  expect found.failure_count() == 32
+  expect found.failures(floor).all(failure => failure.direction is :down_right | :down_left)
 }
 
 test "a gap that equals the tolerance passes" {
@@ -46,7 +47,7 @@ test "a survey around a point finds every failure that covers it" (seed: u32, ch
   standard = samples.standard(2 + rng.below(20), 2 + rng.below(20), 5)
   point = Int(choice) % floor.heights.size
   nearby = failures_over([point], floor, Layout(floor, standard.reach), standard)
-  for failure in whole_floor(floor, standard).failures {
+  for failure in whole_floor(floor, standard).failures(floor) {
     for steps in 0..=standard.reach.span(failure.direction) {
       if failure.start + steps * floor.stride(failure.direction) == point {
         expect nearby.has(failure)

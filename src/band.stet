@@ -1,0 +1,166 @@
+// A band is 16 neighboring lines across the floor, one for each vector lane.
+//
+// Rows are lines that are numbered by their row, and a step along one is a column. In the other
+// directions a step is a row, and a line's number is the column that it has in row 0.
+import hint
+import ./floor { Direction, Floor }
+import ./point_set { PointSet }
+import ./strip { width }
+import ./units { Height }
+
+// The rows `top..bottom` of the columns `left..right`.
+pub data Area { top: Int, bottom: Int, left: Int, right: Int }
+
+pub fn whole_area(floor: Floor) -> Area {
+  Area { top: 0, bottom: floor.rows, left: 0, right: floor.columns }
+}
+
+// The number of the line that a point is on, and its step along that line.
+pub inline fn locate(direction: Direction, row: Int, column: Int) -> (Int, Int) {
+  if direction is :right { (row, column) } else { (column - row * direction.column_step, row) }
+}
+
+// The lowest and the highest of the lines that cross an area.
+pub fn Area.lines(self, direction: Direction) -> (Int, Int) {
+  match direction {
+    :right => (@top, @bottom - 1)
+    :down => (@left, @right - 1)
+    :down_right => (@left - (@bottom - 1), @right - 1 - @top)
+    :down_left => (@left + @top, @right - 1 + @bottom - 1)
+  }
+}
+
+pub data Band { direction: Direction, first_line: Int }
+
+pub inline fn Band.of_line(direction: Direction, line: Int) -> Band {
+  Band { direction, first_line: line & -width }
+}
+
+// The row and column of one lane at one step.
+pub inline fn Band.point(self, step: Int, lane: Int = 0) -> (Int, Int) {
+  line = @first_line + lane
+  if @direction is :right { (line, step) } else { (step, line + step * @direction.column_step) }
+}
+
+// The steps `from..to` of a band. It's empty unless `from < to`.
+pub data Stretch { band: Band, from: Int, to: Int }
+
+// The steps at which a lane is inside an area that the band crosses.
+pub fn Band.within(self, area: Area) -> Stretch {
+  (first, last) = (@first_line, @first_line + width - 1)
+  (from, to) = match @direction {
+    :right => (area.left, area.right)
+    :down => (area.top, area.bottom)
+    :down_right => (max(area.top, area.left - last), min(area.bottom, area.right - first))
+    :down_left => (max(area.top, first - area.right + 1), min(area.bottom, last - area.left + 1))
+  }
+
+  Stretch { band: self, from, to }
+}
+
+pub fn Stretch.size(self) -> Size { max(@to - @from, 0) }
+
+// The steps that both have.
+pub fn Stretch.limited_to(self, from: Int, to: Int) -> Stretch {
+  Stretch { ..self, from: max(@from, from), to: min(@to, to) }
+}
+
+// Interleaves the first eight rows with the last eight.
+inline fn zip<T: Plain>(rows: [[T; width]; width]) -> [[T; width]; width] {
+  var zipped = rows
+  for i in 0..8 {
+    for k in 0..width {
+      zipped[2 * i][k] = if k % 2 == 0 { rows[i][k / 2] } else { rows[i + 8][k / 2] }
+    }
+
+    for k in 0..width {
+      zipped[2 * i + 1][k] = if k % 2 == 0 { rows[i][8 + k / 2] } else { rows[i + 8][8 + k / 2] }
+    }
+  }
+
+  zipped
+}
+
+pub inline fn transposed<T: Plain>(rows: [[T; width]; width]) -> [[T; width]; width] {
+  zip(zip(zip(zip(rows))))
+}
+
+// The 16 heights from `point` on, with zeros for any that are before or after the whole scan.
+pub inline fn heights_at(heights: [Height], point: Int) -> [Height; width] {
+  var lanes: [Height; width] = [0; width]
+  if 0 <= point <= heights.size - width {
+    for k in 0..width { lanes[k] = heights[point + k] }
+  } else {
+    lanes = heights_at_end(heights, point)
+  }
+
+  lanes
+}
+
+fn heights_at_end(heights: [Height], point: Int) -> [Height; width] {
+  hint.no_inline()
+  var lanes: [Height; width] = [0; width]
+  for k in 0..width { lanes[k] = heights.get(point + k) else 0 }
+  lanes
+}
+
+inline fn store(edit into: [Height], lanes: [Height; width]) {
+  require into.size == width
+
+  for k in 0..width { into[k] = lanes[k] }
+}
+
+// The heights in all the lanes, for one step after another. A lane that's off the grid has some
+// other point's height, or 0.
+pub simd fn Stretch.heights(self, floor: Floor) -> List<Height> {
+  var found = List.filled(@size().round_up(width) * width, Height(0))
+  (row, column) = @band.point(@from)
+  if @band.direction is :right {
+    for step in 0..@size() by width {
+      var rows: [[Height; width]; width] = [[0; width]; width]
+      for k in 0..width {
+        start = min(row + k, floor.rows - 1) * floor.columns + column
+        rows[k] = heights_at(floor.heights, start + step)
+      }
+
+      steps = transposed(rows)
+      edit block = found[step * width..step * width + width * width]
+      for k in 0..width { store(edit block[k * width..k * width + width], steps[k]) }
+    }
+  } else {
+    (start, stride) = (row * floor.columns + column, floor.stride(@band.direction))
+    for step in 0..@size() {
+      lanes = heights_at(floor.heights, start + step * stride)
+      store(edit found[step * width..step * width + width], lanes)
+    }
+  }
+
+  found.truncate(@size() * width)
+  found
+}
+
+// For each step, a bit for each lane whose point is in the set.
+pub simd fn Stretch.lanes_in(self, set: PointSet) -> List<u16> {
+  var found = List.filled(@size().round_up(width), u16(0))
+  (row, column) = @band.point(@from)
+  if @band.direction is :right {
+    for step in 0..@size() by width {
+      var lanes = [u32(0); width]
+      for lane in 0..width {
+        steps = u32.wrap(set.bits_at(row + lane, column + step))
+        for k in 0..width { lanes[k] |= ((steps >> k) & 1) << lane }
+      }
+
+      edit block = found[step..step + width]
+      for k in 0..width { block[k] = u16.wrap(lanes[k]) }
+    }
+  } else {
+    across = @band.direction.column_step
+    for step in 0..@size() {
+      found[step] = u16.wrap(set.bits_at(row + step, column + step * across))
+    }
+  }
+
+  found.truncate(@size())
+  found
+}
