@@ -6,10 +6,11 @@ import ./bar
 import ./floor { Floor }
 import ./placement { Placement, Reach }
 import ./plan
-import ./repair { Depths, Verdict }
+import ./repair { Verdict }
 import ./report
 import ./scan_file
 import ./survey { Standard }
+import ./target { Depths }
 import ./units { Depth, Length }
 
 type Tenths = Decimal(1)

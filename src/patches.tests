@@ -1,4 +1,4 @@
-import ./repair { Depths }
+import ./target { Depths }
 import ./samples { floor_of }
 import ./scan_file
 

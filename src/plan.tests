@@ -1,4 +1,4 @@
-import ./repair { Depths }
+import ./target { Depths }
 import ./scan_file
 import ./samples
 

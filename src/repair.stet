@@ -10,13 +10,7 @@
 import parallel
 import ./floor { Floor }
 import ./survey { Failure, Layout, Standard, Survey }
-import ./units { Depth, Height, max_height }
-
-// The deepest that any point may be ground or filled.
-pub data Depths { grind: Depth, fill: Depth }
-
-fn Depths.lowest(self, scanned: Height) -> Height { Height(max(scanned - @grind, -max_height)) }
-fn Depths.highest(self, scanned: Height) -> Height { Height(min(scanned + @fill, max_height)) }
+import ./target { Depths, Task, slack_steps }
 
 // Only heights differ, and none by more than the depths allow.
 pub spec fn is_within(repaired: Floor, scanned: Floor, depths: Depths) -> Bool {
@@ -44,49 +38,6 @@ pub fn Repair.verdict(self) -> Verdict {
 // The search gives up after this many rounds in which the failures don't fall by a twentieth.
 const patience = 100
 
-// A point's slack goes from the whole tolerance to nothing in this many rounds.
-const slack_steps: u8 = 10
-
-// The heights that a bar would like the floor to have.
-data Line { start: F64, slope: F64 }
-
-fn Line.at(self, step: Int) -> F64 { @start + @slope * F64(step) }
-
-fn least_squares(heights: [Height], stride: Size, span: Size) -> Line {
-  var total = 0, moment = 0
-  for step in 0..=span {
-    total += heights[step * stride]
-    moment += (2 * step - span) * heights[step * stride]
-  }
-
-  slope = 6.0 * F64(moment) / F64(span * (span + 1) * (span + 2))
-  Line { start: F64(total) / F64(span + 1) - slope * F64(span) / 2.0, slope }
-}
-
-// The best fit, raised toward any point that can't be ground down near it, and lowered toward any
-// that can't be filled up near it. Otherwise the floor would hardly move to meet such a point.
-fn target(
-  failure: Failure,
-  floor: Floor,
-  scanned: Floor,
-  standard: Standard,
-  depths: Depths,
-) -> Line {
-  (stride, span) = (floor.stride(failure.direction), standard.reach.span(failure.direction))
-  fit = least_squares(floor.heights[failure.start..], stride, span)
-
-  var above = -F64.infinity(), below = -F64.infinity()
-  for step in 0..=span {
-    offset = F64(scanned.heights[failure.start + step * stride]) - fit.at(step)
-    if offset > above { above = offset }
-    if -offset > below { below = -offset }
-  }
-
-  near = F64(standard.tolerance) / 3.0
-  lift = max(above - F64(depths.grind) - near, 0.0) - max(below - F64(depths.fill) - near, 0.0)
-  Line { ..fit, start: fit.start + lift }
-}
-
 // What the failing bars of this round want of one point.
 data Votes { total: F64 = 0.0, count: u32 = 0 }
 
@@ -97,20 +48,14 @@ type Search {
 }
 
 // Returns the points that got a vote.
-fn Search.collect_votes(
-  edit self,
-  failures: [Failure],
-  scanned: Floor,
-  standard: Standard,
-  depths: Depths,
-) -> List<Size> {
+fn Search.collect_votes(edit self, failures: [Failure], task: Task) -> List<Size> {
   floor = @floor
-  lines = parallel.map(failures, failure => target(failure, floor, scanned, standard, depths))
+  lines = parallel.map(failures, failure => task.line_for(failure, floor))
   var points = List<Size>()
   for index, failure in failures {
     line = lines[index]
-    stride = scanned.stride(failure.direction)
-    for step in 0..=standard.reach.span(failure.direction) {
+    stride = floor.stride(failure.direction)
+    for step in 0..=task.standard.reach.span(failure.direction) {
       point = failure.start + step * stride
       edit votes = @votes[point]
       if votes.count == 0 { points.push(point) }
@@ -123,21 +68,18 @@ fn Search.collect_votes(
 }
 
 // Moves a point as its votes ask, and clears them. Returns false if that changed nothing.
-fn Search.move(edit self, point: Size, scanned: Height, tolerance: Size, depths: Depths) -> Bool {
+fn Search.move(edit self, point: Size, task: Task) -> Bool {
   votes = replace(edit @votes[point], Votes {})
   had_slack = @pressure[point] < slack_steps
   if had_slack { @pressure[point] += 1 }
 
-  aim = votes.total / F64(votes.count)
-  slack = F64(tolerance) * F64(slack_steps - @pressure[point]) / F64(slack_steps)
-  wanted = F64(scanned).clamp(aim - slack, aim + slack).round()
-  height = Height(wanted.to_int_clamped(depths.lowest(scanned), depths.highest(scanned)))
+  height = task.height_for(point, votes.total / F64(votes.count), @pressure[point])
   replace(edit @floor.heights[point], height) != height or had_slack
 }
 
 // A floor that passes is left as it is.
 pub fn propose(scanned: Floor, standard: Standard, depths: Depths) -> Repair {
-  claim is_within(result.floor, scanned, depths)
+  tested claim is_within(result.floor, scanned, depths)
   claim result.check == survey.whole_floor(scanned, standard)
   claim result.recheck == survey.whole_floor(result.floor, standard)
   claim (result.verdict() == :passes) == survey.whole_floor(scanned, standard).runs.is_empty()
@@ -153,17 +95,14 @@ pub fn propose(scanned: Floor, standard: Standard, depths: Depths) -> Repair {
     pressure: List.filled(scanned.heights.size, 0),
   }
 
+  task = Task { scanned, standard, depths }
   layout = Layout(scanned, standard.reach)
   var failures = check.failures(scanned), fewest = failures.size, idle_rounds = 0
   while idle_rounds < patience {
-    invariant is_within(search.floor, scanned, depths)
-
     var has_changed = false
-    points = search.collect_votes(failures, scanned, standard, depths)
+    points = search.collect_votes(failures, task)
     for point in points {
-      if search.move(point, scanned.heights[point], standard.tolerance, depths) {
-        has_changed = true
-      }
+      if search.move(point, task) { has_changed = true }
     }
 
     if not has_changed { break }

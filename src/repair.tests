@@ -1,5 +1,7 @@
 import ./model
+import ./plain_search
 import ./samples { floor_of }
+import ./units { Depth, max_height }
 
 fn repair_of(floor: Floor, standard: Standard, grind: Depth, fill: Depth) -> Repair {
   propose(floor, standard, Depths { grind, fill })
@@ -27,6 +29,12 @@ test "stays within the depths, and its verdict is the model's" (seed: u32, grind
   measured = model.measure_all(repair.floor, standard.reach.straight, standard.reach.diagonal)
   expect (repair.verdict() != :insufficient) == measured.all(each => each.gap <= standard.tolerance)
   expect repair.recheck.placements == measured.size
+}
+
+test "gives the plain search's floor" (seed: u32, grind: u8, fill: u8) {
+  samples.Site { floor, standard } = samples.random_site(seed)
+  expect repair_of(floor, standard, grind, fill).floor
+    == plain_search.search(Task { scanned: floor, standard, depths: Depths { grind, fill } })
 }
 
 test "a floor that passes is left alone" {

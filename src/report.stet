@@ -4,8 +4,9 @@ import ./floor { Floor }
 import ./patches { Patch, Tally }
 import ./placement { Placement }
 import ./plan { Plan }
-import ./repair { Depths, Repair, Verdict }
+import ./repair { Repair, Verdict }
 import ./survey { Failure, Standard, Survey }
+import ./target { Depths }
 import ./units { Length, millimeters }
 import ./work { Amount }
 
