@@ -45,7 +45,7 @@ pub inline fn Band.point(self, step: Int, lane: Int = 0) -> (Int, Int) {
 // The steps `from..to` of a band. It's empty unless `from < to`.
 pub data Stretch { band: Band, from: Int, to: Int }
 
-// The steps at which a lane is inside an area that the band crosses.
+// The steps at which any lane is inside an area.
 pub fn Band.within(self, area: Area) -> Stretch {
   (first, last) = (@first_line, @first_line + width - 1)
   (from, to) = match @direction {
@@ -55,7 +55,8 @@ pub fn Band.within(self, area: Area) -> Stretch {
     :down_left => (max(area.top, first - area.right + 1), min(area.bottom, last - area.left + 1))
   }
 
-  Stretch { band: self, from, to }
+  (lowest, highest) = area.lines(@direction)
+  Stretch { band: self, from, to: if last < lowest or first > highest { from } else { to } }
 }
 
 pub fn Stretch.size(self) -> Size { max(@to - @from, 0) }

@@ -4,7 +4,7 @@ import ./floor { Floor }
 import ./placement { Reach }
 import ./point_set { PointSet }
 import ./survey { Standard }
-import ./units { Height }
+import ./units { Height, max_height }
 
 // A floor whose height at each row and column is `height_at`, or none where there's no floor.
 pub fn floor_of(rows: Size, columns: Size, height_at: fn(Int, Int) -> Int?) -> Floor {
@@ -37,4 +37,26 @@ pub fn random_site(seed: u32) -> Site {
   })
 
   Site { floor, standard: standard(2 + rng.below(6), 2 + rng.below(4), rng.below(40)) }
+}
+
+// A floor that may cross several bands, or be very long and thin. Its bumps can be as high as a
+// scan allows, or be of few heights, which makes for ties.
+pub fn varied_site(seed: u32) -> Site {
+  var rng = random.new(seed)
+  (rows, columns) = match rng.below(6) {
+    0 => (1 + rng.below(2), 200 + rng.below(200))
+    1 => (200 + rng.below(200), 1 + rng.below(2))
+    else => (1 + rng.below(40), 1 + rng.below(40))
+  }
+
+  (holes, flaws, noise) = (rng.below(3) * rng.below(20), 1 + rng.below(30), 1 + rng.below(3) * 6)
+  (level, scale) = ((rng.below(3) - 1) * 99_000, [1, 1, 1, 30, 2500][rng.below(5)])
+  floor = floor_of(rows, columns, (row, column) => {
+    if rng.below(1000) < holes { return none }
+    flaw = if rng.below(1000) < flaws { 20 * (rng.below(9) - 4) } else { 0 }
+    (level + row - column + scale * (rng.below(noise) + flaw)).clamp(-max_height, max_height)
+  })
+
+  straight = 2 + rng.below(1 + rng.below(24))
+  Site { floor, standard: standard(straight, 2 + rng.below(straight), 5 * rng.below(8)) }
 }

@@ -18,6 +18,17 @@ test "finds just the model's failures, with the same gaps" (seed: u32) {
   expect named == failing.map(each => (each.row, each.column, each.direction, each.gap))
 }
 
+test "finds the model's gaps on larger floors, and at any height" (seed: u32) {
+  samples.Site { floor, standard } = samples.varied_site(seed)
+  expected = model.measure_all(floor, standard.reach.straight, standard.reach.diagonal)
+  found = whole_floor(floor, standard)
+  expect found.placements == expected.size
+  expect found.failures(floor).map(failure => (Int(failure.start), Int(failure.gap)))
+    == expected
+      .filter(each => each.gap > standard.tolerance)
+      .map(each => (each.row * floor.columns + each.column, each.gap))
+}
+
 test "a flat floor passes with no tolerance at any slope" (level: i16, down: i8, across: i8) {
   floor = floor_of(12, 37, (row, column) => {
     if row == 5 and column == 9 { none } else { level + row * down + column * across }
