@@ -61,6 +61,18 @@ pub fn Band.within(self, area: Area) -> Stretch {
 
 pub fn Stretch.size(self) -> Size { max(@to - @from, 0) }
 
+// The least area of the floor that holds all of its points there.
+pub fn Stretch.area(self, floor: Floor) -> Area {
+  ((top, first_left), (last_top, last_left)) = (@band.point(@from), @band.point(@to - 1))
+  (rows, columns) = if @band.direction is :right { (width, 1) } else { (1, width) }
+  Area {
+    top,
+    bottom: min(last_top + rows, floor.rows),
+    left: max(min(first_left, last_left), 0),
+    right: min(max(first_left, last_left) + columns, floor.columns),
+  }
+}
+
 // The steps that both have.
 pub fn Stretch.limited_to(self, from: Int, to: Int) -> Stretch {
   Stretch { ..self, from: max(@from, from), to: min(@to, to) }

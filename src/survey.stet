@@ -24,7 +24,11 @@ pub fn Failure.middle(self, floor: Floor, reach: Reach) -> Size {
 
 // Failures that are close together in one band. `lanes` has a bit for each failing bar, at each
 // step from `from` on, and neither its first nor its last step is empty.
-pub data Run { band: Band, from: Int, lanes: List<u16>, gaps: List<i32> = [] }
+pub data Run { band: Band, from: Int, lanes: List<u16>, failure_count: Size, gaps: List<i32> = [] }
+
+pub fn Run.without_gaps(self) -> Run {
+  Run { band: @band, from: @from, lanes: @lanes, failure_count: @failure_count }
+}
 
 pub fn Run.stretch(self) -> Stretch {
   Stretch { band: @band, from: @from, to: @from + @lanes.size }
@@ -47,7 +51,7 @@ pub data Survey { placements: Size = 0, widest_gap: Size = 0, runs: List<Run> = 
 
 pub fn Survey.passes(self) -> Bool { @runs.is_empty() }
 
-pub fn Survey.failure_count(self) -> Size { @runs.sum(run => run.gaps.size) }
+pub fn Survey.failure_count(self) -> Size { @runs.sum(run => run.failure_count) }
 
 // Failures are listed in order of row, then direction, then column.
 pub fn Failure.rank(self, floor: Floor) -> Int {
@@ -76,8 +80,6 @@ pub type Layout {
   starts: List<PointSet>,  // for each direction, the points at which a bar can start
 }
 
-fn bit(direction: Direction) -> u8 { u8(1) << Int(direction) }
-
 fn bar_starts(floor: Floor, reach: Reach, direction: Direction) -> PointSet {
   floor.outline.line_starts(direction.row_step, direction.column_step, reach.span(direction) + 1)
 }
@@ -99,93 +101,11 @@ pub fn unreached_points(floor: Floor, reach: Reach) -> PointSet {
   unreached
 }
 
-data Found { placements: Size = 0, widest_gap: Size = 0, failures: List<Failure> = [] }
-
-// Adds the bars that start in `first..end`, which is at most a strip's width of one row.
-fn Found.add_strip(
-  edit self,
-  floor: Floor,
-  layout: Layout,
-  standard: Standard,
-  direction: Direction,
-  first: Size,
-  end: Size,
-) {
-  starts = layout.starts[Int(direction)].bits_at(first / floor.columns, first % floor.columns)
-  if u16.wrap(starts) == 0 { return }
-
-  // Lanes where no bar fits measure whatever heights they meet, and are ignored. Only at the very
-  // end of the scan would they run out of heights.
-  (stride, span) = (floor.stride(direction), standard.reach.span(direction))
-  heights = floor.heights[first..]
-  has_room = span * stride + strip.width <= heights.size
-  gaps: [i32; strip.width]? = if has_room { strip.gaps(heights, stride, span) } else { none }
-  for k in 0..end - first {
-    if ((starts >> k) & 1) == 0 { continue }
-    gap = if gaps is some(found) { found[k] } else { strip.plain_gap(heights[k..], stride, span) }
-    @placements += 1
-    @widest_gap = max(@widest_gap, Size(gap))
-    if gap > standard.tolerance { @failures.push(Failure { start: first + k, direction, gap }) }
-  }
-}
-
-// The strips to measure. Each row is cut into strips, and each has a bit for each direction.
-type Selection { per_row: Size, strips: List<u8> }
-
-fn Selection.filled(floor: Floor, bits: u8) -> Selection {
-  per_row = floor.columns.ceil_div(strip.width)
-  Selection { per_row, strips: List.filled(floor.rows * per_row, bits) }
-}
-
-// Adds every strip with a bar that could cross the strip's worth of points from `column` on.
-fn Selection.add_crossing(edit self, floor: Floor, reach: Reach, row: Size, column: Size) {
-  for direction in Direction.all {
-    for steps in 0..=reach.span(direction) {
-      (start_row, first) = Placement { row, column, direction }.after(-steps)
-      if start_row < 0 { break }
-      for start_column in [first, min(first + strip.width, floor.columns) - 1] {
-        if not (0 <= start_column < floor.columns) { continue }
-        @strips[start_row * @per_row + start_column / strip.width] |= bit(direction)
-      }
-    }
-  }
-}
-
-fn survey_row(floor: Floor, layout: Layout, standard: Standard, row: Size, strips: [u8]) -> Found {
-  var found = Found {}
-  for direction in Direction.all {
-    for index, bits in strips {
-      if (bits & bit(direction)) == 0 { continue }
-      first = row * floor.columns + index * strip.width
-      end = min(first + strip.width, (row + 1) * floor.columns)
-      found.add_strip(floor, layout, standard, direction, first, end)
-    }
-  }
-
-  found
-}
-
-fn survey_strips(floor: Floor, layout: Layout, standard: Standard, selection: Selection) -> Found {
-  parts = parallel.filled_by(floor.rows, row => {
-    strips = selection.strips[row * selection.per_row..(row + 1) * selection.per_row]
-    survey_row(floor, layout, standard, row, strips)
-  })
-
-  var total = Found {}
-  for part in parts {
-    total.placements += part.placements
-    total.widest_gap = max(total.widest_gap, part.widest_gap)
-    total.failures.extend(part.failures)
-  }
-
-  total
-}
-
 // A run ends at this many steps in a row with no failure.
 const run_break = 16
 
 // Groups a stretch's failing lanes into runs, which have no gaps yet.
-fn runs_in(stretch: Stretch, failing: [u16]) -> List<Run> {
+inline fn runs_in(stretch: Stretch, failing: [u16]) -> List<Run> {
   var runs = List<Run>(), at: Size = 0
   while failing[at..].find_where(lanes => lanes != 0) is some(skipped) {
     start = at + skipped
@@ -196,18 +116,16 @@ fn runs_in(stretch: Stretch, failing: [u16]) -> List<Run> {
       at += 1
     }
 
-    runs.push(Run {
-      band: stretch.band,
-      from: stretch.from + start,
-      lanes: copy failing[start..end],
-    })
+    lanes = failing[start..end]
+    failure_count = lanes.sum(step => step.count_ones())
+    runs.push(Run { band: stretch.band, from: stretch.from + start, lanes, failure_count })
   }
 
   runs
 }
 
 fn Run.keep_gaps(edit self, gaps: [Lanes]) {
-  @gaps.reserve_exact(@lanes.sum(lanes => lanes.count_ones()))
+  @gaps.reserve_exact(@failure_count)
   for offset, lanes in @lanes {
     var rest = u64(lanes)
     while rest != 0 {
@@ -218,7 +136,13 @@ fn Run.keep_gaps(edit self, gaps: [Lanes]) {
 }
 
 // Measures the bars that start in a stretch, and lie within the floor's area.
-simd fn measure(stretch: Stretch, floor: Floor, layout: Layout, standard: Standard) -> Survey {
+simd fn measure(
+  stretch: Stretch,
+  floor: Floor,
+  layout: Layout,
+  standard: Standard,
+  keeps_gaps: Bool,
+) -> Survey {
   fits = stretch.lanes_in(layout.starts[Int(stretch.band.direction)])
   span = standard.reach.span(stretch.band.direction)
   gaps = sweep.gaps(Stretch { ..stretch, to: stretch.to + span }.heights(floor), span, fits)
@@ -231,7 +155,10 @@ simd fn measure(stretch: Stretch, floor: Floor, layout: Layout, standard: Standa
   }
 
   var runs = runs_in(stretch, failing)
-  for edit run in runs { run.keep_gaps(gaps[run.from - stretch.from..]) }
+  if keeps_gaps {
+    for edit run in runs { run.keep_gaps(gaps[run.from - stretch.from..]) }
+  }
+
   Survey { widest_gap: Size(widest.max() else 0), runs }
 }
 
@@ -259,7 +186,10 @@ pub fn whole_floor(floor: Floor, standard: Standard) -> Survey {
   }
 
   var total = Survey { placements }
-  for part in take parallel.map(pieces, piece => measure(piece, floor, layout, standard)) {
+  for part in take parallel.map(
+    pieces,
+    piece => measure(piece, floor, layout, standard, keeps_gaps: true),
+  ) {
     total.widest_gap = max(total.widest_gap, part.widest_gap)
     total.runs.append(take part.runs)
   }
@@ -267,20 +197,38 @@ pub fn whole_floor(floor: Floor, standard: Standard) -> Survey {
   total
 }
 
-// Finds every failure whose bar covers one of these points, and perhaps others near them.
-pub fn failures_over(
-  points: [Size],
+// Starting a stretch costs about as much as measuring this many more steps of the last one.
+const steps_to_start = 8
+
+// Finds every failure that starts in one of these stretches, and perhaps others near them. The runs
+// have no gaps.
+pub fn runs_among(
+  take starts: List<Stretch>,
   floor: Floor,
   layout: Layout,
   standard: Standard,
-) -> List<Failure> {
-  var selection = Selection.filled(floor, 0)
-  var is_added = List.filled(selection.strips.size, false)
-  for point in points {
-    (row, index) = (point / floor.columns, point % floor.columns / strip.width)
-    if replace(edit is_added[row * selection.per_row + index], true) { continue }
-    selection.add_crossing(floor, standard.reach, row, index * strip.width)
+) -> List<Run> {
+  starts.sort_by_int(stretch => stretch.from)
+  starts.sort_by_int(stretch => stretch.band.first_line / width * 4 + Int(stretch.band.direction))
+  var pieces = List<Stretch>(), at: Size = 0
+  while at < starts.size {
+    var joined = copy starts[at]
+    at += 1
+    while starts.get(at) is some(next) and next.band == joined.band {
+      if next.from > joined.to + steps_to_start { break }
+      (joined.to, at) = (max(joined.to, next.to), at + 1)
+    }
+
+    add_pieces(edit pieces, joined, floor, standard.reach)
   }
 
-  survey_strips(floor, layout, standard, selection).failures
+  var runs = List<Run>()
+  for part in take parallel.map(
+    pieces,
+    piece => measure(piece, floor, layout, standard, keeps_gaps: false),
+  ) {
+    runs.append(take part.runs)
+  }
+
+  runs
 }

@@ -1,5 +1,6 @@
 import random
 import ./model
+import ./placement { Placement }
 import ./samples { floor_of }
 
 test "finds just the model's failures, with the same gaps" (seed: u32) {
@@ -57,11 +58,19 @@ test "a survey around a point finds every failure that covers it" (seed: u32, ch
   floor = floor_of(1 + rng.below(22), 1 + rng.below(50), (_, _) => rng.below(40))
   standard = samples.standard(2 + rng.below(20), 2 + rng.below(20), 5)
   point = Int(choice) % floor.heights.size
-  nearby = failures_over([point], floor, Layout(floor, standard.reach), standard)
+  starts = Direction.all.map(direction => {
+    (line, step) = band.locate(direction, point / floor.columns, point % floor.columns)
+    from = step - standard.reach.span(direction)
+    Stretch { band: Band.of_line(direction, line), from, to: step + 1 }
+  })
+
+  var runs = runs_among(starts, floor, Layout(floor, standard.reach), standard)
+  for edit run in runs { run.gaps = List.filled(run.failure_count, 0) }
+  nearby = Survey { runs }.failures(floor)
   for failure in whole_floor(floor, standard).failures(floor) {
     for steps in 0..=standard.reach.span(failure.direction) {
       if failure.start + steps * floor.stride(failure.direction) == point {
-        expect nearby.has(failure)
+        expect nearby.has(Failure { ..failure, gap: 0 })
       }
     }
   }
