@@ -7,9 +7,9 @@ import masks
 import ./band { Area, Stretch }
 import ./floor { Floor }
 import ./placement { Reach }
-import ./strip { width }
+import ./strip { has_lane, width }
 import ./survey { Run }
-import ./sweep { Row, has_lane, higher, lower }
+import ./sweep { Row, higher, lower }
 import ./target { Task }
 import ./units { Height, Span, max_height }
 

@@ -1,4 +1,7 @@
+import random
 import ./target { Depths }
+import ./units { Depth }
+import ./plain_patches
 import ./samples { floor_of }
 import ./scan_file
 
@@ -50,6 +53,27 @@ test "the patches account for every failure and all of the work" (seed: u32, gri
   whole = work.between(floor, proposal.floor)
   expect patches.sum(patch => patch.work.fill.total) == whole.fill.total
   expect patches.sum(patch => patch.work.grind.total) == whole.grind.total
+}
+
+test "gives the plain patches" (seed: u32, grind: u8, fill: u8) {
+  samples.Site { floor, standard } = samples.varied_site(seed)
+  proposal = repair.propose(floor, standard, Depths { grind, fill })
+  expect group(floor, proposal, standard.reach)
+    == plain_patches.group(floor, proposal, standard.reach)
+}
+
+test "gives the plain patches among walls, where a repair has to feather far out" (seed: u32) {
+  var rng = random.new(seed)
+  (rows, columns, walls) = (10 + rng.below(30), 50 + rng.below(30), 5 + rng.below(20))
+  floor = floor_of(rows, columns, (row, column) => {
+    is_wall = (row % walls == 3 or column % walls == 4) and rng.below(4) > 0
+    if is_wall { none } else if rng.below(300) == 0 { 150 } else { 0 }
+  })
+
+  standard = samples.standard(3, 2, 10)
+  proposal = repair.propose(floor, standard, Depths { grind: 0, fill: Depth(rng.below(200)) })
+  expect group(floor, proposal, standard.reach)
+    == plain_patches.group(floor, proposal, standard.reach)
 }
 
 test "a wide hollow is one patch, though its worst bar is off center" {

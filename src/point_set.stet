@@ -20,10 +20,24 @@ pub inline fn PointSet.add(edit self, row: Size, column: Size) {
   @words[row * @words_per_row + (column >> 6)] |= u64(1) << (column & 63)
 }
 
+pub inline fn PointSet.remove(edit self, row: Size, column: Size) {
+  @words[row * @words_per_row + (column >> 6)] &= ~(u64(1) << (column & 63))
+}
+
 // The 64 bits from this point on, with zeros for any that are above or below the grid.
 pub inline fn PointSet.bits_at(self, row: Int, column: Int) -> u64 {
   word = row * @words_per_row + (column >> 6)
   joined(@words.get(word) else 0, @words.get(word + 1) else 0, column)
+}
+
+// For each of the 64 points from this one on, whether it or any of its neighbors is in the set.
+pub inline fn PointSet.bits_around(self, row: Int, column: Int) -> u64 {
+  var around: u64 = 0
+  for near_row in row - 1..row + 2 {
+    for near_column in column - 1..column + 2 { around |= @bits_at(near_row, near_column) }
+  }
+
+  around
 }
 
 // The 64 bits of two neighboring words that start at the bit `offset % 64` of the lower.

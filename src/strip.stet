@@ -5,12 +5,24 @@
 // The search starts from the two ends. A pass finds the point in each half that's highest above the
 // current line, and moves the line to those two, which raises its middle. When a pass finds nothing
 // above the line, the bar is at rest, and the same pass has found the widest gap.
+import masks
 import ./bar
 import ./units { Height, Span }
 
 pub const width = 16
 
 pub type Lanes = [i32; width]
+
+pub inline fn has_lane(lanes: u16, k: masks.Lane16) -> Bool { (lanes & (u16(1) << k)) != 0 }
+
+// Calls `visit` for each lane whose bit is set, with the number of calls so far and the lane.
+pub inline fn each_lane(lanes: u16, visit: fn(Size, masks.Lane16)) {
+  var rest = lanes, index: Size = 0
+  while rest != 0 {
+    visit(index, rest.trailing_zeros())
+    (index, rest) = (index + 1, rest & (rest - 1))
+  }
+}
 
 // A contact is a point's height and its step along the bar in one number, so that a single blend
 // keeps both.

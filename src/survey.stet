@@ -5,7 +5,7 @@ import ./band { Band, Stretch }
 import ./floor { Direction, Floor }
 import ./placement { Placement, Reach }
 import ./point_set { PointSet }
-import ./strip { Lanes, width }
+import ./strip { Lanes, each_lane, width }
 import ./sweep
 
 // What a floor is held to: no gap wider than `tolerance`, under a bar of this reach.
@@ -34,17 +34,15 @@ pub fn Run.stretch(self) -> Stretch {
   Stretch { band: @band, from: @from, to: @from + @lanes.size }
 }
 
-// Passes `visit` the row and column at which each failing bar starts, and its gap.
-pub inline fn Run.each_failure(self, visit: fn(Int, Int, i32)) {
-  var index: Size = 0
-  for offset, lanes in @lanes {
-    var rest = u64(lanes)
-    while rest != 0 {
-      (row, column) = @band.point(@from + offset, masks.first_set_bit(rest))
-      visit(row, column, @gaps[index])
-      (index, rest) = (index + 1, masks.clear_first_set_bit(rest))
-    }
-  }
+// The steps at which its bars have their middles.
+pub fn Run.middles(self, reach: Reach) -> Stretch {
+  from = @from + reach.span(@band.direction) / 2
+  Stretch { band: @band, from, to: from + @lanes.size }
+}
+
+pub inline fn Run.failure(self, offset: Int, lane: Int, gap: i32, floor: Floor) -> Failure {
+  (row, column) = @band.point(@from + offset, lane)
+  Failure { start: row * floor.columns + column, direction: @band.direction, gap }
 }
 
 pub data Survey { placements: Size = 0, widest_gap: Size = 0, runs: List<Run> = [] }
@@ -58,17 +56,21 @@ pub fn Failure.rank(self, floor: Floor) -> Int {
   (@start / floor.columns * 3 + Int(@direction)) * floor.columns + @start
 }
 
+// Of two failures with the same gap, the one that's listed first counts as the worse.
+pub inline fn Failure.is_worse_than(self, other: Failure, floor: Floor) -> Bool {
+  @gap > other.gap or (@gap == other.gap and @rank(floor) < other.rank(floor))
+}
+
 pub fn Survey.failures(self, floor: Floor) -> List<Failure> {
   var failures = List<Failure>()
   failures.reserve_exact(@failure_count())
   for run in @runs {
-    run.each_failure((row, column, gap) => {
-      failures.push(Failure {
-        start: row * floor.columns + column,
-        direction: run.band.direction,
-        gap,
+    first = failures.size
+    for offset, lanes in run.lanes {
+      each_lane(lanes, (_, lane) => {
+        failures.push(run.failure(offset, lane, run.gaps[failures.size - first], floor))
       })
-    })
+    }
   }
 
   failures.sort_by_int(failure => failure.rank(floor))
@@ -127,11 +129,7 @@ inline fn runs_in(stretch: Stretch, failing: [u16]) -> List<Run> {
 fn Run.keep_gaps(edit self, gaps: [Lanes]) {
   @gaps.reserve_exact(@failure_count)
   for offset, lanes in @lanes {
-    var rest = u64(lanes)
-    while rest != 0 {
-      @gaps.push(gaps[offset][masks.first_set_bit(rest)])
-      rest = masks.clear_first_set_bit(rest)
-    }
+    each_lane(lanes, (_, lane) => @gaps.push(gaps[offset][lane]))
   }
 }
 

@@ -4,7 +4,7 @@
 // least of those slopes is the one that it rests at. That takes no search, and a hinge's slopes are
 // worked out once for all of the positions that cover it. One more pass finds the gap.
 import masks
-import ./strip { Lanes, width }
+import ./strip { Lanes, has_lane, width }
 import ./units { Height, Span }
 
 // One step of each of the 16 lines.
@@ -25,8 +25,6 @@ pub inline fn higher(a: F32, b: F32) -> F32 {
 pub inline fn lower(a: F32, b: F32) -> F32 {
   if a < b { a } else { b }
 }
-
-pub inline fn has_lane(lanes: u16, k: masks.Lane16) -> Bool { (lanes & (u16(1) << k)) != 0 }
 
 // The heights above `base`, which an F32 holds exactly, and then enough rows to fill a last group.
 pub inline fn as_rows(heights: [Height], base: Height) -> List<Row> {

@@ -5,9 +5,9 @@ import masks
 import ./ballot { Ballot, Votes, Wide }
 import ./band { Area, Band, Stretch }
 import ./floor { Direction, Floor }
-import ./strip { width }
+import ./strip { has_lane, width }
 import ./survey { Failure, Run }
-import ./sweep { has_lane }
+import ./sweep
 import ./target { Line, Task, slack_steps }
 import ./units { Height }
 

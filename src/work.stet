@@ -11,6 +11,12 @@ fn Amount.add(edit self, depth: Size) {
   @total += depth
 }
 
+fn Amount.add_all(edit self, other: Amount) {
+  @points += other.points
+  @deepest = max(@deepest, other.deepest)
+  @total += other.total
+}
+
 pub fn Amount.centiliters(self, spacing: Length) -> Int {
   claim (result - 1) * 100_000 < @total * spacing * spacing <= result * 100_000
 
@@ -23,6 +29,11 @@ pub data Work { grind: Amount = Amount {}, fill: Amount = Amount {} }
 pub fn Work.add(edit self, scanned: Height, repaired: Height) {
   if repaired > scanned { @fill.add(Size(repaired - scanned)) }
   if repaired < scanned { @grind.add(Size(scanned - repaired)) }
+}
+
+pub fn Work.add_all(edit self, other: Work) {
+  @grind.add_all(other.grind)
+  @fill.add_all(other.fill)
 }
 
 // The sum of the depths by which the first `count` points were raised.

@@ -1,0 +1,162 @@
+// How far points are from a start, by steps to any of eight neighbors that never leave the floor.
+import masks
+import ./band { Area }
+import ./floor { Floor }
+import ./point_set { PointSet }
+
+// A point that a wall or a pillar puts further away than it would be on an open floor.
+data Detour { row: Int, column: Int, steps: Size }
+
+// All that's within some number of steps of a point. `reached` has the bits of `area`, which is
+// whole words wide, with a spare word before each row and a spare row above and below.
+pub type Walk {
+  pub readonly row: Int,
+  pub readonly column: Int,
+  pub readonly area: Area,
+  reached: List<u64>,
+  detours: List<Detour>,
+}
+
+inline fn words_across(area: Area) -> Size { (area.right - area.left) / 64 }
+
+inline fn first_word(area: Area, row: Int) -> Size {
+  (row - area.top + 1) * (words_across(area) + 1) + 1
+}
+
+// The bits `from..to` of a word, which may reach outside it.
+inline fn bits_between(from: Int, to: Int) -> u64 {
+  if to <= 0 or from >= 64 { return 0 }
+  (u64.max_value() <<% max(from, 0)) & (u64.max_value() >> max(64 - to, 0))
+}
+
+// Adds the neighbors on each side. `words` has one more word than `into` at each end.
+inline fn widen(words: [u64], edit into: [u64]) {
+  require words.size == into.size + 2
+
+  for at, edit wide in into {
+    here = words[at + 1]
+    wide = here | (here <<% 1) | (here >> 1) | (words[at] >> 63) | (words[at + 2] <<% 63)
+  }
+}
+
+pub simd fn Walk.new(floor: Floor, row: Int, column: Int, max_steps: Size) -> Walk {
+  area = Area {
+    top: max(row - max_steps, 0),
+    bottom: min(row + max_steps + 1, floor.rows),
+    left: max(column - max_steps, 0).round_down(64),
+    right: min(column + max_steps + 1, floor.columns).round_up(64),
+  }
+
+  (across, size) = (words_across(area), first_word(area, area.bottom + 1) + 1)
+  var open = List.filled(size, u64(0)), reached = List.filled(size, u64(0))
+  for at in area.top..area.bottom {
+    for word in 0..across {
+      open[first_word(area, at) + word] = floor.outline.bits_at(at, area.left + 64 * word)
+    }
+  }
+
+  reached[first_word(area, row) + (column - area.left) / 64] = u64(1) << (column % 64)
+
+  // `near` is what an open floor would have reached a step ago.
+  var wide = List.filled(size, u64(0)), near = List.filled(size, u64(0))
+  var late = List.filled(size, u64(0)), detours = List<Detour>()
+  for steps in 1..max_steps + 1 {
+    (from, to) = (max(row - steps, area.top), min(row + steps + 1, area.bottom))
+    for word in 0..across {
+      offset = column - area.left - 64 * word
+      bits = bits_between(offset - steps + 1, offset + steps)
+      first = first_word(area, max(row - steps + 1, from)) + word
+      last = first_word(area, min(row + steps, to) - 1) + word
+      if near[first_word(area, row) + word] == bits {
+        (near[first], near[last]) = (bits, bits)
+      } else {
+        for at in first..last + 1 by across + 1 { near[at] = bits }
+      }
+    }
+
+    (start, end) = (first_word(area, from), first_word(area, to) - 1)
+    widen(reached[start - 1..end + 1], edit wide[start..end])
+    (above, below) =
+      (wide[start - across - 1..end - across - 1], wide[start + across + 1..end + across + 1])
+    (level, floor_bits, near_bits) = (wide[start..end], open[start..end], near[start..end])
+    edit late_bits = late[start..end]
+    var any_new: u64 = 0, any_late: u64 = 0
+    for at, edit word in reached[start..end] {
+      new = (above[at] | level[at] | below[at]) & floor_bits[at] & ~word
+      late_bits[at] = new & near_bits[at]
+      (word, any_new, any_late) = (word | new, any_new | new, any_late | (new & near_bits[at]))
+    }
+
+    if any_new == 0 { break }
+    var at = start
+    while any_late != 0 and late[at..end].find_where(bits => bits != 0) is some(skipped) {
+      at += skipped
+      var rest = late[at]
+      while rest != 0 {
+        left = area.left + (at % (across + 1) - 1) * 64 + masks.first_set_bit(rest)
+        detours.push(Detour { row: area.top + at / (across + 1) - 1, column: left, steps })
+        rest = masks.clear_first_set_bit(rest)
+      }
+
+      at += 1
+    }
+  }
+
+  Walk { row, column, area, reached, detours }
+}
+
+pub fn Walk.add_to(self, edit set: PointSet) {
+  for row in @area.top..@area.bottom {
+    for word in 0..words_across(@area) {
+      set.words[row * set.words_per_row + @area.left / 64 + word] |= @reached[first_word(@area, row)
+        + word]
+    }
+  }
+}
+
+// The steps to a start in the high half and its number in the low half, so that the least of them
+// is the first of the nearest starts.
+pub type Nearest = u64
+
+pub const unreached: Nearest = u64.max_value()
+
+pub inline fn start_of(nearest: Nearest) -> Size { Size(nearest & 0xffff_ffff) }
+
+inline fn nearest_of(steps: Int, start: u32) -> Nearest { (u64.wrap(steps) <<% 32) | u64(start) }
+
+// Takes the points that it's nearest to. `nearest` has the rows `top..bottom` of the floor.
+pub simd fn Walk.compete(
+  self,
+  number: u32,
+  top: Int,
+  bottom: Int,
+  columns: Size,
+  edit nearest: [Nearest],
+) {
+  var direct = copy @reached
+  for Detour { row, column, steps } in @detours {
+    if not (top <= row < bottom) { continue }
+    direct[first_word(@area, row) + (column - @area.left) / 64] &= ~(u64(1) << (column % 64))
+    edit known = nearest[(row - top) * columns + column]
+    known = min(known, nearest_of(steps, number))
+  }
+
+  for row in max(top, @area.top)..min(bottom, @area.bottom) {
+    rows_away = (row - @row).abs()
+    for word in 0..words_across(@area) {
+      var rest = direct[first_word(@area, row) + word]
+      while rest != 0 {
+        from = masks.first_set_bit(rest)
+        to = from + (~(rest >> from)).trailing_zeros()
+        rest &= ~bits_between(from, to)
+
+        left = @area.left + 64 * word + from
+        (at, offset) = ((row - top) * columns + left, left - @column)
+        for index, edit known in nearest[at..at + to - from] {
+          steps = max(rows_away, max(offset +% index, 0 -% offset -% index))
+          known = min(known, nearest_of(steps, number))
+        }
+      }
+    }
+  }
+}
