@@ -60,14 +60,37 @@ const refusal_exit_code: u8 = 2
 
 fn refuse(message: Text) -> Refusal { Refusal { message } }
 
+// The scan's text is never held whole. It's read about this many bytes at a time.
+const piece_bytes = 1 << 20
+
+fn read_scan(take input: io.Reader, size: Size) -> Floor {
+  var parser = scan_file.Parser(input.size() else 0), wanted = size
+  while input.fill(wanted) >= wanted {
+    if input.buffered().find_last('\n') is some(end) {
+      parser.add_lines(input.buffered()[..end])
+      input.skip(end + 1)
+      wanted = size
+    } else {
+      wanted = 2 * input.buffered().size
+    }
+  }
+
+  parser.add_lines(input.buffered())
+  parser.finish()
+}
+
 fn read_floor(scan: cli.FileOrDash) -> Floor {
-  text = io.reader_or_stdin(scan.path()).read_all() catch e { fail refuse("{e}") }
-  scan_file.parse(text) catch e { fail refuse(e.message()) }
+  read_scan(io.reader_or_stdin(scan.path()), piece_bytes) catch e {
+    fail match e {
+      io.Error(failure) => refuse("{failure}")
+      scan_file.ScanError(mistake) => refuse(mistake.message())
+    }
+  }
 }
 
 fn save_repaired(floor: Floor, options: Options) {
   file = options.repaired else return
-  io.save_or_print(file.path(), add => add(scan_file.format(floor))) catch e { fail refuse("{e}") }
+  io.save_or_print(file.path(), add => scan_file.write(floor, add)) catch e { fail refuse("{e}") }
 }
 
 // The scan is the only record of the floor as it is, so it mustn't be saved over.

@@ -1,4 +1,5 @@
 // These tests run the real main on a simulated machine.
+import system { FakeDisk }
 import server/scenarios { CommandResult, read_file, run_command }
 
 const dip = """
@@ -127,4 +128,12 @@ test "the README's kitchen gets the whole report that it shows" with scenarios {
     expect run_command("- --spacing 200 --cell 9", input: kitchen.utf8_lossy()).stdout
       .contains("\n 1 -3-1-1-1\n10 +1+1+3-2\n")
   })
+}
+
+test "a scan is read in pieces of any size, even ones shorter than a line" (size: u16)
+    with Fs, Disk, FileInfo, FileControl = FakeDisk.new() {
+  // The reader starts by taking 4 KB, so these lines are longer than that.
+  text = "{"1 -20 x ".repeat(600)}\n# a comment\n".repeat(5) + "7 ".repeat(1800)
+  Fs.files["scan"] = copy text.bytes
+  expect read_scan(io.reader("scan"), 1 + Int(size) % 9000) == scan_file.parse(text)
 }

@@ -1,7 +1,10 @@
 // The text form of a floor: a line for each row, with a whole number or an x for each point.
+import parallel
 import ./floor { Floor }
 import ./point_set { PointSet }
+import ./row_text { Words }
 import ./units { Height }
+import ./strip
 
 pub type ScanError =
   | no_rows
@@ -21,57 +24,143 @@ pub fn ScanError.message(self) -> Text {
 const blanks = ascii_set(" \t\r")
 const value_bytes = ascii_set_where(byte => byte is not ' ' | '\t' | '\r' | ',')
 
-// Adds a row's points. A comma needs a value on each side, so that an empty cell can't shift a row.
-fn read_row(row: [u8], line: Int, edit heights: List<Height>, edit is_floor: List<Bool>) {
-  var at: Size = 0, column = 1
+// Returns a row's points, with none where there's no floor. A comma needs a value on each side, so
+// that an empty cell can't shift a row.
+fn read_any_row(row: [u8], line: Int) -> List<Height?> {
+  var points = List<Height?>(), at: Size = 0
   loop {
     end = row.skip(at, value_bytes)
     word = row[at..end]
-    is_missing = word.size == 1 and word[0] is 'x' | 'X'
-    number = if is_missing { 0 } else { word.to_int() else fail ScanError.bad_height(line, column) }
-    heights.push(Height.of(number) else fail ScanError.bad_height(line, column))
-    is_floor.push(not is_missing)
+    if word.size == 1 and word[0] is 'x' | 'X' {
+      points.push(none)
+    } else {
+      number = word.to_int() else fail ScanError.bad_height(line, points.size + 1)
+      points.push(Height.of(number) else fail ScanError.bad_height(line, points.size + 1))
+    }
 
     at = row.skip(end, blanks)
-    if at == row.size { return }
+    if at == row.size { return points }
     if row[at] == ',' { at = row.skip(at + 1, blanks) }
-    column += 1
   }
+}
+
+// A row's text, and the number of its line.
+data Row { text: [u8], line: Int }
+
+fn Row.points(self, columns: Size) -> List<Height?> {
+  points = read_any_row(@text, @line)
+  if points.size != columns { fail ScanError.uneven_row(@line, points.size, columns) }
+  points
+}
+
+fn read_rows(rows: [Row], columns: Size, edit heights: [Height], edit outline: [u64]) {
+  var words = Words(columns)
+  for index, row in rows {
+    edit row_heights = heights.chunk(index, columns)
+    edit row_outline = outline.chunk(index, point_set.words_for(columns))
+    if row_text.read(row.text, edit words, edit row_heights, edit row_outline) { continue }
+
+    row_outline.fill(0)
+    for column, point in row.points(columns) {
+      row_heights[column] = point else 0
+      if point is not none { row_outline[column / 64] |= u64(1) << (column % 64) }
+    }
+  }
+}
+
+// A core is given about this many points at a time.
+const points_per_job = 16_000
+
+// Reads a scan a piece at a time. `heights` may be longer than the rows so far need.
+pub type Parser {
+  lines: Size = 0,
+  rows: Size = 0,
+  columns: Size = 0,
+  heights: List<Height>,
+  outline: List<u64> = [],
+}
+
+// Room for the most points that the text could hold costs no memory until it's used.
+pub fn Parser.new(expected_bytes: Size) -> Parser {
+  Parser { heights: List.filled(expected_bytes / 2 + 1, 0) }
+}
+
+// Adds whole lines. The last has no line ending.
+pub fn Parser.add_lines(edit self, text: [u8]) {
+  var rows = List<Row>(), short_row: Row? = none
+  for raw in (if @lines == 0 { text.strip_prefix("\u{feff}") else text } else { text }).split(
+    '\n'
+  ) {
+    @lines += 1
+    row = Row { text: raw.trim(), line: @lines }
+    if row.text.is_empty() or row.text[0] == '#' { continue }
+    if @columns == 0 { @columns = read_any_row(row.text, row.line).size }
+
+    // A row that's too short to be right gets no room, or a small file could ask for a great deal.
+    if row.text.size < 2 * @columns - 1 {
+      short_row = row
+      break
+    }
+
+    rows.push(row)
+  }
+
+  if not rows.is_empty() { @add_rows(rows) }
+  if short_row is some(row) { _ = row.points(@columns) }
+}
+
+fn Parser.add_rows(edit self, rows: [Row]) {
+  (columns, words, first) = (@columns, point_set.words_for(@columns), @rows)
+  @rows += rows.size
+  @heights.grow_to(@rows * columns, 0)
+  @outline.grow_to(@rows * words, 0)
+
+  edit heights = @heights[first * columns..@rows * columns]
+  edit outline = @outline[first * words..]
+  per_job = points_per_job.ceil_div(columns)
+  parallel.each_index(rows.size.ceil_div(per_job), job => {
+    edit job_heights = heights.chunk_up_to(job, per_job * columns)
+    edit job_outline = outline.chunk_up_to(job, per_job * words)
+    read_rows(rows.chunk_up_to(job, per_job), columns, edit job_heights, edit job_outline)
+  })
+}
+
+pub fn Parser.finish(take self) -> Floor {
+  if @rows == 0 { fail ScanError.no_rows }
+  var heights = take @heights
+  heights.truncate(@rows * @columns)
+  outline = PointSet { words_per_row: point_set.words_for(@columns), words: take @outline }
+  Floor { rows: @rows, columns: @columns, heights, outline }
 }
 
 pub fn parse(text: [u8]) -> Floor {
-  var heights = List<Height>(), is_floor = List<Bool>()
-  var rows: Size = 0, columns: Size = 0, line = 0
-  for raw in (text.strip_prefix("\u{feff}") else text).split('\n') {
-    line += 1
-    row = raw.trim()
-    if row.is_empty() or row[0] == '#' { continue }
-
-    read_row(row, line, edit heights, edit is_floor)
-    found = heights.size - rows * columns
-    if rows == 0 { columns = found }
-    if found != columns { fail ScanError.uneven_row(line, found, columns) }
-    rows += 1
-  }
-
-  if rows == 0 { fail ScanError.no_rows }
-  var outline = PointSet.empty(rows, columns)
-  for row in 0..rows {
-    for column in 0..columns {
-      if is_floor[row * columns + column] { outline.add(row, column) }
-    }
-  }
-
-  Floor { rows, columns, heights, outline }
+  var parser = Parser(text.size)
+  parser.add_lines(text)
+  parser.finish()
 }
 
-pub fn format(floor: Floor) -> Text {
-  var text = ""
-  for point, height in floor.heights {
-    is_floor = floor.has_floor_at(point / floor.columns, point % floor.columns)
-    if is_floor { text.add_int(height) } else { text.push('x') }
-    text.push(if (point + 1) % floor.columns == 0 { '\n' } else { ' ' })
-  }
+// A buffer, of which `size` bytes are in use.
+data Piece { text: List<u8>, size: Size = 0 }
 
-  text
+// Passes the scan's text to `add`, a piece at a time.
+pub fn write<E>(floor: Floor, add: fn([u8]) fails E) {
+  per_piece = (2 * points_per_job).ceil_div(floor.columns.round_up(strip.width))
+  room = min(per_piece, floor.rows) * row_text.max_bytes(floor.columns)
+  var pieces =
+    List.filled(min(floor.rows.ceil_div(per_piece), 8), Piece { text: List.filled(room, 0) })
+  for first in 0..floor.rows by per_piece * pieces.size {
+    pieces.parallel_each((index, edit piece) => {
+      piece.size = 0
+      for row in first + index * per_piece..min(first + (index + 1) * per_piece, floor.rows) {
+        outline = floor.outline.words.chunk(row, floor.outline.words_per_row)
+        piece.size += row_text.write(
+          floor.heights.chunk(row, floor.columns),
+          outline,
+          edit piece.text[piece.size..],
+        )
+      }
+    })
+
+    for piece in pieces { add(piece.text[..piece.size]) }
+  }
 }

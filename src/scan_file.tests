@@ -1,4 +1,13 @@
+import random
+import ./plain_scan_file
 import ./samples
+import ./units { max_height }
+
+fn format(floor: Floor) -> Text {
+  var text = ""
+  write(floor, piece => text.add(piece.utf8_lossy()))
+  text
+}
 
 test "points are separated by spaces, tabs or commas" {
   scan = "\u{feff}# kitchen\r\n 1\t-2  +3 \r\n\r\n4, x ,100000"
@@ -30,4 +39,87 @@ test "damaged text is read or refused, and never panics" (position: u8, byte: u8
   if byte is some(new) { text[at] = new } else { text.truncate(at) }
   floor = parse(text) catch _ { return }
   expect parse(format(floor)) == floor
+}
+
+test "every height is written and read as the plain code does it" {
+  set_time_limit(120s)
+  floor = samples.floor_of(
+    201,
+    1001,
+    (row, column) => Height.of(row * 1001 + column - max_height).map(height => Int(height)),
+  )
+  text = plain_scan_file.format(floor)
+  expect format(floor) == text and parse(text) == floor
+}
+
+const odd_words: List<Text> = [
+  "x",
+  "X",
+  "-x",
+  "x0",
+  "-",
+  "-0",
+  "+5",
+  "--5",
+  "5-",
+  "0000007",
+  "00000008",
+  "-00000009",
+  "100000",
+  "-100000",
+  "100001",
+  "99999999",
+  "1.5",
+  "1:",
+  "/",
+  "\u{0}1",
+  "\u{e9}",
+  "",
+  "#",
+  "\u{c}1",
+  "\u{feff}1",
+]
+
+const odd_separators: List<Text> = [",", "\t", "  ", ", ", " ,", "\r", ",,", "\n", "\r\n", " \n\n"]
+
+// Rows of ordinary points, among which a few words and separators are odd.
+fn any_text(seed: u32) -> Text {
+  var rng = random.new(seed), text = ""
+  (rows, columns) = (1 + rng.below(5), 1 + rng.below(90))
+  rarity = 1 + rows * columns * rng.below(3)
+  for point in 0..rows * columns {
+    is_odd = rng.below(rarity) == 0
+    text.add(
+      if is_odd {
+        odd_words[rng.below(odd_words.size)]
+      } else {
+        "{rng.below(10.pow(rng.below(6))) - 20}"
+      }
+    )
+    usual = if (point + 1) % columns == 0 { "\n" } else { " " }
+    text.add(
+      if rng.below(rarity) == 0 { odd_separators[rng.below(odd_separators.size)] } else { usual }
+    )
+  }
+
+  text
+}
+
+test "any text gets the plain reader's floor or its mistake, wherever it's cut" (
+  seed: u32,
+  cut: u16,
+) {
+  text = any_text(seed).into_bytes()
+  expected = "{plain_scan_file.format(plain_scan_file.parse(text))}" catch e { e.message() }
+  found = {
+    var parser = Parser(0)
+    end = text.first_items(Int(cut) % text.size).find_last('\n')
+    if end is some(at) { parser.add_lines(text[..at]) }
+    parser.add_lines(text[(end else -1) + 1..])
+    format(parser.finish())
+  } catch e {
+    e.message()
+  }
+
+  expect found == expected
 }

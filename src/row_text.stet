@@ -1,0 +1,193 @@
+// Reads and writes one row of a scan in vector lanes. A point's text fits in a 64-bit word.
+import masks
+import ./strip { has_lane, width }
+import ./units { Height, max_height }
+import ./band
+
+const zeros: u64 = 0x3030_3030_3030_3030
+
+// Room for a row's words, and for where each starts. One more start marks the end of the last.
+pub type Words { bytes: List<u64>, starts: List<u32> }
+
+pub fn Words.new(columns: Size) -> Words {
+  Words { bytes: List.filled(columns + 80, 0), starts: List.filled(columns + 80, 0) }
+}
+
+// Cuts a row at every space, tab and comma. Returns false unless that makes `columns` words.
+inline fn Words.cut(edit self, row: [u8], columns: Size) -> Bool {
+  edit bytes = @bytes[..columns + 80]
+  edit starts = @starts[..columns + 80]
+  var count: Size = 0, start: Size = 0, at: Size = 0
+  while at + 72 <= row.size {
+    if count > columns { return false }
+    block = row[at..at + 64]
+    var ends = masks.bitmask_x64(k => (block[k] == ' ') | (block[k] == ',') | (block[k] == '\t'))
+    while ends != 0 {
+      (bytes[count], starts[count]) = (row.load_le64(start), u32.wrap(start))
+      (count, start) = (count + 1, at + masks.first_set_bit(ends) + 1)
+      ends = masks.clear_first_set_bit(ends)
+    }
+
+    at += 64
+  }
+
+  for end in at..row.size + 1 {
+    if end < row.size and row[end] is not ' ' | ',' | '\t' { continue }
+    if count >= columns { return false }
+    (bytes[count], starts[count]) =
+      (row[start..].first_items(8).load_le64_padded(), u32.wrap(start))
+    (count, start) = (count + 1, end + 1)
+  }
+
+  starts[count] = u32.wrap(start)
+  count == columns
+}
+
+// The number that four digits spell, with the first in the lowest byte. None of these steps wraps
+// if they are digits.
+inline fn four_digits(digits: u32) -> u32 {
+  pairs = (digits *% 10 +% (digits >> 8)) & 0x00ff_00ff
+  (pairs *% 100 +% (pairs >> 16)) & 0xffff
+}
+
+inline fn has_only_digits(digits: u32) -> Bool {
+  (((digits +% 0x7676_7676) | digits) & 0x8080_8080) == 0
+}
+
+// Some points, with a bit for each that's floor and each whose word was understood.
+data Points { heights: [Height; width], is_floor: u16, is_read: u16 }
+
+inline fn read_words(bytes: [u64], starts: [u32]) -> Points {
+  require bytes.size == width, starts.size == width + 1
+
+  var sizes = [u32(0); width], firsts = [u32(0); width]
+  for k in 0..width { sizes[k] = starts[k + 1] -% starts[k] -% 1 }
+  for k in 0..width { firsts[k] = u32.wrap(bytes[k]) & 0xff }
+  negative = masks.bitmask_x16(k => (firsts[k] == '-') & (sizes[k] > 1))
+  missing = masks.bitmask_x16(k => ((firsts[k] | 0x20) == 'x') & (sizes[k] == 1))
+
+  // A sign or an x becomes a leading zero, and the shift drops what comes after the word.
+  var blanks = [u32(0); width], high = [u32(0); width], low = [u32(0); width]
+  for k in 0..width {
+    blanks[k] = if has_lane(negative | missing, k) { 0xff } else { 0 }
+  }
+
+  for k in 0..width {
+    digits = ((bytes[k] ^ zeros) & ~u64(blanks[k])) <<% Int((64 -% 8 *% sizes[k]) & 63)
+    (high[k], low[k]) = (u32.wrap(digits), u32.wrap(digits >> 32))
+  }
+
+  var numbers = [u32(0); width], heights: [Height; width] = [0; width]
+  for k in 0..width {
+    numbers[k] = four_digits(high[k]) *% 10_000 +% four_digits(low[k])
+  }
+
+  is_read = masks.bitmask_x16(k => {
+    has_only_digits(high[k])
+      & has_only_digits(low[k])
+      & (sizes[k] -% 1 < 8)
+      & (numbers[k] <= max_height)
+  })
+
+  for k in 0..width {
+    number = if numbers[k] <= max_height { i32(numbers[k]) } else { 0 }
+    heights[k] = if has_lane(negative, k) { -number } else { number }
+  }
+
+  Points { heights, is_floor: ~missing, is_read }
+}
+
+// Reads a row of the usual kind, with one separator between words of up to 8 bytes and no + signs.
+// For any other, and for a mistake, it returns false and leaves `heights` and `outline` in any
+// state.
+pub simd fn read(
+  row: [u8],
+  edit words: Words,
+  edit heights: [Height],
+  edit outline: [u64],
+) -> Bool {
+  if row.size >= u32.max_value() or not words.cut(row, heights.size) { return false }
+
+  outline.fill(0)
+  for at in 0..heights.size by width {
+    points = read_words(words.bytes[at..at + width], words.starts[at..at + width + 1])
+    wanted = u16.max_value() >> max(at + width - heights.size, 0)
+    if (points.is_read & wanted) != wanted { return false }
+    outline[at / 64] |= u64(points.is_floor & wanted) << (at % 64)
+    if at + width <= heights.size {
+      edit strip = heights[at..at + width]
+      for k in 0..width { strip[k] = points.heights[k] }
+    } else {
+      rest = heights.size - at
+      heights[at..].copy_from(points.heights[..rest])
+    }
+  }
+
+  true
+}
+
+// The texts of some points, each with a space after it, and their sizes.
+data Spelled { bytes: [u64; width], sizes: [u32; width] }
+
+// The two digits of a number under 100, with the first in the lower byte.
+inline fn two_digits(number: u32) -> u32 {
+  tens = (number *% 103) >> 10
+  tens | ((number -% tens *% 10) <<% 8)
+}
+
+inline fn spell(heights: [Height; width], is_floor: u16) -> Spelled {
+  var high = [u32(0); width]
+  var low = [u32(0); width]
+  var sizes = [u32(0); width]
+  var marks = [u32(0); width]
+  for k in 0..width {
+    number = u32.wrap(max(heights[k], -heights[k]))
+
+    // These multiply and shift in place of dividing by 100, which is exact up to `max_height`.
+    hundreds = ((number >> 2) *% 5243) >> 17
+    myriads = (hundreds *% 5243) >> 19
+    middle = two_digits(hundreds -% myriads *% 100)
+    high[k] = (two_digits(myriads) <<% 8) | (middle <<% 24)
+    low[k] = (middle >> 8) | (two_digits(number -% hundreds *% 100) <<% 8) | (u32(' ' ^ '0') << 24)
+
+    var size: u32 = if heights[k] < 0 { 3 } else { 2 }
+    size = if number >= 10 { size +% 1 } else { size }
+    size = if number >= 100 { size +% 1 } else { size }
+    size = if number >= 1000 { size +% 1 } else { size }
+    size = if number >= 10_000 { size +% 1 } else { size }
+    sizes[k] = if number >= 100_000 { size +% 1 } else { size }
+
+    // A sign or an x takes the place of a leading zero.
+    sign: u32 = if heights[k] < 0 { u32('-' ^ '0') } else { 0 }
+    marks[k] = if has_lane(is_floor, k) { sign } else { u32('x' ^ '0') }
+  }
+
+  var bytes = [u64(0); width]
+  for k in 0..width {
+    text = (u64(high[k]) | (u64(low[k]) << 32)) >> Int((64 -% 8 *% sizes[k]) & 63)
+    bytes[k] = text ^ u64(marks[k]) ^ zeros
+  }
+
+  Spelled { bytes, sizes }
+}
+
+// The room that `write` needs for a row.
+pub fn max_bytes(columns: Size) -> Size { 8 * columns.round_up(width) }
+
+// Writes a row and its line ending at the start of `text`, and returns the number of bytes. Where
+// there's no floor, the height has to be 0.
+pub simd fn write(heights: [Height], outline: [u64], edit text: [u8]) -> Size {
+  require heights.size > 0, text.size >= max_bytes(heights.size)
+
+  var end: Size = 0
+  for at in 0..heights.size by width {
+    spelled = spell(band.heights_at(heights, at), u16.wrap(outline[at / 64] >> (at % 64)))
+    for k in 0..min(width, heights.size - at) {
+      text.store_le64(end, spelled.bytes[k])
+      end += spelled.sizes[k]
+    }
+  }
+
+  text[end - 1] = '\n'
+  end
+}
