@@ -112,7 +112,7 @@ fn check_one(placement: Placement, floor: Floor, standard: Standard) -> Bool {
   rest.gap <= standard.tolerance
 }
 
-fn check_floor(floor: Floor, standard: Standard, options: Options) -> Verdict {
+fn check_floor(floor: Frozen<Floor>, standard: Standard, options: Options) -> Verdict {
   depths = Depths { grind: Depth(options.grind.units), fill: Depth(options.fill.units) }
   proposal = repair.propose(floor, standard, depths)
   if proposal.check.placements == 0 { fail refuse("the bar doesn't fit anywhere on this floor") }
@@ -142,7 +142,7 @@ fn run(options: Options) -> u8 {
     return if check_one(placement, floor, standard) { 0 } else { 1 }
   }
 
-  exit_code(check_floor(floor, standard, options))
+  exit_code(check_floor(Frozen.of(floor), standard, options))
 }
 
 fn main() -> u8 {

@@ -1,11 +1,12 @@
 // Draws the floor from above. A cell is a square of points, and is two characters wide so that it
 // looks square too. It shows the most urgent thing that's true of any of its points.
+import parallel
 import ./floor { Floor }
 import ./point_set { PointSet }
 import ./repair { Repair }
 import ./survey { Standard }
 import ./units { Length }
-import ./work { Work }
+import ./strip
 
 const default_cells = 48
 const label_every = 5
@@ -15,12 +16,8 @@ pub fn default_cell_size(floor: Floor) -> Size {
   max(floor.columns.ceil_div(default_cells), floor.rows.ceil_div(2 * default_cells))
 }
 
-data Cell {
-  work: Work = Work {},
-  has_floor: Bool = false,
-  is_unreached: Bool = false,
-  still_fails: Bool = false,
-}
+// `grind` and `fill` are the deepest of each.
+data Cell { grind: i32, fill: i32, has_floor: Bool, is_unreached: Bool, still_fails: Bool = false }
 
 fn depth_mark(sign: Str, tenths: Size) -> Text {
   millimeters = tenths.ceil_div(10)
@@ -28,7 +25,7 @@ fn depth_mark(sign: Str, tenths: Size) -> Text {
 }
 
 fn Cell.mark(self) -> Text {
-  (grind, fill) = (@work.grind.deepest, @work.fill.deepest)
+  (grind, fill) = (Size(@grind), Size(@fill))
   if @still_fails { return "XX" }
   if grind > fill { return depth_mark("-", grind) }
   if fill > 0 { return depth_mark("+", fill) }
@@ -38,8 +35,55 @@ fn Cell.mark(self) -> Text {
 pub data Plan { cell_size: Size, columns: Size, cells: List<Cell> }
   where cell_size > 0 and columns > 0
 
-fn Plan.index(self, point: Size, floor: Floor) -> Size {
-  point / floor.columns / @cell_size * @columns + point % floor.columns / @cell_size
+// For each column, whether the set has a point of it in the rows `top..bottom`.
+inline fn flattened(set: PointSet, top: Size, bottom: Size) -> PointSet {
+  var words = List.filled(set.words_per_row, u64(0))
+  for row in top..bottom {
+    for index, word in set.words.chunk(row, words.size) { words[index] |= word }
+  }
+
+  PointSet { words_per_row: words.size, words }
+}
+
+// The row of cells that starts at the row `top`. Its rows are merged first, and then its columns.
+simd fn cells_from(
+  top: Size,
+  size: Size,
+  scanned: Floor,
+  repair: Repair,
+  unreached: PointSet,
+) -> List<Cell> {
+  (bottom, columns) = (min(top + size, scanned.rows), scanned.columns)
+  var lowest = List.filled(columns, i32(0)), highest = List.filled(columns, i32(0))
+  if not repair.check.passes() {
+    for row in top..bottom {
+      (before, after) =
+        (scanned.heights.chunk(row, columns), repair.floor.heights.chunk(row, columns))
+      for column in 0..columns {
+        lowest[column] = min(lowest[column], after[column] - before[column])
+        highest[column] = max(highest[column], after[column] - before[column])
+      }
+    }
+  }
+
+  (has_floor, is_unreached) =
+    (flattened(scanned.outline, top, bottom), flattened(unreached, top, bottom))
+  var cells = List.filled(columns.ceil_div(size), Cell {
+    grind: 0,
+    fill: 0,
+    has_floor: false,
+    is_unreached: false,
+  })
+
+  for index, edit cell in cells {
+    for column in index * size..min((index + 1) * size, columns) {
+      (cell.grind, cell.fill) = (max(cell.grind, -lowest[column]), max(cell.fill, highest[column]))
+      cell.has_floor |= has_floor.has(0, column)
+      cell.is_unreached |= is_unreached.has(0, column)
+    }
+  }
+
+  cells
 }
 
 pub fn Plan.new(
@@ -52,21 +96,19 @@ pub fn Plan.new(
   require cell_size > 0
 
   columns = scanned.columns.ceil_div(cell_size)
-  cells = List.filled(scanned.rows.ceil_div(cell_size) * columns, Cell {})
-  var plan = Plan { cell_size, columns, cells }
-  for point, height in scanned.heights {
-    (row, column) = (point / scanned.columns, point % scanned.columns)
-    if not scanned.has_floor_at(row, column) { continue }
-    index = plan.index(point, scanned)
-    edit cell = plan.cells[index]
-    cell.has_floor = true
-    if unreached.has(row, column) { cell.is_unreached = true }
-    cell.work.add(height, repair.floor.heights[point])
-  }
+  rows = parallel.filled_by(scanned.rows.ceil_div(cell_size), row => {
+    cells_from(row * cell_size, cell_size, scanned, repair, unreached)
+  })
 
-  for failure in repair.recheck.failures(scanned) {
-    index = plan.index(failure.middle(scanned, standard.reach), scanned)
-    plan.cells[index].still_fails = true
+  var plan = Plan { cell_size, columns, cells: rows.flatten() }
+  for run in repair.recheck.runs {
+    middles = run.middles(standard.reach)
+    for offset, lanes in run.lanes {
+      strip.each_lane(lanes, (_, lane) => {
+        (row, column) = run.band.point(middles.from + offset, lane)
+        plan.cells[row / cell_size * columns + column / cell_size].still_fails = true
+      })
+    }
   }
 
   plan

@@ -18,8 +18,8 @@ pub spec fn is_within(repaired: Floor, scanned: Floor, depths: Depths) -> Bool {
 }
 
 pub type Repair {
-  pub readonly check: Survey,  // of the floor as it was scanned
-  pub readonly floor: Floor,
+  pub readonly check: Survey,         // of the floor as it was scanned
+  pub readonly floor: Frozen<Floor>,  // which is the scan itself if that passes
   pub readonly recheck: Survey,
 }
 
@@ -30,7 +30,7 @@ pub fn Repair.verdict(self) -> Verdict {
 }
 
 // A floor that passes is left as it is.
-pub fn propose(scanned: Floor, standard: Standard, depths: Depths) -> Repair {
+pub fn propose(scanned: Frozen<Floor>, standard: Standard, depths: Depths) -> Repair {
   tested claim is_within(result.floor, scanned, depths)
   claim result.check == survey.whole_floor(scanned, standard)
   claim result.recheck == survey.whole_floor(result.floor, standard)
@@ -44,5 +44,5 @@ pub fn propose(scanned: Floor, standard: Standard, depths: Depths) -> Repair {
   task = Task { scanned, standard, depths }
   floor = search.search(task, check.runs, search.tile_side(standard.reach))
   recheck = survey.whole_floor(floor, standard)
-  Repair { check, floor, recheck }
+  Repair { check, floor: Frozen.of(floor), recheck }
 }

@@ -4,7 +4,7 @@ import ./samples { floor_of }
 import ./units { Depth, max_height }
 
 fn repair_of(floor: Floor, standard: Standard, grind: Depth, fill: Depth) -> Repair {
-  propose(floor, standard, Depths { grind, fill })
+  propose(Frozen.of(floor), standard, Depths { grind, fill })
 }
 
 // A sloping floor with a round hump or dip of this height in the middle.
@@ -33,13 +33,13 @@ test "stays within the depths, and its verdict is the model's" (seed: u32, grind
 
 test "gives the plain search's floor" (seed: u32, grind: u8, fill: u8) {
   samples.Site { floor, standard } = samples.random_site(seed)
-  expect repair_of(floor, standard, grind, fill).floor
+  expect repair_of(floor, standard, grind, fill).floor.value
     == plain_search.search(Task { scanned: floor, standard, depths: Depths { grind, fill } })
 }
 
 test "a floor that passes is left alone" {
   repair = repair_of(blemished(-30, 2), usual, 50, 150)
-  expect repair.verdict() == :passes and repair.floor == blemished(-30, 2)
+  expect repair.verdict() == :passes and repair.floor.value == blemished(-30, 2)
 }
 
 test "a lone spike is ground and a lone pit is filled, and nothing else is touched" {

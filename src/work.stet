@@ -44,12 +44,23 @@ spec fn fill_before(scanned: [Height], repaired: [Height], count: Int) -> Int {
   fill_before(scanned, repaired, count - 1) + max(repaired[count - 1] - scanned[count - 1], 0)
 }
 
-pub fn between(scanned: Floor, repaired: Floor) -> Work {
+pub simd fn between(scanned: Floor, repaired: Floor) -> Work {
   require scanned.heights.size == repaired.heights.size
   claim result.fill.total == fill_before(scanned.heights, repaired.heights, scanned.heights.size)
 
-  var work = Work {}
-  for point, height in scanned.heights { work.add(height, repaired.heights[point]) }
+  // Nothing here branches, so that the loop can be vectorized.
+  var ground = 0, filled = 0, ground_total = 0, filled_total = 0
+  var deepest_grind: i32 = 0, deepest_fill: i32 = 0
+  for point, height in scanned.heights {
+    (grind, fill) =
+      (max(height - repaired.heights[point], 0), max(repaired.heights[point] - height, 0))
+    (ground, filled) = (ground + Int(grind > 0), filled + Int(fill > 0))
+    (ground_total, filled_total) = (ground_total + grind, filled_total + fill)
+    (deepest_grind, deepest_fill) = (max(deepest_grind, grind), max(deepest_fill, fill))
+  }
 
-  work
+  Work {
+    grind: Amount { points: ground, deepest: Size(deepest_grind), total: ground_total },
+    fill: Amount { points: filled, deepest: Size(deepest_fill), total: filled_total },
+  }
 }
