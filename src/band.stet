@@ -117,38 +117,35 @@ fn heights_at_end(heights: [Height], point: Int) -> [Height; width] {
   lanes
 }
 
-inline fn store(edit into: [Height], lanes: [Height; width]) {
-  require into.size == width
-
-  for k in 0..width { into[k] = lanes[k] }
-}
-
-// The heights in all the lanes, for one step after another. A lane that's off the grid has some
-// other point's height, or 0.
-pub simd fn Stretch.heights(self, floor: Floor) -> List<Height> {
-  var found = List.filled(@size().round_up(width) * width, Height(0))
-  (row, column) = @band.point(@from)
+// Passes `visit` each step, counted from the stretch's first, and the heights in all of its lanes. A
+// lane that's off the grid has some other point's height, or 0.
+pub inline fn Stretch.each_step(self, floor: Floor, visit: fn(Size, [Height; width])) {
+  ((row, column), size) = (@band.point(@from), @size())
   if @band.direction is :right {
-    for step in 0..@size() by width {
+    for first in 0..size by width {
       var rows: [[Height; width]; width] = [[0; width]; width]
       for k in 0..width {
         start = min(row + k, floor.rows - 1) * floor.columns + column
-        rows[k] = heights_at(floor.heights, start + step)
+        rows[k] = heights_at(floor.heights, start + first)
       }
 
       steps = transposed(rows)
-      edit block = found[step * width..step * width + width * width]
-      for k in 0..width { store(edit block[k * width..k * width + width], steps[k]) }
+      for k in 0..min(width, size - first) { visit(first + k, steps[k]) }
     }
   } else {
     (start, stride) = (row * floor.columns + column, floor.stride(@band.direction))
-    for step in 0..@size() {
-      lanes = heights_at(floor.heights, start + step * stride)
-      store(edit found[step * width..step * width + width], lanes)
-    }
+    for step in 0..size { visit(step, heights_at(floor.heights, start + step * stride)) }
   }
+}
 
-  found.truncate(@size() * width)
+// The heights in all the lanes, for one step after another.
+pub simd fn Stretch.heights(self, floor: Floor) -> List<Height> {
+  var found = List.filled(@size() * width, Height(0))
+  @each_step(floor, (step, lanes) => {
+    edit into = found[step * width..step * width + width]
+    for k in 0..width { into[k] = lanes[k] }
+  })
+
   found
 }
 
