@@ -117,8 +117,8 @@ fn heights_at_end(heights: [Height], point: Int) -> [Height; width] {
   lanes
 }
 
-// Passes `visit` each step, counted from the stretch's first, and the heights in all of its lanes. A
-// lane that's off the grid has some other point's height, or 0.
+// Passes `visit` each step, counted from the stretch's first, and the heights in all of its lanes.
+// A lane that's off the grid has some other point's height, or 0.
 pub inline fn Stretch.each_step(self, floor: Floor, visit: fn(Size, [Height; width])) {
   ((row, column), size) = (@band.point(@from), @size())
   if @band.direction is :right {
@@ -134,7 +134,9 @@ pub inline fn Stretch.each_step(self, floor: Floor, visit: fn(Size, [Height; wid
     }
   } else {
     (start, stride) = (row * floor.columns + column, floor.stride(@band.direction))
-    for step in 0..size { visit(step, heights_at(floor.heights, start + step * stride)) }
+    for step in 0..size {
+      visit(step, heights_at(floor.heights, start + step * stride))
+    }
   }
 }
 

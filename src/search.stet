@@ -15,6 +15,7 @@ import ./target { Task }
 import ./tile { Outcome, Round, Tile }
 import ./units { Height }
 import ./ballot
+import ./resurvey
 
 // The search gives up after this many rounds in which the failures don't fall by a twentieth.
 const patience = 100
@@ -133,7 +134,7 @@ pub fn search(task: Task, first_runs: [Run], side: Size) -> Floor {
       starts.push(Stretch { ..moved, from: moved.from - reach.span(moved.band.direction) })
     }
 
-    runs = survey.runs_among(starts, floor, layout, task.standard)
+    runs = resurvey.runs_among(starts, floor, layout, task.standard)
     failures = failure_count(runs)
     idle_rounds += 1
     if 20 * failures < 19 * fewest { (fewest, idle_rounds) = (failures, 0) }

@@ -90,6 +90,10 @@ pub fn Layout.new(floor: Floor, reach: Reach) -> Layout {
   Layout { starts: parallel.map(Direction.all, direction => bar_starts(floor, reach, direction)) }
 }
 
+pub fn Layout.lanes_that_fit(self, stretch: Stretch) -> List<u16> {
+  stretch.lanes_in(@starts[Int(stretch.band.direction)])
+}
+
 // The floor that no placement covers. A closet may be too small for the bar.
 pub fn unreached_points(floor: Floor, reach: Reach) -> PointSet {
   var unreached = copy floor.outline
@@ -107,8 +111,8 @@ pub fn unreached_points(floor: Floor, reach: Reach) -> PointSet {
 const run_break = 16
 
 // Groups a stretch's failing lanes into runs, which have no gaps yet.
-inline fn runs_in(stretch: Stretch, failing: [u16]) -> List<Run> {
-  var runs = List<Run>(), at: Size = 0
+pub simd fn add_runs(edit runs: List<Run>, stretch: Stretch, failing: [u16]) {
+  var at: Size = 0
   while failing[at..].find_where(lanes => lanes != 0) is some(skipped) {
     start = at + skipped
     var end = start + 1
@@ -122,8 +126,6 @@ inline fn runs_in(stretch: Stretch, failing: [u16]) -> List<Run> {
     failure_count = lanes.sum(step => step.count_ones())
     runs.push(Run { band: stretch.band, from: stretch.from + start, lanes, failure_count })
   }
-
-  runs
 }
 
 fn Run.keep_gaps(edit self, gaps: [Lanes]) {
@@ -133,17 +135,19 @@ fn Run.keep_gaps(edit self, gaps: [Lanes]) {
   }
 }
 
-// Measures the bars that start in a stretch, and lie within the floor's area.
-simd fn measure(
+// For each step of a stretch, the gap in each lane, and the lanes that fail.
+pub data Measured { gaps: List<Lanes>, failing: List<u16>, widest_gap: Size }
+
+// Measures the bars that start in a stretch, which have to end within the floor's area.
+pub simd fn measure(
   stretch: Stretch,
   floor: Floor,
   layout: Layout,
   standard: Standard,
-  keeps_gaps: Bool,
-) -> Survey {
-  fits = stretch.lanes_in(layout.starts[Int(stretch.band.direction)])
+) -> Measured {
   span = standard.reach.span(stretch.band.direction)
-  gaps = sweep.gaps(Stretch { ..stretch, to: stretch.to + span }.heights(floor), span, fits)
+  heights = Stretch { ..stretch, to: stretch.to + span }.heights(floor)
+  gaps = sweep.gaps(heights, span, layout.lanes_that_fit(stretch))
 
   tolerance = i32.of(standard.tolerance) else i32.max_value()
   var failing = List.filled(gaps.size, u16(0)), widest: Lanes = [0; width]
@@ -152,16 +156,25 @@ simd fn measure(
     for k in 0..width { widest[k] = max(widest[k], row[k]) }
   }
 
-  var runs = runs_in(stretch, failing)
-  if keeps_gaps {
-    for edit run in runs { run.keep_gaps(gaps[run.from - stretch.from..]) }
-  }
+  Measured { gaps, failing, widest_gap: Size(widest.max() else 0) }
+}
 
-  Survey { widest_gap: Size(widest.max() else 0), runs }
+fn survey_piece(piece: Stretch, floor: Floor, layout: Layout, standard: Standard) -> Survey {
+  measured = measure(piece, floor, layout, standard)
+  var runs = List<Run>()
+  add_runs(edit runs, piece, measured.failing)
+  for edit run in runs { run.keep_gaps(measured.gaps[run.from - piece.from..]) }
+  Survey { widest_gap: measured.widest_gap, runs }
+}
+
+// Puts pieces that are near each other together, so that all four directions find the heights in a
+// core's cache.
+pub fn sort_by_place(edit pieces: [Stretch]) {
+  pieces.sort_by_int(piece => piece.band.point((piece.from + piece.to) / 2).0 / 32)
 }
 
 // Adds the part of a stretch where a bar could start, in pieces that stay in a core's cache.
-fn add_pieces(edit pieces: List<Stretch>, stretch: Stretch, floor: Floor, reach: Reach) {
+pub fn add_pieces(edit pieces: List<Stretch>, stretch: Stretch, floor: Floor, reach: Reach) {
   span = reach.span(stretch.band.direction)
   on_floor = stretch.band.within(band.whole_area(floor))
   starts = stretch.limited_to(on_floor.from, on_floor.to - span)
@@ -183,50 +196,12 @@ pub fn whole_floor(floor: Floor, standard: Standard) -> Survey {
     }
   }
 
+  sort_by_place(edit pieces)
   var total = Survey { placements }
-  for part in take parallel.map(
-    pieces,
-    piece => measure(piece, floor, layout, standard, keeps_gaps: true),
-  ) {
+  for part in take parallel.map(pieces, piece => survey_piece(piece, floor, layout, standard)) {
     total.widest_gap = max(total.widest_gap, part.widest_gap)
     total.runs.append(take part.runs)
   }
 
   total
-}
-
-// Starting a stretch costs about as much as measuring this many more steps of the last one.
-const steps_to_start = 8
-
-// Finds every failure that starts in one of these stretches, and perhaps others near them. The runs
-// have no gaps.
-pub fn runs_among(
-  take starts: List<Stretch>,
-  floor: Floor,
-  layout: Layout,
-  standard: Standard,
-) -> List<Run> {
-  starts.sort_by_int(stretch => stretch.from)
-  starts.sort_by_int(stretch => stretch.band.first_line / width * 4 + Int(stretch.band.direction))
-  var pieces = List<Stretch>(), at: Size = 0
-  while at < starts.size {
-    var joined = copy starts[at]
-    at += 1
-    while starts.get(at) is some(next) and next.band == joined.band {
-      if next.from > joined.to + steps_to_start { break }
-      (joined.to, at) = (max(joined.to, next.to), at + 1)
-    }
-
-    add_pieces(edit pieces, joined, floor, standard.reach)
-  }
-
-  var runs = List<Run>()
-  for part in take parallel.map(
-    pieces,
-    piece => measure(piece, floor, layout, standard, keeps_gaps: false),
-  ) {
-    runs.append(take part.runs)
-  }
-
-  runs
 }

@@ -1,4 +1,3 @@
-import random
 import ./model
 import ./placement { Placement }
 import ./samples { floor_of }
@@ -50,30 +49,6 @@ test "a gap that equals the tolerance passes" {
   floor = floor_of(1, 5, (_, column) => if column == 2 { -30 } else { 0 })
   expect whole_floor(floor, samples.standard(4, 2, 30)).passes()
   expect not whole_floor(floor, samples.standard(4, 2, 29)).passes()
-}
-
-test "a survey around a point finds every failure that covers it" (seed: u32, choice: u16) {
-  // Some of these bars are longer than a strip, and nearly all of them fail.
-  var rng = random.new(seed)
-  floor = floor_of(1 + rng.below(22), 1 + rng.below(50), (_, _) => rng.below(40))
-  standard = samples.standard(2 + rng.below(20), 2 + rng.below(20), 5)
-  point = Int(choice) % floor.heights.size
-  starts = Direction.all.map(direction => {
-    (line, step) = band.locate(direction, point / floor.columns, point % floor.columns)
-    from = step - standard.reach.span(direction)
-    Stretch { band: Band.of_line(direction, line), from, to: step + 1 }
-  })
-
-  var runs = runs_among(starts, floor, Layout(floor, standard.reach), standard)
-  for edit run in runs { run.gaps = List.filled(run.failure_count, 0) }
-  nearby = Survey { runs }.failures(floor)
-  for failure in whole_floor(floor, standard).failures(floor) {
-    for steps in 0..=standard.reach.span(failure.direction) {
-      if failure.start + steps * floor.stride(failure.direction) == point {
-        expect nearby.has(Failure { ..failure, gap: 0 })
-      }
-    }
-  }
 }
 
 test "a point is reached just when some placement covers it" (seed: u32) {
