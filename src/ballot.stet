@@ -48,10 +48,9 @@ const rounding: F32 = 2.0
 // The highest and the lowest scanned height in a block of steps.
 data Extremes { highest: Row, lowest: Row }
 
-inline fn extremes_of(scanned: [Height]) -> List<Extremes> {
+inline fn find_extremes(scanned: [Height], edit blocks: List<Extremes>) {
   steps = scanned.size / width
-  var blocks = List<Extremes>()
-  blocks.reserve(steps.ceil_div(block_steps))
+  blocks.clear()
   for first in 0..steps by block_steps {
     var highest = [i32.min_value(); width], lowest = [i32.max_value(); width]
     for step in first..min(first + block_steps, steps) {
@@ -69,8 +68,6 @@ inline fn extremes_of(scanned: [Height]) -> List<Extremes> {
 
     blocks.push(block)
   }
-
-  blocks
 }
 
 // A line is moved once the scan is this far above it, or this far below it.
@@ -127,14 +124,17 @@ inline fn lift(scanned: [Height], edit start: Wide, slope: Wide, limits: Limits)
   }
 }
 
-// For each step of `failing` and the one after, the sums of the failing bars that start before it.
-simd fn running_sums(
+// Finds, for each step of `failing` and the one after, the sums of the failing bars that start
+// before it.
+inline fn running_sums(
   heights: [Height],
   scanned: [Height],
+  blocks: [Extremes],
   failing: [u16],
   span: Span,
   limits: Limits,
-) -> List<Sums> {
+  edit found: [Sums],
+) {
   // These are the two sums of a least-squares fit. They're whole numbers, so they slide exactly.
   var total: Wide = [0.0; width], moment: Wide = [0.0; width]
   for step in 0..span {
@@ -146,10 +146,8 @@ simd fn running_sums(
   }
 
   (per_point, per_moment) = (1.0 / F64(span + 1), 6.0 / F64(span * (span + 1) * (span + 2)))
-  blocks = extremes_of(scanned)
-  var sums = no_sums(), found = List<Sums>()
-  found.reserve(failing.size + 1)
-  found.push(sums)
+  var sums = no_sums()
+  found[0] = sums
   for step, lanes in failing {
     entering = step_in(heights, step + span)
     for k in 0..width {
@@ -182,15 +180,13 @@ simd fn running_sums(
       }
     }
 
-    found.push(sums)
+    found[step + 1] = sums
     leaving = step_in(heights, step)
     for k in 0..width {
       total[k] -= leaving[k]
       moment[k] = total[k].mul_add(-2.0, F64(span).mul_add(leaving[k], moment[k]))
     }
   }
-
-  found
 }
 
 // The sum of the heights that 16 points are asked to have, and the number of bars that ask.
@@ -209,8 +205,8 @@ inline fn votes_at(sums: [Sums], step: Int, span: Span) -> Votes {
 }
 
 // Each row has a strip's width to spare on both sides, for the lanes that are outside the area.
-// Nothing reads those, and the rest is cleared as it's read, so one ballot serves many areas.
-pub type Ballot {
+// Nothing reads those, and the rest is cleared as it's read, so one grid serves many areas.
+type Grid {
   pitch: Size,
   totals: List<F64>,
   counts: List<F32>,
@@ -219,18 +215,29 @@ pub type Ballot {
 
 const no_extent = (Int.max_value(), 0)
 
+// The lists after `grid` are only room for one run at a time.
+pub type Ballot {
+  grid: Grid,
+  heights: List<Height> = [],
+  scanned: List<Height> = [],
+  blocks: List<Extremes> = [],
+  sums: List<Sums> = [],
+}
+
 pub fn Ballot.new(rows: Size, columns: Size) -> Ballot {
   pitch = columns.round_up(width) + 2 * width
-  Ballot {
+  grid = Grid {
     pitch,
     totals: List.filled(rows * pitch, 0.0),
     counts: List.filled(rows * pitch, 0.0),
     extents: List.filled(rows, no_extent),
   }
+
+  Ballot { grid }
 }
 
 // Rows and columns are counted from the area's corner.
-inline fn Ballot.add(edit self, row: Int, column: Int, total: Wide, count: Row) {
+inline fn Grid.add(edit self, row: Int, column: Int, total: Wide, count: Row) {
   at = row * @pitch + width + column
   edit totals = @totals[at..at + width]
   for k in 0..width { totals[k] += total[k] }
@@ -241,7 +248,7 @@ inline fn Ballot.add(edit self, row: Int, column: Int, total: Wide, count: Row) 
 }
 
 // Adds the votes for the steps of `voted`, from bars whose sums start at the step `origin`.
-simd fn Ballot.add_sums(
+inline fn Grid.add_sums(
   edit self,
   sums: [Sums],
   origin: Int,
@@ -275,31 +282,40 @@ simd fn Ballot.add_sums(
 }
 
 // Adds the votes of a run's bars for the points of an area, which starts at a band's first row.
-pub fn Ballot.add_run(edit self, run: Run, area: Area, floor: Floor, task: Task) {
+pub simd fn Ballot.add_run(edit self, run: Run, area: Area, floor: Floor, task: Task) {
   span = task.standard.reach.span(run.band.direction)
   inside = run.band.within(area)
   bars = run.stretch().limited_to(inside.from - span, inside.to)
   if inside.size() == 0 or bars.size() == 0 { return }
 
   covered = Stretch { ..bars, to: bars.to + span }
+  size = covered.size() * width
+  @heights.grow_to(size, 0)
+  @scanned.grow_to(size, 0)
+  covered.copy_heights(floor, edit @heights[..size])
+  covered.copy_heights(task.scanned, edit @scanned[..size])
+  find_extremes(@scanned[..size], edit @blocks)
+
   limits = Limits {
     above: F64(task.depths.grind) + task.near(),
     below: F64(task.depths.fill) + task.near(),
   }
 
   failing = run.lanes[bars.from - run.from..bars.to - run.from]
-  sums = running_sums(covered.heights(floor), covered.heights(task.scanned), failing, span, limits)
-  @add_sums(sums, bars.from, covered.limited_to(inside.from, inside.to), span, area)
+  @sums.grow_to(failing.size + 1, no_sums())
+  edit sums = @sums[..failing.size + 1]
+  running_sums(@heights[..size], @scanned[..size], @blocks, failing, span, limits, edit sums)
+  @grid.add_sums(sums, bars.from, covered.limited_to(inside.from, inside.to), span, area)
 }
 
 // Passes `visit` the row and column of each strip of the area that has votes, and clears them.
 pub inline fn Ballot.drain(edit self, area: Area, visit: fn(Int, Int, Votes)) {
   for row in 0..area.bottom - area.top {
-    (from, to) = replace(edit @extents[row], no_extent)
+    (from, to) = replace(edit @grid.extents[row], no_extent)
     for column in max(from, 0) & -width..min(to, area.right - area.left) by width {
-      at = row * @pitch + width + column
-      edit totals = @totals[at..at + width]
-      edit counts = @counts[at..at + width]
+      at = row * @grid.pitch + width + column
+      edit totals = @grid.totals[at..at + width]
+      edit counts = @grid.counts[at..at + width]
       if masks.bitmask_x16(k => counts[k] > 0.0) == 0 { continue }
 
       var votes = Votes { total: [0.0; width], count: [0.0; width] }

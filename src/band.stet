@@ -140,14 +140,42 @@ pub inline fn Stretch.each_step(self, floor: Floor, visit: fn(Size, [Height; wid
   }
 }
 
-// The heights in all the lanes, for one step after another.
-pub simd fn Stretch.heights(self, floor: Floor) -> List<Height> {
-  var found = List.filled(@size() * width, Height(0))
-  @each_step(floor, (step, lanes) => {
-    edit into = found[step * width..step * width + width]
-    for k in 0..width { into[k] = lanes[k] }
-  })
+// Asks for a stretch's heights a few steps at a time, so that they reach the cache during other
+// work. The processor follows a row by itself, once it has been started.
+pub type Prefetcher { point: Int, stride: Int, remaining: Size }
 
+pub fn Prefetcher.new(stretch: Stretch, floor: Floor) -> Prefetcher {
+  (row, column) = stretch.band.point(stretch.from)
+  point = row * floor.columns + column + width - 1
+  match stretch.band.direction {
+    :right => Prefetcher { point, stride: floor.columns, remaining: width }
+    else => Prefetcher {
+      point,
+      stride: floor.stride(stretch.band.direction),
+      remaining: stretch.size(),
+    }
+  }
+}
+
+pub inline fn Prefetcher.advance(edit self, floor: Floor) {
+  steps = min(@remaining, 6)
+  for step in 0..steps { floor.heights.prefetch(@point + step * @stride) }
+  (@point, @remaining) = (@point + steps * @stride, @remaining - steps)
+}
+
+// Copies the heights in all the lanes, for one step after another.
+pub simd fn Stretch.copy_heights(self, floor: Floor, edit into: [Height]) {
+  require into.size == @size() * width
+
+  @each_step(floor, (step, heights) => {
+    edit lanes = into[step * width..step * width + width]
+    for k in 0..width { lanes[k] = heights[k] }
+  })
+}
+
+pub fn Stretch.heights(self, floor: Floor) -> List<Height> {
+  var found = List.filled(@size() * width, Height(0))
+  @copy_heights(floor, edit found)
   found
 }
 

@@ -41,11 +41,13 @@ simd fn screen_all(
   var doubts = [Doubts(reach.straight), Doubts(reach.diagonal)]
   var failing = List.filled(pieces.sum(piece => piece.size()), u16(0))
   var in_doubt = List.filled(most_steps, u16(0)), first: Size = 0
-  for piece in pieces {
+  for index, piece in pieces {
+    next = pieces[min(index + 1, pieces.size - 1)]
     (direction, size, at) = (piece.band.direction, piece.size(), first)
     first += size
     screen.sort(
       piece,
+      Stretch { ..next, to: next.to + reach.span(next.band.direction) },
       floor,
       reach.span(direction),
       tolerance,

@@ -4,7 +4,7 @@
 // It's the method of sweep.stet in 16-bit lanes, with heights and slopes in 64ths. There are 32 of
 // those lanes, so the first half of a stretch is screened beside the second.
 import masks
-import ./band { Stretch }
+import ./band { Prefetcher, Stretch }
 import ./floor { Floor }
 import ./strip { width }
 import ./units { Span }
@@ -102,10 +102,17 @@ inline fn clear(hinges: Group, ahead: [Row], per_step: i16, edit slopes: Group) 
   }
 }
 
-inline fn Screen.find_slopes(edit self, span: Span, count: Size) {
+inline fn Screen.find_slopes(
+  edit self,
+  span: Span,
+  count: Size,
+  edit ahead: Prefetcher,
+  floor: Floor,
+) {
   (half, per_step) = (span / 2, inverses[..span + 1])
   @resting[..count + span + group].fill(steepest_row)
   for first in 0..count + half by group {
+    ahead.advance(floor)
     farthest = min(span, count - 1 + span - first)
     window = @rows[first..first + farthest + group]
     var hinges: Group = [steepest_row; group], slopes: Group = [[-i16.max_value(); pair]; group]
@@ -210,10 +217,12 @@ inline fn Screen.judge_group(self, first: Size, span: Span, limit: i16) -> [Verd
 }
 
 // For each step of `starts`, sets the lanes whose bar is sure to fail, and those that are in doubt.
-// Either may include lanes where no bar fits.
+// Either may include lanes where no bar fits. `next` is what will be read next, which is only a
+// hint.
 pub simd fn Screen.sort(
   edit self,
   starts: Stretch,
+  next: Stretch,
   floor: Floor,
   span: Span,
   tolerance: Size,
@@ -224,11 +233,13 @@ pub simd fn Screen.sort(
 
   fold = failing.size.ceil_div(2)
   @load(Stretch { ..starts, to: starts.to + span }, floor, fold, span)
-  @find_slopes(span, fold)
+  var ahead = Prefetcher(next, floor)
+  @find_slopes(span, fold, edit ahead, floor)
 
   // No gap that's trusted is as wide as this cap.
   limit = i16(min(tolerance, 511) * scale)
   for first in 0..fold by group {
+    ahead.advance(floor)
     verdicts = @judge_group(first, span, limit)
     for i in 0..group {
       if first + i < fold {

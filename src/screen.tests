@@ -12,7 +12,7 @@ fn screened(floor: Floor, span: Span, tolerance: Size) -> (Int, Int, Int) {
 
   var failing = List.filled(starts.size(), u16(0)), in_doubt = copy failing
   var screen = Screen(starts.size(), span), counts = (0, 0, 0)
-  screen.sort(starts, floor, span, tolerance, edit failing, edit in_doubt)
+  screen.sort(starts, starts, floor, span, tolerance, edit failing, edit in_doubt)
   for step in 0..starts.size() {
     for lane in 0..min(floor.rows, width) {
       if strip.has_lane(in_doubt[step], lane) {

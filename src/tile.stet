@@ -1,21 +1,22 @@
 // One square of the floor in the search. Tiles work out their moves side by side, from the floor as
 // the round found it, and the moves are made afterward.
-import hint
 import masks
 import ./ballot { Ballot, Votes, Wide }
 import ./band { Area, Band, Stretch }
 import ./floor { Direction, Floor }
-import ./strip { has_lane, width }
+import ./strip { each_lane, has_lane, width }
 import ./survey { Failure, Run }
-import ./sweep
+import ./sweep { Row, higher, lower }
 import ./target { Line, Task, slack_steps }
-import ./units { Height }
+import ./units { Height, max_height }
 
 // What every tile reads in a round. `max_error` is how far off an average of votes can be.
 pub data Round { task: read Task, floor: read Floor, runs: [Run], max_error: F64 }
 
-// New heights for a strip of one row.
-data Move { row: Int, column: Int, heights: [Height; width] }
+// Some of the 16 points of a row that start at this column.
+data Strip { row: Int, column: Int, lanes: u16 }
+
+data Move { strip: Strip, heights: [Height; width] }
 
 pub type Tile {
   area: Area,
@@ -48,7 +49,8 @@ inline fn Reaches.add(edit self, direction: Direction, row: Int, column: Int) {
 }
 
 // A strip is in at most two bands of a direction, so its first and last changes stand for all.
-inline fn Reaches.add_strip(edit self, row: Int, column: Int, changed: u16) {
+inline fn Reaches.add_strip(edit self, strip: Strip) {
+  Strip { row, column, lanes: changed } = strip
   (first, last) = (column + changed.trailing_zeros(), column + changed.bit_width() - 1)
   @add(:down, row, first)
   @add(:right, row, first)
@@ -76,7 +78,6 @@ type KnownLines = Map<Int, Line>
 
 // The average of a point's votes, when they're added in the order that failures are listed.
 fn exact_aim(row: Int, column: Int, runs: [Size], round: Round, edit known: KnownLines) -> F64 {
-  hint.no_inline()
   floor = round.floor
   var votes = List<(Int, F64)>()
   for index in runs {
@@ -101,45 +102,60 @@ fn exact_aim(row: Int, column: Int, runs: [Size], round: Round, edit known: Know
   total / F64(votes.size)
 }
 
-// `Task.height_for` for a strip, and the lanes in which an error in the votes could change it.
+// `Task.height_for` for a strip, and the lanes in which rounding could have changed it. A move is
+// small beside a height, so F32s can hold it.
 inline fn estimate(
   votes: Votes,
   scanned: [Height; width],
   pressure: [u8; width],
   round: Round,
 ) -> ([Height; width], u16) {
-  (depths, per_step) = (round.task.depths, F64(round.task.standard.tolerance) / F64(slack_steps))
-  var steps_left = [i32(0); width], rounded = [i32(0); width], doubt: Wide = [0.0; width]
-  for k in 0..width { steps_left[k] = i32(slack_steps) - i32(pressure[k]) }
+  per_step = F32(F64(round.task.standard.tolerance) / F64(slack_steps))
+  (deepest_grind, deepest_fill) = (F32(-round.task.depths.grind), F32(round.task.depths.fill))
+  var raised: Row = [0.0; width], doubt: Row = [0.0; width], heights = scanned
+
+  // The compiler only vectorizes these conversions when each has its own loop.
+  var wide: Wide = [0.0; width], level: Wide = [0.0; width]
+  for k in 0..width { wide[k] = F64(votes.count[k]) }
+  for k in 0..width { level[k] = F64(scanned[k]) }
+  for k in 0..width { wide[k] = votes.total[k] - wide[k] * level[k] }
+  for k in 0..width { raised[k] = F32(wide[k]) }
   for k in 0..width {
-    aim = votes.total[k] / F64(sweep.higher(votes.count[k], 1.0))
-    slack = per_step * F64(steps_left[k])
-    (low, high, height) = (aim - slack, aim + slack, F64(scanned[k]))
-    raised = if height > low { height } else { low }
-    wanted = if raised < high { raised } else { high }
-    whole = wanted.round_half_even()
-    doubt[k] = (wanted - whole).abs()
-    rounded[k] = i32(whole.to_int_clamped(i32.min_value(), i32.max_value()))
+    aim = raised[k] / higher(votes.count[k], 1.0)
+    slack = per_step * F32(i32(slack_steps) - i32(pressure[k]))
+    move = lower(higher(lower(higher(aim - slack, 0.0), aim + slack), deepest_grind), deepest_fill)
+    whole = move.round_half_even()
+
+    // Five roundings, each of up to 2^-24, come between the votes and the move.
+    doubt[k] = (aim.abs() + slack).mul_add(1.0 / F32(1 << 21), (move - whole).abs())
+    moved = scanned[k] + i32(whole.to_int_clamped(-max_height, max_height))
+    heights[k] = moved.clamp(-max_height, max_height)
   }
 
-  var heights = scanned
-  for k in 0..width {
-    heights[k] = Height(max(min(rounded[k], depths.highest(scanned[k])), depths.lowest(scanned[k])))
-  }
-
-  (heights, masks.bitmask_x16(k => doubt[k] >= 0.5 - round.max_error))
+  nearly_half = F32(0.499_999 - round.max_error)
+  (heights, masks.bitmask_x16(k => doubt[k] >= nearly_half))
 }
 
-// Presses the points that have votes, and notes where they should move.
-simd fn Tile.count_votes(edit self, edit ballot: Ballot, round: Round, edit outcome: Outcome) {
+const no_move = Move { strip: Strip { row: 0, column: 0, lanes: 0 }, heights: [0; width] }
+
+// Presses the points that have votes, and notes where they should move. Those that are too close to
+// call are left where they are, and are added to `close_calls`. Returns true if any lost some
+// slack.
+simd fn Tile.count_votes(
+  edit self,
+  edit ballot: Ballot,
+  round: Round,
+  edit room: List<Move>,
+  edit close_calls: List<Strip>,
+) -> Bool {
   (area, pitch, floor) = (@area, @pitch(), round.floor)
-  var reaches = Reaches(area), known = KnownLines(), has_pressed = false
+  var any_pressed: u16 = 0, count: Size = 0
   ballot.drain(area, (row, column, votes) => {
     at = (row - area.top) * pitch + column - area.left
     edit stored = @pressure[at..at + width]
     voted = masks.bitmask_x16(k => votes.count[k] > 0.0)
     pressed = voted & masks.bitmask_x16(k => stored[k] < slack_steps)
-    has_pressed |= pressed != 0
+    any_pressed |= pressed
     var pressure = [u8(0); width]
     for k in 0..width {
       pressure[k] = stored[k] +% (if has_lane(pressed, k) { 1 } else { 0 })
@@ -149,48 +165,71 @@ simd fn Tile.count_votes(edit self, edit ballot: Ballot, round: Round, edit outc
 
     point = row * floor.columns + column
     scanned = band.heights_at(round.task.scanned.heights, point)
-    (estimated, doubtful) = estimate(votes, scanned, pressure, round)
     before = band.heights_at(floor.heights, point)
-    var heights = before
-    for k in 0..width {
-      heights[k] = if has_lane(voted, k) { estimated[k] } else { before[k] }
-    }
-
+    (estimated, doubtful) = estimate(votes, scanned, pressure, round)
     if (doubtful & voted) != 0 {
-      var settled = heights
-      for k in 0..width {
-        if not has_lane(doubtful & voted, k) { continue }
-        aim = exact_aim(row, column + k, @runs, round, edit known)
-        settled[k] = round.task.height_for(point + k, aim, stored[k])
-      }
-
-      heights = settled
+      close_calls.push(Strip { row, column, lanes: doubtful & voted })
     }
 
-    changed = masks.bitmask_x16(k => heights[k] != before[k])
-    if changed != 0 {
-      @moves.push(Move { row, column, heights })
-      reaches.add_strip(row, column, changed)
-    }
+    changed = voted & ~doubtful & masks.bitmask_x16(k => estimated[k] != before[k])
+
+    // The move is stored whether or not it's kept, since a branch would wait for all of the above.
+    if count == room.size { room.grow_by(64, no_move) }
+    room[count] = Move { strip: Strip { row, column, lanes: changed }, heights: estimated }
+    count += Int(changed != 0)
   })
 
+  @moves.extend(room[..count])
+  any_pressed != 0
+}
+
+fn Tile.call_exactly(edit self, close_calls: [Strip], round: Round) {
+  var known = KnownLines()
+  for strip in close_calls {
+    var heights: [Height; width] = [0; width], changed: u16 = 0
+    each_lane(strip.lanes, (_, lane) => {
+      (row, column) = (strip.row, strip.column + lane)
+      point = row * round.floor.columns + column
+      pressure = @pressure[(row - @area.top) * @pitch() + column - @area.left]
+      aim = exact_aim(row, column, @runs, round, edit known)
+      heights[lane] = round.task.height_for(point, aim, pressure)
+      changed |= u16(heights[lane] != round.floor.heights[point]) << lane
+    })
+
+    if changed == 0 { continue }
+    @moves.push(Move { strip: Strip { ..strip, lanes: changed }, heights })
+  }
+}
+
+fn Tile.plan_moves(
+  edit self,
+  edit ballot: Ballot,
+  edit room: List<Move>,
+  round: Round,
+  edit outcome: Outcome,
+) {
+  @pressure.grow_to((@area.bottom - @area.top) * @pitch(), 0)
+  for index in @runs {
+    ballot.add_run(round.runs[index], @area, round.floor, round.task)
+  }
+
+  var close_calls = List<Strip>()
+  has_pressed = @count_votes(edit ballot, round, edit room, edit close_calls)
+  @call_exactly(close_calls, round)
+
+  var reaches = Reaches(@area)
+  for move in @moves { reaches.add_strip(move.strip) }
   reaches.list_in(edit outcome.moved)
   outcome.has_changed |= has_pressed or not @moves.is_empty()
+  @runs.clear()
 }
 
 // Works out the moves of some tiles, none of which is larger than `side` by `side`.
 pub fn plan_moves(edit tiles: [Tile], side: Size, round: Round) -> Outcome {
-  var outcome = Outcome {}
+  var outcome = Outcome {}, room = List<Move>()
   var ballot = Ballot(min(side, round.floor.rows), min(side, round.floor.columns))
   for edit tile in tiles {
-    if tile.runs.is_empty() { continue }
-    tile.pressure.grow_to((tile.area.bottom - tile.area.top) * tile.pitch(), 0)
-    for index in tile.runs {
-      ballot.add_run(round.runs[index], tile.area, round.floor, round.task)
-    }
-
-    tile.count_votes(edit ballot, round, edit outcome)
-    tile.runs.clear()
+    if not tile.runs.is_empty() { tile.plan_moves(edit ballot, edit room, round, edit outcome) }
   }
 
   outcome
@@ -198,13 +237,15 @@ pub fn plan_moves(edit tiles: [Tile], side: Size, round: Round) -> Outcome {
 
 // Makes the planned moves in `heights`, which are whole rows of the floor from the tile's top on.
 pub simd fn Tile.make_moves(edit self, edit heights: [Height], columns: Size) {
-  for move in @moves.take() {
-    at = (move.row - @area.top) * columns + move.column
-    if move.column + width <= columns {
-      edit strip = heights[at..at + width]
-      for k in 0..width { strip[k] = move.heights[k] }
+  for Move { strip, heights: wanted } in @moves.take() {
+    at = (strip.row - @area.top) * columns + strip.column
+    if at + width <= heights.size {
+      edit lanes = heights[at..at + width]
+      for k in 0..width {
+        lanes[k] = if has_lane(strip.lanes, k) { wanted[k] } else { lanes[k] }
+      }
     } else {
-      heights[at..at + columns - move.column].copy_from(move.heights[..columns - move.column])
+      each_lane(strip.lanes, (_, lane) => { heights[at + lane] = wanted[lane] })
     }
   }
 }
