@@ -1,12 +1,13 @@
 import ./target { Depths }
 import ./scan_file
 import ./samples
+import ./layout
 
 // The plan's grid, without its key.
 fn drawn(scan: Str, depths: Depths, cell_size: Size) -> List<Text> {
   (floor, standard) = (scan_file.parse(scan), samples.standard(2, 2, 0))
   proposal = repair.propose(Frozen.of(floor), standard, depths)
-  plan = Plan(floor, proposal, standard, survey.unreached_points(floor, standard.reach), cell_size)
+  plan = Plan(floor, proposal, standard, layout.unreached_points(floor, standard.reach), cell_size)
   plan.draw(100).cut_text("\n\n").0.lines().map(line => copy line)
 }
 

@@ -2,6 +2,7 @@
 //
 // The search is a heuristic, so nothing relies on it. The verdict comes from a fresh survey.
 import ./floor { Floor }
+import ./layout { Layout }
 import ./search
 import ./survey { Standard, Survey }
 import ./target { Depths, Task }
@@ -38,11 +39,13 @@ pub fn propose(scanned: Frozen<Floor>, standard: Standard, depths: Depths) -> Re
   claim (result.verdict() == :insufficient)
     == not survey.whole_floor(result.floor, standard).runs.is_empty()
 
-  check = survey.whole_floor(scanned, standard)
+  layout = Layout.of(scanned, standard.reach)
+  check = survey.with_layout(scanned, layout, standard)
   if check.passes() { return Repair { check, floor: scanned, recheck: check } }
 
   task = Task { scanned, standard, depths }
-  floor = search.search(task, check.runs, search.tile_side(standard.reach))
-  recheck = survey.whole_floor(floor, standard)
+  heights = search.search(task, layout, check.runs, search.tile_side(standard.reach))
+  floor = Floor { rows: scanned.rows, columns: scanned.columns, heights, outline: scanned.outline }
+  recheck = survey.with_layout(floor, layout, standard)
   Repair { check, floor: Frozen.of(floor), recheck }
 }

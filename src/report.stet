@@ -9,6 +9,7 @@ import ./survey { Failure, Standard, Survey }
 import ./target { Depths }
 import ./units { Length, millimeters }
 import ./work { Amount }
+import ./layout
 
 fn point_text(placement: Placement, steps: Int) -> Text {
   (row, column) = placement.after(steps)
@@ -102,7 +103,7 @@ fn repair_summary(scanned: Floor, repair: Repair, request: Request) -> Text {
 
 // The plan, the patches, the totals and the verdict.
 pub fn full(scanned: Floor, repair: Repair, request: Request) -> Text {
-  unreached = survey.unreached_points(scanned, request.standard.reach)
+  unreached = layout.unreached_points(scanned, request.standard.reach)
   plan = Plan(scanned, repair, request.standard, unreached, request.cell_size)
   var text = "{heading(scanned, request)}\n{plan.draw(request.spacing)}\n"
   for index, patch in patches.group(scanned, repair, request.standard.reach) {

@@ -3,9 +3,10 @@
 import parallel
 import ./band { Stretch }
 import ./floor { Floor }
+import ./layout { Layout }
 import ./screen { Screen }
 import ./strip { each_lane, width }
-import ./survey { Layout, Run, Standard }
+import ./survey { Run, Standard }
 import ./units { Height, Span }
 
 // Bars from anywhere on the floor that wait to be measured, one in each lane. `places` has the item
@@ -55,38 +56,30 @@ simd fn screen_all(
       edit in_doubt[..size],
     )
 
-    // Most pieces pass for most of their length, and there it doesn't matter where bars fit.
-    var from = size, to: Size = 0
-    for step, lanes in failing[at..first] {
-      is_marked = (lanes | in_doubt[step]) != 0
-      (from, to) = (
-        min(from, if is_marked { step } else { size }),
-        max(to, if is_marked { step + 1 } else { 0 }),
-      )
-    }
-
-    if from >= to { continue }
-    marked = piece.limited_to(piece.from + from, piece.from + to)
-    edit doubtful = in_doubt[from..to]
+    edit doubtful = in_doubt[..size]
+    edit failed = failing[at..first]
+    fits = layout.lanes_that_fit(piece)[..size]
     var count = 0
-    for step, fits in layout.lanes_that_fit(marked) {
-      failing[at + from + step] &= fits
-      doubtful[step] &= fits
+    for step in 0..size {
+      failed[step] &= fits[step]
+      doubtful[step] &= fits[step]
       count += doubtful[step].count_ones()
     }
 
     // Measuring one bar by itself costs about as much as sliding 16 of them a step.
-    if count > marked.size() + width {
-      failing[at + from..at + to].copy_from(survey.measure(marked, floor, layout, standard).failing)
+    if count > size + width {
+      failed.copy_from(survey.measure(piece, floor, layout, standard).failing)
       continue
     }
 
     edit waiting = doubts[direction.row_step * direction.column_step.abs()]
-    for step, lanes in doubtful {
-      each_lane(lanes, (_, lane) => {
-        (row, column) = marked.band.point(marked.from + step, lane)
+    var step: Size = 0
+    while doubtful[step..].find_where(lanes => lanes != 0) is some(skipped) {
+      step += skipped
+      each_lane(replace(edit doubtful[step], 0), (_, lane) => {
+        (row, column) = piece.band.point(piece.from + step, lane)
         heights = floor.heights[row * floor.columns + column..]
-        waiting.add(heights, floor.stride(direction), (at + from + step, lane))
+        waiting.add(heights, floor.stride(direction), (at + step, lane))
         if waiting.places.size == width { waiting.settle(tolerance, edit failing) }
       })
     }
@@ -116,7 +109,7 @@ fn runs_of(pieces: [Stretch], floor: Floor, layout: Layout, standard: Standard) 
 const steps_to_start = 16
 
 // Joins the stretches that overlap, or nearly do, and cuts them into pieces.
-fn pieces_of(take starts: List<Stretch>, floor: Floor, standard: Standard) -> List<Stretch> {
+fn pieces_of(take starts: List<Stretch>, layout: Layout) -> List<Stretch> {
   starts.sort_by_int(stretch => stretch.from)
   starts.sort_by_int(stretch => stretch.band.first_line / width * 4 + Int(stretch.band.direction))
   var pieces = List<Stretch>(), at: Size = 0
@@ -128,7 +121,7 @@ fn pieces_of(take starts: List<Stretch>, floor: Floor, standard: Standard) -> Li
       (joined.to, at) = (max(joined.to, next.to), at + 1)
     }
 
-    survey.add_pieces(edit pieces, joined, floor, standard.reach)
+    layout.add_pieces(joined, edit pieces)
   }
 
   survey.sort_by_place(edit pieces)
@@ -147,7 +140,7 @@ pub fn runs_among(
   layout: Layout,
   standard: Standard,
 ) -> List<Run> {
-  pieces = pieces_of(starts, floor, standard)
+  pieces = pieces_of(starts, layout)
   jobs = pieces.chunks(max(pieces.size / max_jobs, min_job_pieces)).list()
   var runs = List<Run>()
   for found in take parallel.map(jobs, job => runs_of(job, floor, layout, standard)) {

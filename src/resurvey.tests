@@ -22,7 +22,7 @@ test "a survey around a point finds every failure that covers it" (seed: u32, ch
     Stretch { band: Band.of_line(direction, line), from, to: step + 1 }
   })
 
-  runs = runs_among(starts, floor, Layout(floor, standard.reach), standard)
+  runs = runs_among(starts, floor, Layout.of(floor, standard.reach), standard)
   nearby = failures_in(runs, floor)
   for failure in survey.whole_floor(floor, standard).failures(floor) {
     for steps in 0..=standard.reach.span(failure.direction) {
@@ -43,7 +43,7 @@ fn finds_all(floor: Floor, standard: Standard) -> Bool {
     }
   }
 
-  failures_in(runs_among(starts, floor, Layout(floor, standard.reach), standard), floor)
+  failures_in(runs_among(starts, floor, Layout.of(floor, standard.reach), standard), floor)
     == failures_in(survey.whole_floor(floor, standard).runs, floor)
 }
 

@@ -8,9 +8,10 @@
 import parallel
 import ./band { Area, Stretch }
 import ./floor { Floor }
+import ./layout { Layout }
 import ./placement { Reach }
 import ./strip { width }
-import ./survey { Layout, Run }
+import ./survey { Run }
 import ./target { Task }
 import ./tile { Outcome, Round, Tile }
 import ./units { Height }
@@ -112,12 +113,13 @@ fn copy_of(floor: Floor) -> Floor {
 
 fn failure_count(runs: [Run]) -> Size { runs.sum(run => run.failure_count) }
 
-// Starts from the runs of the scan's survey. The answer is the same for any `side`.
-pub fn search(task: Task, first_runs: [Run], side: Size) -> Floor {
+// Starts from the runs of the scan's survey, and returns new heights. They're the same for any
+// `side`.
+pub fn search(task: Task, layout: Layout, first_runs: [Run], side: Size) -> List<Height> {
   require side > 0, side % width == 0
 
   reach = task.standard.reach
-  (layout, max_error) = (Layout(task.scanned, reach), ballot.max_error(side, reach))
+  max_error = ballot.max_error(side, reach)
   var floor = copy_of(task.scanned), tiling = Tiling(task.scanned, side)
   var runs = first_runs.map(run => run.without_gaps())
   var fewest = failure_count(runs), idle_rounds = 0
@@ -140,5 +142,5 @@ pub fn search(task: Task, first_runs: [Run], side: Size) -> Floor {
     if 20 * failures < 19 * fewest { (fewest, idle_rounds) = (failures, 0) }
   }
 
-  floor
+  take floor.heights
 }

@@ -3,8 +3,9 @@ import ./samples
 import ./target { Depths }
 
 fn agrees_with_plain(task: Task, side: Size) -> Bool {
-  search(task, survey.whole_floor(task.scanned, task.standard).runs, side)
-    == plain_search.search(task)
+  layout = Layout.of(task.scanned, task.standard.reach)
+  search(task, layout, survey.whole_floor(task.scanned, task.standard).runs, side)
+    == plain_search.search(task).heights
 }
 
 test "gives the plain search's floor, in tiles of any size" (seed: u32, grind: u8, fill: u8) {

@@ -3,8 +3,8 @@ import masks
 import parallel
 import ./band { Band, Stretch }
 import ./floor { Direction, Floor }
+import ./layout { Layout }
 import ./placement { Placement, Reach }
-import ./point_set { PointSet }
 import ./strip { Lanes, each_lane, width }
 import ./sweep
 
@@ -77,36 +77,6 @@ pub fn Survey.failures(self, floor: Floor) -> List<Failure> {
   failures
 }
 
-// Where the bar fits. That depends only on the floor's outline, so a repair doesn't change it.
-pub type Layout {
-  starts: List<PointSet>,  // for each direction, the points at which a bar can start
-}
-
-fn bar_starts(floor: Floor, reach: Reach, direction: Direction) -> PointSet {
-  floor.outline.line_starts(direction.row_step, direction.column_step, reach.span(direction) + 1)
-}
-
-pub fn Layout.new(floor: Floor, reach: Reach) -> Layout {
-  Layout { starts: parallel.map(Direction.all, direction => bar_starts(floor, reach, direction)) }
-}
-
-pub fn Layout.lanes_that_fit(self, stretch: Stretch) -> List<u16> {
-  stretch.lanes_in(@starts[Int(stretch.band.direction)])
-}
-
-// The floor that no placement covers. A closet may be too small for the bar.
-pub fn unreached_points(floor: Floor, reach: Reach) -> PointSet {
-  var unreached = copy floor.outline
-  for direction in Direction.all {
-    starts = bar_starts(floor, reach, direction)
-    size = reach.span(direction) + 1
-    unreached.remove_all(starts.lines_from(direction.row_step, direction.column_step, size))
-    if unreached.count() == 0 { break }
-  }
-
-  unreached
-}
-
 // A run ends at this many steps in a row with no failure.
 const run_break = 16
 
@@ -173,31 +143,15 @@ pub fn sort_by_place(edit pieces: [Stretch]) {
   pieces.sort_by_int(piece => piece.band.point((piece.from + piece.to) / 2).0 / 32)
 }
 
-// Adds the part of a stretch where a bar could start, in pieces that stay in a core's cache.
-pub fn add_pieces(edit pieces: List<Stretch>, stretch: Stretch, floor: Floor, reach: Reach) {
-  span = reach.span(stretch.band.direction)
-  on_floor = stretch.band.within(band.whole_area(floor))
-  starts = stretch.limited_to(on_floor.from, on_floor.to - span)
-  size = max(256, 4 * span)
-  for from in starts.from..starts.to by size { pieces.push(starts.limited_to(from, from + size)) }
-}
-
 // Checks every placement.
 pub fn whole_floor(floor: Floor, standard: Standard) -> Survey {
-  (layout, area) = (Layout(floor, standard.reach), band.whole_area(floor))
-  var pieces = List<Stretch>(), placements: Size = 0
-  for direction in Direction.all {
-    count = layout.starts[Int(direction)].count()
-    if count == 0 { continue }
-    placements += count
-    (lowest, highest) = area.lines(direction)
-    for line in lowest & -width..highest + 1 by width {
-      add_pieces(edit pieces, Band.of_line(direction, line).within(area), floor, standard.reach)
-    }
-  }
+  with_layout(floor, Layout.of(floor, standard.reach), standard)
+}
 
+pub fn with_layout(floor: Floor, layout: Layout, standard: Standard) -> Survey {
+  var pieces = layout.all_pieces()
   sort_by_place(edit pieces)
-  var total = Survey { placements }
+  var total = Survey { placements: layout.placements() }
   for part in take parallel.map(pieces, piece => survey_piece(piece, floor, layout, standard)) {
     total.widest_gap = max(total.widest_gap, part.widest_gap)
     total.runs.append(take part.runs)

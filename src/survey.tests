@@ -50,19 +50,3 @@ test "a gap that equals the tolerance passes" {
   expect whole_floor(floor, samples.standard(4, 2, 30)).passes()
   expect not whole_floor(floor, samples.standard(4, 2, 29)).passes()
 }
-
-test "a point is reached just when some placement covers it" (seed: u32) {
-  samples.Site { floor, standard } = samples.random_site(seed)
-  var expected = List.filled(floor.heights.size, false)
-  for bar in model.measure_all(floor, standard.reach.straight, standard.reach.diagonal) {
-    for point in bar.points { expected[point] = true }
-  }
-
-  unreached = unreached_points(floor, standard.reach)
-  for point, is_reached in expected {
-    (row, column) = (point / floor.columns, point % floor.columns)
-    expect unreached.has(row, column) == (floor.has_floor_at(row, column) and not is_reached)
-  }
-
-  expect unreached.count() + expected.count(is_reached => is_reached) == floor.outline.count()
-}
