@@ -1,12 +1,13 @@
 // The command line, the files and the exit codes.
 import cli
+import cores
 import io
 import system
 import ./bar
 import ./floor { Floor }
 import ./placement { Placement, Reach }
 import ./plan
-import ./repair { Verdict }
+import ./repair { Repair, Verdict }
 import ./report
 import ./scan_file
 import ./survey { Standard }
@@ -112,12 +113,28 @@ fn check_one(placement: Placement, floor: Floor, standard: Standard) -> Bool {
   rest.gap <= standard.tolerance
 }
 
+// Saving mostly waits for the disk, so the report is written meanwhile. It isn't printed yet.
+fn save_and_describe(
+  floor: Floor,
+  proposal: Repair,
+  request: report.Request,
+  options: Options,
+) -> Text {
+  if options.repaired is none { return report.full(floor, proposal, request) }
+  texts = cores.map([true, false], is_saving => {
+    if not is_saving { return report.full(floor, proposal, request) }
+    save_repaired(proposal.floor, options)
+    ""
+  })
+
+  texts[1]
+}
+
 fn check_floor(floor: Frozen<Floor>, standard: Standard, options: Options) -> Verdict {
   depths = Depths { grind: Depth(options.grind.units), fill: Depth(options.fill.units) }
   proposal = repair.propose(floor, standard, depths)
   if proposal.check.placements == 0 { fail refuse("the bar doesn't fit anywhere on this floor") }
 
-  save_repaired(proposal.floor, options)
   cell_size = options.cell else plan.default_cell_size(floor)
   request = report.Request {
     spacing: options.spacing,
@@ -127,7 +144,7 @@ fn check_floor(floor: Frozen<Floor>, standard: Standard, options: Options) -> Ve
     cell_size,
   }
 
-  print(report.full(floor, proposal, request))
+  print(save_and_describe(floor, proposal, request, options))
   if options.failures { print(report.failure_list(proposal)) }
   proposal.verdict()
 }
