@@ -5,7 +5,7 @@
 // cross a wall. Joining all the bars that overlap would make most rooms a single patch.
 import masks
 import parallel
-import ./band { Stretch }
+import ./band { Band }
 import ./floor { Floor }
 import ./placement { Reach }
 import ./point_set { PointSet }
@@ -61,12 +61,18 @@ fn Patch.add_all(edit self, other: Patch, floor: Floor) {
   @after.add_all(other.after, floor)
 }
 
-// The worst of a run's failures whose middle no patch has reached.
-fn worst_unreached(run: Run, reached: PointSet, floor: Floor, reach: Reach) -> Failure? {
-  taken = run.middles(reach).lanes_in(reached)
-  var worst = Tally {}, widest: i32 = 0, first_gap: Size = 0
+// Whether any of the `count` gaps from `first` on may be `gap` or more.
+inline fn may_reach(gaps: [i32], first: Size, count: Size, gap: i32) -> Bool {
+  if first + width > gaps.size { return true }
+  (masks.bitmask_x16(k => gaps[first + k] >= gap) & ~(u16.max_value() <<% 1 <<% (count - 1))) != 0
+}
+
+// The worst of a run's failures whose middle isn't `taken`, if any has a gap of `least` or more.
+simd fn worst_of(run: Run, taken: [u16], least: i32, floor: Floor) -> Failure? {
+  var worst = Tally {}, widest = least, first_gap: Size = 0
   for offset, lanes in run.lanes {
-    if (lanes & ~taken[offset]) != 0 {
+    if (lanes & ~taken[offset]) != 0
+        and may_reach(run.gaps, first_gap, lanes.count_ones(), widest) {
       each_lane(lanes, (index, lane) => {
         gap = run.gaps[first_gap + index]
         if gap >= widest and not has_lane(taken[offset], lane) {
@@ -93,7 +99,11 @@ fn choose_starts(check: Survey, floor: Floor, reach: Reach) -> Starts {
 
   // Each run waits with its worst failure. If a patch reaches that first, it tries its next worst.
   var waiting = Heap<(Failure, Size)>()
-  for index, worst in parallel.map(check.runs, run => worst_unreached(run, reached, floor, reach)) {
+  worsts = parallel.map(check.runs, run => {
+    worst_of(run, List.filled(run.lanes.size, u16(0)), run.gaps.max() else 0, floor)
+  })
+
+  for index, worst in worsts {
     if worst is some(failure) {
       waiting.push((failure, index), (a, b) => a.0.is_worse_than(b.0, floor))
     }
@@ -108,7 +118,8 @@ fn choose_starts(check: Survey, floor: Floor, reach: Reach) -> Starts {
       walks.push(start)
     }
 
-    if worst_unreached(check.runs[index], reached, floor, reach) is some(next) {
+    run = check.runs[index]
+    if worst_of(run, run.middles(reach).lanes_in(reached), 0, floor) is some(next) {
       waiting.push((next, index), (a, b) => a.0.is_worse_than(b.0, floor))
     }
   }
@@ -163,31 +174,122 @@ data Share {
   rims: List<Owned> = [],
 }
 
-// Passes `visit` each failure of a run whose middle is in the rows `top..bottom`, after that
-// middle's row and column. A band of rows is never partly in a slice.
-inline fn each_middle(
+// The nearest start to each point of the rows `top..bottom`. Starts are numbered within the slice.
+data Owners { top: Int, bottom: Int, columns: Size, nearest: List<Nearest> }
+
+inline fn Owners.at(self, row: Int, column: Int) -> Size? {
+  nearest = @nearest[(row - @top) * @columns + column]
+  if nearest == unreached { none } else { walk.start_of(nearest) }
+}
+
+// The owner of all of these lanes at one step of a band, if they have the same one.
+inline fn Owners.of_all(self, band: Band, step: Int, lanes: u16) -> Size? {
+  (row, column) = band.point(step)
+  (first, stride) =
+    ((row - @top) * @columns + column, if band.direction is :right { @columns } else { 1 })
+  owner = @nearest[first + lanes.trailing_zeros() * stride]
+  var differences: u64 = 0
+  each_lane(lanes, (_, lane) => { differences |= @nearest[first + lane * stride] ^ owner })
+  if owner == unreached or walk.start_of(differences) != 0 { none } else { walk.start_of(owner) }
+}
+
+inline fn Patch.stretch_over(edit self, band: Band, step: Int, lanes: u16) {
+  (first_row, first_column) = band.point(step, lanes.trailing_zeros())
+  (last_row, last_column) = band.point(step, lanes.bit_width() - 1)
+  (@top, @bottom) = (min(@top, Size(first_row)), max(@bottom, Size(last_row)))
+  (@left, @right) = (min(@left, Size(first_column)), max(@right, Size(last_column)))
+}
+
+type Stage = before | after
+
+inline fn Patch.tally(self, stage: Stage) -> edit Tally {
+  if stage is :before { @before } else { @after }
+}
+
+// Adds the failures of a run whose middles are in the slice. A band of rows is never partly in one.
+simd fn Share.add_run(
+  edit self,
   run: Run,
-  top: Int,
-  bottom: Int,
+  stage: Stage,
+  owners: Owners,
   floor: Floor,
   reach: Reach,
-  visit: fn(Int, Int, Failure),
 ) {
   middles = run.middles(reach)
-  inside = if run.band.direction is :right { middles } else { middles.limited_to(top, bottom) }
-  var first_gap = run.lanes[..inside.from - middles.from].sum(lanes => lanes.count_ones())
-  for step in inside.from..inside.to {
-    offset = step - middles.from
-    each_lane(run.lanes[offset], (index, lane) => {
-      (row, column) = run.band.point(step, lane)
-      visit(row, column, run.failure(offset, lane, run.gaps[first_gap + index], floor))
-    })
+  inside = if run.band.direction is :right {
+    middles
+  } else {
+    middles.limited_to(owners.top, owners.bottom)
+  }
 
-    first_gap += run.lanes[offset].count_ones()
+  var next_gap = run.lanes[..inside.from - middles.from].sum(lanes => lanes.count_ones())
+  for step in inside.from..inside.to {
+    (offset, first_gap) = (step - middles.from, next_gap)
+    lanes = run.lanes[offset]
+    if lanes == 0 { continue }
+    next_gap += lanes.count_ones()
+
+    // Most steps are all in one patch, and hold nothing as bad as its worst.
+    if owners.of_all(run.band, step, lanes) is some(owner) {
+      edit patch = @patches[owner]
+      if not may_reach(
+        run.gaps,
+        first_gap,
+        lanes.count_ones(),
+        patch.tally(stage).worst?.gap else 0,
+      ) {
+        patch.stretch_over(run.band, step, lanes)
+        patch.tally(stage).count += lanes.count_ones()
+        continue
+      }
+    }
+
+    each_lane(lanes, (index, lane) => {
+      (row, column) = run.band.point(step, lane)
+      failure = run.failure(offset, lane, run.gaps[first_gap + index], floor)
+      if owners.at(row, column) is some(owner) {
+        @patches[owner].stretch_to(row, column)
+        @patches[owner].tally(stage).add(failure, floor)
+      } else {
+        @far_failures.push(failure)
+      }
+    })
   }
 }
 
-simd fn share_out(
+simd fn Share.add_work(edit self, row: Int, owners: Owners, scanned: Floor, repaired: Floor) {
+  columns = scanned.columns
+  for left in 0..columns by width {
+    before = band.heights_at(scanned.heights, row * columns + left)
+    after = band.heights_at(repaired.heights, row * columns + left)
+    in_row = u16.max_value() >> max(left + width - columns, 0)
+    changed = masks.bitmask_x16(k => before[k] != after[k]) & in_row
+    if changed == 0 { continue }
+
+    strip = Band { direction: :down, first_line: left }
+    if owners.of_all(strip, row, changed) is some(owner) {
+      var raised = [i32(0); width]
+      for k in 0..width {
+        raised[k] = if has_lane(in_row, k) { after[k] - before[k] } else { 0 }
+      }
+
+      @patches[owner].stretch_over(strip, row, changed)
+      @patches[owner].work.add_all(work.of_strip(raised))
+      continue
+    }
+
+    each_lane(changed, (_, lane) => {
+      if owners.at(row, left + lane) is some(owner) {
+        @patches[owner].stretch_to(row, left + lane)
+        @patches[owner].work.add(before[lane], after[lane])
+      } else {
+        @far_work.push((row, left + lane))
+      }
+    })
+  }
+}
+
+fn share_out(
   slice: Slice,
   walks: [Walk],
   beyond: PointSet,
@@ -202,54 +304,28 @@ simd fn share_out(
     walks[index].compete(u32(number), top, bottom, columns, edit nearest)
   }
 
+  owners = Owners { top, bottom, columns, nearest }
   for row in top..bottom {
-    owners = nearest.chunk(row - top, columns)
-    for left in 0..columns by width {
-      before = band.heights_at(scanned.heights, row * columns + left)
-      after = band.heights_at(repair.floor.heights, row * columns + left)
-      changed = masks.bitmask_x16(k => before[k] != after[k])
-      each_lane(changed & (u16.max_value() >> max(left + width - columns, 0)), (_, lane) => {
-        if owners[left + lane] == unreached {
-          share.far_work.push((row, left + lane))
-        } else {
-          edit patch = share.patches[walk.start_of(owners[left + lane])]
-          patch.stretch_to(row, left + lane)
-          patch.work.add(before[lane], after[lane])
-        }
-      })
-    }
-
+    share.add_work(row, owners, scanned, repair.floor)
     for left in 0..columns by 64 {
       var rims = scanned.outline.bits_at(row, left)
         & ~beyond.bits_at(row, left)
         & beyond.bits_around(row, left)
       while rims != 0 {
         column = left + masks.first_set_bit(rims)
-        share.rims.push(Owned { row, column, patch: slice.walks[walk.start_of(owners[column])] })
+        owner = owners.at(row, column) else panic("a walk has reached a rim")
+        share.rims.push(Owned { row, column, patch: slice.walks[owner] })
         rims = masks.clear_first_set_bit(rims)
       }
     }
   }
 
   for index in slice.before {
-    each_middle(repair.check.runs[index], top, bottom, scanned, reach, (row, column, failure) => {
-      edit patch = share.patches[walk.start_of(nearest[(row - top) * columns + column])]
-      patch.stretch_to(row, column)
-      patch.before.add(failure, scanned)
-    })
+    share.add_run(repair.check.runs[index], :before, owners, scanned, reach)
   }
 
   for index in slice.after {
-    each_middle(repair.recheck.runs[index], top, bottom, scanned, reach, (row, column, failure) => {
-      owner = nearest[(row - top) * columns + column]
-      if owner == unreached {
-        share.far_failures.push(failure)
-      } else {
-        edit patch = share.patches[walk.start_of(owner)]
-        patch.stretch_to(row, column)
-        patch.after.add(failure, scanned)
-      }
-    })
+    share.add_run(repair.recheck.runs[index], :after, owners, scanned, reach)
   }
 
   share

@@ -1,4 +1,5 @@
 // The words that the command prints.
+import parallel
 import ./bar { Profile, Rest }
 import ./floor { Floor }
 import ./patches { Patch, Tally }
@@ -91,6 +92,7 @@ fn heading(floor: Floor, request: Request) -> Text {
 }
 
 fn repair_summary(scanned: Floor, repair: Repair, request: Request) -> Text {
+  if repair.check.passes() { return "" }
   total = work.between(scanned, repair.floor)
   """
     Grind     {amount_text(total.grind)} ({millimeters(request.depths.grind)} allowed)
@@ -106,12 +108,17 @@ pub fn full(scanned: Floor, repair: Repair, request: Request) -> Text {
   unreached = layout.unreached_points(scanned, request.standard.reach)
   plan = Plan(scanned, repair, request.standard, unreached, request.cell_size)
   var text = "{heading(scanned, request)}\n{plan.draw(request.spacing)}\n"
-  for index, patch in patches.group(scanned, repair, request.standard.reach) {
+  (grouped, totals) = parallel.both_complete(
+    () => patches.group(scanned, repair, request.standard.reach),
+    () => repair_summary(scanned, repair, request),
+  )
+
+  for index, patch in grouped {
     text.add("{patch_text(index + 1, patch, scanned, request.spacing)}\n")
   }
 
   text.add("Check     {summary(repair.check)}\n")
-  if not repair.check.passes() { text.add(repair_summary(scanned, repair, request)) }
+  text.add(totals)
   if unreached.count() > 0 {
     text.add("Unchecked {unreached.count().with_noun("point", "points")} that no bar reaches\n")
   }

@@ -67,14 +67,18 @@ inline fn read_words(bytes: [u64], starts: [u32]) -> Points {
   missing = masks.bitmask_x16(k => ((firsts[k] | 0x20) == 'x') & (sizes[k] == 1))
 
   // A sign or an x becomes a leading zero, and the shift drops what comes after the word.
+  var digits = [u64(0); width]
   var blanks = [u32(0); width], high = [u32(0); width], low = [u32(0); width]
   for k in 0..width {
     blanks[k] = if has_lane(negative | missing, k) { 0xff } else { 0 }
   }
 
   for k in 0..width {
-    digits = ((bytes[k] ^ zeros) & ~u64(blanks[k])) <<% Int((64 -% 8 *% sizes[k]) & 63)
-    (high[k], low[k]) = (u32.wrap(digits), u32.wrap(digits >> 32))
+    digits[k] = ((bytes[k] ^ zeros) & ~u64(blanks[k])) <<% Int((64 -% 8 *% u64(sizes[k])) & 63)
+  }
+
+  for k in 0..width {
+    (high[k], low[k]) = (u32.wrap(digits[k]), u32.wrap(digits[k] >> 32))
   }
 
   var numbers = [u32(0); width], heights: [Height; width] = [0; width]
@@ -164,7 +168,7 @@ inline fn spell(heights: [Height; width], is_floor: u16) -> Spelled {
 
   var bytes = [u64(0); width]
   for k in 0..width {
-    text = (u64(high[k]) | (u64(low[k]) << 32)) >> Int((64 -% 8 *% sizes[k]) & 63)
+    text = (u64(high[k]) | (u64(low[k]) << 32)) >> Int((64 -% 8 *% u64(sizes[k])) & 63)
     bytes[k] = text ^ u64(marks[k]) ^ zeros
   }
 

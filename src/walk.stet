@@ -39,6 +39,42 @@ inline fn widen(words: [u64], edit into: [u64]) {
   }
 }
 
+// Sets the bits within some steps of a point.
+inline fn fill_square(edit words: [u64], area: Area, row: Int, column: Int, steps: Int) {
+  pitch = words_across(area) + 1
+  first = first_word(area, max(row - steps, area.top))
+  end = first_word(area, min(row + steps + 1, area.bottom))
+  for word in 0..pitch - 1 {
+    offset = column - area.left - 64 * word
+    bits = bits_between(offset - steps, offset + steps + 1)
+    if bits == 0 { continue }
+    for at in first + word..end by pitch { words[at] = bits }
+  }
+}
+
+// The most steps that can be taken from a point, within an area, without meeting one that isn't
+// floor.
+fn clear_steps(floor: Floor, area: Area, row: Int, column: Int) -> Int {
+  var nearest = Int.max_value()
+  for at in area.top..area.bottom {
+    for left in area.left..area.right by 64 {
+      holes = ~floor.outline.bits_at(at, left) & bits_between(0, floor.columns - left)
+      if holes == 0 { continue }
+      (before, after) =
+        (holes & bits_between(0, column - left), holes & bits_between(column - left, 64))
+      if before != 0 {
+        nearest = min(nearest, max((at - row).abs(), column - (left + before.bit_width() - 1)))
+      }
+
+      if after != 0 {
+        nearest = min(nearest, max((at - row).abs(), left + after.trailing_zeros() - column))
+      }
+    }
+  }
+
+  nearest - 1
+}
+
 pub simd fn Walk.new(floor: Floor, row: Int, column: Int, max_steps: Size) -> Walk {
   area = Area {
     top: max(row - max_steps, 0),
@@ -55,25 +91,17 @@ pub simd fn Walk.new(floor: Floor, row: Int, column: Int, max_steps: Size) -> Wa
     }
   }
 
-  reached[first_word(area, row) + (column - area.left) / 64] = u64(1) << (column % 64)
+  // Up to the nearest point that isn't floor, the walk just fills a square.
+  clear = min(max_steps, clear_steps(floor, area, row, column))
+  fill_square(edit reached, area, row, column, clear)
+  for at, edit word in reached { word &= open[at] }
 
   // `near` is what an open floor would have reached a step ago.
   var wide = List.filled(size, u64(0)), near = List.filled(size, u64(0))
   var late = List.filled(size, u64(0)), detours = List<Detour>()
-  for steps in 1..max_steps + 1 {
+  for steps in clear + 1..max_steps + 1 {
     (from, to) = (max(row - steps, area.top), min(row + steps + 1, area.bottom))
-    for word in 0..across {
-      offset = column - area.left - 64 * word
-      bits = bits_between(offset - steps + 1, offset + steps)
-      first = first_word(area, max(row - steps + 1, from)) + word
-      last = first_word(area, min(row + steps, to) - 1) + word
-      if near[first_word(area, row) + word] == bits {
-        (near[first], near[last]) = (bits, bits)
-      } else {
-        for at in first..last + 1 by across + 1 { near[at] = bits }
-      }
-    }
-
+    fill_square(edit near, area, row, column, steps - 1)
     (start, end) = (first_word(area, from), first_word(area, to) - 1)
     widen(reached[start - 1..end + 1], edit wide[start..end])
     (above, below) =

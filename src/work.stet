@@ -1,5 +1,7 @@
 // Adds up grinding and filling. Each point stands for a square that's one spacing wide.
+import masks
 import ./floor { Floor }
+import ./strip { width }
 import ./units { Height, Length }
 
 // One kind of work. `total` is the sum of its depths.
@@ -11,7 +13,7 @@ fn Amount.add(edit self, depth: Size) {
   @total += depth
 }
 
-fn Amount.add_all(edit self, other: Amount) {
+inline fn Amount.add_all(edit self, other: Amount) {
   @points += other.points
   @deepest = max(@deepest, other.deepest)
   @total += other.total
@@ -31,9 +33,25 @@ pub fn Work.add(edit self, scanned: Height, repaired: Height) {
   if repaired < scanned { @grind.add(Size(scanned - repaired)) }
 }
 
-pub fn Work.add_all(edit self, other: Work) {
+pub inline fn Work.add_all(edit self, other: Work) {
   @grind.add_all(other.grind)
   @fill.add_all(other.fill)
+}
+
+// The work at 16 points, from how far each was raised. None is far enough for a sum to wrap.
+pub inline fn of_strip(raised: [i32; width]) -> Work {
+  var least: i32 = 0, most: i32 = 0, ground: i32 = 0, filled: i32 = 0
+  for k in 0..width {
+    (least, most) = (min(least, raised[k]), max(most, raised[k]))
+    (ground, filled) = (ground +% min(raised[k], 0), filled +% max(raised[k], 0))
+  }
+
+  grinds = masks.bitmask_x16(k => raised[k] < 0).count_ones()
+  fills = masks.bitmask_x16(k => raised[k] > 0).count_ones()
+  Work {
+    grind: Amount { points: grinds, deepest: -Int(least), total: -Int(ground) },
+    fill: Amount { points: fills, deepest: Size(most), total: Size(filled) },
+  }
 }
 
 // The sum of the depths by which the first `count` points were raised.
