@@ -1,7 +1,7 @@
 import ./model
 import ./plain_search
 import ./samples { floor_of }
-import ./units { Depth, max_height }
+import ./units { Depth, max_depth, max_height }
 
 fn repair_of(floor: Floor, standard: Standard, grind: Depth, fill: Depth) -> Repair {
   propose(Frozen.of(floor), standard, Depths { grind, fill })
@@ -64,5 +64,5 @@ test "a pit that's deeper than the depths can mend isn't called repaired" {
 test "a repair stays inside the range that a scan can hold" {
   edge = each(max_height, -max_height)
   floor = floor_of(1, 9, (_, column) => if column < 5 { edge } else { edge - edge / 1000 * column })
-  expect repair_of(floor, usual, max_height, max_height).verdict() == :sufficient
+  expect repair_of(floor, usual, max_depth, max_depth).verdict() == :sufficient
 }

@@ -46,6 +46,8 @@ simd fn screen_all(
     next = pieces[min(index + 1, pieces.size - 1)]
     (direction, size, at) = (piece.band.direction, piece.size(), first)
     first += size
+    fits = layout.lanes_that_fit(piece)[..size]
+    for step in 0..size by 32 { fits.prefetch(step) }
     screen.sort(
       piece,
       Stretch { ..next, to: next.to + reach.span(next.band.direction) },
@@ -58,16 +60,13 @@ simd fn screen_all(
 
     edit doubtful = in_doubt[..size]
     edit failed = failing[at..first]
-    fits = layout.lanes_that_fit(piece)[..size]
-    var count = 0
     for step in 0..size {
       failed[step] &= fits[step]
       doubtful[step] &= fits[step]
-      count += doubtful[step].count_ones()
     }
 
     // Measuring one bar by itself costs about as much as sliding 16 of them a step.
-    if count > size + width {
+    if strip.count_lanes(doubtful) > size + width {
       failed.copy_from(survey.measure(piece, floor, layout, standard).failing)
       continue
     }

@@ -59,8 +59,8 @@ fn Tiling.deal(edit self, runs: [Run], floor: Floor, reach: Reach) {
 }
 
 // Each batch of tiles has to clear a ballot first, so a small round is cut into few of them.
-const max_batches = 32
-const min_batch_work = 1500
+const max_batches = 64
+const min_batch_work = 2500
 
 // Cuts the tiles into batches that have about the same work.
 fn Tiling.batch_bounds(self) -> List<Int> {

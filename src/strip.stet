@@ -24,6 +24,20 @@ pub inline fn each_lane(lanes: u16, visit: fn(Size, masks.Lane16)) {
   }
 }
 
+// The number of lanes that are set in all of these steps. It counts two bytes' bits side by side,
+// since few processors have a vector instruction for that.
+pub inline fn count_lanes(steps: [u16]) -> Size {
+  var count: Size = 0
+  for lanes in steps {
+    pairs = lanes -% ((lanes >> 1) & 0x5555)
+    fours = (pairs & 0x3333) +% ((pairs >> 2) & 0x3333)
+    bytes = (fours +% (fours >> 4)) & 0x0f0f
+    count += (bytes +% (bytes >> 8)) & 0x1f
+  }
+
+  count
+}
+
 // A contact is a point's height and its step along the bar in one number, so that a single blend
 // keeps both.
 const step_bits = 12

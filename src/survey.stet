@@ -78,7 +78,7 @@ pub fn Survey.failures(self, floor: Floor) -> List<Failure> {
 }
 
 // A run ends at this many steps in a row with no failure.
-const run_break = 16
+const run_break = 32
 
 // Groups a stretch's failing lanes into runs, which have no gaps yet.
 pub simd fn add_runs(edit runs: List<Run>, stretch: Stretch, failing: [u16]) {
@@ -93,7 +93,7 @@ pub simd fn add_runs(edit runs: List<Run>, stretch: Stretch, failing: [u16]) {
     }
 
     lanes = failing[start..end]
-    failure_count = lanes.sum(step => step.count_ones())
+    failure_count = strip.count_lanes(lanes)
     runs.push(Run { band: stretch.band, from: stretch.from + start, lanes, failure_count })
   }
 }

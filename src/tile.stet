@@ -13,10 +13,11 @@ import ./units { Height, max_height }
 // What every tile reads in a round. `max_error` is how far off an average of votes can be.
 pub data Round { task: read Task, floor: read Floor, runs: [Run], max_error: F64 }
 
-// Some of the 16 points of a row that start at this column.
-data Strip { row: Int, column: Int, lanes: u16 }
+// Some of the 16 points of a row that start at this column. Both count from the tile's corner.
+data Strip { row: u16, column: u16, lanes: u16 }
 
-data Move { strip: Strip, heights: [Height; width] }
+// How far each point is to be raised. Both of its heights are within the depths of the scanned one.
+data Move { strip: Strip, rises: [i16; width] }
 
 pub type Tile {
   area: Area,
@@ -49,8 +50,8 @@ inline fn Reaches.add(edit self, direction: Direction, row: Int, column: Int) {
 }
 
 // A strip is in at most two bands of a direction, so its first and last changes stand for all.
-inline fn Reaches.add_strip(edit self, strip: Strip) {
-  Strip { row, column, lanes: changed } = strip
+inline fn Reaches.add_strip(edit self, strip: Strip, area: Area) {
+  (row, column, changed) = (area.top + strip.row, area.left + strip.column, strip.lanes)
   (first, last) = (column + changed.trailing_zeros(), column + changed.bit_width() - 1)
   @add(:down, row, first)
   @add(:right, row, first)
@@ -136,7 +137,7 @@ inline fn estimate(
   (heights, masks.bitmask_x16(k => doubt[k] >= nearly_half))
 }
 
-const no_move = Move { strip: Strip { row: 0, column: 0, lanes: 0 }, heights: [0; width] }
+const no_move = Move { strip: Strip { row: 0, column: 0, lanes: 0 }, rises: [0; width] }
 
 // Presses the points that have votes, and notes where they should move. Those that are too close to
 // call are left where they are, and are added to `close_calls`. Returns true if any lost some
@@ -151,7 +152,8 @@ simd fn Tile.count_votes(
   (area, pitch, floor) = (@area, @pitch(), round.floor)
   var any_pressed: u16 = 0, count: Size = 0
   ballot.drain(area, (row, column, votes) => {
-    at = (row - area.top) * pitch + column - area.left
+    strip = Strip { row: u16(row - area.top), column: u16(column - area.left), lanes: 0 }
+    at = Int(strip.row) * pitch + strip.column
     edit stored = @pressure[at..at + width]
     voted = masks.bitmask_x16(k => votes.count[k] > 0.0)
     pressed = voted & masks.bitmask_x16(k => stored[k] < slack_steps)
@@ -167,15 +169,18 @@ simd fn Tile.count_votes(
     scanned = band.heights_at(round.task.scanned.heights, point)
     before = band.heights_at(floor.heights, point)
     (estimated, doubtful) = estimate(votes, scanned, pressure, round)
-    if (doubtful & voted) != 0 {
-      close_calls.push(Strip { row, column, lanes: doubtful & voted })
-    }
+    if (doubtful & voted) != 0 { close_calls.push(Strip { ..strip, lanes: doubtful & voted }) }
 
     changed = voted & ~doubtful & masks.bitmask_x16(k => estimated[k] != before[k])
 
+    var rises = [i16(0); width]
+    for k in 0..width {
+      rises[k] = i16.wrap(if has_lane(changed, k) { estimated[k] - before[k] } else { 0 })
+    }
+
     // The move is stored whether or not it's kept, since a branch would wait for all of the above.
     if count == room.size { room.grow_by(64, no_move) }
-    room[count] = Move { strip: Strip { row, column, lanes: changed }, heights: estimated }
+    room[count] = Move { strip: Strip { ..strip, lanes: changed }, rises }
     count += Int(changed != 0)
   })
 
@@ -186,18 +191,18 @@ simd fn Tile.count_votes(
 fn Tile.call_exactly(edit self, close_calls: [Strip], round: Round) {
   var known = KnownLines()
   for strip in close_calls {
-    var heights: [Height; width] = [0; width], changed: u16 = 0
+    var rises = [i16(0); width], changed: u16 = 0
     each_lane(strip.lanes, (_, lane) => {
-      (row, column) = (strip.row, strip.column + lane)
+      (row, column) = (@area.top + strip.row, @area.left + strip.column + lane)
       point = row * round.floor.columns + column
       pressure = @pressure[(row - @area.top) * @pitch() + column - @area.left]
       aim = exact_aim(row, column, @runs, round, edit known)
-      heights[lane] = round.task.height_for(point, aim, pressure)
-      changed |= u16(heights[lane] != round.floor.heights[point]) << lane
+      rises[lane] = i16(round.task.height_for(point, aim, pressure) - round.floor.heights[point])
+      changed |= u16(rises[lane] != 0) << lane
     })
 
     if changed == 0 { continue }
-    @moves.push(Move { strip: Strip { ..strip, lanes: changed }, heights })
+    @moves.push(Move { strip: Strip { ..strip, lanes: changed }, rises })
   }
 }
 
@@ -218,7 +223,7 @@ fn Tile.plan_moves(
   @call_exactly(close_calls, round)
 
   var reaches = Reaches(@area)
-  for move in @moves { reaches.add_strip(move.strip) }
+  for move in @moves { reaches.add_strip(move.strip, @area) }
   reaches.list_in(edit outcome.moved)
   outcome.has_changed |= has_pressed or not @moves.is_empty()
   @runs.clear()
@@ -237,15 +242,20 @@ pub fn plan_moves(edit tiles: [Tile], side: Size, round: Round) -> Outcome {
 
 // Makes the planned moves in `heights`, which are whole rows of the floor from the tile's top on.
 pub simd fn Tile.make_moves(edit self, edit heights: [Height], columns: Size) {
-  for Move { strip, heights: wanted } in @moves.take() {
-    at = (strip.row - @area.top) * columns + strip.column
+  moves = @moves.take()
+  for index, Move { strip, rises } in moves {
+    ahead = moves[min(index + 24, moves.size - 1)].strip
+    heights.prefetch(Int(ahead.row) * columns + @area.left + ahead.column)
+    at = Int(strip.row) * columns + @area.left + strip.column
     if at + width <= heights.size {
       edit lanes = heights[at..at + width]
-      for k in 0..width {
-        lanes[k] = if has_lane(strip.lanes, k) { wanted[k] } else { lanes[k] }
-      }
+      var moved = [i32(0); width]
+      for k in 0..width { moved[k] = lanes[k] + i32(rises[k]) }
+      for k in 0..width { lanes[k] = Height(moved[k]) }
     } else {
-      each_lane(strip.lanes, (_, lane) => { heights[at + lane] = wanted[lane] })
+      each_lane(strip.lanes, (_, lane) => {
+        heights[at + lane] = Height(heights[at + lane] + rises[lane])
+      })
     }
   }
 }

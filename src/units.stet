@@ -6,7 +6,10 @@ pub const max_span = 4_000
 
 pub type Height = i32 where -max_height <= it <= max_height
 
-pub type Depth = i32 where 0 <= it <= max_height
+// The command line allows no more. It lets a point's move fit in 16 bits.
+pub const max_depth = 10_000  // 1 m
+
+pub type Depth = i32 where 0 <= it <= max_depth
 
 // The number of steps from one end of a bar to the other. It covers one more point than that.
 pub type Span = Int where 2 <= it <= max_span
