@@ -2,7 +2,6 @@
 //
 // Rows are lines that are numbered by their row, and a step along one is a column. In the other
 // directions a step is a row, and a line's number is the column that it has in row 0.
-import hint
 import ./floor { Direction, Floor }
 import ./point_set { PointSet }
 import ./strip { width }
@@ -111,7 +110,6 @@ pub inline fn heights_at(heights: [Height], point: Int) -> [Height; width] {
 }
 
 fn heights_at_end(heights: [Height], point: Int) -> [Height; width] {
-  hint.no_inline()
   var lanes: [Height; width] = [0; width]
   for k in 0..width { lanes[k] = heights.get(point + k) else 0 }
   lanes

@@ -71,7 +71,7 @@ simd fn screen_all(
       continue
     }
 
-    edit waiting = doubts[direction.row_step * direction.column_step.abs()]
+    edit waiting = doubts[Int(direction is :down_right | :down_left)]
     var step: Size = 0
     while doubtful[step..].find_where(lanes => lanes != 0) is some(skipped) {
       step += skipped

@@ -4,7 +4,7 @@
 // beneath it. A point under such bars is moved from its scanned height to within some slack of
 // their average line, as far as the allowed depths permit. The slack shrinks for as long as the
 // point is under a failing bar, so the worst spots are worked first and the rest is left alone if
-// it can be. plain_search.tests has the same search in 30 lines.
+// it can be. plain_search.tests has the same search in its plain form.
 import parallel
 import ./band { Area, Stretch }
 import ./floor { Floor }

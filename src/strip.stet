@@ -1,5 +1,5 @@
-// The fast check: 16 bars side by side, one in each vector lane. Bars that start at neighboring
-// points stay neighbors all along their length, so each step along them is one plain load.
+// Measures 16 bars side by side, one in each vector lane, in whole numbers. It's slower than
+// sweep.stet, but it takes any heights, and the bars needn't be neighbors along their length.
 //
 // A bar rests on the highest line that joins a point of its left half to a point of its right half.
 // The search starts from the two ends. A pass finds the point in each half that's highest above the

@@ -22,8 +22,9 @@ pub fn Failure.middle(self, floor: Floor, reach: Reach) -> Size {
   @start + reach.span(@direction) / 2 * floor.stride(@direction)
 }
 
-// Failures that are close together in one band. `lanes` has a bit for each failing bar, at each
-// step from `from` on, and neither its first nor its last step is empty.
+// Failures that are close together in one band, with their gaps in order if it's from a survey.
+// `lanes` has a bit for each failing bar, at each step from `from` on, and neither its first nor
+// its last step is empty.
 pub data Run { band: Band, from: Int, lanes: List<u16>, failure_count: Size, gaps: List<i32> = [] }
 
 pub fn Run.without_gaps(self) -> Run {
@@ -51,7 +52,7 @@ pub fn Survey.passes(self) -> Bool { @runs.is_empty() }
 
 pub fn Survey.failure_count(self) -> Size { @runs.sum(run => run.failure_count) }
 
-// Failures are listed in order of row, then direction, then column.
+// A number that puts failures in the order that they're listed: by row, direction and column.
 pub fn Failure.rank(self, floor: Floor) -> Int {
   (@start / floor.columns * 3 + Int(@direction)) * floor.columns + @start
 }

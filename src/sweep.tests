@@ -45,3 +45,21 @@ test "under the longest bar, the least part of a unit counts as a whole one" {
   found = gaps(heights, max_span, fits)
   expect found[0][0] == 31 and found == plain_gaps(heights, max_span, fits)
 }
+
+fn agrees_on_a_steep_slope(seed: u32) -> Bool {
+  var rng = random.new(seed)
+  (span, count, rise) = (300 + rng.below(100), 14, 400_000 + rng.below(50_000))
+  heights = List.filled_by((count + span) * width, at => {
+    Height(at / width * rise / 1000 + rng.below(30) - max_height)
+  })
+
+  fits = List.filled(count, u16(1))
+  gaps(heights, span, fits) == plain_gaps(heights, span, fits)
+}
+
+test "a long bar on a steep slope isn't left to the rounding of F32s" (seed: u32) {
+  expect agrees_on_a_steep_slope(seed)
+}
+
+// F32s alone make 31 of this gap of 30.
+expect agrees_on_a_steep_slope(1_262_087_652)
