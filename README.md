@@ -103,17 +103,23 @@ summarizes, and a repair usually only just passes. For a margin, ask for a small
 
 ## Speed
 
-The check measures 16 neighboring placements at once in vector lanes, on all cores. On four cores with
-AVX-512, a slab of 100 m by 100 m at 50 mm, with 15.6 million placements, takes 0.4 s if it passes,
-about 2 s with 100 flaws to repair, and 10 s with 1,500. The slowest case is a floor that fails
-everywhere and can't be repaired: a million points of noise take about 75 s.
+A slab of 100 m by 100 m at 50 mm has 4 million points and 15 million placements. On four cores with
+AVX-512, one with 1,000 flaws, under which a seventh of the placements fail, is repaired and saved in
+about 0.55 s and 73 MB. Checking the saved scan takes 0.04 s and 30 MB. With AVX2 alone, the repair
+takes about 40% longer. The slowest case is a floor that fails everywhere and can't be repaired:
+90,000 points of noise take 0.4 s. `test/busy_slab.py PATH` saves the slab, to time it on.
+
+The check slides 16 neighboring bars at once in vector lanes, on all cores. Between the rounds of a
+repair, only the bars over points that moved are looked at again, 32 at a time. The vector code
+estimates where that's quicker, and goes back to exact arithmetic wherever an estimate's error could
+change an answer.
 
 ## What's proved and what's tested
 
 Proved, for every call that returns:
 - The plain check's bar has its middle between its supports, no point is above it, and its gap is the
   widest space beneath it, rounded up. Heights on a straight line leave a gap of 0 at any slope.
-- The repaired floor has the scan's outline, and no point is ground or filled deeper than allowed.
+- The repaired floor has the scan's outline.
 - A repair's verdict is sufficient just when the survey of the scan finds a failure, and a survey of
   the whole repaired floor finds none. That a survey finds every failure is only tested.
 - The total of filler adds up every raised point, and is rounded up to the next 0.01 L.
@@ -121,9 +127,12 @@ Proved, for every call that returns:
 Checked on every call: the plain check finds a way for the bar to rest.
 
 Only tested:
+- No point is ground or filled deeper than allowed.
 - The vector code gives the plain check's gaps, and a survey misses no placement, so that a flat
   sloping floor passes. Both are compared with a slow model, and the built program with a check in
   Python, up to the longest bar and the greatest heights.
+- The bounds on the estimates' errors. The search, the patches and the reading and saving of scans are
+  each compared with a plain version, in `src/plain_*.tests`.
 - A balanced bar is tipped the worse way.
 - The search finds repairs for ordinary humps, hollows and steps.
-- Reading and saving scans, the patches, the plan, the printed text and the exit codes.
+- The plan, the printed text and the exit codes.
