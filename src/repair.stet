@@ -32,7 +32,7 @@ pub fn Repair.verdict(self) -> Verdict {
 
 // A floor that passes is left as it is.
 pub fn propose(scanned: Frozen<Floor>, standard: Standard, depths: Depths) -> Repair {
-  tested claim is_within(result.floor, scanned, depths)
+  claim is_within(result.floor, scanned, depths)
   claim result.floor.outline == scanned.outline
   claim result.check == survey.whole_floor(scanned, standard)
   claim result.recheck == survey.whole_floor(result.floor, standard)

@@ -66,3 +66,11 @@ test "a repair stays inside the range that a scan can hold" {
   floor = floor_of(1, 9, (_, column) => if column < 5 { edge } else { edge - edge / 1000 * column })
   expect repair_of(floor, usual, max_depth, max_depth).verdict() == :sufficient
 }
+
+test "the deepest work that can be allowed is done in full, and no more" {
+  floor = floor_of(3, 40, (row, column) => (row + column) % 2 * 50_000)
+  (grind, fill) = (each(0, max_depth), each(1, max_depth))
+  heights = repair_of(floor, usual, Depth(grind), Depth(fill)).floor.heights
+  raised = List.filled_by(heights.size, point => Int(heights[point] - floor.heights[point]))
+  expect raised.min() == -grind and raised.max() == fill
+}

@@ -12,8 +12,8 @@ import ./layout { Layout }
 import ./placement { Reach }
 import ./strip { width }
 import ./survey { Run }
-import ./target { Task }
-import ./tile { Outcome, Round, Tile }
+import ./target { Depths, Task }
+import ./tile { Outcome, Round, Tile, all_within }
 import ./units { Height }
 import ./ballot
 import ./resurvey
@@ -28,6 +28,8 @@ pub fn tile_side(reach: Reach) -> Size { max(128, reach.straight.round_up(width)
 type Tiling { side: Size, per_row: Size, tiles: List<Tile>, work: List<Size> }
 
 fn Tiling.new(floor: Floor, side: Size) -> Tiling {
+  claim every depths: Depths { all_within(result.tiles, depths) }
+
   var tiles = List<Tile>()
   for top in 0..floor.rows by side {
     for left in 0..floor.columns by side {
@@ -41,6 +43,10 @@ fn Tiling.new(floor: Floor, side: Size) -> Tiling {
 
 // Gives each run to the tiles that its bars may cover.
 fn Tiling.deal(edit self, runs: [Run], floor: Floor, reach: Reach) {
+  claim every depths: Depths {
+    if all_within(old @tiles, depths) { all_within(@tiles, depths) }
+  }
+
   @work.fill(0)
   for index, run in runs {
     span = reach.span(run.band.direction)
@@ -79,6 +85,8 @@ fn Tiling.batch_bounds(self) -> List<Int> {
 }
 
 fn Tiling.plan_moves(edit self, round: Round) -> Outcome {
+  claim if all_within(old @tiles, round.task.depths) { all_within(@tiles, round.task.depths) }
+
   (side, bounds) = (@side, @batch_bounds())
   parts = parallel.map_parts(edit @tiles, bounds, (_, edit batch) => {
     tile.plan_moves(edit batch, side, round)
@@ -93,16 +101,25 @@ fn Tiling.plan_moves(edit self, round: Round) -> Outcome {
   outcome
 }
 
-fn Tiling.make_moves(edit self, edit heights: [Height], columns: Size) {
-  (side, per_row) = (@side, @per_row)
+fn Tiling.make_moves(edit self, edit heights: [Height], task: Task) {
+  proved require all_within(@tiles, task.depths)
+  proved require task.depths.allows_all(task.scanned.heights, heights)
+  claim all_within(@tiles, task.depths), task.depths.allows_all(task.scanned.heights, heights)
+
+  (per_row, columns, size) = (@per_row, task.scanned.columns, @side * task.scanned.columns)
   edit tiles = @tiles[..]
   parallel.each_index(tiles.size / per_row, row => {
-    edit rows = heights.chunk_up_to(row, side * columns)
-    for edit tile in tiles.chunk(row, per_row) { tile.make_moves(edit rows, columns) }
+    invariant all_within(tiles, task.depths), task.depths.allows_all(task.scanned.heights, heights)
+
+    edit rows = heights.chunk_up_to(row, size)
+    scanned = task.scanned.heights.chunk_up_to(row, size)
+    for edit tile in tiles.chunk(row, per_row) { tile.make_moves(edit rows, scanned, columns) }
   })
 }
 
 fn copy_of(floor: Floor) -> Floor {
+  claim result.heights == floor.heights
+
   var heights = List.filled(floor.heights.size, Height(0))
   heights.parallel_chunks(1 << 19, (start, edit chunk) => {
     chunk.copy_from(floor.heights[start..start + chunk.size])
@@ -117,6 +134,7 @@ fn failure_count(runs: [Run]) -> Size { runs.sum(run => run.failure_count) }
 // `side`.
 pub fn search(task: Task, layout: Layout, first_runs: [Run], side: Size) -> List<Height> {
   require side > 0, side % width == 0
+  claim task.depths.allows_all(task.scanned.heights, result)
 
   reach = task.standard.reach
   max_error = ballot.max_error(side, reach)
@@ -124,11 +142,13 @@ pub fn search(task: Task, layout: Layout, first_runs: [Run], side: Size) -> List
   var runs = first_runs.map(run => run.without_gaps())
   var fewest = failure_count(runs), idle_rounds = 0
   while idle_rounds < patience {
+    invariant all_within(tiling.tiles, task.depths)
+    invariant task.depths.allows_all(task.scanned.heights, floor.heights)
+
     tiling.deal(runs, floor, reach)
     outcome = tiling.plan_moves(Round { task, floor, runs, max_error })
     if not outcome.has_changed { break }
-    columns = floor.columns
-    tiling.make_moves(edit floor.heights, columns)
+    tiling.make_moves(edit floor.heights, task)
 
     // Any other bar passed before, and nothing under it has moved.
     var starts = runs.map(run => run.stretch())

@@ -9,6 +9,14 @@ import ./units { Depth, Height, max_height }
 // The deepest that any point may be ground or filled.
 pub data Depths { grind: Depth, fill: Depth }
 
+// Whether a point may be left this far above its scanned height.
+pub spec fn Depths.allows(self, offset: Int) -> Bool { -@grind <= offset <= @fill }
+
+pub spec fn Depths.allows_all(self, scanned: [Height], heights: [Height]) -> Bool {
+  heights.size == scanned.size
+    and every point in 0..scanned.size { @allows(heights[point] - scanned[point]) }
+}
+
 pub inline fn Depths.lowest(self, scanned: Height) -> Height {
   Height(max(scanned - @grind, -max_height))
 }
@@ -62,6 +70,8 @@ pub fn Task.line_for(self, failure: Failure, floor: Floor) -> Line {
 
 // The height for a point whose bars want `aim` on average, with `pressure` steps of its slack gone.
 pub fn Task.height_for(self, point: Size, aim: F64, pressure: u8) -> Height {
+  claim point < @scanned.heights.size and @depths.allows(result - @scanned.heights[point])
+
   scanned = @scanned.heights[point]
   slack = F64(@standard.tolerance) * F64(slack_steps - pressure) / F64(slack_steps)
   wanted = F64(scanned).clamp(aim - slack, aim + slack).round()

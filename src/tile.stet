@@ -7,7 +7,7 @@ import ./floor { Direction, Floor }
 import ./strip { each_lane, has_lane, width }
 import ./survey { Failure, Run }
 import ./sweep { Row, higher, lower }
-import ./target { Line, Task, slack_steps }
+import ./target { Depths, Line, Task, slack_steps }
 import ./units { Height, max_height }
 
 // What every tile reads in a round. `max_error` is how far off an average of votes can be.
@@ -16,8 +16,15 @@ pub data Round { task: read Task, floor: read Floor, runs: [Run], max_error: F64
 // Some of the 16 points of a row that start at this column. Both count from the tile's corner.
 data Strip { row: u16, column: u16, lanes: u16 }
 
-// How far each point is to be raised. Both of its heights are within the depths of the scanned one.
-data Move { strip: Strip, rises: [i16; width] }
+// Where each point is to go, as its height above the scanned one. So however the moves overlap, and
+// whatever was done before, a point that's moved ends up within the depths.
+data Move { strip: Strip, offsets: [i16; width] }
+
+spec fn are_within(moves: [Move], depths: Depths) -> Bool {
+  every move in moves {
+    every k in 0..width { depths.allows(move.offsets[k]) }
+  }
+}
 
 pub type Tile {
   area: Area,
@@ -27,6 +34,12 @@ pub type Tile {
 }
 
 pub fn Tile.new(area: Area) -> Tile { Tile { area } }
+
+pub spec fn Tile.is_within(self, depths: Depths) -> Bool { are_within(@moves, depths) }
+
+pub spec fn all_within(tiles: [Tile], depths: Depths) -> Bool {
+  every tile in tiles { tile.is_within(depths) }
+}
 
 fn Tile.pitch(self) -> Size { (@area.right - @area.left).round_up(width) }
 
@@ -111,8 +124,11 @@ inline fn estimate(
   pressure: [u8; width],
   round: Round,
 ) -> ([Height; width], u16) {
+  claim every k in 0..width { round.task.depths.allows(result.0[k] - scanned[k]) }
+
   per_step = F32(F64(round.task.standard.tolerance) / F64(slack_steps))
-  (deepest_grind, deepest_fill) = (F32(-round.task.depths.grind), F32(round.task.depths.fill))
+  Depths { grind, fill } = round.task.depths
+  (deepest_grind, deepest_fill) = (F32(-grind), F32(fill))
   var raised: Row = [0.0; width], doubt: Row = [0.0; width], heights = scanned
 
   // The compiler only vectorizes these conversions when each has its own loop.
@@ -129,7 +145,7 @@ inline fn estimate(
 
     // Five roundings, each of up to 2^-24, come between the votes and the move.
     doubt[k] = (aim.abs() + slack).mul_add(1.0 / F32(1 << 21), (move - whole).abs())
-    moved = scanned[k] + i32(whole.to_int_clamped(-max_height, max_height))
+    moved = scanned[k] + i32(whole.to_int_clamped(-grind, fill))
     heights[k] = moved.clamp(-max_height, max_height)
   }
 
@@ -137,7 +153,7 @@ inline fn estimate(
   (heights, masks.bitmask_x16(k => doubt[k] >= nearly_half))
 }
 
-const no_move = Move { strip: Strip { row: 0, column: 0, lanes: 0 }, rises: [0; width] }
+const no_move = Move { strip: Strip { row: 0, column: 0, lanes: 0 }, offsets: [0; width] }
 
 // Presses the points that have votes, and notes where they should move. Those that are too close to
 // call are left where they are, and are added to `close_calls`. Returns true if any lost some
@@ -149,9 +165,13 @@ simd fn Tile.count_votes(
   edit room: List<Move>,
   edit close_calls: List<Strip>,
 ) -> Bool {
+  claim if old @is_within(round.task.depths) { @is_within(round.task.depths) }
+
   (area, pitch, floor) = (@area, @pitch(), round.floor)
   var any_pressed: u16 = 0, count: Size = 0
   ballot.drain(area, (row, column, votes) => {
+    invariant count <= room.size and are_within(room[..count], round.task.depths)
+
     strip = Strip { row: u16(row - area.top), column: u16(column - area.left), lanes: 0 }
     at = Int(strip.row) * pitch + strip.column
     edit stored = @pressure[at..at + width]
@@ -173,14 +193,12 @@ simd fn Tile.count_votes(
 
     changed = voted & ~doubtful & masks.bitmask_x16(k => estimated[k] != before[k])
 
-    var rises = [i16(0); width]
-    for k in 0..width {
-      rises[k] = i16.wrap(if has_lane(changed, k) { estimated[k] - before[k] } else { 0 })
-    }
+    var offsets = [i16(0); width]
+    for k in 0..width { offsets[k] = i16.wrap(estimated[k] - scanned[k]) }
 
     // The move is stored whether or not it's kept, since a branch would wait for all of the above.
     if count == room.size { room.grow_by(64, no_move) }
-    room[count] = Move { strip: Strip { ..strip, lanes: changed }, rises }
+    room[count] = Move { strip: Strip { ..strip, lanes: changed }, offsets }
     count += Int(changed != 0)
   })
 
@@ -189,20 +207,23 @@ simd fn Tile.count_votes(
 }
 
 fn Tile.call_exactly(edit self, close_calls: [Strip], round: Round) {
+  claim if old @is_within(round.task.depths) { @is_within(round.task.depths) }
+
   var known = KnownLines()
   for strip in close_calls {
-    var rises = [i16(0); width], changed: u16 = 0
+    var offsets = [i16(0); width], changed: u16 = 0
     each_lane(strip.lanes, (_, lane) => {
       (row, column) = (@area.top + strip.row, @area.left + strip.column + lane)
       point = row * round.floor.columns + column
       pressure = @pressure[(row - @area.top) * @pitch() + column - @area.left]
       aim = exact_aim(row, column, @runs, round, edit known)
-      rises[lane] = i16(round.task.height_for(point, aim, pressure) - round.floor.heights[point])
-      changed |= u16(rises[lane] != 0) << lane
+      height = round.task.height_for(point, aim, pressure)
+      offsets[lane] = i16(height - round.task.scanned.heights[point])
+      changed |= u16(height != round.floor.heights[point]) << lane
     })
 
     if changed == 0 { continue }
-    @moves.push(Move { strip: Strip { ..strip, lanes: changed }, rises })
+    @moves.push(Move { strip: Strip { ..strip, lanes: changed }, offsets })
   }
 }
 
@@ -213,6 +234,8 @@ fn Tile.plan_moves(
   round: Round,
   edit outcome: Outcome,
 ) {
+  claim if old @is_within(round.task.depths) { @is_within(round.task.depths) }
+
   @pressure.grow_to((@area.bottom - @area.top) * @pitch(), 0)
   for index in @runs {
     ballot.add_run(round.runs[index], @area, round.floor, round.task)
@@ -231,6 +254,8 @@ fn Tile.plan_moves(
 
 // Works out the moves of some tiles, none of which is larger than `side` by `side`.
 pub fn plan_moves(edit tiles: [Tile], side: Size, round: Round) -> Outcome {
+  claim if all_within(old tiles, round.task.depths) { all_within(tiles, round.task.depths) }
+
   var outcome = Outcome {}, room = List<Move>()
   var ballot = Ballot(min(side, round.floor.rows), min(side, round.floor.columns))
   for edit tile in tiles {
@@ -240,21 +265,40 @@ pub fn plan_moves(edit tiles: [Tile], side: Size, round: Round) -> Outcome {
   outcome
 }
 
-// Makes the planned moves in `heights`, which are whole rows of the floor from the tile's top on.
-pub simd fn Tile.make_moves(edit self, edit heights: [Height], columns: Size) {
+// Makes the planned moves in `heights`. It and `scanned` are whole rows from the tile's top on.
+pub simd fn Tile.make_moves(edit self, edit heights: [Height], scanned: [Height], columns: Size) {
+  require scanned.size == heights.size
+  claim @moves.is_empty()
+  claim every depths: Depths {
+    if old @is_within(depths) and depths.allows_all(scanned, old heights) {
+      depths.allows_all(scanned, heights)
+    }
+  }
+
   moves = @moves.take()
-  for index, Move { strip, rises } in moves {
+  for index, Move { strip, offsets } in moves {
+    invariant every depths: Depths {
+      if are_within(moves, depths) and depths.allows_all(scanned, old heights) {
+        depths.allows_all(scanned, heights)
+      }
+    }
+
     ahead = moves[min(index + 24, moves.size - 1)].strip
     heights.prefetch(Int(ahead.row) * columns + @area.left + ahead.column)
+    scanned.prefetch(Int(ahead.row) * columns + @area.left + ahead.column)
     at = Int(strip.row) * columns + @area.left + strip.column
     if at + width <= heights.size {
       edit lanes = heights[at..at + width]
+      from = scanned[at..at + width]
       var moved = [i32(0); width]
-      for k in 0..width { moved[k] = lanes[k] + i32(rises[k]) }
+      for k in 0..width {
+        moved[k] = if has_lane(strip.lanes, k) { from[k] + i32(offsets[k]) } else { lanes[k] }
+      }
+
       for k in 0..width { lanes[k] = Height(moved[k]) }
     } else {
       each_lane(strip.lanes, (_, lane) => {
-        heights[at + lane] = Height(heights[at + lane] + rises[lane])
+        heights[at + lane] = Height(scanned[at + lane] + offsets[lane])
       })
     }
   }
