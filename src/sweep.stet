@@ -3,7 +3,11 @@
 // Hinge a bar at a point of its left half, and lower it until it meets the floor further on. The
 // least of those slopes is the one that it rests at. That takes no search, and a hinge's slopes are
 // worked out once for all of the positions that cover it. One more pass finds the gap.
+part proofs/sweep_slopes
+
 import masks
+import ./bar { lies_on, room_at }
+import ./rounding
 import ./strip { Lanes, has_lane, width }
 import ./units { Height, Span }
 
@@ -44,6 +48,11 @@ pub inline fn as_rows(heights: [Height], base: Height) -> List<Row> {
 // Raises each hinge's slope to clear its point in `ahead`, which is `1 / per_step` steps on.
 inline fn clear(hinges: Group, ahead: [Row], per_step: F32, edit slopes: Group) {
   require ahead.size == group
+  claim every i in 0..group {
+    every k in 0..width {
+      identical(slopes[i][k], higher((old slopes)[i][k], (ahead[i][k] - hinges[i][k]) * per_step))
+    }
+  }
 
   for i in 0..group {
     for k in 0..width {
@@ -57,11 +66,18 @@ inline fn clear(hinges: Group, ahead: [Row], per_step: F32, edit slopes: Group) 
 data Slopes { resting: List<Row>, hinged: List<Row> }
 
 inline fn find_slopes(rows: [Row], span: Span, count: Size) -> Slopes {
+  spec sweep = Sweep { rows, span, count }
+  claim sweep.has_resting(result.resting, sweep.hinge_count())
+  claim result.hinged.size >= count + span / 2 and sweep.has_hinged(result.hinged, count + span / 2)
+
   half = span / 2
   inverses = List.filled_by(span + 1, steps => 1.0 / F32(steps))
   var resting = List.filled(count + span + 2 * group, infinities), hinged = List<Row>()
   hinged.reserve(count + half + 2 * group)
   for first in 0..count + half by group {
+    invariant first % group == 0 and hinged.size == first
+    invariant sweep.has_resting(resting, first) and sweep.has_hinged(hinged, first)
+
     farthest = min(span, count - 1 + span - first)
     window = rows[first..first + farthest + group]
     var hinges: Group = [infinities; group], slopes: Group = [[-F32.infinity(); width]; group]
@@ -69,26 +85,37 @@ inline fn find_slopes(rows: [Row], span: Span, count: Size) -> Slopes {
 
     // Nothing before the first position's middle can be a right-hand support.
     for steps in max(half - first - group, 1)..half + 1 {
+      invariant sweep.has_slopes(slopes, first, steps)
+
       clear(hinges, window[steps..steps + group], inverses[steps], edit slopes)
     }
 
     for i in 0..group { hinged.push(slopes[i]) }
+    prove sweep.has_hinged(hinged, first + group)
 
     // Each step on from a hinge is the end of one position. Those move through `least` in turn.
     edit positions = resting[first..first + farthest - half + group - 1]
     var least: Group = [infinities; group]
     for steps in half + 1..farthest + 1 {
+      invariant sweep.has_slopes(slopes, first, steps)
+      invariant sweep.has_least(least, first, steps)
+      invariant sweep.has_positions(positions, first, steps - half - 1)
+
       clear(hinges, window[steps..steps + group], inverses[steps], edit slopes)
+      prove sweep.has_slopes(slopes, first, steps + 1)
       for i in 0..group - 1 {
         for k in 0..width { least[i][k] = lower(least[i + 1][k], slopes[i][k]) }
       }
 
       least[group - 1] = slopes[group - 1]
+      prove sweep.has_least(least, first, steps + 1)
       edit position = positions[steps - half - 1]
       for k in 0..width { position[k] = lower(position[k], least[0][k]) }
     }
 
     for i in 1..group {
+      invariant sweep.has_positions(positions, first, farthest - half + i - 1)
+
       edit position = positions[farthest - half + i - 1]
       for k in 0..width { position[k] = lower(position[k], least[i][k]) }
     }
