@@ -237,3 +237,104 @@ proof fn a_slope_leaves_no_room(profile: [Height], start: Int, slope: Int, split
 
   only_one_gap(profile, split - 1, split, 0, split)
 }
+
+// How much higher the line through `c` and `d` is than the one through `a` and `b`, times both
+// runs.
+spec fn lift(profile: [Height], a: Int, b: Int, c: Int, d: Int, at: Int) -> Int {
+  require 0 <= a < b < profile.size, 0 <= c < d < profile.size, 0 <= at < profile.size
+
+  room_at(profile, c, d, at) * (b - a) - room_at(profile, a, b, at) * (d - c)
+}
+
+proof fn falls(level: Int, slope: Int, a: Int, d: Int) {
+  require a < d, level + slope * a >= 0, level + slope * d <= 0
+  claim slope <= 0
+}
+
+// Tipped onto its left, a bar lies on `a` and `b`, and onto its right, on `c` and `d`. Each way
+// lifts the other half.
+proof fn tipping_lifts(profile: [Height], middle: Int, a: Int, b: Int, c: Int, d: Int, at: Int) {
+  require lies_on(profile, a, b), lies_on(profile, c, d), a <= middle <= b, c <= middle < d
+  require 0 <= at < profile.size
+  claim if at <= middle { lift(profile, a, b, c, d, at) >= 0 }
+  claim if at >= middle { lift(profile, a, b, c, d, at) <= 0 }
+
+  level = (profile[c] * d - profile[d] * c) * (b - a) - (profile[a] * b - profile[b] * a) * (d - c)
+  slope = (profile[d] - profile[c]) * (b - a) - (profile[b] - profile[a]) * (d - c)
+  prove every x in 0..profile.size { lift(profile, a, b, c, d, x) == level + slope * x }
+  prove room_at(profile, a, b, a) == 0 and room_at(profile, a, b, b) == 0
+  prove room_at(profile, c, d, c) == 0 and room_at(profile, c, d, d) == 0
+  prove lift(profile, a, b, c, d, a) >= 0 by { mul_nonnegative(room_at(profile, c, d, a), b - a) }
+  prove lift(profile, a, b, c, d, b) >= 0 by { mul_nonnegative(room_at(profile, c, d, b), b - a) }
+  prove lift(profile, a, b, c, d, c) <= 0 by { mul_nonnegative(room_at(profile, a, b, c), d - c) }
+  prove lift(profile, a, b, c, d, d) <= 0 by { mul_nonnegative(room_at(profile, a, b, d), d - c) }
+  falls(level, slope, a, d)
+  if at <= middle { mul_nonnegative(-slope, b - at) }
+  if at >= middle { mul_nonnegative(-slope, at - c) }
+}
+
+// So the gap is under the left half of the line through `c` and `d`, or the right half of the
+// other.
+pub spec fn has_halves(profile: [Height], a: Int, b: Int, c: Int, d: Int, gap: Int) -> Bool {
+  (middle, split) = ((profile.size - 1) / 2, profile.size / 2)
+  lies_on(profile, a, b)
+    and lies_on(profile, c, d)
+    and a < split <= b
+    and c <= middle < d
+    and room_at(profile, a, b, middle) * (d - c) == room_at(profile, c, d, middle) * (b - a)
+    and (every at in 0..profile.size { room_at(profile, a, b, at) <= gap * (b - a) })
+    and (every at in 0..profile.size { room_at(profile, c, d, at) <= gap * (d - c) })
+    and any at in 0..profile.size {
+      if at <= middle {
+        room_at(profile, c, d, at) > (gap - 1) * (d - c)
+      } else {
+        room_at(profile, a, b, at) > (gap - 1) * (b - a)
+      }
+    }
+}
+
+proof fn larger_fraction(room: Int, run: Int, other_room: Int, other_run: Int, gap: Int) {
+  require run > 0, other_run > 0, room * other_run <= other_room * run, room > gap * run
+  claim other_room > gap * other_run
+
+  mul_monotonic(gap * run + 1, room, other_run)
+  prove (other_room - gap * other_run) * run > 0
+}
+
+pub proof fn gap_is_under_a_half(profile: [Height]) {
+  require profile.size >= 3
+
+  spec (early, late) = (profile.size / 2, (profile.size + 1) / 2)
+  spec (a, b) = (left_support(profile, early), right_support(profile, early))
+  spec (c, d) = (left_support(profile, late), right_support(profile, late))
+  claim has_halves(profile, a, b, c, d, gap_of(profile))
+
+  (middle, gap) = ((profile.size - 1) / 2, gap_of(profile))
+  lies_on_supports(profile, early)
+  lies_on_supports(profile, late)
+  supports_leave_gap(profile, early)
+  supports_leave_gap(profile, late)
+  unfold gap_of(profile)
+  mul_monotonic(gap_across(profile, early), gap, b - a)
+  mul_monotonic(gap_across(profile, late), gap, d - c)
+  tipping_lifts(profile, middle, a, b, c, d, middle)
+  prove every at in 0..middle + 1 {
+    if room_at(profile, a, b, at) > (gap - 1) * (b - a) {
+      room_at(profile, c, d, at) > (gap - 1) * (d - c)
+    }
+  } by {
+    tipping_lifts(profile, middle, a, b, c, d, at)
+    larger_fraction(room_at(profile, a, b, at), b - a, room_at(profile, c, d, at), d - c, gap - 1)
+  }
+
+  prove every at in middle + 1..profile.size {
+    if room_at(profile, c, d, at) > (gap - 1) * (d - c) {
+      room_at(profile, a, b, at) > (gap - 1) * (b - a)
+    }
+  } by {
+    tipping_lifts(profile, middle, a, b, c, d, at)
+    larger_fraction(room_at(profile, c, d, at), d - c, room_at(profile, a, b, at), b - a, gap - 1)
+  }
+
+  prove leaves(profile, a, b, gap) or leaves(profile, c, d, gap)
+}
