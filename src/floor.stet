@@ -5,7 +5,7 @@ import ./units { Height }
 // Points are numbered row by row from 0. Where there's no floor, such as in a wall, the height
 // is 0.
 pub data Floor { rows: Size, columns: Size, heights: List<Height>, outline: PointSet }
-  where heights.size == rows * columns and columns > 0
+  where heights.size == rows * columns and columns > 0 and outline.is_for(rows, columns)
 
 pub table Direction | label: Str   | row_step: Int | column_step: Int {
   right             | "right"      | 0             | 1
@@ -15,6 +15,9 @@ pub table Direction | label: Str   | row_step: Int | column_step: Int {
 }
 
 pub fn Floor.has_floor_at(self, row: Int, column: Int) -> Bool {
+  claim result == @outline.contains(row, column)
+
+  proof @outline.stays_on_grid(@rows, @columns, row, column)
   0 <= row < @rows and 0 <= column < @columns and @outline.has(row, column)
 }
 

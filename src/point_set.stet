@@ -1,4 +1,5 @@
 // A set of a grid's points, with a bit for each, so that 64 of them are handled at once.
+part proofs/point_set
 
 // A row has at least this many spare bits after it, which are never set. So a line of points can't
 // run on into another row, and neither can 16 neighbors of which one is on the grid.
@@ -8,11 +9,52 @@ pub data PointSet { words_per_row: Size, words: List<u64> }
 
 pub fn words_for(columns: Size) -> Size { (columns + min_spare_bits).ceil_div(64) }
 
+// Whether it has room for just this grid, and none of its spare bits are set.
+pub fn PointSet.is_for(self, rows: Size, columns: Size) -> Bool {
+  @words_per_row == words_for(columns)
+    and @words.size == rows * @words_per_row
+    and every row in 0..rows { @has_no_spare_bits(row, columns) }
+}
+
+// A row's spare bits start in the word that has the bit `columns`, and may take up one more.
+fn PointSet.has_no_spare_bits(self, row: Size, columns: Size) -> Bool {
+  word = row * @words_per_row + columns / 64
+  (@words.get(word) else 0) >> (columns % 64) == 0
+    and (columns / 64 + 1 == @words_per_row or @words.get(word + 1) == 0)
+}
+
+// Bits are numbered row by row, with the spare ones. Any that's above or below the grid is clear.
+pub spec fn PointSet.has_bit(self, bit: Int) -> Bool { is_set(@words, bit) }
+
+pub spec fn PointSet.bit_of(self, row: Int, column: Int) -> Int {
+  row * @words_per_row * 64 + column
+}
+
+pub spec fn PointSet.contains(self, row: Int, column: Int) -> Bool {
+  0 <= column < @words_per_row * 64 and @has_bit(@bit_of(row, column))
+}
+
+// Whether the set has all `size` points of a line.
+pub spec fn PointSet.has_line(
+  self,
+  row: Int,
+  column: Int,
+  row_step: Int,
+  column_step: Int,
+  size: Int,
+) -> Bool {
+  every step in 0..size {
+    @contains(row + step * row_step, column + step * column_step)
+  }
+}
+
 pub fn PointSet.empty(rows: Size, columns: Size) -> PointSet {
   PointSet { words_per_row: words_for(columns), words: List.filled(rows * words_for(columns), 0) }
 }
 
 pub inline fn PointSet.has(self, row: Size, column: Size) -> Bool {
+  claim result == @has_bit(@bit_of(row, column))
+
   ((@words[row * @words_per_row + (column >> 6)] >> (column & 63)) & 1) != 0
 }
 
@@ -26,6 +68,10 @@ pub inline fn PointSet.remove(edit self, row: Size, column: Size) {
 
 // The 64 bits from this point on, with zeros for any that are above or below the grid.
 pub inline fn PointSet.bits_at(self, row: Int, column: Int) -> u64 {
+  claim every k in 0..64 { has_bit(result, k) == @has_bit(@bit_of(row, column) + k) } by {
+    joins_bits(@words, row * @words_per_row + (column >> 6), column, k)
+  }
+
   word = row * @words_per_row + (column >> 6)
   joined(@words.get(word) else 0, @words.get(word + 1) else 0, column)
 }
@@ -42,10 +88,17 @@ pub inline fn PointSet.bits_around(self, row: Int, column: Int) -> u64 {
 
 // The 64 bits of two neighboring words that start at the bit `offset % 64` of the lower.
 inline fn joined(low: u64, high: u64, offset: Int) -> u64 {
+  claim every k in 0..64 {
+    at = (offset & 63) + k
+    has_bit(result, k) == if at < 64 { has_bit(low, at) } else { has_bit(high, at - 64) }
+  }
+
   (low >> (offset & 63)) | ((high <<% 1) <<% (63 - (offset & 63)))
 }
 
 pub simd fn PointSet.count(self) -> Size {
+  claim (result == 0) == every word in @words { word == 0 }
+
   var count: Size = 0
   for word in @words { count += word.count_ones() }
   count
@@ -60,6 +113,9 @@ pub simd fn PointSet.remove_all(edit self, other: PointSet) {
 // Makes each bit of `into` the bit of `words` that is `offset` further on, or 0 if there's none.
 simd fn shift(words: [u64], offset: Int, edit into: [u64]) {
   require into.size == words.size
+  claim every index in 0..words.size {
+    into[index] == word_from(words, index + (offset >> 6), offset)
+  }
 
   skip = offset >> 6
   from = max(-skip, 0).clamp(0, words.size)
@@ -82,15 +138,23 @@ type Quantifier = all | any
 // The points for which all, or any, of the `size` points from there on are in the set, when each is
 // `stride` bits after the last. Each pass doubles the number that have been looked at.
 simd fn PointSet.look_ahead(self, stride: Int, size: Size, quantifier: Quantifier) -> PointSet {
+  claim result.words_per_row == @words_per_row and result.words.size == @words.size
+  claim if quantifier is :all and size > 0 { has_starts(result.words, @words, stride, size) }
+
   var words = copy @words, ahead = List.filled(@words.size, u64(0)), seen = 1
   while seen < size {
+    invariant words.size == @words.size and 1 <= seen <= max(size, 1)
+    invariant if quantifier is :all { has_starts(words, @words, stride, seen) }
+
     steps = min(seen, size - seen)
+    spec before = words
     shift(words, steps * stride, edit ahead)
     match quantifier {
       :all => for index, edit word in words { word &= ahead[index] }
       :any => for index, edit word in words { word |= ahead[index] }
     }
 
+    proof if quantifier is :all { doubles(@words, before, ahead, words, stride, seen, steps) }
     seen += steps
   }
 
@@ -99,6 +163,9 @@ simd fn PointSet.look_ahead(self, stride: Int, size: Size, quantifier: Quantifie
 
 // The points at which a line of `size` points can start, and stay in the set.
 pub fn PointSet.line_starts(self, row_step: Int, column_step: Int, size: Size) -> PointSet {
+  claim result.words_per_row == @words_per_row
+  claim if size > 0 { result.has_starts_of(self, row_step, column_step, size) }
+
   @look_ahead(row_step * @words_per_row * 64 + column_step, size, :all)
 }
 

@@ -25,3 +25,13 @@ test "lines of any size stop at a hole and at the edge" (hole: u8, extra: u8) {
     hole < min(column, 300 - size)
   })
 }
+
+test "a set is only for a grid of its own size, with no point beyond the last column" {
+  columns = each(1, 48, 49, 63, 64, 65, 128)
+  var set = row_with(columns, _ => true)
+  expect set.is_for(1, columns)
+  expect not set.is_for(2, columns) and not set.is_for(1, columns + 64)
+
+  set.add(0, each(columns, columns + 15, set.words_per_row * 64 - 1))
+  expect not set.is_for(1, columns)
+}

@@ -1,0 +1,197 @@
+// How words of bits stand for points, and why a line of points can't run on into another row.
+part of point_set
+
+spec fn word_at(words: [u64], index: Int) -> u64 { words.get(index) else 0 }
+
+spec fn is_set(words: [u64], bit: Int) -> Bool {
+  opaque
+  has_bit(word_at(words, bit >> 6), bit & 63)
+}
+
+spec fn word_from(words: [u64], index: Int, offset: Int) -> u64 {
+  require Int.min_value() <= offset <= Int.max_value()
+
+  joined(word_at(words, index), word_at(words, index + 1), offset)
+}
+
+proof fn joins_bits(words: [u64], index: Int, offset: Int, k: Int) {
+  require Int.min_value() <= offset <= Int.max_value(), 0 <= k < 64
+  claim has_bit(word_from(words, index, offset), k) == is_set(words, index * 64 + (offset & 63) + k)
+
+  unfold is_set(words, index * 64 + (offset & 63) + k)
+}
+
+spec fn all_set(words: [u64], bit: Int, stride: Int, size: Int) -> Bool {
+  decreases size
+
+  size <= 0 or (all_set(words, bit, stride, size - 1) and is_set(words, bit + (size - 1) * stride))
+}
+
+// Two runs that overlap, or just meet, make one.
+proof fn runs_join(words: [u64], bit: Int, stride: Int, size: Int, steps: Int, more: Int) {
+  require 0 <= steps <= size, size <= steps + more
+  claim all_set(words, bit, stride, steps + more)
+    == (all_set(words, bit, stride, size) and all_set(words, bit + steps * stride, stride, more))
+
+  run_splits(words, bit, stride, steps, more)
+  run_splits(words, bit, stride, steps, size - steps)
+  run_splits(words, bit, stride, size, steps + more - size)
+}
+
+proof fn run_splits(words: [u64], bit: Int, stride: Int, size: Int, more: Int) {
+  require 0 <= size, 0 <= more
+  decreases more
+  claim all_set(words, bit, stride, size + more)
+    == (all_set(words, bit, stride, size) and all_set(words, bit + size * stride, stride, more))
+
+  if more > 0 { run_splits(words, bit, stride, size, more - 1) }
+}
+
+// A bit's number, which has no limit.
+spec data Bit { number: Int }
+
+spec fn has_starts(starts: [u64], words: [u64], stride: Int, size: Int) -> Bool {
+  every bit: Bit {
+    is_set(starts, bit.number) == all_set(words, bit.number, stride, size)
+  }
+}
+
+proof fn both_have_bit(a: u64, b: u64, k: Int) {
+  claim has_bit(a & b, k) == (has_bit(a, k) and has_bit(b, k))
+}
+
+proof fn doubles(
+  words: [u64],
+  before: [u64],
+  ahead: [u64],
+  after: [u64],
+  stride: Int,
+  seen: Int,
+  steps: Int,
+) {
+  spec offset = steps * stride
+
+  require has_starts(before, words, stride, seen), 0 <= steps <= seen
+  require Int.min_value() <= offset <= Int.max_value(),
+    ahead.size == before.size,
+    after.size == before.size
+  require every index in 0..before.size {
+    ahead[index] == word_from(before, index + (offset >> 6), offset)
+  }
+
+  require every index in 0..before.size { after[index] == before[index] & ahead[index] }
+
+  claim has_starts(after, words, stride, seen + steps)
+
+  prove every bit: Bit {
+    is_set(after, bit.number) == all_set(words, bit.number, stride, seen + steps)
+  } by {
+    (index, k) = (bit.number >> 6, bit.number & 63)
+    unfold is_set(after, bit.number)
+    unfold is_set(before, bit.number)
+    joins_bits(before, index + (offset >> 6), offset, k)
+    both_have_bit(word_at(before, index), word_at(ahead, index), k)
+    prove is_set(after, bit.number)
+      == (is_set(before, bit.number) and is_set(before, bit.number + offset))
+    later = Bit { number: bit.number + offset }
+    prove is_set(before, later.number) == all_set(words, later.number, stride, seen)
+    runs_join(words, bit.number, stride, seen, steps, seen)
+  }
+}
+
+pub spec fn PointSet.has_starts_of(
+  self,
+  set: PointSet,
+  row_step: Int,
+  column_step: Int,
+  size: Int,
+) -> Bool {
+  opaque
+  @words_per_row == set.words_per_row
+    and has_starts(@words, set.words, set.bit_of(row_step, column_step), size)
+}
+
+proof fn high_bits_are_clear(word: u64, from: Int, k: Int) {
+  require 0 <= from <= k < 64, word >> from == 0
+  claim not has_bit(word, k)
+}
+
+pub proof fn PointSet.stays_on_grid(self, rows: Size, columns: Size, row: Int, column: Int) {
+  require @is_for(rows, columns)
+  claim if @contains(row, column) { 0 <= row < rows and 0 <= column < columns }
+  claim columns + min_spare_bits <= @words_per_row * 64
+
+  if @contains(row, column) {
+    word = row * @words_per_row + (column >> 6)
+    unfold is_set(@words, @bit_of(row, column))
+    prove has_bit(word_at(@words, word), column & 63)
+    prove 0 <= word < rows * @words_per_row and 0 <= column >> 6 < @words_per_row
+    prove 0 <= row < rows
+    prove @has_no_spare_bits(row, columns)
+    if column >= columns and column >> 6 == columns / 64 {
+      high_bits_are_clear(word_at(@words, word), columns % 64, column & 63)
+    }
+  }
+}
+
+// A point that's just off the side of the grid has a spare bit.
+proof fn PointSet.spares_the_sides(self, rows: Size, columns: Size, row: Int, column: Int) {
+  require @is_for(rows, columns), -min_spare_bits <= column < columns + min_spare_bits
+  claim @has_bit(@bit_of(row, column)) == @contains(row, column)
+
+  @stays_on_grid(rows, columns, row - 1, column + @words_per_row * 64)
+  prove @bit_of(row - 1, column + @words_per_row * 64) == @bit_of(row, column)
+}
+
+proof fn PointSet.line_is_a_run(
+  self,
+  rows: Size,
+  columns: Size,
+  row: Int,
+  column: Int,
+  row_step: Int,
+  column_step: Int,
+  size: Int,
+) {
+  require @is_for(rows, columns), -min_spare_bits <= column < columns + min_spare_bits
+  require -1 <= column_step <= 1, size >= 0
+  decreases size
+  claim all_set(@words, @bit_of(row, column), @bit_of(row_step, column_step), size)
+    == @has_line(row, column, row_step, column_step, size)
+
+  if size > 0 {
+    @line_is_a_run(rows, columns, row, column, row_step, column_step, size - 1)
+    (last_row, last_column) = (row + (size - 1) * row_step, column + (size - 1) * column_step)
+    prove @bit_of(last_row, last_column)
+      == @bit_of(row, column) + (size - 1) * @bit_of(row_step, column_step)
+    if @has_line(row, column, row_step, column_step, size - 1) {
+      (near_row, near_column) = (row + (size - 2) * row_step, column + (size - 2) * column_step)
+      prove if size > 1 { @contains(near_row, near_column) }
+      @stays_on_grid(rows, columns, near_row, near_column)
+      @spares_the_sides(rows, columns, last_row, last_column)
+    }
+  }
+}
+
+// What `line_starts` has found, for a point that's on the grid or near it.
+pub proof fn PointSet.starts_a_line(
+  self,
+  set: PointSet,
+  rows: Size,
+  columns: Size,
+  row: Int,
+  column: Int,
+  row_step: Int,
+  column_step: Int,
+  size: Int,
+) {
+  require set.is_for(rows, columns), @has_starts_of(set, row_step, column_step, size)
+  require -min_spare_bits <= column < columns + min_spare_bits, -1 <= column_step <= 1, size >= 0
+  claim @has_bit(@bit_of(row, column)) == set.has_line(row, column, row_step, column_step, size)
+
+  unfold @has_starts_of(set, row_step, column_step, size)
+  bit = Bit { number: @bit_of(row, column) }
+  prove is_set(@words, bit.number)
+    == all_set(set.words, bit.number, set.bit_of(row_step, column_step), size)
+  set.line_is_a_run(rows, columns, row, column, row_step, column_step, size)
+}
