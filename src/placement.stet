@@ -1,7 +1,8 @@
 // Where a bar can lie on the grid, and which points it covers there.
 import ./bar { Profile }
 import ./floor { Direction, Floor }
-import ./units { Length, Span }
+import ./point_set { PointSet }
+import ./units { Height, Length, Span }
 
 // A diagonal step is longer than a straight one, so the same bar takes fewer of them.
 pub data Reach { straight: Span, diagonal: Span }
@@ -22,6 +23,55 @@ pub fn Reach.span(self, direction: Direction) -> Span {
 
 // The point under a bar's first end, and the way that it runs from there.
 pub data Placement { row: Size, column: Size, direction: Direction }
+
+// A placement as claims see it. It may be anywhere, even far off the grid.
+pub spec data Position { row: Int, column: Int, direction: Direction }
+
+pub spec fn Placement.position(self) -> Position {
+  Position { row: @row, column: @column, direction: @direction }
+}
+
+// There's floor under every point of the bar.
+pub spec fn Position.fits(self, outline: PointSet, reach: Reach) -> Bool {
+  opaque
+  outline.has_line(
+    @row,
+    @column,
+    @direction.row_step,
+    @direction.column_step,
+    reach.span(@direction) + 1,
+  )
+}
+
+pub spec fn Position.height(self, floor: Floor, steps: Int) -> Height {
+  (row, column) = (@row + steps * @direction.row_step, @column + steps * @direction.column_step)
+  floor.heights.get(row * floor.columns + column) else 0
+}
+
+pub spec fn Position.profile(self, floor: Floor, reach: Reach) -> [Height] {
+  opaque
+
+  claim result.size == reach.span(@direction) + 1
+  claim every steps in 0..result.size { result[steps] == @height(floor, steps) }
+
+  range_list(0, reach.span(@direction) + 1).map(steps => @height(floor, steps))
+}
+
+// The gap that the plain check finds there.
+pub spec fn Position.gap(self, floor: Floor, reach: Reach) -> Int {
+  bar.gap_of(@profile(floor, reach))
+}
+
+pub proof fn Position.is_on_grid(self, floor: Floor, reach: Reach, steps: Int) {
+  require @fits(floor.outline, reach), 0 <= steps <= reach.span(@direction)
+
+  spec (row, column) =
+    (@row + steps * @direction.row_step, @column + steps * @direction.column_step)
+  claim floor.outline.contains(row, column), 0 <= row < floor.rows, 0 <= column < floor.columns
+
+  unfold @fits(floor.outline, reach)
+  floor.outline.stays_on_grid(floor.rows, floor.columns, row, column)
+}
 
 // People count rows and columns from 1.
 pub Placement is FromText {
@@ -53,8 +103,18 @@ pub fn Placement.after(self, steps: Int) -> (Int, Int) {
 
 // Returns the heights under the bar, or none unless there's floor under all of it.
 pub fn Placement.profile(self, floor: Floor, reach: Reach) -> Profile? {
-  var heights = List<units.Height>()
-  for steps in 0..=reach.span(@direction) {
+  claim (result is not none) == @position().fits(floor.outline, reach)
+  claim if result is some(profile) { profile == @position().profile(floor, reach) }
+
+  proof unfold @position().fits(floor.outline, reach)
+  var heights = List<Height>()
+  for steps in 0..reach.span(@direction) + 1 {
+    invariant floor.outline.has_line(
+      @row, @column, @direction.row_step, @direction.column_step, steps,
+    )
+    invariant heights.size == steps
+      and every done in 0..steps { heights[done] == @position().height(floor, done) }
+
     (row, column) = @after(steps)
     if not floor.has_floor_at(row, column) { return none }
     heights.push(floor.heights[row * floor.columns + column])
