@@ -62,15 +62,22 @@ pub spec fn Position.gap(self, floor: Floor, reach: Reach) -> Int {
   bar.gap_of(@profile(floor, reach))
 }
 
-pub proof fn Position.is_on_grid(self, floor: Floor, reach: Reach, steps: Int) {
-  require @fits(floor.outline, reach), 0 <= steps <= reach.span(@direction)
+pub proof fn Position.is_on_grid(
+  self,
+  outline: PointSet,
+  rows: Size,
+  columns: Size,
+  reach: Reach,
+  steps: Int,
+) {
+  require outline.is_for(rows, columns), @fits(outline, reach), 0 <= steps <= reach.span(@direction)
 
   spec (row, column) =
     (@row + steps * @direction.row_step, @column + steps * @direction.column_step)
-  claim floor.outline.contains(row, column), 0 <= row < floor.rows, 0 <= column < floor.columns
+  claim outline.contains(row, column), 0 <= row < rows, 0 <= column < columns
 
-  unfold @fits(floor.outline, reach)
-  floor.outline.stays_on_grid(floor.rows, floor.columns, row, column)
+  unfold @fits(outline, reach)
+  outline.stays_on_grid(rows, columns, row, column)
 }
 
 // People count rows and columns from 1.

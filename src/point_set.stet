@@ -96,8 +96,12 @@ inline fn joined(low: u64, high: u64, offset: Int) -> u64 {
   (low >> (offset & 63)) | ((high <<% 1) <<% (63 - (offset & 63)))
 }
 
+pub spec fn PointSet.is_clear(self) -> Bool {
+  every word in @words { word == 0 }
+}
+
 pub simd fn PointSet.count(self) -> Size {
-  claim (result == 0) == every word in @words { word == 0 }
+  claim (result == 0) == @is_clear()
 
   var count: Size = 0
   for word in @words { count += word.count_ones() }

@@ -150,7 +150,9 @@ pub fn whole_floor(floor: Floor, standard: Standard) -> Survey {
 }
 
 pub fn with_layout(floor: Floor, layout: Layout, standard: Standard) -> Survey {
-  var pieces = layout.all_pieces()
+  proved require layout.is_for(floor.outline, standard.reach)
+
+  var pieces = layout.all_pieces(proof_only(floor.outline), proof_only(standard.reach))
   sort_by_place(edit pieces)
   var total = Survey { placements: layout.placements() }
   for part in take parallel.map(pieces, piece => survey_piece(piece, floor, layout, standard)) {

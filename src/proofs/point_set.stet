@@ -195,3 +195,9 @@ pub proof fn PointSet.starts_a_line(
     == all_set(set.words, bit.number, set.bit_of(row_step, column_step), size)
   set.line_is_a_run(rows, columns, row, column, row_step, column_step, size)
 }
+
+pub proof fn PointSet.has_no_bit(self, bit: Int) {
+  claim not (@is_clear() and @has_bit(bit))
+
+  unfold is_set(@words, bit)
+}
