@@ -17,24 +17,61 @@ pub type Lanes = [i32; width]
 
 pub inline fn has_lane(lanes: u16, k: masks.Lane16) -> Bool { (lanes & (u16(1) << k)) != 0 }
 
+// The number of lanes before `end` whose bits are set.
+pub spec fn lanes_before(lanes: u16, end: Int) -> Int {
+  require 0 <= end <= width
+  decreases end
+  claim 0 <= result <= end
+
+  if end == 0 { 0 } else { lanes_before(lanes, end - 1) + Int(has_lane(lanes, end - 1)) }
+}
+
+// The same, in all of the steps before `end`.
+pub spec fn lanes_before_step(steps: [u16], end: Int) -> Int {
+  require 0 <= end <= steps.size
+  decreases end
+  claim result >= 0
+
+  if end == 0 {
+    0
+  } else {
+    lanes_before_step(steps, end - 1) + lanes_before(steps[end - 1], width)
+  }
+}
+
 // Calls `visit` for each lane whose bit is set, with the number of calls so far and the lane.
-pub inline fn each_lane(lanes: u16, visit: fn(Size, masks.Lane16)) {
+pub inline fn each_lane(lanes: u16, visit: fn(Int, Int)) {
   var rest = lanes, index: Size = 0
+  proof skips_clear_lanes(lanes, 0, lanes.trailing_zeros())
   while rest != 0 {
+    invariant are_left(rest, lanes), index == lanes_before(lanes, rest.trailing_zeros())
+
+    proof takes_first_lane(rest, lanes)
     visit(index, rest.trailing_zeros())
     (index, rest) = (index + 1, rest & (rest - 1))
   }
 }
 
-// The number of lanes that are set in all of these steps. It counts two bytes' bits side by side,
-// since few processors have a vector instruction for that.
+// It counts two bytes' bits side by side, since few processors have a vector instruction for that.
+inline fn count_bits(lanes: u16) -> u16 {
+  claim result == lanes.count_ones()
+
+  pairs = lanes -% ((lanes >> 1) & 0x5555)
+  fours = (pairs & 0x3333) +% ((pairs >> 2) & 0x3333)
+  bytes = (fours +% (fours >> 4)) & 0x0f0f
+  (bytes +% (bytes >> 8)) & 0x1f
+}
+
+// The number of lanes that are set in all of these steps.
 pub inline fn count_lanes(steps: [u16]) -> Size {
+  claim result == lanes_before_step(steps, steps.size)
+
   var count: Size = 0
-  for lanes in steps {
-    pairs = lanes -% ((lanes >> 1) & 0x5555)
-    fours = (pairs & 0x3333) +% ((pairs >> 2) & 0x3333)
-    bytes = (fours +% (fours >> 4)) & 0x0f0f
-    count += (bytes +% (bytes >> 8)) & 0x1f
+  for at, lanes in steps {
+    invariant count == lanes_before_step(steps, at)
+
+    proof counts_lanes(lanes)
+    count += count_bits(lanes)
   }
 
   count

@@ -1,15 +1,28 @@
 // Slides the bar over the whole floor, and collects the placements that fail.
+part proofs/survey
+
 import masks
 import parallel
-import ./band { Band, Stretch }
+import ./band { Band, Stretch, line_of, step_of }
 import ./floor { Direction, Floor }
-import ./layout { Layout }
-import ./placement { Placement, Reach }
-import ./strip { Lanes, each_lane, width }
+import ./layout { Layout, are_aligned, are_fits }
+import ./placement { Placement, Position, Reach }
+import ./strip { Lanes, each_lane, has_lane, lanes_before, lanes_before_step, width }
 import ./sweep
+import ./units { Height }
 
 // What a floor is held to: no gap wider than `tolerance`, under a bar of this reach.
 pub data Standard { reach: Reach, tolerance: Size }
+
+// The bar fits there, and the plain check finds too wide a gap under it.
+pub spec fn fails_at(position: Position, floor: Floor, standard: Standard) -> Bool {
+  position.fits(floor.outline, standard.reach)
+    and position.gap(floor, standard.reach) > standard.tolerance
+}
+
+pub spec fn passes_everywhere(floor: Floor, standard: Standard) -> Bool {
+  every position: Position { not fails_at(position, floor, standard) }
+}
 
 pub data Failure { start: Size, direction: Direction, gap: i32 }
 
@@ -26,6 +39,34 @@ pub fn Failure.middle(self, floor: Floor, reach: Reach) -> Size {
 // `lanes` has a bit for each failing bar, at each step from `from` on, and neither its first nor
 // its last step is empty.
 pub data Run { band: Band, from: Int, lanes: List<u16>, failure_count: Size, gaps: List<i32> = [] }
+
+// It has the bit for this position.
+pub spec fn Run.has(self, position: Position) -> Bool {
+  offset = step_of(position) - @from
+  @band.has(position)
+    and 0 <= offset < @lanes.size
+    and has_lane(@lanes[offset], line_of(position) - @band.first_line)
+}
+
+// Where a failure's gap is in `gaps`.
+pub spec fn Run.rank(self, offset: Int, lane: Int) -> Int {
+  if not (0 <= offset < @lanes.size and 0 <= lane <= width) { return -1 }
+  lanes_before_step(@lanes, offset) + lanes_before(@lanes[offset], lane)
+}
+
+// It has a failure, and each that it has is a real one, with the plain check's gap.
+pub spec fn Run.is_true(self, floor: Floor, standard: Standard) -> Bool {
+  @lanes.size > 0 and @lanes[0] != 0 and every offset in 0..@lanes.size {
+    every lane in 0..width {
+      position = @band.position(@from + offset, lane)
+      if has_lane(@lanes[offset], lane) {
+        fails_at(position, floor, standard)
+          and @gaps.get(@rank(offset, lane)) is some(gap)
+          and gap == position.gap(floor, standard.reach)
+      }
+    }
+  }
+}
 
 pub fn Run.without_gaps(self) -> Run {
   Run { band: @band, from: @from, lanes: @lanes, failure_count: @failure_count }
@@ -47,6 +88,24 @@ pub inline fn Run.failure(self, offset: Int, lane: Int, gap: i32, floor: Floor) 
 }
 
 pub data Survey { placements: Size = 0, widest_gap: Size = 0, runs: List<Run> = [] }
+
+pub spec fn Survey.has_only_failures(self, floor: Floor, standard: Standard) -> Bool {
+  every run in @runs { run.is_true(floor, standard) }
+}
+
+pub spec fn Survey.has_every_failure(self, floor: Floor, standard: Standard) -> Bool {
+  every position: Position {
+    if fails_at(position, floor, standard) { is_among(position, @runs) }
+  }
+}
+
+pub spec fn is_among(position: Position, runs: [Run]) -> Bool {
+  any run in runs { run.has(position) }
+}
+
+pub spec fn Survey.is_true(self, floor: Floor, standard: Standard) -> Bool {
+  @has_only_failures(floor, standard) and @has_every_failure(floor, standard)
+}
 
 pub fn Survey.passes(self) -> Bool { @runs.is_empty() }
 
@@ -83,12 +142,19 @@ const run_break = 32
 
 // Groups a stretch's failing lanes into runs, which have no gaps yet.
 pub simd fn add_runs(edit runs: List<Run>, stretch: Stretch, failing: [u16]) {
+  claim if (old runs).is_empty() { are_cut_from(runs, stretch, failing, failing.size) }
+
   var at: Size = 0
   while failing[at..].find_where(lanes => lanes != 0) is some(skipped) {
+    invariant at <= failing.size
+    invariant if (old runs).is_empty() { are_cut_from(runs, stretch, failing, at) }
+
     start = at + skipped
     var end = start + 1
     at = end
     while at < min(failing.size, end + run_break) {
+      invariant start < end <= at <= failing.size and every step in end..at { failing[step] == 0 }
+
       end = if failing[at] != 0 { at + 1 } else { end }
       at += 1
     }
@@ -100,9 +166,21 @@ pub simd fn add_runs(edit runs: List<Run>, stretch: Stretch, failing: [u16]) {
 }
 
 fn Run.keep_gaps(edit self, gaps: [Lanes]) {
+  proved require @gaps.is_empty()
+  claim @band == old @band and @from == old @from and @lanes == old @lanes
+  claim are_kept(@gaps, @lanes, gaps, @lanes.size, 0)
+
   @gaps.reserve_exact(@failure_count)
   for offset, lanes in @lanes {
-    each_lane(lanes, (_, lane) => @gaps.push(gaps[offset][lane]))
+    invariant @gaps.size == lanes_before_step(@lanes, offset)
+      and are_kept(@gaps, @lanes, gaps, offset, 0)
+
+    each_lane(lanes, (index, lane) => {
+      invariant @gaps.size == lanes_before_step(@lanes, offset) + index
+      invariant are_kept(@gaps, @lanes, gaps, offset, lane)
+
+      @gaps.push(gaps[offset][lane])
+    })
   }
 }
 
@@ -116,13 +194,27 @@ pub simd fn measure(
   layout: Layout,
   standard: Standard,
 ) -> Measured {
+  claim if layout.is_for(floor.outline, standard.reach) and stretch.band.first_line % width == 0 {
+    result.is_true(stretch, floor, standard)
+  }
+
   span = standard.reach.span(stretch.band.direction)
   heights = Stretch { ..stretch, to: stretch.to + span }.heights(floor)
-  gaps = sweep.gaps(heights, span, layout.lanes_that_fit(stretch))
+  fits = layout.lanes_that_fit(stretch)
+  gaps = sweep.gaps(heights, span, fits)
+  proof if layout.is_for(floor.outline, standard.reach) and stretch.band.first_line % width == 0 {
+    gaps_are_true(gaps, heights, fits, stretch, floor, standard.reach)
+  }
 
   tolerance = i32.of(standard.tolerance) else i32.max_value()
   var failing = List.filled(gaps.size, u16(0)), widest: Lanes = [0; width]
   for offset, row in gaps {
+    invariant failing.size == gaps.size and every done in 0..offset {
+      every k in 0..width {
+        has_lane(failing[done], k) == (gaps[done][k] > standard.tolerance)
+      }
+    }
+
     failing[offset] = masks.bitmask_x16(k => row[k] > tolerance)
     for k in 0..width { widest[k] = max(widest[k], row[k]) }
   }
@@ -131,34 +223,73 @@ pub simd fn measure(
 }
 
 fn survey_piece(piece: Stretch, floor: Floor, layout: Layout, standard: Standard) -> Survey {
+  proved require layout.is_for(floor.outline, standard.reach), piece.band.first_line % width == 0
+  claim result.has_only_failures(floor, standard), result.has_failures_in(piece, floor, standard)
+
   measured = measure(piece, floor, layout, standard)
   var runs = List<Run>()
   add_runs(edit runs, piece, measured.failing)
-  for edit run in runs { run.keep_gaps(measured.gaps[run.from - piece.from..]) }
+  spec bare = runs
+  for index, edit run in runs {
+    invariant runs.size == bare.size
+      and every later in index..runs.size { runs[later] == bare[later] }
+    invariant every done in 0..index {
+      runs[done].is_true(floor, standard) and runs[done].has_bits_of(bare[done])
+    }
+
+    run.keep_gaps(measured.gaps[run.from - piece.from..])
+    proof run_is_true(run, bare[index], piece, measured, floor, standard)
+  }
+
+  proof runs_have_failures(runs, bare, piece, measured, floor, standard)
   Survey { widest_gap: measured.widest_gap, runs }
 }
 
 // Puts pieces that are near each other together, so that all four directions find the heights in a
 // core's cache.
 pub fn sort_by_place(edit pieces: [Stretch]) {
+  claim is_permutation(pieces, old pieces)
+
   pieces.sort_by_int(piece => piece.band.point((piece.from + piece.to) / 2).0 / 32)
 }
 
 // Checks every placement.
 pub fn whole_floor(floor: Floor, standard: Standard) -> Survey {
+  claim result.is_true(floor, standard)
+  claim result.passes() == passes_everywhere(floor, standard)
+
   with_layout(floor, Layout.of(floor, standard.reach), standard)
 }
 
 pub fn with_layout(floor: Floor, layout: Layout, standard: Standard) -> Survey {
   proved require layout.is_for(floor.outline, standard.reach)
+  claim result.is_true(floor, standard)
+  claim result.passes() == passes_everywhere(floor, standard)
 
   var pieces = layout.all_pieces(proof_only(floor.outline), proof_only(standard.reach))
+  spec unsorted = pieces
   sort_by_place(edit pieces)
-  var total = Survey { placements: layout.placements() }
-  for part in take parallel.map(pieces, piece => survey_piece(piece, floor, layout, standard)) {
-    total.widest_gap = max(total.widest_gap, part.widest_gap)
-    total.runs.append(take part.runs)
+  proof permutation_has_same_items(pieces, unsorted)
+  prove are_aligned(pieces)
+  parts = parallel.map(pieces, piece => survey_piece(piece, floor, layout, standard))
+  spec all = parts
+  prove every at in 0..pieces.size {
+    all[at].has_only_failures(floor, standard)
+      and all[at].has_failures_in(pieces[at], floor, standard)
   }
 
+  var total = Survey { placements: layout.placements() }
+  for at, part in take parts {
+    invariant total.has_only_failures(floor, standard)
+    invariant every done in 0..at { total.has_failures_in(pieces[done], floor, standard) }
+
+    spec before = total
+    total.widest_gap = max(total.widest_gap, part.widest_gap)
+    total.runs.append(take part.runs)
+    proof joins_runs(before.runs, all[at].runs, total.runs)
+  }
+
+  prove total.has_every_failure(floor, standard)
+  proof total.passes_if_floor_does(floor, standard)
   total
 }

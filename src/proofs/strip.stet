@@ -132,3 +132,42 @@ proof fn rest_gives_gap(
   prove bar.lies_on(profile, a, b)
   prove bar.leaves(profile, a, b, gap)
 }
+
+// `rest` is `lanes` without some of its lowest.
+spec fn are_left(rest: u16, lanes: u16) -> Bool {
+  every k in 0..width {
+    has_lane(rest, k) == (k >= rest.trailing_zeros() and has_lane(lanes, k))
+  }
+}
+
+proof fn skips_clear_lanes(lanes: u16, from: Int, to: Int) {
+  require 0 <= from <= to <= width, every k in from..to { not has_lane(lanes, k) }
+  decreases to
+  claim lanes_before(lanes, to) == lanes_before(lanes, from)
+
+  if from < to { skips_clear_lanes(lanes, from, to - 1) }
+}
+
+proof fn takes_first_lane(rest: u16, lanes: u16) {
+  require rest != 0, are_left(rest, lanes)
+
+  spec (lane, next) = (rest.trailing_zeros(), (rest & (rest - 1)).trailing_zeros())
+  claim lane < next <= width and has_lane(lanes, lane), are_left(rest & (rest - 1), lanes)
+  claim every k in lane + 1..next { not has_lane(lanes, k) }
+  claim lanes_before(lanes, next) == lanes_before(lanes, lane) + 1
+
+  prove lane < next <= width and has_lane(rest, lane)
+  prove every k in 0..width {
+    has_lane(rest & (rest - 1), k) == (k != lane and has_lane(rest, k))
+  }
+
+  prove every k in 0..width {
+    if k < next { not has_lane(rest & (rest - 1), k) }
+  }
+
+  skips_clear_lanes(lanes, lane + 1, next)
+}
+
+pub proof fn counts_lanes(lanes: u16) {
+  claim lanes.count_ones() == lanes_before(lanes, width) by { unfold lanes_before(lanes, width) 17 }
+}

@@ -1,0 +1,191 @@
+// How a piece's gaps and failing lanes become runs.
+part of survey
+
+spec fn are_true(gaps: [Lanes], stretch: Stretch, floor: Floor, reach: Reach) -> Bool {
+  gaps.size == max(stretch.to - stretch.from, 0) and every offset in 0..gaps.size {
+    every lane in 0..width {
+      position = stretch.band.position(stretch.from + offset, lane)
+      gaps[offset][lane]
+        == if position.fits(floor.outline, reach) { position.gap(floor, reach) } else { 0 }
+    }
+  }
+}
+
+spec fn Measured.is_true(self, stretch: Stretch, floor: Floor, standard: Standard) -> Bool {
+  are_true(@gaps, stretch, floor, standard.reach)
+    and @failing.size == @gaps.size
+    and every offset in 0..@gaps.size {
+      every lane in 0..width {
+        has_lane(@failing[offset], lane) == (@gaps[offset][lane] > standard.tolerance)
+      }
+    }
+}
+
+proof fn lane_holds_profile(
+  heights: [Height],
+  covered: Stretch,
+  floor: Floor,
+  reach: Reach,
+  offset: Int,
+  lane: masks.Lane16,
+) {
+  spec (span, position) =
+    (reach.span(covered.band.direction), covered.band.position(covered.from + offset, lane))
+
+  require 0 <= offset, (offset + span + 1) * width <= heights.size
+  require covered.has_heights(floor, heights, heights.size / width),
+    position.fits(floor.outline, reach)
+
+  claim sweep.gap_at(heights, span, offset, lane) == position.gap(floor, reach)
+
+  profile = strip.profile_at(heights, offset * width + lane, width, span)
+  prove every steps in 0..span + 1 { profile[steps] == position.height(floor, steps) } by {
+    position.is_on_grid(floor.outline, floor.rows, floor.columns, reach, steps)
+    prove covered.band.has_height(
+      floor,
+      covered.from + (offset + steps),
+      lane,
+      heights[(offset + steps) * width + lane],
+    )
+    cases covered.band.direction
+  }
+
+  prove profile == position.profile(floor, reach)
+}
+
+proof fn gaps_are_true(
+  gaps: [Lanes],
+  heights: [Height],
+  fits: [u16],
+  stretch: Stretch,
+  floor: Floor,
+  reach: Reach,
+) {
+  spec span = reach.span(stretch.band.direction)
+
+  require stretch.to + span <= Int.max_value(), are_fits(fits, stretch, floor.outline, reach)
+  require gaps.size == fits.size, heights.size == (fits.size + span) * width
+
+  spec covered = Stretch { ..stretch, to: stretch.to + span }
+
+  require covered.has_heights(floor, heights, heights.size / width)
+  require every at in 0..fits.size {
+    every k in 0..width {
+      gaps[at][k] == if has_lane(fits[at], k) { sweep.gap_at(heights, span, at, k) } else { 0 }
+    }
+  }
+
+  claim are_true(gaps, stretch, floor, reach)
+
+  prove every offset in 0..gaps.size {
+    every lane in 0..width {
+      position = stretch.band.position(stretch.from + offset, lane)
+      if position.fits(floor.outline, reach) {
+        sweep.gap_at(heights, span, offset, lane) == position.gap(floor, reach)
+      }
+    }
+  } by {
+    lane_holds_profile(heights, covered, floor, reach, offset, lane)
+  }
+}
+
+spec fn Run.is_cut_from(self, stretch: Stretch, failing: [u16]) -> Bool {
+  start = @from - stretch.from
+  @band == stretch.band
+    and @gaps.is_empty()
+    and 0 <= start < start + @lanes.size <= failing.size
+    and @lanes[0] != 0
+    and every offset in 0..@lanes.size { @lanes[offset] == failing[start + offset] }
+}
+
+// The runs have every failing step before `end`.
+spec fn are_cut_from(runs: [Run], stretch: Stretch, failing: [u16], end: Int) -> Bool {
+  end <= failing.size
+    and (every run in runs { run.is_cut_from(stretch, failing) })
+    and every step in 0..end {
+      failing[step] == 0
+        or any run in runs { run.from <= stretch.from + step < run.from + run.lanes.size }
+    }
+}
+
+// `kept` has the gap of each lane that's set, up to the lane `end_lane` of the step `end`.
+spec fn are_kept(kept: [i32], steps: [u16], gaps: [Lanes], end: Int, end_lane: Int) -> Bool {
+  every offset in 0..steps.size {
+    every lane in 0..width {
+      if has_lane(steps[offset], lane) and (offset < end or offset == end and lane < end_lane) {
+        rank = lanes_before_step(steps, offset) + lanes_before(steps[offset], lane)
+        offset < gaps.size and rank < kept.size and kept[rank] == gaps[offset][lane]
+      }
+    }
+  }
+}
+
+spec fn Run.has_bits_of(self, other: Run) -> Bool {
+  @band == other.band and @from == other.from and @lanes == other.lanes
+}
+
+proof fn run_is_true(
+  run: Run,
+  bare: Run,
+  piece: Stretch,
+  measured: Measured,
+  floor: Floor,
+  standard: Standard,
+) {
+  require measured.is_true(piece, floor, standard),
+    bare.is_cut_from(piece, measured.failing),
+    run.has_bits_of(bare)
+  require are_kept(run.gaps, run.lanes, measured.gaps[run.from - piece.from..], run.lanes.size, 0)
+  claim run.is_true(floor, standard)
+}
+
+spec fn Survey.has_failures_in(self, piece: Stretch, floor: Floor, standard: Standard) -> Bool {
+  every position: Position {
+    if piece.has(position) and fails_at(position, floor, standard) { is_among(position, @runs) }
+  }
+}
+
+proof fn runs_have_failures(
+  runs: [Run],
+  bare: [Run],
+  piece: Stretch,
+  measured: Measured,
+  floor: Floor,
+  standard: Standard,
+) {
+  require measured.is_true(piece, floor, standard),
+    are_cut_from(bare, piece, measured.failing, measured.failing.size)
+  require runs.size == bare.size, every at in 0..runs.size { runs[at].has_bits_of(bare[at]) }
+  claim every position: Position {
+    if piece.has(position) and fails_at(position, floor, standard) { is_among(position, runs) }
+  } by {
+    (offset, lane) = (step_of(position) - piece.from, line_of(position) - piece.band.first_line)
+    prove piece.band.position(piece.from + offset, lane) == position
+    prove has_lane(measured.failing[offset], lane)
+    prove measured.failing[offset] != 0
+    prove any at in 0..bare.size { bare[at].has(position) }
+  }
+}
+
+proof fn joins_runs(earlier: [Run], later: [Run], runs: [Run]) {
+  require runs == earlier + later
+  claim every position: Position {
+    if is_among(position, earlier) or is_among(position, later) { is_among(position, runs) }
+  } by {
+    prove every at in 0..earlier.size { runs[at] == earlier[at] }
+    prove every at in 0..later.size { runs[earlier.size + at] == later[at] }
+  }
+}
+
+proof fn Survey.passes_if_floor_does(self, floor: Floor, standard: Standard) {
+  require @is_true(floor, standard)
+  claim @passes() == passes_everywhere(floor, standard)
+
+  if @runs.size > 0 {
+    run = @runs[0]
+    prove run.is_true(floor, standard)
+    lane = run.lanes[0].trailing_zeros()
+    prove lane < width and has_lane(run.lanes[0], lane)
+    prove fails_at(run.band.position(run.from + 0, lane), floor, standard)
+  }
+}
