@@ -25,3 +25,17 @@ pub fn Floor.has_floor_at(self, row: Int, column: Int) -> Bool {
 pub fn Floor.stride(self, direction: Direction) -> Size {
   direction.row_step * @columns + direction.column_step
 }
+
+// The height at the first point, and what a step down and a step across add to it.
+pub spec data Plane { level: Int, down: Int, across: Int }
+
+pub spec fn Floor.is_on(self, plane: Plane) -> Bool {
+  every row in 0..@rows {
+    every column in 0..@columns {
+      if @has_floor_at(row, column) {
+        @heights.get(row * @columns + column) is some(height)
+          and height == plane.level + row * plane.down + column * plane.across
+      }
+    }
+  }
+}

@@ -10,7 +10,7 @@ import ./plan
 import ./repair { Repair, Verdict }
 import ./report
 import ./scan_file
-import ./survey { Standard }
+import ./survey { Standard, fails_at, passes_everywhere }
 import ./target { Depths }
 import ./units { Depth, Length }
 
@@ -106,6 +106,14 @@ fn print(text: Str) {
 
 // Returns true if the gap passes.
 fn check_one(placement: Placement, floor: Floor, standard: Standard) -> Bool {
+  claim if succeeds {
+    result == not fails_at(placement.position(), floor, standard)
+  }
+
+  claim before report.working(shown, _, rest) {
+    shown == placement and rest.gap == placement.position().gap(floor, standard.reach)
+  }
+
   profile = placement.profile(floor, standard.reach)
     else fail refuse("the bar doesn't fit on the floor at {placement}")
   rest = bar.lay(profile)
@@ -120,6 +128,9 @@ fn save_and_describe(
   request: report.Request,
   options: Options,
 ) -> Text {
+  claim before save_repaired(saved, _) { saved == proposal.floor.value }
+  claim before report.full(_, shown, _) { shown == proposal }
+
   if options.repaired is none { return report.full(floor, proposal, request) }
   texts = cores.map([true, false], is_saving => {
     if not is_saving { return report.full(floor, proposal, request) }
@@ -131,6 +142,29 @@ fn save_and_describe(
 }
 
 fn check_floor(floor: Frozen<Floor>, standard: Standard, options: Options) -> Verdict {
+  claim if succeeds { (result == :passes) == passes_everywhere(floor, standard) }
+
+  // What's saved and what's reported are one floor, which is within the depths that were asked for.
+  claim before repair.propose(scanned, held_to, depths) {
+    scanned == floor
+      and held_to == standard
+      and depths.grind == options.grind.units
+      and depths.fill == options.fill.units
+  }
+
+  claim repair.propose.calls.size <= 1
+  claim before save_repaired(saved, _) {
+    any repair.propose returned proposal { saved == proposal.floor.value }
+  }
+
+  claim before report.full(_, shown, _) {
+    any repair.propose returned proposal { shown == proposal }
+  }
+
+  claim if succeeds {
+    any repair.propose returned proposal { result == proposal.verdict() }
+  }
+
   depths = Depths { grind: Depth(options.grind.units), fill: Depth(options.fill.units) }
   proposal = repair.propose(floor, standard, depths)
   if proposal.check.placements == 0 { fail refuse("the bar doesn't fit anywhere on this floor") }

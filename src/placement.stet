@@ -1,6 +1,6 @@
 // Where a bar can lie on the grid, and which points it covers there.
 import ./bar { Profile }
-import ./floor { Direction, Floor }
+import ./floor { Direction, Floor, Plane }
 import ./point_set { PointSet }
 import ./units { Height, Length, Span }
 
@@ -78,6 +78,24 @@ pub proof fn Position.is_on_grid(
 
   unfold @fits(outline, reach)
   outline.stays_on_grid(rows, columns, row, column)
+}
+
+pub proof fn Position.has_no_gap(self, floor: Floor, reach: Reach, plane: Plane) {
+  require @fits(floor.outline, reach), floor.is_on(plane)
+  claim @gap(floor, reach) == 0
+
+  start = plane.level + @row * plane.down + @column * plane.across
+  slope = @direction.row_step * plane.down + @direction.column_step * plane.across
+  prove every steps in 0..reach.span(@direction) + 1 {
+    @height(floor, steps) == start + slope * steps
+  } by {
+    (row, column) = (@row + steps * @direction.row_step, @column + steps * @direction.column_step)
+    @is_on_grid(floor.outline, floor.rows, floor.columns, reach, steps)
+    prove floor.has_floor_at(row, column)
+    prove @height(floor, steps) == plane.level + row * plane.down + column * plane.across
+  }
+
+  bar.a_slope_leaves_no_gap(@profile(floor, reach), start, slope)
 }
 
 // People count rows and columns from 1.

@@ -1,10 +1,11 @@
 // Proposes grinding and filling, and then rechecks the floor that would result.
 //
 // The search is a heuristic, so nothing relies on it. The verdict comes from a fresh survey.
-import ./floor { Floor }
+import ./floor { Floor, Plane }
 import ./layout { Layout }
+import ./placement { Position }
 import ./search
-import ./survey { Standard, Survey }
+import ./survey { Standard, Survey, passes_everywhere }
 import ./target { Depths, Task }
 
 // Only heights differ, and none by more than the depths allow.
@@ -34,6 +35,9 @@ pub fn Repair.verdict(self) -> Verdict {
 pub fn propose(scanned: Frozen<Floor>, standard: Standard, depths: Depths) -> Repair {
   claim is_within(result.floor, scanned, depths)
   claim result.floor.outline == scanned.outline
+  claim result.check.is_true(scanned, standard), result.recheck.is_true(result.floor, standard)
+  claim (result.verdict() == :passes) == passes_everywhere(scanned, standard)
+  claim (result.verdict() != :insufficient) == passes_everywhere(result.floor, standard)
   claim result.check == survey.whole_floor(scanned, standard)
   claim result.recheck == survey.whole_floor(result.floor, standard)
   claim (result.verdict() == :passes) == survey.whole_floor(scanned, standard).runs.is_empty()
@@ -49,4 +53,19 @@ pub fn propose(scanned: Frozen<Floor>, standard: Standard, depths: Depths) -> Re
   floor = Floor { rows: scanned.rows, columns: scanned.columns, heights, outline: scanned.outline }
   recheck = survey.with_layout(floor, layout, standard)
   Repair { check, floor: Frozen.of(floor), recheck }
+}
+
+// Rule 1, for a floor of any outline, under any bar, and with no tolerance at all.
+pub proof fn a_flat_floor_passes(
+  floor: Frozen<Floor>,
+  standard: Standard,
+  depths: Depths,
+  plane: Plane,
+) {
+  require floor.is_on(plane)
+  claim if propose(floor, standard, depths) returns repair { repair.verdict() == :passes }
+
+  prove every position: Position { not survey.fails_at(position, floor, standard) } by {
+    position.has_no_gap(floor, standard.reach, plane)
+  }
 }
