@@ -26,7 +26,20 @@ pub spec fn passes_everywhere(floor: Floor, standard: Standard) -> Bool {
 
 pub data Failure { start: Size, direction: Direction, gap: i32 }
 
+pub spec fn Failure.position(self, floor: Floor) -> Position {
+  Position { row: @start / floor.columns, column: @start % floor.columns, direction: @direction }
+}
+
+// The plain check fails there, with the same gap.
+pub spec fn Failure.is_true(self, floor: Floor, standard: Standard) -> Bool {
+  opaque
+  fails_at(@position(floor), floor, standard)
+    and @gap == @position(floor).gap(floor, standard.reach)
+}
+
 pub fn Failure.placement(self, floor: Floor) -> Placement {
+  claim result.position() == @position(floor)
+
   Placement { row: @start / floor.columns, column: @start % floor.columns, direction: @direction }
 }
 
@@ -83,6 +96,10 @@ pub fn Run.middles(self, reach: Reach) -> Stretch {
 }
 
 pub inline fn Run.failure(self, offset: Int, lane: Int, gap: i32, floor: Floor) -> Failure {
+  spec position = @band.position(@from + offset, lane)
+  claim result.gap == gap
+  claim if 0 <= position.column < floor.columns { result.position(floor) == position }
+
   (row, column) = @band.point(@from + offset, lane)
   Failure { start: row * floor.columns + column, direction: @band.direction, gap }
 }
@@ -103,8 +120,23 @@ pub spec fn is_among(position: Position, runs: [Run]) -> Bool {
   any run in runs { run.has(position) }
 }
 
+pub spec fn Survey.has_widest_gap(self, floor: Floor, reach: Reach) -> Bool {
+  is_some_gap(@widest_gap, floor, reach) and every position: Position {
+    if position.fits(floor.outline, reach) { position.gap(floor, reach) <= @widest_gap }
+  }
+}
+
+// It's 0 if the bar fits nowhere.
+pub spec fn is_some_gap(gap: Int, floor: Floor, reach: Reach) -> Bool {
+  gap == 0 or any position: Position {
+    position.fits(floor.outline, reach) and position.gap(floor, reach) == gap
+  }
+}
+
 pub spec fn Survey.is_true(self, floor: Floor, standard: Standard) -> Bool {
-  @has_only_failures(floor, standard) and @has_every_failure(floor, standard)
+  @has_only_failures(floor, standard)
+    and @has_every_failure(floor, standard)
+    and @has_widest_gap(floor, standard.reach)
 }
 
 pub fn Survey.passes(self) -> Bool { @runs.is_empty() }
@@ -121,19 +153,62 @@ pub inline fn Failure.is_worse_than(self, other: Failure, floor: Floor) -> Bool 
   @gap > other.gap or (@gap == other.gap and @rank(floor) < other.rank(floor))
 }
 
+fn Run.add_failures(self, floor: Floor, edit failures: List<Failure>) {
+  spec first = (old failures).size
+  claim (old failures).is_prefix_of(failures)
+  claim every at in first..failures.size { @lists(failures[at], floor) }
+  claim @is_listed(failures, first, floor, @lanes.size, 0)
+
+  start = failures.size
+  for offset, lanes in @lanes {
+    invariant failures.size == start + lanes_before_step(@lanes, offset)
+    invariant (old failures).is_prefix_of(failures)
+      and @is_listed(failures, start, floor, offset, 0)
+    invariant every at in start..failures.size { @lists(failures[at], floor) }
+
+    each_lane(lanes, (index, lane) => {
+      invariant failures.size == start + lanes_before_step(@lanes, offset) + index
+      invariant (old failures).is_prefix_of(failures)
+        and @is_listed(failures, start, floor, offset, lane)
+      invariant every at in start..failures.size { @lists(failures[at], floor) }
+
+      failure = @failure(offset, lane, @gaps[failures.size - start], floor)
+      prove @has_failure(offset, lane, failure, floor)
+      prove @lists(failure, floor) by { unfold @lists(failure, floor) }
+      failures.push(failure)
+    })
+  }
+}
+
+pub spec fn is_named(position: Position, failures: [Failure], floor: Floor) -> Bool {
+  any failure in failures { failure.position(floor) == position }
+}
+
 pub fn Survey.failures(self, floor: Floor) -> List<Failure> {
-  var failures = List<Failure>()
-  failures.reserve_exact(@failure_count())
-  for run in @runs {
-    first = failures.size
-    for offset, lanes in run.lanes {
-      each_lane(lanes, (_, lane) => {
-        failures.push(run.failure(offset, lane, run.gaps[failures.size - first], floor))
-      })
+  claim every standard: Standard {
+    if @is_true(floor, standard) {
+      (every failure in result { failure.is_true(floor, standard) }) and every position: Position {
+        if fails_at(position, floor, standard) { is_named(position, result, floor) }
+      }
     }
+  } by {
+    lists_just_the_failures(self, result, floor, standard)
   }
 
+  var failures = List<Failure>()
+  failures.reserve_exact(@failure_count())
+  for index, run in @runs {
+    invariant are_listed(@runs[..index], failures, floor)
+
+    spec before = failures
+    run.add_failures(floor, edit failures)
+    proof lists_one_more(@runs, index, before, failures, floor)
+  }
+
+  spec unsorted = failures
   failures.sort_by_int(failure => failure.rank(floor))
+  proof permutation_has_same_items(failures, unsorted)
+  prove are_listed(@runs, failures, floor)
   failures
 }
 
@@ -198,6 +273,8 @@ pub simd fn measure(
     result.is_true(stretch, floor, standard)
   }
 
+  claim is_widest(result.widest_gap, result.gaps)
+
   span = standard.reach.span(stretch.band.direction)
   heights = Stretch { ..stretch, to: stretch.to + span }.heights(floor)
   fits = layout.lanes_that_fit(stretch)
@@ -209,6 +286,7 @@ pub simd fn measure(
   tolerance = i32.of(standard.tolerance) else i32.max_value()
   var failing = List.filled(gaps.size, u16(0)), widest: Lanes = [0; width]
   for offset, row in gaps {
+    invariant every k in 0..width { is_widest_in(widest[k], gaps, k, offset) }
     invariant failing.size == gaps.size and every done in 0..offset {
       every k in 0..width {
         has_lane(failing[done], k) == (gaps[done][k] > standard.tolerance)
@@ -225,6 +303,8 @@ pub simd fn measure(
 fn survey_piece(piece: Stretch, floor: Floor, layout: Layout, standard: Standard) -> Survey {
   proved require layout.is_for(floor.outline, standard.reach), piece.band.first_line % width == 0
   claim result.has_only_failures(floor, standard), result.has_failures_in(piece, floor, standard)
+  claim is_some_gap(result.widest_gap, floor, standard.reach)
+  claim has_no_gap_over(result.widest_gap, piece, floor, standard.reach)
 
   measured = measure(piece, floor, layout, standard)
   var runs = List<Run>()
@@ -242,6 +322,7 @@ fn survey_piece(piece: Stretch, floor: Floor, layout: Layout, standard: Standard
   }
 
   proof runs_have_failures(runs, bare, piece, measured, floor, standard)
+  proof widest_is_true(measured.widest_gap, measured.gaps, piece, floor, standard.reach)
   Survey { widest_gap: measured.widest_gap, runs }
 }
 
@@ -276,11 +357,15 @@ pub fn with_layout(floor: Floor, layout: Layout, standard: Standard) -> Survey {
   prove every at in 0..pieces.size {
     all[at].has_only_failures(floor, standard)
       and all[at].has_failures_in(pieces[at], floor, standard)
+      and is_some_gap(all[at].widest_gap, floor, standard.reach)
+      and has_no_gap_over(all[at].widest_gap, pieces[at], floor, standard.reach)
   }
 
   var total = Survey { placements: layout.placements() }
   for at, part in take parts {
     invariant total.has_only_failures(floor, standard)
+    invariant is_some_gap(total.widest_gap, floor, standard.reach)
+    invariant every done in 0..at { all[done].widest_gap <= total.widest_gap }
     invariant every done in 0..at { total.has_failures_in(pieces[done], floor, standard) }
 
     spec before = total

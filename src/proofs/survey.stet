@@ -89,6 +89,45 @@ proof fn gaps_are_true(
   }
 }
 
+// `widest` is the widest of a lane's gaps before the step `end`, or 0.
+spec fn is_widest_in(widest: Int, gaps: [Lanes], k: masks.Lane16, end: Int) -> Bool {
+  end <= gaps.size
+    and widest >= 0
+    and (every offset in 0..end { gaps[offset][k] <= widest })
+    and (widest == 0 or any offset in 0..end { gaps[offset][k] == widest })
+}
+
+spec fn is_widest(widest: Int, gaps: [Lanes]) -> Bool {
+  (every offset in 0..gaps.size {
+    every k in 0..width { gaps[offset][k] <= widest }
+  })
+    and (widest == 0 or any offset in 0..gaps.size {
+      any k in 0..width { gaps[offset][k] == widest }
+    })
+}
+
+spec fn has_no_gap_over(widest: Int, piece: Stretch, floor: Floor, reach: Reach) -> Bool {
+  every position: Position {
+    if piece.has(position) and position.fits(floor.outline, reach) {
+      position.gap(floor, reach) <= widest
+    }
+  }
+}
+
+proof fn widest_is_true(widest: Int, gaps: [Lanes], piece: Stretch, floor: Floor, reach: Reach) {
+  require are_true(gaps, piece, floor, reach), is_widest(widest, gaps)
+  claim is_some_gap(widest, floor, reach)
+  claim every position: Position {
+    if piece.has(position) and position.fits(floor.outline, reach) {
+      position.gap(floor, reach) <= widest
+    }
+  } by {
+    (offset, lane) = (step_of(position) - piece.from, line_of(position) - piece.band.first_line)
+    prove piece.band.position(piece.from + offset, lane) == position
+    prove gaps[offset][lane] <= widest
+  }
+}
+
 spec fn Run.is_cut_from(self, stretch: Stretch, failing: [u16]) -> Bool {
   start = @from - stretch.from
   @band == stretch.band
@@ -187,5 +226,132 @@ proof fn Survey.passes_if_floor_does(self, floor: Floor, standard: Standard) {
     lane = run.lanes[0].trailing_zeros()
     prove lane < width and has_lane(run.lanes[0], lane)
     prove fails_at(run.band.position(run.from + 0, lane), floor, standard)
+  }
+}
+
+// `failure` is what the run says about one of its lanes.
+pub spec fn Run.has_failure(self, offset: Int, lane: Int, failure: Failure, floor: Floor) -> Bool {
+  position = @band.position(@from + offset, lane)
+  0 <= offset < @lanes.size
+    and 0 <= lane < width
+    and has_lane(@lanes[offset], lane)
+    and @gaps.get(@rank(offset, lane)) == failure.gap
+    and if 0 <= position.column < floor.columns { failure.position(floor) == position }
+}
+
+spec fn Run.lists(self, failure: Failure, floor: Floor) -> Bool {
+  opaque
+  any offset in 0..@lanes.size {
+    any lane in 0..width { @has_failure(offset, lane, failure, floor) }
+  }
+}
+
+// From `first` on, the list has its failures up to the lane `end_lane` of the step `end`.
+spec fn Run.is_listed(
+  self,
+  failures: [Failure],
+  first: Int,
+  floor: Floor,
+  end: Int,
+  end_lane: Int,
+) -> Bool {
+  every offset in 0..@lanes.size {
+    every lane in 0..width {
+      if has_lane(@lanes[offset], lane) and (offset < end or offset == end and lane < end_lane) {
+        at = first + @rank(offset, lane)
+        0 <= at < failures.size and @has_failure(offset, lane, failures[at], floor)
+      }
+    }
+  }
+}
+
+spec fn are_listed(runs: [Run], failures: [Failure], floor: Floor) -> Bool {
+  (every failure in failures {
+    any run in runs { run.lists(failure, floor) }
+  })
+    and every position: Position {
+      if 0 <= position.column < floor.columns and is_among(position, runs) {
+        is_named(position, failures, floor)
+      }
+    }
+}
+
+proof fn lists_one_more(
+  runs: [Run],
+  index: Int,
+  before: [Failure],
+  failures: [Failure],
+  floor: Floor,
+) {
+  require 0 <= index < runs.size,
+    are_listed(runs[..index], before, floor),
+    before.is_prefix_of(failures)
+  require every at in before.size..failures.size { runs[index].lists(failures[at], floor) }
+  require runs[index].is_listed(failures, before.size, floor, runs[index].lanes.size, 0)
+  claim are_listed(runs[..index + 1], failures, floor)
+
+  run = runs[index]
+  prove every at in 0..before.size { failures[at] == before[at] }
+  prove every position: Position {
+    if 0 <= position.column < floor.columns and run.has(position) {
+      is_named(position, failures, floor)
+    }
+  } by {
+    (offset, lane) = (step_of(position) - run.from, line_of(position) - run.band.first_line)
+    prove run.band.position(run.from + offset, lane) == position
+    prove run.has_failure(offset, lane, failures[before.size + run.rank(offset, lane)], floor)
+  }
+}
+
+pub proof fn Run.has_true_failure(
+  self,
+  offset: Int,
+  lane: Int,
+  failure: Failure,
+  floor: Floor,
+  standard: Standard,
+) {
+  require @is_true(floor, standard), @has_failure(offset, lane, failure, floor)
+  claim failure.is_true(floor, standard)
+
+  position = @band.position(@from + offset, lane)
+  prove fails_at(position, floor, standard)
+  position.is_on_grid(floor.outline, floor.rows, floor.columns, standard.reach, 0)
+  unfold failure.is_true(floor, standard)
+}
+
+proof fn Run.lists_true_failure(self, failure: Failure, floor: Floor, standard: Standard) {
+  require @is_true(floor, standard), @lists(failure, floor)
+  claim failure.is_true(floor, standard)
+
+  unfold @lists(failure, floor)
+  prove every offset in 0..@lanes.size {
+    every lane in 0..width {
+      if @has_failure(offset, lane, failure, floor) { failure.is_true(floor, standard) }
+    }
+  } by {
+    @has_true_failure(offset, lane, failure, floor, standard)
+  }
+}
+
+proof fn lists_just_the_failures(
+  survey: Survey,
+  failures: [Failure],
+  floor: Floor,
+  standard: Standard,
+) {
+  require survey.is_true(floor, standard), are_listed(survey.runs, failures, floor)
+  claim every failure in failures { failure.is_true(floor, standard) } by {
+    prove every run in survey.runs {
+      if run.lists(failure, floor) { failure.is_true(floor, standard) }
+    } by {
+      run.lists_true_failure(failure, floor, standard)
+    }
+  }
+
+  claim every position: Position {
+    if fails_at(position, floor, standard) { is_named(position, failures, floor) }
+  } by {
+    position.is_on_grid(floor.outline, floor.rows, floor.columns, standard.reach, 0)
   }
 }
