@@ -3,6 +3,8 @@
 // The middle of the worst failing bar starts a patch. So does that of each next worst, unless a
 // patch already starts nearby. Every point then goes to the nearest start, by a walk that can't
 // cross a wall. Joining all the bars that overlap would make most rooms a single patch.
+part proofs/patches
+
 import masks
 import parallel
 import ./band { Band }
@@ -13,7 +15,8 @@ import ./repair { Repair }
 import ./strip { each_lane, has_lane, width }
 import ./survey { Failure, Run, Survey }
 import ./walk { Nearest, Walk, unreached }
-import ./work { Work }
+import ./units { Length }
+import ./work { Work, fill_at, fill_before, fill_in }
 
 // `worst` is the first of the failures with the widest gap.
 pub data Tally { count: Size = 0, worst: Failure? = none }
@@ -54,6 +57,8 @@ inline fn Patch.stretch_to(edit self, row: Size, column: Size) {
 }
 
 fn Patch.add_all(edit self, other: Patch, floor: Floor) {
+  claim @work.fill.total == old @work.fill.total + other.work.fill.total
+
   @stretch_to(other.top, other.left)
   @stretch_to(other.bottom, other.right)
   @work.add_all(other.work)
@@ -139,6 +144,9 @@ fn slices_of(top: Int, bottom: Int) -> (Int, Int) {
 }
 
 fn cut_into_slices(starts: Starts, repair: Repair, reach: Reach) -> List<Slice> {
+  claim result.size == (repair.floor.rows + slice_rows - 1) / slice_rows
+  claim every at, slice in result { slice.top == at * slice_rows }
+
   floor = repair.floor
   var slices = List.filled_by(floor.rows.ceil_div(slice_rows), at => Slice { top: at * slice_rows })
   for index, start in starts.walks {
@@ -215,6 +223,9 @@ simd fn Share.add_run(
   floor: Floor,
   reach: Reach,
 ) {
+  claim @patches.size == old @patches.size and @far_work == old @far_work
+  claim filler_of(@patches) == filler_of(old @patches)
+
   middles = run.middles(reach)
   inside = if run.band.direction is :right {
     middles
@@ -258,12 +269,29 @@ simd fn Share.add_run(
 }
 
 simd fn Share.add_work(edit self, row: Int, owners: Owners, scanned: Floor, repaired: Floor) {
+  spec start = row * scanned.columns
+  proved require row >= 0
+  claim @patches.size == old @patches.size
+  claim @filler(scanned, repaired) - (old self).filler(scanned, repaired)
+    == fill_between(scanned, repaired, start, start + scanned.columns)
+
   columns = scanned.columns
   for left in 0..columns by width {
+    invariant @patches.size == old @patches.size
+    invariant @filler(scanned, repaired) - (old self).filler(scanned, repaired)
+      == fill_between(scanned, repaired, row * columns, row * columns + min(left, columns))
+
     before = band.heights_at(scanned.heights, row * columns + left)
     after = band.heights_at(repaired.heights, row * columns + left)
     in_row = u16.max_value() >> max(left + width - columns, 0)
     changed = masks.bitmask_x16(k => before[k] != after[k]) & in_row
+    spec (first, count) = (row * columns + left, min(columns - left, width))
+    prove every k in 0..width { has_lane(in_row, k) == (k < count) }
+    prove every k in 0..width {
+      has_lane(changed, k) == (k < count and before[k] != after[k])
+    }
+
+    proof skips_unchanged(scanned, repaired, first, count, changed, 0)
     if changed == 0 { continue }
 
     strip = Band { direction: :down, first_line: left }
@@ -273,12 +301,21 @@ simd fn Share.add_work(edit self, row: Int, owners: Owners, scanned: Floor, repa
         raised[k] = if has_lane(in_row, k) { after[k] - before[k] } else { 0 }
       }
 
+      proof strip_is_filled(scanned, repaired, first, count, raised, width)
       @patches[owner].stretch_over(strip, row, changed)
       @patches[owner].work.add_all(work.of_strip(raised))
       continue
     }
 
+    spec so_far = @filler(scanned, repaired)
     each_lane(changed, (_, lane) => {
+      invariant @patches.size == old @patches.size
+      invariant @filler(scanned, repaired) - so_far
+        == fill_between(scanned, repaired, first, first + min(lane, count))
+
+      proof skips_unchanged(scanned, repaired, first, count, changed, lane + 1)
+      prove fill_between(scanned, repaired, first + lane, first + lane + 1)
+        == max(after[lane] - before[lane], 0)
       if owners.at(row, left + lane) is some(owner) {
         @patches[owner].stretch_to(row, left + lane)
         @patches[owner].work.add(before[lane], after[lane])
@@ -297,6 +334,11 @@ fn share_out(
   repair: Repair,
   reach: Reach,
 ) -> Share {
+  proved require slice.top <= scanned.rows
+  claim result.patches.size == slice.walks.size
+  claim result.filler(scanned, repair.floor)
+    == fill_in_rows(scanned, repair.floor, slice.top, min(slice.top + slice_rows, scanned.rows))
+
   (top, bottom, columns) = (slice.top, min(slice.top + slice_rows, scanned.rows), scanned.columns)
   var share = Share { patches: slice.walks.map(index => Patch.at(walks[index])) }
   var nearest = List.filled((bottom - top) * columns, unreached)
@@ -306,6 +348,9 @@ fn share_out(
 
   owners = Owners { top, bottom, columns, nearest }
   for row in top..bottom {
+    invariant share.patches.size == slice.walks.size
+    invariant share.filler(scanned, repair.floor) == fill_in_rows(scanned, repair.floor, top, row)
+
     share.add_work(row, owners, scanned, repair.floor)
     for left in 0..columns by 64 {
       var rims = scanned.outline.bits_at(row, left)
@@ -368,6 +413,9 @@ fn add_far(
   repair: Repair,
   reach: Reach,
 ) {
+  claim filler_of(patches) - filler_of(old patches)
+    == shares.sum(share => far_filler(share.far_work, scanned, repair.floor))
+
   far_work = shares.flat_map(share => copy share.far_work)
   far_failures = shares.flat_map(share => share.far_failures.map(failure => {
     middle = failure.middle(scanned, reach)
@@ -378,7 +426,11 @@ fn add_far(
   for (row, column) in far_work { wanted.add(row, column) }
   for (row, column, _) in far_failures { wanted.add(row, column) }
   owners = far_owners(shares.flat_map(share => copy share.rims), beyond, wanted)
-  for (row, column) in far_work {
+  proof far_work_adds_up(shares, scanned, repair.floor)
+  for at, (row, column) in far_work {
+    invariant filler_of(patches) - filler_of(old patches)
+      == far_filler(far_work[..at], scanned, repair.floor)
+
     edit patch = patches[owners.get((row, column)) else panic("it was wanted")]
     point = row * scanned.columns + column
     patch.stretch_to(row, column)
@@ -392,8 +444,26 @@ fn add_far(
   }
 }
 
+pub spec fn filler_of(patches: [Patch]) -> Int { patches.sum(patch => patch.work.fill.total) }
+
+// Each patch's filler is rounded up by itself, so buying it patch by patch is enough too.
+pub proof fn patches_buy_enough(patches: [Patch], spacing: Length) {
+  decreases patches.size
+  claim filler_of(patches) * spacing * spacing
+    <= patches.sum(patch => work.centiliters_for(patch.work.fill.total, spacing)) * 100_000
+
+  if patches.size > 0 { patches_buy_enough(patches[..patches.size - 1], spacing) }
+}
+
 // Returns the patches, the worst first.
 pub fn group(scanned: Floor, repair: Repair, reach: Reach) -> List<Patch> {
+  require repair.floor.rows == scanned.rows
+
+  // Between them, the patches have the filler for every raised point, once.
+  claim if not repair.check.passes() {
+    filler_of(result) == fill_before(scanned, repair.floor, scanned.heights.size)
+  }
+
   if repair.check.passes() { return [] }
 
   starts = choose_starts(repair.check, scanned, reach)
@@ -405,7 +475,16 @@ pub fn group(scanned: Floor, repair: Repair, reach: Reach) -> List<Patch> {
 
   var patches = starts.walks.map(start => Patch.at(start))
   for at, slice in slices {
-    for number, index in slice.walks { patches[index].add_all(shares[at].patches[number], scanned) }
+    invariant filler_of(patches)
+        + shares[..at].sum(share => far_filler(share.far_work, scanned, repair.floor))
+      == fill_in_rows(scanned, repair.floor, 0, min(at * slice_rows, scanned.rows))
+
+    spec so_far = filler_of(patches)
+    for number, index in slice.walks {
+      invariant filler_of(patches) == so_far + filler_of(shares[at].patches[..number])
+
+      patches[index].add_all(shares[at].patches[number], scanned)
+    }
   }
 
   add_far(edit patches, shares, beyond, scanned, repair, reach)

@@ -54,7 +54,7 @@ fn tally_text(tally: Tally, floor: Floor) -> Text {
 }
 
 fn patch_text(number: Int, patch: Patch, floor: Floor, spacing: Length) -> Text {
-  filler = if patch.work.fill.points == 0 { "" } else { ", {liters(patch.work.fill, spacing)}" }
+  filler = if patch.work.fill.total == 0 { "" } else { ", {liters(patch.work.fill, spacing)}" }
   """
     Patch {number}: rows {patch.top + 1} to {patch.bottom + 1}, columns {patch.left + 1} to {patch.right + 1}
       Failures  {tally_text(patch.before, floor)}

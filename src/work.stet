@@ -2,7 +2,7 @@
 import masks
 import ./floor { Floor }
 import ./strip { width }
-import ./units { Height, Length }
+import ./units { Height, Length, max_height }
 
 // One kind of work. `total` is the sum of its depths.
 pub data Amount { points: Size = 0, deepest: Size = 0, total: Size = 0 }
@@ -19,8 +19,16 @@ inline fn Amount.add_all(edit self, other: Amount) {
   @total += other.total
 }
 
+pub spec fn centiliters_for(total: Int, spacing: Length) -> Int {
+  require total >= 0
+  claim total * spacing * spacing <= result * 100_000
+
+  (total * (spacing * spacing) + 99_999) / 100_000
+}
+
 pub fn Amount.centiliters(self, spacing: Length) -> Int {
   claim (result - 1) * 100_000 < @total * spacing * spacing <= result * 100_000
+  claim result == centiliters_for(@total, spacing)
 
   // A depth is in tenths of a millimeter, and a centiliter is 10,000 cubic millimeters.
   Int((i128(@total) * (spacing * spacing) + 99_999) / 100_000)
@@ -29,19 +37,38 @@ pub fn Amount.centiliters(self, spacing: Length) -> Int {
 pub data Work { grind: Amount = Amount {}, fill: Amount = Amount {} }
 
 pub fn Work.add(edit self, scanned: Height, repaired: Height) {
+  claim @fill.total == old @fill.total + max(repaired - scanned, 0)
+
   if repaired > scanned { @fill.add(Size(repaired - scanned)) }
   if repaired < scanned { @grind.add(Size(scanned - repaired)) }
 }
 
 pub inline fn Work.add_all(edit self, other: Work) {
+  claim @fill.total == old @fill.total + other.fill.total
+
   @grind.add_all(other.grind)
   @fill.add_all(other.fill)
 }
 
+// The sum of the depths by which the lanes before `end` were raised.
+pub spec fn fill_in(raised: [i32; width], end: Int) -> Int {
+  require 0 <= end <= width
+  decreases end
+
+  if end == 0 { 0 } else { fill_in(raised, end - 1) + max(raised[end - 1], 0) }
+}
+
 // The work at 16 points, from how far each was raised. None is far enough for a sum to wrap.
 pub inline fn of_strip(raised: [i32; width]) -> Work {
+  proved require every k in 0..width { -2 * max_height <= raised[k] <= 2 * max_height }
+  claim result.fill.total == fill_in(raised, width)
+  claim result.fill.total - result.grind.total == raised.sum()
+
   var least: i32 = 0, most: i32 = 0, ground: i32 = 0, filled: i32 = 0
   for k in 0..width {
+    invariant filled == fill_in(raised, k) and filled + ground == raised[..k].sum()
+    invariant 0 <= filled <= 2 * max_height * k and 0 <= -ground <= 2 * max_height * k
+
     (least, most) = (min(least, raised[k]), max(most, raised[k]))
     (ground, filled) = (ground +% min(raised[k], 0), filled +% max(raised[k], 0))
   }
@@ -54,17 +81,21 @@ pub inline fn of_strip(raised: [i32; width]) -> Work {
   }
 }
 
-// The sum of the depths by which the first `count` points were raised.
-spec fn fill_before(scanned: [Height], repaired: [Height], count: Int) -> Int {
-  require 0 <= count <= scanned.size, scanned.size == repaired.size
+pub spec fn fill_at(scanned: Floor, repaired: Floor, point: Int) -> Int {
+  max((repaired.heights.get(point) else 0) - (scanned.heights.get(point) else 0), 0)
+}
 
-  if count == 0 { return 0 }
-  fill_before(scanned, repaired, count - 1) + max(repaired[count - 1] - scanned[count - 1], 0)
+// The sum of the depths by which the first `count` points were raised.
+pub spec fn fill_before(scanned: Floor, repaired: Floor, count: Int) -> Int {
+  decreases count
+
+  if count <= 0 { return 0 }
+  fill_before(scanned, repaired, count - 1) + fill_at(scanned, repaired, count - 1)
 }
 
 pub simd fn between(scanned: Floor, repaired: Floor) -> Work {
   require scanned.heights.size == repaired.heights.size
-  claim result.fill.total == fill_before(scanned.heights, repaired.heights, scanned.heights.size)
+  claim result.fill.total == fill_before(scanned, repaired, scanned.heights.size)
 
   // Nothing here branches, so that the loop can be vectorized.
   var ground = 0, filled = 0, ground_total = 0, filled_total = 0
