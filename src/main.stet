@@ -128,6 +128,7 @@ fn save_and_describe(
   request: report.Request,
   options: Options,
 ) -> Text {
+  proved require proposal.is_true(floor, request.standard)
   claim before save_repaired(saved, _) { saved == proposal.floor.value }
   claim before report.full(_, shown, _) { shown == proposal }
 
@@ -179,7 +180,7 @@ fn check_floor(floor: Frozen<Floor>, standard: Standard, options: Options) -> Ve
   }
 
   print(save_and_describe(floor, proposal, request, options))
-  if options.failures { print(report.failure_list(proposal)) }
+  if options.failures { print(report.failure_list(floor, proposal, standard)) }
   proposal.verdict()
 }
 

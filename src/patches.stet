@@ -12,8 +12,8 @@ import ./floor { Floor }
 import ./placement { Reach }
 import ./point_set { PointSet }
 import ./repair { Repair }
-import ./strip { each_lane, has_lane, width }
-import ./survey { Failure, Run, Survey }
+import ./strip { each_lane, has_lane, lanes_before_step, width }
+import ./survey { Failure, Run, Standard, Survey }
 import ./walk { Nearest, Walk, unreached }
 import ./units { Length }
 import ./work { Work, fill_at, fill_before, fill_in }
@@ -21,7 +21,13 @@ import ./work { Work, fill_at, fill_before, fill_in }
 // `worst` is the first of the failures with the widest gap.
 pub data Tally { count: Size = 0, worst: Failure? = none }
 
+pub spec fn Tally.is_true(self, floor: Floor, standard: Standard) -> Bool {
+  if @worst is some(failure) { failure.is_true(floor, standard) }
+}
+
 inline fn Tally.consider(edit self, failure: Failure, floor: Floor) {
+  claim @worst == old @worst or @worst == failure
+
   if @worst is some(known) and not failure.is_worse_than(known, floor) { return }
   @worst = failure
 }
@@ -58,6 +64,8 @@ inline fn Patch.stretch_to(edit self, row: Size, column: Size) {
 
 fn Patch.add_all(edit self, other: Patch, floor: Floor) {
   claim @work.fill.total == old @work.fill.total + other.work.fill.total
+  claim @before.worst == old @before.worst or @before.worst == other.before.worst
+  claim @after.worst == old @after.worst or @after.worst == other.after.worst
 
   @stretch_to(other.top, other.left)
   @stretch_to(other.bottom, other.right)
@@ -93,6 +101,11 @@ simd fn worst_of(run: Run, taken: [u16], least: i32, floor: Floor) -> Failure? {
   worst.worst
 }
 
+fn middle_of(failure: Failure, floor: Floor, reach: Reach) -> (Size, Size) {
+  middle = failure.middle(floor, reach)
+  (middle / floor.columns, middle % floor.columns)
+}
+
 // The walks from the patches' starts, in the order that they were chosen, and all that they reach.
 data Starts { walks: List<Walk>, reached: PointSet }
 
@@ -115,8 +128,7 @@ fn choose_starts(check: Survey, floor: Floor, reach: Reach) -> Starts {
   }
 
   while waiting.pop((a, b) => a.0.is_worse_than(b.0, floor)) is some((failure, index)) {
-    middle = failure.middle(floor, reach)
-    (row, column) = (middle / floor.columns, middle % floor.columns)
+    (row, column) = middle_of(failure, floor, reach)
     if not reached.has(row, column) {
       start = Walk(floor, row, column, radius)
       start.add_to(edit reached)
@@ -178,7 +190,7 @@ data Owned { row: Int, column: Int, patch: Size }
 data Share {
   patches: List<Patch>,
   far_work: List<(Int, Int)> = [],
-  far_failures: List<Failure> = [],
+  far_failures: List<(Stage, Failure)> = [],
   rims: List<Owned> = [],
 }
 
@@ -214,18 +226,25 @@ inline fn Patch.tally(self, stage: Stage) -> edit Tally {
   if stage is :before { @before } else { @after }
 }
 
+inline fn runs_of(repair: Repair, stage: Stage) -> [Run] {
+  if stage is :before { repair.check.runs } else { repair.recheck.runs }
+}
+
 // Adds the failures of a run whose middles are in the slice. A band of rows is never partly in one.
 simd fn Share.add_run(
   edit self,
-  run: Run,
+  repair: Repair,
   stage: Stage,
+  number: Size,
   owners: Owners,
   floor: Floor,
   reach: Reach,
 ) {
   claim @patches.size == old @patches.size and @far_work == old @far_work
   claim filler_of(@patches) == filler_of(old @patches)
+  claim if (old self).is_from(repair, floor) { @is_from(repair, floor) }
 
+  run = runs_of(repair, stage)[number]
   middles = run.middles(reach)
   inside = if run.band.direction is :right {
     middles
@@ -233,10 +252,15 @@ simd fn Share.add_run(
     middles.limited_to(owners.top, owners.bottom)
   }
 
-  var next_gap = run.lanes[..inside.from - middles.from].sum(lanes => lanes.count_ones())
+  var next_gap = strip.count_lanes(run.lanes[..inside.from - middles.from])
+  proof strip.counts_first_steps(run.lanes, inside.from - middles.from, inside.from - middles.from)
   for step in inside.from..inside.to {
+    invariant next_gap == lanes_before_step(run.lanes, step - middles.from)
+    invariant if (old self).is_from(repair, floor) { @is_from(repair, floor) }
+
     (offset, first_gap) = (step - middles.from, next_gap)
     lanes = run.lanes[offset]
+    proof strip.counts_lanes(lanes)
     if lanes == 0 { continue }
     next_gap += lanes.count_ones()
 
@@ -256,13 +280,16 @@ simd fn Share.add_run(
     }
 
     each_lane(lanes, (index, lane) => {
+      invariant if (old self).is_from(repair, floor) { @is_from(repair, floor) }
+
       (row, column) = run.band.point(step, lane)
       failure = run.failure(offset, lane, run.gaps[first_gap + index], floor)
+      proof is_listed_at(repair, stage, number, offset, lane, failure, floor)
       if owners.at(row, column) is some(owner) {
         @patches[owner].stretch_to(row, column)
         @patches[owner].tally(stage).add(failure, floor)
       } else {
-        @far_failures.push(failure)
+        @far_failures.push((stage, failure))
       }
     })
   }
@@ -272,11 +299,13 @@ simd fn Share.add_work(edit self, row: Int, owners: Owners, scanned: Floor, repa
   spec start = row * scanned.columns
   proved require row >= 0
   claim @patches.size == old @patches.size
+  claim if (old self).has_no_failures() { @has_no_failures() }
   claim @filler(scanned, repaired) - (old self).filler(scanned, repaired)
     == fill_between(scanned, repaired, start, start + scanned.columns)
 
   columns = scanned.columns
   for left in 0..columns by width {
+    invariant if (old self).has_no_failures() { @has_no_failures() }
     invariant @patches.size == old @patches.size
     invariant @filler(scanned, repaired) - (old self).filler(scanned, repaired)
       == fill_between(scanned, repaired, row * columns, row * columns + min(left, columns))
@@ -309,6 +338,7 @@ simd fn Share.add_work(edit self, row: Int, owners: Owners, scanned: Floor, repa
 
     spec so_far = @filler(scanned, repaired)
     each_lane(changed, (_, lane) => {
+      invariant if (old self).has_no_failures() { @has_no_failures() }
       invariant @patches.size == old @patches.size
       invariant @filler(scanned, repaired) - so_far
         == fill_between(scanned, repaired, first, first + min(lane, count))
@@ -336,6 +366,7 @@ fn share_out(
 ) -> Share {
   proved require slice.top <= scanned.rows
   claim result.patches.size == slice.walks.size
+  claim result.is_from(repair, scanned)
   claim result.filler(scanned, repair.floor)
     == fill_in_rows(scanned, repair.floor, slice.top, min(slice.top + slice_rows, scanned.rows))
 
@@ -348,7 +379,7 @@ fn share_out(
 
   owners = Owners { top, bottom, columns, nearest }
   for row in top..bottom {
-    invariant share.patches.size == slice.walks.size
+    invariant share.patches.size == slice.walks.size and share.has_no_failures()
     invariant share.filler(scanned, repair.floor) == fill_in_rows(scanned, repair.floor, top, row)
 
     share.add_work(row, owners, scanned, repair.floor)
@@ -365,12 +396,12 @@ fn share_out(
     }
   }
 
-  for index in slice.before {
-    share.add_run(repair.check.runs[index], :before, owners, scanned, reach)
+  for number in slice.before {
+    share.add_run(repair, :before, number, owners, scanned, reach)
   }
 
-  for index in slice.after {
-    share.add_run(repair.recheck.runs[index], :after, owners, scanned, reach)
+  for number in slice.after {
+    share.add_run(repair, :after, number, owners, scanned, reach)
   }
 
   share
@@ -413,21 +444,26 @@ fn add_far(
   repair: Repair,
   reach: Reach,
 ) {
+  proved require are_from(patches, repair, scanned),
+    every share in shares { share.is_from(repair, scanned) }
+  claim are_from(patches, repair, scanned)
   claim filler_of(patches) - filler_of(old patches)
     == shares.sum(share => far_filler(share.far_work, scanned, repair.floor))
 
   far_work = shares.flat_map(share => copy share.far_work)
-  far_failures = shares.flat_map(share => share.far_failures.map(failure => {
-    middle = failure.middle(scanned, reach)
-    (middle / scanned.columns, middle % scanned.columns, failure)
-  }))
-
+  far_failures = shares.flat_map(share => copy share.far_failures)
+  prove every (stage, failure) in far_failures { is_listed(failure, repair, stage, scanned) }
   var wanted = PointSet.empty(scanned.rows, scanned.columns)
   for (row, column) in far_work { wanted.add(row, column) }
-  for (row, column, _) in far_failures { wanted.add(row, column) }
+  for (_, failure) in far_failures {
+    (row, column) = middle_of(failure, scanned, reach)
+    wanted.add(row, column)
+  }
+
   owners = far_owners(shares.flat_map(share => copy share.rims), beyond, wanted)
   proof far_work_adds_up(shares, scanned, repair.floor)
   for at, (row, column) in far_work {
+    invariant are_from(patches, repair, scanned)
     invariant filler_of(patches) - filler_of(old patches)
       == far_filler(far_work[..at], scanned, repair.floor)
 
@@ -437,10 +473,13 @@ fn add_far(
     patch.work.add(scanned.heights[point], repair.floor.heights[point])
   }
 
-  for (row, column, failure) in far_failures {
+  for (stage, failure) in far_failures {
+    invariant are_from(patches, repair, scanned)
+
+    (row, column) = middle_of(failure, scanned, reach)
     edit patch = patches[owners.get((row, column)) else panic("it was wanted")]
     patch.stretch_to(row, column)
-    patch.after.add(failure, scanned)
+    patch.tally(stage).add(failure, scanned)
   }
 }
 
@@ -464,6 +503,17 @@ pub fn group(scanned: Floor, repair: Repair, reach: Reach) -> List<Patch> {
     filler_of(result) == fill_before(scanned, repair.floor, scanned.heights.size)
   }
 
+  // The failures that they name are real ones, with the plain check's gaps.
+  claim every standard: Standard {
+    if repair.is_true(scanned, standard) {
+      every patch in result {
+        patch.before.is_true(scanned, standard) and patch.after.is_true(repair.floor, standard)
+      }
+    }
+  } by {
+    patches_are_true(result, repair, scanned, standard)
+  }
+
   if repair.check.passes() { return [] }
 
   starts = choose_starts(repair.check, scanned, reach)
@@ -475,12 +525,14 @@ pub fn group(scanned: Floor, repair: Repair, reach: Reach) -> List<Patch> {
 
   var patches = starts.walks.map(start => Patch.at(start))
   for at, slice in slices {
+    invariant are_from(patches, repair, scanned)
     invariant filler_of(patches)
         + shares[..at].sum(share => far_filler(share.far_work, scanned, repair.floor))
       == fill_in_rows(scanned, repair.floor, 0, min(at * slice_rows, scanned.rows))
 
     spec so_far = filler_of(patches)
     for number, index in slice.walks {
+      invariant are_from(patches, repair, scanned)
       invariant filler_of(patches) == so_far + filler_of(shares[at].patches[..number])
 
       patches[index].add_all(shares[at].patches[number], scanned)

@@ -25,6 +25,14 @@ pub type Repair {
   pub readonly recheck: Survey,
 }
 
+// Both of its surveys are what the plain check would find, on floors of one size.
+pub spec fn Repair.is_true(self, scanned: Floor, standard: Standard) -> Bool {
+  opaque
+  @floor.columns == scanned.columns
+    and @check.is_true(scanned, standard)
+    and @recheck.is_true(@floor, standard)
+}
+
 pub type Verdict = passes | sufficient | insufficient
 
 pub fn Repair.verdict(self) -> Verdict {
@@ -35,7 +43,7 @@ pub fn Repair.verdict(self) -> Verdict {
 pub fn propose(scanned: Frozen<Floor>, standard: Standard, depths: Depths) -> Repair {
   claim is_within(result.floor, scanned, depths)
   claim result.floor.outline == scanned.outline
-  claim result.check.is_true(scanned, standard), result.recheck.is_true(result.floor, standard)
+  claim result.is_true(scanned, standard)
   claim (result.verdict() == :passes) == passes_everywhere(scanned, standard)
   claim (result.verdict() != :insufficient) == passes_everywhere(result.floor, standard)
   claim result.check == survey.whole_floor(scanned, standard)

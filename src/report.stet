@@ -48,19 +48,36 @@ fn amount_text(amount: Amount) -> Text {
   "{amount.points.with_noun("point", "points")}, up to {millimeters(amount.deepest)} deep"
 }
 
-fn tally_text(tally: Tally, floor: Floor) -> Text {
+fn tally_text(tally: Tally, floor: Floor, standard: ProofOnly<Standard>) -> Text {
+  proved require tally.is_true(floor, standard)
+
   worst = tally.worst else return "none"
   "{tally.count.with_commas()}, the worst at {worst.placement(floor)} with gap {gap_text(Size(worst.gap))}"
 }
 
-fn patch_text(number: Int, patch: Patch, floor: Floor, spacing: Length) -> Text {
-  filler = if patch.work.fill.total == 0 { "" } else { ", {liters(patch.work.fill, spacing)}" }
+fn patch_text(
+  number: Int,
+  patch: Patch,
+  scanned: Floor,
+  repaired: Floor,
+  request: Request,
+) -> Text {
+  proved require patch.before.is_true(scanned, request.standard)
+  proved require patch.after.is_true(repaired, request.standard)
+
+  standard: ProofOnly<Standard> = proof_only(request.standard)
+  filler = if patch.work.fill.total == 0 {
+    ""
+  } else {
+    ", {liters(patch.work.fill, request.spacing)}"
+  }
+
   """
     Patch {number}: rows {patch.top + 1} to {patch.bottom + 1}, columns {patch.left + 1} to {patch.right + 1}
-      Failures  {tally_text(patch.before, floor)}
+      Failures  {tally_text(patch.before, scanned, standard)}
       Grind     {amount_text(patch.work.grind)}
       Fill      {amount_text(patch.work.fill)}{filler}
-      Remaining {tally_text(patch.after, floor)}
+      Remaining {tally_text(patch.after, repaired, standard)}
 
     """
 }
@@ -105,6 +122,8 @@ fn repair_summary(scanned: Floor, repair: Repair, request: Request) -> Text {
 
 // The plan, the patches, the totals and the verdict.
 pub fn full(scanned: Floor, repair: Repair, request: Request) -> Text {
+  proved require repair.is_true(scanned, request.standard)
+
   unreached = layout.unreached_points(scanned, request.standard.reach)
   plan = Plan(scanned, repair, request.standard, unreached, request.cell_size)
   var text = "{heading(scanned, request)}\n{plan.draw(request.spacing)}\n"
@@ -114,7 +133,7 @@ pub fn full(scanned: Floor, repair: Repair, request: Request) -> Text {
   )
 
   for index, patch in grouped {
-    text.add("{patch_text(index + 1, patch, scanned, request.spacing)}\n")
+    text.add("{patch_text(index + 1, patch, scanned, repair.floor, request)}\n")
   }
 
   text.add("Check     {summary(repair.check)}\n")
@@ -126,15 +145,24 @@ pub fn full(scanned: Floor, repair: Repair, request: Request) -> Text {
   text + "Verdict   {verdict_text(repair.verdict())}\n"
 }
 
+fn failure_line(word: Str, failure: Failure, floor: Floor, standard: ProofOnly<Standard>) -> Text {
+  proved require failure.is_true(floor, standard)
+
+  "{word} {failure.placement(floor)} gap {failure.gap}\n"
+}
+
 // A line for each failure before and after the repair, with a position that `--at` accepts.
-pub fn failure_list(repair: Repair) -> Text {
+pub fn failure_list(scanned: Floor, repair: Repair, standard: Standard) -> Text {
+  proved require repair.is_true(scanned, standard)
+
+  proof unfold repair.is_true(scanned, standard)
   var text = ""
-  for failure in repair.check.failures(repair.floor) {
-    text.add("fails {failure.placement(repair.floor)} gap {failure.gap}\n")
+  for failure in repair.check.failures(scanned) {
+    text.add(failure_line("fails", failure, scanned, proof_only(standard)))
   }
 
   for failure in repair.recheck.failures(repair.floor) {
-    text.add("remains {failure.placement(repair.floor)} gap {failure.gap}\n")
+    text.add(failure_line("remains", failure, repair.floor, proof_only(standard)))
   }
 
   text

@@ -1,4 +1,5 @@
-// Each raised point's filler goes to one patch, either at once or by way of `far_work`.
+// Each raised point's filler goes to one patch, either at once or by way of `far_work`, and each
+// failure that a patch names is copied from a run.
 part of patches
 
 spec fn fill_between(scanned: Floor, repaired: Floor, from: Int, to: Int) -> Int {
@@ -82,5 +83,86 @@ proof fn far_work_adds_up(shares: [Share], scanned: Floor, repaired: Floor) {
 
   if shares.size > 0 {
     far_work_adds_up(shares[..shares.size - 1], scanned, repaired)
+  }
+}
+
+spec fn is_listed(failure: Failure, repair: Repair, stage: Stage, grid: Floor) -> Bool {
+  opaque
+  any run in runs_of(repair, stage) { run.lists(failure, grid) }
+}
+
+proof fn is_listed_at(
+  repair: Repair,
+  stage: Stage,
+  number: Size,
+  offset: Int,
+  lane: Int,
+  failure: Failure,
+  grid: Floor,
+) {
+  require number < runs_of(repair, stage).size
+
+  spec run = runs_of(repair, stage)[number]
+
+  require run.has_failure(offset, lane, failure, grid)
+
+  claim is_listed(failure, repair, stage, grid)
+
+  unfold run.lists(failure, grid)
+  prove run.lists(failure, grid)
+  unfold is_listed(failure, repair, stage, grid)
+}
+
+spec fn are_from(patches: [Patch], repair: Repair, grid: Floor) -> Bool {
+  every patch in patches {
+    (if patch.before.worst is some(failure) { is_listed(failure, repair, :before, grid) })
+      and if patch.after.worst is some(failure) { is_listed(failure, repair, :after, grid) }
+  }
+}
+
+spec fn Share.is_from(self, repair: Repair, grid: Floor) -> Bool {
+  are_from(@patches, repair, grid)
+    and every (stage, failure) in @far_failures { is_listed(failure, repair, stage, grid) }
+}
+
+spec fn Share.has_no_failures(self) -> Bool {
+  @far_failures.is_empty()
+    and every patch in @patches { patch.before.worst is none and patch.after.worst is none }
+}
+
+proof fn listed_is_true(
+  failure: Failure,
+  repair: Repair,
+  stage: Stage,
+  scanned: Floor,
+  standard: Standard,
+) {
+  spec floor = if stage is :before { scanned } else { repair.floor.value }
+
+  require repair.is_true(scanned, standard), is_listed(failure, repair, stage, scanned)
+
+  claim failure.is_true(floor, standard)
+
+  unfold repair.is_true(scanned, standard)
+  unfold is_listed(failure, repair, stage, scanned)
+  prove every run in runs_of(repair, stage) {
+    if run.lists(failure, scanned) { failure.is_true(floor, standard) }
+  } by {
+    run.lists_true_failure(failure, scanned, floor, standard)
+  }
+}
+
+proof fn patches_are_true(patches: [Patch], repair: Repair, scanned: Floor, standard: Standard) {
+  require repair.is_true(scanned, standard), are_from(patches, repair, scanned)
+  claim every patch in patches {
+    patch.before.is_true(scanned, standard) and patch.after.is_true(repair.floor, standard)
+  } by {
+    if patch.before.worst is some(failure) {
+      listed_is_true(failure, repair, :before, scanned, standard)
+    }
+
+    if patch.after.worst is some(failure) {
+      listed_is_true(failure, repair, :after, scanned, standard)
+    }
   }
 }

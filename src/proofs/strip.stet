@@ -171,3 +171,11 @@ proof fn takes_first_lane(rest: u16, lanes: u16) {
 pub proof fn counts_lanes(lanes: u16) {
   claim lanes.count_ones() == lanes_before(lanes, width) by { unfold lanes_before(lanes, width) 17 }
 }
+
+pub proof fn counts_first_steps(steps: [u16], size: Int, end: Int) {
+  require 0 <= end <= size <= steps.size
+  decreases end
+  claim lanes_before_step(steps[..size], end) == lanes_before_step(steps, end)
+
+  if end > 0 { counts_first_steps(steps, size, end - 1) }
+}

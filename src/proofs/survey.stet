@@ -239,7 +239,7 @@ pub spec fn Run.has_failure(self, offset: Int, lane: Int, failure: Failure, floo
     and if 0 <= position.column < floor.columns { failure.position(floor) == position }
 }
 
-spec fn Run.lists(self, failure: Failure, floor: Floor) -> Bool {
+pub spec fn Run.lists(self, failure: Failure, floor: Floor) -> Bool {
   opaque
   any offset in 0..@lanes.size {
     any lane in 0..width { @has_failure(offset, lane, failure, floor) }
@@ -303,34 +303,27 @@ proof fn lists_one_more(
   }
 }
 
-pub proof fn Run.has_true_failure(
+// Only the number of `grid`'s columns matters.
+pub proof fn Run.lists_true_failure(
   self,
-  offset: Int,
-  lane: Int,
   failure: Failure,
+  grid: Floor,
   floor: Floor,
   standard: Standard,
 ) {
-  require @is_true(floor, standard), @has_failure(offset, lane, failure, floor)
+  require @is_true(floor, standard), @lists(failure, grid), grid.columns == floor.columns
   claim failure.is_true(floor, standard)
 
-  position = @band.position(@from + offset, lane)
-  prove fails_at(position, floor, standard)
-  position.is_on_grid(floor.outline, floor.rows, floor.columns, standard.reach, 0)
-  unfold failure.is_true(floor, standard)
-}
-
-proof fn Run.lists_true_failure(self, failure: Failure, floor: Floor, standard: Standard) {
-  require @is_true(floor, standard), @lists(failure, floor)
-  claim failure.is_true(floor, standard)
-
-  unfold @lists(failure, floor)
+  unfold @lists(failure, grid)
   prove every offset in 0..@lanes.size {
     every lane in 0..width {
-      if @has_failure(offset, lane, failure, floor) { failure.is_true(floor, standard) }
+      if @has_failure(offset, lane, failure, grid) { failure.is_true(floor, standard) }
     }
   } by {
-    @has_true_failure(offset, lane, failure, floor, standard)
+    position = @band.position(@from + offset, lane)
+    prove fails_at(position, floor, standard)
+    position.is_on_grid(floor.outline, floor.rows, floor.columns, standard.reach, 0)
+    unfold failure.is_true(floor, standard)
   }
 }
 
@@ -345,7 +338,7 @@ proof fn lists_just_the_failures(
     prove every run in survey.runs {
       if run.lists(failure, floor) { failure.is_true(floor, standard) }
     } by {
-      run.lists_true_failure(failure, floor, standard)
+      run.lists_true_failure(failure, floor, floor, standard)
     }
   }
 
