@@ -1,5 +1,8 @@
 // Reads and writes one row of a scan in vector lanes. A point's text fits in a 64-bit word.
+part proofs/row_text
+
 import masks
+import ./saved_text { line_of, points_of, word_of, words_of }
 import ./strip { has_lane, width }
 import ./units { Height, max_height }
 import ./band
@@ -139,37 +142,64 @@ inline fn two_digits(number: u32) -> u32 {
   tens | ((number -% tens *% 10) <<% 8)
 }
 
+// A point's text with leading zeros, in two halves, and the mark that replaces the last zero.
+data Digits { high: u32, low: u32, size: u32, mark: u32 }
+
+inline fn digits_of(height: Height, is_floor: Bool) -> Digits {
+  number = u32.wrap(max(height, -height))
+
+  // These multiply and shift in place of dividing by 100, which is exact up to `max_height`.
+  hundreds = ((number >> 2) *% 5243) >> 17
+  myriads = (hundreds *% 5243) >> 19
+  middle = two_digits(hundreds -% myriads *% 100)
+  high = (two_digits(myriads) <<% 8) | (middle <<% 24)
+  low = (middle >> 8) | (two_digits(number -% hundreds *% 100) <<% 8) | (u32(' ' ^ '0') << 24)
+
+  var size: u32 = if height < 0 { 3 } else { 2 }
+  size = if number >= 10 { size +% 1 } else { size }
+  size = if number >= 100 { size +% 1 } else { size }
+  size = if number >= 1000 { size +% 1 } else { size }
+  size = if number >= 10_000 { size +% 1 } else { size }
+  size = if number >= 100_000 { size +% 1 } else { size }
+
+  // A sign or an x takes the place of a leading zero.
+  sign: u32 = if height < 0 { u32('-' ^ '0') } else { 0 }
+  Digits { high, low, size, mark: if is_floor { sign } else { u32('x' ^ '0') } }
+}
+
+inline fn packed(high: u32, low: u32, size: u32, mark: u32) -> u64 {
+  text = (u64(high) | (u64(low) << 32)) >> Int((64 -% 8 *% u64(size)) & 63)
+  text ^ u64(mark) ^ zeros
+}
+
 inline fn spell(heights: [Height; width], is_floor: u16) -> Spelled {
-  var high = [u32(0); width]
-  var low = [u32(0); width]
-  var sizes = [u32(0); width]
-  var marks = [u32(0); width]
+  claim every k in 0..width {
+    is_spelled(point_in(heights, is_floor, k), result.bytes[k], result.sizes[k])
+  } by {
+    every_point_is_right(point_in(heights, is_floor, k))
+    unfold is_right(point_in(heights, is_floor, k))
+  }
+
+  var high = [u32(0); width], low = [u32(0); width]
+  var sizes = [u32(0); width], marks = [u32(0); width]
   for k in 0..width {
-    number = u32.wrap(max(heights[k], -heights[k]))
+    invariant every done in 0..k {
+      point = point_in(heights, is_floor, done)
+      digits_of(point else 0, point is not none)
+        == Digits { high: high[done], low: low[done], size: sizes[done], mark: marks[done] }
+    }
 
-    // These multiply and shift in place of dividing by 100, which is exact up to `max_height`.
-    hundreds = ((number >> 2) *% 5243) >> 17
-    myriads = (hundreds *% 5243) >> 19
-    middle = two_digits(hundreds -% myriads *% 100)
-    high[k] = (two_digits(myriads) <<% 8) | (middle <<% 24)
-    low[k] = (middle >> 8) | (two_digits(number -% hundreds *% 100) <<% 8) | (u32(' ' ^ '0') << 24)
-
-    var size: u32 = if heights[k] < 0 { 3 } else { 2 }
-    size = if number >= 10 { size +% 1 } else { size }
-    size = if number >= 100 { size +% 1 } else { size }
-    size = if number >= 1000 { size +% 1 } else { size }
-    size = if number >= 10_000 { size +% 1 } else { size }
-    sizes[k] = if number >= 100_000 { size +% 1 } else { size }
-
-    // A sign or an x takes the place of a leading zero.
-    sign: u32 = if heights[k] < 0 { u32('-' ^ '0') } else { 0 }
-    marks[k] = if has_lane(is_floor, k) { sign } else { u32('x' ^ '0') }
+    digits = digits_of(if has_lane(is_floor, k) { heights[k] } else { 0 }, has_lane(is_floor, k))
+    (high[k], low[k], sizes[k], marks[k]) = (digits.high, digits.low, digits.size, digits.mark)
   }
 
   var bytes = [u64(0); width]
   for k in 0..width {
-    text = (u64(high[k]) | (u64(low[k]) << 32)) >> Int((64 -% 8 *% u64(sizes[k])) & 63)
-    bytes[k] = text ^ u64(marks[k]) ^ zeros
+    invariant every done in 0..k {
+      bytes[done] == packed(high[done], low[done], sizes[done], marks[done])
+    }
+
+    bytes[k] = packed(high[k], low[k], sizes[k], marks[k])
   }
 
   Spelled { bytes, sizes }
@@ -178,16 +208,27 @@ inline fn spell(heights: [Height; width], is_floor: u16) -> Spelled {
 // The room that `write` needs for a row.
 pub fn max_bytes(columns: Size) -> Size { 8 * columns.round_up(width) }
 
-// Writes a row and its line ending at the start of `text`, and returns the number of bytes. Where
-// there's no floor, the height has to be 0.
+// Writes a row and its line ending at the start of `text`, and returns the number of bytes.
 pub simd fn write(heights: [Height], outline: [u64], edit text: [u8]) -> Size {
   require heights.size > 0, text.size >= max_bytes(heights.size)
+  claim result <= text.size and text[..result] == line_of(points_of(heights, outline)) + ['\n']
 
+  spec points = points_of(heights, outline)
   var end: Size = 0
   for at in 0..heights.size by width {
-    spelled = spell(band.heights_at(heights, at), u16.wrap(outline[at / 64] >> (at % 64)))
+    invariant end <= text.size and text[..end] == words_of(points, min(at, heights.size))
+
+    (lanes, is_floor) = (band.heights_at(heights, at), u16.wrap(outline[at / 64] >> (at % 64)))
+    prove at % width == 0
+    spelled = spell(lanes, is_floor)
     for k in 0..min(width, heights.size - at) {
+      invariant end <= text.size and text[..end] == words_of(points, at + k)
+
+      proof strip_has_bit(outline, at, k)
+      prove points[at + k] == point_in(lanes, is_floor, k)
+      spec before = text
       text.store_le64(end, spelled.bytes[k])
+      proof adds_word(before, text, end, points[at + k], spelled.bytes[k], spelled.sizes[k])
       end += spelled.sizes[k]
     }
   }

@@ -3,6 +3,7 @@ import parallel
 import ./floor { Floor }
 import ./point_set { PointSet }
 import ./row_text { Words }
+import ./saved_text { text_of, text_of_rows }
 import ./units { Height }
 import ./strip
 
@@ -142,25 +143,71 @@ pub fn parse(text: [u8]) -> Floor {
 // A buffer, of which `size` bytes are in use.
 data Piece { text: List<u8>, size: Size = 0 }
 
+spec fn Piece.holds(self, text: [u8]) -> Bool { @size <= @text.size and @text[..@size] == text }
+
+fn Piece.write(edit self, floor: Floor, from: Size, to: Size) {
+  claim @holds(text_of_rows(floor, from, to))
+
+  @size = 0
+  for row in from..min(to, floor.rows) {
+    invariant @holds(text_of_rows(floor, from, row))
+
+    heights = floor.heights.chunk(row, floor.columns)
+    outline = floor.outline.words.chunk(row, floor.outline.words_per_row)
+    proof unfold saved_text.row_of(floor, row)
+    at = @size
+    @size += row_text.write(heights, outline, edit @text[at..])
+  }
+
+  proof if floor.rows < to { saved_text.rows_end(floor, from, to) }
+}
+
+// `sent` is all that `add` has been given.
+inline fn send<E>(text: [u8], add: fn([u8]) fails E, edit sent: ProofOnly<List<u8>>) {
+  add(text)
+  sent = proof_only(sent + text)
+}
+
+fn has_sent_all(sent: ProofOnly<List<u8>>, floor: Floor) {
+  proved require sent == text_of(floor)
+}
+
 // Passes the scan's text to `add`, a piece at a time.
 pub fn write<E>(floor: Floor, add: fn([u8]) fails E) {
   per_piece = (2 * points_per_job).ceil_div(floor.columns.round_up(strip.width))
   room = min(per_piece, floor.rows) * row_text.max_bytes(floor.columns)
-  var pieces =
-    List.filled(min(floor.rows.ceil_div(per_piece), 8), Piece { text: List.filled(room, 0) })
-  for first in 0..floor.rows by per_piece * pieces.size {
+  count = min(floor.rows.ceil_div(per_piece), 8)
+  var pieces = List.filled(count, Piece { text: List.filled(room, 0) })
+  var sent: ProofOnly<List<u8>> = proof_only([])
+  var first: Size = 0
+  while first < floor.rows {
+    invariant pieces.size == count and sent == text_of_rows(floor, 0, first)
+
     pieces.parallel_each((index, edit piece) => {
-      piece.size = 0
-      for row in first + index * per_piece..min(first + (index + 1) * per_piece, floor.rows) {
-        outline = floor.outline.words.chunk(row, floor.outline.words_per_row)
-        piece.size += row_text.write(
-          floor.heights.chunk(row, floor.columns),
-          outline,
-          edit piece.text[piece.size..],
+      invariant every done in 0..index {
+        pieces[done].holds(
+          text_of_rows(floor, first + done * per_piece, first + (done + 1) * per_piece)
         )
       }
+
+      piece.write(floor, first + index * per_piece, first + (index + 1) * per_piece)
     })
 
-    for piece in pieces { add(piece.text[..piece.size]) }
+    for index, piece in pieces {
+      invariant sent == text_of_rows(floor, 0, first + index * per_piece)
+
+      send(piece.text[..piece.size], add, edit sent)
+      proof saved_text.rows_join(
+        floor,
+        0,
+        first + index * per_piece,
+        first + (index + 1) * per_piece,
+      )
+    }
+
+    first += count * per_piece
   }
+
+  proof saved_text.rows_end(floor, 0, first)
+  has_sent_all(sent, floor)
 }

@@ -33,6 +33,12 @@ test "a floor reads back as it was written" (first: [Height?; 3], more: List<[He
   expect parse(format(floor)) == floor
 }
 
+test "a point with no floor is saved as x, whatever height it was left with" {
+  var floor = parse("1 x 3")
+  floor.heights[1] = each(-max_height, 25)
+  expect format(floor) == "1 x 3\n"
+}
+
 test "damaged text is read or refused, and never panics" (position: u8, byte: u8?) {
   var text = copy "# a\n1, -20 x\r\n4 5 6\n".bytes
   at = Int(position) % text.size

@@ -1,0 +1,86 @@
+// The text that `--repaired` saves, for claims. None of this runs.
+import ./floor { Floor }
+import ./units { Height }
+
+pub spec fn word_of(point: Height?) -> [u8] {
+  opaque
+
+  claim result.size >= 1 and every byte in result { byte is '0'..='9' | '-' | 'x' }
+  claim (result[0] == 'x') == (point is none) and (point is not none or result.size == 1)
+  claim if point is some(height) { parsed_int(result) == height }
+
+  if point is some(height) { signed_decimal(height) } else { ['x'] }
+}
+
+// The first `count` points, with a space after each.
+pub spec fn words_of(points: [Height?], count: Int) -> [u8] {
+  require 0 <= count <= points.size
+  decreases count
+  claim result.size >= 2 * count
+
+  if count == 0 {
+    []
+  } else {
+    words_of(points, count - 1) + word_of(points[count - 1]) + [' ']
+  }
+}
+
+pub spec fn line_of(points: [Height?]) -> [u8] {
+  words = words_of(points, points.size)
+  words[..max(words.size - 1, 0)]
+}
+
+// One row's points, from its heights and the words of its outline.
+pub spec fn points_of(heights: [Height], outline: [u64]) -> [Height?] {
+  opaque
+
+  claim result.size == heights.size
+  claim every at in 0..heights.size { result[at] == point_of(heights, outline, at) }
+
+  range_list(0, heights.size).map(at => point_of(heights, outline, at))
+}
+
+pub spec fn point_of(heights: [Height], outline: [u64], at: Int) -> Height? {
+  if has_bit(outline.get(at / 64) else 0, at % 64) { heights.get(at) } else { none }
+}
+
+pub spec fn row_of(floor: Floor, row: Int) -> [Height?] {
+  opaque
+
+  require 0 <= row < floor.rows
+  claim result.size == floor.columns
+
+  (columns, words) = (floor.columns, floor.outline.words_per_row)
+  points_of(
+    floor.heights[row * columns..(row + 1) * columns],
+    floor.outline.words[row * words..(row + 1) * words],
+  )
+}
+
+// The rows `from..to`, as far as the floor has them.
+pub spec fn text_of_rows(floor: Floor, from: Int, to: Int) -> [u8] {
+  decreases to - from
+
+  if to <= from { return [] }
+  earlier = text_of_rows(floor, from, to - 1)
+  if 0 < to <= floor.rows { earlier + line_of(row_of(floor, to - 1)) + ['\n'] } else { earlier }
+}
+
+pub spec fn text_of(floor: Floor) -> [u8] { text_of_rows(floor, 0, floor.rows) }
+
+pub proof fn rows_join(floor: Floor, from: Int, middle: Int, to: Int) {
+  require from <= middle <= to
+  decreases to - middle
+  claim text_of_rows(floor, from, middle) + text_of_rows(floor, middle, to)
+    == text_of_rows(floor, from, to)
+
+  if middle < to { rows_join(floor, from, middle, to - 1) }
+}
+
+pub proof fn rows_end(floor: Floor, from: Int, to: Int) {
+  require floor.rows <= to
+  decreases to - from
+  claim text_of_rows(floor, from, to) == text_of_rows(floor, from, floor.rows)
+
+  if from < to and floor.rows < to { rows_end(floor, from, to - 1) }
+}
