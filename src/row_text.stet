@@ -2,7 +2,7 @@
 part proofs/row_text
 
 import masks
-import ./saved_text { line_of, points_of, word_of, words_of }
+import ./saved_text { are_stored, has_point, line_of, points_of, word_of, words_of }
 import ./strip { has_lane, width }
 import ./units { Height, max_height }
 import ./band
@@ -16,29 +16,57 @@ pub fn Words.new(columns: Size) -> Words {
   Words { bytes: List.filled(columns + 80, 0), starts: List.filled(columns + 80, 0) }
 }
 
+inline fn is_separator(byte: u8) -> Bool { (byte == ' ') | (byte == ',') | (byte == '\t') }
+
 // Cuts a row at every space, tab and comma. Returns false unless that makes `columns` words.
 inline fn Words.cut(edit self, row: [u8], columns: Size) -> Bool {
+  proved require row.size < u32.max_value()
+  claim if result {
+    are_cut(row, @bytes, @starts, columns, row.size + 1) and @starts[columns] == row.size + 1
+  }
+
   edit bytes = @bytes[..columns + 80]
   edit starts = @starts[..columns + 80]
   var count: Size = 0, start: Size = 0, at: Size = 0
   while at + 72 <= row.size {
+    invariant start <= at <= row.size and is_unbroken(row, start, at)
+    invariant are_cut(row, bytes, starts, count, start)
+
     if count > columns { return false }
     block = row[at..at + 64]
-    var ends = masks.bitmask_x64(k => (block[k] == ' ') | (block[k] == ',') | (block[k] == '\t'))
+    var ends = masks.bitmask_x64(k => is_separator(block[k]))
     while ends != 0 {
+      invariant start <= at + 64
+        and is_unbroken(row, start, at)
+        and are_cut(row, bytes, starts, count, start)
+      invariant every k in 0..64 {
+        has_bit(ends, k) == (at + k >= start and is_separator(row[at + k]))
+      }
+
+      end = at + masks.first_set_bit(ends)
+      prove every later in max(start, at)..end { not has_bit(ends, later - at) }
+      spec (earlier_bytes, earlier_starts) = (bytes, starts)
       (bytes[count], starts[count]) = (row.load_le64(start), u32.wrap(start))
-      (count, start) = (count + 1, at + masks.first_set_bit(ends) + 1)
+      proof loads_bytes(row, start)
+      proof cuts_one_more(row, earlier_bytes, earlier_starts, bytes, starts, count, start, end)
+      (count, start) = (count + 1, end + 1)
       ends = masks.clear_first_set_bit(ends)
     }
 
+    prove every later in max(start, at)..at + 64 { not has_bit(ends, later - at) }
     at += 64
   }
 
   for end in at..row.size + 1 {
-    if end < row.size and row[end] is not ' ' | ',' | '\t' { continue }
+    invariant start <= end and are_cut(row, bytes, starts, count, start)
+    invariant if end <= row.size { is_unbroken(row, start, end) } else { start == row.size + 1 }
+
+    if end < row.size and not is_separator(row[end]) { continue }
     if count >= columns { return false }
+    spec (earlier_bytes, earlier_starts) = (bytes, starts)
     (bytes[count], starts[count]) =
       (row[start..].first_items(8).load_le64_padded(), u32.wrap(start))
+    proof cuts_one_more(row, earlier_bytes, earlier_starts, bytes, starts, count, start, end)
     (count, start) = (count + 1, end + 1)
   }
 
@@ -60,35 +88,53 @@ inline fn has_only_digits(digits: u32) -> Bool {
 // Some points, with a bit for each that's floor and each whose word was understood.
 data Points { heights: [Height; width], is_floor: u16, is_read: u16 }
 
+inline fn is_negative(first: u32, size: u32) -> Bool { (first == '-') & (size > 1) }
+inline fn is_missing(first: u32, size: u32) -> Bool { ((first | 0x20) == 'x') & (size == 1) }
+
+// A sign or an x becomes a leading zero, and the shift drops what comes after the word.
+inline fn aligned(bytes: u64, blank: u32, size: u32) -> u64 {
+  ((bytes ^ zeros) & ~u64(blank)) <<% Int((64 -% 8 *% u64(size)) & 63)
+}
+
+inline fn number_of(high: u32, low: u32) -> u32 { four_digits(high) *% 10_000 +% four_digits(low) }
+
+inline fn height_of(number: u32, is_below_zero: Bool) -> Height {
+  magnitude = if number <= max_height { i32(number) } else { 0 }
+  if is_below_zero { -magnitude } else { magnitude }
+}
+
 inline fn read_words(bytes: [u64], starts: [u32]) -> Points {
   require bytes.size == width, starts.size == width + 1
+  claim every k in 0..width {
+    (result.heights[k], has_lane(result.is_floor, k))
+      == reading_of(bytes[k], starts[k + 1] -% starts[k] -% 1)
+  }
 
   var sizes = [u32(0); width], firsts = [u32(0); width]
   for k in 0..width { sizes[k] = starts[k + 1] -% starts[k] -% 1 }
   for k in 0..width { firsts[k] = u32.wrap(bytes[k]) & 0xff }
-  negative = masks.bitmask_x16(k => (firsts[k] == '-') & (sizes[k] > 1))
-  missing = masks.bitmask_x16(k => ((firsts[k] | 0x20) == 'x') & (sizes[k] == 1))
+  negative = masks.bitmask_x16(k => is_negative(firsts[k], sizes[k]))
+  missing = masks.bitmask_x16(k => is_missing(firsts[k], sizes[k]))
+  prove every k in 0..width {
+    has_lane(negative | missing, k)
+        == (is_negative(firsts[k], sizes[k]) or is_missing(firsts[k], sizes[k]))
+      and has_lane(~missing, k) == not is_missing(firsts[k], sizes[k])
+  }
 
-  // A sign or an x becomes a leading zero, and the shift drops what comes after the word.
   var digits = [u64(0); width]
   var blanks = [u32(0); width], high = [u32(0); width], low = [u32(0); width]
   for k in 0..width {
     blanks[k] = if has_lane(negative | missing, k) { 0xff } else { 0 }
   }
 
-  for k in 0..width {
-    digits[k] = ((bytes[k] ^ zeros) & ~u64(blanks[k])) <<% Int((64 -% 8 *% u64(sizes[k])) & 63)
-  }
-
+  for k in 0..width { digits[k] = aligned(bytes[k], blanks[k], sizes[k]) }
+  prove every k in 0..width { digits[k] == digits_in(bytes[k], sizes[k]) }
   for k in 0..width {
     (high[k], low[k]) = (u32.wrap(digits[k]), u32.wrap(digits[k] >> 32))
   }
 
   var numbers = [u32(0); width], heights: [Height; width] = [0; width]
-  for k in 0..width {
-    numbers[k] = four_digits(high[k]) *% 10_000 +% four_digits(low[k])
-  }
-
+  for k in 0..width { numbers[k] = number_of(high[k], low[k]) }
   is_read = masks.bitmask_x16(k => {
     has_only_digits(high[k])
       & has_only_digits(low[k])
@@ -96,11 +142,7 @@ inline fn read_words(bytes: [u64], starts: [u32]) -> Points {
       & (numbers[k] <= max_height)
   })
 
-  for k in 0..width {
-    number = if numbers[k] <= max_height { i32(numbers[k]) } else { 0 }
-    heights[k] = if has_lane(negative, k) { -number } else { number }
-  }
-
+  for k in 0..width { heights[k] = height_of(numbers[k], has_lane(negative, k)) }
   Points { heights, is_floor: ~missing, is_read }
 }
 
@@ -113,13 +155,25 @@ pub simd fn read(
   edit heights: [Height],
   edit outline: [u64],
 ) -> Bool {
+  claim every points: List<Height?> {
+    if result and points.size == heights.size > 0 and row == line_of(points) {
+      are_stored(points, heights, outline, points.size)
+    }
+  } by {
+    words_are_points(row, words.bytes, words.starts, points)
+  }
+
   if row.size >= u32.max_value() or not words.cut(row, heights.size) { return false }
 
   outline.fill(0)
   for at in 0..heights.size by width {
+    invariant at % width == 0
+      and are_read(words.bytes, words.starts, heights, outline, min(at, heights.size))
+
     points = read_words(words.bytes[at..at + width], words.starts[at..at + width + 1])
     wanted = u16.max_value() >> max(at + width - heights.size, 0)
     if (points.is_read & wanted) != wanted { return false }
+    spec (earlier_heights, earlier_outline) = (heights, outline)
     outline[at / 64] |= u64(points.is_floor & wanted) << (at % 64)
     if at + width <= heights.size {
       edit strip = heights[at..at + width]
@@ -127,6 +181,19 @@ pub simd fn read(
     } else {
       rest = heights.size - at
       heights[at..].copy_from(points.heights[..rest])
+    }
+
+    proof sets_strip(earlier_outline, outline, at, points.is_floor & wanted)
+    prove every k in 0..width {
+      has_lane(points.is_floor & wanted, k)
+        == (has_lane(points.is_floor, k) and at + k < heights.size)
+    }
+
+    prove every column in at..min(at + width, heights.size) {
+      (heights[column], has_point(outline, column)) == word_at(words.bytes, words.starts, column)
+    } by {
+      prove heights[column] == points.heights[column - at]
+      prove has_point(outline, column) == has_lane(points.is_floor, column - at)
     }
   }
 

@@ -41,7 +41,21 @@ pub spec fn points_of(heights: [Height], outline: [u64]) -> [Height?] {
 }
 
 pub spec fn point_of(heights: [Height], outline: [u64], at: Int) -> Height? {
-  if has_bit(outline.get(at / 64) else 0, at % 64) { heights.get(at) } else { none }
+  if has_point(outline, at) { heights.get(at) } else { none }
+}
+
+pub spec fn has_point(outline: [u64], at: Int) -> Bool {
+  has_bit(outline.get(at / 64) else 0, at % 64)
+}
+
+// A row has the first `count` points, with a height of 0 where there's no floor, and no other bits.
+pub spec fn are_stored(points: [Height?], heights: [Height], outline: [u64], count: Int) -> Bool {
+  0 <= count <= points.size
+    and count <= heights.size
+    and (every at in 0..count {
+      heights[at] == (points[at] else 0) and has_point(outline, at) == (points[at] is not none)
+    })
+    and every at in count..outline.size * 64 { not has_point(outline, at) }
 }
 
 pub spec fn row_of(floor: Floor, row: Int) -> [Height?] {
@@ -83,4 +97,42 @@ pub proof fn rows_end(floor: Floor, from: Int, to: Int) {
   claim text_of_rows(floor, from, to) == text_of_rows(floor, from, floor.rows)
 
   if from < to and floor.rows < to { rows_end(floor, from, to - 1) }
+}
+
+// Where a point's word starts in its line.
+pub spec fn start_of(points: [Height?], at: Int) -> Int {
+  require 0 <= at <= points.size
+
+  words_of(points, at).size
+}
+
+proof fn words_grow(points: [Height?], count: Int, more: Int) {
+  require 0 <= count <= more <= points.size
+  decreases more
+  claim words_of(points, count).is_prefix_of(words_of(points, more))
+
+  if count < more { words_grow(points, count, more - 1) }
+}
+
+pub proof fn line_has_word(points: [Height?], at: Int) {
+  require 0 <= at < points.size
+
+  spec (line, start, end) = (line_of(points), start_of(points, at), start_of(points, at + 1) - 1)
+  claim end == start + word_of(points[at]).size and end <= line.size
+  claim line[start..end] == word_of(points[at])
+  claim every index in start..end { line[index] is '0'..='9' | '-' | 'x' }
+  claim if at + 1 < points.size {
+    end + 1 < line.size and line[end] == ' '
+  } else {
+    end == line.size
+  }
+
+  words_grow(points, at + 1, points.size)
+  if at + 1 < points.size { words_grow(points, at + 2, points.size) }
+  prove words_of(points, at + 1) == words_of(points, at) + word_of(points[at]) + [' ']
+  prove every index in start..end { line[index] == word_of(points[at])[index - start] } by {
+    prove words_of(points, points.size)[index] == words_of(points, at + 1)[index]
+  }
+
+  prove words_of(points, points.size)[end] == words_of(points, at + 1)[end]
 }
