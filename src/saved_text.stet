@@ -136,3 +136,65 @@ pub proof fn line_has_word(points: [Height?], at: Int) {
 
   prove words_of(points, points.size)[end] == words_of(points, at + 1)[end]
 }
+
+// It has the same grid and outline, and the same height wherever there's floor.
+pub spec fn is_same_floor(a: Floor, b: Floor) -> Bool {
+  a.rows == b.rows
+    and a.columns == b.columns
+    and a.outline == b.outline
+    and every row in 0..a.rows {
+      every column in 0..a.columns {
+        point = row * a.columns + column
+        if a.has_floor_at(row, column) { a.heights.get(point) == b.heights.get(point) }
+      }
+    }
+}
+
+proof fn words_are_plain(points: [Height?], count: Int) {
+  require 0 <= count <= points.size
+  decreases count
+  claim every byte in words_of(points, count) { byte is '0'..='9' | '-' | 'x' | ' ' }
+
+  if count > 0 { words_are_plain(points, count - 1) }
+}
+
+// Nothing in a line makes it a comment, or is trimmed off it.
+pub proof fn line_is_plain(points: [Height?]) {
+  require points.size > 0
+
+  spec line = line_of(points)
+  claim line.size >= 2 * points.size - 1 and not line.has('\n')
+  claim line[0] is '0'..='9' | '-' | 'x' and line[line.size - 1] is '0'..='9' | '-' | 'x'
+
+  words_are_plain(points, points.size)
+  line_has_word(points, 0)
+  line_has_word(points, points.size - 1)
+}
+
+// They're the saved text's lines from `first` on. An empty one comes after its last line ending.
+pub spec fn are_lines(lines: [[u8]], floor: Floor, first: Int) -> Bool {
+  0 <= first and first + lines.size <= floor.rows + 1 and every at, line in lines {
+    if first + at < floor.rows {
+      line == line_of(row_of(floor, first + at))
+    } else {
+      line.size == 0
+    }
+  }
+}
+
+pub proof fn text_has_lines(floor: Floor, first: Int) {
+  require 0 <= first <= floor.rows
+  decreases floor.rows - first
+
+  spec lines = text_of_rows(floor, first, floor.rows).parts('\n')
+  claim are_lines(lines, floor, first) and first + lines.size == floor.rows + 1
+
+  if first < floor.rows {
+    (line, rest) = (line_of(row_of(floor, first)), text_of_rows(floor, first + 1, floor.rows))
+    text_has_lines(floor, first + 1)
+    rows_join(floor, first, first + 1, floor.rows)
+    line_is_plain(row_of(floor, first))
+    prove text_of_rows(floor, first, floor.rows) == line + ['\n'] + rest
+    parts_join(line, '\n', rest)
+  }
+}

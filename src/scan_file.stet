@@ -1,9 +1,13 @@
 // The text form of a floor: a line for each row, with a whole number or an x for each point.
+part proofs/scan_file
+
 import parallel
 import ./floor { Floor }
 import ./point_set { PointSet }
 import ./row_text { Words }
-import ./saved_text { text_of, text_of_rows }
+import ./saved_text {
+  are_lines, are_stored, has_point, is_same_floor, line_of, row_of, text_of, text_of_rows,
+}
 import ./units { Height }
 import ./strip
 
@@ -28,9 +32,23 @@ const value_bytes = ascii_set_where(byte => byte is not ' ' | '\t' | '\r' | ',')
 // Returns a row's points, with none where there's no floor. A comma needs a value on each side, so
 // that an empty cell can't shift a row.
 fn read_any_row(row: [u8], line: Int) -> List<Height?> {
+  claim every saved: List<Height?> {
+    if saved.size > 0 and row == line_of(saved) { succeeds and result == saved }
+  }
+
   var points = List<Height?>(), at: Size = 0
   loop {
+    invariant every saved: List<Height?> {
+      if saved.size > 0 and row == line_of(saved) { is_at_word(saved, points, at) }
+    }
+
     end = row.skip(at, value_bytes)
+    prove every saved: List<Height?> {
+      if saved.size > 0 and row == line_of(saved) { is_next_word(row, saved, points.size, at, end) }
+    } by {
+      finds_word(row, saved, points.size)
+    }
+
     word = row[at..end]
     if word.size == 1 and word[0] is 'x' | 'X' {
       points.push(none)
@@ -54,17 +72,62 @@ fn Row.points(self, columns: Size) -> List<Height?> {
   points
 }
 
+// The slow way, for a row that the vector code doesn't take.
+fn Row.store(self, edit heights: [Height], edit outline: [u64]) {
+  claim every saved: List<Height?> {
+    if saved.size == heights.size > 0 and @text == line_of(saved) {
+      succeeds and are_stored(saved, heights, outline, saved.size)
+    }
+  }
+
+  outline.fill(0)
+  points = @points(heights.size)
+  for column, point in points {
+    invariant are_stored(points, heights, outline, column)
+
+    spec before = outline
+    heights[column] = point else 0
+    if point is not none {
+      outline[column / 64] |= u64(1) << (column % 64)
+      proof sets_point(before, outline, column)
+    }
+  }
+}
+
 fn read_rows(rows: [Row], columns: Size, edit heights: [Height], edit outline: [u64]) {
+  claim every source: Source {
+    if source.has(rows, columns) { succeeds and source.is_in(heights, outline, rows.size) }
+  }
+
   var words = Words(columns)
   for index, row in rows {
+    invariant every source: Source {
+      if source.has(rows, columns) { source.is_in(heights, outline, index) }
+    }
+
+    spec (earlier_heights, earlier_outline) = (heights, outline)
     edit row_heights = heights.chunk(index, columns)
     edit row_outline = outline.chunk(index, point_set.words_for(columns))
-    if row_text.read(row.text, edit words, edit row_heights, edit row_outline) { continue }
+    prove every source: Source {
+      if source.has(rows, columns) {
+        row.text == line_of(source.points(index)) and source.points(index).size == columns
+      }
+    }
 
-    row_outline.fill(0)
-    for column, point in row.points(columns) {
-      row_heights[column] = point else 0
-      if point is not none { row_outline[column / 64] |= u64(1) << (column % 64) }
+    if not row_text.read(row.text, edit words, edit row_heights, edit row_outline) {
+      row.store(edit row_heights, edit row_outline)
+    }
+
+    prove every source: Source {
+      if source.has(rows, columns) {
+        are_stored(source.points(index), row_heights, row_outline, columns)
+      }
+    }
+
+    prove every source: Source {
+      if source.has(rows, columns) { source.is_in(heights, outline, index + 1) }
+    } by {
+      stores_row(source, index, earlier_heights, earlier_outline, heights, outline)
     }
   }
 }
@@ -81,17 +144,98 @@ pub type Parser {
   outline: List<u64> = [],
 }
 
+// So far it has read the start of this floor's saved text.
+pub spec fn Parser.has_start_of(self, floor: Floor) -> Bool {
+  @lines <= floor.rows + 1
+    and @rows == min(@lines, floor.rows)
+    and @columns == (if @rows == 0 { 0 } else { floor.columns })
+    and @outline.size == @rows * floor.outline.words_per_row
+    and Source { floor, first: 0 }.is_in(@heights, @outline, @rows)
+}
+
+// And `text` is all of the rest.
+pub spec fn Parser.awaits(self, text: [u8], floor: Floor) -> Bool {
+  opaque
+  lines = text.parts('\n')
+  floor.rows > 0
+    and @has_start_of(floor)
+    and are_lines(lines, floor, @lines)
+    and @lines + lines.size == floor.rows + 1
+}
+
+pub spec fn Parser.has_all_of(self, floor: Floor) -> Bool {
+  @has_start_of(floor) and @rows == floor.rows > 0
+}
+
 // Room for the most points that the text could hold costs no memory until it's used.
 pub fn Parser.new(expected_bytes: Size) -> Parser {
+  claim every floor: Floor {
+    if floor.rows > 0 { result.awaits(text_of(floor), floor) }
+  } by {
+    saved_text.text_has_lines(floor, 0)
+    unfold result.awaits(text_of(floor), floor)
+  }
+
   Parser { heights: List.filled(expected_bytes / 2 + 1, 0) }
 }
 
 // Adds whole lines. The last has no line ending.
 pub fn Parser.add_lines(edit self, text: [u8]) {
+  claim every floor: Floor {
+    if (old self).awaits(text, floor) { succeeds and @has_all_of(floor) }
+  } by {
+    unfold (old self).awaits(text, floor)
+  }
+
+  claim every floor: Floor {
+    every rest: List<u8> {
+      if (old self).awaits(text + ['\n'] + rest, floor) { succeeds and @awaits(rest, floor) }
+    }
+  } by {
+    parts_join(text, '\n', rest)
+    unfold (old self).awaits(text + ['\n'] + rest, floor)
+    prove (old self).expects(text, floor)
+    unfold @awaits(rest, floor)
+  }
+
+  @add_some_lines(text)
+}
+
+fn Parser.add_some_lines(edit self, text: [u8]) {
+  claim every floor: Floor {
+    if (old self).expects(text, floor) {
+      succeeds and @has_start_of(floor) and @lines == old @lines + text.parts('\n').size
+    }
+  }
+
+  body = if @lines == 0 { text.strip_prefix("\u{feff}") else text } else { text }
+  prove every floor: Floor {
+    if (old self).expects(text, floor) { body == text }
+  } by {
+    has_no_byte_order_mark(text, floor, @lines)
+  }
+
   var rows = List<Row>(), short_row: Row? = none
-  for raw in (if @lines == 0 { text.strip_prefix("\u{feff}") else text } else { text }).split(
-    '\n'
-  ) {
+  spec lines = body.parts('\n')
+  for raw in body.split('\n') {
+    invariant old @lines <= @lines <= old @lines + lines.size
+      and _rest.remaining() == lines[@lines - old @lines..]
+    invariant short_row is none
+    invariant every floor: Floor {
+      if (old self).expects(text, floor) {
+        rows.size == min(@lines, floor.rows) - @rows
+          and Source { floor, first: @rows }.has(rows, floor.columns)
+          and @columns == (if @lines == 0 { 0 } else { floor.columns })
+      }
+    }
+
+    prove raw == lines[@lines - old @lines]
+    prove every floor: Floor {
+      if (old self).expects(text, floor) { is_line(raw, floor, @lines) }
+    } by {
+      line_is_kept(raw, floor, @lines)
+    }
+
     @lines += 1
     row = Row { text: raw.trim(), line: @lines }
     if row.text.is_empty() or row.text[0] == '#' { continue }
@@ -111,22 +255,97 @@ pub fn Parser.add_lines(edit self, text: [u8]) {
 }
 
 fn Parser.add_rows(edit self, rows: [Row]) {
+  claim @lines == old @lines and @columns == old @columns
+  claim if succeeds { @rows == old @rows + rows.size }
+  claim every floor: Floor {
+    if (old self).is_before(rows, floor) {
+      succeeds
+        and @outline.size == @rows * floor.outline.words_per_row
+        and Source { floor, first: 0 }.is_in(@heights, @outline, @rows)
+    }
+  } by {
+    joins_rows(
+      Source { floor, first: 0 },
+      old @rows,
+      rows.size,
+      old @heights,
+      old @outline,
+      @heights,
+      @outline,
+    )
+  }
+
   (columns, words, first) = (@columns, point_set.words_for(@columns), @rows)
   @rows += rows.size
   @heights.grow_to(@rows * columns, 0)
   @outline.grow_to(@rows * words, 0)
+  read_in_jobs(
+    rows,
+    columns,
+    edit @heights[first * columns..@rows * columns],
+    edit @outline[first * words..],
+  )
+}
 
-  edit heights = @heights[first * columns..@rows * columns]
-  edit outline = @outline[first * words..]
-  per_job = points_per_job.ceil_div(columns)
-  parallel.each_index(rows.size.ceil_div(per_job), job => {
+fn read_in_jobs(rows: [Row], columns: Size, edit heights: [Height], edit outline: [u64]) {
+  claim every source: Source {
+    if source.has(rows, columns) { succeeds and source.is_in(heights, outline, rows.size) }
+  }
+
+  (words, per_job) = (point_set.words_for(columns), points_per_job.ceil_div(columns))
+  var mistakes = List<ScanError?>.filled(rows.size.ceil_div(per_job), none)
+  parallel.each_index(mistakes.size, job => {
+    invariant every source: Source {
+      if source.has(rows, columns) {
+        source.is_in(heights, outline, min(job * per_job, rows.size))
+          and every mistake in mistakes { mistake is none }
+      }
+    }
+
+    spec (earlier_heights, earlier_outline) = (heights, outline)
     edit job_heights = heights.chunk_up_to(job, per_job * columns)
     edit job_outline = outline.chunk_up_to(job, per_job * words)
-    read_rows(rows.chunk_up_to(job, per_job), columns, edit job_heights, edit job_outline)
+    job_rows = rows.chunk_up_to(job, per_job)
+    prove every source: Source {
+      if source.has(rows, columns) { source.after(job * per_job).has(job_rows, columns) }
+    }
+
+    read_rows(job_rows, columns, edit job_heights, edit job_outline) catch e { mistakes[job] = e }
+    prove every source: Source {
+      if source.has(rows, columns) {
+        source.after(job * per_job).is_in(job_heights, job_outline, job_rows.size)
+      }
+    }
+
+    prove every source: Source {
+      if source.has(rows, columns) {
+        source.is_in(heights, outline, job * per_job + job_rows.size)
+      }
+    } by {
+      joins_rows(
+        source,
+        job * per_job,
+        job_rows.size,
+        earlier_heights,
+        earlier_outline,
+        heights,
+        outline,
+      )
+    }
   })
+
+  for mistake in mistakes {
+    if mistake is some(first) { fail first }
+  }
 }
 
 pub fn Parser.finish(take self) -> Floor {
+  claim every floor: Floor {
+    if @has_all_of(floor) { succeeds and is_same_floor(result, floor) }
+  } by {
+    if succeeds { is_the_floor(result, floor) }
+  }
+
   if @rows == 0 { fail ScanError.no_rows }
   var heights = take @heights
   heights.truncate(@rows * @columns)
@@ -135,6 +354,10 @@ pub fn Parser.finish(take self) -> Floor {
 }
 
 pub fn parse(text: [u8]) -> Floor {
+  claim every floor: Floor {
+    if floor.rows > 0 and text == text_of(floor) { succeeds and is_same_floor(result, floor) }
+  }
+
   var parser = Parser(text.size)
   parser.add_lines(text)
   parser.finish()

@@ -201,3 +201,13 @@ pub proof fn PointSet.has_no_bit(self, bit: Int) {
 
   unfold is_set(@words, bit)
 }
+
+pub proof fn PointSet.has_bit_in_word(self, row: Int, column: Int) {
+  spec word = row * @words_per_row + column / 64
+
+  require 0 <= column < @words_per_row * 64, 0 <= word < @words.size
+
+  claim @contains(row, column) == has_bit(@words[word], column % 64)
+
+  unfold is_set(@words, @bit_of(row, column))
+}
