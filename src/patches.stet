@@ -364,7 +364,6 @@ fn share_out(
   repair: Repair,
   reach: Reach,
 ) -> Share {
-  proved require slice.top <= scanned.rows
   claim result.patches.size == slice.walks.size
   claim result.is_from(repair, scanned)
   claim result.filler(scanned, repair.floor)

@@ -12,7 +12,7 @@ pub fn words_for(columns: Size) -> Size { (columns + min_spare_bits).ceil_div(64
 // Whether it has room for just this grid, and none of its spare bits are set.
 pub fn PointSet.is_for(self, rows: Size, columns: Size) -> Bool {
   @words_per_row == words_for(columns)
-    and @words.size == rows * @words_per_row
+    and rows.checked_mul(@words_per_row) == @words.size
     and every row in 0..rows { @has_no_spare_bits(row, columns) }
 }
 

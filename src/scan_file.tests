@@ -22,6 +22,11 @@ test "a scan is refused at its first mistake" {
   expect parse("0,0\n1,{bad}\n") fails :bad_height(2, 2)
 }
 
+test "of two mistakes that different cores meet, the first is reported" {
+  good = "1 2 3 4\n".repeat(points_per_job / 4)
+  expect parse("{good}1 2 ? 4\n{good}1 2 3 4 5\n") fails :bad_height(4001, 3)
+}
+
 test "a floor reads back as it was written" (first: [Height?; 3], more: List<[Height?; 3]>) {
   var points = copy first[..]
   for row in more { points.extend(row) }

@@ -6,6 +6,7 @@ import parallel
 import ./band { Band, Stretch, line_of, step_of }
 import ./floor { Direction, Floor }
 import ./layout { Layout, are_aligned, are_fits }
+import ./saved_text { is_same_floor }
 import ./placement { Placement, Position, Reach }
 import ./strip { Lanes, each_lane, has_lane, lanes_before, lanes_before_step, width }
 import ./sweep
@@ -22,6 +23,27 @@ pub spec fn fails_at(position: Position, floor: Floor, standard: Standard) -> Bo
 
 pub spec fn passes_everywhere(floor: Floor, standard: Standard) -> Bool {
   every position: Position { not fails_at(position, floor, standard) }
+}
+
+// So a saved repair that's checked again fails just where its recheck did, with the same gaps.
+pub proof fn the_same_floor_has_the_same_gaps(
+  a: Floor,
+  b: Floor,
+  reach: Reach,
+  position: Position,
+) {
+  require is_same_floor(a, b), position.fits(a.outline, reach)
+  claim position.fits(b.outline, reach) and position.gap(a, reach) == position.gap(b, reach)
+
+  Position { row, column, direction } = position
+  prove every steps in 0..reach.span(direction) + 1 {
+    position.height(a, steps) == position.height(b, steps)
+  } by {
+    position.is_on_grid(a.outline, a.rows, a.columns, reach, steps)
+    prove a.has_floor_at(row + steps * direction.row_step, column + steps * direction.column_step)
+  }
+
+  prove position.profile(a, reach) == position.profile(b, reach)
 }
 
 pub data Failure { start: Size, direction: Direction, gap: i32 }
