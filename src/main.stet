@@ -222,7 +222,21 @@ fn check_floor(floor: Frozen<Floor>, standard: Standard, options: Options) -> Ve
   proposal.verdict()
 }
 
+spec fn is_asked_for(standard: Standard, options: Options) -> Bool {
+  Reach.of(options.bar, options.spacing) == standard.reach
+    and standard.tolerance == options.tolerance.units
+}
+
 fn run(options: Options) -> u8 {
+  // The floor that's checked is the one that was read, under the bar that was asked for.
+  claim before check_floor(floor, standard, _) {
+    (any read_floor returned scanned { floor.value == scanned }) and is_asked_for(standard, options)
+  }
+
+  claim before check_one(_, floor, standard) {
+    (any read_floor returned scanned { floor == scanned }) and is_asked_for(standard, options)
+  }
+
   reach = Reach.of(options.bar, options.spacing)
     else fail refuse("--bar has to be from 2.83 to {units.max_span} times --spacing")
   if would_replace_scan(options) { fail refuse("--repaired names the scan itself") }

@@ -7,8 +7,21 @@ import ./units { Height, Length, Span }
 // A diagonal step is longer than a straight one, so the same bar takes fewer of them.
 pub data Reach { straight: Span, diagonal: Span }
 
+// The square of the distance, in millimeters, that these steps cover.
+spec fn squared_length(steps: Int, direction: Direction, spacing: Length) -> Int {
+  (down, across) = (direction.row_step, direction.column_step)
+  steps * steps * ((down * down + across * across) * spacing * spacing)
+}
+
 // Counts the whole steps that fit under a bar. Returns none if they're too few or too many.
 pub fn Reach.of(bar: Length, spacing: Length) -> Reach? {
+  claim if result is some(reach) {
+    every direction: Direction {
+      squared_length(reach.span(direction), direction, spacing) <= bar * bar
+        and bar * bar < squared_length(reach.span(direction) + 1, direction, spacing)
+    }
+  }
+
   straight = try Span.of(bar / spacing)
   diagonal = try Span.of((bar * bar / (2 * spacing * spacing)).isqrt())
   Reach { straight, diagonal }

@@ -265,6 +265,8 @@ inline fn settle(
 pub simd fn gaps(heights: [Height], stride: Size, span: Span) -> Lanes {
   require span * stride + width <= heights.size
   claim every k in 0..width { result[k] == gap_of(profile_at(heights, k, stride, span)) }
+
+  // All that this adds is that the search ends, and without a panic.
   tested claim same as plain_gaps
 
   var widest: Lanes = [0; width]

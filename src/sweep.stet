@@ -314,6 +314,7 @@ pub simd fn gaps(heights: [Height], span: Span, fits: [u16]) -> List<Lanes> {
     }
   }
 
+  // All that this adds is that it returns, and without a panic.
   tested claim same as plain_gaps
 
   var found = List<Lanes>()

@@ -93,14 +93,25 @@ pub spec fn fill_before(scanned: Floor, repaired: Floor, count: Int) -> Int {
   fill_before(scanned, repaired, count - 1) + fill_at(scanned, repaired, count - 1)
 }
 
+// `depth` is the most by which any of the first `count` points was raised.
+spec fn is_deepest(depth: Int, from: Floor, to: Floor, count: Int) -> Bool {
+  (every point in 0..count { fill_at(from, to, point) <= depth })
+    and (depth == 0 or any point in 0..count { fill_at(from, to, point) == depth })
+}
+
 pub simd fn between(scanned: Floor, repaired: Floor) -> Work {
   require scanned.heights.size == repaired.heights.size
   claim result.fill.total == fill_before(scanned, repaired, scanned.heights.size)
+  claim is_deepest(result.fill.deepest, scanned, repaired, scanned.heights.size)
+  claim is_deepest(result.grind.deepest, repaired, scanned, scanned.heights.size)
 
   // Nothing here branches, so that the loop can be vectorized.
   var ground = 0, filled = 0, ground_total = 0, filled_total = 0
   var deepest_grind: i32 = 0, deepest_fill: i32 = 0
   for point, height in scanned.heights {
+    invariant deepest_fill >= 0 and is_deepest(deepest_fill, scanned, repaired, point)
+    invariant deepest_grind >= 0 and is_deepest(deepest_grind, repaired, scanned, point)
+
     (grind, fill) =
       (max(height - repaired.heights[point], 0), max(repaired.heights[point] - height, 0))
     (ground, filled) = (ground + Int(grind > 0), filled + Int(fill > 0))
