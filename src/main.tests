@@ -118,6 +118,19 @@ test "a sloping flat floor passes, and what the bar can't reach is owned up to" 
   })
 }
 
+test "a mark that's rounded up past an allowed depth comes with that depth" with scenarios {
+  with_tool(() => {
+    input = "0 0 60 0 0\n"
+    stdout = run_command("- --spacing 500 --grind 2.1 --fill 0.4", input: input).stdout
+    expect stdout.contains("Don't grind deeper than the 2.1 mm allowed.\n")
+    expect stdout.contains("Don't fill deeper than the 0.4 mm allowed.\n")
+    for depths in ["--grind 2 --fill 1", "--grind 20.5 --fill 20.5"] {
+      expect not run_command("- --spacing 500 {depths}", input: input).stdout
+        .contains("rounded up.")
+    }
+  })
+}
+
 const kitchen: [u8] = embed "../examples/kitchen.txt"
 const kitchen_report: [u8] = embed "../examples/kitchen.report"
 

@@ -5,11 +5,13 @@ import ./floor { Floor }
 import ./point_set { PointSet }
 import ./repair { Repair }
 import ./survey { Standard }
-import ./units { Length }
+import ./target { Depths }
+import ./units { Depth, Length }
 import ./strip
 
 const default_cells = 48
 const label_every = 5
+const max_mark = 9  // in millimeters
 
 // The number of points along a cell's side that keeps the plan to about a page.
 pub fn default_cell_size(floor: Floor) -> Size {
@@ -21,7 +23,7 @@ data Cell { grind: i32, fill: i32, has_floor: Bool, is_unreached: Bool, still_fa
 
 fn depth_mark(sign: Str, tenths: Size) -> Text {
   millimeters = tenths.ceil_div(10)
-  if millimeters <= 9 { "{sign}{millimeters}" } else { sign + sign }
+  if millimeters <= max_mark { "{sign}{millimeters}" } else { sign + sign }
 }
 
 fn Cell.mark(self) -> Text {
@@ -139,4 +141,16 @@ pub fn Plan.draw(self, spacing: Length) -> Text {
      XX middle of a bar that still fails   ?? no bar reaches   ## no floor
 
     """
+}
+
+fn caution(verb: Str, deepest: i32, allowed: Depth) -> Text {
+  if min(deepest.ceil_div(10), max_mark) * 10 <= allowed { return "" }
+  "The marks are rounded up. Don't {verb} deeper than the {units.millimeters(allowed)} allowed.\n"
+}
+
+// A mark is in whole millimeters, so it can be over an allowed depth that isn't.
+pub fn Plan.cautions(self, depths: Depths) -> Text {
+  grind = @cells.map(cell => cell.grind).max() else 0
+  fill = @cells.map(cell => cell.fill).max() else 0
+  caution("grind", grind, depths.grind) + caution("fill", fill, depths.fill)
 }

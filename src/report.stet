@@ -126,7 +126,8 @@ pub fn full(scanned: Floor, repair: Repair, request: Request) -> Text {
 
   unreached = layout.unreached_points(scanned, request.standard.reach)
   plan = Plan(scanned, repair, request.standard, unreached, request.cell_size)
-  var text = "{heading(scanned, request)}\n{plan.draw(request.spacing)}\n"
+  var text = "{heading(scanned, request)}\n{plan.draw(request.spacing)}"
+  text.add("{plan.cautions(request.depths)}\n")
   (grouped, totals) = parallel.both_complete(
     () => patches.group(scanned, repair, request.standard.reach),
     () => repair_summary(scanned, repair, request),
