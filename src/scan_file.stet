@@ -350,6 +350,8 @@ pub fn Parser.finish(take self) -> Floor {
   var heights = take @heights
   heights.truncate(@rows * @columns)
   outline = PointSet { words_per_row: point_set.words_for(@columns), words: take @outline }
+
+  // allow(slow-guard): it looks at a word or two of each row, once for each scan.
   Floor { rows: @rows, columns: @columns, heights, outline }
 }
 
