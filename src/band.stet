@@ -301,8 +301,6 @@ pub simd fn Stretch.lanes_in(self, set: PointSet) -> List<u16> {
   } else {
     across = @band.direction.column_step
     for step in 0..@size() {
-      invariant @has_lanes(set, found, step)
-
       found[step] = u16.wrap(set.bits_at(row + step, column + step * across))
     }
   }

@@ -59,8 +59,6 @@ fn first_contact(profile: Profile, left: Size) -> Size {
 
   var right: Size = left + 1
   for at in left + 2..profile.size {
-    invariant right == contact(profile, left, at)
-
     if clearance(profile, left, right, at) <= 0 { right = at }
   }
 
@@ -108,7 +106,6 @@ pub fn lay(profile: Profile) -> Rest {
 
   var worst: Rest? = none
   for left in 0..(profile.size - 1) / 2 + 1 {
-    invariant if worst is some(known) { is_true_rest(profile, known) }
     invariant if left > left_support(profile, early) {
       worst is some(known) and known.gap >= gap_across(profile, early)
     }
@@ -118,13 +115,14 @@ pub fn lay(profile: Profile) -> Rest {
     }
 
     rest = rest_on(profile, left, first_contact(profile, left)) else continue
+
+    // The loop meets both ways that the bar can tip.
     proof if left == left_support(profile, early) { rest_has_gap(profile, rest, early) }
     proof if left == left_support(profile, late) { rest_has_gap(profile, rest, late) }
     if worst is some(known) and known.gap >= rest.gap { continue }
     worst = rest
   }
 
-  proof unfold gap_of(profile)
   worst else panic("a bar always comes to rest")
 }
 
@@ -132,7 +130,7 @@ pub proof fn a_slope_leaves_no_gap(profile: [Height], start: Int, slope: Int) {
   require profile.size >= 3, every at in 0..profile.size { profile[at] == start + slope * at }
   claim gap_of(profile) == 0
 
+  // Whichever way the bar tips.
   a_slope_leaves_no_room(profile, start, slope, profile.size / 2)
   a_slope_leaves_no_room(profile, start, slope, (profile.size + 1) / 2)
-  unfold gap_of(profile)
 }

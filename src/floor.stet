@@ -17,7 +17,6 @@ pub table Direction | label: Str   | row_step: Int | column_step: Int {
 pub fn Floor.has_floor_at(self, row: Int, column: Int) -> Bool {
   claim result == @outline.contains(row, column)
 
-  proof @outline.stays_on_grid(@rows, @columns, row, column)
   0 <= row < @rows and 0 <= column < @columns and @outline.has(row, column)
 }
 

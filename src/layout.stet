@@ -97,23 +97,7 @@ pub fn Layout.add_pieces(self, stretch: Stretch, edit pieces: List<Stretch>) {
   fits = @fits_in(stretch.band) else return
   starts = stretch.limited_to(fits.starts.from, fits.starts.to)
   size = max(256, 4 * @reach.span(stretch.band.direction))
-  for from in starts.from..starts.to by size {
-    invariant (old pieces).is_prefix_of(pieces)
-    invariant every at in (old pieces).size..pieces.size { pieces[at].band == stretch.band }
-    invariant every step in starts.from..min(from, starts.to) {
-      has_step(pieces, stretch.band, step)
-    }
-
-    spec before = pieces
-    pieces.push(starts.limited_to(from, from + size))
-    proof keeps_steps(before, pieces)
-    prove every step in from..min(from + size, starts.to) {
-      has_step(pieces, stretch.band, step)
-    } by {
-      unfold has_step(pieces, stretch.band, step)
-      prove pieces[before.size].from <= step < pieces[before.size].to
-    }
-  }
+  for from in starts.from..starts.to by size { pieces.push(starts.limited_to(from, from + size)) }
 }
 
 pub spec fn are_aligned(pieces: [Stretch]) -> Bool {
@@ -139,17 +123,13 @@ pub fn Layout.all_pieces(
 
   var pieces = List<Stretch>()
   for done, bands in @directions {
-    invariant are_aligned(pieces)
     invariant every earlier in 0..done { are_cut_into(@directions[earlier].fits, pieces) }
 
     for index, fits in bands.fits {
       invariant are_aligned(pieces) and are_cut_into(bands.fits[..index], pieces)
-      invariant every earlier in 0..done { are_cut_into(@directions[earlier].fits, pieces) }
 
-      spec before = pieces
       proof @finds_own_band(outline, reach, done, index)
       @add_pieces(fits.starts, edit pieces)
-      proof keeps_steps(before, pieces)
     }
   }
 

@@ -253,7 +253,6 @@ simd fn Share.add_run(
   }
 
   var next_gap = strip.count_lanes(run.lanes[..inside.from - middles.from])
-  proof strip.counts_first_steps(run.lanes, inside.from - middles.from, inside.from - middles.from)
   for step in inside.from..inside.to {
     invariant next_gap == lanes_before_step(run.lanes, step - middles.from)
     invariant if (old self).is_from(repair, floor) { @is_from(repair, floor) }
@@ -306,7 +305,6 @@ simd fn Share.add_work(edit self, row: Int, owners: Owners, scanned: Floor, repa
   columns = scanned.columns
   for left in 0..columns by width {
     invariant if (old self).has_no_failures() { @has_no_failures() }
-    invariant @patches.size == old @patches.size
     invariant @filler(scanned, repaired) - (old self).filler(scanned, repaired)
       == fill_between(scanned, repaired, row * columns, row * columns + min(left, columns))
 
@@ -315,7 +313,6 @@ simd fn Share.add_work(edit self, row: Int, owners: Owners, scanned: Floor, repa
     in_row = u16.max_value() >> max(left + width - columns, 0)
     changed = masks.bitmask_x16(k => before[k] != after[k]) & in_row
     spec (first, count) = (row * columns + left, min(columns - left, width))
-    prove every k in 0..width { has_lane(in_row, k) == (k < count) }
     prove every k in 0..width {
       has_lane(changed, k) == (k < count and before[k] != after[k])
     }
@@ -338,8 +335,6 @@ simd fn Share.add_work(edit self, row: Int, owners: Owners, scanned: Floor, repa
 
     spec so_far = @filler(scanned, repaired)
     each_lane(changed, (_, lane) => {
-      invariant if (old self).has_no_failures() { @has_no_failures() }
-      invariant @patches.size == old @patches.size
       invariant @filler(scanned, repaired) - so_far
         == fill_between(scanned, repaired, first, first + min(lane, count))
 
@@ -378,7 +373,6 @@ fn share_out(
 
   owners = Owners { top, bottom, columns, nearest }
   for row in top..bottom {
-    invariant share.patches.size == slice.walks.size and share.has_no_failures()
     invariant share.filler(scanned, repair.floor) == fill_in_rows(scanned, repair.floor, top, row)
 
     share.add_work(row, owners, scanned, repair.floor)
@@ -524,7 +518,6 @@ pub fn group(scanned: Floor, repair: Repair, reach: Reach) -> List<Patch> {
 
   var patches = starts.walks.map(start => Patch.at(start))
   for at, slice in slices {
-    invariant are_from(patches, repair, scanned)
     invariant filler_of(patches)
         + shares[..at].sum(share => far_filler(share.far_work, scanned, repair.floor))
       == fill_in_rows(scanned, repair.floor, 0, min(at * slice_rows, scanned.rows))

@@ -89,7 +89,6 @@ pub proof fn Position.is_on_grid(
     (@row + steps * @direction.row_step, @column + steps * @direction.column_step)
   claim outline.contains(row, column), 0 <= row < rows, 0 <= column < columns
 
-  unfold @fits(outline, reach)
   outline.stays_on_grid(rows, columns, row, column)
 }
 
@@ -102,10 +101,7 @@ pub proof fn Position.has_no_gap(self, floor: Floor, reach: Reach, plane: Plane)
   prove every steps in 0..reach.span(@direction) + 1 {
     @height(floor, steps) == start + slope * steps
   } by {
-    (row, column) = (@row + steps * @direction.row_step, @column + steps * @direction.column_step)
     @is_on_grid(floor.outline, floor.rows, floor.columns, reach, steps)
-    prove floor.has_floor_at(row, column)
-    prove @height(floor, steps) == plane.level + row * plane.down + column * plane.across
   }
 
   bar.a_slope_leaves_no_gap(@profile(floor, reach), start, slope)
@@ -144,7 +140,6 @@ pub fn Placement.profile(self, floor: Floor, reach: Reach) -> Profile? {
   claim (result is not none) == @position().fits(floor.outline, reach)
   claim if result is some(profile) { profile == @position().profile(floor, reach) }
 
-  proof unfold @position().fits(floor.outline, reach)
   var heights = List<Height>()
   for steps in 0..reach.span(@direction) + 1 {
     invariant floor.outline.has_line(

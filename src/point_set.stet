@@ -68,9 +68,7 @@ pub inline fn PointSet.remove(edit self, row: Size, column: Size) {
 
 // The 64 bits from this point on, with zeros for any that are above or below the grid.
 pub inline fn PointSet.bits_at(self, row: Int, column: Int) -> u64 {
-  claim every k in 0..64 { has_bit(result, k) == @has_bit(@bit_of(row, column) + k) } by {
-    joins_bits(@words, row * @words_per_row + (column >> 6), column, k)
-  }
+  claim every k in 0..64 { has_bit(result, k) == @has_bit(@bit_of(row, column) + k) }
 
   word = row * @words_per_row + (column >> 6)
   joined(@words.get(word) else 0, @words.get(word + 1) else 0, column)
@@ -147,9 +145,6 @@ simd fn PointSet.look_ahead(self, stride: Int, size: Size, quantifier: Quantifie
 
   var words = copy @words, ahead = List.filled(@words.size, u64(0)), seen = 1
   while seen < size {
-    invariant words.size == @words.size and 1 <= seen <= max(size, 1)
-    invariant if quantifier is :all { has_starts(words, @words, stride, seen) }
-
     steps = min(seen, size - seen)
     spec before = words
     shift(words, steps * stride, edit ahead)

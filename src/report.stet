@@ -156,7 +156,6 @@ fn failure_line(word: Str, failure: Failure, floor: Floor, standard: ProofOnly<S
 pub fn failure_list(scanned: Floor, repair: Repair, standard: Standard) -> Text {
   proved require repair.is_true(scanned, standard)
 
-  proof unfold repair.is_true(scanned, standard)
   var text = ""
   for failure in repair.check.failures(scanned) {
     text.add(failure_line("fails", failure, scanned, proof_only(standard)))

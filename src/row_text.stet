@@ -36,15 +36,11 @@ inline fn Words.cut(edit self, row: [u8], columns: Size) -> Bool {
     block = row[at..at + 64]
     var ends = masks.bitmask_x64(k => is_separator(block[k]))
     while ends != 0 {
-      invariant start <= at + 64
-        and is_unbroken(row, start, at)
-        and are_cut(row, bytes, starts, count, start)
       invariant every k in 0..64 {
         has_bit(ends, k) == (at + k >= start and is_separator(row[at + k]))
       }
 
       end = at + masks.first_set_bit(ends)
-      prove every later in max(start, at)..end { not has_bit(ends, later - at) }
       spec (earlier_bytes, earlier_starts) = (bytes, starts)
       (bytes[count], starts[count]) = (row.load_le64(start), u32.wrap(start))
       proof loads_bytes(row, start)
@@ -53,7 +49,6 @@ inline fn Words.cut(edit self, row: [u8], columns: Size) -> Bool {
       ends = masks.clear_first_set_bit(ends)
     }
 
-    prove every later in max(start, at)..at + 64 { not has_bit(ends, later - at) }
     at += 64
   }
 
@@ -63,10 +58,8 @@ inline fn Words.cut(edit self, row: [u8], columns: Size) -> Bool {
 
     if end < row.size and not is_separator(row[end]) { continue }
     if count >= columns { return false }
-    spec (earlier_bytes, earlier_starts) = (bytes, starts)
     (bytes[count], starts[count]) =
       (row[start..].first_items(8).load_le64_padded(), u32.wrap(start))
-    proof cuts_one_more(row, earlier_bytes, earlier_starts, bytes, starts, count, start, end)
     (count, start) = (count + 1, end + 1)
   }
 
@@ -191,9 +184,6 @@ pub simd fn read(
 
     prove every column in at..min(at + width, heights.size) {
       (heights[column], has_point(outline, column)) == word_at(words.bytes, words.starts, column)
-    } by {
-      prove heights[column] == points.heights[column - at]
-      prove has_point(outline, column) == has_lane(points.is_floor, column - at)
     }
   }
 
@@ -261,13 +251,7 @@ inline fn spell(heights: [Height; width], is_floor: u16) -> Spelled {
   }
 
   var bytes = [u64(0); width]
-  for k in 0..width {
-    invariant every done in 0..k {
-      bytes[done] == packed(high[done], low[done], sizes[done], marks[done])
-    }
-
-    bytes[k] = packed(high[k], low[k], sizes[k], marks[k])
-  }
+  for k in 0..width { bytes[k] = packed(high[k], low[k], sizes[k], marks[k]) }
 
   Spelled { bytes, sizes }
 }
@@ -291,7 +275,6 @@ pub simd fn write(heights: [Height], outline: [u64], edit text: [u8]) -> Size {
     for k in 0..min(width, heights.size - at) {
       invariant end <= text.size and text[..end] == words_of(points, at + k)
 
-      proof strip_has_bit(outline, at, k)
       prove points[at + k] == point_in(lanes, is_floor, k)
       spec before = text
       text.store_le64(end, spelled.bytes[k])

@@ -127,14 +127,7 @@ pub proof fn line_has_word(points: [Height?], at: Int) {
     end == line.size
   }
 
-  words_grow(points, at + 1, points.size)
   if at + 1 < points.size { words_grow(points, at + 2, points.size) }
-  prove words_of(points, at + 1) == words_of(points, at) + word_of(points[at]) + [' ']
-  prove every index in start..end { line[index] == word_of(points[at])[index - start] } by {
-    prove words_of(points, points.size)[index] == words_of(points, at + 1)[index]
-  }
-
-  prove words_of(points, points.size)[end] == words_of(points, at + 1)[end]
 }
 
 // It has the same grid and outline, and the same height wherever there's floor.
@@ -167,8 +160,6 @@ pub proof fn line_is_plain(points: [Height?]) {
   claim line[0] is '0'..='9' | '-' | 'x' and line[line.size - 1] is '0'..='9' | '-' | 'x'
 
   words_are_plain(points, points.size)
-  line_has_word(points, 0)
-  line_has_word(points, points.size - 1)
 }
 
 // They're the saved text's lines from `first` on. An empty one comes after its last line ending.
@@ -190,11 +181,8 @@ pub proof fn text_has_lines(floor: Floor, first: Int) {
   claim are_lines(lines, floor, first) and first + lines.size == floor.rows + 1
 
   if first < floor.rows {
-    (line, rest) = (line_of(row_of(floor, first)), text_of_rows(floor, first + 1, floor.rows))
     text_has_lines(floor, first + 1)
     rows_join(floor, first, first + 1, floor.rows)
     line_is_plain(row_of(floor, first))
-    prove text_of_rows(floor, first, floor.rows) == line + ['\n'] + rest
-    parts_join(line, '\n', rest)
   }
 }

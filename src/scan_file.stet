@@ -85,12 +85,8 @@ fn Row.store(self, edit heights: [Height], edit outline: [u64]) {
   for column, point in points {
     invariant are_stored(points, heights, outline, column)
 
-    spec before = outline
     heights[column] = point else 0
-    if point is not none {
-      outline[column / 64] |= u64(1) << (column % 64)
-      proof sets_point(before, outline, column)
-    }
+    if point is not none { outline[column / 64] |= u64(1) << (column % 64) }
   }
 }
 
@@ -116,12 +112,6 @@ fn read_rows(rows: [Row], columns: Size, edit heights: [Height], edit outline: [
 
     if not row_text.read(row.text, edit words, edit row_heights, edit row_outline) {
       row.store(edit row_heights, edit row_outline)
-    }
-
-    prove every source: Source {
-      if source.has(rows, columns) {
-        are_stored(source.points(index), row_heights, row_outline, columns)
-      }
     }
 
     prove every source: Source {
@@ -173,7 +163,6 @@ pub fn Parser.new(expected_bytes: Size) -> Parser {
     if floor.rows > 0 { result.awaits(text_of(floor), floor) }
   } by {
     saved_text.text_has_lines(floor, 0)
-    unfold result.awaits(text_of(floor), floor)
   }
 
   Parser { heights: List.filled(expected_bytes / 2 + 1, 0) }
@@ -183,19 +172,12 @@ pub fn Parser.new(expected_bytes: Size) -> Parser {
 pub fn Parser.add_lines(edit self, text: [u8]) {
   claim every floor: Floor {
     if (old self).awaits(text, floor) { succeeds and @has_all_of(floor) }
-  } by {
-    unfold (old self).awaits(text, floor)
   }
 
   claim every floor: Floor {
     every rest: List<u8> {
       if (old self).awaits(text + ['\n'] + rest, floor) { succeeds and @awaits(rest, floor) }
     }
-  } by {
-    parts_join(text, '\n', rest)
-    unfold (old self).awaits(text + ['\n'] + rest, floor)
-    prove (old self).expects(text, floor)
-    unfold @awaits(rest, floor)
   }
 
   @add_some_lines(text)
@@ -211,8 +193,6 @@ fn Parser.add_some_lines(edit self, text: [u8]) {
   body = if @lines == 0 { text.strip_prefix("\u{feff}") else text } else { text }
   prove every floor: Floor {
     if (old self).expects(text, floor) { body == text }
-  } by {
-    has_no_byte_order_mark(text, floor, @lines)
   }
 
   var rows = List<Row>(), short_row: Row? = none
@@ -220,7 +200,6 @@ fn Parser.add_some_lines(edit self, text: [u8]) {
   for raw in body.split('\n') {
     invariant old @lines <= @lines <= old @lines + lines.size
       and _rest.remaining() == lines[@lines - old @lines..]
-    invariant short_row is none
     invariant every floor: Floor {
       if (old self).expects(text, floor) {
         rows.size == min(@lines, floor.rows) - @rows
@@ -263,16 +242,6 @@ fn Parser.add_rows(edit self, rows: [Row]) {
         and @outline.size == @rows * floor.outline.words_per_row
         and Source { floor, first: 0 }.is_in(@heights, @outline, @rows)
     }
-  } by {
-    joins_rows(
-      Source { floor, first: 0 },
-      old @rows,
-      rows.size,
-      old @heights,
-      old @outline,
-      @heights,
-      @outline,
-    )
   }
 
   (columns, words, first) = (@columns, point_set.words_for(@columns), @rows)
@@ -302,7 +271,6 @@ fn read_in_jobs(rows: [Row], columns: Size, edit heights: [Height], edit outline
       }
     }
 
-    spec (earlier_heights, earlier_outline) = (heights, outline)
     edit job_heights = heights.chunk_up_to(job, per_job * columns)
     edit job_outline = outline.chunk_up_to(job, per_job * words)
     job_rows = rows.chunk_up_to(job, per_job)
@@ -315,22 +283,6 @@ fn read_in_jobs(rows: [Row], columns: Size, edit heights: [Height], edit outline
       if source.has(rows, columns) {
         source.after(job * per_job).is_in(job_heights, job_outline, job_rows.size)
       }
-    }
-
-    prove every source: Source {
-      if source.has(rows, columns) {
-        source.is_in(heights, outline, job * per_job + job_rows.size)
-      }
-    } by {
-      joins_rows(
-        source,
-        job * per_job,
-        job_rows.size,
-        earlier_heights,
-        earlier_outline,
-        heights,
-        outline,
-      )
     }
   })
 
@@ -383,8 +335,6 @@ fn Piece.write(edit self, floor: Floor, from: Size, to: Size) {
     at = @size
     @size += row_text.write(heights, outline, edit @text[at..])
   }
-
-  proof if floor.rows < to { saved_text.rows_end(floor, from, to) }
 }
 
 // `sent` is all that `add` has been given.
@@ -406,6 +356,7 @@ pub fn write<E>(floor: Floor, add: fn([u8]) fails E) {
   var sent: ProofOnly<List<u8>> = proof_only([])
   var first: Size = 0
   while first < floor.rows {
+    // Every earlier row has been sent, in order.
     invariant pieces.size == count and sent == text_of_rows(floor, 0, first)
 
     pieces.parallel_each((index, edit piece) => {

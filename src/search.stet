@@ -109,8 +109,6 @@ fn Tiling.make_moves(edit self, edit heights: [Height], task: Task) {
   (per_row, columns, size) = (@per_row, task.scanned.columns, @side * task.scanned.columns)
   edit tiles = @tiles[..]
   parallel.each_index(tiles.size / per_row, row => {
-    invariant all_within(tiles, task.depths), task.depths.allows_all(task.scanned.heights, heights)
-
     edit rows = heights.chunk_up_to(row, size)
     scanned = task.scanned.heights.chunk_up_to(row, size)
     for edit tile in tiles.chunk(row, per_row) { tile.make_moves(edit rows, scanned, columns) }
@@ -143,7 +141,6 @@ pub fn search(task: Task, layout: Layout, first_runs: [Run], side: Size) -> List
   var fewest = failure_count(runs), idle_rounds = 0
   while idle_rounds < patience {
     invariant all_within(tiling.tiles, task.depths)
-    invariant task.depths.allows_all(task.scanned.heights, floor.heights)
 
     tiling.deal(runs, floor, reach)
     outcome = tiling.plan_moves(Round { task, floor, runs, max_error })

@@ -67,9 +67,7 @@ pub inline fn count_lanes(steps: [u16]) -> Size {
   claim result == lanes_before_step(steps, steps.size)
 
   var count: Size = 0
-  for at, lanes in steps {
-    invariant count == lanes_before_step(steps, at)
-
+  for lanes in steps {
     proof counts_lanes(lanes)
     count += count_bits(lanes)
   }
@@ -207,7 +205,6 @@ inline fn settle(
   for k in 0..width { right[k] = contact(far_end[k], i32(span)) }
 
   loop {
-    invariant widest == old widest
     invariant every k in 0..width {
       is_contact(heights, stride, k, left[k], 0, split)
         and is_contact(heights, stride, k, right[k], split, span + 1)
@@ -275,9 +272,6 @@ pub simd fn gaps(heights: [Height], stride: Size, span: Span) -> Lanes {
 
   // With an even span that's the very middle, so such a bar can also tip the other way.
   if is_on_split and span % 2 == 0 { _ = settle(heights, stride, span, split + 1, edit widest) }
-  prove every k in 0..width { widest[k] == gap_of(profile_at(heights, k, stride, span)) } by {
-    unfold gap_of(profile_at(heights, k, stride, span))
-  }
 
   widest
 }

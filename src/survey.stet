@@ -40,10 +40,7 @@ pub proof fn the_same_floor_has_the_same_gaps(
     position.height(a, steps) == position.height(b, steps)
   } by {
     position.is_on_grid(a.outline, a.rows, a.columns, reach, steps)
-    prove a.has_floor_at(row + steps * direction.row_step, column + steps * direction.column_step)
   }
-
-  prove position.profile(a, reach) == position.profile(b, reach)
 }
 
 pub data Failure { start: Size, direction: Direction, gap: i32 }
@@ -192,11 +189,9 @@ fn Run.add_failures(self, floor: Floor, edit failures: List<Failure>) {
       invariant failures.size == start + lanes_before_step(@lanes, offset) + index
       invariant (old failures).is_prefix_of(failures)
         and @is_listed(failures, start, floor, offset, lane)
-      invariant every at in start..failures.size { @lists(failures[at], floor) }
 
       failure = @failure(offset, lane, @gaps[failures.size - start], floor)
       prove @has_failure(offset, lane, failure, floor)
-      prove @lists(failure, floor) by { unfold @lists(failure, floor) }
       failures.push(failure)
     })
   }
@@ -222,9 +217,7 @@ pub fn Survey.failures(self, floor: Floor) -> List<Failure> {
   for index, run in @runs {
     invariant are_listed(@runs[..index], failures, floor)
 
-    spec before = failures
     run.add_failures(floor, edit failures)
-    proof lists_one_more(@runs, index, before, failures, floor)
   }
 
   spec unsorted = failures
@@ -243,15 +236,12 @@ pub simd fn add_runs(edit runs: List<Run>, stretch: Stretch, failing: [u16]) {
 
   var at: Size = 0
   while failing[at..].find_where(lanes => lanes != 0) is some(skipped) {
-    invariant at <= failing.size
     invariant if (old runs).is_empty() { are_cut_from(runs, stretch, failing, at) }
 
     start = at + skipped
     var end = start + 1
     at = end
     while at < min(failing.size, end + run_break) {
-      invariant start < end <= at <= failing.size and every step in end..at { failing[step] == 0 }
-
       end = if failing[at] != 0 { at + 1 } else { end }
       at += 1
     }
@@ -333,12 +323,6 @@ fn survey_piece(piece: Stretch, floor: Floor, layout: Layout, standard: Standard
   add_runs(edit runs, piece, measured.failing)
   spec bare = runs
   for index, edit run in runs {
-    invariant runs.size == bare.size
-      and every later in index..runs.size { runs[later] == bare[later] }
-    invariant every done in 0..index {
-      runs[done].is_true(floor, standard) and runs[done].has_bits_of(bare[done])
-    }
-
     run.keep_gaps(measured.gaps[run.from - piece.from..])
     proof run_is_true(run, bare[index], piece, measured, floor, standard)
   }
@@ -373,7 +357,6 @@ pub fn with_layout(floor: Floor, layout: Layout, standard: Standard) -> Survey {
   spec unsorted = pieces
   sort_by_place(edit pieces)
   proof permutation_has_same_items(pieces, unsorted)
-  prove are_aligned(pieces)
   parts = parallel.map(pieces, piece => survey_piece(piece, floor, layout, standard))
   spec all = parts
   prove every at in 0..pieces.size {

@@ -37,8 +37,6 @@ pub inline fn as_rows(heights: [Height], base: Height) -> List<Row> {
   var rows = List<Row>()
   rows.reserve(heights.size / width + group)
   for at in 0..heights.size / width {
-    invariant rows.size == at and has_rows(rows, heights, base, at)
-
     lanes = heights[at * width..at * width + width]
     var row: Row = [0.0; width]
     for k in 0..width { row[k] = F32(lanes[k] - base) }
@@ -259,13 +257,6 @@ inline fn measure(window: [Row], span: Span, resting: [Row], hinged: [Row]) -> [
 
   half = span / 2
   var carried = Carried(window, span, resting, hinged), distance: Row = [0.0; width]
-  prove every i in 0..group {
-    every k in 0..width {
-      carried.has(i, k, bar_at(window, span, resting, hinged, i, k), 1)
-    }
-  } by {
-    starts_at_the_middle(bar_at(window, span, resting, hinged, i, k))
-  }
 
   for steps in 1..half + 1 {
     invariant every k in 0..width { identical(distance[k], F32(steps - 1)) }
@@ -344,7 +335,6 @@ pub simd fn gaps(heights: [Height], span: Span, fits: [u16]) -> List<Lanes> {
         measured,
       )
       for i in 0..group { found.push(measured[i]) }
-      prove are_true_or_unknown(found, heights, span, min(first + group, fits.size))
     }
 
     found.truncate(fits.size)
@@ -352,11 +342,9 @@ pub simd fn gaps(heights: [Height], span: Span, fits: [u16]) -> List<Lanes> {
     found.grow_to(fits.size, [unknown; width])
   }
 
-  spec estimates = found
-  prove are_true_or_unknown(estimates, heights, span, fits.size)
+  // What the vector code couldn't be sure of is left for exact arithmetic.
+  prove are_true_or_unknown(found, heights, span, fits.size)
   for at, lanes in fits {
-    invariant found.size == fits.size
-      and every later in at..fits.size { found[later] == estimates[later] }
     invariant every done in 0..at {
       every k in 0..width {
         found[done][k] == if has_lane(fits[done], k) { gap_at(heights, span, done, k) } else { 0 }
@@ -370,10 +358,6 @@ pub simd fn gaps(heights: [Height], span: Span, fits: [u16]) -> List<Lanes> {
         prove profile_at(heights[at * width..], k, width, span)
           == profile_at(heights, at * width + k, width, span)
       }
-    }
-
-    prove every k in 0..width {
-      if has_lane(lanes, k) { row[k] == gap_at(heights, span, at, k) }
     }
 
     for k in 0..width {

@@ -277,12 +277,6 @@ pub simd fn Tile.make_moves(edit self, edit heights: [Height], scanned: [Height]
 
   moves = @moves.take()
   for index, Move { strip, offsets } in moves {
-    invariant every depths: Depths {
-      if are_within(moves, depths) and depths.allows_all(scanned, old heights) {
-        depths.allows_all(scanned, heights)
-      }
-    }
-
     ahead = moves[min(index + 24, moves.size - 1)].strip
     heights.prefetch(Int(ahead.row) * columns + @area.left + ahead.column)
     scanned.prefetch(Int(ahead.row) * columns + @area.left + ahead.column)

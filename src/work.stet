@@ -109,9 +109,6 @@ pub simd fn between(scanned: Floor, repaired: Floor) -> Work {
   var ground = 0, filled = 0, ground_total = 0, filled_total = 0
   var deepest_grind: i32 = 0, deepest_fill: i32 = 0
   for point, height in scanned.heights {
-    invariant deepest_fill >= 0 and is_deepest(deepest_fill, scanned, repaired, point)
-    invariant deepest_grind >= 0 and is_deepest(deepest_grind, repaired, scanned, point)
-
     (grind, fill) =
       (max(height - repaired.heights[point], 0), max(repaired.heights[point] - height, 0))
     (ground, filled) = (ground + Int(grind > 0), filled + Int(fill > 0))

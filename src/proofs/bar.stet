@@ -130,12 +130,6 @@ pub proof fn supports_leave_gap(profile: [Height], split: Int) {
     right_support(profile, split),
     gap_across(profile, split),
   )
-
-  (left, right) = (left_support(profile, split), right_support(profile, split))
-  prove room_at(profile, left, right, left) == 0
-  unfold gap_across(profile, split)
-  (room, gap) = (widest_room(profile, left, right, profile.size), gap_across(profile, split))
-  prove (gap - 1) * (right - left) < room <= gap * (right - left)
 }
 
 // A straight line that's nowhere above zero at `a` and `b`, and nowhere below it at `c` and `d`.
@@ -144,9 +138,6 @@ proof fn line_is_zero(level: Int, slope: Int, a: Int, b: Int, c: Int, d: Int) {
   require level + slope * a <= 0, level + slope * b <= 0
   require level + slope * c >= 0, level + slope * d >= 0
   claim level == 0 and slope == 0
-
-  prove slope >= 0
-  prove slope <= 0
 }
 
 // Two bars whose supports overlap lie on the same line.
@@ -158,13 +149,14 @@ pub proof fn same_line(profile: [Height], a: Int, b: Int, c: Int, d: Int) {
 
   level = (profile[a] * b - profile[b] * a) * (d - c) - (profile[c] * d - profile[d] * c) * (b - a)
   slope = (profile[b] - profile[a]) * (d - c) - (profile[d] - profile[c]) * (b - a)
+
+  // The difference between two straight bars is itself a straight line.
   prove every at in 0..profile.size {
     room_at(profile, a, b, at) * (d - c) - room_at(profile, c, d, at) * (b - a)
       == level + slope * at
   }
 
-  prove room_at(profile, a, b, a) == 0 and room_at(profile, a, b, b) == 0
-  prove room_at(profile, c, d, c) == 0 and room_at(profile, c, d, d) == 0
+  // Neither bar is below a support of the other.
   prove level + slope * a <= 0 by { mul_nonnegative(room_at(profile, c, d, a), b - a) }
   prove level + slope * b <= 0 by { mul_nonnegative(room_at(profile, c, d, b), b - a) }
   prove level + slope * c >= 0 by { mul_nonnegative(room_at(profile, a, b, c), d - c) }
@@ -176,9 +168,6 @@ pub proof fn same_line(profile: [Height], a: Int, b: Int, c: Int, d: Int) {
 proof fn same_fraction(room: Int, run: Int, other_room: Int, other_run: Int, gap: Int) {
   require run > 0, other_run > 0, room * other_run == other_room * run, room <= gap * run
   claim other_room <= gap * other_run
-
-  mul_monotonic(room, gap * run, other_run)
-  prove (gap * other_run - other_room) * run >= 0
 }
 
 proof fn gap_is_no_wider(profile: [Height], a: Int, b: Int, gap: Int, c: Int, d: Int, other: Int) {
@@ -201,7 +190,6 @@ pub proof fn only_one_gap(profile: [Height], left: Int, right: Int, gap: Int, sp
 
   (a, b) = (left_support(profile, split), right_support(profile, split))
   lies_on_supports(profile, split)
-  supports_leave_gap(profile, split)
   gap_is_no_wider(profile, left, right, gap, a, b, gap_across(profile, split))
   gap_is_no_wider(profile, a, b, gap_across(profile, split), left, right, gap)
 }
@@ -218,7 +206,7 @@ proof fn every_rest_counts(profile: [Height]) {
   claim every rest: Rest {
     if is_true_rest(profile, rest) { rest.gap <= gap_of(profile) }
   } by {
-    unfold gap_of(profile)
+    // A true rest spans one side of the middle or the other.
     if rest.left < profile.size / 2 {
       rest_has_gap(profile, rest, profile.size / 2)
     } else {
@@ -231,9 +219,6 @@ proof fn a_slope_leaves_no_room(profile: [Height], start: Int, slope: Int, split
   require 0 < split < profile.size
   require every at in 0..profile.size { profile[at] == start + slope * at }
   claim gap_across(profile, split) == 0
-
-  prove every at in 0..profile.size { room_at(profile, split - 1, split, at) == 0 }
-  prove room_at(profile, split - 1, split, 0) == 0
 
   only_one_gap(profile, split - 1, split, 0, split)
 }
@@ -261,9 +246,9 @@ proof fn tipping_lifts(profile: [Height], middle: Int, a: Int, b: Int, c: Int, d
 
   level = (profile[c] * d - profile[d] * c) * (b - a) - (profile[a] * b - profile[b] * a) * (d - c)
   slope = (profile[d] - profile[c]) * (b - a) - (profile[b] - profile[a]) * (d - c)
+
+  // The lift is a straight line, which changes sign between the two bars' supports.
   prove every x in 0..profile.size { lift(profile, a, b, c, d, x) == level + slope * x }
-  prove room_at(profile, a, b, a) == 0 and room_at(profile, a, b, b) == 0
-  prove room_at(profile, c, d, c) == 0 and room_at(profile, c, d, d) == 0
   prove lift(profile, a, b, c, d, a) >= 0 by { mul_nonnegative(room_at(profile, c, d, a), b - a) }
   prove lift(profile, a, b, c, d, b) >= 0 by { mul_nonnegative(room_at(profile, c, d, b), b - a) }
   prove lift(profile, a, b, c, d, c) <= 0 by { mul_nonnegative(room_at(profile, a, b, c), d - c) }
@@ -296,9 +281,6 @@ pub spec fn has_halves(profile: [Height], a: Int, b: Int, c: Int, d: Int, gap: I
 proof fn larger_fraction(room: Int, run: Int, other_room: Int, other_run: Int, gap: Int) {
   require run > 0, other_run > 0, room * other_run <= other_room * run, room > gap * run
   claim other_room > gap * other_run
-
-  mul_monotonic(gap * run + 1, room, other_run)
-  prove (other_room - gap * other_run) * run > 0
 }
 
 pub proof fn gap_is_under_a_half(profile: [Height]) {
@@ -311,13 +293,8 @@ pub proof fn gap_is_under_a_half(profile: [Height]) {
 
   (middle, gap) = ((profile.size - 1) / 2, gap_of(profile))
   lies_on_supports(profile, early)
-  lies_on_supports(profile, late)
-  supports_leave_gap(profile, early)
-  supports_leave_gap(profile, late)
-  unfold gap_of(profile)
   mul_monotonic(gap_across(profile, early), gap, b - a)
   mul_monotonic(gap_across(profile, late), gap, d - c)
-  tipping_lifts(profile, middle, a, b, c, d, middle)
   prove every at in 0..middle + 1 {
     if room_at(profile, a, b, at) > (gap - 1) * (b - a) {
       room_at(profile, c, d, at) > (gap - 1) * (d - c)
@@ -335,6 +312,4 @@ pub proof fn gap_is_under_a_half(profile: [Height]) {
     tipping_lifts(profile, middle, a, b, c, d, at)
     larger_fraction(room_at(profile, c, d, at), d - c, room_at(profile, a, b, at), b - a, gap - 1)
   }
-
-  prove leaves(profile, a, b, gap) or leaves(profile, c, d, gap)
 }

@@ -61,7 +61,6 @@ proof fn starts_are_fits(
     == position.fits(outline, reach)
 
   Position { row, column, direction } = position
-  unfold position.fits(outline, reach)
   starts.starts_a_line(
     outline,
     area.bottom,
@@ -87,7 +86,6 @@ proof fn fit_is_counted(
 
   position.is_on_grid(outline, area.bottom, area.right, reach, 0)
   starts_are_fits(position, starts, outline, area, reach)
-  starts.has_no_bit(starts.bit_of(position.row, position.column))
 }
 
 proof fn band_has_every_fit(band: Band, outline: PointSet, area: Area, reach: Reach) {
@@ -138,7 +136,6 @@ proof fn lanes_are_fits(
         == stretch.band.position(stretch.from + offset, lane).fits(outline, reach)
     }
   } by {
-    prove -width < stretch.band.position(stretch.from + offset, 0).column < area.right
     starts_are_fits(
       stretch.band.position(stretch.from + offset, lane),
       starts,
@@ -152,19 +149,6 @@ proof fn lanes_are_fits(
 spec fn has_step(pieces: [Stretch], band: Band, step: Int) -> Bool {
   opaque
   any piece in pieces { piece.band == band and piece.from <= step < piece.to }
-}
-
-proof fn keeps_steps(before: [Stretch], pieces: [Stretch]) {
-  require before.is_prefix_of(pieces)
-  claim every band: Band {
-    every step: Int {
-      if has_step(before, band, step) { has_step(pieces, band, step) }
-    }
-  } by {
-    unfold has_step(before, band, step)
-    unfold has_step(pieces, band, step)
-    prove every at in 0..before.size { pieces[at] == before[at] }
-  }
 }
 
 spec fn are_cut_into(bands: [Fits], pieces: [Stretch]) -> Bool {
@@ -183,9 +167,6 @@ proof fn Layout.finds_own_band(self, outline: PointSet, reach: Reach, direction:
   claim if @fits_in(fits.starts.band) returns found {
     found is some(same) and same.starts == fits.starts
   }
-
-  unfold @is_for(outline, reach)
-  prove @directions[direction].are_for(outline, reach, Direction.all[direction])
 }
 
 proof fn Layout.pieces_have(
@@ -199,12 +180,7 @@ proof fn Layout.pieces_have(
   require every bands in @directions { are_cut_into(bands.fits, pieces) }
   claim any piece in pieces { piece.has(position) }
 
-  unfold @is_for(outline, reach)
   bands = @directions[Int(position.direction)]
-  prove bands.are_for(outline, reach, position.direction)
   fits = bands.fits[(line_of(position) - bands.first_line()) / width]
-  prove fits.starts.band.has(position)
   prove fits.starts.has(position)
-  prove has_step(pieces, fits.starts.band, step_of(position))
-  unfold has_step(pieces, fits.starts.band, step_of(position))
 }

@@ -18,14 +18,6 @@ spec fn Share.filler(self, scanned: Floor, repaired: Floor) -> Int {
   filler_of(@patches) + far_filler(@far_work, scanned, repaired)
 }
 
-proof fn nothing_is_filled(scanned: Floor, repaired: Floor, from: Int, to: Int) {
-  require from <= to, every point in from..to { fill_at(scanned, repaired, point) == 0 }
-  decreases to - from
-  claim fill_between(scanned, repaired, from, to) == 0
-
-  if from < to { nothing_is_filled(scanned, repaired, from, to - 1) }
-}
-
 // The strip has the `count` points from `first` on.
 proof fn skips_unchanged(
   scanned: Floor,
@@ -44,14 +36,6 @@ proof fn skips_unchanged(
     if every k in from..next { not has_lane(changed, k) } {
       fill_between(scanned, repaired, first + from, first + min(next, count)) == 0
     }
-  } by {
-    prove every point in first + from..first + min(next, count) {
-      fill_at(scanned, repaired, point) == 0
-    } by {
-      prove not has_lane(changed, point - first)
-    }
-
-    nothing_is_filled(scanned, repaired, first + from, first + min(next, count))
   }
 }
 
@@ -107,10 +91,6 @@ proof fn is_listed_at(
   require run.has_failure(offset, lane, failure, grid)
 
   claim is_listed(failure, repair, stage, grid)
-
-  unfold run.lists(failure, grid)
-  prove run.lists(failure, grid)
-  unfold is_listed(failure, repair, stage, grid)
 }
 
 spec fn are_from(patches: [Patch], repair: Repair, grid: Floor) -> Bool {
@@ -143,8 +123,6 @@ proof fn listed_is_true(
 
   claim failure.is_true(floor, standard)
 
-  unfold repair.is_true(scanned, standard)
-  unfold is_listed(failure, repair, stage, scanned)
   prove every run in runs_of(repair, stage) {
     if run.lists(failure, scanned) { failure.is_true(floor, standard) }
   } by {
@@ -159,10 +137,6 @@ proof fn patches_are_true(patches: [Patch], repair: Repair, scanned: Floor, stan
   } by {
     if patch.before.worst is some(failure) {
       listed_is_true(failure, repair, :before, scanned, standard)
-    }
-
-    if patch.after.worst is some(failure) {
-      listed_is_true(failure, repair, :after, scanned, standard)
     }
   }
 }

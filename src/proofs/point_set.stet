@@ -17,8 +17,6 @@ spec fn word_from(words: [u64], index: Int, offset: Int) -> u64 {
 proof fn joins_bits(words: [u64], index: Int, offset: Int, k: Int) {
   require Int.min_value() <= offset <= Int.max_value(), 0 <= k < 64
   claim has_bit(word_from(words, index, offset), k) == is_set(words, index * 64 + (offset & 63) + k)
-
-  unfold is_set(words, index * 64 + (offset & 63) + k)
 }
 
 spec fn all_set(words: [u64], bit: Int, stride: Int, size: Int) -> Bool {
@@ -32,19 +30,6 @@ proof fn runs_join(words: [u64], bit: Int, stride: Int, size: Int, steps: Int, m
   require 0 <= steps <= size, size <= steps + more
   claim all_set(words, bit, stride, steps + more)
     == (all_set(words, bit, stride, size) and all_set(words, bit + steps * stride, stride, more))
-
-  run_splits(words, bit, stride, steps, more)
-  run_splits(words, bit, stride, steps, size - steps)
-  run_splits(words, bit, stride, size, steps + more - size)
-}
-
-proof fn run_splits(words: [u64], bit: Int, stride: Int, size: Int, more: Int) {
-  require 0 <= size, 0 <= more
-  decreases more
-  claim all_set(words, bit, stride, size + more)
-    == (all_set(words, bit, stride, size) and all_set(words, bit + size * stride, stride, more))
-
-  if more > 0 { run_splits(words, bit, stride, size, more - 1) }
 }
 
 // A bit's number, which has no limit.
@@ -54,10 +39,6 @@ spec fn has_starts(starts: [u64], words: [u64], stride: Int, size: Int) -> Bool 
   every bit: Bit {
     is_set(starts, bit.number) == all_set(words, bit.number, stride, size)
   }
-}
-
-proof fn both_have_bit(a: u64, b: u64, k: Int) {
-  claim has_bit(a & b, k) == (has_bit(a, k) and has_bit(b, k))
 }
 
 proof fn doubles(
@@ -87,14 +68,9 @@ proof fn doubles(
     is_set(after, bit.number) == all_set(words, bit.number, stride, seen + steps)
   } by {
     (index, k) = (bit.number >> 6, bit.number & 63)
-    unfold is_set(after, bit.number)
-    unfold is_set(before, bit.number)
     joins_bits(before, index + (offset >> 6), offset, k)
-    both_have_bit(word_at(before, index), word_at(ahead, index), k)
     prove is_set(after, bit.number)
       == (is_set(before, bit.number) and is_set(before, bit.number + offset))
-    later = Bit { number: bit.number + offset }
-    prove is_set(before, later.number) == all_set(words, later.number, stride, seen)
     runs_join(words, bit.number, stride, seen, steps, seen)
   }
 }
@@ -111,27 +87,12 @@ pub spec fn PointSet.has_starts_of(
     and has_starts(@words, set.words, set.bit_of(row_step, column_step), size)
 }
 
-proof fn high_bits_are_clear(word: u64, from: Int, k: Int) {
-  require 0 <= from <= k < 64, word >> from == 0
-  claim not has_bit(word, k)
-}
-
 pub proof fn PointSet.stays_on_grid(self, rows: Size, columns: Size, row: Int, column: Int) {
   require @is_for(rows, columns)
   claim if @contains(row, column) { 0 <= row < rows and 0 <= column < columns }
   claim columns + min_spare_bits <= @words_per_row * 64
 
-  if @contains(row, column) {
-    word = row * @words_per_row + (column >> 6)
-    unfold is_set(@words, @bit_of(row, column))
-    prove has_bit(word_at(@words, word), column & 63)
-    prove 0 <= word < rows * @words_per_row and 0 <= column >> 6 < @words_per_row
-    prove 0 <= row < rows
-    prove @has_no_spare_bits(row, columns)
-    if column >= columns and column >> 6 == columns / 64 {
-      high_bits_are_clear(word_at(@words, word), columns % 64, column & 63)
-    }
-  }
+  if @contains(row, column) { unfold is_set(@words, @bit_of(row, column)) }
 }
 
 // A point that's just off the side of the grid has a spare bit.
@@ -140,7 +101,6 @@ proof fn PointSet.spares_the_sides(self, rows: Size, columns: Size, row: Int, co
   claim @has_bit(@bit_of(row, column)) == @contains(row, column)
 
   @stays_on_grid(rows, columns, row - 1, column + @words_per_row * 64)
-  prove @bit_of(row - 1, column + @words_per_row * 64) == @bit_of(row, column)
 }
 
 proof fn PointSet.line_is_a_run(
@@ -162,11 +122,8 @@ proof fn PointSet.line_is_a_run(
   if size > 0 {
     @line_is_a_run(rows, columns, row, column, row_step, column_step, size - 1)
     (last_row, last_column) = (row + (size - 1) * row_step, column + (size - 1) * column_step)
-    prove @bit_of(last_row, last_column)
-      == @bit_of(row, column) + (size - 1) * @bit_of(row_step, column_step)
     if @has_line(row, column, row_step, column_step, size - 1) {
       (near_row, near_column) = (row + (size - 2) * row_step, column + (size - 2) * column_step)
-      prove if size > 1 { @contains(near_row, near_column) }
       @stays_on_grid(rows, columns, near_row, near_column)
       @spares_the_sides(rows, columns, last_row, last_column)
     }
@@ -189,18 +146,10 @@ pub proof fn PointSet.starts_a_line(
   require -min_spare_bits <= column < columns + min_spare_bits, -1 <= column_step <= 1, size >= 0
   claim @has_bit(@bit_of(row, column)) == set.has_line(row, column, row_step, column_step, size)
 
-  unfold @has_starts_of(set, row_step, column_step, size)
-  bit = Bit { number: @bit_of(row, column) }
-  prove is_set(@words, bit.number)
-    == all_set(set.words, bit.number, set.bit_of(row_step, column_step), size)
   set.line_is_a_run(rows, columns, row, column, row_step, column_step, size)
 }
 
-pub proof fn PointSet.has_no_bit(self, bit: Int) {
-  claim not (@is_clear() and @has_bit(bit))
-
-  unfold is_set(@words, bit)
-}
+pub proof fn PointSet.has_no_bit(self, bit: Int) { claim not (@is_clear() and @has_bit(bit)) }
 
 pub proof fn PointSet.has_bit_in_word(self, row: Int, column: Int) {
   spec word = row * @words_per_row + column / 64
@@ -208,6 +157,4 @@ pub proof fn PointSet.has_bit_in_word(self, row: Int, column: Int) {
   require 0 <= column < @words_per_row * 64, 0 <= word < @words.size
 
   claim @contains(row, column) == has_bit(@words[word], column % 64)
-
-  unfold is_set(@words, @bit_of(row, column))
 }

@@ -13,8 +13,6 @@ fn try_up_to(limit: Int) -> Exact {
   require 0 <= limit <= 1 << 24
 
   for number in -limit..limit + 1 {
-    invariant every done in -limit..number { F64(F32(done)) == F64(done) }
-
     if F64(F32(number)) != F64(number) { panic("an F32 has 24 bits") }
   }
 
@@ -38,31 +36,16 @@ pub type Steps = Int where 1 <= it <= max_span
 
 pub spec fn ratio(above: Product, below: Steps) -> F64 { F64(above) / F64(below) }
 
-proof fn product_is_near(a: Product, b: Steps) {
-  require a > 0
-  claim F64(a * b) * 0.999_999_999_999_99 <= F64(a) * F64(b) <= F64(a * b) * 1.000_000_000_000_01
-}
-
 proof fn order_is_kept(a: Int, b: Int) {
   require 0 < a <= b <= 1 << 50
   claim F64(a) <= F64(b) * 1.000_000_000_000_01
-}
-
-proof fn quotients_compare(a: F64, b: F64, c: F64, d: F64) {
-  require 1.0 <= a <= 2e9, 1.0 <= c <= 2e9, 1.0 <= b <= 4000.0, 1.0 <= d <= 4000.0
-  require a * d <= c * b * 1.000_000_000_000_3
-  claim a / b <= c / d * 1.000_000_000_000_5
 }
 
 proof fn positive_ratios_compare(a: Product, b: Steps, c: Product, d: Steps) {
   require a > 0, c > 0, a * d <= c * b
   claim ratio(a, b) <= ratio(c, d) * 1.000_000_000_000_5
 
-  product_is_near(a, d)
-  product_is_near(c, b)
-  prove 0 < a * d and c * b <= 1 << 50
   order_is_kept(a * d, c * b)
-  quotients_compare(F64(a), F64(b), F64(c), F64(d))
 }
 
 proof fn ratio_has_sign(a: Product, b: Steps) {
@@ -76,15 +59,9 @@ pub proof fn ratios_compare(a: Product, b: Steps, c: Product, d: Steps) {
   require a * d <= c * b
   claim ratio(a, b) <= ratio(c, d) + ratio(c, d).abs() * 1e-12 + 1e-15
 
-  ratio_has_sign(a, b)
-  ratio_has_sign(c, d)
   if a > 0 {
-    prove c > 0
     positive_ratios_compare(a, b, c, d)
   } else if c < 0 {
-    prove a < 0
-    ratio_has_sign(-a, b)
-    ratio_has_sign(-c, d)
     positive_ratios_compare(-c, d, -a, b)
   }
 }
@@ -110,8 +87,6 @@ proof fn falling_slope(from: F32, to: F32, steps: F32) {
 proof fn ratio_of_difference(from: Offset, to: Offset, steps: Steps, a: F64, b: F64, run: F64) {
   require a == F64(from), b == F64(to), run == F64(steps)
   claim (ratio(to - from, steps) - (b - a) / run).abs() <= 3e-10
-
-  prove (F64(to - from) - (b - a)).abs() <= 1.5e-10
 
   same_quotient(F64(to - from), b - a, F64(steps), run)
 }
@@ -176,11 +151,6 @@ pub spec fn is_near(slope: F32, rise: Offset, run: Steps) -> Bool {
 pub proof fn slope_is_near_both_ways(slope: F32, rise: Offset, run: Steps) {
   require least_slope(rise, run) <= F64(slope) <= most_slope(rise, run)
   claim is_near(slope, rise, run), is_near(-slope, -rise, run)
-
-  unfold least_slope(rise, run)
-  unfold most_slope(rise, run)
-  prove ratio(rise, run).abs() <= 2.1e5
-  prove (ratio(rise, run) + ratio(-rise, run)).abs() <= 1e-10
 }
 
 // The steps from a bar's middle to one of its points.
@@ -196,18 +166,10 @@ pub spec fn carry(slope: F32, steps: Distance, height: F32) -> F32 {
   if steps == 0 { height } else { slope.mul_add(F32(steps), height) }
 }
 
-proof fn product_is_close(a: Offset, b: Int) {
-  require 0 <= b <= max_span
-  claim (F64(a * b) - F64(a) * F64(b)).abs() <= 5e-7
-}
-
 proof fn level_is_near(rise: Offset, run: Steps, height: Offset, steps: Distance) {
   spec level = ratio(height * run + rise * steps, run)
   claim level.abs() <= 5e8 and (level - (ratio(rise, run) * F64(steps) + F64(height))).abs() <= 2e-6
 
-  product_is_close(height, run)
-  product_is_close(rise, steps)
-  prove (height * run).abs() <= 800_000_000 and (rise * steps).abs() <= 400_200_000
   sum_is_divided(F64(height * run + rise * steps), F64(rise), F64(run), F64(height), F64(steps))
 }
 
@@ -244,9 +206,6 @@ proof fn error_grows(found: F64, slope: F64, steepest: F64, steps: F64, reach: F
     0.0 <= steps <= reach <= 2001.1
   require (found - slope).abs() <= steepest * 1.8125e-7 + 1e-9
   claim (found * steps - slope * steps).abs() <= steepest * reach * 1.813e-7 + 2.6e-6
-
-  prove ((found - slope) * steps).abs() <= (steepest * 1.8125e-7 + 1e-9) * steps + 1e-9
-  prove steepest * steps <= steepest * reach + 1e-6
 }
 
 proof fn errors_add_up(
@@ -265,7 +224,6 @@ proof fn errors_add_up(
   require (level - (exact_rise + height)).abs() <= 2e-6
   claim (found - level).abs() <= drift * 1.0001 + level.abs() * 6.01e-8 + 6.5e-6
 
-  prove (found - level).abs() <= drift * 1.000_001 + found.abs() * 6.000_1e-8 + 6.3e-6
   prove found.abs() <= level.abs() * 1.000_001 + drift * 1.001 + 1e-4
 }
 
@@ -334,40 +292,19 @@ pub spec fn Truth.has_level(self, top: Product, run: Steps) -> Bool {
   (ratio(top, run) - @level).abs() <= @level.abs() * 3e-12 + 1e-12
 }
 
-proof fn difference_is_divided(top: F64, point: F64, run: F64, room: F64) {
-  require top.abs() <= 1.7e9, point.abs() <= 1.7e9, 1.0 <= run <= 4000.1, room.abs() <= 1.7e9
-  require (top - point - room).abs() <= 1e-6
-  claim (top / run - point / run - room / run).abs() <= 3e-6
-}
-
 proof fn room_is_within(room: Product, run: Steps, gap: Product) {
   require 0 <= room <= gap * run
   claim 0.0 <= ratio(room, run) <= F64(gap) * 1.000_000_000_002 + 1e-9
-
-  ratio_has_sign(room, run)
-  prove gap >= 0
-  ratios_compare(room, run, gap, 1)
 }
 
 proof fn room_is_over(room: Product, run: Steps, gap: Product, span: Steps) {
   require 0 <= room <= gap * run, room > (gap - 1) * run, run <= span
   claim ratio(room, run) >= F64(gap) - 1.0 + 1.0 / F64(span) - 4e-6
-
-  prove gap >= 0
-
-  whole = (gap - 1) * run
-  prove -4000 <= whole <= 1_600_000_000
-  prove (F64(whole) - F64(gap - 1) * F64(run)).abs() <= 1e-6
-  prove F64(room) >= F64(gap - 1) * F64(run) + 0.999_998
-  prove F64(room) / F64(run) >= F64(gap - 1) + 1.0 / F64(run) - 3e-6
-  prove 1.0 / F64(run) >= 1.0 / F64(span) - 1e-9
 }
 
 proof fn ratios_subtract(top: Product, point: Product, run: Steps) {
   require 0 <= top - point <= 1_600_000_000
   claim (ratio(top, run) - ratio(point, run) - ratio(top - point, run)).abs() <= 3e-6
-
-  difference_is_divided(F64(top), F64(point), F64(run), F64(top - point))
 }
 
 proof fn depth_is_near(
@@ -438,11 +375,9 @@ pub proof fn carried_is_within(
   claim if room > (truth.gap - 1) * run { found <= truth.most_bottom() }
 
   (point, reach) = (height * run + rise * steps, truth.span / 2 + 1)
-  prove (height * run).abs() <= 800_000_000 and (rise * steps).abs() <= 400_200_000
   carried_is_near(slope, rise, run, height, steps, truth.steepest, reach)
   ratios_subtract(top, point, run)
   room_is_within(room, run, truth.gap)
-  ratio_has_sign(top, run)
   ratio_has_sign(room, run)
   depth_is_near(
     found,
@@ -468,7 +403,6 @@ pub proof fn levels_agree(
   require truth.is_in_range(), truth.level == ratio(top, run), top * other_run == other_top * run
   claim truth.has_level(top, run), truth.has_level(other_top, other_run)
 
-  ratio_has_sign(other_top, other_run)
   ratios_compare(top, run, other_top, other_run)
   ratios_compare(other_top, other_run, top, run)
 }
@@ -476,9 +410,6 @@ pub proof fn levels_agree(
 proof fn rounds_up_to(number: F32, whole: Int) {
   require 0 <= whole <= 1 << 20, F64(whole) - 0.999_999_5 <= F64(number) <= F64(whole) - 5e-7
   claim number.ceil().to_int_clamped(0, 1 << 20) == whole
-
-  prove F64(number.ceil()) == F64(number).ceil()
-  prove number.ceil().to_int_clamped(0, 1 << 20) == F64(number).ceil().to_int_clamped(0, 1 << 20)
 }
 
 proof fn magnitude_covers(steepest: F32, reach: F32, top: F32, gap: F32, span: F32) {

@@ -42,14 +42,13 @@ fn try_point(point: Height?) {
 
   word = if point is some(height) { "{height}" } else { "x" }
   (bytes, size) = spelling_of(point)
-  prove word.bytes == word_of(point) by { unfold word_of(point) }
+  prove word.bytes == word_of(point)
   is_good = size == word.size + 1
     and word.size < 8
     and reading_of(bytes, size - 1) == (point else 0, point is not none)
     and byte_of(bytes, word.size) == ' '
     and every k in 0..word.size { byte_of(bytes, k) == word[k] }
   if not is_good { panic("a point was misspelled") }
-  proof unfold is_right(point)
 }
 
 type Tried { from: Height, to: Height }
@@ -57,11 +56,7 @@ type Tried { from: Height, to: Height }
 
 fn try_heights(from: Height, to: Height) -> Tried {
   try_point(none)
-  for height in from..to + 1 {
-    invariant every done in from..height { is_right(Height(done)) }
-
-    try_point(Height(height))
-  }
+  for height in from..to + 1 { try_point(Height(height)) }
 
   Tried { from, to }
 }
@@ -87,27 +82,10 @@ spec fn point_in(heights: [Height; width], is_floor: u16, k: masks.Lane16) -> He
   if has_lane(is_floor, k) { heights[k] } else { none }
 }
 
-proof fn strip_has_bit(outline: [u64], at: Size, k: masks.Lane16) {
-  require at % width == 0, at / 64 < outline.size
-  claim (at + k) / 64 == at / 64
-  claim has_lane(u16.wrap(outline[at / 64] >> (at % 64)), k)
-    == has_bit(outline[at / 64], (at + k) % 64)
-
-  prove at % 64 == at / width % 4 * width
-  prove (at + k) % 64 == at % 64 + k
-}
-
 proof fn adds_word(before: [u8], text: [u8], end: Int, point: Height?, bytes: u64, size: u32) {
   require is_spelled(point, bytes, size), 0 <= end, end + 8 <= text.size, before.size == text.size
   require text[..end] == before[..end], every k in 0..8 { text[end + k] == byte_of(bytes, k) }
   claim text[..end + size] == before[..end] + word_of(point) + [' ']
-
-  prove every at in end..end + size - 1 { text[at] == word_of(point)[at - end] } by {
-    prove text[end + (at - end)] == byte_of(bytes, at - end)
-  }
-
-  prove text[end..end + size - 1] == word_of(point)
-  prove text[end + word_of(point).size] == ' '
 }
 
 proof fn later_bytes_are_ignored(a: u64, b: u64, size: u32) {
@@ -125,7 +103,6 @@ proof fn word_is_read(bytes: u64, point: Height?) {
   claim reading_of(bytes, u32(word_of(point).size)) == (point else 0, point is not none)
 
   every_point_is_right(point)
-  unfold is_right(point)
   later_bytes_are_ignored(bytes, spelling_of(point).0, u32(word_of(point).size))
 }
 
@@ -186,8 +163,6 @@ proof fn cuts_one_more(
   require starts[count] == start, start <= end, is_unbroken(row, start, end)
   require end == row.size or is_separator(row[end]), has_bytes_at(bytes[count], row, start)
   claim are_cut(row, bytes, starts, count + 1, end + 1)
-
-  unfold is_word(row, bytes[count], start, end)
 }
 
 spec fn word_at(bytes: [u64], starts: [u32], at: Int) -> (Height, Bool) {
@@ -212,21 +187,12 @@ spec fn are_read(
     and every at in count..outline.size * 64 { not has_point(outline, at) }
 }
 
-proof fn sets_lanes(word: u64, lanes: u16, from: Int, k: Int) {
-  require 0 <= from <= 48, 0 <= k < 64
-  claim has_bit(word | (u64(lanes) << from), k)
-    == (has_bit(word, k) or (from <= k < from + width and has_lane(lanes, k - from)))
-}
-
 proof fn sets_strip(before: [u64], outline: [u64], at: Size, lanes: u16) {
   require at % width == 0, at / 64 < before.size
   require outline == before.with_item_at(at / 64, before[at / 64] | (u64(lanes) <<% (at % 64)))
   claim every column in 0..outline.size * 64 {
     has_point(outline, column)
       == (has_point(before, column) or (at <= column < at + width and has_lane(lanes, column - at)))
-  } by {
-    prove at % 64 == at / width % 4 * width
-    sets_lanes(before[at / 64], lanes, at % 64, column % 64)
   }
 }
 
@@ -245,8 +211,6 @@ proof fn words_start_in_place(row: [u8], bytes: [u64], starts: [u32], points: [H
   if at > 0 {
     words_start_in_place(row, bytes, starts, points, at - 1)
     saved_text.line_has_word(points, at - 1)
-    prove is_word(row, bytes[at - 1], starts[at - 1], starts[at] - 1)
-    unfold is_word(row, bytes[at - 1], starts[at - 1], starts[at] - 1)
   }
 }
 
@@ -256,10 +220,7 @@ proof fn words_are_points(row: [u8], bytes: [u64], starts: [u32], points: [Heigh
     word_at(bytes, starts, at) == (points[at] else 0, points[at] is not none)
   } by {
     words_start_in_place(row, bytes, starts, points, at)
-    words_start_in_place(row, bytes, starts, points, at + 1)
     saved_text.line_has_word(points, at)
-    prove is_word(row, bytes[at], starts[at], starts[at + 1] - 1)
-    unfold is_word(row, bytes[at], starts[at], starts[at + 1] - 1)
     word_is_read(bytes[at], points[at])
   }
 }

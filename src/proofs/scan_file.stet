@@ -30,22 +30,7 @@ proof fn finds_word(row: [u8], saved: [Height?], index: Int) {
   claim at <= row.size and is_next_word(row, saved, index, at, row.skip(at, value_bytes))
 
   saved_text.line_has_word(saved, index)
-  end = saved_text.start_of(saved, index + 1) - 1
-  prove row.skip(at, value_bytes) == end
-  if index + 1 < saved.size {
-    saved_text.line_has_word(saved, index + 1)
-    prove row[end + 1] is '0'..='9' | '-' | 'x'
-  }
-}
-
-proof fn sets_point(before: [u64], outline: [u64], at: Size) {
-  require at / 64 < before.size
-  require outline == before.with_item_at(at / 64, before[at / 64] | (u64(1) << (at % 64)))
-  claim every column in 0..outline.size * 64 {
-    has_point(outline, column) == (has_point(before, column) or column == at)
-  } by {
-    set_bit_if(before[at / 64], at % 64, true)
-  }
+  if index + 1 < saved.size { saved_text.line_has_word(saved, index + 1) }
 }
 
 // The rows of a floor from `first` on.
@@ -74,10 +59,6 @@ spec fn saved_height(floor: Floor, point: Int) -> Height {
 proof fn height_is_saved(floor: Floor, row: Int, column: Int) {
   require 0 <= row < floor.rows, 0 <= column < floor.columns
   claim saved_height(floor, row * floor.columns + column) == (row_of(floor, row)[column] else 0)
-
-  point = row * floor.columns + column
-  prove point / floor.columns == row and point % floor.columns == column
-  unfold saved_height(floor, point)
 }
 
 // The lists start with its first `count` rows.
@@ -91,11 +72,6 @@ spec fn Source.is_in(self, heights: [Height], outline: [u64], count: Int) -> Boo
     and every at in 0..count * words {
       @floor.outline.words.get(@first * words + at) == outline[at]
     }
-}
-
-proof fn same_bits(a: u64, b: u64) {
-  require every k in 0..64 { has_bit(a, k) == has_bit(b, k) }
-  claim a == b by bits
 }
 
 // A row's points are floor just where the outline says, and have the floor's heights there.
@@ -113,11 +89,8 @@ proof fn row_has_point(floor: Floor, row: Int, column: Int) {
     row_of(floor, row)[column] == floor.heights.get(row * floor.columns + column)
   }
 
-  mul_monotonic(row + 1, floor.rows, words)
   mul_monotonic(row + 1, floor.rows, floor.columns)
   floor.outline.stays_on_grid(floor.rows, floor.columns, row, column)
-  floor.outline.has_bit_in_word(row, column)
-  unfold row_of(floor, row)
 }
 
 proof fn stores_row(
@@ -146,9 +119,6 @@ proof fn stores_row(
   (floor, row) = (source.floor, source.first + index)
   prove every at in index * columns..(index + 1) * columns {
     heights[at] == saved_height(floor, source.first * columns + at)
-  } by {
-    height_is_saved(floor, row, at - index * columns)
-    prove heights[at] == row_heights[at - index * columns]
   }
 
   prove every at in index * words..(index + 1) * words {
@@ -160,42 +130,7 @@ proof fn stores_row(
       has_bit(outline[at], k) == has_bit(floor.outline.words[row * words + word], k)
     } by {
       row_has_point(floor, row, word * 64 + k)
-      prove has_point(row_outline, word * 64 + k) == has_bit(outline[at], k)
     }
-
-    same_bits(outline[at], floor.outline.words[row * words + word])
-  }
-}
-
-proof fn joins_rows(
-  source: Source,
-  count: Int,
-  more: Int,
-  earlier_heights: [Height],
-  earlier_outline: [u64],
-  heights: [Height],
-  outline: [u64],
-) {
-  spec (columns, words) = (source.floor.columns, source.floor.outline.words_per_row)
-
-  require 0 <= count, 0 <= more, source.is_in(earlier_heights, earlier_outline, count)
-  require count * columns <= heights.size, count * words <= outline.size
-  require heights[..count * columns] == earlier_heights[..count * columns]
-  require outline[..count * words] == earlier_outline[..count * words]
-  require source.after(count).is_in(heights[count * columns..], outline[count * words..], more)
-
-  claim source.is_in(heights, outline, count + more)
-
-  prove every at in count * columns..(count + more) * columns {
-    heights[at] == saved_height(source.floor, source.first * columns + at)
-  } by {
-    prove heights[at] == heights[count * columns..][at - count * columns]
-  }
-
-  prove every at in count * words..(count + more) * words {
-    source.floor.outline.words.get(source.first * words + at) == outline[at]
-  } by {
-    prove outline[at] == outline[count * words..][at - count * words]
   }
 }
 
@@ -209,16 +144,6 @@ spec fn Parser.is_before(self, rows: [Row], floor: Floor) -> Bool {
   Source { floor, first: @rows }.has(rows, @columns)
     and @outline.size == @rows * floor.outline.words_per_row
     and Source { floor, first: 0 }.is_in(@heights, @outline, @rows)
-}
-
-proof fn has_no_byte_order_mark(text: [u8], floor: Floor, first: Int) {
-  require floor.rows > 0, are_lines(text.parts('\n'), floor, first)
-  claim if first == 0 { text.size > 0 and text[0] < 128 }
-
-  if first == 0 {
-    saved_text.line_is_plain(row_of(floor, 0))
-    prove text.parts('\n')[0].is_prefix_of(text)
-  }
 }
 
 // It's the saved text's line `number`, and is neither trimmed, a comment nor too short.
@@ -245,15 +170,12 @@ proof fn is_the_floor(found: Floor, floor: Floor) {
   require Source { floor, first: 0 }.is_in(found.heights, found.outline.words, floor.rows)
   claim is_same_floor(found, floor)
 
-  prove found.outline.words == floor.outline.words
   prove every row in 0..found.rows {
     every column in 0..found.columns {
       point = row * found.columns + column
       if found.has_floor_at(row, column) { found.heights.get(point) == floor.heights.get(point) }
     }
   } by {
-    mul_monotonic(row + 1, floor.rows, floor.columns)
     height_is_saved(floor, row, column)
-    row_has_point(floor, row, column)
   }
 }

@@ -128,8 +128,6 @@ proof fn rest_gives_gap(
   }
 
   prove every step in 0..span + 1 { bar.room_at(profile, a, b, step) <= 1_600_000_000 }
-  prove 0 <= line.score[k] - lowest <= 1_600_000_000
-  prove bar.lies_on(profile, a, b)
   prove bar.leaves(profile, a, b, gap)
 }
 
@@ -156,21 +154,10 @@ proof fn takes_first_lane(rest: u16, lanes: u16) {
   claim every k in lane + 1..next { not has_lane(lanes, k) }
   claim lanes_before(lanes, next) == lanes_before(lanes, lane) + 1
 
-  prove lane < next <= width and has_lane(rest, lane)
-  prove every k in 0..width {
-    has_lane(rest & (rest - 1), k) == (k != lane and has_lane(rest, k))
-  }
-
-  prove every k in 0..width {
-    if k < next { not has_lane(rest & (rest - 1), k) }
-  }
-
   skips_clear_lanes(lanes, lane + 1, next)
 }
 
-pub proof fn counts_lanes(lanes: u16) {
-  claim lanes.count_ones() == lanes_before(lanes, width) by { unfold lanes_before(lanes, width) 17 }
-}
+pub proof fn counts_lanes(lanes: u16) { claim lanes.count_ones() == lanes_before(lanes, width) }
 
 pub proof fn counts_first_steps(steps: [u16], size: Int, end: Int) {
   require 0 <= end <= size <= steps.size

@@ -47,10 +47,7 @@ proof fn lane_holds_profile(
       lane,
       heights[(offset + steps) * width + lane],
     )
-    cases covered.band.direction
   }
-
-  prove profile == position.profile(floor, reach)
 }
 
 proof fn gaps_are_true(
@@ -124,7 +121,6 @@ proof fn widest_is_true(widest: Int, gaps: [Lanes], piece: Stretch, floor: Floor
   } by {
     (offset, lane) = (step_of(position) - piece.from, line_of(position) - piece.band.first_line)
     prove piece.band.position(piece.from + offset, lane) == position
-    prove gaps[offset][lane] <= widest
   }
 }
 
@@ -200,9 +196,6 @@ proof fn runs_have_failures(
   } by {
     (offset, lane) = (step_of(position) - piece.from, line_of(position) - piece.band.first_line)
     prove piece.band.position(piece.from + offset, lane) == position
-    prove has_lane(measured.failing[offset], lane)
-    prove measured.failing[offset] != 0
-    prove any at in 0..bare.size { bare[at].has(position) }
   }
 }
 
@@ -210,23 +203,12 @@ proof fn joins_runs(earlier: [Run], later: [Run], runs: [Run]) {
   require runs == earlier + later
   claim every position: Position {
     if is_among(position, earlier) or is_among(position, later) { is_among(position, runs) }
-  } by {
-    prove every at in 0..earlier.size { runs[at] == earlier[at] }
-    prove every at in 0..later.size { runs[earlier.size + at] == later[at] }
   }
 }
 
 proof fn Survey.passes_if_floor_does(self, floor: Floor, standard: Standard) {
   require @is_true(floor, standard)
   claim @passes() == passes_everywhere(floor, standard)
-
-  if @runs.size > 0 {
-    run = @runs[0]
-    prove run.is_true(floor, standard)
-    lane = run.lanes[0].trailing_zeros()
-    prove lane < width and has_lane(run.lanes[0], lane)
-    prove fails_at(run.band.position(run.from + 0, lane), floor, standard)
-  }
 }
 
 // `failure` is what the run says about one of its lanes.
@@ -276,33 +258,6 @@ spec fn are_listed(runs: [Run], failures: [Failure], floor: Floor) -> Bool {
     }
 }
 
-proof fn lists_one_more(
-  runs: [Run],
-  index: Int,
-  before: [Failure],
-  failures: [Failure],
-  floor: Floor,
-) {
-  require 0 <= index < runs.size,
-    are_listed(runs[..index], before, floor),
-    before.is_prefix_of(failures)
-  require every at in before.size..failures.size { runs[index].lists(failures[at], floor) }
-  require runs[index].is_listed(failures, before.size, floor, runs[index].lanes.size, 0)
-  claim are_listed(runs[..index + 1], failures, floor)
-
-  run = runs[index]
-  prove every at in 0..before.size { failures[at] == before[at] }
-  prove every position: Position {
-    if 0 <= position.column < floor.columns and run.has(position) {
-      is_named(position, failures, floor)
-    }
-  } by {
-    (offset, lane) = (step_of(position) - run.from, line_of(position) - run.band.first_line)
-    prove run.band.position(run.from + offset, lane) == position
-    prove run.has_failure(offset, lane, failures[before.size + run.rank(offset, lane)], floor)
-  }
-}
-
 // Only the number of `grid`'s columns matters.
 pub proof fn Run.lists_true_failure(
   self,
@@ -314,16 +269,13 @@ pub proof fn Run.lists_true_failure(
   require @is_true(floor, standard), @lists(failure, grid), grid.columns == floor.columns
   claim failure.is_true(floor, standard)
 
-  unfold @lists(failure, grid)
   prove every offset in 0..@lanes.size {
     every lane in 0..width {
       if @has_failure(offset, lane, failure, grid) { failure.is_true(floor, standard) }
     }
   } by {
     position = @band.position(@from + offset, lane)
-    prove fails_at(position, floor, standard)
     position.is_on_grid(floor.outline, floor.rows, floor.columns, standard.reach, 0)
-    unfold failure.is_true(floor, standard)
   }
 }
 

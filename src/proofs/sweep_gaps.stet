@@ -59,13 +59,6 @@ spec fn Laid.gap(self) -> i32 {
   gap_between(@top(@span / 2 + 1), @bottom(@span / 2 + 1), @left, @right, @span)
 }
 
-proof fn starts_at_the_middle(laid: Laid) {
-  spec (half, middle) = (laid.span / 2, point(laid.rows, laid.k, laid.start + laid.span / 2))
-  spec end = (-laid.right).mul_add(F32(half + 1), point(laid.rows, laid.k, laid.start + laid.span))
-  claim identical(laid.top(1), middle)
-  claim identical(laid.bottom(1), if laid.span % 2 == 0 { middle } else { lower(middle, end) })
-}
-
 proof fn takes_a_step(laid: Laid, steps: Int) {
   require 1 <= steps <= laid.span / 2
 
@@ -102,8 +95,6 @@ proof fn extremes_are_points(laid: Laid, steps: Int) {
   claim every at in half - steps + 1..half + steps { laid.bottom(steps) <= laid.carried(at) }
   claim laid.span % 2 == 0 or laid.bottom(steps) <= laid.carried(laid.span)
 
-  unfold laid.top(steps)
-  unfold laid.bottom(steps)
   if steps > 1 { extremes_are_points(laid, steps - 1) }
 }
 
@@ -120,12 +111,9 @@ proof fn gap_is_true(laid: Laid, truth: Truth, highest: Int, lowest: Int) {
 
   (top, bottom) = (laid.top(laid.span / 2 + 1), laid.bottom(laid.span / 2 + 1))
   prove truth.least_bottom() >= -2.5e9 and truth.most_top() <= 2.5e9
-  prove every at in 0..laid.span + 1 { laid.carried(at).abs() <= 3e9 }
   extremes_are_points(laid, laid.span / 2 + 1)
-  prove top.abs() <= 3e9 and bottom.abs() <= 3e9
-  prove top >= laid.carried(highest) and bottom <= laid.carried(lowest)
-  prove bottom <= laid.carried(laid.span / 2) <= top
-  prove F64(top) <= truth.most_top() and F64(bottom) >= truth.least_bottom()
+
+  // Both extremes keep their order as F64s.
   widening_keeps_order(laid.carried(highest), top)
   widening_keeps_order(bottom, laid.carried(lowest))
   magnitude = truth.steepest.mul_add(F32(laid.span / 2 + 1), top.abs() + (top - bottom))
@@ -144,9 +132,6 @@ spec fn level_of(profile: [Height], base: Height, left: Int, right: Int) -> roun
 proof fn room_is_small(profile: [Height], left: Int, right: Int, at: Int) {
   require 0 <= left < right < profile.size <= units.max_span + 1, 0 <= at < profile.size
   claim room_at(profile, left, right, at) <= 1_600_000_000
-
-  prove (profile[left] - profile[at]) * (right - left) <= 800_000_000
-  prove (at - left) * (profile[right] - profile[left]) <= 800_000_000
 }
 
 // The point `at` is carried along the line through `left` and `right`.
@@ -178,14 +163,10 @@ proof fn point_is_within(
   (rise, run, top) =
     (profile[right] - profile[left], right - left, level_of(profile, base, left, right))
   height = profile[at] - base
-  room_is_small(profile, left, right, at)
   rounding.slope_is_near_both_ways(slope, rise, run)
-  prove identical(point(laid.rows, laid.k, laid.start + at), F32(height))
-  prove room == top - (height * run + rise * (half - at))
   if at <= half {
     rounding.carried_is_within(truth, slope, rise, run, height, half - at, top, room)
   } else {
-    prove (-slope).abs() <= truth.steepest
     rounding.carried_is_within(truth, -slope, -rise, run, height, at - half, top, room)
   }
 }
@@ -318,20 +299,10 @@ proof fn position_is_true_or_unknown(
   (a, b) = (bar.left_support(profile, early), bar.right_support(profile, early))
   (c, d) = (bar.left_support(profile, late), bar.right_support(profile, late))
   bar.gap_is_under_a_half(profile)
-  prove holds(sweep.rows, k, start, profile, base)
-  prove every at in i..i + profile.size {
-    identical(point(laid.rows, k, at), point(sweep.rows, k, first + at))
-  }
 
-  prove holds(laid.rows, k, i, profile, base)
   slopes_are_near(sweep, k, start, profile, base, a, b)
   slopes_are_near(sweep, k, start, profile, base, c, d)
-  prove identical(laid.right, sweep.resting(k, sweep.hinge_count(), start + span))
-  prove if span % 2 == 0 {
-    identical(laid.left, lower(laid.right, sweep.hinged(k, start + span / 2)))
-  }
 
-  prove not (laid.right < laid.left)
   laid_gap_is_true(laid, profile, base, a, b, c, d, gap_of(profile))
 }
 

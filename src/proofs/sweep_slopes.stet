@@ -210,7 +210,6 @@ proof fn rest_is_bounded(
 
   (rise, run, end) = (profile[right] - profile[left], right - left, start + sweep.span)
   (least, most) = (rounding.least_slope(rise, run), rounding.most_slope(rise, run))
-  prove -1e6 <= least <= most <= 1e6
   prove every hinge in start..end {
     every steps in 1..end - hinge + 1 {
       slope = F64(sweep.slope(k, hinge, steps))
@@ -220,9 +219,6 @@ proof fn rest_is_bounded(
     }
   } by {
     (from, to) = (hinge - start, hinge + steps - start)
-    prove room_at(profile, left, right, from) >= 0 and room_at(profile, left, right, to) >= 0
-    prove identical(point(sweep.rows, k, hinge), F32(profile[from] - base))
-    prove identical(point(sweep.rows, k, hinge + steps), F32(profile[to] - base))
     rounding.slope_keeps_order(profile[from] - base, profile[to] - base, steps, rise, run)
   }
 }
@@ -266,13 +262,10 @@ proof fn slopes_are_near(
   bounds = bounds_of(k, start, profile, left, right)
   rest_is_bounded(sweep, k, start, profile, base, left, right)
   resting_is_bounded(sweep, bounds, sweep.hinge_count())
-  prove start + half < sweep.hinge_count()
   if sweep.span % 2 == 0 and half < right {
     nearest = sweep.nearest((start + half) / group * group)
     steepest_is_bounded(sweep, bounds, start + half, nearest, half + 1)
     hinged = sweep.hinged(k, start + half)
-    prove F64(hinged) >= bounds.least and F64(resting) >= bounds.least
-    prove if left == half { F64(hinged) <= bounds.most } else { F64(resting) <= bounds.most }
     lower_is_bounded(resting, hinged, bounds.least, bounds.most)
   }
 }
