@@ -31,3 +31,5 @@
 - Each point stands for a square that's one spacing wide. Each patch's filler is rounded up by
   itself, so the patches can add up to slightly more than the total.
 - A mark on the plan shows only the deepest work in its square, and filling if there's a tie.
+- A mark is rounded up to a whole millimeter, so it can pass a limit such as `--grind 6.6`. A line
+  under the plan then gives the depth that's allowed.

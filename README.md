@@ -116,23 +116,47 @@ change an answer.
 
 ## What's proved and what's tested
 
-Proved, for every call that returns:
-- The plain check's bar has its middle between its supports, no point is above it, and its gap is the
-  widest space beneath it, rounded up. Heights on a straight line leave a gap of 0 at any slope.
-- The repaired floor has the scan's outline.
-- A repair's verdict is sufficient just when the survey of the scan finds a failure, and a survey of
-  the whole repaired floor finds none. That a survey finds every failure is only tested.
-- The total of filler adds up every raised point, and is rounded up to the next 0.01 L.
+The proofs are about every call that returns. Only for the plain check is it also proved that it
+never panics. The claims are beside the code, and their longer proofs are in `src/proofs/`.
 
-Checked on every call: the plain check finds a way for the bar to rest.
+Proved, with where each proof stops:
+- **The plain check.** The bar spans as many whole steps as fit under its length. Its middle is
+  between its supports, no point is above it, and its gap is the widest space beneath it, rounded
+  up. If it can rest in two ways, the wider gap counts.
+- **A flat floor passes,** at any slope, with any outline and with no tolerance.
+  - Its heights have to lie exactly on a plane. A slope that the scan had to round is only tested.
+- **No failure is missed, and none is made up.** A floor passes just when the plain check passes
+  wherever the bar fits, in all four directions. `--failures` lists every position that fails. Each
+  position that it or a patch names does fail, with the gap that `--at` finds. The widest gap is
+  right too. This takes in the vector code and its rounding.
+  - The counts of placements and of failures are only tested. So are the list's order, that nothing
+    is in it twice, and that a floor on which the bar fits nowhere is refused.
+- **No point is ground or filled deeper than allowed,** and the repaired floor keeps the scan's
+  outline. The deepest grinding and filling in the totals are right.
+  - The plan's marks, and the depths that a patch shows, are only tested.
+- **A repair is sufficient just when** the scan fails and the repaired floor passes the plain check
+  everywhere. That floor is the one that's reported and saved.
+  - That the search finds a repair is only tested, on ordinary humps, hollows and steps.
+- **The filler is enough.** The total adds up every raised point, and is rounded up to the next
+  0.01 L. The patches' filler adds up to the same, before each is rounded up.
+  - Which patch a point or a failure belongs to is only tested, as are a patch's bounds and its
+    choice of the worst failure. So is that nothing is raised where there's no floor.
+- **A saved repair reads back as the same floor,** with the same gaps. The text that's written is
+  each height in decimal, and a file that holds that text is read as that floor.
+  - The file mustn't change while it's read. Getting the text onto the disk is only tested, and so
+    is reading any other text: commas, comments and mistakes.
 
-Only tested:
-- No point is ground or filled deeper than allowed.
-- The vector code gives the plain check's gaps, and a survey misses no placement, so that a flat
-  sloping floor passes. Both are compared with a slow model, and the built program with a check in
-  Python, up to the longest bar and the greatest heights.
-- The bounds on the estimates' errors. The search, the patches and the reading and saving of scans are
-  each compared with a plain version, in `src/plain_*.tests`.
-- A balanced bar is tipped the worse way.
-- The search finds repairs for ordinary humps, hollows and steps.
-- The plan, the printed text and the exit codes.
+Two kinds of fact in those proofs come from the build, which tries every value: that an F32 holds
+each difference of two heights exactly, and how each height is spelled and read.
+
+Checked at run time: a new floor's outline fits its grid. So is each index and sum that the prover
+didn't settle, where a slip would stop the program.
+
+Also only tested:
+- The program ends, and doesn't panic. The built program is compared with a check in Python, and the
+  vector code with a slow model, up to the longest bar and the greatest heights.
+- The bounds on the errors of the search's estimates. No proof above relies on them. The search, the
+  patches and the reading and saving of scans are each compared with a plain version, in
+  `src/plain_*.tests`.
+- Reading the command line, the points that no bar reaches, the plan, turning answers into printed
+  text, and the exit codes.
