@@ -237,6 +237,11 @@ fn run(options: Options) -> u8 {
     (any read_floor returned scanned { floor == scanned }) and is_asked_for(standard, options)
   }
 
+  // Nothing is saved until the system has said that the output is another file.
+  claim before check_floor(_, _, asked) {
+    asked.repaired is none or last io.is_same_file returned false
+  }
+
   reach = Reach.of(options.bar, options.spacing)
     else fail refuse("--bar has to be from 2.83 to {units.max_span} times --spacing")
   if would_replace_scan(options) { fail refuse("--repaired names the scan itself") }

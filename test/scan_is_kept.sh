@@ -1,9 +1,32 @@
 #!/bin/sh
-# The scan is the only record of the floor as it is, so --repaired must never replace it.
+# The scan is the only record of the floor as it is, so --repaired must never replace it, however
+# either of them is named. Any other file may be replaced.
 set -eu
 
-echo '0 0 -42 0 0' > scan
-code=0
-"$PROGRAM" - --spacing 500 --repaired scan < scan > report 2> errors || code=$?
-test "$(cat scan)" = '0 0 -42 0 0'
-test "$code" = 2
+printf '# a dip\n0 0 -42 0 0\n' > original
+cp original scan
+ln -s scan link
+ln scan twin
+mkdir folder
+
+check() { "$PROGRAM" "$1" --spacing 500 --repaired "$output"; }
+
+for way in \
+  'check scan' 'check link' 'check twin' 'check /dev/stdin < scan' \
+  'check - < scan' 'check - < link' 'check - <> scan' '{ read -r title; check -; } < scan'
+do
+  for output in scan ./scan folder/../scan link twin copy; do
+    echo "$way, saved as $output"
+    cp original copy
+    code=0
+    eval "$way" > report 2> errors || code=$?
+    for name in scan link twin; do cmp original "$name"; done
+    if [ "$output" = copy ]; then
+      test "$code" = 1
+      "$PROGRAM" copy --spacing 500 > report
+    else
+      test "$code" = 2
+      test "$(cat errors)" = 'straightedge: --repaired names the scan itself'
+    fi
+  done
+done
