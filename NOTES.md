@@ -25,7 +25,8 @@
 - The search gives up after 100 rounds in which the failures don't fall by a twentieth. Its last
   attempt is still shown and saved, and may use much filler around a spot that it couldn't mend.
 - A repair never takes a point more than 10 m from zero, so that it can be read as a scan.
-- `--repaired` saves a passing floor unchanged, and refuses the path of the scan itself.
+- `--repaired` saves a passing floor unchanged. It refuses the scan's own file by any name, even if
+  that's given as `- < scan`. It can't tell where a pipe's text came from, as in `cat scan |`.
 - Patches are listed worst first. Each starts at the middle of a failing bar, and takes in the
   failures within about one and a half bars of it. Their bounds can overlap, but their work doesn't.
 - Each point stands for a square that's one spacing wide. Each patch's filler is rounded up by

@@ -132,10 +132,14 @@ fn save_repaired(floor: Floor, options: Options) {
   io.save_or_print(file.path(), add => scan_file.write(floor, add)) catch e { fail refuse("{e}") }
 }
 
-// The scan is the only record of the floor as it is, so it mustn't be saved over.
+fn is_regular_file(path: Path) -> Bool { io.stat(path) is some(stat) and stat.kind is :file }
+
+// The scan is the only record of the floor as it is, so it mustn't be saved over. Standard input
+// may be that file too. If it's a terminal, writing to it loses nothing.
 fn would_replace_scan(options: Options) -> Bool {
-  (some(scan), some(output)) = (options.scan.path(), options.repaired) else return false
-  io.is_same_file(scan, output.path()) catch e { fail refuse("{e}") }
+  output = options.repaired else return false
+  scan: Path = options.scan.path() else "/dev/stdin"
+  (io.is_same_file(scan, output.path()) and is_regular_file(scan)) catch e { fail refuse("{e}") }
 }
 
 fn print(text: Str) {
@@ -237,9 +241,11 @@ fn run(options: Options) -> u8 {
     (any read_floor returned scanned { floor == scanned }) and is_asked_for(standard, options)
   }
 
-  // Nothing is saved until the system has said that the output is another file.
+  // Nothing is saved until the system has said that the output is another file, or a stream.
   claim before check_floor(_, _, asked) {
-    asked.repaired is none or last io.is_same_file returned false
+    asked.repaired is none
+      or (last io.is_same_file returned false)
+      or (last is_regular_file returned false)
   }
 
   reach = Reach.of(options.bar, options.spacing)

@@ -30,3 +30,7 @@ do
     fi
   done
 done
+
+# A device, such as a terminal, can be both. This one only fails because it's empty.
+output=/dev/null
+test "$(check - < /dev/null 2>&1)" = 'straightedge: the scan has no rows'
