@@ -51,6 +51,31 @@ test "bad input gets no verdict" with scenarios {
   })
 }
 
+test "a decimal comma doesn't make two points of one" with scenarios {
+  with_tool(() => {
+    expect run_command("- --spacing 500", input: "1,0 1,0 -3,2 1,0 1,0\n") == refused(
+      "line 1 has commas between only some of its numbers. A height can't have one in it"
+    )
+  })
+}
+
+test "rows that end with a carriage return alone aren't joined into one" with scenarios {
+  with_tool(() => {
+    expect run_command("- --spacing 500", input: "0,0,0,0,0\r".repeat(5))
+      == refused("line 1 has a carriage return inside it. Lines have to end with LF or CR LF")
+  })
+}
+
+test "an empty cell between tabs doesn't shift a row" with scenarios {
+  expected = "expected x, or a whole number of tenths of a millimeter from -100000 to 100000"
+  with_tool(() => {
+    expect run_command("- --spacing 500", input: "0\t0\t0\t\t90\t90\t90\n")
+      == refused("line 1, column 4: {expected}")
+    expect run_command("- --spacing 500", input: "0\t0\t0\t0\t0\t\n\t0\t0\t0\t0\t0\n")
+      == refused("line 2, column 1: {expected}")
+  })
+}
+
 test "--at reproduces each failure that's listed" with scenarios {
   with_tool(() => {
     result = run_command("dip --spacing 500 --failures")
