@@ -134,3 +134,85 @@ test "any text gets the plain reader's floor or its mistake, wherever it's cut" 
 
   expect found == expected
 }
+
+// What a spreadsheet or a scanner's software may do, that a scan's format doesn't allow.
+type Quirk = decimal_point | decimal_comma | thousands_comma | empty_cells | returns_alone
+
+fn exported_cell(height: Int?, quirk: Quirk?) -> Text {
+  tenths = height else return if quirk == Quirk.empty_cells { "" } else { "x" }
+  sign = if tenths < 0 { "-" } else { "" }
+  match quirk {
+    some(:decimal_point) => "{sign}{tenths.abs() / 10}.{tenths.abs() % 10}"
+    some(:decimal_comma) => "{sign}{tenths.abs() / 10},{tenths.abs() % 10}"
+    some(:thousands_comma) => tenths.with_commas()
+    else => "{tenths}"
+  }
+}
+
+// Each point of floor, with its row and column.
+fn placed_points(floor: Floor) -> List<(Int, Int, Int)> {
+  var points = List<(Int, Int, Int)>()
+  for point, height in floor.heights {
+    (row, column) = (point / floor.columns, point % floor.columns)
+    if floor.has_floor_at(row, column) { points.push((row, column, height)) }
+  }
+
+  points
+}
+
+fn exported(floor: Floor, separator: Str, ending: Str, quirk: Quirk?) -> Text {
+  var text = ""
+  for point, height in floor.heights {
+    (row, column) = (point / floor.columns, point % floor.columns)
+    text.add(exported_cell(if floor.has_floor_at(row, column) { Int(height) } else { none }, quirk))
+    text.add(if column + 1 < floor.columns { separator } else { ending })
+  }
+
+  text
+}
+
+// Every row has as many holes, and heights of as many digits, so counting a row's words can't show
+// that it was misread. A wall may run down it, or slant.
+fn regular_floor(seed: u32) -> Floor {
+  var rng = random.new(seed)
+  (rows, columns) = (1 + rng.below(4), 2 + rng.below(1 + rng.below(40)))
+  (holes, wall, slant) = (rng.below(3), rng.below(columns), rng.below(3))
+  level = [0, 100, 1200, -1300][rng.below(4)]
+  samples.floor_of(rows, columns, (row, column) => {
+    if (column + wall + slant * row) % columns < holes { none } else { level + rng.below(90) }
+  })
+}
+
+const separators: List<Text> = [" ", "   ", "\t", " \t ", ",", ", ", ",\t"]
+
+test "a floor is read as itself, with any separator and line ending" (seed: u32) {
+  floor = regular_floor(seed)
+  for separator in separators {
+    for ending in ["\n", "\r\n", " \n", "\t\r\n"] {
+      expect parse(exported(floor, separator, ending, none)) == floor
+    }
+  }
+}
+
+// Between commas, `1,5` is two points, and between spaces an empty cell is only more space. Such a
+// text is a good scan of another floor, so no reader could tell.
+fn can_be_seen(quirk: Quirk, separator: Str) -> Bool {
+  match quirk {
+    :decimal_comma | :thousands_comma => not separator.has(',')
+    :empty_cells => separator.has(',') or separator.has('\t')
+    :decimal_point | :returns_alone => true
+  }
+}
+
+test "an export that isn't a scan is refused, or has each point in its true place" (
+  seed: u32,
+  quirk: Quirk,
+) {
+  floor = regular_floor(seed)
+  for separator in separators {
+    if not can_be_seen(quirk, separator) { continue }
+    text = exported(floor, separator, if quirk is :returns_alone { "\r" } else { "\n" }, quirk)
+    found = parse(text) catch _ { continue }
+    expect placed_points(found) == placed_points(floor)
+  }
+}
