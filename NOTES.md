@@ -21,7 +21,10 @@
 - Points that no bar reaches are counted and marked, but don't stop a floor from passing.
 - A corridor narrower than the bar is only checked along its length, and counts as reached.
 - A slope that the scan had to round can show a gap of up to 0.2 mm, so a finer tolerance may fail it.
-- A height with decimals, an empty cell between commas or a row of another length is refused.
+- A height with decimals or a comma in it, or a row of another length, is refused. But if commas
+  also separate the points, or there's only one column, `18,5` can't be told from two points.
+- A tab before a row's first point, or two between points with no comma, is an empty cell and is
+  refused. Blank lines, and tabs at the end of a row, are skipped.
 - The search gives up after 100 rounds in which the failures don't fall by a twentieth. Its last
   attempt is still shown and saved, and may use much filler around a spot that it couldn't mend.
 - A repair never takes a point more than 10 m from zero, so that it can be read as a scan.

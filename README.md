@@ -58,7 +58,8 @@ Verdict   The floor FAILS as it is. This repair is SUFFICIENT.
 
 A scan is a text file, or `-` for standard input, with a line for each row of a square grid. A point
 is a height in **whole tenths of a millimeter**, within 10 m of zero, or `x` where there's no floor.
-Spaces, tabs or commas separate points, and a line that starts with `#` is a comment.
+Spaces, tabs or commas separate points, but a row that has commas needs one between every two. No
+cell may be left empty. Lines end with LF or CR LF, and one that starts with `#` is a comment.
 
 | Option | Meaning | Default |
 |-|-|-|

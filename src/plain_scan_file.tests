@@ -4,11 +4,14 @@ import ./point_set { PointSet }
 import ./scan_file { ScanError }
 import ./units { Height }
 
-const blanks = ascii_set(" \t\r")
-const value_bytes = ascii_set_where(byte => byte is not ' ' | '\t' | '\r' | ',')
+const spaces = ascii_set(" ")
+const blanks = ascii_set(" \t")
+const value_bytes = ascii_set_where(byte => byte is not ' ' | '\t' | ',')
 
-// Adds a row's points. A comma needs a value on each side, so that an empty cell can't shift a row.
+// Adds a row's points. If it has a comma, there's one between each two of them. If not, there's at
+// most one tab.
 fn read_row(row: [u8], line: Int, edit heights: List<Height>, edit is_floor: List<Bool>) {
+  if row.has('\r') { fail ScanError.stray_return(line) }
   var at: Size = 0, column = 1
   loop {
     end = row.skip(at, value_bytes)
@@ -18,9 +21,16 @@ fn read_row(row: [u8], line: Int, edit heights: List<Height>, edit is_floor: Lis
     heights.push(Height.of(number) else fail ScanError.bad_height(line, column))
     is_floor.push(not is_missing)
 
-    at = row.skip(end, blanks)
-    if at == row.size { return }
-    if row[at] == ',' { at = row.skip(at + 1, blanks) }
+    if end == row.size { return }
+    if row.has(',') {
+      comma = row.skip(end, blanks)
+      if row[comma] != ',' { fail ScanError.stray_comma(line) }
+      at = row.skip(comma + 1, blanks)
+    } else {
+      at = row.skip(end, spaces)
+      if row[at] == '\t' { at = row.skip(at + 1, spaces) }
+    }
+
     column += 1
   }
 }
@@ -30,8 +40,10 @@ pub fn parse(text: [u8]) -> Floor {
   var rows: Size = 0, columns: Size = 0, line = 0
   for raw in (text.strip_prefix("\u{feff}") else text).split('\n') {
     line += 1
-    row = raw.trim()
-    if row.is_empty() or row[0] == '#' { continue }
+    if raw.trim().starts_with("#") and not raw.trim().has('\r') { continue }
+    starts_empty = raw.first_where(byte => byte == '\t' or not byte.is_space()) == '\t'
+    row = if starts_empty { raw.trim_end() } else { raw.trim() }
+    if row.is_empty() and not starts_empty { continue }
 
     read_row(row, line, edit heights, edit is_floor)
     found = heights.size - rows * columns

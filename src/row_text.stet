@@ -140,8 +140,8 @@ inline fn read_words(bytes: [u64], starts: [u32]) -> Points {
 }
 
 // Reads a row of the usual kind, with one separator between words of up to 8 bytes and no + signs.
-// For any other, and for a mistake, it returns false and leaves `heights` and `outline` in any
-// state.
+// Either all of those are commas, or none is. For any other row, and for a mistake, it returns
+// false and leaves `heights` and `outline` in any state.
 pub simd fn read(
   row: [u8],
   edit words: Words,
@@ -156,6 +156,7 @@ pub simd fn read(
     words_are_points(row, words.bytes, words.starts, points)
   }
 
+  if row.has(',') and (row.has(' ') or row.has('\t')) { return false }
   if row.size >= u32.max_value() or not words.cut(row, heights.size) { return false }
 
   outline.fill(0)

@@ -15,6 +15,8 @@ pub type ScanError =
   | no_rows
   | bad_height(line: Int, column: Int)
   | uneven_row(line: Int, found: Int, expected: Int)
+  | stray_comma(line: Int)
+  | stray_return(line: Int)
 
 pub fn ScanError.message(self) -> Text {
   match self {
@@ -23,19 +25,25 @@ pub fn ScanError.message(self) -> Text {
       + "tenths of a millimeter from {-units.max_height} to {units.max_height}"
     :uneven_row(line, found, expected) =>
       "line {line} has {found.with_noun("point", "points")}, but the first row has {expected}"
+    :stray_comma(line) =>
+      "line {line} has commas between only some of its numbers. A height can't have one in it"
+    :stray_return(line) =>
+      "line {line} has a carriage return inside it. Lines have to end with LF or CR LF"
   }
 }
 
-const blanks = ascii_set(" \t\r")
-const value_bytes = ascii_set_where(byte => byte is not ' ' | '\t' | '\r' | ',')
+const blanks = ascii_set(" \t")
+const value_bytes = ascii_set_where(byte => byte is not ' ' | '\t' | ',')
 
-// Returns a row's points, with none where there's no floor. A comma needs a value on each side, so
-// that an empty cell can't shift a row.
+// Returns a row's points, with none where there's no floor. It refuses whatever could put a point
+// in the wrong place: an empty cell, a comma inside a height, or rows that have run together.
 fn read_any_row(row: [u8], line: Int) -> List<Height?> {
   claim every saved: List<Height?> {
     if saved.size > 0 and row == line_of(saved) { succeeds and result == saved }
   }
 
+  if row.has('\r') { fail ScanError.stray_return(line) }
+  has_commas = row.has(',')
   var points = List<Height?>(), at: Size = 0
   loop {
     invariant every saved: List<Height?> {
@@ -59,8 +67,23 @@ fn read_any_row(row: [u8], line: Int) -> List<Height?> {
 
     at = row.skip(end, blanks)
     if at == row.size { return points }
-    if row[at] == ',' { at = row.skip(at + 1, blanks) }
+    if has_commas {
+      if row[at] != ',' { fail ScanError.stray_comma(line) }
+      at = row.skip(at + 1, blanks)
+    } else if row[end..at].count(byte => byte == '\t') > 1 {
+      fail ScanError.bad_height(line, points.size + 1)
+    }
   }
+}
+
+// Returns none for a blank line or a comment. A tab at the start of a row comes after an empty
+// cell, and a carriage return in a comment may hide rows, so both are kept for the row to be
+// refused.
+fn row_in(line: [u8]) -> [u8]? {
+  text = line.trim()
+  if text.starts_with("#") and not text.has('\r') { return none }
+  if line[..line.size - line.trim_start().size].has('\t') { return line.trim_end() }
+  if text.is_empty() { none } else { text }
 }
 
 // A row's text, and the number of its line.
@@ -216,8 +239,8 @@ fn Parser.add_some_lines(edit self, text: [u8]) {
     }
 
     @lines += 1
-    row = Row { text: raw.trim(), line: @lines }
-    if row.text.is_empty() or row.text[0] == '#' { continue }
+    kept = row_in(raw) else continue
+    row = Row { text: kept, line: @lines }
     if @columns == 0 { @columns = read_any_row(row.text, row.line).size }
 
     // A row that's too short to be right gets no room, or a small file could ask for a great deal.

@@ -22,6 +22,16 @@ test "a scan is refused at its first mistake" {
   expect parse("0,0\n1,{bad}\n") fails :bad_height(2, 2)
 }
 
+test "a row with no points, or one that's hidden in a comment, isn't skipped" {
+  expect parse("1\t2\n\t\n3\t4\n") fails :bad_height(2, 1)
+  expect parse("# hall\r1 2\n3 4\n") fails :stray_return(1)
+  expect format(parse("1\t2\t\n\t# hall\n \r\n3\t4\n")) == "1 2\n3 4\n"
+}
+
+test "the vector reader leaves a row that has only some commas to be refused" {
+  expect parse("1 2 3 4\n1,2{each(" ", "\t")}3,4\n") fails :stray_comma(2)
+}
+
 test "of two mistakes that different cores meet, the first is reported" {
   good = "1 2 3 4\n".repeat(points_per_job / 4)
   expect parse("{good}1 2 ? 4\n{good}1 2 3 4 5\n") fails :bad_height(4001, 3)
@@ -91,13 +101,17 @@ const odd_words: List<Text> = [
   "\u{feff}1",
 ]
 
-const odd_separators: List<Text> = [",", "\t", "  ", ", ", " ,", "\r", ",,", "\n", "\r\n", " \n\n"]
+const odd_separators: List<Text> = [
+  " ", ",", "\t", "  ", ", ", " ,", "\r", ",,", "\t\t", "\t \t", "\n", "\r\n", " \n\n", "\n\t",
+  "\t\n",
+]
 
 // Rows of ordinary points, among which a few words and separators are odd.
 fn any_text(seed: u32) -> Text {
   var rng = random.new(seed), text = ""
   (rows, columns) = (1 + rng.below(5), 1 + rng.below(90))
   rarity = 1 + rows * columns * rng.below(3)
+  separator = [" ", ",", "\t"][rng.below(3)]
   for point in 0..rows * columns {
     is_odd = rng.below(rarity) == 0
     text.add(
@@ -107,7 +121,7 @@ fn any_text(seed: u32) -> Text {
         "{rng.below(10.pow(rng.below(6))) - 20}"
       }
     )
-    usual = if (point + 1) % columns == 0 { "\n" } else { " " }
+    usual = if (point + 1) % columns == 0 { "\n" } else { separator }
     text.add(
       if rng.below(rarity) == 0 { odd_separators[rng.below(odd_separators.size)] } else { usual }
     )
