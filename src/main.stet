@@ -172,7 +172,9 @@ fn save_and_describe(
 ) -> Text {
   proved require proposal.is_true(floor, request.standard)
   claim before save_repaired(saved, _) { saved == proposal.floor.value }
-  claim before report.full(_, shown, _) { shown == proposal }
+  claim before report.full(scanned, shown, asked) {
+    scanned == floor and shown == proposal and asked == request
+  }
 
   if options.repaired is none { return report.full(floor, proposal, request) }
   texts = cores.map([true, false], is_saving => {
@@ -200,8 +202,10 @@ fn check_floor(floor: Frozen<Floor>, standard: Standard, options: Options) -> Ve
     any repair.propose returned proposal { saved == proposal.floor.value }
   }
 
-  claim before report.full(_, shown, _) {
-    any repair.propose returned proposal { shown == proposal }
+  claim before report.full(scanned, shown, asked) {
+    (any repair.propose returned proposal { shown == proposal })
+      and scanned == floor.value
+      and asked.spacing == options.spacing
   }
 
   claim if succeeds {

@@ -109,6 +109,14 @@ fn heading(floor: Floor, request: Request) -> Text {
 }
 
 fn repair_summary(scanned: Floor, repair: Repair, request: Request) -> Text {
+  proved require repair.is_true(scanned, request.standard)
+
+  // The liters are for all that the repair raises, on squares of the scan's spacing.
+  claim before liters(amount, spacing) {
+    amount.total == work.fill_before(scanned, repair.floor, scanned.heights.size)
+      and spacing == request.spacing
+  }
+
   if repair.check.passes() { return "" }
   total = work.between(scanned, repair.floor)
   """
