@@ -7,6 +7,22 @@
 - **What if the bar balances on its middle point?** It can tip either way, and the wider gap counts.
 - **What are the allowed gap and depths?** SPEC.md gives none, so they're options. The defaults are
   3 mm under a 2 m bar, 5 mm of grinding and 15 mm of filler.
+- **Should a floor pass when some of it wasn't checked?** It does now, with exit code 0. A closet
+  with a 50 mm pit is only counted as unchecked. A corridor 1.2 m wide with a 20 mm ridge along it
+  passes with no warning at all. Such floors could get their own verdict, or a shorter bar.
+- **Is `x` always a wall?** No bar is laid over one. So if a scanner writes it for a tenth of its
+  points, at 50 mm, 97% of the placements are lost. Yet a diagonal bar, or a patch, does slip through
+  a slanting wall that's one point thick. A missed reading could have its own mark, and a bar could
+  be barred from passing between two `x`s.
+- **Should a repair that fails be shown?** It is now, and it can be worse than doing nothing. One
+  false reading of 900 mm turns 140 failures into 7,740, and asks for 412 L. The search could leave
+  alone what it can't mend. For now, mark drains and false readings with `x`.
+- **Is the filler for the exact repair, or for the plan's marks?** It's for the exact heights.
+  Filling the README's kitchen to the top of each mark takes 3.6 L, where the report says 1.72 L.
+  The report could give both.
+- **Should a scan have to show that it's whole?** One that's cut short after a row, or inside its
+  last number, is checked as it stands. Asking for a last line ending would catch the second, but
+  would refuse many files that were typed by hand.
 
 ## Rules that must always hold
 1. A perfectly flat floor passes, even when it slopes.
@@ -14,7 +30,7 @@
 3. No failing position is missed, along rows, columns or either diagonal.
 4. I'm never told to grind or fill deeper than I allowed.
 5. A repair is called sufficient only after the repaired floor passes every placement.
-6. The filler that I'm told to buy is enough for the plan.
+6. The filler that I'm told to buy is enough for the repair's exact heights.
 
 ## Other rules
 - A floor on which the bar fits nowhere is refused, and not passed.

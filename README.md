@@ -107,8 +107,11 @@ summarizes, and a repair usually only just passes. For a margin, ask for a small
 A slab of 100 m by 100 m at 50 mm has 4 million points and 15 million placements. On four cores with
 AVX-512, one with 1,000 flaws, under which a seventh of the placements fail, is repaired and saved in
 about 0.55 s and 73 MB. Checking the saved scan takes 0.04 s and 30 MB. With AVX2 alone, the repair
-takes about 40% longer. The slowest case is a floor that fails everywhere and can't be repaired:
-90,000 points of noise take 0.4 s. `test/busy_slab.py PATH` saves the slab, to time it on.
+takes about 40% longer. `test/busy_slab.py PATH` saves the slab, to time it on.
+
+A floor that fails everywhere and can't be repaired is slower: 90,000 points of noise take 0.4 s. So
+is grouping the failures of a fine scan that's cut into many strips. Four million points at 4 mm, with
+every other row missing, take a minute.
 
 The check slides 16 neighboring bars at once in vector lanes, on all cores. Between the rounds of a
 repair, only the bars over points that moved are looked at again, 32 at a time. The vector code
@@ -138,8 +141,9 @@ Proved, with where each proof stops:
 - **A repair is sufficient just when** the scan fails and the repaired floor passes the plain check
   everywhere. That floor is the one that's reported and saved.
   - That the search finds a repair is only tested, on ordinary humps, hollows and steps.
-- **The filler is enough.** The total adds up every raised point, and is rounded up to the next
-  0.01 L. The patches' filler adds up to the same, before each is rounded up.
+- **The filler is enough** for the repair's exact heights. The total adds up every raised point, and
+  is rounded up to the next 0.01 L. The patches' filler adds up to the same, before each is rounded
+  up. Filling to the plan's marks, which are rounded up too, takes more.
   - Which patch a point or a failure belongs to is only tested, as are a patch's bounds and its
     choice of the worst failure. So is that nothing is raised where there's no floor.
 - **A saved repair reads back as the same floor,** with the same gaps. The text that's written is
@@ -159,5 +163,6 @@ Also only tested:
 - The bounds on the errors of the search's estimates. No proof above relies on them. The search, the
   patches and the reading and saving of scans are each compared with a plain version, in
   `src/plain_*.tests`.
+- `--repaired` never replaces the scan's file. Only that files are compared first is proved.
 - Reading the command line, the points that no bar reaches, the plan, turning answers into printed
   text, and the exit codes.
