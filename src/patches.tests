@@ -46,6 +46,13 @@ test "a patch doesn't reach through a wall" {
   expect group(floor, proposal, standard.reach).size == 2
 }
 
+test "nor does it reach through a slanting one" {
+  floor = scan_file.parse("0 -40 0 x x x\nx x x 0 -50 0")
+  standard = samples.standard(2, 2, 30)
+  proposal = repair.propose(Frozen.of(floor), standard, Depths { grind: 0, fill: 50 })
+  expect group(floor, proposal, standard.reach).size == 2
+}
+
 test "the patches account for every failure and all of the work" (seed: u32, grind: u8, fill: u8) {
   samples.Site { floor, standard } = samples.random_site(seed)
   proposal = repair.propose(Frozen.of(floor), standard, Depths { grind, fill })
