@@ -23,7 +23,16 @@ pub fn gap(heights: [Int]) -> Int {
 
 pub data Measured { row: Int, column: Int, direction: Str, points: List<Int>, gap: Int }
 
-// Every position where the whole bar is over floor, by row, then direction, then column.
+// A diagonal step is blocked when both other corners of its square are x.
+pub fn is_blocked(floor: Floor, from: (Int, Int), to: (Int, Int)) -> Bool {
+  from.0 != to.0
+    and from.1 != to.1
+    and not floor.outline.has(from.0, to.1)
+    and not floor.outline.has(to.0, from.1)
+}
+
+// Every position where the whole bar is over floor and no step of it is blocked, by row, then
+// direction, then column.
 pub fn measure_all(floor: Floor, straight: Int, diagonal: Int) -> List<Measured> {
   var found = List<Measured>()
   ways = [("right", 0, 1), ("down", 1, 0), ("down-right", 1, 1), ("down-left", 1, -1)]
@@ -35,6 +44,7 @@ pub fn measure_all(floor: Floor, straight: Int, diagonal: Int) -> List<Measured>
         for k in 0..=steps {
           (r, c) = (row + k * down, column + k * across)
           if r < floor.rows and 0 <= c < floor.columns and floor.outline.has(r, c) {
+            if k > 0 and is_blocked(floor, (r - down, c - across), (r, c)) { break }
             points.push(r * floor.columns + c)
           }
         }

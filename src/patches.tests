@@ -53,6 +53,20 @@ test "nor does it reach through a slanting one" {
   expect group(floor, proposal, standard.reach).size == 2
 }
 
+test "each room with a failure has patches of its own" (seed: u32) {
+  var rng = random.new(seed)
+  (floor, rooms) = samples.random_rooms(seed, (_, _, _) => if rng.below(40) == 0 { 150 } else { 0 })
+  standard = samples.standard(3, 2, 10)
+  proposal = repair.propose(Frozen.of(floor), standard, Depths { grind: 0, fill: 150 })
+  (patches, failures) = (group(floor, proposal, standard.reach), proposal.check.failures(floor))
+  for room in Set.of(rooms.filter_map(room => room)) {
+    own = patches.filter(patch => patch.before.worst is some(worst) and rooms[worst.start] == room)
+    expect own.sum(patch => patch.before.count) == failures.count(bar => rooms[bar.start] == room)
+  }
+
+  expect patches == plain_patches.group(floor, proposal, standard.reach)
+}
+
 test "the patches account for every failure and all of the work" (seed: u32, grind: u8, fill: u8) {
   samples.Site { floor, standard } = samples.random_site(seed)
   proposal = repair.propose(Frozen.of(floor), standard, Depths { grind, fill })

@@ -44,7 +44,7 @@ pub spec fn Placement.position(self) -> Position {
   Position { row: @row, column: @column, direction: @direction }
 }
 
-// There's floor under every point of the bar.
+// There's floor under every point of the bar, and it doesn't pass between two points of a wall.
 pub spec fn Position.fits(self, outline: PointSet, reach: Reach) -> Bool {
   opaque
   outline.has_line(

@@ -1,3 +1,5 @@
+import ./model
+import ./samples
 import ./scan_file
 
 expect Reach.of(2000, 50) == Reach { straight: 40, diagonal: 28 }
@@ -22,4 +24,18 @@ test "a bar needs floor under all of it" {
   expect Placement { row: 0, column: 1, direction: :down }.profile(floor, reach) == [2, 5, 8]
   expect Placement { row: 0, column: 0, direction: :down_right }.profile(floor, reach) is none
   expect Placement { row: 0, column: 1, direction: :right }.profile(floor, reach) is none
+}
+
+test "--at fits a bar just where the model does" (seed: u32, direction: Direction) {
+  (floor, _) = samples.random_rooms(seed, (_, _, _) => 0)
+  var fits = List<(Int, Int)>()
+  for point in 0..floor.heights.size {
+    placement = Placement { row: point / floor.columns, column: point % floor.columns, direction }
+    if placement.profile(floor, Reach { straight: 3, diagonal: 2 }) is not none {
+      fits.push((placement.row, placement.column))
+    }
+  }
+
+  bars = model.measure_all(floor, 3, 2).filter(each => each.direction == direction.label)
+  expect fits == bars.map(each => (each.row, each.column))
 }

@@ -1,5 +1,6 @@
 // The patches in their plain form, with every failure sorted and a walk from point to point.
 import ./floor { Floor }
+import ./model
 import ./patches { Patch, Tally }
 import ./placement { Reach }
 import ./repair { Repair }
@@ -36,6 +37,7 @@ fn spread(floor: Floor, take from: List<Size>, max_steps: u32, edit nearest: [Ne
           neighbor = near_row * floor.columns + near_column
           if nearest[neighbor].steps <= onward.steps { continue }
           if not floor.has_floor_at(near_row, near_column) { continue }
+          if model.is_blocked(floor, (row, column), (near_row, near_column)) { continue }
           nearest[neighbor] = onward
           next.push(neighbor)
         }

@@ -34,7 +34,13 @@ pub spec fn PointSet.contains(self, row: Int, column: Int) -> Bool {
   0 <= column < @words_per_row * 64 and @has_bit(@bit_of(row, column))
 }
 
-// Whether the set has all `size` points of a line.
+// Both of the other corners of a diagonal step's square are outside the set. A straight step's
+// corners are its own ends.
+pub spec fn PointSet.blocks(self, row: Int, column: Int, row_step: Int, column_step: Int) -> Bool {
+  not @contains(row + row_step, column) and not @contains(row, column + column_step)
+}
+
+// Whether the set has all `size` points of a line, and blocks no step between them.
 pub spec fn PointSet.has_line(
   self,
   row: Int,
@@ -43,9 +49,12 @@ pub spec fn PointSet.has_line(
   column_step: Int,
   size: Int,
 ) -> Bool {
-  every step in 0..size {
+  (every step in 0..size {
     @contains(row + step * row_step, column + step * column_step)
-  }
+  })
+    and every step in 0..size - 1 {
+      not @blocks(row + step * row_step, column + step * column_step, row_step, column_step)
+    }
 }
 
 pub fn PointSet.empty(rows: Size, columns: Size) -> PointSet {

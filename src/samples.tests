@@ -60,3 +60,26 @@ pub fn varied_site(seed: u32) -> Site {
   straight = 2 + rng.below(1 + rng.below(24))
   Site { floor, standard: standard(straight, 2 + rng.below(straight), 5 * rng.below(8)) }
 }
+
+// A floor that walls cut into rooms, and the room that each point is in. The walls are one point
+// thick, and slant at any angle. Points are in the same room if they're on the same side of each.
+pub fn random_rooms(seed: u32, height_at: fn(Int, Int, Int) -> Int) -> (Floor, List<Int?>) {
+  var rng = random.new(seed)
+  (rows, columns) = (3 + rng.below(14), 3 + rng.below(75))
+  var rooms = List<Int?>.filled(rows * columns, 0)
+  for _ in 0..1 + rng.below(4) {
+    (down, across) = (rng.below(7) - 3, 1 + rng.below(3))
+    (row, column) = (rng.below(rows), rng.below(columns))
+    for point, edit room in rooms {
+      side = (point / columns - row) * down + (point % columns - column) * across
+      is_wall = 0 <= side < max(down.abs(), across)
+      room = if is_wall { none } else { room.map(number => 2 * number + Int(side > 0)) }
+    }
+  }
+
+  floor = floor_of(rows, columns, (row, column) => {
+    height_at(try rooms[row * columns + column], row, column)
+  })
+
+  (floor, rooms)
+}

@@ -38,6 +38,11 @@ test "a flat floor passes with no tolerance at any slope" (level: i16, down: i8,
   expect found.passes() and found.widest_gap == 0 and found.placements > 0
 }
 
+test "flat rooms pass at any levels, however the walls between them slant" (seed: u32, span: u8) {
+  (floor, _) = samples.random_rooms(seed, (room, row, column) => room * (120 + row) - column)
+  expect whole_floor(floor, samples.standard(2 + Int(span) % 5, 2 + Int(span) % 3, 0)).passes()
+}
+
 test "a twist that rows and columns can't see fails on the diagonals" {
   floor = floor_of(9, 9, (row, column) => 5 * row * column)
   found = whole_floor(floor, samples.standard(8, 5, 29))

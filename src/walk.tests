@@ -1,4 +1,5 @@
 import random
+import ./model
 import ./samples
 
 // The steps from `start` to each point, found one ring of points after another.
@@ -11,6 +12,8 @@ fn plain_steps(floor: Floor, start: Size, max_steps: Size) -> List<Int?> {
       for row in point / floor.columns - 1..point / floor.columns + 2 {
         for column in point % floor.columns - 1..point % floor.columns + 2 {
           if floor.has_floor_at(row, column) and found[row * floor.columns + column] is none {
+            from = (point / floor.columns, point % floor.columns)
+            if model.is_blocked(floor, from, (row, column)) { continue }
             found[row * floor.columns + column] = steps + 1
           }
         }

@@ -34,7 +34,11 @@ def failures(floor, straight, diagonal, tolerance):
             if (row + span * down, column + span * across) not in floor:
                 continue
             heights = [floor.get((row + k * down, column + k * across)) for k in range(span + 1)]
-            if None not in heights and gap(heights) > tolerance:
+            if None in heights or down and across and any(
+                    (row + k + 1, column + k * across) not in floor
+                    and (row + k, column + (k + 1) * across) not in floor for k in range(span)):
+                continue
+            if gap(heights) > tolerance:
                 found.append(f"{row + 1},{column + 1},{name} gap {gap(heights)}")
     return sorted(found)
 
@@ -79,6 +83,11 @@ check(room, 50, 2000, (40, 28), grind=5, fill=15, exit_code=1)
 check(room, 50, 1950, (39, 27), grind=0, fill=15, exit_code=1)
 check(room, 50, 2000, (40, 28), grind=12, fill=0, exit_code=1)
 check(room, 50, 2000, (40, 28), grind=1, fill=1, exit_code=3)
+
+# The same room, with a wall of single points along each diagonal, and a step up behind one.
+parted = {(row, column): height + 120 * (row + column > 100)
+          for (row, column), height in room.items() if row + column != 100 and row - column != 20}
+check(parted, 50, 1000, (20, 14), grind=5, fill=15, exit_code=1)
 
 # The longest bar, over the greatest heights.
 for pick in (lambda: random.choice([-100_000, 100_000]), lambda: random.randint(-100_000, 100_000)):
