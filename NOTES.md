@@ -10,10 +10,6 @@
 - **Should a floor pass when some of it wasn't checked?** It does now, with exit code 0. A closet
   with a 50 mm pit is only counted as unchecked. A corridor 1.2 m wide with a 20 mm ridge along it
   passes with no warning at all. Such floors could get their own verdict, or a shorter bar.
-- **Is `x` always a wall?** No bar is laid over one. So if a scanner writes it for a tenth of its
-  points, at 50 mm, 97% of the placements are lost. Yet a diagonal bar, or a patch, does slip through
-  a slanting wall that's one point thick. A missed reading could have its own mark, and a bar could
-  be barred from passing between two `x`s.
 - **Should a repair that fails be shown?** It is now, and it can be worse than doing nothing. One
   false reading of 900 mm turns 140 failures into 7,740, and asks for 412 L. The search could leave
   alone what it can't mend. For now, mark drains and false readings with `x`.
@@ -30,9 +26,12 @@
 3. No failing position is missed, along rows, columns or either diagonal.
 4. I'm never told to grind or fill deeper than I allowed.
 5. A repair is called sufficient only after the repaired floor passes every placement.
-6. The filler that I'm told to buy is enough for the repair's exact heights.
+6. No bar is laid through a wall, even one that slants and is one point thick.
+7. The filler that I'm told to buy is enough for the repair's exact heights.
 
 ## Other rules
+- `x` always means no floor. A bar with a blocked step isn't counted, reaches nothing, and is refused
+  by `--at`. A patch doesn't spread by a blocked step either.
 - A floor on which the bar fits nowhere is refused, and not passed.
 - Points that no bar reaches are counted and marked, but don't stop a floor from passing.
 - A corridor narrower than the bar is only checked along its length, and counts as reached.

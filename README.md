@@ -78,8 +78,11 @@ and 1 is a failure.
 
 ## The check
 
-The bar covers as many points as fit under its length, and is laid wherever all of them are floor. It
-rests on two points that have its middle between them, with no point above it. The gap is the widest
+The bar covers as many points as fit under its length, and is laid wherever all of them are floor and
+no step is blocked. A diagonal step is blocked when both other corners of its square are `x`, so no bar
+goes through a slanting wall.
+
+The bar rests on two points that have its middle between them, with no point above it. The gap is the widest
 vertical space beneath it, rounded up to a whole tenth of a millimeter. A bar that balances on its
 middle point can tip either way, and the wider gap counts.
 

@@ -20,6 +20,13 @@ pub fn Floor.has_floor_at(self, row: Int, column: Int) -> Bool {
   0 <= row < @rows and 0 <= column < @columns and @outline.has(row, column)
 }
 
+// Whether a step from this point would pass between two points of a wall.
+pub fn Floor.blocks(self, row: Int, column: Int, row_step: Int, column_step: Int) -> Bool {
+  claim result == @outline.blocks(row, column, row_step, column_step)
+
+  not @has_floor_at(row + row_step, column) and not @has_floor_at(row, column + column_step)
+}
+
 // What one step in a direction adds to a point's number.
 pub fn Floor.stride(self, direction: Direction) -> Size {
   direction.row_step * @columns + direction.column_step

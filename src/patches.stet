@@ -406,6 +406,7 @@ fn far_owners(
   take rims: List<Owned>,
   take beyond: PointSet,
   wanted: PointSet,
+  floor: Floor,
 ) -> Map<(Int, Int), Size> {
   var owners = Map<(Int, Int), Size>(), frontier = rims, next = List<Owned>()
   count = wanted.count()
@@ -415,6 +416,7 @@ fn far_owners(
       for row in from.row - 1..from.row + 2 {
         each_lane(u16.wrap(beyond.bits_at(row, from.column - 1)) & 0b111, (_, lane) => {
           column = from.column - 1 + lane
+          if floor.blocks(from.row, from.column, row - from.row, lane - 1) { return }
           beyond.remove(row, column)
           next.push(Owned { row, column, patch: from.patch })
           if wanted.has(row, column) { owners[(row, column)] = from.patch }
@@ -453,7 +455,7 @@ fn add_far(
     wanted.add(row, column)
   }
 
-  owners = far_owners(shares.flat_map(share => copy share.rims), beyond, wanted)
+  owners = far_owners(shares.flat_map(share => copy share.rims), beyond, wanted, scanned)
   proof far_work_adds_up(shares, scanned, repair.floor)
   for at, (row, column) in far_work {
     invariant are_from(patches, repair, scanned)

@@ -92,6 +92,14 @@ pub proof fn Position.is_on_grid(
   outline.stays_on_grid(rows, columns, row, column)
 }
 
+// Rule 6.
+pub proof fn Position.is_not_blocked(self, outline: PointSet, reach: Reach, steps: Int) {
+  require @fits(outline, reach), 0 <= steps < reach.span(@direction)
+
+  spec (down, across) = (@direction.row_step, @direction.column_step)
+  claim not outline.blocks(@row + steps * down, @column + steps * across, down, across)
+}
+
 pub proof fn Position.has_no_gap(self, floor: Floor, reach: Reach, plane: Plane) {
   require @fits(floor.outline, reach), floor.is_on(plane)
   claim @gap(floor, reach) == 0
@@ -135,11 +143,12 @@ pub fn Placement.after(self, steps: Int) -> (Int, Int) {
   (@row + steps * @direction.row_step, @column + steps * @direction.column_step)
 }
 
-// Returns the heights under the bar, or none unless there's floor under all of it.
+// Returns the heights under the bar, or none if it doesn't fit.
 pub fn Placement.profile(self, floor: Floor, reach: Reach) -> Profile? {
   claim (result is not none) == @position().fits(floor.outline, reach)
   claim if result is some(profile) { profile == @position().profile(floor, reach) }
 
+  (down, across) = (@direction.row_step, @direction.column_step)
   var heights = List<Height>()
   for steps in 0..reach.span(@direction) + 1 {
     invariant floor.outline.has_line(
@@ -150,6 +159,18 @@ pub fn Placement.profile(self, floor: Floor, reach: Reach) -> Profile? {
 
     (row, column) = @after(steps)
     if not floor.has_floor_at(row, column) { return none }
+    prove if 0 < steps and @position().fits(floor.outline, reach) {
+      not floor.outline.blocks(
+        @row + (steps - 1) * down,
+        @column + (steps - 1) * across,
+        down,
+        across,
+      )
+    } by {
+      @position().is_not_blocked(floor.outline, reach, steps - 1)
+    }
+
+    if steps > 0 and floor.blocks(row - down, column - across, down, across) { return none }
     heights.push(floor.heights[row * floor.columns + column])
   }
 

@@ -169,12 +169,37 @@ simd fn PointSet.look_ahead(self, stride: Int, size: Size, quantifier: Quantifie
   PointSet { words_per_row: @words_per_row, words }
 }
 
-// The points at which a line of `size` points can start, and stay in the set.
+// The points from which a step of `down + across` bits stays in the set, and isn't blocked.
+simd fn PointSet.step_starts(self, down: Int, across: Int) -> PointSet {
+  claim result.words_per_row == @words_per_row and has_steps(result.words, @words, down, across)
+
+  var words = List.filled(@words.size, u64(0)), other = List.filled(@words.size, u64(0))
+  shift(@words, down, edit words)
+  shift(@words, across, edit other)
+  for index, edit word in words { word |= other[index] }
+  shift(@words, down + across, edit other)
+  for index, edit word in words { word &= @words[index] & other[index] }
+
+  proof finds_steps(words, @words, down, across)
+  PointSet { words_per_row: @words_per_row, words }
+}
+
+// The points at which a line of `size` points can start, and stay in the set without being blocked.
 pub fn PointSet.line_starts(self, row_step: Int, column_step: Int, size: Size) -> PointSet {
   claim result.words_per_row == @words_per_row
-  claim if size > 0 { result.has_starts_of(self, row_step, column_step, size) }
+  claim if size > 1 { result.has_starts_of(self, row_step, column_step, size) }
 
-  @look_ahead(row_step * @words_per_row * 64 + column_step, size, :all)
+  if size <= 1 { return self }
+  down = row_step * @words_per_row * 64
+  steps = @step_starts(down, column_step)
+  prove every bit: Bit {
+    all_set(steps.words, bit.number, down + column_step, size - 1)
+      == all_steps(@words, bit.number, down, column_step, size - 1)
+  } by {
+    steps_make_a_run(steps.words, @words, bit.number, down, column_step, size - 1)
+  }
+
+  steps.look_ahead(down + column_step, size - 1, :all)
 }
 
 // The points of the lines that start in the set. Each line has to stay on the grid.

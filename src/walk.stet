@@ -1,4 +1,5 @@
-// How far points are from a start, by steps to any of eight neighbors that never leave the floor.
+// How far points are from a start, by steps to any of eight neighbors that never leave the floor,
+// or pass between two points of a wall.
 import masks
 import ./band { Area }
 import ./floor { Floor }
@@ -29,27 +30,25 @@ inline fn bits_between(from: Int, to: Int) -> u64 {
   (u64.max_value() <<% max(from, 0)) & (u64.max_value() >> max(64 - to, 0))
 }
 
-// Adds the neighbors on each side. `words` has one more word than `into` at each end.
-inline fn widen(words: [u64], edit into: [u64]) {
-  require words.size == into.size + 2
-
-  for at, edit wide in into {
-    here = words[at + 1]
-    wide = here | (here <<% 1) | (here >> 1) | (words[at] >> 63) | (words[at + 2] <<% 63)
-  }
+// The bits of `words[at + 1]`, and their neighbors on each side.
+inline fn widened(words: [u64], at: Size) -> u64 {
+  here = words[at + 1]
+  here | (here <<% 1) | (here >> 1) | (words[at] >> 63) | (words[at + 2] <<% 63)
 }
 
-// Sets the bits within some steps of a point.
-inline fn fill_square(edit words: [u64], area: Area, row: Int, column: Int, steps: Int) {
-  pitch = words_across(area) + 1
-  first = first_word(area, max(row - steps, area.top))
-  end = first_word(area, min(row + steps + 1, area.bottom))
+// Sets the bits of the rows `from..to` that are within some steps of a column.
+inline fn fill_rows(edit words: [u64], area: Area, from: Int, to: Int, column: Int, steps: Int) {
+  (pitch, first, end) = (words_across(area) + 1, first_word(area, from), first_word(area, to))
   for word in 0..pitch - 1 {
     offset = column - area.left - 64 * word
     bits = bits_between(offset - steps, offset + steps + 1)
     if bits == 0 { continue }
     for at in first + word..end by pitch { words[at] = bits }
   }
+}
+
+inline fn has_any(words: [u64], area: Area, row: Int) -> Bool {
+  words[first_word(area, row)..first_word(area, row + 1)].any(word => word != 0)
 }
 
 // The most steps that can be taken from a point, within an area, without meeting one that isn't
@@ -93,24 +92,36 @@ pub simd fn Walk.new(floor: Floor, row: Int, column: Int, max_steps: Size) -> Wa
 
   // Up to the nearest point that isn't floor, the walk just fills a square.
   clear = min(max_steps, clear_steps(floor, area, row, column))
-  fill_square(edit reached, area, row, column, clear)
+  var from = max(row - clear, area.top), to = min(row + clear + 1, area.bottom)
+  fill_rows(edit reached, area, from, to, column, clear)
   for at, edit word in reached { word &= open[at] }
 
   // `near` is what an open floor would have reached a step ago.
-  var wide = List.filled(size, u64(0)), near = List.filled(size, u64(0))
-  var late = List.filled(size, u64(0)), detours = List<Detour>()
+  var near = List.filled(size, u64(0)), late = List.filled(size, u64(0))
+  var wide = List.filled(size, u64(0)), tall = List.filled(size, u64(0))
+  var detours = List<Detour>()
+  pitch = across + 1
   for steps in clear + 1..max_steps + 1 {
-    (from, to) = (max(row - steps, area.top), min(row + steps + 1, area.bottom))
-    fill_square(edit near, area, row, column, steps - 1)
+    // Only the rows `from..to` can be reached by now.
+    if from > area.top and has_any(reached, area, from) { from -= 1 }
+    if to < area.bottom and has_any(reached, area, to - 1) { to += 1 }
+    fill_rows(edit near, area, max(from, row - steps + 1), min(to, row + steps), column, steps - 1)
     (start, end) = (first_word(area, from), first_word(area, to) - 1)
-    widen(reached[start - 1..end + 1], edit wide[start..end])
-    (above, below) =
-      (wide[start - across - 1..end - across - 1], wide[start + across + 1..end + across + 1])
-    (level, floor_bits, near_bits) = (wide[start..end], open[start..end], near[start..end])
+    (floor_bits, near_bits) = (open[start..end], near[start..end])
+
+    // A diagonal step goes by way of either corner that's floor: across and then up or down, or the
+    // other way around.
+    known = reached[start - 1..end + 1]
+    for at, edit word in wide[start..end] { word = widened(known, at) & floor_bits[at] }
+    (higher, lower) = (reached[start - pitch..end - pitch], reached[start + pitch..end + pitch])
+    for at, edit word in tall[start..end] { word = (higher[at] | lower[at]) & floor_bits[at] }
+
+    (above, below) = (wide[start - pitch..end - pitch], wide[start + pitch..end + pitch])
+    (level, corners) = (wide[start..end], tall[start - 1..end + 1])
     edit late_bits = late[start..end]
     var any_new: u64 = 0, any_late: u64 = 0
     for at, edit word in reached[start..end] {
-      new = (above[at] | level[at] | below[at]) & floor_bits[at] & ~word
+      new = (above[at] | level[at] | below[at] | widened(corners, at)) & floor_bits[at] & ~word
       late_bits[at] = new & near_bits[at]
       (word, any_new, any_late) = (word | new, any_new | new, any_late | (new & near_bits[at]))
     }
@@ -121,8 +132,8 @@ pub simd fn Walk.new(floor: Floor, row: Int, column: Int, max_steps: Size) -> Wa
       at += skipped
       var rest = late[at]
       while rest != 0 {
-        left = area.left + (at % (across + 1) - 1) * 64 + masks.first_set_bit(rest)
-        detours.push(Detour { row: area.top + at / (across + 1) - 1, column: left, steps })
+        left = area.left + (at % pitch - 1) * 64 + masks.first_set_bit(rest)
+        detours.push(Detour { row: area.top + at / pitch - 1, column: left, steps })
         rest = masks.clear_first_set_bit(rest)
       }
 

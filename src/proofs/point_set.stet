@@ -75,6 +75,78 @@ proof fn doubles(
   }
 }
 
+// Both ends of the step are set, and so is one of its square's other corners.
+spec fn is_step(words: [u64], bit: Int, down: Int, across: Int) -> Bool {
+  is_set(words, bit)
+    and is_set(words, bit + down + across)
+    and (is_set(words, bit + down) or is_set(words, bit + across))
+}
+
+spec fn has_steps(starts: [u64], words: [u64], down: Int, across: Int) -> Bool {
+  every bit: Bit {
+    is_set(starts, bit.number) == is_step(words, bit.number, down, across)
+  }
+}
+
+spec fn shifted(words: [u64], index: Int, offset: Int) -> u64 {
+  require Int.min_value() <= offset <= Int.max_value()
+
+  word_from(words, index + (offset >> 6), offset)
+}
+
+proof fn finds_steps(starts: [u64], words: [u64], down: Int, across: Int) {
+  require every offset in [down, across, down + across] {
+    Int.min_value() <= offset <= Int.max_value()
+  }
+
+  require starts.size == words.size,
+    every index in 0..words.size {
+      starts[index]
+        == (shifted(words, index, down) | shifted(words, index, across))
+          & (words[index] & shifted(words, index, down + across))
+    }
+
+  claim has_steps(starts, words, down, across)
+
+  prove every bit: Bit {
+    is_set(starts, bit.number) == is_step(words, bit.number, down, across)
+  } by {
+    (index, k) = (bit.number >> 6, bit.number & 63)
+    joins_bits(words, index + (down >> 6), down, k)
+    joins_bits(words, index + (across >> 6), across, k)
+    joins_bits(words, index + ((down + across) >> 6), down + across, k)
+    unfold is_set(starts, bit.number)
+    unfold is_set(words, bit.number)
+  }
+}
+
+spec fn all_steps(words: [u64], bit: Int, down: Int, across: Int, count: Int) -> Bool {
+  decreases count
+
+  count <= 0
+    or (all_steps(words, bit, down, across, count - 1)
+      and is_step(words, bit + (count - 1) * (down + across), down, across))
+}
+
+proof fn steps_make_a_run(
+  starts: [u64],
+  words: [u64],
+  bit: Int,
+  down: Int,
+  across: Int,
+  count: Int,
+) {
+  require has_steps(starts, words, down, across)
+  decreases count
+  claim all_set(starts, bit, down + across, count) == all_steps(words, bit, down, across, count)
+
+  if count > 0 {
+    steps_make_a_run(starts, words, bit, down, across, count - 1)
+    last = Bit { number: bit + (count - 1) * (down + across) }
+    prove is_set(starts, last.number) == is_step(words, last.number, down, across)
+  }
+}
+
 pub spec fn PointSet.has_starts_of(
   self,
   set: PointSet,
@@ -83,8 +155,10 @@ pub spec fn PointSet.has_starts_of(
   size: Int,
 ) -> Bool {
   opaque
-  @words_per_row == set.words_per_row
-    and has_starts(@words, set.words, set.bit_of(row_step, column_step), size)
+  @words_per_row == set.words_per_row and every bit: Bit {
+    @has_bit(bit.number)
+      == all_steps(set.words, bit.number, set.bit_of(row_step, 0), column_step, size - 1)
+  }
 }
 
 pub proof fn PointSet.stays_on_grid(self, rows: Size, columns: Size, row: Int, column: Int) {
@@ -103,6 +177,29 @@ proof fn PointSet.spares_the_sides(self, rows: Size, columns: Size, row: Int, co
   @stays_on_grid(rows, columns, row - 1, column + @words_per_row * 64)
 }
 
+proof fn PointSet.step_is_a_line(
+  self,
+  rows: Size,
+  columns: Size,
+  row: Int,
+  column: Int,
+  row_step: Int,
+  column_step: Int,
+) {
+  require @is_for(rows, columns), -min_spare_bits <= column < columns + min_spare_bits
+  require -1 <= column_step <= 1
+  claim is_step(@words, @bit_of(row, column), @bit_of(row_step, 0), column_step)
+    == @has_line(row, column, row_step, column_step, 2)
+
+  @spares_the_sides(rows, columns, row, column)
+  @stays_on_grid(rows, columns, row, column)
+  if @contains(row, column) {
+    @spares_the_sides(rows, columns, row + row_step, column)
+    @spares_the_sides(rows, columns, row, column + column_step)
+    @spares_the_sides(rows, columns, row + row_step, column + column_step)
+  }
+}
+
 proof fn PointSet.line_is_a_run(
   self,
   rows: Size,
@@ -114,19 +211,24 @@ proof fn PointSet.line_is_a_run(
   size: Int,
 ) {
   require @is_for(rows, columns), -min_spare_bits <= column < columns + min_spare_bits
-  require -1 <= column_step <= 1, size >= 0
+  require -1 <= column_step <= 1, size >= 2
   decreases size
-  claim all_set(@words, @bit_of(row, column), @bit_of(row_step, column_step), size)
+  claim all_steps(@words, @bit_of(row, column), @bit_of(row_step, 0), column_step, size - 1)
     == @has_line(row, column, row_step, column_step, size)
 
-  if size > 0 {
+  if size > 2 {
     @line_is_a_run(rows, columns, row, column, row_step, column_step, size - 1)
-    (last_row, last_column) = (row + (size - 1) * row_step, column + (size - 1) * column_step)
-    if @has_line(row, column, row_step, column_step, size - 1) {
-      (near_row, near_column) = (row + (size - 2) * row_step, column + (size - 2) * column_step)
-      @stays_on_grid(rows, columns, near_row, near_column)
-      @spares_the_sides(rows, columns, last_row, last_column)
-    }
+  }
+
+  (near_row, near_column) = (row + (size - 2) * row_step, column + (size - 2) * column_step)
+  prove @bit_of(near_row, near_column)
+    == @bit_of(row, column) + (size - 2) * (@bit_of(row_step, 0) + column_step)
+  prove @has_line(row, column, row_step, column_step, size)
+    == (@has_line(row, column, row_step, column_step, size - 1)
+      and @has_line(near_row, near_column, row_step, column_step, 2))
+  if size == 2 or @has_line(row, column, row_step, column_step, size - 1) {
+    @stays_on_grid(rows, columns, near_row, near_column)
+    @step_is_a_line(rows, columns, near_row, near_column, row_step, column_step)
   }
 }
 
@@ -143,7 +245,7 @@ pub proof fn PointSet.starts_a_line(
   size: Int,
 ) {
   require set.is_for(rows, columns), @has_starts_of(set, row_step, column_step, size)
-  require -min_spare_bits <= column < columns + min_spare_bits, -1 <= column_step <= 1, size >= 0
+  require -min_spare_bits <= column < columns + min_spare_bits, -1 <= column_step <= 1, size >= 2
   claim @has_bit(@bit_of(row, column)) == set.has_line(row, column, row_step, column_step, size)
 
   set.line_is_a_run(rows, columns, row, column, row_step, column_step, size)
