@@ -241,3 +241,76 @@ test "one x beside a diagonal step doesn't block it" with scenarios {
       == CommandResult { exit_code: 1, stdout }
   })
 }
+
+test "a corridor that's only checked along its length comes with a warning" with scenarios {
+  input = """
+    0 0 0 0 0 0 0 0 0 0 0 0
+    70 70 70 70 70 70 70 70 70 70 70 70
+    140 140 140 140 140 140 140 140 140 140 140 140
+    200 200 200 200 200 200 200 200 200 200 200 200
+    140 140 140 140 140 140 140 140 140 140 140 140
+    70 70 70 70 70 70 70 70 70 70 70 70
+    0 0 0 0 0 0 0 0 0 0 0 0
+    """
+  stdout = """
+    Floor     7 rows by 12 columns, 200 mm apart
+    Bar       2000 mm, over 11 points, or 8 on a diagonal
+    Passes    a gap of up to 30 (3.0 mm)
+
+       1         6         11
+    1  ? ? ? ? ? ? ? ? ? ? ? ?
+    2  ? ? ? ? ? ? ? ? ? ? ? ?
+    3  ? ? ? ? ? ? ? ? ? ? ? ?
+    4  ? ? ? ? ? ? ? ? ? ? ? ?
+    5  ? ? ? ? ? ? ? ? ? ? ? ?
+    6  ? ? ? ? ? ? ? ? ? ? ? ?
+    7  ? ? ? ? ? ? ? ? ? ? ? ?
+
+    Each mark covers 200 mm square, and shows the deepest work in it.
+     -2 grind up to 2 mm   +3 fill up to 3 mm   -- or ++ over 9 mm   . leave
+     XX middle of a bar that still fails   ?? no bar reaches   ## no floor
+      ? bars reach in only one direction
+
+    Check     0 of 14 placements fail, and the widest gap is 0 (0.0 mm)
+    One way   84 points that bars reach in only one direction
+    Verdict   The floor PASSES as it is. Part of the floor is NOT FULLY CHECKED.
+
+    """
+  with_tool(() => {
+    expect run_command("- --spacing 200", input: input) == CommandResult { stdout }
+  })
+}
+
+test "so does a closet that no bar reaches" with scenarios {
+  input = """
+    0 0 0 0 0 x 0 -500
+    0 0 0 0 0 x 0 0
+    0 0 0 0 0 x x x
+    0 0 0 0 0 x x x
+    0 0 0 0 0 x x x
+    """
+  stdout = """
+    Floor     5 rows by 8 columns, 500 mm apart
+    Bar       2000 mm, over 5 points, or 3 on a diagonal
+    Passes    a gap of up to 30 (3.0 mm)
+
+       1         6
+    1  . . . . .##????
+    2  . . . . .##????
+    3  . . . . .######
+    4  . . . . .######
+    5  . . . . .######
+
+    Each mark covers 500 mm square, and shows the deepest work in it.
+     -2 grind up to 2 mm   +3 fill up to 3 mm   -- or ++ over 9 mm   . leave
+     XX middle of a bar that still fails   ?? no bar reaches   ## no floor
+
+    Check     0 of 28 placements fail, and the widest gap is 0 (0.0 mm)
+    Unchecked 4 points that no bar reaches
+    Verdict   The floor PASSES as it is. Part of the floor is NOT FULLY CHECKED.
+
+    """
+  with_tool(() => {
+    expect run_command("- --spacing 500", input: input) == CommandResult { stdout }
+  })
+}
