@@ -31,6 +31,16 @@ pub fn is_blocked(floor: Floor, from: (Int, Int), to: (Int, Int)) -> Bool {
     and not floor.outline.has(to.0, from.1)
 }
 
+// For each point, the number of directions in which some bar covers it.
+pub fn directions_reaching(floor: Floor, straight: Int, diagonal: Int) -> List<Int> {
+  var directions = List.filled(floor.heights.size, Set<Text>())
+  for bar in measure_all(floor, straight, diagonal) {
+    for point in bar.points { directions[point].add(bar.direction) }
+  }
+
+  directions.map(found => found.size)
+}
+
 // Every position where the whole bar is over floor and no step of it is blocked, by row, then
 // direction, then column.
 pub fn measure_all(floor: Floor, straight: Int, diagonal: Int) -> List<Measured> {

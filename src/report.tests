@@ -1,0 +1,58 @@
+// Reads the printed report back, and compares it with the floors that it's about.
+import ./model
+import ./samples
+
+// `marks` has the plan's two characters for each square, row by row.
+data Printed { lines: List<Text>, marks: List<Text>, repaired: Floor }
+
+fn printed(site: samples.Site, depths: Depths, cell_size: Size, spacing: Length = 500) -> Printed {
+  (floor, standard) = (site.floor, site.standard)
+  proposal = repair.propose(Frozen.of(floor), standard, depths)
+  text = full(floor, proposal, Request { spacing, bar: 2000, standard, depths, cell_size })
+  lines = text.lines().map(line => copy line)
+  columns = floor.columns.ceil_div(cell_size)
+  marks = lines[5..5 + floor.rows.ceil_div(cell_size)].flat_map(line => {
+    List.filled_by(columns, at => line.last_bytes(2 * (columns - at))[..2].utf8_lossy())
+  })
+
+  Printed { lines, marks, repaired: proposal.floor.value }
+}
+
+// The points of each square of the plan, row by row.
+fn squares_of(floor: Floor, cell_size: Size) -> List<List<Int>> {
+  points = List.filled_by(floor.heights.size, point => point)
+  points
+    .group_by(point => (point / floor.columns / cell_size, point % floor.columns / cell_size))
+    .values()
+}
+
+test "warns of just the floor that bars reach in fewer than two directions" (seed: u32, size: u8) {
+  site = samples.random_site(seed)
+  (floor, reach, cell_size) = (site.floor, site.standard.reach, 1 + Int(size) % 3)
+  report = printed(site, Depths { grind: 50, fill: 150 }, cell_size)
+  ways = model.directions_reaching(floor, reach.straight, reach.diagonal)
+  one_way = ways.count(count => count == 1)
+  unreached = floor.outline.count() - ways.count(count => count > 0)
+
+  [.., above, verdict] = report.lines else panic("a report has many lines")
+  expect verdict.ends_with(". Part of the floor is NOT FULLY CHECKED.") == (one_way + unreached > 0)
+  expect report.lines.count(line => line.starts_with("One way")) == min(one_way, 1)
+  if one_way > 0 {
+    points = one_way.with_noun("point", "points")
+    expect above == "One way   {points} that bars reach in only one direction"
+  }
+
+  for at, square in squares_of(floor, cell_size) {
+    (mark, is_one_way) = (report.marks[at], square.any(point => ways[point] == 1))
+    expect mark != (if is_one_way { " ." } else { " ?" })
+    if mark != " ?" { continue }
+    for point in square {
+      expect report.repaired.heights[point] == floor.heights[point]
+      expect ways[point] > 0 or not floor.has_floor_at(point / floor.columns, point % floor.columns)
+    }
+  }
+
+  key_end = report.lines.find_where(line => line.ends_with("## no floor")) else panic("no key")
+  expect (report.lines[key_end + 1] == "  ? bars reach in only one direction")
+    == report.marks.has(" ?")
+}
