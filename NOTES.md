@@ -7,9 +7,6 @@
 - **What if the bar balances on its middle point?** It can tip either way, and the wider gap counts.
 - **What are the allowed gap and depths?** SPEC.md gives none, so they're options. The defaults are
   3 mm under a 2 m bar, 5 mm of grinding and 15 mm of filler.
-- **Should a floor pass when some of it wasn't checked?** It does now, with exit code 0. A closet
-  with a 50 mm pit is only counted as unchecked. A corridor 1.2 m wide with a 20 mm ridge along it
-  passes with no warning at all. Such floors could get their own verdict, or a shorter bar.
 - **Should a repair that fails be shown?** It is now, and it can be worse than doing nothing. One
   false reading of 900 mm turns 140 failures into 7,740, and asks for 412 L. The search could leave
   alone what it can't mend. For now, mark drains and false readings with `x`.
@@ -33,8 +30,9 @@
 - `x` always means no floor. A bar with a blocked step isn't counted, reaches nothing, and is refused
   by `--at`. A patch doesn't spread by a blocked step either.
 - A floor on which the bar fits nowhere is refused, and not passed.
-- Points that no bar reaches are counted and marked, but don't stop a floor from passing.
-- A corridor narrower than the bar is only checked along its length, and counts as reached.
+- The `Unchecked` line comes before the `One way` line, which is just above the verdict.
+- A square shows ` ?` only where it would show ` .`. The key explains it only if the plan has it, in
+  its last line, above any caution.
 - A slope that the scan had to round can show a gap of up to 0.2 mm, so a finer tolerance may fail it.
 - A height with decimals or a comma in it, or a row of another length, is refused. But if commas
   also separate the points, or there's only one column, `18,5` can't be told from two points.

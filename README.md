@@ -99,6 +99,14 @@ Working     214 + (165 - 214) * -5 / 5 - 182, rounded up
 Gap         81 (8.1 mm)
 ```
 
+### Floor that isn't fully checked
+
+No bar reaches into a closet that's too small for it, and one only lies along a narrow corridor, where
+it can't find a ridge that runs the same way. An `Unchecked` line counts the points that no bar reaches
+(`??` on the plan), and a `One way` line those that bars reach in only one direction (`?`). With
+either, the verdict ends with `Part of the floor is NOT FULLY CHECKED.` The exit code doesn't depend on
+this. **Check such places again with a shorter `--bar`.**
+
 ## The repair
 
 The search is a heuristic. Its repair may not be the smallest, and its finding none doesn't show that

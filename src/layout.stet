@@ -168,15 +168,20 @@ pub spec fn are_fits(lanes: [u16], stretch: Stretch, outline: PointSet, reach: R
   }
 }
 
-// The floor that no placement covers. A closet may be too small for the bar.
-pub fn unreached_points(floor: Floor, reach: Reach) -> PointSet {
-  var unreached = copy floor.outline
+// The floor that no placement covers, as in a closet that's too small for the bar, and the floor
+// that's covered in exactly one direction, as in a narrow corridor.
+pub data Coverage { unreached: PointSet, one_way: PointSet }
+
+pub fn Coverage.of(floor: Floor, reach: Reach) -> Coverage {
+  var unreached = copy floor.outline, at_most_once = copy floor.outline
   for direction in Direction.all {
     starts = bar_starts(floor.outline, reach, direction)
     size = reach.span(direction) + 1
-    unreached.remove_all(starts.lines_from(direction.row_step, direction.column_step, size))
-    if unreached.count() == 0 { break }
+    reached = starts.lines_from(direction.row_step, direction.column_step, size)
+    at_most_once.remove_all(reached.without(unreached))
+    unreached.remove_all(reached)
+    if at_most_once.count() == 0 { break }
   }
 
-  unreached
+  Coverage { one_way: at_most_once.without(unreached), unreached }
 }

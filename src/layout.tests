@@ -8,7 +8,7 @@ test "a point is reached just when some placement covers it" (seed: u32) {
     for point in bar.points { expected[point] = true }
   }
 
-  unreached = unreached_points(floor, standard.reach)
+  unreached = Coverage.of(floor, standard.reach).unreached
   for point, is_reached in expected {
     (row, column) = (point / floor.columns, point % floor.columns)
     expect unreached.has(row, column) == (floor.has_floor_at(row, column) and not is_reached)

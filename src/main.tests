@@ -125,16 +125,18 @@ test "a sloping flat floor passes, and what the bar can't reach is owned up to" 
     Passes    a gap of up to 0 (0.0 mm)
 
        1         6
-    1  . . . . .##??
-    2  . . . . .##??
+    1  ? ? ? ? ?##??
+    2  ? ? ? ? ?##??
 
     Each mark covers 500 mm square, and shows the deepest work in it.
      -2 grind up to 2 mm   +3 fill up to 3 mm   -- or ++ over 9 mm   . leave
      XX middle of a bar that still fails   ?? no bar reaches   ## no floor
+      ? bars reach in only one direction
 
     Check     0 of 2 placements fail, and the widest gap is 0 (0.0 mm)
     Unchecked 2 points that no bar reaches
-    Verdict   The floor PASSES as it is.
+    One way   10 points that bars reach in only one direction
+    Verdict   The floor PASSES as it is. Part of the floor is NOT FULLY CHECKED.
 
     """
   with_tool(() => {

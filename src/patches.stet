@@ -512,8 +512,7 @@ pub fn group(scanned: Floor, repair: Repair, reach: Reach) -> List<Patch> {
   if repair.check.passes() { return [] }
 
   starts = choose_starts(repair.check, scanned, reach)
-  var beyond = copy scanned.outline
-  beyond.remove_all(starts.reached)
+  beyond = scanned.outline.without(starts.reached)
   slices = cut_into_slices(starts, repair, reach)
   shares =
     parallel.map(slices, slice => share_out(slice, starts.walks, beyond, scanned, repair, reach))

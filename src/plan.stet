@@ -2,6 +2,7 @@
 // looks square too. It shows the most urgent thing that's true of any of its points.
 import parallel
 import ./floor { Floor }
+import ./layout { Coverage }
 import ./point_set { PointSet }
 import ./repair { Repair }
 import ./survey { Standard }
@@ -19,7 +20,16 @@ pub fn default_cell_size(floor: Floor) -> Size {
 }
 
 // `grind` and `fill` are the deepest of each.
-data Cell { grind: i32, fill: i32, has_floor: Bool, is_unreached: Bool, still_fails: Bool = false }
+data Cell {
+  grind: i32 = 0,
+  fill: i32 = 0,
+  has_floor: Bool = false,
+  is_unreached: Bool = false,
+  is_one_way: Bool = false,
+  still_fails: Bool = false,
+}
+
+const one_way_mark = " ?"
 
 fn depth_mark(sign: Str, tenths: Size) -> Text {
   millimeters = tenths.ceil_div(10)
@@ -31,7 +41,8 @@ fn Cell.mark(self) -> Text {
   if @still_fails { return "XX" }
   if grind > fill { return depth_mark("-", grind) }
   if fill > 0 { return depth_mark("+", fill) }
-  if @is_unreached { "??" } else if @has_floor { " ." } else { "##" }
+  if @is_unreached { return "??" }
+  if @is_one_way { one_way_mark } else if @has_floor { " ." } else { "##" }
 }
 
 pub data Plan { cell_size: Size, columns: Size, cells: List<Cell> }
@@ -53,7 +64,7 @@ simd fn cells_from(
   size: Size,
   scanned: Floor,
   repair: Repair,
-  unreached: PointSet,
+  coverage: Coverage,
 ) -> List<Cell> {
   (bottom, columns) = (min(top + size, scanned.rows), scanned.columns)
   var lowest = List.filled(columns, i32(0)), highest = List.filled(columns, i32(0))
@@ -68,20 +79,16 @@ simd fn cells_from(
     }
   }
 
-  (has_floor, is_unreached) =
-    (flattened(scanned.outline, top, bottom), flattened(unreached, top, bottom))
-  var cells = List.filled(columns.ceil_div(size), Cell {
-    grind: 0,
-    fill: 0,
-    has_floor: false,
-    is_unreached: false,
-  })
-
+  has_floor = flattened(scanned.outline, top, bottom)
+  is_unreached = flattened(coverage.unreached, top, bottom)
+  is_one_way = flattened(coverage.one_way, top, bottom)
+  var cells = List.filled(columns.ceil_div(size), Cell {})
   for index, edit cell in cells {
     for column in index * size..min((index + 1) * size, columns) {
       (cell.grind, cell.fill) = (max(cell.grind, -lowest[column]), max(cell.fill, highest[column]))
       cell.has_floor |= has_floor.has(0, column)
       cell.is_unreached |= is_unreached.has(0, column)
+      cell.is_one_way |= is_one_way.has(0, column)
     }
   }
 
@@ -92,14 +99,14 @@ pub fn Plan.new(
   scanned: Floor,
   repair: Repair,
   standard: Standard,
-  unreached: PointSet,
+  coverage: Coverage,
   cell_size: Size,
 ) -> Plan {
   require cell_size > 0
 
   columns = scanned.columns.ceil_div(cell_size)
   rows = parallel.filled_by(scanned.rows.ceil_div(cell_size), row => {
-    cells_from(row * cell_size, cell_size, scanned, repair, unreached)
+    cells_from(row * cell_size, cell_size, scanned, repair, coverage)
   })
 
   var plan = Plan { cell_size, columns, cells: rows.flatten() }
@@ -134,13 +141,18 @@ pub fn Plan.draw(self, spacing: Length) -> Text {
     if (index + 1) % @columns == 0 { text.push('\n') }
   }
 
-  text + """
+  text += """
 
     Each mark covers {@cell_size * spacing} mm square, and shows the deepest work in it.
      -2 grind up to 2 mm   +3 fill up to 3 mm   -- or ++ over 9 mm   . leave
      XX middle of a bar that still fails   ?? no bar reaches   ## no floor
 
     """
+  if @cells.any(cell => cell.mark() == one_way_mark) {
+    text.add(" {one_way_mark} bars reach in only one direction\n")
+  }
+
+  text
 }
 
 fn caution(verb: Str, deepest: i32, allowed: Depth) -> Text {

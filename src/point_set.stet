@@ -121,6 +121,12 @@ pub simd fn PointSet.remove_all(edit self, other: PointSet) {
   for index, edit word in @words { word &= ~other.words[index] }
 }
 
+pub fn PointSet.without(self, other: PointSet) -> PointSet {
+  var rest = copy self
+  rest.remove_all(other)
+  rest
+}
+
 // Makes each bit of `into` the bit of `words` that is `offset` further on, or 0 if there's none.
 simd fn shift(words: [u64], offset: Int, edit into: [u64]) {
   require into.size == words.size

@@ -2,6 +2,7 @@
 import parallel
 import ./bar { Profile, Rest }
 import ./floor { Floor }
+import ./layout { Coverage }
 import ./patches { Patch, Tally }
 import ./placement { Placement }
 import ./plan { Plan }
@@ -10,7 +11,6 @@ import ./survey { Failure, Standard, Survey }
 import ./target { Depths }
 import ./units { Length, millimeters }
 import ./work { Amount }
-import ./layout
 
 fn point_text(placement: Placement, steps: Int) -> Text {
   (row, column) = placement.after(steps)
@@ -128,12 +128,27 @@ fn repair_summary(scanned: Floor, repair: Repair, request: Request) -> Text {
     """
 }
 
+fn coverage_text(coverage: Coverage) -> Text {
+  (unreached, one_way) = (coverage.unreached.count(), coverage.one_way.count())
+  var text = ""
+  if unreached > 0 {
+    text.add("Unchecked {unreached.with_noun("point", "points")} that no bar reaches\n")
+  }
+
+  if one_way > 0 {
+    points = one_way.with_noun("point", "points")
+    text.add("One way   {points} that bars reach in only one direction\n")
+  }
+
+  text
+}
+
 // The plan, the patches, the totals and the verdict.
 pub fn full(scanned: Floor, repair: Repair, request: Request) -> Text {
   proved require repair.is_true(scanned, request.standard)
 
-  unreached = layout.unreached_points(scanned, request.standard.reach)
-  plan = Plan(scanned, repair, request.standard, unreached, request.cell_size)
+  coverage = Coverage.of(scanned, request.standard.reach)
+  plan = Plan(scanned, repair, request.standard, coverage, request.cell_size)
   var text = "{heading(scanned, request)}\n{plan.draw(request.spacing)}"
   text.add("{plan.cautions(request.depths)}\n")
   (grouped, totals) = parallel.both_complete(
@@ -147,11 +162,9 @@ pub fn full(scanned: Floor, repair: Repair, request: Request) -> Text {
 
   text.add("Check     {summary(repair.check)}\n")
   text.add(totals)
-  if unreached.count() > 0 {
-    text.add("Unchecked {unreached.count().with_noun("point", "points")} that no bar reaches\n")
-  }
-
-  text + "Verdict   {verdict_text(repair.verdict())}\n"
+  warnings = coverage_text(coverage)
+  doubt = if warnings.is_empty() { "" } else { " Part of the floor is NOT FULLY CHECKED." }
+  text + "{warnings}Verdict   {verdict_text(repair.verdict())}{doubt}\n"
 }
 
 fn failure_line(word: Str, failure: Failure, floor: Floor, standard: ProofOnly<Standard>) -> Text {
