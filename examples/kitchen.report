@@ -42,5 +42,6 @@ Check     213 of 893 placements fail, and the widest gap is 81 (8.1 mm)
 Grind     94 points, up to 2.8 mm deep (5.0 mm allowed)
 Fill      71 points, up to 2.9 mm deep (15.0 mm allowed)
 Filler    1.72 L, with nothing added for waste
+To marks  3.60 L, if filled to the plan's marks
 Recheck   0 of 893 placements fail, and the widest gap is 30 (3.0 mm)
 Verdict   The floor FAILS as it is. This repair is SUFFICIENT.

@@ -316,3 +316,50 @@ test "so does a closet that no bar reaches" with scenarios {
     expect run_command("- --spacing 500", input: input) == CommandResult { stdout }
   })
 }
+
+test "each filled point is bought for at the deepest mark in its square" with scenarios {
+  input = """
+    0 0 0 0 0 0 0 0
+    0 0 0 0 0 0 0 0
+    0 0 -52 -38 0 0 0 0
+    0 0 -36 0 0 0 0 0
+    0 0 0 0 -33 0 0 0
+    0 0 0 0 0 0 0 0
+    0 0 0 0 0 0 0 0
+    0 0 0 0 0 0 0 0
+    """
+  stdout = """
+    Floor     8 rows by 8 columns, 500 mm apart
+    Bar       2000 mm, over 5 points, or 3 on a diagonal
+    Passes    a gap of up to 30 (3.0 mm)
+
+       1
+    1  . . . .
+    3  .+4 . .
+    5  . .+3 .
+    7  . . . .
+
+    Each mark covers 1000 mm square, and shows the deepest work in it.
+     -2 grind up to 2 mm   +3 fill up to 3 mm   -- or ++ over 9 mm   . leave
+     XX middle of a bar that still fails   ?? no bar reaches   ## no floor
+
+    Patch 1: rows 2 to 6, columns 2 to 6
+      Failures  41, the worst at 3,3,down-right with gap 85 (8.5 mm)
+      Grind     nothing
+      Fill      4 points, up to 3.5 mm deep, 2.20 L
+      Remaining none
+
+    Check     41 of 136 placements fail, and the widest gap is 85 (8.5 mm)
+    Grind     nothing (0.0 mm allowed)
+    Fill      4 points, up to 3.5 mm deep (15.0 mm allowed)
+    Filler    2.20 L, with nothing added for waste
+    To marks  3.75 L, if filled to the plan's marks
+    Recheck   0 of 136 placements fail, and the widest gap is 27 (2.7 mm)
+    Verdict   The floor FAILS as it is. This repair is SUFFICIENT.
+
+    """
+  with_tool(() => {
+    expect run_command("- --spacing 500 --grind 0 --cell 2", input: input)
+      == CommandResult { exit_code: 1, stdout }
+  })
+}
