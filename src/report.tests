@@ -56,3 +56,26 @@ test "warns of just the floor that bars reach in fewer than two directions" (see
   expect (report.lines[key_end + 1] == "  ? bars reach in only one direction")
     == report.marks.has(" ?")
 }
+
+// The liters on the line that starts this way, in hundredths.
+fn Printed.centiliters(self, label: Str) -> Int? {
+  line = try @lines.first_where(line => line.starts_with(label))
+  line[label.size..].trim().cut(' ').0.replace(",", "").replace(".", "").to_int()
+}
+
+test "the filler is enough for the exact heights, and for the marks" (seed: u32, size: u8, a: u16) {
+  (site, cell_size, spacing) = (samples.random_site(seed), 1 + Int(size) % 4, Length(1 + Int(a)))
+  report = printed(site, Depths { grind: 20, fill: 150 }, cell_size, spacing)
+  var exact = 0, to_marks = 0
+  for at, square in squares_of(site.floor, cell_size) {
+    raised = square.map(point => Int(report.repaired.heights[point] - site.floor.heights[point]))
+    fills = raised.filter(depth => depth > 0)
+    millimeters = (fills.max() else 0).ceil_div(10)
+    if report.marks[at].strip_prefix("+")?.to_int() is some(shown) { expect shown == millimeters }
+    (exact, to_marks) = (exact + fills.sum(), to_marks + fills.size * millimeters * 10)
+  }
+
+  expect (report.centiliters("Filler") else 0) == (exact * spacing * spacing).ceil_div(100_000)
+  expect report.centiliters("To marks")
+    == if exact == 0 { none } else { (to_marks * spacing * spacing).ceil_div(100_000) }
+}
