@@ -10,9 +10,6 @@
 - **Should a repair that fails be shown?** It is now, and it can be worse than doing nothing. One
   false reading of 900 mm turns 140 failures into 7,740, and asks for 412 L. The search could leave
   alone what it can't mend. For now, mark drains and false readings with `x`.
-- **Is the filler for the exact repair, or for the plan's marks?** It's for the exact heights.
-  Filling the README's kitchen to the top of each mark takes 3.6 L, where the report says 1.72 L.
-  The report could give both.
 - **Should a scan have to show that it's whole?** One that's cut short after a row, or inside its
   last number, is checked as it stands. Asking for a last line ending would catch the second, but
   would refuse many files that were typed by hand.
@@ -24,7 +21,8 @@
 4. I'm never told to grind or fill deeper than I allowed.
 5. A repair is called sufficient only after the repaired floor passes every placement.
 6. No bar is laid through a wall, even one that slants and is one point thick.
-7. The filler that I'm told to buy is enough for the repair's exact heights.
+7. The filler that I'm told to buy is enough, whether I fill to the exact heights or to the plan's
+   marks.
 
 ## Other rules
 - `x` always means no floor. A bar with a blocked step isn't counted, reaches nothing, and is refused

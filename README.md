@@ -52,6 +52,7 @@ Check     213 of 893 placements fail, and the widest gap is 81 (8.1 mm)
 Grind     94 points, up to 2.8 mm deep (5.0 mm allowed)
 Fill      71 points, up to 2.9 mm deep (15.0 mm allowed)
 Filler    1.72 L, with nothing added for waste
+To marks  3.60 L, if filled to the plan's marks
 Recheck   0 of 893 placements fail, and the widest gap is 30 (3.0 mm)
 Verdict   The floor FAILS as it is. This repair is SUFFICIENT.
 ```
@@ -113,6 +114,10 @@ The search is a heuristic. Its repair may not be the smallest, and its finding n
 none exists. The verdict is about the exact heights that `--repaired` saves, which the plan only
 summarizes, and a repair usually only just passes. For a margin, ask for a smaller tolerance.
 
+`Filler` is for the exact heights, and `To marks` is for filling to the plan's marks. That counts each
+filled point at the deepest filling in its square, rounded up to a whole millimeter, whichever mark
+the square shows. Points that the repair doesn't fill aren't counted, even in a marked square.
+
 ## Speed
 
 A slab of 100 m by 100 m at 50 mm has 4 million points and 15 million placements. On four cores with
@@ -154,7 +159,9 @@ Proved, with where each proof stops:
   - That the search finds a repair is only tested, on ordinary humps, hollows and steps.
 - **The filler is enough** for the repair's exact heights. The total adds up every raised point, and
   is rounded up to the next 0.01 L. The patches' filler adds up to the same, before each is rounded
-  up. Filling to the plan's marks, which are rounded up too, takes more.
+  up. `To marks` is enough for any filling of the same points that goes past no square's depth.
+  - That a square's depth is its deepest filling, and that `To marks` is no more than is needed, are
+    only tested.
   - Which patch a point or a failure belongs to is only tested, as are a patch's bounds and its
     choice of the worst failure. So is that nothing is raised where there's no floor.
 - **A saved repair reads back as the same floor,** with the same gaps. The text that's written is

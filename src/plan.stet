@@ -8,6 +8,7 @@ import ./repair { Repair }
 import ./survey { Standard }
 import ./target { Depths }
 import ./units { Depth, Length }
+import ./work { fill_at, fill_before }
 import ./strip
 
 const default_cells = 48
@@ -121,6 +122,42 @@ pub fn Plan.new(
   }
 
   plan
+}
+
+// The whole millimeters of a point's fill mark, even if its cell shows another mark in its place.
+spec fn Plan.fill_mark(self, row: Int, column: Int) -> Int {
+  ((@cells.get(row / @cell_size * @columns + column / @cell_size)?.fill else 0) + 9) / 10
+}
+
+// `poured` raises only points that the repair fills, and none of them past its mark.
+pub spec fn Plan.allows(self, poured: Floor, scanned: Floor, repaired: Floor) -> Bool {
+  every point in 0..scanned.heights.size {
+    mark = @fill_mark(point / scanned.columns, point % scanned.columns)
+    fill_at(scanned, poured, point)
+      <= if fill_at(scanned, repaired, point) > 0 { 10 * mark } else { 0 }
+  }
+}
+
+// The sum of the depths, if each filled point is filled to its cell's mark.
+pub fn Plan.fill_to_marks(self, scanned: Floor, repaired: Floor) -> Size {
+  claim every poured: Floor {
+    if @allows(poured, scanned, repaired) {
+      fill_before(scanned, poured, scanned.heights.size) <= result
+    }
+  }
+
+  var total: Size = 0
+  for point, height in scanned.heights {
+    invariant every poured: Floor {
+      if @allows(poured, scanned, repaired) { fill_before(scanned, poured, point) <= total }
+    }
+
+    if repaired.heights[point] <= height { continue }
+    (row, column) = (point / scanned.columns, point % scanned.columns)
+    total += Size(@cells[row / @cell_size * @columns + column / @cell_size].fill).round_up(10)
+  }
+
+  total
 }
 
 // The rulers give the row and the column of a cell's first point.

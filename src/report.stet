@@ -123,9 +123,26 @@ fn repair_summary(scanned: Floor, repair: Repair, request: Request) -> Text {
     Grind     {amount_text(total.grind)} ({millimeters(request.depths.grind)} allowed)
     Fill      {amount_text(total.fill)} ({millimeters(request.depths.fill)} allowed)
     Filler    {liters(total.fill, request.spacing)}, with nothing added for waste
-    Recheck   {summary(repair.recheck)}
 
     """
+}
+
+fn marks_summary(plan: Plan, scanned: Floor, repair: Repair, request: Request) -> Text {
+  proved require repair.is_true(scanned, request.standard)
+
+  // The liters are enough for any filling that keeps to the plan.
+  claim before liters(amount, spacing) {
+    spacing == request.spacing and every poured: Floor {
+      if plan.allows(poured, scanned, repair.floor) {
+        work.fill_before(scanned, poured, scanned.heights.size) <= amount.total
+      }
+    }
+  }
+
+  if repair.check.passes() { return "" }
+  total = plan.fill_to_marks(scanned, repair.floor)
+  if total == 0 { return "" }
+  "To marks  {liters(Amount { total }, request.spacing)}, if filled to the plan's marks\n"
 }
 
 fn coverage_text(coverage: Coverage) -> Text {
@@ -153,7 +170,7 @@ pub fn full(scanned: Floor, repair: Repair, request: Request) -> Text {
   text.add("{plan.cautions(request.depths)}\n")
   (grouped, totals) = parallel.both_complete(
     () => patches.group(scanned, repair, request.standard.reach),
-    () => repair_summary(scanned, repair, request),
+    () => repair_summary(scanned, repair, request) + marks_summary(plan, scanned, repair, request),
   )
 
   for index, patch in grouped {
@@ -162,6 +179,7 @@ pub fn full(scanned: Floor, repair: Repair, request: Request) -> Text {
 
   text.add("Check     {summary(repair.check)}\n")
   text.add(totals)
+  if not repair.check.passes() { text.add("Recheck   {summary(repair.recheck)}\n") }
   warnings = coverage_text(coverage)
   doubt = if warnings.is_empty() { "" } else { " Part of the floor is NOT FULLY CHECKED." }
   text + "{warnings}Verdict   {verdict_text(repair.verdict())}{doubt}\n"

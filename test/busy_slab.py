@@ -1,7 +1,7 @@
 #!/usr/bin/env python3
 # The slab that the program is tuned on: 100 m by 100 m, with pillars and 1,000 humps and hollows.
-# The hashes are of what the program wrote before it was tuned. With a path, this only saves the
-# slab there, to be timed by hand.
+# The hashes are of what the program wrote before it was tuned, which had no TO_MARKS line. With a
+# path, this only saves the slab there, to be timed by hand.
 import hashlib
 import os
 import random
@@ -9,6 +9,7 @@ import subprocess
 import sys
 
 SIDE = 2000
+TO_MARKS = b"To marks  7,377.16 L, if filled to the plan's marks\n"
 
 
 def wave(turns):
@@ -45,7 +46,8 @@ def digest(data):
 
 def run(*args):
     done = subprocess.run([os.environ["PROGRAM"], *args, "--spacing", "50"], capture_output=True)
-    return done.returncode, digest(done.stdout)
+    assert done.stdout.count(TO_MARKS) == (done.returncode == 1)
+    return done.returncode, digest(done.stdout.replace(TO_MARKS, b""))
 
 
 with open(sys.argv[1] if sys.argv[1:] else "slab", "w") as scan:
