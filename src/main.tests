@@ -363,3 +363,118 @@ test "each filled point is bought for at the deepest mark in its square" with sc
       == CommandResult { exit_code: 1, stdout }
   })
 }
+
+test "a stone that can't be mended is left alone" with scenarios {
+  input = """
+    0 0 0 0 0 0 0 0 0
+    0 0 0 0 0 0 0 0 0
+    0 0 0 0 0 0 0 0 0
+    0 0 0 0 0 0 0 0 0
+    0 0 0 0 300 0 0 0 0
+    0 0 0 0 0 0 0 0 0
+    0 0 0 0 0 0 0 0 0
+    0 0 0 0 0 0 0 0 0
+    0 0 0 0 0 0 0 0 0
+    """
+  stdout = """
+    Floor     9 rows by 9 columns, 500 mm apart
+    Bar       2000 mm, over 5 points, or 3 on a diagonal
+    Passes    a gap of up to 30 (3.0 mm)
+
+       1         6
+    1  . . . . . . . . .
+    2  . . . . . . . . .
+    3  . . . .XX . . . .
+    4  . . .XXXXXX . . .
+    5  . .XXXXXXXXXX . .
+    6  . . .XXXXXX . . .
+    7  . . . .XX . . . .
+    8  . . . . . . . . .
+    9  . . . . . . . . .
+
+    Each mark covers 500 mm square, and shows the deepest work in it.
+     -2 grind up to 2 mm   +3 fill up to 3 mm   -- or ++ over 9 mm   . leave
+     XX middle of a bar that still fails   ?? no bar reaches   ## no floor
+
+    Patch 1: rows 3 to 7, columns 3 to 7
+      Failures  16, the worst at 3,5,down with gap 600 (60.0 mm)
+      Grind     nothing
+      Fill      nothing
+      Remaining 16, the worst at 3,5,down with gap 600 (60.0 mm)
+
+    Check     16 of 188 placements fail, and the widest gap is 600 (60.0 mm)
+    Grind     nothing (5.0 mm allowed)
+    Fill      nothing (15.0 mm allowed)
+    Filler    0.00 L, with nothing added for waste
+    Recheck   16 of 188 placements fail, and the widest gap is 600 (60.0 mm)
+    Verdict   The floor FAILS, and STILL FAILS after this repair. No passing one was found.
+
+    """
+  with_tool(() => {
+    expect run_command("- --spacing 500", input: input) == CommandResult { exit_code: 3, stdout }
+  })
+}
+
+test "a dip in the next room is still mended" with scenarios {
+  input = """
+    0 0 0 0 0 0 0 0 0 0 x
+    0 0 0 0 0 0 0 0 0 x 0
+    0 0 0 0 0 0 0 0 x 0 0
+    0 0 0 300 0 0 0 x 0 0 0
+    0 0 0 0 0 0 x 0 0 0 0
+    0 0 0 0 0 x 0 0 0 0 0
+    0 0 0 0 x 0 0 0 0 0 0
+    0 0 0 x 0 0 0 -45 0 0 0
+    0 0 x 0 0 0 0 0 0 0 0
+    0 x 0 0 0 0 0 0 0 0 0
+    x 0 0 0 0 0 0 0 0 0 0
+    """
+  stdout = """
+    Floor     11 rows by 11 columns, 500 mm apart
+    Bar       2000 mm, over 5 points, or 3 on a diagonal
+    Passes    a gap of up to 30 (3.0 mm)
+
+        1         6         11
+     1  . . . . . . . . . .##
+     2  . . . . . . . . .## .
+     3  . .XXXXXX . . .## . .
+     4  . .XXXXXX . .## . . .
+     5  . .XXXX . .## . . . .
+     6  . . . . .## . . . . .
+     7  . . . .## . . . . . .
+     8  . . .## . . .+2 . . .
+     9  . .## . . . . . . . .
+    10  .## . . . . . . . . .
+    11 ## . . . . . . . . . .
+
+    Each mark covers 500 mm square, and shows the deepest work in it.
+     -2 grind up to 2 mm   +3 fill up to 3 mm   -- or ++ over 9 mm   . leave
+     XX middle of a bar that still fails   ?? no bar reaches   ## no floor
+    The marks are rounded up. Don't fill deeper than the 1.5 mm allowed.
+
+    Patch 1: rows 3 to 5, columns 3 to 5
+      Failures  11, the worst at 2,4,down with gap 600 (60.0 mm)
+      Grind     nothing
+      Fill      nothing
+      Remaining 11, the worst at 2,4,down with gap 600 (60.0 mm)
+
+    Patch 2: rows 7 to 9, columns 7 to 9
+      Failures  11, the worst at 5,8,down with gap 45 (4.5 mm)
+      Grind     nothing
+      Fill      1 point, up to 1.5 mm deep, 0.38 L
+      Remaining none
+
+    Check     22 of 198 placements fail, and the widest gap is 600 (60.0 mm)
+    Grind     nothing (0.0 mm allowed)
+    Fill      1 point, up to 1.5 mm deep (1.5 mm allowed)
+    Filler    0.38 L, with nothing added for waste
+    To marks  0.50 L, if filled to the plan's marks
+    Recheck   11 of 198 placements fail, and the widest gap is 600 (60.0 mm)
+    Verdict   The floor FAILS, and STILL FAILS after this repair. No passing one was found.
+
+    """
+  with_tool(() => {
+    expect run_command("- --spacing 500 --grind 0 --fill 1.5", input: input)
+      == CommandResult { exit_code: 3, stdout }
+  })
+}
