@@ -5,7 +5,7 @@ import ./floor { Floor, Plane }
 import ./layout { Layout }
 import ./placement { Position }
 import ./search
-import ./survey { Standard, Survey, passes_everywhere }
+import ./survey { Standard, Survey, fails_at, passes_everywhere }
 import ./target { Depths, Task }
 
 // Only heights differ, and none by more than the depths allow.
@@ -17,6 +17,13 @@ pub spec fn is_within(repaired: Floor, scanned: Floor, depths: Depths) -> Bool {
     and every point in 0..scanned.heights.size {
       -depths.grind <= repaired.heights[point] - scanned.heights[point] <= depths.fill
     }
+}
+
+// No placement that passed fails afterward.
+pub spec fn does_no_harm(repaired: Floor, scanned: Floor, standard: Standard) -> Bool {
+  every position: Position {
+    if fails_at(position, repaired, standard) { fails_at(position, scanned, standard) }
+  }
 }
 
 pub type Repair {
@@ -44,6 +51,7 @@ pub fn propose(scanned: Frozen<Floor>, standard: Standard, depths: Depths) -> Re
   claim is_within(result.floor, scanned, depths)
   claim result.floor.outline == scanned.outline
   claim result.is_true(scanned, standard)
+  claim does_no_harm(result.floor, scanned, standard)
   claim (result.verdict() == :passes) == passes_everywhere(scanned, standard)
   claim (result.verdict() != :insufficient) == passes_everywhere(result.floor, standard)
   claim result.check == survey.whole_floor(scanned, standard)
@@ -73,7 +81,7 @@ pub proof fn a_flat_floor_passes(
   require floor.is_on(plane)
   claim if propose(floor, standard, depths) returns repair { repair.verdict() == :passes }
 
-  prove every position: Position { not survey.fails_at(position, floor, standard) } by {
+  prove every position: Position { not fails_at(position, floor, standard) } by {
     position.has_no_gap(floor, standard.reach, plane)
   }
 }

@@ -1,4 +1,6 @@
+import random
 import ./model
+import ./plain_patches
 import ./plain_search
 import ./samples { floor_of }
 import ./units { Depth, max_depth, max_height }
@@ -35,6 +37,56 @@ test "gives the plain search's floor" (seed: u32, grind: u8, fill: u8) {
   samples.Site { floor, standard } = samples.random_site(seed)
   expect repair_of(floor, standard, grind, fill).floor.value
     == plain_search.search(Task { scanned: floor, standard, depths: Depths { grind, fill } })
+}
+
+// By the model's gaps and the plain patches.
+fn expect_no_harm(floor: Floor, standard: Standard, repair: Repair) {
+  reach = standard.reach
+  after = model.measure_all(repair.floor, reach.straight, reach.diagonal)
+  for at, before in model.measure_all(floor, reach.straight, reach.diagonal) {
+    expect before.gap > standard.tolerance or after[at].gap <= standard.tolerance
+  }
+
+  for patch in plain_patches.group(floor, repair, reach) {
+    expect patch.after.count == 0 or patch.work.grind.points + patch.work.fill.points == 0
+  }
+}
+
+test "no placement that passed fails, and no patch that fails has work" (
+  seed: u32,
+  grind: u8,
+  fill: u8,
+) {
+  samples.Site { floor, standard } = samples.random_site(seed)
+  expect_no_harm(floor, standard, repair_of(floor, standard, grind % 40, fill % 80))
+}
+
+test "nor among walls, where a repair has to feather far out" (seed: u32, fill: u8) {
+  var rng = random.new(seed)
+  (floor, _) = samples.random_rooms(seed, (_, _, _) => {
+    if rng.below(150) == 0 { rng.below(300) - 100 } else { 0 }
+  })
+
+  standard = samples.standard(3, 2, 10)
+  expect_no_harm(floor, standard, repair_of(floor, standard, 0, fill))
+}
+
+test "a flaw is mended just as if the stone across the room weren't there" (seed: u32) {
+  var rng = random.new(seed)
+  stone = (1 + rng.below(7)) * 26 + 2 + rng.below(3)
+  flaw = (1 + rng.below(7), 17 + rng.below(6))
+  (stone_height, flaw_height) = ([300, -400, 9000][rng.below(3)], rng.below(141) - 70)
+  clean = floor_of(9, 26, (row, column) => if (row, column) == flaw { flaw_height } else { 0 })
+  var stony = copy clean
+  stony.heights[stone] = i32(stone_height)
+
+  standard = samples.standard(4, 2, 30)
+  alone = repair_of(clean, standard, 50, 150)
+  expect alone.verdict() != :insufficient
+
+  var expected = copy alone.floor.heights
+  expected[stone] = i32(stone_height)
+  expect repair_of(stony, standard, 50, 150).floor.heights == expected
 }
 
 test "a floor that passes is left alone" {
