@@ -1,18 +1,12 @@
 # Notes
 
 ## Open questions about the spec
-- **How does the bar lie?** SPEC.md only says that it's laid on the slab. Here it rests under its
-  own weight, and the gap is measured along its whole length, overhanging ends included. A flooring
-  standard that measures only between the supports, or on shims, is kinder to humps.
-- **What if the bar balances on its middle point?** It can tip either way, and the wider gap counts.
-- **What are the allowed gap and depths?** SPEC.md gives none, so they're options. The defaults are
-  3 mm under a 2 m bar, 5 mm of grinding and 15 mm of filler.
-- **Should a repair that fails be shown?** It is now, and it can be worse than doing nothing. One
-  false reading of 900 mm turns 140 failures into 7,740, and asks for 412 L. The search could leave
-  alone what it can't mend. For now, mark drains and false readings with `x`.
-- **Should a scan have to show that it's whole?** One that's cut short after a row, or inside its
-  last number, is checked as it stands. Asking for a last line ending would catch the second, but
-  would refuse many files that were typed by hand.
+- **May a patch borrow floor from one that's left alone?** Not now: work belongs to the patch that
+  it lies in. So a flaw across the border of a hopeless patch can cost its neighbor a repair, and
+  that one the next. On the tuning slab, where flaws crowd each other, one stone costs 9 patches of
+  504, and 51 stones cost 368 of 517. Marking a false reading `x` avoids it.
+- **May a neighbor's work widen a gap that already fails?** It may, in a patch that's left alone,
+  since a bar can lie across two patches. Only placements that passed are protected.
 
 ## Rules that must always hold
 1. A perfectly flat floor passes, even when it slopes.
@@ -23,6 +17,7 @@
 6. No bar is laid through a wall, even one that slants and is one point thick.
 7. The filler that I'm told to buy is enough, whether I fill to the exact heights or to the plan's
    marks.
+8. A repair never makes a passing placement fail, and I'm given no work in a patch that still fails.
 
 ## Other rules
 - `x` always means no floor. A bar with a blocked step isn't counted, reaches nothing, and is refused
@@ -36,8 +31,10 @@
   also separate the points, or there's only one column, `18,5` can't be told from two points.
 - A tab before a row's first point, or two between points with no comma, is an empty cell and is
   refused. Blank lines, and tabs at the end of a row, are skipped.
-- The search gives up after 100 rounds in which the failures don't fall by a twentieth. Its last
-  attempt is still shown and saved, and may use much filler around a spot that it couldn't mend.
+- A search ends after 100 rounds in which the failures don't fall by a twentieth. If some remain, the
+  patches that are furthest from passing are left alone, and it starts again from the scan without
+  their failures or their points. A patch that's left alone isn't tried again.
+- A patch that's left alone can still lose some or all of its failures to a neighbor's work.
 - A repair never takes a point more than 10 m from zero, so that it can be read as a scan.
 - `--repaired` saves a passing floor unchanged. It refuses the scan's own file by any name, even if
   that's given as `- < scan`. It can't tell where a pipe's text came from, as in `cat scan |`.

@@ -114,6 +114,10 @@ The search is a heuristic. Its repair may not be the smallest, and its finding n
 none exists. The verdict is about the exact heights that `--repaired` saves, which the plan only
 summarizes, and a repair usually only just passes. For a margin, ask for a smaller tolerance.
 
+A patch is mended whole or left alone. If any of its failures remain, it has no work: none on the
+plan, in the totals or in the saved scan. The other patches are still mended where the search can do
+that without touching it, and no placement that passed fails after the repair.
+
 `Filler` is for the exact heights, and `To marks` is for filling to the plan's marks. That counts each
 filled point at the deepest filling in its square, rounded up to a whole millimeter, whichever mark
 the square shows. Points that the repair doesn't fill aren't counted, even in a marked square.
@@ -157,6 +161,10 @@ Proved, with where each proof stops:
 - **A repair is sufficient just when** the scan fails and the repaired floor passes the plain check
   everywhere. That floor is the one that's reported and saved.
   - That the search finds a repair is only tested, on ordinary humps, hollows and steps.
+- **No placement that passed fails after the repair.** That's checked on every call, by code that's
+  proved to miss none, and the program would stop if one did.
+  - That it never has to stop is only tested. So is that the other patches are still mended, with no
+    work for a hopeless one's sake.
 - **The filler is enough** for the repair's exact heights. The total adds up every raised point, and
   is rounded up to the next 0.01 L. The patches' filler adds up to the same, before each is rounded
   up. `To marks` is enough for any filling of the same points that goes past no square's depth.
@@ -172,14 +180,14 @@ Proved, with where each proof stops:
 Two kinds of fact in those proofs come from the build, which tries every value: that an F32 holds
 each difference of two heights exactly, and how each height is spelled and read.
 
-Checked at run time: a new floor's outline fits its grid. So is each index and sum that the prover
-didn't settle, where a slip would stop the program.
+Checked at run time: a new floor's outline fits its grid, and no patch in the report has both work and
+a remaining failure. So is each index and sum that the prover didn't settle, where a slip would stop the program.
 
 Also only tested:
 - The program ends, and doesn't panic. The built program is compared with a check in Python, and the
   vector code with a slow model, up to the longest bar and the greatest heights.
 - The bounds on the errors of the search's estimates. No proof above relies on them. The search, the
-  patches and the reading and saving of scans are each compared with a plain version, in
+  choice of patches to leave alone, the patches and the reading and saving of scans are each compared with a plain version, in
   `src/plain_*.tests`.
 - `--repaired` never replaces the scan's file. Only that files are compared first is proved.
 - Reading the command line, the points that no bar reaches, the plan, turning answers into printed

@@ -79,9 +79,9 @@ pub fn Layout.of(floor: Floor, reach: Reach) -> Layout {
 
 pub fn Layout.placements(self) -> Size { @directions.sum(bands => bands.placements) }
 
-fn Layout.fits_in(self, band: Band) -> read Fits? {
-  fits = @directions[Int(band.direction)].fits
-  fits.get((band.first_line - (try fits.first()).starts.band.first_line) / width)
+fn Layout.fits_in(self, band: Band) -> edit Fits? {
+  first_line = (try @directions[Int(band.direction)].fits.first()).starts.band.first_line
+  @directions[Int(band.direction)].fits.get((band.first_line - first_line) / width)
 }
 
 // Adds the part of a stretch where a bar could start, in pieces that stay in a core's cache.
@@ -156,6 +156,13 @@ pub fn Layout.lanes_that_fit(self, piece: Stretch) -> [u16] {
 
   fits = @fits_in(piece.band) else panic("a piece comes from the layout")
   fits.lanes[piece.from - fits.starts.from..piece.to - fits.starts.from]
+}
+
+// Takes out some of the bars that start at one step of a band, so that a search won't see them
+// fail.
+pub fn Layout.remove(edit self, band: Band, step: Int, lanes: u16) {
+  edit fits = @fits_in(band) else panic("the bars come from the layout")
+  fits.lanes[step - fits.starts.from] &= ~lanes
 }
 
 // Each lane of each step is set just if the bar fits there.

@@ -102,8 +102,8 @@ test "a repair that the depths rule out is reported, with what remains" with sce
   with_tool(() => {
     result = run_command("dip --spacing 500 --grind 0 --fill 1 --failures --repaired tried")
     expect result.exit_code == 3 and not result.stdout.contains("SUFFICIENT")
-    expect result.stdout.contains("\nremains 3,1,right gap 32\n")
-    expect run_command("tried --spacing 500 --at 3,1,right").stdout.contains("Gap         32 (")
+    expect result.stdout.contains("\nremains 3,1,right gap 42\n")
+    expect run_command("tried --spacing 500 --at 3,1,right").stdout.contains("Gap         42 (")
   })
 }
 
@@ -147,7 +147,7 @@ test "a sloping flat floor passes, and what the bar can't reach is owned up to" 
 
 test "a mark that's rounded up past an allowed depth comes with that depth" with scenarios {
   with_tool(() => {
-    input = "0 0 60 0 0\n"
+    input = "0 0 40 0 0\n"
     stdout = run_command("- --spacing 500 --grind 2.1 --fill 0.4", input: input).stdout
     expect stdout.contains("Don't grind deeper than the 2.1 mm allowed.\n")
     expect stdout.contains("Don't fill deeper than the 0.4 mm allowed.\n")

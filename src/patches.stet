@@ -194,10 +194,10 @@ data Share {
   rims: List<Owned> = [],
 }
 
-// The nearest start to each point of the rows `top..bottom`. Starts are numbered within the slice.
-data Owners { top: Int, bottom: Int, columns: Size, nearest: List<Nearest> }
+// The nearest start to each point of the rows `top..bottom`. Starts are numbered within those rows.
+pub type Owners { top: Int, bottom: Int, columns: Size, nearest: List<Nearest> }
 
-inline fn Owners.at(self, row: Int, column: Int) -> Size? {
+pub inline fn Owners.at(self, row: Int, column: Int) -> Size? {
   nearest = @nearest[(row - @top) * @columns + column]
   if nearest == unreached { none } else { walk.start_of(nearest) }
 }
@@ -211,6 +211,19 @@ inline fn Owners.of_all(self, band: Band, step: Int, lanes: u16) -> Size? {
   var differences: u64 = 0
   each_lane(lanes, (_, lane) => { differences |= @nearest[first + lane * stride] ^ owner })
   if owner == unreached or walk.start_of(differences) != 0 { none } else { walk.start_of(owner) }
+}
+
+// Passes `visit` the column and the owner of each point of a row that's next to one in `beyond`.
+inline fn Owners.each_rim(self, row: Int, beyond: PointSet, floor: Floor, visit: fn(Int, Size)) {
+  for left in 0..@columns by 64 {
+    var rims =
+      floor.outline.bits_at(row, left) & ~beyond.bits_at(row, left) & beyond.bits_around(row, left)
+    while rims != 0 {
+      column = left + masks.first_set_bit(rims)
+      visit(column, @at(row, column) else panic("a walk has reached a rim"))
+      rims = masks.clear_first_set_bit(rims)
+    }
+  }
 }
 
 inline fn Patch.stretch_over(edit self, band: Band, step: Int, lanes: u16) {
@@ -376,17 +389,9 @@ fn share_out(
     invariant share.filler(scanned, repair.floor) == fill_in_rows(scanned, repair.floor, top, row)
 
     share.add_work(row, owners, scanned, repair.floor)
-    for left in 0..columns by 64 {
-      var rims = scanned.outline.bits_at(row, left)
-        & ~beyond.bits_at(row, left)
-        & beyond.bits_around(row, left)
-      while rims != 0 {
-        column = left + masks.first_set_bit(rims)
-        owner = owners.at(row, column) else panic("a walk has reached a rim")
-        share.rims.push(Owned { row, column, patch: slice.walks[owner] })
-        rims = masks.clear_first_set_bit(rims)
-      }
-    }
+    owners.each_rim(row, beyond, scanned, (column, owner) => {
+      share.rims.push(Owned { row, column, patch: slice.walks[owner] })
+    })
   }
 
   for number in slice.before {
@@ -400,6 +405,23 @@ fn share_out(
   share
 }
 
+// Takes the points of `beyond` that are a step from the frontier, each for the first to get there.
+fn step_out(frontier: [Owned], edit beyond: PointSet, floor: Floor) -> List<Owned> {
+  var next = List<Owned>()
+  for from in frontier {
+    for row in from.row - 1..from.row + 2 {
+      each_lane(u16.wrap(beyond.bits_at(row, from.column - 1)) & 0b111, (_, lane) => {
+        if floor.blocks(from.row, from.column, row - from.row, lane - 1) { return }
+        column = from.column - 1 + lane
+        beyond.remove(row, column)
+        next.push(Owned { row, column, patch: from.patch })
+      })
+    }
+  }
+
+  next
+}
+
 // Walks on from the rims, in their order, until it has found the patch of each wanted point. All
 // work, and so every new failure, is joined by floor to a failure that the check found.
 fn far_owners(
@@ -408,27 +430,44 @@ fn far_owners(
   wanted: PointSet,
   floor: Floor,
 ) -> Map<(Int, Int), Size> {
-  var owners = Map<(Int, Int), Size>(), frontier = rims, next = List<Owned>()
+  var owners = Map<(Int, Int), Size>(), frontier = rims
   count = wanted.count()
   while owners.size < count {
     if frontier.is_empty() { panic("some work is cut off from every failure") }
-    for from in frontier {
-      for row in from.row - 1..from.row + 2 {
-        each_lane(u16.wrap(beyond.bits_at(row, from.column - 1)) & 0b111, (_, lane) => {
-          column = from.column - 1 + lane
-          if floor.blocks(from.row, from.column, row - from.row, lane - 1) { return }
-          beyond.remove(row, column)
-          next.push(Owned { row, column, patch: from.patch })
-          if wanted.has(row, column) { owners[(row, column)] = from.patch }
-        })
-      }
+    frontier = step_out(frontier, edit beyond, floor)
+    for Owned { row, column, patch } in frontier {
+      if wanted.has(row, column) { owners[(row, column)] = patch }
     }
-
-    swap(edit frontier, edit next)
-    next.clear()
   }
 
   owners
+}
+
+// Shares out the whole floor as `group` does, and also returns the number of patches. A point has
+// no owner if it's cut off from every failure.
+pub fn divide(floor: Floor, check: Survey, reach: Reach) -> (Owners, Size) {
+  (starts, columns) = (choose_starts(check, floor, reach), floor.columns)
+  var nearest = List.filled(floor.heights.size, unreached)
+  for number, start in starts.walks {
+    start.compete(u32(number), 0, floor.rows, columns, edit nearest)
+  }
+
+  var owners = Owners { top: 0, bottom: floor.rows, columns, nearest }
+  var beyond = floor.outline.without(starts.reached), frontier = List<Owned>()
+  for row in 0..floor.rows {
+    owners.each_rim(row, beyond, floor, (column, patch) => {
+      frontier.push(Owned { row, column, patch })
+    })
+  }
+
+  while not frontier.is_empty() {
+    frontier = step_out(frontier, edit beyond, floor)
+    for Owned { row, column, patch } in frontier {
+      owners.nearest[row * columns + column] = Nearest(patch)
+    }
+  }
+
+  (owners, starts.walks.size)
 }
 
 fn add_far(

@@ -76,6 +76,13 @@ fn divide(floor: Floor, failures: [Failure], reach: Reach, edit nearest: [Neares
   patches
 }
 
+// The number of each point's patch.
+pub fn owners(floor: Floor, failures: [Failure], reach: Reach) -> List<u32> {
+  var nearest = List.filled(floor.heights.size, unreached)
+  _ = divide(floor, failures, reach, edit nearest)
+  nearest.map(found => found.patch)
+}
+
 // Returns the patches, the worst first.
 pub fn group(scanned: Floor, repair: Repair, reach: Reach) -> List<Patch> {
   var nearest = List.filled(scanned.heights.size, unreached)

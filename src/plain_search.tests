@@ -1,12 +1,20 @@
 // The search in its plain form: every bar votes at each of its points, in the order that failures
 // are listed, and the whole floor is surveyed after each round.
-import ./floor { Floor }
-import ./survey
+import ./floor { Direction, Floor }
+import ./survey { Failure }
 import ./target { Task, slack_steps }
 
-pub fn search(task: Task) -> Floor {
+// Some bars, by their first points and their directions.
+pub type Bars = Set<(Size, Direction)>
+
+pub fn failures_of(floor: Floor, task: Task, excused: Bars) -> List<Failure> {
+  failures = survey.whole_floor(floor, task.standard).failures(floor)
+  failures.filter(failure => not excused.has((failure.start, failure.direction)))
+}
+
+pub fn search(task: Task, excused: Bars = Bars()) -> Floor {
   var floor = copy task.scanned, pressure = List.filled(floor.heights.size, u8(0))
-  var failures = survey.whole_floor(floor, task.standard).failures(floor)
+  var failures = failures_of(floor, task, excused)
   var fewest = failures.size, idle_rounds = 0
   while idle_rounds < 100 {
     var totals = List.filled(pressure.size, 0.0), counts = List.filled(pressure.size, 0)
@@ -22,6 +30,10 @@ pub fn search(task: Task) -> Floor {
     var has_changed = false
     for point, count in counts {
       if count == 0 { continue }
+      if task.kept is some(kept) and kept.has(point / floor.columns, point % floor.columns) {
+        continue
+      }
+
       had_slack = pressure[point] < slack_steps
       if had_slack { pressure[point] += 1 }
       height = task.height_for(point, totals[point] / F64(count), pressure[point])
@@ -29,7 +41,7 @@ pub fn search(task: Task) -> Floor {
     }
 
     if not has_changed { break }
-    failures = survey.whole_floor(floor, task.standard).failures(floor)
+    failures = failures_of(floor, task, excused)
     idle_rounds += 1
     if 20 * failures.size < 19 * fewest { (fewest, idle_rounds) = (failures.size, 0) }
   }

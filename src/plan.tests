@@ -23,6 +23,8 @@ test "work, walls and points that no bar reaches are marked" {
 
 test "what still fails is marked over the work" {
   expect drawn("0 -25 0", Depths { grind: 0, fill: 5 }, 1) == ["   1", "1  ?XX ?"]
+  expect drawn("0 -25 0 x 0 -5 0", Depths { grind: 0, fill: 5 }, 4) == ["   1", "1 XX+1"]
+  expect drawn("0 -25 0 x 0 -5 0", Depths { grind: 0, fill: 5 }, 7) == ["   1", "1 XX"]
 }
 
 test "a larger cell doesn't lose work beside a wall, or at a ragged edge" {

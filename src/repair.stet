@@ -4,9 +4,11 @@
 import ./floor { Floor, Plane }
 import ./layout { Layout }
 import ./placement { Position }
+import ./resurvey
 import ./search
-import ./survey { Standard, Survey, fails_at, passes_everywhere }
+import ./survey { Run, Standard, Survey, fails_at, passes_everywhere }
 import ./target { Depths, Task }
+import ./triage { Triage }
 
 // Only heights differ, and none by more than the depths allow.
 pub spec fn is_within(repaired: Floor, scanned: Floor, depths: Depths) -> Bool {
@@ -46,7 +48,7 @@ pub fn Repair.verdict(self) -> Verdict {
   if @check.passes() { :passes } else if @recheck.passes() { :sufficient } else { :insufficient }
 }
 
-// A floor that passes is left as it is.
+// A floor that passes is left as it is, and so is each patch that can't be mended whole.
 pub fn propose(scanned: Frozen<Floor>, standard: Standard, depths: Depths) -> Repair {
   claim is_within(result.floor, scanned, depths)
   claim result.floor.outline == scanned.outline
@@ -65,10 +67,36 @@ pub fn propose(scanned: Frozen<Floor>, standard: Standard, depths: Depths) -> Re
   if check.passes() { return Repair { check, floor: scanned, recheck: check } }
 
   task = Task { scanned, standard, depths }
-  heights = search.search(task, layout, check.runs, search.tile_side(standard.reach))
-  floor = Floor { rows: scanned.rows, columns: scanned.columns, heights, outline: scanned.outline }
-  recheck = survey.with_layout(floor, layout, standard)
+  var floor = searched(task, layout, check.runs)
+  var recheck = survey.with_layout(floor, layout, standard)
+  if recheck.passes() { return Repair { check, floor: Frozen.of(floor), recheck } }
+
+  // Each search starts from the scan again, so no work is left over from a patch that's given up.
+  var triage = Triage(task, layout, check)
+  while triage.give_up(floor, recheck, task, check) {
+    invariant is_within(floor, scanned, depths) and recheck.is_true(floor, standard)
+    invariant recheck.passes() == passes_everywhere(floor, standard)
+    invariant recheck == survey.whole_floor(floor, standard)
+
+    starts = check.runs.map(run => run.stretch())
+    runs = resurvey.runs_among(starts, scanned, triage.wanted, standard)
+    floor = searched(Task { ..task, kept: triage.kept }, triage.wanted, runs)
+    recheck = survey.with_layout(floor, layout, standard)
+  }
+
+  if not recheck.runs.all(run => run.fails_on(scanned, layout, standard)) {
+    panic("the repair makes a passing placement fail")
+  }
+
   Repair { check, floor: Frozen.of(floor), recheck }
+}
+
+fn searched(task: Task, layout: Layout, runs: [Run]) -> Floor {
+  claim is_within(result, task.scanned, task.depths)
+
+  scanned = task.scanned
+  heights = search.search(task, layout, runs, search.tile_side(task.standard.reach))
+  Floor { rows: scanned.rows, columns: scanned.columns, heights, outline: scanned.outline }
 }
 
 // Rule 1, for a floor of any outline, under any bar, and with no tolerance at all.

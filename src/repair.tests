@@ -1,7 +1,7 @@
 import random
 import ./model
 import ./plain_patches
-import ./plain_search
+import ./plain_repair
 import ./samples { floor_of }
 import ./units { Depth, max_depth, max_height }
 
@@ -33,10 +33,10 @@ test "stays within the depths, and its verdict is the model's" (seed: u32, grind
   expect repair.recheck.placements == measured.size
 }
 
-test "gives the plain search's floor" (seed: u32, grind: u8, fill: u8) {
+test "gives the plain repair's floor" (seed: u32, grind: u8, fill: u8) {
   samples.Site { floor, standard } = samples.random_site(seed)
   expect repair_of(floor, standard, grind, fill).floor.value
-    == plain_search.search(Task { scanned: floor, standard, depths: Depths { grind, fill } })
+    == plain_repair.repaired(Task { scanned: floor, standard, depths: Depths { grind, fill } })
 }
 
 // By the model's gaps and the plain patches.
@@ -68,7 +68,10 @@ test "nor among walls, where a repair has to feather far out" (seed: u32, fill: 
   })
 
   standard = samples.standard(3, 2, 10)
-  expect_no_harm(floor, standard, repair_of(floor, standard, 0, fill))
+  repair = repair_of(floor, standard, 0, fill)
+  expect_no_harm(floor, standard, repair)
+  expect repair.floor.value
+    == plain_repair.repaired(Task { scanned: floor, standard, depths: Depths { grind: 0, fill } })
 }
 
 test "a flaw is mended just as if the stone across the room weren't there" (seed: u32) {
@@ -122,7 +125,12 @@ test "a repair stays inside the range that a scan can hold" {
 test "the deepest work that can be allowed is done in full, and no more" {
   floor = floor_of(3, 40, (row, column) => (row + column) % 2 * 50_000)
   (grind, fill) = (each(0, max_depth), each(1, max_depth))
-  heights = repair_of(floor, usual, Depth(grind), Depth(fill)).floor.heights
+  depths = Depths { grind: Depth(grind), fill: Depth(fill) }
+  task = Task { scanned: floor, standard: usual, depths }
+
+  // This floor is hopeless, so only the search's own answer has any work.
+  runs = survey.whole_floor(floor, usual).runs
+  heights = searched(task, Layout.of(floor, usual.reach), runs).heights
   raised = List.filled_by(heights.size, point => Int(heights[point] - floor.heights[point]))
   expect raised.min() == -grind and raised.max() == fill
 }

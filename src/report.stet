@@ -10,7 +10,7 @@ import ./repair { Repair, Verdict }
 import ./survey { Failure, Standard, Survey }
 import ./target { Depths }
 import ./units { Length, millimeters }
-import ./work { Amount }
+import ./work { Amount, Work }
 
 fn point_text(placement: Placement, steps: Int) -> Text {
   (row, column) = placement.after(steps)
@@ -64,6 +64,9 @@ fn patch_text(
 ) -> Text {
   proved require patch.before.is_true(scanned, request.standard)
   proved require patch.after.is_true(repaired, request.standard)
+
+  // Nobody is given work in a patch that still fails.
+  require patch.after.count == 0 or patch.work == Work {}
 
   standard: ProofOnly<Standard> = proof_only(request.standard)
   filler = if patch.work.fill.total == 0 {

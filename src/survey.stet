@@ -312,6 +312,25 @@ pub simd fn measure(
   Measured { gaps, failing, widest_gap: Size(widest.max() else 0) }
 }
 
+// Whether all of its bars fail on this floor too.
+pub fn Run.fails_on(self, floor: Floor, layout: Layout, standard: Standard) -> Bool {
+  proved require layout.is_for(floor.outline, standard.reach)
+  require @band.first_line % width == 0
+  claim every position: Position {
+    if result and @has(position) { fails_at(position, floor, standard) }
+  } by {
+    (offset, lane) = (step_of(position) - @from, line_of(position) - @band.first_line)
+    prove if @has(position) { @band.position(@from + offset, lane) == position }
+  }
+
+  failing = measure(@stretch(), floor, layout, standard).failing
+  for offset, lanes in @lanes {
+    if (lanes & ~failing[offset]) != 0 { return false }
+  }
+
+  true
+}
+
 fn survey_piece(piece: Stretch, floor: Floor, layout: Layout, standard: Standard) -> Survey {
   proved require layout.is_for(floor.outline, standard.reach), piece.band.first_line % width == 0
   claim result.has_only_failures(floor, standard), result.has_failures_in(piece, floor, standard)

@@ -3,6 +3,7 @@
 // These functions define the search's answers, down to how each float is rounded. The vector code
 // estimates the same numbers, and comes here when an estimate is too close to call.
 import ./floor { Floor }
+import ./point_set { PointSet }
 import ./survey { Failure, Standard }
 import ./units { Depth, Height, max_height }
 
@@ -25,8 +26,18 @@ pub inline fn Depths.highest(self, scanned: Height) -> Height {
   Height(min(scanned + @fill, max_height))
 }
 
-// What the search starts from, and what it's held to.
-pub data Task { scanned: read Floor, standard: Standard, depths: Depths }
+// What the search starts from, and what it's held to. It moves none of the points that are `kept`.
+pub data Task {
+  scanned: read Floor,
+  standard: Standard,
+  depths: Depths,
+  kept: read PointSet? = none,
+}
+
+// A bit for each of the 16 points from this one on, if it's kept.
+pub inline fn Task.kept_lanes(self, row: Int, column: Int) -> u16 {
+  if @kept is some(points) { u16.wrap(points.bits_at(row, column)) } else { 0 }
+}
 
 // A point's slack goes from the whole tolerance to nothing in this many rounds.
 pub const slack_steps: u8 = 10

@@ -175,7 +175,7 @@ simd fn Tile.count_votes(
     strip = Strip { row: u16(row - area.top), column: u16(column - area.left), lanes: 0 }
     at = Int(strip.row) * pitch + strip.column
     edit stored = @pressure[at..at + width]
-    voted = masks.bitmask_x16(k => votes.count[k] > 0.0)
+    voted = masks.bitmask_x16(k => votes.count[k] > 0.0) & ~round.task.kept_lanes(row, column)
     pressed = voted & masks.bitmask_x16(k => stored[k] < slack_steps)
     any_pressed |= pressed
     var pressure = [u8(0); width]

@@ -62,7 +62,11 @@ def check(floor, spacing, bar, spans, grind, fill, exit_code):
     assert -10 * grind <= min(changes) and max(changes) <= 10 * fill
 
     remaining = failures(repaired, *spans, 30)
-    assert sorted(re.findall("^fails (.*)", run.stdout, re.M)) == failures(floor, *spans, 30)
+    failed = failures(floor, *spans, 30)
+    assert sorted(re.findall("^fails (.*)", run.stdout, re.M)) == failed
+    assert {line.split()[0] for line in remaining} <= {line.split()[0] for line in failed}
+    for work in re.findall(r"^  Grind +(.*)\n  Fill +(.*)\n  Remaining \d", run.stdout, re.M):
+        assert work == ("nothing", "nothing")
     assert sorted(re.findall("^remains (.*)", run.stdout, re.M)) == remaining
     assert ("SUFFICIENT" in run.stdout) == (not remaining)
 
@@ -83,6 +87,7 @@ check(room, 50, 2000, (40, 28), grind=5, fill=15, exit_code=1)
 check(room, 50, 1950, (39, 27), grind=0, fill=15, exit_code=1)
 check(room, 50, 2000, (40, 28), grind=12, fill=0, exit_code=1)
 check(room, 50, 2000, (40, 28), grind=1, fill=1, exit_code=3)
+check({**room, (60, 5): 9000}, 50, 2000, (40, 28), grind=5, fill=15, exit_code=3)
 
 # The same room, with a wall of single points along each diagonal, and a step up behind one.
 parted = {(row, column): height + 120 * (row + column > 100)

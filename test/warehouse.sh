@@ -23,3 +23,11 @@ grep -q '^Recheck   0 of 15,617,568 placements fail' report
 
 "$PROGRAM" repaired --spacing 50 > report
 grep -q '^Check     0 of 15,617,568 placements fail' report
+
+# A false reading in each of ten flaws costs just those ten their repair.
+awk 'NR % 200 == 101 { $NR += 9000 } { print }' slab > stony
+code=0
+"$PROGRAM" stony --spacing 50 > report || code=$?
+test "$code" = 3
+test "$(grep -c '^Patch' report)" = 100
+test "$(grep -c '^  Remaining none' report)" = 90

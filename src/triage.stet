@@ -1,0 +1,98 @@
+// Decides which patches to leave alone, when the search can't mend them all.
+//
+// The search drags the floor about for a hopeless spot, which makes the patches near it fail too.
+// So only the worst patches are given up at first, and the search starts again without them.
+// plain_repair.tests has the same choices in their plain form.
+import ./floor { Floor }
+import ./layout { Layout }
+import ./patches { Owners }
+import ./point_set { PointSet }
+import ./strip { each_lane, has_lane }
+import ./survey { Run, Survey }
+import ./target { Task }
+
+pub type Triage {
+  owners: Owners,
+  is_given_up: List<Bool>,      // for each patch
+  cutoff: Int,                  // patches were last given up for an excess over this
+  pub readonly kept: PointSet,  // the points of the patches that are given up
+  pub readonly wanted: Layout,  // the bars that have to pass: all but those patches' failures
+}
+
+pub fn Triage.new(task: Task, layout: Layout, check: Survey) -> Triage {
+  (owners, count) = patches.divide(task.scanned, check, task.standard.reach)
+  Triage {
+    owners,
+    is_given_up: List.filled(count, false),
+    cutoff: Int.max_value(),
+    kept: PointSet.empty(task.scanned.rows, task.scanned.columns),
+    wanted: layout,
+  }
+}
+
+fn Triage.patch_at(self, point: (Int, Int)) -> Size {
+  @owners.at(point.0, point.1) else panic("a failing bar is cut off from every patch")
+}
+
+// The patch that answers for a wanted bar that fails. That's the one under its middle, unless it's
+// given up. Then the bar passed before, so it's the one with the deepest work under the bar.
+fn Triage.culprit(self, run: Run, offset: Int, lane: Int, tried: Floor, task: Task) -> Size {
+  (from, span) = (run.from + offset, task.standard.reach.span(run.band.direction))
+  owner = @patch_at(run.band.point(from + span / 2, lane))
+  if not @is_given_up[owner] { return owner }
+
+  var deepest: u32 = 0, worked: (Int, Int)? = none
+  for step in from..=from + span {
+    (row, column) = run.band.point(step, lane)
+    point = row * tried.columns + column
+    depth = (tried.heights[point] - task.scanned.heights[point]).abs()
+    if depth > deepest { (deepest, worked) = (depth, (row, column)) }
+  }
+
+  @patch_at(worked else panic("a bar that passed fails with no work under it"))
+}
+
+// For each patch, the most by which a bar that it answers for is over the tolerance.
+fn Triage.excesses(self, tried: Floor, recheck: Survey, task: Task) -> List<Int> {
+  var excesses = List.filled(@is_given_up.size, 0)
+  for run in recheck.runs {
+    wanted = @wanted.lanes_that_fit(run.stretch())
+    var first_gap: Size = 0
+    for offset, lanes in run.lanes {
+      each_lane(lanes, (index, lane) => {
+        if not has_lane(wanted[offset], lane) { return }
+        edit excess = excesses[@culprit(run, offset, lane, tried, task)]
+        excess = max(excess, run.gaps[first_gap + index] - task.standard.tolerance)
+      })
+
+      first_gap += lanes.count_ones()
+    }
+  }
+
+  excesses
+}
+
+// Gives up at least one more patch, or returns false if every wanted bar passes on `tried`.
+pub fn Triage.give_up(edit self, tried: Floor, recheck: Survey, task: Task, check: Survey) -> Bool {
+  excesses = @excesses(tried, recheck, task)
+  worst = excesses.max() else 0
+  if worst == 0 { return false }
+
+  // It never rises again, or a large floor could take a search for each of its patches.
+  @cutoff = min(@cutoff, worst) / 2
+  for patch, excess in excesses { @is_given_up[patch] |= excess > @cutoff }
+
+  for row in 0..tried.rows {
+    for column in 0..tried.columns {
+      if @owners.at(row, column) is some(patch) and @is_given_up[patch] { @kept.add(row, column) }
+    }
+  }
+
+  for run in check.runs {
+    for offset, lanes in run.middles(task.standard.reach).lanes_in(@kept) {
+      @wanted.remove(run.band, run.from + offset, lanes & run.lanes[offset])
+    }
+  }
+
+  true
+}
