@@ -185,14 +185,8 @@ fn cut_into_slices(starts: Starts, repair: Repair, reach: Reach) -> List<Slice> 
 data Owned { row: Int, column: Int, patch: Size }
 
 // What a slice holds of each of its walks' patches. A repair can feather out further than the walks
-// went. That's left in `far_work` and `far_failures`, and `rims` are the points that lead out to
-// it.
-data Share {
-  patches: List<Patch>,
-  far_work: List<(Int, Int)> = [],
-  far_failures: List<(Stage, Failure)> = [],
-  rims: List<Owned> = [],
-}
+// went. That's left in `far_work`, and `rims` are the points that lead out to it.
+data Share { patches: List<Patch>, far_work: List<(Int, Int)> = [], rims: List<Owned> = [] }
 
 // The nearest start to each point of the rows `top..bottom`. Starts are numbered within those rows.
 pub type Owners { top: Int, bottom: Int, columns: Size, nearest: List<Nearest> }
@@ -297,12 +291,9 @@ simd fn Share.add_run(
       (row, column) = run.band.point(step, lane)
       failure = run.failure(offset, lane, run.gaps[first_gap + index], floor)
       proof is_listed_at(repair, stage, number, offset, lane, failure, floor)
-      if owners.at(row, column) is some(owner) {
-        @patches[owner].stretch_to(row, column)
-        @patches[owner].tally(stage).add(failure, floor)
-      } else {
-        @far_failures.push((stage, failure))
-      }
+      owner = owners.at(row, column) else panic("a walk has reached each of the scan's failures")
+      @patches[owner].stretch_to(row, column)
+      @patches[owner].tally(stage).add(failure, floor)
     })
   }
 }
@@ -423,7 +414,7 @@ fn step_out(frontier: [Owned], edit beyond: PointSet, floor: Floor) -> List<Owne
 }
 
 // Walks on from the rims, in their order, until it has found the patch of each wanted point. All
-// work, and so every new failure, is joined by floor to a failure that the check found.
+// work is joined by floor to a failure that the check found.
 fn far_owners(
   take rims: List<Owned>,
   take beyond: PointSet,
@@ -476,23 +467,15 @@ fn add_far(
   take beyond: PointSet,
   scanned: Floor,
   repair: Repair,
-  reach: Reach,
 ) {
-  proved require are_from(patches, repair, scanned),
-    every share in shares { share.is_from(repair, scanned) }
+  proved require are_from(patches, repair, scanned)
   claim are_from(patches, repair, scanned)
   claim filler_of(patches) - filler_of(old patches)
     == shares.sum(share => far_filler(share.far_work, scanned, repair.floor))
 
   far_work = shares.flat_map(share => copy share.far_work)
-  far_failures = shares.flat_map(share => copy share.far_failures)
-  prove every (stage, failure) in far_failures { is_listed(failure, repair, stage, scanned) }
   var wanted = PointSet.empty(scanned.rows, scanned.columns)
   for (row, column) in far_work { wanted.add(row, column) }
-  for (_, failure) in far_failures {
-    (row, column) = middle_of(failure, scanned, reach)
-    wanted.add(row, column)
-  }
 
   owners = far_owners(shares.flat_map(share => copy share.rims), beyond, wanted, scanned)
   proof far_work_adds_up(shares, scanned, repair.floor)
@@ -505,15 +488,6 @@ fn add_far(
     point = row * scanned.columns + column
     patch.stretch_to(row, column)
     patch.work.add(scanned.heights[point], repair.floor.heights[point])
-  }
-
-  for (stage, failure) in far_failures {
-    invariant are_from(patches, repair, scanned)
-
-    (row, column) = middle_of(failure, scanned, reach)
-    edit patch = patches[owners.get((row, column)) else panic("it was wanted")]
-    patch.stretch_to(row, column)
-    patch.tally(stage).add(failure, scanned)
   }
 }
 
@@ -571,7 +545,7 @@ pub fn group(scanned: Floor, repair: Repair, reach: Reach) -> List<Patch> {
     }
   }
 
-  add_far(edit patches, shares, beyond, scanned, repair, reach)
+  add_far(edit patches, shares, beyond, scanned, repair)
   patches.sort_by_int(
     patch => -Int(patch.before.worst?.gap else panic("a failure starts each patch"))
   )

@@ -89,7 +89,7 @@ pub fn group(scanned: Floor, repair: Repair, reach: Reach) -> List<Patch> {
   failures = repair.check.failures(scanned)
   var patches = divide(scanned, failures, reach, edit nearest)
 
-  // All work, and so every new failure, is joined by floor to a failure that the check found.
+  // All work is joined by floor to a failure that the check found.
   for point, height in scanned.heights {
     if repair.floor.heights[point] == height { continue }
     edit patch = patches[nearest[point].patch]

@@ -102,12 +102,10 @@ spec fn are_from(patches: [Patch], repair: Repair, grid: Floor) -> Bool {
 
 spec fn Share.is_from(self, repair: Repair, grid: Floor) -> Bool {
   are_from(@patches, repair, grid)
-    and every (stage, failure) in @far_failures { is_listed(failure, repair, stage, grid) }
 }
 
 spec fn Share.has_no_failures(self) -> Bool {
-  @far_failures.is_empty()
-    and every patch in @patches { patch.before.worst is none and patch.after.worst is none }
+  every patch in @patches { patch.before.worst is none and patch.after.worst is none }
 }
 
 proof fn listed_is_true(
