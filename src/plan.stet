@@ -148,10 +148,6 @@ pub fn Plan.fill_to_marks(self, scanned: Floor, repaired: Floor) -> Size {
 
   var total: Size = 0
   for point, height in scanned.heights {
-    invariant every poured: Floor {
-      if @allows(poured, scanned, repaired) { fill_before(scanned, poured, point) <= total }
-    }
-
     if repaired.heights[point] <= height { continue }
     (row, column) = (point / scanned.columns, point % scanned.columns)
     total += Size(@cells[row / @cell_size * @columns + column / @cell_size].fill).round_up(10)

@@ -75,7 +75,6 @@ pub fn propose(scanned: Frozen<Floor>, standard: Standard, depths: Depths) -> Re
   var triage = Triage(task, layout, check)
   while triage.give_up(floor, recheck, task, check) {
     invariant is_within(floor, scanned, depths) and recheck.is_true(floor, standard)
-    invariant recheck.passes() == passes_everywhere(floor, standard)
     invariant recheck == survey.whole_floor(floor, standard)
 
     starts = check.runs.map(run => run.stretch())

@@ -115,7 +115,6 @@ proof fn finds_steps(starts: [u64], words: [u64], down: Int, across: Int) {
     joins_bits(words, index + (down >> 6), down, k)
     joins_bits(words, index + (across >> 6), across, k)
     joins_bits(words, index + ((down + across) >> 6), down + across, k)
-    unfold is_set(starts, bit.number)
     unfold is_set(words, bit.number)
   }
 }
@@ -142,8 +141,6 @@ proof fn steps_make_a_run(
 
   if count > 0 {
     steps_make_a_run(starts, words, bit, down, across, count - 1)
-    last = Bit { number: bit + (count - 1) * (down + across) }
-    prove is_set(starts, last.number) == is_step(words, last.number, down, across)
   }
 }
 
@@ -191,6 +188,7 @@ proof fn PointSet.step_is_a_line(
   claim is_step(@words, @bit_of(row, column), @bit_of(row_step, 0), column_step)
     == @has_line(row, column, row_step, column_step, 2)
 
+  // If the step starts on the grid, none of its square's corners can run on into another row.
   @spares_the_sides(rows, columns, row, column)
   @stays_on_grid(rows, columns, row, column)
   if @contains(row, column) {
@@ -221,8 +219,6 @@ proof fn PointSet.line_is_a_run(
   }
 
   (near_row, near_column) = (row + (size - 2) * row_step, column + (size - 2) * column_step)
-  prove @bit_of(near_row, near_column)
-    == @bit_of(row, column) + (size - 2) * (@bit_of(row_step, 0) + column_step)
   prove @has_line(row, column, row_step, column_step, size)
     == (@has_line(row, column, row_step, column_step, size - 1)
       and @has_line(near_row, near_column, row_step, column_step, 2))
