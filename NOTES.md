@@ -4,7 +4,8 @@
 - **May a patch borrow floor from one that's left alone?** Not now: work belongs to the patch that
   it lies in. So a flaw across the border of a hopeless patch can cost its neighbor a repair, and
   that one the next. On the tuning slab, where flaws crowd each other, one stone costs 9 patches of
-  504, and 51 stones cost 368 of 517. Marking a false reading `x` avoids it.
+  504, and 51 stones cost 368 of 517. On a floor that's rough all over, or along a stepped joint, one
+  stone can cost them all. Marking a false reading `x` avoids it.
 - **May a neighbor's work widen a gap that already fails?** It may, in a patch that's left alone,
   since a bar can lie across two patches. Only placements that passed are protected.
 
@@ -14,14 +15,18 @@
 3. No failing position is missed, along rows, columns or either diagonal.
 4. I'm never told to grind or fill deeper than I allowed.
 5. A repair is called sufficient only after the repaired floor passes every placement.
-6. No bar is laid through a wall, even one that slants and is one point thick.
-7. The filler that I'm told to buy is enough, whether I fill to the exact heights or to the plan's
+6. The filler that I'm told to buy is enough, whether I fill to the exact heights or to the plan's
    marks.
+7. No bar is laid through a wall, even one that slants and is one point thick.
 8. A repair never makes a passing placement fail, and I'm given no work in a patch that still fails.
 
 ## Other rules
-- `x` always means no floor. A bar with a blocked step isn't counted, reaches nothing, and is refused
-  by `--at`. A patch doesn't spread by a blocked step either.
+- The bar rests under its own weight. Its overhanging ends count, and a balanced bar counts its wider
+  gap.
+- The defaults are 3 mm under a 2 m bar, 5 mm of grinding and 15 mm of filler.
+- `x` always means no floor. A scan is checked as it stands, even if it was cut short.
+- A bar with a blocked step isn't counted, reaches nothing, and is refused by `--at`. A patch doesn't
+  spread by a blocked step either.
 - A floor on which the bar fits nowhere is refused, and not passed.
 - The `Unchecked` line comes before the `One way` line, which is just above the verdict.
 - A square shows ` ?` only where it would show ` .`. The key explains it only if the plan has it, in

@@ -62,6 +62,12 @@ is a height in **whole tenths of a millimeter**, within 10 m of zero, or `x` whe
 Spaces, tabs or commas separate points, but a row that has commas needs one between every two. No
 cell may be left empty. Lines end with LF or CR LF, and one that starts with `#` is a comment.
 
+There are two limits to know of:
+- **`x` always means no floor,** even if the scanner wrote it for a missed reading. No bar is laid over
+  one, so scattered ones lose most of the placements.
+- **A scan is checked as it stands,** even if it was cut short after a row or inside its last number.
+  Compare the size on the report's first line with what was scanned.
+
 | Option | Meaning | Default |
 |-|-|-|
 | `--spacing MM` | The distance between neighboring points | required |
@@ -83,9 +89,10 @@ The bar covers as many points as fit under its length, and is laid wherever all 
 no step is blocked. A diagonal step is blocked when both other corners of its square are `x`, so no bar
 goes through a slanting wall.
 
-The bar rests on two points that have its middle between them, with no point above it. The gap is the widest
-vertical space beneath it, rounded up to a whole tenth of a millimeter. A bar that balances on its
-middle point can tip either way, and the wider gap counts.
+The bar rests under its own weight, on two points that have its middle between them, with no point
+above it. The gap is the widest vertical space beneath it, overhanging ends included, rounded up to a
+whole tenth of a millimeter. A bar that balances on its middle point can tip either way, and the wider
+gap counts.
 
 A position is the row and column of the bar's first end, counted from 1, and one of `right`, `down`,
 `down-right` and `down-left`. `--at` measures it without the vector code, and shows its working:
@@ -116,7 +123,9 @@ summarizes, and a repair usually only just passes. For a margin, ask for a small
 
 A patch is mended whole or left alone. If any of its failures remain, it has no work: none on the
 plan, in the totals or in the saved scan. The other patches are still mended where the search can do
-that without touching it, and no placement that passed fails after the repair.
+that without touching it, and no placement that passed fails after the repair. A flaw that lies across
+its border can leave the next patch unmended too, and so on across a floor that's rough all over. So
+clear a stone and scan again, or mark a drain or a false reading `x`.
 
 `Filler` is for the exact heights, and `To marks` is for filling to the plan's marks. That counts each
 filled point at the deepest filling in its square, rounded up to a whole millimeter, whichever mark
@@ -129,9 +138,9 @@ AVX-512, one with 1,000 flaws, under which a seventh of the placements fail, is 
 about 0.55 s and 73 MB. Checking the saved scan takes 0.04 s and 30 MB. With AVX2 alone, the repair
 takes about 40% longer. `test/busy_slab.py PATH` saves the slab, to time it on.
 
-A floor that fails everywhere and can't be repaired is slower: 90,000 points of noise take 0.4 s. So
-is grouping the failures of a fine scan that's cut into many strips. Four million points at 4 mm, with
-every other row missing, take a minute.
+A floor that can't be repaired is slower, since the search starts again whenever it gives up on some
+patches. That slab takes 2 s and 130 MB with one stone on it, and 20 s with 51. The slowest case found
+is four million points that are rough all over, with one stone, under a 200 mm bar: 35 s and 240 MB.
 
 The check slides 16 neighboring bars at once in vector lanes, on all cores. Between the rounds of a
 repair, only the bars over points that moved are looked at again, 32 at a time. The vector code
@@ -155,6 +164,9 @@ Proved, with where each proof stops:
   right too. This takes in the vector code and its rounding.
   - The counts of placements and of failures are only tested. So are the list's order, that nothing
     is in it twice, and that a floor on which the bar fits nowhere is refused.
+- **No bar is laid through a wall.** Wherever these proofs say that the bar fits, it's over floor and
+  none of its steps is blocked. `--at` refuses any other position.
+  - That a patch doesn't spread through a wall is only tested.
 - **No point is ground or filled deeper than allowed,** and the repaired floor keeps the scan's
   outline. The deepest grinding and filling in the totals are right.
   - The plan's marks, and the depths that a patch shows, are only tested.
@@ -181,14 +193,15 @@ Two kinds of fact in those proofs come from the build, which tries every value: 
 each difference of two heights exactly, and how each height is spelled and read.
 
 Checked at run time: a new floor's outline fits its grid, and no patch in the report has both work and
-a remaining failure. So is each index and sum that the prover didn't settle, where a slip would stop the program.
+a remaining failure. So is each index and sum that the prover didn't settle, where a slip would stop
+the program.
 
 Also only tested:
 - The program ends, and doesn't panic. The built program is compared with a check in Python, and the
   vector code with a slow model, up to the longest bar and the greatest heights.
 - The bounds on the errors of the search's estimates. No proof above relies on them. The search, the
-  choice of patches to leave alone, the patches and the reading and saving of scans are each compared with a plain version, in
-  `src/plain_*.tests`.
+  choice of patches to leave alone, the patches and the reading and saving of scans are each compared
+  with a plain version, in `src/plain_*.tests`.
 - `--repaired` never replaces the scan's file. Only that files are compared first is proved.
-- Reading the command line, the points that no bar reaches, the plan, turning answers into printed
-  text, and the exit codes.
+- Reading the command line, the points that bars reach in one direction or none, the plan, turning
+  answers into printed text, and the exit codes.
