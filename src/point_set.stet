@@ -193,7 +193,7 @@ simd fn PointSet.step_starts(self, down: Int, across: Int) -> PointSet {
 // The points at which a line of `size` points can start, and stay in the set without being blocked.
 pub fn PointSet.line_starts(self, row_step: Int, column_step: Int, size: Size) -> PointSet {
   claim result.words_per_row == @words_per_row
-  claim if size > 1 { result.has_starts_of(self, row_step, column_step, size) }
+  claim if size > 0 { result.has_starts_of(self, row_step, column_step, size) }
 
   if size <= 1 { return self }
   down = row_step * @words_per_row * 64

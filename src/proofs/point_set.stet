@@ -121,6 +121,7 @@ proof fn finds_steps(starts: [u64], words: [u64], down: Int, across: Int) {
 
 spec fn all_steps(words: [u64], bit: Int, down: Int, across: Int, count: Int) -> Bool {
   decreases count
+  claim if result and count > 0 { is_set(words, bit) }
 
   count <= 0
     or (all_steps(words, bit, down, across, count - 1)
@@ -154,7 +155,8 @@ pub spec fn PointSet.has_starts_of(
   opaque
   @words_per_row == set.words_per_row and every bit: Bit {
     @has_bit(bit.number)
-      == all_steps(set.words, bit.number, set.bit_of(row_step, 0), column_step, size - 1)
+      == (set.has_bit(bit.number)
+        and all_steps(set.words, bit.number, set.bit_of(row_step, 0), column_step, size - 1))
   }
 }
 
@@ -241,10 +243,13 @@ pub proof fn PointSet.starts_a_line(
   size: Int,
 ) {
   require set.is_for(rows, columns), @has_starts_of(set, row_step, column_step, size)
-  require -min_spare_bits <= column < columns + min_spare_bits, -1 <= column_step <= 1, size >= 2
+  require -min_spare_bits <= column < columns + min_spare_bits, -1 <= column_step <= 1, size > 0
   claim @has_bit(@bit_of(row, column)) == set.has_line(row, column, row_step, column_step, size)
 
-  set.line_is_a_run(rows, columns, row, column, row_step, column_step, size)
+  set.spares_the_sides(rows, columns, row, column)
+  if size > 1 {
+    set.line_is_a_run(rows, columns, row, column, row_step, column_step, size)
+  }
 }
 
 pub proof fn PointSet.has_no_bit(self, bit: Int) { claim not (@is_clear() and @has_bit(bit)) }
