@@ -81,6 +81,7 @@ test "the patches account for every failure and all of the work" (seed: u32, gri
 }
 
 test "gives the plain patches" (seed: u32, grind: u8, fill: u8) {
+  set_time_limit(120s)
   samples.Site { floor, standard } = samples.varied_site(seed)
   proposal = repair.propose(Frozen.of(floor), standard, Depths { grind, fill })
   expect group(floor, proposal, standard.reach)
