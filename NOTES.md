@@ -1,13 +1,7 @@
 # Notes
 
 ## Open questions about the spec
-- **May a patch borrow floor from one that's left alone?** Not now: work belongs to the patch that
-  it lies in. So a flaw across the border of a hopeless patch can cost its neighbor a repair, and
-  that one the next. On the tuning slab, where flaws crowd each other, one stone costs 9 patches of
-  504, and 51 stones cost 368 of 517. On a floor that's rough all over, or along a stepped joint, one
-  stone can cost them all. Marking a false reading `x` avoids it.
-- **May a neighbor's work widen a gap that already fails?** It may, in a patch that's left alone,
-  since a bar can lie across two patches. Only placements that passed are protected.
+None.
 
 ## Rules that must always hold
 1. A perfectly flat floor passes, even when it slopes.
@@ -19,6 +13,11 @@
    marks.
 7. No bar is laid through a wall, even one that slants and is one point thick.
 8. A repair never makes a passing placement fail, and I'm given no work in a patch that still fails.
+9. With pins, the floor that's rechecked and saved is exactly the one that the printed pins give.
+10. No pin moves floor through a wall.
+11. No pin has needless depth: a millimeter nearer to zero, it would make a passing placement fail.
+
+Rules 1 to 8 hold with or without `--pins`.
 
 ## Other rules
 - The bar rests under its own weight. Its overhanging ends count, and a balanced bar counts its wider
@@ -39,7 +38,9 @@
 - A search ends after 100 rounds in which the failures don't fall by a twentieth. If some remain, the
   patches that are furthest from passing are left alone, and it starts again from the scan without
   their failures or their points. A patch that's left alone isn't tried again.
-- A patch that's left alone can still lose some or all of its failures to a neighbor's work.
+- A patch doesn't borrow floor from one that's left alone: work belongs to the patch that it lies in.
+- A patch that's left alone can still lose some or all of its failures to a neighbor's work. That work
+  may also widen a gap that already fails.
 - A repair never takes a point more than 10 m from zero, so that it can be read as a scan.
 - `--repaired` saves a passing floor unchanged. It refuses the scan's own file by any name, even if
   that's given as `- < scan`. It can't tell where a pipe's text came from, as in `cat scan |`.
@@ -50,3 +51,10 @@
 - A mark on the plan shows only the deepest work in its square, and filling if there's a tie.
 - A mark is rounded up to a whole millimeter, so it can pass a limit such as `--grind 6.6`. A line
   under the plan then gives the depth that's allowed.
+- `--pins` is a positive whole multiple of `--spacing`, and is refused with `--at`. Pins stand at the
+  scan's first row and column, every so many millimeters after them, and at its last.
+- A pin's depth is in whole millimeters, within the allowed depths. A point moves by the weighted mean
+  of the pins that reach it, rounded toward zero to a tenth of a millimeter.
+- A pin that reaches any point of a patch that's left alone stays at zero.
+- A pin belongs to the patch that it stands in, and is printed in that patch's table.
+- A count of pins has commas, like the report's other counts. A distance has none.
