@@ -2,19 +2,11 @@ import random
 import ./model
 import ./plain_patches
 import ./plain_repair
-import ./samples { floor_of }
+import ./samples { blemished, floor_of }
 import ./units { Depth, max_depth, max_height }
 
 fn repair_of(floor: Floor, standard: Standard, grind: Depth, fill: Depth) -> Repair {
   propose(Frozen.of(floor), standard, Depths { grind, fill })
-}
-
-// A sloping floor with a round hump or dip of this height in the middle.
-fn blemished(height: Int, radius: Int) -> Floor {
-  floor_of(21, 21, (row, column) => {
-    distance_squared = (row - 10).pow(2) + (column - 10).pow(2)
-    4 * row - column + height * max(radius * radius - distance_squared, 0) / (radius * radius)
-  })
 }
 
 const usual = samples.standard(8, 5, 30)

@@ -18,6 +18,14 @@ pub fn floor_of(rows: Size, columns: Size, height_at: fn(Int, Int) -> Int?) -> F
   Floor { rows, columns, heights, outline }
 }
 
+// A sloping floor with a round hump or dip of this height in the middle.
+pub fn blemished(height: Int, radius: Int) -> Floor {
+  floor_of(21, 21, (row, column) => {
+    distance_squared = (row - 10).pow(2) + (column - 10).pow(2)
+    4 * row - column + height * max(radius * radius - distance_squared, 0) / (radius * radius)
+  })
+}
+
 pub fn standard(straight: Int, diagonal: Int, tolerance: Size) -> Standard {
   Standard { reach: Reach { straight, diagonal }, tolerance }
 }

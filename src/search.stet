@@ -126,7 +126,7 @@ fn copy_of(floor: Floor) -> Floor {
   Floor { rows: floor.rows, columns: floor.columns, heights, outline: floor.outline }
 }
 
-fn failure_count(runs: [Run]) -> Size { runs.sum(run => run.failure_count) }
+pub fn failure_count(runs: [Run]) -> Size { runs.sum(run => run.failure_count) }
 
 // Starts from the runs of the scan's survey, and returns new heights. They're the same for any
 // `side`.

@@ -1,0 +1,133 @@
+// Looks for depths of the pins that pass.
+//
+// The search works in rounds. Each failing bar pulls on the pins under its supports and its widest
+// gap, and each pin's aim moves by about the average of its pulls. A pin's depth is its aim, to the
+// nearest millimeter. So small pulls add up until one pin gives way, and its neighbors needn't.
+import parallel
+import ./draft { Draft, Job }
+import ./floor { Floor }
+import ./pins { PinDepth }
+import ./pull { Pull }
+import ./search { failure_count }
+import ./strip { each_lane }
+import ./survey { Run }
+import ./units { max_height }
+
+// A pin may be from `lowest` to `highest`. `rise` and `weight` add up one round's pulls.
+data Dial {
+  lowest: PinDepth,
+  highest: PinDepth,
+  aim: F32 = 0.0,
+  rise: F32 = 0.0,
+  weight: F32 = 0.0,
+}
+
+// No pin may move a point further than the task lets that point go. Then no mean of them does.
+fn dials_for(job: Job) -> List<Dial> {
+  (scanned, depths) = (job.task.scanned, job.task.depths)
+  free = Dial { lowest: PinDepth(-depths.grind / 10), highest: PinDepth(depths.fill / 10) }
+  var dials = List.filled(job.grid.count(), free)
+  for row in 0..scanned.rows {
+    for column, height in scanned.heights.chunk(row, scanned.columns) {
+      is_kept = job.task.kept is some(kept) and kept.has(row, column)
+      (below, above) = if is_kept { (0, 0) } else { (max_height + height, max_height - height) }
+      if below >= depths.grind and above >= depths.fill { continue }
+      job.grid.each_pin_at(row, column, (pin, _) => {
+        edit dial = dials[pin]
+        dial.lowest = PinDepth(max(dial.lowest, -below / 10))
+        dial.highest = PinDepth(min(dial.highest, above / 10))
+      })
+    }
+  }
+
+  dials
+}
+
+// A pin that few bars pull on moves less, as if bars of this much leverage held it still.
+const inertia: F32 = 3.0
+
+// An aim can pass its pin's limit by as much as still rounds to it.
+const overshoot: F32 = 0.49
+
+// From 0.5 to 1.5, so that pins don't swing in step forever. It depends on nothing else, so that a
+// search which starts again mends the same flaws in the same way.
+fn jitter(pin: Size, round: Int) -> F32 {
+  mixed = (u64(pin) *% 0x9e37_79b9_7f4a_7c15) ^ (u64(round) *% 0xbf58_476d_1ce4_e5b9)
+  0.5 + F32(((mixed ^ (mixed >> 29)) *% 0x94d0_49bb_1331_11eb) >> 48) / 65_536.0
+}
+
+// Moves the aim by the round's pulls, and returns the depth that it's nearest to.
+fn Dial.turn(edit self, scale: F32) -> PinDepth {
+  aim = @aim + scale * @rise / (@weight + inertia)
+  @aim = aim.clamp(F32(@lowest) - overshoot, F32(@highest) + overshoot)
+  (@rise, @weight) = (0.0, 0.0)
+  PinDepth(F64(@aim).round().to_int_clamped(@lowest, @highest))
+}
+
+// The pulls of every `nth` bar that fails, counted from `skipped`.
+fn pulls_of(run: Run, nth: Size, skipped: Size, floor: Floor, job: Job) -> List<Pull> {
+  var pulls = List<Pull>(), count = skipped
+  for offset, lanes in run.lanes {
+    each_lane(lanes, (_, lane) => {
+      count += 1
+      if count % nth == 0 {
+        pull.add_pulls(edit pulls, run.failure(offset, lane, 0, floor), floor, job)
+      }
+    })
+  }
+
+  pulls
+}
+
+// A round listens to about this many bars at most.
+const max_bars = 200_000
+
+// Returns the pins whose depths changed.
+fn turn_dials(
+  edit dials: [Dial],
+  edit draft: Draft,
+  runs: [Run],
+  round: Size,
+  job: Job,
+) -> List<Size> {
+  nth = failure_count(runs).ceil_div(max_bars)
+  all_pulls =
+    parallel.filled_by(runs.size, at => pulls_of(runs[at], nth, at + round, draft.floor, job))
+  var pulled = List<Size>(), changed = List<Size>()
+  for pulls in all_pulls {
+    for Pull { pin, lever, rise } in pulls {
+      edit dial = dials[pin]
+      if lever == 0.0 or dial.lowest == dial.highest { continue }
+      if dial.weight == 0.0 { pulled.push(pin) }
+      (dial.rise, dial.weight) = (dial.rise + lever.abs() * rise, dial.weight + lever.abs())
+    }
+  }
+
+  for pin in pulled {
+    depth = dials[pin].turn(jitter(pin, round))
+    if depth == draft.depths[pin] { continue }
+    draft.set(pin, depth, job)
+    changed.push(pin)
+  }
+
+  changed
+}
+
+// The search gives up after this many rounds in which the failures don't fall by a twentieth.
+const patience = 1000
+
+// Starts from the runs of the scan's survey.
+pub fn search(job: Job, first_runs: [Run]) -> List<PinDepth> {
+  var draft = Draft(job), dials = dials_for(job), runs = first_runs.map(run => run.without_gaps())
+  var fewest = failure_count(runs), round: Size = 0, idle_rounds = 0
+  while not runs.is_empty() and idle_rounds < patience {
+    changed = turn_dials(edit dials, edit draft, runs, round, job)
+    starts = runs.map(run => run.stretch()) + changed.flat_map(pin => job.bars_over(pin))
+    runs = draft.failures_among(starts, job)
+    failures = failure_count(runs)
+    (round, idle_rounds) = (round + 1, idle_rounds + 1)
+    if 20 * failures < 19 * fewest { (fewest, idle_rounds) = (failures, 0) }
+  }
+
+  draft.depths
+}
