@@ -11,6 +11,7 @@ import ./pull { Pull }
 import ./search { failure_count }
 import ./strip { each_lane }
 import ./survey { Run }
+import ./trim { trim }
 import ./units { max_height }
 
 // A pin may be from `lowest` to `highest`. `rise` and `weight` add up one round's pulls.
@@ -116,7 +117,7 @@ fn turn_dials(
 // The search gives up after this many rounds in which the failures don't fall by a twentieth.
 const patience = 1000
 
-// Starts from the runs of the scan's survey.
+// Starts from the runs of the scan's survey. If the depths that it returns pass, none is needless.
 pub fn search(job: Job, first_runs: [Run]) -> List<PinDepth> {
   var draft = Draft(job), dials = dials_for(job), runs = first_runs.map(run => run.without_gaps())
   var fewest = failure_count(runs), round: Size = 0, idle_rounds = 0
@@ -129,5 +130,6 @@ pub fn search(job: Job, first_runs: [Run]) -> List<PinDepth> {
     if 20 * failures < 19 * fewest { (fewest, idle_rounds) = (failures, 0) }
   }
 
+  if runs.is_empty() { trim(edit draft, job) }
   draft.depths
 }

@@ -74,6 +74,8 @@ fn Grid.add_reach(edit self, pin: Size, floor: Floor) {
 
 pub fn Grid.count(self) -> Size { @down.count() * @across.count() }
 
+pub inline fn Grid.pin_at(self, row: Size, column: Size) -> Size { row * @across.count() + column }
+
 // A pin's row and column among the pins.
 pub fn Grid.place_of(self, pin: Size) -> (Size, Size) {
   (pin / @across.count(), pin % @across.count())
@@ -97,8 +99,7 @@ pub inline fn Grid.each_pin_at(self, row: Size, column: Size, visit: fn(Size, Si
   ((top, down), (left, across)) = (@down.between(row), @across.between(column))
   for corner, is_reached in @reached[row * @across.size + column] {
     if not is_reached { continue }
-    pin = (top + corner / 2) * @across.count() + left + corner % 2
-    visit(pin, down[corner / 2] * across[corner % 2])
+    visit(@pin_at(top + corner / 2, left + corner % 2), down[corner / 2] * across[corner % 2])
   }
 }
 
