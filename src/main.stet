@@ -19,6 +19,21 @@ type Tenths = Decimal(1)
 type Millimeters = Tenths where 0 <= it <= 1000
 type CellSize = Int where 1 <= it <= 1_000_000
 
+// The millimeters between pins.
+data PinSpacing { millimeters: Size }
+
+const pins_misfit = "must be a positive whole multiple of --spacing"
+
+PinSpacing is FromText {
+  misfit = pins_misfit
+
+  fn read(text: Str) -> PinSpacing? { PinSpacing { millimeters: try Size.of(try text.to_int()) } }
+}
+
+PinSpacing is Shown {
+  fn text(self) -> Text { "{@millimeters}" }
+}
+
 // Slides a straightedge over a scanned floor, and marks where to grind or fill.
 //
 // SCAN has a line for each row of points. A point is a height in whole tenths of a millimeter, or x
@@ -30,13 +45,15 @@ data Options {
   tolerance: Millimeters = 3,  // the widest gap that passes
   grind: Millimeters = 5,      // the deepest that any point may be ground
   fill: Millimeters = 15,      // the deepest that any point may be filled
+  pins: PinSpacing?,           // repair by depths at a grid of pins, this many millimeters apart
   cell: CellSize?,             // points along the side of each mark on the plan
   repaired: cli.File?,         // save the repaired floor as a scan
   failures: Bool,              // list every failing position and its gap
   at: Placement?,              // only show the plain check of one position, such as 3,12,down-left
 }
   where at is none or (repaired is none and not failures),
-    "--at checks one position, so it takes neither --repaired nor --failures"
+    "--at checks one position, so it takes neither --repaired nor --failures",
+    at is none or pins is none, "--at checks one position, so it doesn't take --pins"
 
 Options is cli.Cli {
   scan as "SCAN",
@@ -45,6 +62,7 @@ Options is cli.Cli {
   tolerance as "--tolerance MM",
   grind as "--grind MM",
   fill as "--fill MM",
+  pins as "--pins MM",
   cell as "--cell POINTS",
   at as "--at POSITION"
 }
@@ -190,11 +208,12 @@ fn check_floor(floor: Frozen<Floor>, standard: Standard, options: Options) -> Ve
   claim if succeeds { (result == :passes) == passes_everywhere(floor, standard) }
 
   // What's saved and what's reported are one floor, which is within the depths that were asked for.
-  claim before repair.propose(scanned, held_to, depths) {
+  claim before repair.propose(scanned, held_to, depths, pin_step) {
     scanned == floor
       and held_to == standard
       and depths.grind == options.grind.units
       and depths.fill == options.fill.units
+      and pin_step == options.pins.map(pins => pins.millimeters / options.spacing)
   }
 
   claim repair.propose.calls.size <= 1
@@ -213,7 +232,8 @@ fn check_floor(floor: Frozen<Floor>, standard: Standard, options: Options) -> Ve
   }
 
   depths = Depths { grind: Depth(options.grind.units), fill: Depth(options.fill.units) }
-  proposal = repair.propose(floor, standard, depths)
+  pin_step = options.pins.map(pins => pins.millimeters / options.spacing)
+  proposal = repair.propose(floor, standard, depths, pin_step)
   if proposal.check.placements == 0 { fail refuse("the bar doesn't fit anywhere on this floor") }
 
   cell_size = options.cell else plan.default_cell_size(floor)
@@ -254,6 +274,11 @@ fn run(options: Options) -> u8 {
 
   reach = Reach.of(options.bar, options.spacing)
     else fail refuse("--bar has to be from 2.83 to {units.max_span} times --spacing")
+  if options.pins is some(pins)
+      and (pins.millimeters == 0 or pins.millimeters % options.spacing != 0) {
+    fail refuse("--pins {pins_misfit}")
+  }
+
   if would_replace_scan(options) { fail refuse("--repaired names the scan itself") }
   floor = read_floor(options.scan)
   standard = Standard { reach, tolerance: options.tolerance.units }

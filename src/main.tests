@@ -478,3 +478,40 @@ test "a dip in the next room is still mended" with scenarios {
       == CommandResult { exit_code: 3, stdout }
   })
 }
+
+test "pins that aren't a multiple of the spacing are refused, and so are pins with --at"
+    with scenarios {
+  with_tool(() => {
+    for pins in ["750", "250", "0"] {
+      expect run_command("dip --spacing 500 --pins {pins}")
+        == refused("--pins must be a positive whole multiple of --spacing")
+    }
+
+    for pins in ["-500", "1000.5", "many"] {
+      result = run_command("dip --spacing 500 --pins {pins}")
+      expect result.exit_code == 2 and result.stdout == "" and result.stderr.contains("multiple")
+    }
+
+    result = run_command("dip --spacing 500 --pins 1000 --at 3,1,right")
+    expect result.exit_code == 2 and result.stdout == "" and result.stderr.contains("--pins")
+  })
+}
+
+test "the kitchen is mended with pins 400 or 600 mm apart" with scenarios {
+  apart = each(400, 600)
+  with_tool(() => {
+    result =
+      run_command("- --spacing 200 --pins {apart} --repaired done", input: kitchen.utf8_lossy())
+    expect result.exit_code == 1
+    expect result.stdout.contains(" to set, {apart} mm apart\nRecheck   0 of 893 placements fail")
+    expect run_command("done --spacing 200").exit_code == 0
+  })
+}
+
+test "pins further apart than the floor is long stand at its corners" with scenarios {
+  with_tool(() => {
+    result = run_command("dip --spacing 500 --pins 5000000000")
+    expect result.exit_code == 3
+    expect result.stdout.contains("\nPins      0 to set, 5000000000 mm apart\n")
+  })
+}

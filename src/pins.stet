@@ -28,7 +28,12 @@ pub inline fn Axis.between(self, point: Size) -> (Size, [Size; 2]) {
 
 // Pins are numbered row by row. A point lies between two rows and two columns of them, and
 // `reached` says which of those four pins reach it.
-pub type Grid { pub readonly down: Axis, pub readonly across: Axis, reached: List<[Bool; 4]> }
+pub type Grid {
+  pub readonly step: Size,
+  pub readonly down: Axis,
+  pub readonly across: Axis,
+  reached: List<[Bool; 4]>,
+}
 
 // The points of an area that can be walked to from one of them. Straight steps are enough, since a
 // diagonal one that isn't blocked can go by way of a corner that's floor.
@@ -57,7 +62,7 @@ fn walk_from(floor: Floor, area: Area, row: Size, column: Size) -> List<(Size, S
 pub fn Grid.new(floor: Floor, step: Size) -> Grid {
   down = Axis { size: floor.rows, step: min(step, floor.rows) }
   across = Axis { size: floor.columns, step: min(step, floor.columns) }
-  var grid = Grid { down, across, reached: List.filled(floor.heights.size, [false; 4]) }
+  var grid = Grid { step, down, across, reached: List.filled(floor.heights.size, [false; 4]) }
   for pin in 0..grid.count() { grid.add_reach(pin, floor) }
   grid
 }
@@ -125,3 +130,8 @@ pub fn Grid.feathered(self, scanned: Floor, depths: [PinDepth]) -> Floor {
 
   Floor { rows: scanned.rows, columns, heights, outline: scanned.outline }
 }
+
+// A depth for each pin of a grid.
+pub data Pins { grid: Frozen<Grid>, depths: List<PinDepth> }
+
+pub fn Pins.count_to_set(self) -> Size { @depths.count(depth => depth != 0) }

@@ -1,8 +1,11 @@
 // Proposes grinding and filling, and then rechecks the floor that would result.
 //
 // The search is a heuristic, so nothing relies on it. The verdict comes from a fresh survey.
+import ./draft { Job }
 import ./floor { Floor, Plane }
 import ./layout { Layout }
+import ./pin_search
+import ./pins { Grid, Pins }
 import ./placement { Position }
 import ./resurvey
 import ./search
@@ -32,6 +35,8 @@ pub type Repair {
   pub readonly check: Survey,         // of the floor as it was scanned
   pub readonly floor: Frozen<Floor>,  // which is the scan itself if that passes
   pub readonly recheck: Survey,
+  // What gives the floor, if pins were asked for and the scan fails.
+  pub readonly pins: Pins? = none,
 }
 
 // Both of its surveys are what the plain check would find, on floors of one size.
@@ -48,8 +53,14 @@ pub fn Repair.verdict(self) -> Verdict {
   if @check.passes() { :passes } else if @recheck.passes() { :sufficient } else { :insufficient }
 }
 
-// A floor that passes is left as it is, and so is each patch that can't be mended whole.
-pub fn propose(scanned: Frozen<Floor>, standard: Standard, depths: Depths) -> Repair {
+// A floor that passes is left as it is, and so is each patch that can't be mended whole. With
+// `pin_step`, the repair is feathered between pins that are so many points apart.
+pub fn propose(
+  scanned: Frozen<Floor>,
+  standard: Standard,
+  depths: Depths,
+  pin_step: Size? = none,
+) -> Repair {
   claim is_within(result.floor, scanned, depths)
   claim result.floor.outline == scanned.outline
   claim result.is_true(scanned, standard)
@@ -67,9 +78,12 @@ pub fn propose(scanned: Frozen<Floor>, standard: Standard, depths: Depths) -> Re
   if check.passes() { return Repair { check, floor: scanned, recheck: check } }
 
   task = Task { scanned, standard, depths }
-  var floor = searched(task, layout, check.runs)
+  grid = pin_step.map(step => Frozen.of(Grid(scanned, step)))
+  var (floor, pins) = searched(task, grid, layout, check.runs)
   var recheck = survey.with_layout(floor, layout, standard)
-  if recheck.passes() { return Repair { check, floor: Frozen.of(floor), recheck } }
+  if recheck.passes() {
+    return Repair { check, floor: Frozen.of(floor), recheck, pins }
+  }
 
   // Each search starts from the scan again, so no work is left over from a patch that's given up.
   var triage = Triage(task, layout, check)
@@ -79,7 +93,7 @@ pub fn propose(scanned: Frozen<Floor>, standard: Standard, depths: Depths) -> Re
 
     starts = check.runs.map(run => run.stretch())
     runs = resurvey.runs_among(starts, scanned, triage.wanted, standard)
-    floor = searched(Task { ..task, kept: triage.kept }, triage.wanted, runs)
+    (floor, pins) = searched(Task { ..task, kept: triage.kept }, grid, triage.wanted, runs)
     recheck = survey.with_layout(floor, layout, standard)
   }
 
@@ -87,15 +101,20 @@ pub fn propose(scanned: Frozen<Floor>, standard: Standard, depths: Depths) -> Re
     panic("the repair makes a passing placement fail")
   }
 
-  Repair { check, floor: Frozen.of(floor), recheck }
+  Repair { check, floor: Frozen.of(floor), recheck, pins }
 }
 
-fn searched(task: Task, layout: Layout, runs: [Run]) -> Floor {
-  claim is_within(result, task.scanned, task.depths)
+fn searched(task: Task, pin_grid: Frozen<Grid>?, layout: Layout, runs: [Run]) -> (Floor, Pins?) {
+  claim is_within(result.0, task.scanned, task.depths)
 
   scanned = task.scanned
+  if pin_grid is some(grid) {
+    depths = pin_search.search(Job { task, grid: grid.value, wanted: layout }, runs)
+    return (grid.feathered(scanned, depths), Pins { grid, depths })
+  }
+
   heights = search.search(task, layout, runs, search.tile_side(task.standard.reach))
-  Floor { rows: scanned.rows, columns: scanned.columns, heights, outline: scanned.outline }
+  (Floor { rows: scanned.rows, columns: scanned.columns, heights, outline: scanned.outline }, none)
 }
 
 // Rule 1, for a floor of any outline, under any bar, and with no tolerance at all.
@@ -103,10 +122,11 @@ pub proof fn a_flat_floor_passes(
   floor: Frozen<Floor>,
   standard: Standard,
   depths: Depths,
+  pin_step: Size?,
   plane: Plane,
 ) {
   require floor.is_on(plane)
-  claim if propose(floor, standard, depths) returns repair { repair.verdict() == :passes }
+  claim if propose(floor, standard, depths, pin_step) returns repair { repair.verdict() == :passes }
 
   prove every position: Position { not fails_at(position, floor, standard) } by {
     position.has_no_gap(floor, standard.reach, plane)

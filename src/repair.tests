@@ -1,5 +1,6 @@
 import random
 import ./model
+import ./pin_model
 import ./plain_patches
 import ./plain_repair
 import ./samples { blemished, floor_of }
@@ -122,7 +123,48 @@ test "the deepest work that can be allowed is done in full, and no more" {
 
   // This floor is hopeless, so only the search's own answer has any work.
   runs = survey.whole_floor(floor, usual).runs
-  heights = searched(task, Layout.of(floor, usual.reach), runs).heights
+  heights = searched(task, none, Layout.of(floor, usual.reach), runs).0.heights
   raised = List.filled_by(heights.size, point => Int(heights[point] - floor.heights[point]))
   expect raised.min() == -grind and raised.max() == fill
+}
+
+// By the models' floor and gaps, and the plain patches.
+fn expect_sound_pins(floor: Floor, standard: Standard, depths: Depths, step: Size) {
+  repair = propose(Frozen.of(floor), standard, depths, step)
+  expect (repair.pins is none) == (repair.verdict() == :passes)
+  pins = (repair.pins else return).depths.map(depth => Int(depth))
+  weights = pin_model.weights(floor, step)
+  expect repair.floor.value == pin_model.feathered(floor, weights, pins)
+  expect_no_harm(floor, standard, repair)
+
+  measured = model.measure_all(repair.floor, standard.reach.straight, standard.reach.diagonal)
+  passing = measured.filter(bar => bar.gap <= standard.tolerance)
+  expect (repair.verdict() == :sufficient) == (passing.size == measured.size)
+  for pin, depth in pins {
+    if depth == 0 { continue }
+    expect -depths.grind <= 10 * depth <= depths.fill
+    var less = copy pins
+    less[pin] -= depth.sign()
+    heights = pin_model.feathered(floor, weights, less).heights
+    expect passing.any(bar => {
+      bar.points.any(point => heights[point] != repair.floor.heights[point])
+        and model.gap(bar.points.map(point => Int(heights[point]))) > standard.tolerance
+    })
+  }
+}
+
+test "pins give the floor, do no harm and have no needless depth" (seed: u32, grind: u8, fill: u8) {
+  set_time_limit(120s)
+  samples.Site { floor, standard } = samples.random_site(seed)
+  expect_sound_pins(floor, standard, Depths { grind, fill }, 1 + Int(seed) % 3)
+}
+
+test "and so they do among walls" (seed: u32, grind: u8, fill: u8) {
+  set_time_limit(120s)
+  var rng = random.new(seed)
+  (floor, _) = samples.random_rooms(seed, (room, _, _) => {
+    100 * room + if rng.below(80) == 0 { rng.below(91) - 45 } else { 0 }
+  })
+
+  expect_sound_pins(floor, samples.standard(4, 2, 30), Depths { grind, fill }, 1 + rng.below(4))
 }

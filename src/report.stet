@@ -182,6 +182,11 @@ pub fn full(scanned: Floor, repair: Repair, request: Request) -> Text {
 
   text.add("Check     {summary(repair.check)}\n")
   text.add(totals)
+  if repair.pins is some(pins) {
+    apart = pins.grid.step * request.spacing
+    text.add("Pins      {pins.count_to_set().with_commas()} to set, {apart} mm apart\n")
+  }
+
   if not repair.check.passes() { text.add("Recheck   {summary(repair.recheck)}\n") }
   warnings = coverage_text(coverage)
   doubt = if warnings.is_empty() { "" } else { " Part of the floor is NOT FULLY CHECKED." }
