@@ -101,7 +101,7 @@ simd fn worst_of(run: Run, taken: [u16], least: i32, floor: Floor) -> Failure? {
   worst.worst
 }
 
-fn middle_of(failure: Failure, floor: Floor, reach: Reach) -> (Size, Size) {
+pub fn middle_of(failure: Failure, floor: Floor, reach: Reach) -> (Size, Size) {
   middle = failure.middle(floor, reach)
   (middle / floor.columns, middle % floor.columns)
 }

@@ -4,6 +4,7 @@ import ./bar { Profile, Rest }
 import ./floor { Floor }
 import ./layout { Coverage }
 import ./patches { Patch, Tally }
+import ./pin_table { Tables }
 import ./placement { Placement }
 import ./plan { Plan }
 import ./repair { Repair, Verdict }
@@ -176,8 +177,16 @@ pub fn full(scanned: Floor, repair: Repair, request: Request) -> Text {
     () => repair_summary(scanned, repair, request) + marks_summary(plan, scanned, repair, request),
   )
 
+  tables = if repair.pins is some(pins) {
+    Tables(pins, scanned, repair.check, request.standard.reach)
+  } else {
+    none
+  }
+
   for index, patch in grouped {
-    text.add("{patch_text(index + 1, patch, scanned, repair.floor, request)}\n")
+    text.add(patch_text(index + 1, patch, scanned, repair.floor, request))
+    if tables is some(pin_tables) { text.add(pin_tables.text_for(patch, request.spacing)) }
+    text.push('\n')
   }
 
   text.add("Check     {summary(repair.check)}\n")

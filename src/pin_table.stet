@@ -1,0 +1,78 @@
+// The tables that tell the crew each patch's pins.
+import ./band { Area }
+import ./floor { Floor }
+import ./patches { Owners, Patch }
+import ./pins { Pins }
+import ./placement { Reach }
+import ./survey { Survey }
+import ./units { Length }
+
+// How many pins a patch has to set, and the rows and columns of pins that hold them.
+data Plot { count: Size, area: Area }
+
+// `plots` has the patches that have pins to set, by their numbers in `owners`.
+pub type Tables {
+  pins: read Pins,
+  scanned: read Floor,
+  reach: Reach,
+  owners: Owners,
+  plots: Map<Size, Plot>,
+}
+
+fn owner_of(pin: Size, pins: Pins, owners: Owners) -> Size {
+  (row, column) = pins.grid.point_of(pin)
+  owners.at(row, column) else panic("a pin to set is cut off from every failure")
+}
+
+pub fn Tables.new(pins: Pins, scanned: Floor, check: Survey, reach: Reach) -> Tables {
+  (owners, _) = patches.divide(scanned, check, reach)
+  var plots = Map<Size, Plot>()
+  for pin, depth in pins.depths {
+    if depth == 0 { continue }
+    (row, column) = pins.grid.place_of(pin)
+    alone = Area { top: row, bottom: row + 1, left: column, right: column + 1 }
+    edit plot = plots.get_or_insert(owner_of(pin, pins, owners), Plot { count: 0, area: alone })
+    plot.count += 1
+    plot.area.bottom = row + 1
+    (plot.area.left, plot.area.right) =
+      (min(plot.area.left, column), max(plot.area.right, column + 1))
+  }
+
+  Tables { pins, scanned, reach, owners, plots }
+}
+
+fn Tables.entry(self, pin: Size, owner: Size) -> Text {
+  ((row, column), depth) = (@pins.grid.point_of(pin), @pins.depths[pin])
+  if not @scanned.has_floor_at(row, column) { return "##" }
+  if depth == 0 { return "." }
+  signed = if depth > 0 { "+{depth}" } else { "{depth}" }
+  if owner_of(pin, @pins, @owners) == owner { signed } else { "({signed})" }
+}
+
+fn aligned(rows: [List<Text>]) -> Text {
+  longest = rows.flat_map(row => row.map(entry => entry.size)).max() else 0
+  rows.map(row => "    {row.map(entry => entry.pad_start(longest)).join(" ")}\n").join("")
+}
+
+// It's empty if the patch has no pins to set.
+pub fn Tables.text_for(self, patch: Patch, spacing: Length) -> Text {
+  worst = patch.before.worst else panic("a failure starts each patch")
+  (middle_row, middle_column) = patches.middle_of(worst, @scanned, @reach)
+  owner = @owners.at(middle_row, middle_column) else panic("a patch owns its failures")
+  Plot { count, area } = @plots.get(owner) else return ""
+
+  // Nobody is given pins to set in a patch that still fails.
+  if patch.after.count > 0 { panic("a patch that's left alone has pins to set") }
+
+  grid = @pins.grid
+  (left, right) = (max(area.left - 1, 0), min(area.right + 1, grid.across.count()))
+  var rows: List<List<Text>> = [[""]]
+  for column in left..right { rows[0].push("{grid.across.at(column) * spacing}") }
+  for row in max(area.top - 1, 0)..min(area.bottom + 1, grid.down.count()) {
+    var entries: List<Text> = ["{grid.down.at(row) * spacing}"]
+    for column in left..right { entries.push(@entry(grid.pin_at(row, column), owner)) }
+    rows.push(entries)
+  }
+
+  "  Pins      {count.with_commas()} to set, at mm down and across\n{aligned(rows)}"
+}
