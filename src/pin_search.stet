@@ -4,6 +4,7 @@
 // gap, and each pin's aim moves by about the average of its pulls. A pin's depth is its aim, to the
 // nearest millimeter. So small pulls add up until one pin gives way, and its neighbors needn't.
 import parallel
+import ./band { Stretch }
 import ./draft { Draft, Job }
 import ./floor { Floor }
 import ./pins { PinDepth }
@@ -80,8 +81,9 @@ fn pulls_of(run: Run, nth: Size, skipped: Size, floor: Floor, job: Job) -> List<
   pulls
 }
 
-// A round listens to about this many bars at most.
-const max_bars = 200_000
+// A round listens to about this many failing bars at most. That's still several for each pin that's
+// under them.
+fn max_heard(job: Job) -> Size { max(200_000, job.grid.count() / 2) }
 
 // Returns the pins whose depths changed.
 fn turn_dials(
@@ -91,7 +93,7 @@ fn turn_dials(
   round: Size,
   job: Job,
 ) -> List<Size> {
-  nth = failure_count(runs).ceil_div(max_bars)
+  nth = failure_count(runs).ceil_div(max_heard(job))
   all_pulls =
     parallel.filled_by(runs.size, at => pulls_of(runs[at], nth, at + round, draft.floor, job))
   var pulled = List<Size>(), changed = List<Size>()
@@ -114,20 +116,40 @@ fn turn_dials(
   changed
 }
 
-// The search gives up after this many rounds in which the failures don't fall by a twentieth.
-const patience = 1000
+// What the search has spent since the failures last fell by a twentieth, to `fewest`.
+data Stall { fewest: Size, rounds: Size = 0, effort: Size = 0 }
+
+// A flaw that the pins can only just mend may take hundreds of rounds, but those rounds are cheap.
+// Where much of the floor is hopeless, the search is stopped by its effort.
+const min_patience = 30
+const max_patience = 1000
+const effort_per_point = 1000
+const min_effort = 400_000_000
+
+fn Stall.is_too_long(self, floor: Floor) -> Bool {
+  allowed = max(effort_per_point * floor.heights.size, min_effort)
+  @rounds >= if @effort < allowed { max_patience } else { min_patience }
+}
+
+// Listening to a bar costs about as much as sliding 16 of them four steps.
+fn effort_of(runs: [Run], starts: [Stretch], job: Job) -> Size {
+  steps = 4 * min(failure_count(runs), max_heard(job)) + starts.sum(stretch => stretch.size())
+  steps * job.task.standard.reach.straight
+}
 
 // Starts from the runs of the scan's survey. If the depths that it returns pass, none is needless.
 pub fn search(job: Job, first_runs: [Run]) -> List<PinDepth> {
   var draft = Draft(job), dials = dials_for(job), runs = first_runs.map(run => run.without_gaps())
-  var fewest = failure_count(runs), round: Size = 0, idle_rounds = 0
-  while not runs.is_empty() and idle_rounds < patience {
+  var stall = Stall { fewest: failure_count(runs) }, round: Size = 0
+  while not runs.is_empty() and not stall.is_too_long(draft.floor) {
     changed = turn_dials(edit dials, edit draft, runs, round, job)
     starts = runs.map(run => run.stretch()) + changed.flat_map(pin => job.bars_over(pin))
+    (round, stall.rounds) = (round + 1, stall.rounds + 1)
+    stall.effort += effort_of(runs, starts, job)
+
     runs = draft.failures_among(starts, job)
     failures = failure_count(runs)
-    (round, idle_rounds) = (round + 1, idle_rounds + 1)
-    if 20 * failures < 19 * fewest { (fewest, idle_rounds) = (failures, 0) }
+    if 20 * failures < 19 * stall.fewest { stall = Stall { fewest: failures } }
   }
 
   if runs.is_empty() { trim(edit draft, job) }
