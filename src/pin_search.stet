@@ -1,8 +1,11 @@
 // Looks for depths of the pins that pass.
 //
-// The search works in rounds. Each failing bar pulls on the pins under its supports and its widest
-// gap, and each pin's aim moves by about the average of its pulls. A pin's depth is its aim, to the
-// nearest millimeter. So small pulls add up until one pin gives way, and its neighbors needn't.
+// Each pin has an aim, and its depth is that to the nearest millimeter. The aims start from a
+// repair that's free to move each point, which finds a wide mound or dish far sooner than pins can.
+//
+// Then the search works in rounds. Each failing bar pulls on the pins under its supports and its
+// widest gap, and each pin's aim moves by about the average of its pulls. So small pulls add up
+// until one pin gives way, and its neighbors needn't.
 import parallel
 import ./band { Stretch }
 import ./draft { Draft, Job }
@@ -13,7 +16,7 @@ import ./search { failure_count }
 import ./strip { each_lane }
 import ./survey { Run }
 import ./trim { trim }
-import ./units { max_height }
+import ./units { Height, max_height }
 
 // A pin may be from `lowest` to `highest`. `rise` and `weight` add up one round's pulls.
 data Dial {
@@ -58,12 +61,39 @@ fn jitter(pin: Size, round: Int) -> F32 {
   0.5 + F32(((mixed ^ (mixed >> 29)) *% 0x94d0_49bb_1331_11eb) >> 48) / 65_536.0
 }
 
-// Moves the aim by the round's pulls, and returns the depth that it's nearest to.
-fn Dial.turn(edit self, scale: F32) -> PinDepth {
-  aim = @aim + scale * @rise / (@weight + inertia)
+fn Dial.add(edit self, rise: F32, weight: F32) {
+  (@rise, @weight) = (@rise + weight * rise, @weight + weight)
+}
+
+// Moves the aim, forgets the pulls, and returns the depth that the aim is nearest to.
+fn Dial.turn(edit self, distance: F32) -> PinDepth {
+  aim = @aim + distance
   @aim = aim.clamp(F32(@lowest) - overshoot, F32(@highest) + overshoot)
   (@rise, @weight) = (0.0, 0.0)
   PinDepth(F64(@aim).round().to_int_clamped(@lowest, @highest))
+}
+
+// Aims each pin at the work that `heights` has near it. Returns the pins that aren't zero.
+fn imitate(heights: [Height], edit dials: [Dial], edit draft: Draft, job: Job) -> List<Size> {
+  scanned = job.task.scanned
+  for row in 0..scanned.rows {
+    for column in 0..scanned.columns {
+      point = row * scanned.columns + column
+      rise = F32(heights[point] - scanned.heights[point]) / 10.0
+      job.grid.each_share_at(row, column, (pin, share) => dials[pin].add(rise, share * share))
+    }
+  }
+
+  var changed = List<Size>()
+  for pin, edit dial in dials {
+    if dial.weight == 0.0 { continue }
+    depth = dial.turn(dial.rise / dial.weight)
+    if depth == 0 { continue }
+    draft.set(pin, depth, job)
+    changed.push(pin)
+  }
+
+  changed
 }
 
 // The pulls of every `nth` bar that fails, counted from `skipped`.
@@ -102,12 +132,13 @@ fn turn_dials(
       edit dial = dials[pin]
       if lever == 0.0 or dial.lowest == dial.highest { continue }
       if dial.weight == 0.0 { pulled.push(pin) }
-      (dial.rise, dial.weight) = (dial.rise + lever.abs() * rise, dial.weight + lever.abs())
+      dial.add(rise, lever.abs())
     }
   }
 
   for pin in pulled {
-    depth = dials[pin].turn(jitter(pin, round))
+    edit dial = dials[pin]
+    depth = dial.turn(jitter(pin, round) * dial.rise / (dial.weight + inertia))
     if depth == draft.depths[pin] { continue }
     draft.set(pin, depth, job)
     changed.push(pin)
@@ -137,13 +168,21 @@ fn effort_of(runs: [Run], starts: [Stretch], job: Job) -> Size {
   steps * job.task.standard.reach.straight
 }
 
-// Starts from the runs of the scan's survey. If the depths that it returns pass, none is needless.
-pub fn search(job: Job, first_runs: [Run]) -> List<PinDepth> {
-  var draft = Draft(job), dials = dials_for(job), runs = first_runs.map(run => run.without_gaps())
+// Any other bar passed before, and nothing under it has moved.
+fn bars_to_recheck(runs: [Run], changed: [Size], job: Job) -> List<Stretch> {
+  runs.map(run => run.stretch()) + changed.flat_map(pin => job.bars_over(pin))
+}
+
+// Starts from the runs of the scan's survey, and the heights of a repair without pins. If the
+// depths that it returns pass, none is needless.
+pub fn search(job: Job, first_runs: [Run], heights: [Height]) -> List<PinDepth> {
+  var draft = Draft(job), dials = dials_for(job)
+  first_pins = imitate(heights, edit dials, edit draft, job)
+  var runs = draft.failures_among(bars_to_recheck(first_runs, first_pins, job), job)
   var stall = Stall { fewest: failure_count(runs) }, round: Size = 0
   while not runs.is_empty() and not stall.is_too_long(draft.floor) {
     changed = turn_dials(edit dials, edit draft, runs, round, job)
-    starts = runs.map(run => run.stretch()) + changed.flat_map(pin => job.bars_over(pin))
+    starts = bars_to_recheck(runs, changed, job)
     (round, stall.rounds) = (round + 1, stall.rounds + 1)
     stall.effort += effort_of(runs, starts, job)
 

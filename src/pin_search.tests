@@ -7,10 +7,11 @@ import ./units { Depth }
 
 const usual = samples.standard(8, 5, 30)
 
+// It's given no head start.
 fn searched(task: Task, step: Size) -> Floor {
   (grid, wanted) = (Grid(task.scanned, step), Layout.of(task.scanned, task.standard.reach))
   runs = survey.whole_floor(task.scanned, task.standard).runs
-  grid.feathered(task.scanned, search(Job { task, grid, wanted }, runs))
+  grid.feathered(task.scanned, search(Job { task, grid, wanted }, runs, task.scanned.heights))
 }
 
 test "humps and dips are mended, even by only grinding or only filling" {
@@ -36,4 +37,13 @@ test "a pin that reaches a point that's kept stays at zero" {
   kept.add(0, 3)
   task = Task { scanned: floor, standard: usual, depths: Depths { grind: 50, fill: 50 }, kept }
   expect searched(task, 2).heights[2..5] == floor.heights[2..5]
+}
+
+test "it starts from the repair that it's given" {
+  floor = floor_of(1, 9, (_, column) => if column == 4 { -50 } else { 0 })
+  task = Task { scanned: floor, standard: usual, depths: Depths { grind: 50, fill: 50 } }
+  (grid, wanted) = (Grid(floor, 1), Layout.of(floor, usual.reach))
+  (job, runs) = (Job { task, grid, wanted }, survey.whole_floor(floor, usual).runs)
+  expect search(job, runs, [0; 9]) == [0, 0, 0, 0, 2, 0, 0, 0, 0]
+  expect search(job, runs, [-50; 9]) == [-2, -2, -2, -2, 0, -2, -2, -2, -2]
 }

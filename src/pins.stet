@@ -108,6 +108,13 @@ pub inline fn Grid.each_pin_at(self, row: Size, column: Size, visit: fn(Size, Si
   }
 }
 
+// The same, with weights that add up to 1.
+pub inline fn Grid.each_share_at(self, row: Size, column: Size, visit: fn(Size, F32)) {
+  var weights = 0
+  @each_pin_at(row, column, (_, weight) => { weights += weight })
+  @each_pin_at(row, column, (pin, weight) => visit(pin, F32(weight) / F32(weights)))
+}
+
 // A pin's depth is in whole millimeters. It's negative for grinding.
 pub type PinDepth = i16
 

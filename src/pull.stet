@@ -78,14 +78,10 @@ pub fn add_pulls(edit pulls: List<Pull>, failure: Failure, floor: Floor, job: Jo
   for (step, lever) in levers(rest, reach.span(failure.direction)) {
     if lever == 0.0 { continue }
     point = failure.start + step * floor.stride(failure.direction)
-    (row, column) = (point / floor.columns, point % floor.columns)
-    var weights = 0
-    job.grid.each_pin_at(row, column, (_, weight) => { weights += weight })
-    job.grid.each_pin_at(row, column, (pin, weight) => {
-      share = lever * F32(weight) / F32(weights)
+    job.grid.each_share_at(point / floor.columns, point % floor.columns, (pin, share) => {
       match pulls[first..].find_where(pull => pull.pin == pin) {
-        some(at) => pulls[first + at].lever += share
-        none => pulls.push(Pull { pin, lever: share })
+        some(at) => pulls[first + at].lever += lever * share
+        none => pulls.push(Pull { pin, lever: lever * share })
       }
     })
   }

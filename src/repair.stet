@@ -108,12 +108,12 @@ fn searched(task: Task, pin_grid: Frozen<Grid>?, layout: Layout, runs: [Run]) ->
   claim is_within(result.0, task.scanned, task.depths)
 
   scanned = task.scanned
+  heights = search.search(task, layout, runs, search.tile_side(task.standard.reach))
   if pin_grid is some(grid) {
-    depths = pin_search.search(Job { task, grid: grid.value, wanted: layout }, runs)
+    depths = pin_search.search(Job { task, grid: grid.value, wanted: layout }, runs, heights)
     return (grid.feathered(scanned, depths), Pins { grid, depths })
   }
 
-  heights = search.search(task, layout, runs, search.tile_side(task.standard.reach))
   (Floor { rows: scanned.rows, columns: scanned.columns, heights, outline: scanned.outline }, none)
 }
 
