@@ -86,7 +86,7 @@ pub fn propose(
   }
 
   // Each search starts from the scan again, so no work is left over from a patch that's given up.
-  var triage = Triage(task, layout, check)
+  var triage = Triage(task, layout, check, has_pins: grid is not none)
   while triage.give_up(floor, recheck, task, check) {
     invariant is_within(floor, scanned, depths) and recheck.is_true(floor, standard)
     invariant recheck == survey.whole_floor(floor, standard)

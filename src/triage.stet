@@ -15,16 +15,22 @@ pub type Triage {
   owners: Owners,
   is_given_up: List<Bool>,      // for each patch
   cutoff: Int,                  // patches were last given up for an excess over this
+  fresh_starts: Size,           // how many more times the cutoff may rise
   pub readonly kept: PointSet,  // the points of the patches that are given up
   pub readonly wanted: Layout,  // the bars that have to pass: all but those patches' failures
 }
 
-pub fn Triage.new(task: Task, layout: Layout, check: Survey) -> Triage {
+// Pins can be slow to mend a patch that's only just failing. It's spared while others are much
+// worse, for this many searches.
+const fresh_starts_with_pins = 8
+
+pub fn Triage.new(task: Task, layout: Layout, check: Survey, has_pins: Bool) -> Triage {
   (owners, count) = patches.divide(task.scanned, check, task.standard.reach)
   Triage {
     owners,
     is_given_up: List.filled(count, false),
     cutoff: Int.max_value(),
+    fresh_starts: if has_pins { fresh_starts_with_pins } else { 0 },
     kept: PointSet.empty(task.scanned.rows, task.scanned.columns),
     wanted: layout,
   }
@@ -78,7 +84,9 @@ pub fn Triage.give_up(edit self, tried: Floor, recheck: Survey, task: Task, chec
   worst = excesses.max() else 0
   if worst == 0 { return false }
 
-  // It never rises again, or a large floor could take a search for each of its patches.
+  // In the end it has to keep falling, or a large floor could take a search for each of its
+  // patches.
+  if @fresh_starts > 0 { (@cutoff, @fresh_starts) = (worst, @fresh_starts - 1) }
   @cutoff = min(@cutoff, worst) / 2
   for patch, excess in excesses { @is_given_up[patch] |= excess > @cutoff }
 
