@@ -2,7 +2,7 @@
 import ./band { Band, Stretch }
 import ./floor { Direction, Floor }
 import ./layout { Layout }
-import ./pins { Grid, PinDepth }
+import ./pins { Grid, PinDepth, are_allowed }
 import ./resurvey
 import ./strip { width }
 import ./survey { Run }
@@ -14,11 +14,18 @@ pub data Job { task: Task, grid: read Grid, wanted: read Layout }
 
 pub type Draft { pub readonly depths: List<PinDepth>, pub readonly floor: Floor }
 
+pub spec fn Draft.is_allowed(self, job: Job) -> Bool { are_allowed(@depths, job.task.depths) }
+
 pub fn Draft.new(job: Job) -> Draft {
+  claim result.is_allowed(job)
+
   Draft { depths: List.filled(job.grid.count(), 0), floor: job.task.scanned }
 }
 
 pub fn Draft.set(edit self, pin: Size, depth: PinDepth, job: Job) {
+  proved require @is_allowed(job), job.task.depths.allows(10 * depth)
+  claim @is_allowed(job)
+
   @depths[pin] = depth
   (area, scanned) = (job.grid.area_of(pin), job.task.scanned)
   for row in area.top..area.bottom {

@@ -10,11 +10,12 @@ import parallel
 import ./band { Stretch }
 import ./draft { Draft, Job }
 import ./floor { Floor }
-import ./pins { PinDepth }
+import ./pins { PinDepth, are_allowed }
 import ./pull { Pull }
 import ./search { failure_count }
 import ./strip { each_lane }
 import ./survey { Run }
+import ./target { Depths }
 import ./trim { trim }
 import ./units { Height, max_height }
 
@@ -27,8 +28,16 @@ data Dial {
   weight: F32 = 0.0,
 }
 
+spec fn all_within(dials: [Dial], allowed: Depths) -> Bool {
+  every dial in dials {
+    allowed.allows(10 * dial.lowest) and allowed.allows(10 * dial.highest)
+  }
+}
+
 // No pin may move a point further than the task lets that point go. Then no mean of them does.
 fn dials_for(job: Job) -> List<Dial> {
+  claim all_within(result, job.task.depths)
+
   (scanned, depths) = (job.task.scanned, job.task.depths)
   free = Dial { lowest: PinDepth(-depths.grind / 10), highest: PinDepth(depths.fill / 10) }
   var dials = List.filled(job.grid.count(), free)
@@ -67,6 +76,8 @@ fn Dial.add(edit self, rise: F32, weight: F32) {
 
 // Moves the aim, forgets the pulls, and returns the depth that the aim is nearest to.
 fn Dial.turn(edit self, distance: F32) -> PinDepth {
+  claim @lowest <= result <= @highest
+
   aim = @aim + distance
   @aim = aim.clamp(F32(@lowest) - overshoot, F32(@highest) + overshoot)
   (@rise, @weight) = (0.0, 0.0)
@@ -75,6 +86,9 @@ fn Dial.turn(edit self, distance: F32) -> PinDepth {
 
 // Aims each pin at the work that `heights` has near it. Returns the pins that aren't zero.
 fn imitate(heights: [Height], edit dials: [Dial], edit draft: Draft, job: Job) -> List<Size> {
+  proved require all_within(dials, job.task.depths), draft.is_allowed(job)
+  claim all_within(dials, job.task.depths), draft.is_allowed(job)
+
   scanned = job.task.scanned
   for row in 0..scanned.rows {
     for column in 0..scanned.columns {
@@ -123,6 +137,9 @@ fn turn_dials(
   round: Size,
   job: Job,
 ) -> List<Size> {
+  proved require all_within(dials, job.task.depths), draft.is_allowed(job)
+  claim all_within(dials, job.task.depths), draft.is_allowed(job)
+
   nth = failure_count(runs).ceil_div(max_heard(job))
   all_pulls =
     parallel.filled_by(runs.size, at => pulls_of(runs[at], nth, at + round, draft.floor, job))
@@ -176,6 +193,8 @@ fn bars_to_recheck(runs: [Run], changed: [Size], job: Job) -> List<Stretch> {
 // Starts from the runs of the scan's survey, and the heights of a repair without pins. If the
 // depths that it returns pass, none is needless.
 pub fn search(job: Job, first_runs: [Run], heights: [Height]) -> List<PinDepth> {
+  claim are_allowed(result, job.task.depths)
+
   var draft = Draft(job), dials = dials_for(job)
   first_pins = imitate(heights, edit dials, edit draft, job)
   var runs = draft.failures_among(bars_to_recheck(first_runs, first_pins, job), job)

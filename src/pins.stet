@@ -2,6 +2,7 @@
 import parallel
 import ./band { Area }
 import ./floor { Floor }
+import ./target { Depths }
 import ./units { Height }
 
 // Where pins stand along one side of a scan of `size` points: at the first, at every `step` after
@@ -118,10 +119,24 @@ pub inline fn Grid.each_share_at(self, row: Size, column: Size, visit: fn(Size, 
 // A pin's depth is in whole millimeters. It's negative for grinding.
 pub type PinDepth = i16
 
+pub spec fn are_allowed(depths: [PinDepth], allowed: Depths) -> Bool {
+  every depth in depths { allowed.allows(10 * depth) }
+}
+
 // How far the pins raise a point, in tenths of a millimeter.
 pub inline fn Grid.move_at(self, depths: [PinDepth], row: Size, column: Size) -> Int {
+  claim every allowed: Depths {
+    if are_allowed(depths, allowed) { allowed.allows(result) }
+  }
+
   var total = 0, weights = 0
   @each_pin_at(row, column, (pin, weight) => {
+    invariant weights >= 0 and every allowed: Depths {
+      if are_allowed(depths, allowed) {
+        -allowed.grind * weights <= 10 * total <= allowed.fill * weights
+      }
+    }
+
     total += weight * depths[pin]
     weights += weight
   })
@@ -130,6 +145,12 @@ pub inline fn Grid.move_at(self, depths: [PinDepth], row: Size, column: Size) ->
 }
 
 pub fn Grid.feathered(self, scanned: Floor, depths: [PinDepth]) -> Floor {
+  claim result.rows == scanned.rows and result.columns == scanned.columns
+  claim result.outline == scanned.outline
+  claim every allowed: Depths {
+    if are_allowed(depths, allowed) { allowed.allows_all(scanned.heights, result.heights) }
+  }
+
   columns = scanned.columns
   heights = parallel.filled_by(scanned.heights.size, point => {
     Height(scanned.heights[point] + @move_at(depths, point / columns, point % columns))

@@ -41,6 +41,9 @@ fn trim_team(
   pins: [Size],
   job: Job,
 ) -> Bool {
+  proved require draft.is_allowed(job)
+  claim draft.is_allowed(job)
+
   var tried = Map<Size, PinDepth>()
   for pin in pins {
     depth = draft.depths[pin]
@@ -72,6 +75,9 @@ fn trim_team(
 
 // Every wanted bar has to pass on the draft, and still does afterward.
 pub fn trim(edit draft: Draft, job: Job) {
+  proved require draft.is_allowed(job)
+  claim draft.is_allowed(job)
+
   var teams = Map<(Size, Size), List<Size>>(), blockers = Blockers(), has_changed = true
   for pin, depth in draft.depths {
     if depth != 0 { teams.get_or_insert(team_of(pin, job), []).push(pin) }
