@@ -1,7 +1,10 @@
 // A chalked grid of pins, and the floor that a crew makes by feathering between their depths.
+part proofs/pins
+
 import parallel
 import ./band { Area }
 import ./floor { Floor }
+import ./point_set { PointSet }
 import ./target { Depths }
 import ./units { Height }
 
@@ -39,14 +42,22 @@ pub type Grid {
 // The points of an area that can be walked to from one of them. Straight steps are enough, since a
 // diagonal one that isn't blocked can go by way of a corner that's floor.
 fn walk_from(floor: Floor, area: Area, row: Size, column: Size) -> List<(Size, Size)> {
+  proved require floor.outline.contains(row, column)
+  claim every point in result { is_in_same_rooms(point, (row, column), floor.outline) }
+  claim every point in result { point == (row, column) or area.left <= point.1 < area.right }
+
   columns = area.right - area.left
   var is_found = List.filled((area.bottom - area.top) * columns, false)
   var found: List<(Size, Size)> = [(row, column)], done: Size = 0
   is_found[(row - area.top) * columns + column - area.left] = true
   while done < found.size {
+    invariant every point in found { is_in_same_rooms(point, (row, column), floor.outline) }
+
     (from_row, from_column) = found[done]
     done += 1
     for (down, across) in [(-1, 0), (0, -1), (0, 1), (1, 0)] {
+      invariant every point in found { is_in_same_rooms(point, (row, column), floor.outline) }
+
       (to_row, to_column) = (from_row + down, from_column + across)
       if not (area.top <= to_row < area.bottom and area.left <= to_column < area.right) { continue }
       edit is_known = is_found[(to_row - area.top) * columns + to_column - area.left]
@@ -61,18 +72,30 @@ fn walk_from(floor: Floor, area: Area, row: Size, column: Size) -> List<(Size, S
 
 // Pins that are `step` points apart.
 pub fn Grid.new(floor: Floor, step: Size) -> Grid {
+  claim result.step == step and result.keeps_to_rooms(floor)
+
   down = Axis { size: floor.rows, step: min(step, floor.rows) }
   across = Axis { size: floor.columns, step: min(step, floor.columns) }
   var grid = Grid { step, down, across, reached: List.filled(floor.heights.size, [false; 4]) }
-  for pin in 0..grid.count() { grid.add_reach(pin, floor) }
+  for pin in 0..grid.count() {
+    invariant grid.keeps_to_rooms(floor)
+
+    grid.add_reach(pin, floor)
+  }
+
   grid
 }
 
 fn Grid.add_reach(edit self, pin: Size, floor: Floor) {
+  proved require @keeps_to_rooms(floor), pin < @count()
+  claim @keeps_to_rooms(floor)
+
   (pin_row, pin_column) = @place_of(pin)
   (start_row, start_column) = @point_of(pin)
   if not floor.has_floor_at(start_row, start_column) { return }
   for (row, column) in walk_from(floor, @area_of(pin), start_row, start_column) {
+    invariant @keeps_to_rooms(floor)
+
     corner = 2 * (pin_row - row / @down.step) + pin_column - column / @across.step
     @reached[row * @across.size + column][corner] = true
   }
@@ -123,8 +146,52 @@ pub spec fn are_allowed(depths: [PinDepth], allowed: Depths) -> Bool {
   every depth in depths { allowed.allows(10 * depth) }
 }
 
+// The weight of the first (0) or the second (1) of the pins that a point lies between, times the
+// distance between them.
+spec fn Axis.weight(self, point: Int, which: Int) -> Int {
+  if point % @step == 0 { return 1 - which }
+  other = point / @step + 1 - which
+  (min(other * @step, @size - 1) - point).abs()
+}
+
+// The number of one of the four pins around a point.
+spec fn Grid.corner_pin(self, row: Int, column: Int, corner: Int) -> Int {
+  (row / @down.step + corner / 2) * @across.count() + column / @across.step + corner % 2
+}
+
+spec fn Grid.reaches(self, row: Int, column: Int, corner: Int) -> Bool {
+  @reached.get(row * @across.size + column) is some(corners) and corners.get(corner) == true
+}
+
+// Over the first `count` corners that reach a point, the sums of the weighted depths and the
+// weights.
+spec fn Grid.sums(self, depths: [PinDepth], row: Int, column: Int, count: Int) -> (Int, Int) {
+  decreases count
+
+  if count <= 0 { return (0, 0) }
+  (corner, (total, weights)) = (count - 1, @sums(depths, row, column, count - 1))
+  if not @reaches(row, column, corner) { return (total, weights) }
+  weight = @down.weight(row, corner / 2) * @across.weight(column, corner % 2)
+  (total + weight * (depths.get(@corner_pin(row, column, corner)) else 0), weights + weight)
+}
+
+// The weighted mean of the pins that reach a point, in tenths, rounded toward zero.
+spec fn Grid.mean_at(self, depths: [PinDepth], row: Int, column: Int) -> Int {
+  (total, weights) = @sums(depths, row, column, 4)
+  if weights == 0 { 0 } else { 10 * total / weights }
+}
+
+// Each point has moved by just that much.
+pub spec fn Grid.gives(self, repaired: Floor, scanned: Floor, depths: [PinDepth]) -> Bool {
+  repaired.heights.size == scanned.heights.size and every point in 0..scanned.heights.size {
+    repaired.heights[point] - scanned.heights[point]
+      == @mean_at(depths, point / scanned.columns, point % scanned.columns)
+  }
+}
+
 // How far the pins raise a point, in tenths of a millimeter.
 pub inline fn Grid.move_at(self, depths: [PinDepth], row: Size, column: Size) -> Int {
+  claim result == @mean_at(depths, row, column)
   claim every allowed: Depths {
     if are_allowed(depths, allowed) { allowed.allows(result) }
   }
@@ -147,6 +214,7 @@ pub inline fn Grid.move_at(self, depths: [PinDepth], row: Size, column: Size) ->
 pub fn Grid.feathered(self, scanned: Floor, depths: [PinDepth]) -> Floor {
   claim result.rows == scanned.rows and result.columns == scanned.columns
   claim result.outline == scanned.outline
+  claim @gives(result, scanned, depths)
   claim every allowed: Depths {
     if are_allowed(depths, allowed) { allowed.allows_all(scanned.heights, result.heights) }
   }
@@ -163,3 +231,49 @@ pub fn Grid.feathered(self, scanned: Floor, depths: [PinDepth]) -> Floor {
 pub data Pins { grid: Frozen<Grid>, depths: List<PinDepth> }
 
 pub fn Pins.count_to_set(self) -> Size { @depths.count(depth => depth != 0) }
+
+// No unblocked step over floor leads out of it.
+pub spec fn is_room(room: PointSet, outline: PointSet) -> Bool {
+  every row: Int {
+    every column: Int {
+      every down in -1..2 {
+        every across in -1..2 {
+          if room.contains(row, column)
+              and outline.contains(row, column)
+              and outline.contains(row + down, column + across)
+              and not outline.blocks(row, column, down, across) {
+            room.contains(row + down, column + across)
+          }
+        }
+      }
+    }
+  }
+}
+
+// Rule 10. A point only moves if its own room has a pin to set.
+pub proof fn no_pin_moves_floor_through_a_wall(
+  pins: Pins,
+  scanned: Floor,
+  repaired: Floor,
+  room: PointSet,
+  point: Size,
+) {
+  require pins.grid.keeps_to_rooms(scanned), pins.grid.gives(repaired, scanned, pins.depths)
+  require is_room(room, scanned.outline), point < scanned.heights.size
+  require room.contains(point / scanned.columns, point % scanned.columns)
+  require every pin, depth in pins.depths {
+    if pins.grid.stands_in(pin, room) { depth == 0 }
+  }
+
+  claim repaired.heights[point] == scanned.heights[point]
+
+  (row, column) = (point / scanned.columns, point % scanned.columns)
+  prove row * scanned.columns + column == point
+  prove every corner in 0..4 {
+    if pins.grid.reaches(row, column, corner) {
+      pins.grid.stands_in(pins.grid.corner_pin(row, column, corner), room)
+    }
+  }
+
+  pins.grid.zeros_add_nothing(pins.depths, row, column, 4)
+}

@@ -5,7 +5,7 @@ import ./draft { Job }
 import ./floor { Floor, Plane }
 import ./layout { Layout }
 import ./pin_search
-import ./pins { Grid, Pins }
+import ./pins { Grid, Pins, are_allowed }
 import ./placement { Position }
 import ./resurvey
 import ./search
@@ -29,6 +29,13 @@ pub spec fn does_no_harm(repaired: Floor, scanned: Floor, standard: Standard) ->
   every position: Position {
     if fails_at(position, repaired, standard) { fails_at(position, scanned, standard) }
   }
+}
+
+// They're within the depths, they reach through no wall, and they give just this floor.
+pub spec fn are_sound(pins: Pins, repaired: Floor, scanned: Floor, depths: Depths) -> Bool {
+  are_allowed(pins.depths, depths)
+    and pins.grid.keeps_to_rooms(scanned)
+    and pins.grid.gives(repaired, scanned, pins.depths)
 }
 
 pub type Repair {
@@ -65,6 +72,11 @@ pub fn propose(
   claim result.floor.outline == scanned.outline
   claim result.is_true(scanned, standard)
   claim does_no_harm(result.floor, scanned, standard)
+  claim (result.pins is not none) == (pin_step is not none and result.verdict() != :passes)
+  claim if result.pins is some(pins) {
+    pins.grid.step == pin_step and are_sound(pins, result.floor, scanned, depths)
+  }
+
   claim (result.verdict() == :passes) == passes_everywhere(scanned, standard)
   claim (result.verdict() != :insufficient) == passes_everywhere(result.floor, standard)
   claim result.check == survey.whole_floor(scanned, standard)
@@ -90,6 +102,10 @@ pub fn propose(
   while triage.give_up(floor, recheck, task, check) {
     invariant is_within(floor, scanned, depths) and recheck.is_true(floor, standard)
     invariant recheck == survey.whole_floor(floor, standard)
+    invariant (pins is none) == (grid is none)
+    invariant if pins is some(found) {
+      found.grid == grid and are_sound(found, floor, scanned, depths)
+    }
 
     starts = check.runs.map(run => run.stretch())
     runs = resurvey.runs_among(starts, scanned, triage.wanted, standard)
@@ -106,6 +122,12 @@ pub fn propose(
 
 fn searched(task: Task, pin_grid: Frozen<Grid>?, layout: Layout, runs: [Run]) -> (Floor, Pins?) {
   claim is_within(result.0, task.scanned, task.depths)
+  claim (result.1 is none) == (pin_grid is none)
+  claim if result.1 is some(pins) {
+    pins.grid == pin_grid
+      and are_allowed(pins.depths, task.depths)
+      and pins.grid.gives(result.0, task.scanned, pins.depths)
+  }
 
   scanned = task.scanned
   heights = search.search(task, layout, runs, search.tile_side(task.standard.reach))
