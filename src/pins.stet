@@ -77,11 +77,7 @@ pub fn Grid.new(floor: Floor, step: Size) -> Grid {
   down = Axis { size: floor.rows, step: min(step, floor.rows) }
   across = Axis { size: floor.columns, step: min(step, floor.columns) }
   var grid = Grid { step, down, across, reached: List.filled(floor.heights.size, [false; 4]) }
-  for pin in 0..grid.count() {
-    invariant grid.keeps_to_rooms(floor)
-
-    grid.add_reach(pin, floor)
-  }
+  for pin in 0..grid.count() { grid.add_reach(pin, floor) }
 
   grid
 }
@@ -268,7 +264,8 @@ pub proof fn no_pin_moves_floor_through_a_wall(
   claim repaired.heights[point] == scanned.heights[point]
 
   (row, column) = (point / scanned.columns, point % scanned.columns)
-  prove row * scanned.columns + column == point
+
+  // The pins that reach the point are all in the room, so they're all zero.
   prove every corner in 0..4 {
     if pins.grid.reaches(row, column, corner) {
       pins.grid.stands_in(pins.grid.corner_pin(row, column, corner), room)

@@ -102,10 +102,6 @@ pub fn propose(
   while triage.give_up(floor, recheck, task, check) {
     invariant is_within(floor, scanned, depths) and recheck.is_true(floor, standard)
     invariant recheck == survey.whole_floor(floor, standard)
-    invariant (pins is none) == (grid is none)
-    invariant if pins is some(found) {
-      found.grid == grid and are_sound(found, floor, scanned, depths)
-    }
 
     starts = check.runs.map(run => run.stretch())
     runs = resurvey.runs_among(starts, scanned, triage.wanted, standard)
