@@ -38,6 +38,9 @@ Rules 1 to 8 hold with or without `--pins`.
 - A search ends after 100 rounds in which the failures don't fall by a twentieth. If some remain, the
   patches that are furthest from passing are left alone, and it starts again from the scan without
   their failures or their points. A patch that's left alone isn't tried again.
+- A search for pins starts from that search's repair. It ends after 1,000 such rounds, or as few as 30
+  if they're costly. For the first eight searches that fail, only the patches that are over half as far
+  from passing as the worst are left alone.
 - A patch doesn't borrow floor from one that's left alone: work belongs to the patch that it lies in.
 - A patch that's left alone can still lose some or all of its failures to a neighbor's work. That work
   may also widen a gap that already fails.
@@ -51,10 +54,10 @@ Rules 1 to 8 hold with or without `--pins`.
 - A mark on the plan shows only the deepest work in its square, and filling if there's a tie.
 - A mark is rounded up to a whole millimeter, so it can pass a limit such as `--grind 6.6`. A line
   under the plan then gives the depth that's allowed.
-- `--pins` is a positive whole multiple of `--spacing`, and is refused with `--at`. Pins stand at the
-  scan's first row and column, every so many millimeters after them, and at its last.
-- A pin's depth is in whole millimeters, within the allowed depths. A point moves by the weighted mean
-  of the pins that reach it, rounded toward zero to a tenth of a millimeter.
-- A pin that reaches any point of a patch that's left alone stays at zero.
-- A pin belongs to the patch that it stands in, and is printed in that patch's table.
+- `--pins 0` is refused like any other that isn't a multiple. Pins may be further apart than the floor
+  is long, and then stand at its ends.
+- A pin that reaches any point of a patch that's left alone stays at zero, even if that point's move
+  would round to nothing.
+- A pin belongs to the patch that it stands in. Its table covers the smallest rectangle that holds its
+  pins, and one more pin on each side where there is one.
 - A count of pins has commas, like the report's other counts. A distance has none.

@@ -74,6 +74,7 @@ There are two limits to know of:
 | `--bar MM` | The bar's length, from 2.83 to 4,000 times the spacing | 2000 |
 | `--tolerance MM` | The widest gap that passes, to one decimal place | 3 |
 | `--grind MM`, `--fill MM` | The deepest work allowed at any point. 0 rules that kind out | 5, 15 |
+| `--pins MM` | Repair by depths at a grid of pins this far apart, a whole multiple of the spacing | |
 | `--repaired PATH` | Save the repaired floor as a scan | |
 | `--failures` | List every failure, before (`fails`) and after (`remains`) the repair | |
 | `--cell POINTS` | Points along the side of each mark on the plan | fits a page |
@@ -127,9 +128,76 @@ that without touching it, and no placement that passed fails after the repair. A
 its border can leave the next patch unmended too, and so on across a floor that's rough all over. So
 clear a stone and scan again, or mark a drain or a false reading `x`.
 
+**The plan's marks aren't depths to work to.** Each shows only the deepest work in its square, and
+working whole squares to their marks can leave a floor worse than it was. Give a crew [pins](#pins).
+
 `Filler` is for the exact heights, and `To marks` is for filling to the plan's marks. That counts each
 filled point at the deepest filling in its square, rounded up to a whole millimeter, whichever mark
 the square shows. Points that the repair doesn't fill aren't counted, even in a marked square.
+
+## Pins
+
+With `--pins`, the repair is one that a crew can follow: chalk a grid, set the depth at each pin, and
+feather between them. This is the kitchen's report, from below its plan:
+
+```
+$ tmp/straightedge examples/kitchen.txt --spacing 200 --pins 600
+...
+Patch 1: rows 1 to 12, columns 2 to 15
+  Failures  64, the worst at 6,3,right with gap 81 (8.1 mm)
+  Grind     46 points, up to 3.0 mm deep
+  Fill      113 points, up to 1.0 mm deep, 2.56 L
+  Remaining none
+  Pins      13 to set, at mm down and across
+            0  600 1200 1800 2400 3000
+       0    .    .   +1    .   +1    .
+     600    .   +1   -2   -1   +1    .
+    1200    .   +1   -3   -1    .    .
+    1800    .   +1   +1   +1   +1    .
+    2400   ##   ##   ##   ##    .    .
+
+Patch 2: rows 5 to 17, columns 17 to 30
+  Failures  149, the worst at 12,19,right with gap 65 (6.5 mm)
+  Grind     108 points, up to 2.0 mm deep
+  Fill      43 points, up to 4.0 mm deep, 2.51 L
+  Remaining none
+  Pins      13 to set, at mm down and across
+         3000 3600 4200 4800 5400 6000
+     600    .    .    .    .    .    .
+    1200    .    .   -1   -2    .    .
+    1800    .    .   +1   +3   -2    .
+    2400    .   -1   +2   +4   -2    .
+    3000    .   -1   -1   -1   -1    .
+    3400    .    .    .    .    .    .
+
+Check     213 of 893 placements fail, and the widest gap is 81 (8.1 mm)
+Grind     154 points, up to 3.0 mm deep (5.0 mm allowed)
+Fill      156 points, up to 4.0 mm deep (15.0 mm allowed)
+Filler    5.06 L, with nothing added for waste
+To marks  7.76 L, if filled to the plan's marks
+Pins      26 to set, 600 mm apart
+Recheck   0 of 893 placements fail, and the widest gap is 30 (3.0 mm)
+Verdict   The floor FAILS as it is. This repair is SUFFICIENT.
+```
+
+Pins stand at the scan's first row and column, every `MM` after them, and at its last. A table gives
+their distances from the scan's first point, and their depths in whole millimeters: `-2` to grind, `+12`
+to fill and `.` to leave. `##` is a pin with no floor, and `(+1)` belongs to another patch. A pin that's
+in no table is left as it is. No depth is over what's allowed, so `--fill 2.5` allows 2.
+
+A pin's weight at a point is the product of two fractions, one down and one across, each of which falls
+evenly from 1 at the pin to 0 at the next. It reaches the points of positive weight that can be walked
+to from it, over such points, so never through a wall. A point moves by the weighted mean of the pins
+that reach it, zeros included, rounded toward zero to a tenth of a millimeter. The plan, the totals, the
+recheck and the saved scan are all about that floor. `--at` doesn't take `--pins`.
+
+No pin has needless depth: any one that came a millimeter nearer to zero would make a passing placement
+fail. There may still be another repair with less work.
+
+**Where a patch is left alone, try closer pins.** They can't follow a flaw that's only two or three
+pins wide and nearly as deep as the work that's allowed, and such a patch can cost its neighbors their
+repair too. Of the 41 patches in the hall of `test/hall.py`, pins 400 mm apart mend 12, pins 200 mm
+apart mend 39, and pins 100 mm apart mend them all.
 
 ## Speed
 
@@ -142,6 +210,10 @@ A floor that can't be repaired is slower, since the search starts again whenever
 patches. That slab takes 2 s and 130 MB with one stone on it, and 20 s with 51. The slowest case found
 is four million points that are rough all over, with one stone, under a 200 mm bar: 35 s and 240 MB.
 
+Pins take longer. That hall, of 30 m by 40 m at 50 mm, takes about 1.3 s and 30 MB with pins 200 mm apart,
+and 8 s at 400 mm. The slab takes 15 s and 330 MB with a pin at every point, and 1 minute at 100 mm. At
+200 mm it takes 2.5 minutes, and its flaws are so crowded that nine patches in ten are left alone.
+
 The check slides 16 neighboring bars at once in vector lanes, on all cores. Between the rounds of a
 repair, only the bars over points that moved are looked at again, 32 at a time. The vector code
 estimates where that's quicker, and goes back to exact arithmetic wherever an estimate's error could
@@ -152,7 +224,7 @@ change an answer.
 The proofs are about every call that returns. Only for the plain check is it also proved that it
 never panics. The claims are beside the code, and their longer proofs are in `src/proofs/`.
 
-Proved, with where each proof stops:
+Proved, with or without pins, and with where each proof stops:
 - **The plain check.** The bar spans as many whole steps as fit under its length. Its middle is
   between its supports, no point is above it, and its gap is the widest space beneath it, rounded
   up. If it can rest in two ways, the wider gap counts.
@@ -177,6 +249,12 @@ Proved, with where each proof stops:
   proved to miss none, and the program would stop if one did.
   - That it never has to stop is only tested. So is that the other patches are still mended, with no
     work for a hopeless one's sake.
+- **The repaired floor is the one that the pins give.** Each point moves by the weighted mean of the
+  pins that were found to reach it, and no pin is deeper than allowed.
+  - Finding just the points that a pin reaches is only tested. So is that the tables print those pins,
+    each in its own patch, and that none has needless depth.
+- **No pin moves floor through a wall.** If none of a room's pins is to be set, nothing in it moves. A
+  room is any part of the floor that no unblocked step leads out of.
 - **The filler is enough** for the repair's exact heights. The total adds up every raised point, and
   is rounded up to the next 0.01 L. The patches' filler adds up to the same, before each is rounded
   up. `To marks` is enough for any filling of the same points that goes past no square's depth.
@@ -192,9 +270,9 @@ Proved, with where each proof stops:
 Two kinds of fact in those proofs come from the build, which tries every value: that an F32 holds
 each difference of two heights exactly, and how each height is spelled and read.
 
-Checked at run time: a new floor's outline fits its grid, and no patch in the report has both work and
-a remaining failure. So is each index and sum that the prover didn't settle, where a slip would stop
-the program.
+Checked at run time: a new floor's outline fits its grid, and no patch in the report has both a
+remaining failure and work or pins to set. So is each index and sum that the prover didn't settle, where
+a slip would stop the program.
 
 Also only tested:
 - The program ends, and doesn't panic. The built program is compared with a check in Python, and the
@@ -202,6 +280,7 @@ Also only tested:
 - The bounds on the errors of the search's estimates. No proof above relies on them. The search, the
   choice of patches to leave alone, the patches and the reading and saving of scans are each compared
   with a plain version, in `src/plain_*.tests`.
+- The search for pins. It has no plain version, but its answers are checked by a slow model.
 - `--repaired` never replaces the scan's file. Only that files are compared first is proved.
 - Reading the command line, the points that bars reach in one direction or none, the plan, turning
   answers into printed text, and the exit codes.

@@ -508,6 +508,15 @@ test "the kitchen is mended with pins 400 or 600 mm apart" with scenarios {
   })
 }
 
+const kitchen_pins_report: [u8] = embed "../examples/kitchen_pins.report"
+
+test "the README's kitchen gets the pins that it shows" with scenarios {
+  with_tool(() => {
+    expect run_command("- --spacing 200 --pins 600", input: kitchen.utf8_lossy())
+      == CommandResult { exit_code: 1, stdout: kitchen_pins_report.utf8_lossy() }
+  })
+}
+
 test "pins further apart than the floor is long stand at its corners" with scenarios {
   with_tool(() => {
     result = run_command("dip --spacing 500 --pins 5000000000")
