@@ -1,7 +1,9 @@
 # Notes
 
 ## Open questions about the spec
-None.
+- **Should a crew that works to pins be told to buy fewer bags?** The ticket for `--bag` doesn't say
+  which liters to count, and its cases fit both. Rule 6 needs the `To marks` liters, with pins too, so
+  those are counted. With pins 600 mm apart, the kitchen takes 5.06 L and the bags cover 7.76 L.
 
 ## Rules that must always hold
 1. A perfectly flat floor passes, even when it slopes.
@@ -10,12 +12,13 @@ None.
 4. I'm never told to grind or fill deeper than I allowed.
 5. A repair is called sufficient only after the repaired floor passes every placement.
 6. The filler that I'm told to buy is enough, whether I fill to the exact heights or to the plan's
-   marks.
+   marks. That goes for the bags too.
 7. No bar is laid through a wall, even one that slants and is one point thick.
 8. A repair never makes a passing placement fail, and I'm given no work in a patch that still fails.
 9. With pins, the floor that's rechecked and saved is exactly the one that the printed pins give.
 10. No pin moves floor through a wall.
 11. No pin has needless depth: a millimeter nearer to zero, it would make a passing placement fail.
+12. Asking for bags never changes the repair, the verdict, the exit code or the saved scan.
 
 Rules 1 to 8 hold with or without `--pins`.
 
@@ -61,3 +64,4 @@ Rules 1 to 8 hold with or without `--pins`.
 - A pin belongs to the patch that it stands in. Its table covers the smallest rectangle that holds its
   pins, and one more pin on each side where there is one.
 - A count of pins has commas, like the report's other counts. A distance has none.
+- `--bag` is read by its value, as the depths are, so `12.50` is 12.5 and `12.55` is refused.
