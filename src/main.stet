@@ -13,9 +13,8 @@ import ./saved_text { is_same_floor, text_of }
 import ./scan_file
 import ./survey { Standard, fails_at, passes_everywhere }
 import ./target { Depths }
-import ./units { Depth, Length }
+import ./units { BagSize, Depth, Length, Tenths }
 
-type Tenths = Decimal(1)
 type Millimeters = Tenths where 0 <= it <= 1000
 type CellSize = Int where 1 <= it <= 1_000_000
 
@@ -46,6 +45,7 @@ data Options {
   grind: Millimeters = 5,      // the deepest that any point may be ground
   fill: Millimeters = 15,      // the deepest that any point may be filled
   pins: PinSpacing?,           // repair by depths at a grid of pins, this many millimeters apart
+  bag: BagSize?,               // count the bags of filler to buy, if each makes this many liters
   cell: CellSize?,             // points along the side of each mark on the plan
   repaired: cli.File?,         // save the repaired floor as a scan
   failures: Bool,              // list every failing position and its gap
@@ -53,7 +53,8 @@ data Options {
 }
   where at is none or (repaired is none and not failures),
     "--at checks one position, so it takes neither --repaired nor --failures",
-    at is none or pins is none, "--at checks one position, so it doesn't take --pins"
+    at is none or pins is none, "--at checks one position, so it doesn't take --pins",
+    at is none or bag is none, "--at checks one position, so it doesn't take --bag"
 
 Options is cli.Cli {
   scan as "SCAN",
@@ -63,6 +64,7 @@ Options is cli.Cli {
   grind as "--grind MM",
   fill as "--fill MM",
   pins as "--pins MM",
+  bag as "--bag LITERS",
   cell as "--cell POINTS",
   at as "--at POSITION"
 }
@@ -225,6 +227,7 @@ fn check_floor(floor: Frozen<Floor>, standard: Standard, options: Options) -> Ve
     (any repair.propose returned proposal { shown == proposal })
       and scanned == floor.value
       and asked.spacing == options.spacing
+      and asked.bag == options.bag
   }
 
   claim if succeeds {
@@ -243,6 +246,7 @@ fn check_floor(floor: Frozen<Floor>, standard: Standard, options: Options) -> Ve
     standard,
     depths,
     cell_size,
+    bag: options.bag,
   }
 
   print(save_and_describe(floor, proposal, request, options))

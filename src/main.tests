@@ -18,6 +18,11 @@ fn refused(message: Str) -> CommandResult {
   CommandResult { exit_code: 2, stderr: "straightedge: {message}\n" }
 }
 
+// The same report, with this in a `Bags` line just above the totals' line that has the label.
+fn with_bags(stdout: Str, bags: Str, above: Str) -> Text {
+  stdout.replace("\n{above} ", "\nBags      {bags}\n{above} ")
+}
+
 test "--at shows the working for one position" with scenarios {
   stdout = """
     Bar         3,1,right, to 3,5
@@ -314,6 +319,7 @@ test "so does a closet that no bar reaches" with scenarios {
     """
   with_tool(() => {
     expect run_command("- --spacing 500", input: input) == CommandResult { stdout }
+    expect run_command("- --spacing 500 --bag 12.5", input: input) == CommandResult { stdout }
   })
 }
 
@@ -361,6 +367,11 @@ test "each filled point is bought for at the deepest mark in its square" with sc
   with_tool(() => {
     expect run_command("- --spacing 500 --grind 0 --cell 2", input: input)
       == CommandResult { exit_code: 1, stdout }
+    expect run_command("- --spacing 500 --grind 0 --cell 2 --bag 12.5", input: input)
+      == CommandResult {
+        exit_code: 1,
+        stdout: with_bags(stdout, "1 to buy, of 12.5 L each", "Recheck"),
+      }
   })
 }
 
@@ -412,6 +423,10 @@ test "a stone that can't be mended is left alone" with scenarios {
     """
   with_tool(() => {
     expect run_command("- --spacing 500", input: input) == CommandResult { exit_code: 3, stdout }
+    expect run_command("- --spacing 500 --bag 12.5", input: input) == CommandResult {
+      exit_code: 3,
+      stdout: with_bags(stdout, "0 to buy, of 12.5 L each", "Recheck"),
+    }
   })
 }
 
@@ -476,6 +491,11 @@ test "a dip in the next room is still mended" with scenarios {
   with_tool(() => {
     expect run_command("- --spacing 500 --grind 0 --fill 1.5", input: input)
       == CommandResult { exit_code: 3, stdout }
+    expect run_command("- --spacing 500 --grind 0 --fill 1.5 --bag 12.5", input: input)
+      == CommandResult {
+        exit_code: 3,
+        stdout: with_bags(stdout, "1 to buy, of 12.5 L each", "Recheck"),
+      }
   })
 }
 
@@ -574,6 +594,11 @@ test "a hollow is filled to two pins, in whole millimeters of the depth that's a
   with_tool(() => {
     expect run_command("- --spacing 500 --pins 1000 --grind 0 --fill 2.5", input: input)
       == CommandResult { exit_code: 1, stdout }
+    expect run_command("- --spacing 500 --pins 1000 --grind 0 --fill 2.5 --bag 2.5", input: input)
+      == CommandResult {
+        exit_code: 1,
+        stdout: with_bags(stdout, "2 to buy, of 2.5 L each", "Pins"),
+      }
   })
 }
 
@@ -724,6 +749,11 @@ test "no pin moves floor through a wall, and another patch's depth is in parenth
     ) == CommandResult { exit_code: 1, stdout }
     expect run_command("done.txt --spacing 500 --at 2,2,down-right")
       == CommandResult { stdout: working }
+    expect run_command("- --spacing 500 --pins 1000 --grind 0 --fill 1 --bag 4", input: input)
+      == CommandResult {
+        exit_code: 1,
+        stdout: with_bags(stdout, "1 to buy, of 4.0 L each", "Pins"),
+      }
   })
 }
 
@@ -814,5 +844,92 @@ test "a floor that passes gets no pins" with scenarios {
     """
   with_tool(() => {
     expect run_command("- --spacing 500 --pins 1000", input: input) == CommandResult { stdout }
+  })
+}
+
+test "a repair that takes exactly three bags needs three" with scenarios {
+  input = """
+    0 0 0 0 0
+    0 0 0 0 0
+    0 0 -90 0 0
+    0 0 0 0 0
+    0 0 0 0 0
+    """
+  stdout = """
+    Floor     5 rows by 5 columns, 500 mm apart
+    Bar       2000 mm, over 5 points, or 3 on a diagonal
+    Passes    a gap of up to 30 (3.0 mm)
+
+       1
+    1  . . . . .
+    2  . . . . .
+    3  . .+6 . .
+    4  . . . . .
+    5  . . . . .
+
+    Each mark covers 500 mm square, and shows the deepest work in it.
+     -2 grind up to 2 mm   +3 fill up to 3 mm   -- or ++ over 9 mm   . leave
+     XX middle of a bar that still fails   ?? no bar reaches   ## no floor
+
+    Patch 1: rows 2 to 4, columns 2 to 4
+      Failures  8, the worst at 1,3,down with gap 90 (9.0 mm)
+      Grind     nothing
+      Fill      1 point, up to 6.0 mm deep, 1.50 L
+      Remaining none
+      Pins      1 to set, at mm down and across
+              500 1000 1500
+         500    .    .    .
+        1000    .   +6    .
+        1500    .    .    .
+
+    Check     8 of 28 placements fail, and the widest gap is 90 (9.0 mm)
+    Grind     nothing (0.0 mm allowed)
+    Fill      1 point, up to 6.0 mm deep (6.0 mm allowed)
+    Filler    1.50 L, with nothing added for waste
+    To marks  1.50 L, if filled to the plan's marks
+    Bags      3 to buy, of 0.5 L each
+    Pins      1 to set, 500 mm apart
+    Recheck   0 of 28 placements fail, and the widest gap is 30 (3.0 mm)
+    Verdict   The floor FAILS as it is. This repair is SUFFICIENT.
+
+    """
+  with_tool(() => {
+    expect run_command("- --spacing 500 --grind 0 --fill 6 --pins 500 --bag 0.5", input: input)
+      == CommandResult { exit_code: 1, stdout }
+  })
+}
+
+test "the bags don't run out if the kitchen is filled to its marks, with or without pins"
+    with scenarios {
+  // The exact heights take 1.72 L and 5.06 L, and the marks take 3.60 L and 7.76 L.
+  (pins, count) = each(("", 2), (" --pins 600", 4))
+  with_tool(() => {
+    expect run_command("- --spacing 200 --bag 2{pins}", input: kitchen.utf8_lossy()).stdout
+      .contains("\nBags      {count} to buy, of 2.0 L each\n")
+  })
+}
+
+test "a count of bags has commas, and their size has none" with scenarios {
+  with_tool(() => {
+    // One point of 625 square meters is filled to a mark of 2 mm, which takes 1,250 L.
+    options = "dip --spacing 25000 --bar 100000 --grind 0 --fill 1.2"
+    expect run_command("{options} --bag 0.1").stdout
+      .contains("\nBags      12,500 to buy, of 0.1 L each\n")
+    expect run_command("{options} --bag 1000").stdout
+      .contains("\nBags      2 to buy, of 1000.0 L each\n")
+  })
+}
+
+test "a bag that's out of range or too finely given is refused, and so is one with --at"
+    with scenarios {
+  with_tool(() => {
+    for bag in [
+      "0", "0.0", "0.05", "-1", "12.55", "1000.1", "12,5", "big", "4 --at 3,1,right", "",
+    ] {
+      result = run_command("dip --spacing 500 --bag {bag}")
+      expect result.exit_code == 2 and result.stdout == "" and result.stderr.contains("--bag")
+    }
+
+    expect run_command("--help").stdout.contains("\n  --bag LITERS ")
   })
 }

@@ -10,7 +10,7 @@ import ./plan { Plan }
 import ./repair { Repair, Verdict }
 import ./survey { Failure, Standard, Survey }
 import ./target { Depths }
-import ./units { Length, millimeters }
+import ./units { BagSize, Length, millimeters }
 import ./work { Amount, Work }
 
 fn point_text(placement: Placement, steps: Int) -> Text {
@@ -99,6 +99,7 @@ pub data Request {
   standard: Standard,
   depths: Depths,
   cell_size: Size,
+  bag: BagSize? = none,
 } where cell_size > 0
 
 fn heading(floor: Floor, request: Request) -> Text {
@@ -144,9 +145,19 @@ fn marks_summary(plan: Plan, scanned: Floor, repair: Repair, request: Request) -
   }
 
   if repair.check.passes() { return "" }
-  total = plan.fill_to_marks(scanned, repair.floor)
-  if total == 0 { return "" }
-  "To marks  {liters(Amount { total }, request.spacing)}, if filled to the plan's marks\n"
+  to_marks = Amount { total: plan.fill_to_marks(scanned, repair.floor) }
+  var text = ""
+  if to_marks.total > 0 {
+    text.add("To marks  {liters(to_marks, request.spacing)}, if filled to the plan's marks\n")
+  }
+
+  // The bags have to last whether the crew fills to the exact heights or to the marks.
+  if request.bag is some(bag) {
+    count = to_marks.bags(request.spacing, bag)
+    text.add("Bags      {count.with_commas()} to buy, of {bag} L each\n")
+  }
+
+  text
 }
 
 fn coverage_text(coverage: Coverage) -> Text {

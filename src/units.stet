@@ -17,4 +17,9 @@ pub type Span = Int where 2 <= it <= max_span
 // The bar's length and the scan's spacing are in whole millimeters.
 pub type Length = Int where 1 <= it <= 100_000
 
+pub type Tenths = Decimal(1)
+
+// The liters that one bag of filler makes when it's mixed.
+pub type BagSize = Tenths where 0.1 <= it <= 1000
+
 pub fn millimeters(tenths: Size) -> Text { "{tenths / 10}.{tenths % 10} mm" }

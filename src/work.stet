@@ -2,7 +2,7 @@
 import masks
 import ./floor { Floor }
 import ./strip { width }
-import ./units { Height, Length, max_height }
+import ./units { BagSize, Height, Length, max_height }
 
 // One kind of work. `total` is the sum of its depths.
 pub data Amount { points: Size = 0, deepest: Size = 0, total: Size = 0 }
@@ -32,6 +32,15 @@ pub fn Amount.centiliters(self, spacing: Length) -> Int {
 
   // A depth is in tenths of a millimeter, and a centiliter is 10,000 cubic millimeters.
   Int((i128(@total) * (spacing * spacing) + 99_999) / 100_000)
+}
+
+// The fewest whole bags that hold it. Both sides of the claim are in tenths of a cubic millimeter.
+pub fn Amount.bags(self, spacing: Length, bag: BagSize) -> Int {
+  claim (result - 1) * bag.units * 1_000_000
+    < @total * spacing * spacing
+    <= result * bag.units * 1_000_000
+
+  @centiliters(spacing).ceil_div(10 * bag.units)
 }
 
 pub data Work { grind: Amount = Amount {}, fill: Amount = Amount {} }

@@ -14,3 +14,13 @@ test "a millimeter over a square meter is a liter, and any more is rounded up" {
 }
 
 expect Amount { total: 10_000_000_000 }.centiliters(100_000) == 1_000_000_000_000_000
+
+test "a part of a bag counts as one, however small, and exactly three bags are three" {
+  expect Amount {}.bags(50, 12.5) == 0
+  expect Amount { total: 1 }.bags(1, 1000) == 1
+  expect Amount { total: 3 }.bags(1000, 0.1) == 3
+  expect Amount { total: 375_000_000 }.bags(1, 12.5) == 3
+  expect Amount { total: 375_000_001 }.bags(1, 12.5) == 4
+}
+
+expect Amount { total: 10_000_000_000 }.bags(100_000, 0.1) == 100_000_000_000_000
