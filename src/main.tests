@@ -933,3 +933,19 @@ test "a bag that's out of range or too finely given is refused, and so is one wi
     expect run_command("--help").stdout.contains("\n  --bag LITERS ")
   })
 }
+
+test "asking for bags only adds their line, whatever the verdict and the other options"
+    with scenarios {
+  (limits, exit_code) = each(("--tolerance 9", 0), ("--cell 3", 1), ("--grind 0 --fill 0.5", 3))
+  pins = each("", " --pins 500")
+  with_tool(() => {
+    options = "dip --spacing 500 --failures {limits}{pins}"
+    plain = run_command("{options} --repaired plain")
+    bagged = run_command("{options} --repaired bagged --bag 0.3")
+    expect plain.exit_code == exit_code and bagged.exit_code == exit_code
+    expect read_file("plain") is not none and read_file("bagged") == read_file("plain")
+    expect bagged.stdout.lines().filter(line => not line.starts_with("Bags "))
+      == plain.stdout.lines()
+    expect bagged.stdout.contains("\nBags ") == (exit_code != 0)
+  })
+}

@@ -5,10 +5,16 @@ import ./samples
 // `marks` has the plan's two characters for each square, row by row.
 data Printed { lines: List<Text>, marks: List<Text>, repaired: Floor }
 
-fn printed(site: samples.Site, depths: Depths, cell_size: Size, spacing: Length = 500) -> Printed {
+fn printed(
+  site: samples.Site,
+  depths: Depths,
+  cell_size: Size,
+  spacing: Length = 500,
+  bag: BagSize? = none,
+) -> Printed {
   (floor, standard) = (site.floor, site.standard)
   proposal = repair.propose(Frozen.of(floor), standard, depths)
-  text = full(floor, proposal, Request { spacing, bar: 2000, standard, depths, cell_size })
+  text = full(floor, proposal, Request { spacing, bar: 2000, standard, depths, cell_size, bag })
   lines = text.lines().map(line => copy line)
   columns = floor.columns.ceil_div(cell_size)
   marks = lines[5..5 + floor.rows.ceil_div(cell_size)].flat_map(line => {
@@ -63,9 +69,14 @@ fn Printed.centiliters(self, label: Str) -> Int? {
   line[label.size..].trim().cut(' ').0.replace(",", "").replace(".", "").to_int()
 }
 
-test "the filler is enough for the exact heights, and for the marks" (seed: u32, size: u8, a: u16) {
+test "the filler and the bags are enough for the exact heights, and for the marks" (
+  seed: u32,
+  size: u8,
+  a: u16,
+  bag: BagSize,
+) {
   (site, cell_size, spacing) = (samples.random_site(seed), 1 + Int(size) % 4, Length(1 + Int(a)))
-  report = printed(site, Depths { grind: 20, fill: 150 }, cell_size, spacing)
+  report = printed(site, Depths { grind: 20, fill: 150 }, cell_size, spacing, bag)
   var exact = 0, to_marks = 0
   for at, square in squares_of(site.floor, cell_size) {
     raised = square.map(point => Int(report.repaired.heights[point] - site.floor.heights[point]))
@@ -78,4 +89,11 @@ test "the filler is enough for the exact heights, and for the marks" (seed: u32,
   expect (report.centiliters("Filler") else 0) == (exact * spacing * spacing).ceil_div(100_000)
   expect report.centiliters("To marks")
     == if exact == 0 { none } else { (to_marks * spacing * spacing).ceil_div(100_000) }
+
+  // A floor that fails has a recheck, and its bags are the fewest that are enough for both.
+  count = (max(exact, to_marks) * spacing * spacing).ceil_div(bag.units * 1_000_000)
+  line = "Bags      {count.with_commas()} to buy, of {bag.units / 10}.{bag.units % 10} L each"
+  recheck = report.lines.find_where(text => text.starts_with("Recheck"))
+  expect report.lines.count(text => text.contains("Bags")) == Int(recheck is not none)
+  if recheck is some(at) { expect report.lines[at - 1] == line }
 }

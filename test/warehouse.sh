@@ -16,10 +16,14 @@ awk 'BEGIN {
 }' > slab
 
 code=0
-"$PROGRAM" slab --spacing 50 --repaired repaired > report || code=$?
+"$PROGRAM" slab --spacing 50 --repaired repaired --bag 12.5 > report || code=$?
 test "$code" = 1
 test "$(grep -c '^Patch' report)" = 100
 grep -q '^Recheck   0 of 15,617,568 placements fail' report
+
+# It's one order for all 100 patches.
+centiliters=$(awk '/^To marks/ { gsub(/[,.]/, "", $3); print $3 }' report)
+grep -q "^Bags      $(((centiliters + 1249) / 1250)) to buy, of 12.5 L each$" report
 
 "$PROGRAM" repaired --spacing 50 > report
 grep -q '^Check     0 of 15,617,568 placements fail' report
