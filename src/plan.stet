@@ -1,5 +1,7 @@
 // Draws the floor from above. A cell is a square of points, and is two characters wide so that it
 // looks square too. It shows the most urgent thing that's true of any of its points.
+part proofs/plan
+
 import parallel
 import ./floor { Floor }
 import ./layout { Coverage }
@@ -67,13 +69,30 @@ simd fn cells_from(
   repair: Repair,
   coverage: Coverage,
 ) -> List<Cell> {
+  proved require size > 0
+  claim result.size == scanned.columns.ceil_div(size)
+  claim repair.check.passes() or covers(result, top, size, scanned, repair.floor)
+
   (bottom, columns) = (min(top + size, scanned.rows), scanned.columns)
   var lowest = List.filled(columns, i32(0)), highest = List.filled(columns, i32(0))
   if not repair.check.passes() {
     for row in top..bottom {
+      invariant highest.size == columns and every column in 0..columns { highest[column] >= 0 }
+      invariant every done in top..row {
+        every column in 0..columns {
+          fill_at(scanned, repair.floor, done * columns + column) <= highest[column]
+        }
+      }
+
       (before, after) =
         (scanned.heights.chunk(row, columns), repair.floor.heights.chunk(row, columns))
+      spec above = highest
       for column in 0..columns {
+        invariant highest.size == columns and every at in 0..columns { highest[at] >= above[at] }
+        invariant every at in 0..column {
+          fill_at(scanned, repair.floor, row * columns + at) <= highest[at]
+        }
+
         lowest[column] = min(lowest[column], after[column] - before[column])
         highest[column] = max(highest[column], after[column] - before[column])
       }
@@ -85,7 +104,13 @@ simd fn cells_from(
   is_one_way = flattened(coverage.one_way, top, bottom)
   var cells = List.filled(columns.ceil_div(size), Cell {})
   for index, edit cell in cells {
+    invariant every at in 0..columns {
+      if at / size < index { highest[at] <= cells[at / size].fill }
+    }
+
     for column in index * size..min((index + 1) * size, columns) {
+      invariant every at in index * size..column { highest[at] <= cell.fill }
+
       (cell.grind, cell.fill) = (max(cell.grind, -lowest[column]), max(cell.fill, highest[column]))
       cell.has_floor |= has_floor.has(0, column)
       cell.is_unreached |= is_unreached.has(0, column)
@@ -105,16 +130,30 @@ pub fn Plan.new(
 ) -> Plan {
   require cell_size > 0
 
+  // Filling to the exact heights goes past no mark.
+  claim repair.check.passes() or result.allows(repair.floor, scanned, repair.floor)
+
   columns = scanned.columns.ceil_div(cell_size)
   rows = parallel.filled_by(scanned.rows.ceil_div(cell_size), row => {
     cells_from(row * cell_size, cell_size, scanned, repair, coverage)
   })
 
   var plan = Plan { cell_size, columns, cells: rows.flatten() }
+  prove if not repair.check.passes() { plan.allows(repair.floor, scanned, repair.floor) } by {
+    plan.allows_the_repair(rows, scanned, repair.floor)
+  }
+
+  spec unmarked = plan
   for run in repair.recheck.runs {
+    invariant plan.has_fills_of(unmarked)
+
     middles = run.middles(standard.reach)
     for offset, lanes in run.lanes {
+      invariant plan.has_fills_of(unmarked)
+
       strip.each_lane(lanes, (_, lane) => {
+        invariant plan.has_fills_of(unmarked)
+
         (row, column) = run.band.point(middles.from + offset, lane)
         plan.cells[row / cell_size * columns + column / cell_size].still_fails = true
       })

@@ -134,6 +134,7 @@ fn repair_summary(scanned: Floor, repair: Repair, request: Request) -> Text {
 
 fn marks_summary(plan: Plan, scanned: Floor, repair: Repair, request: Request) -> Text {
   proved require repair.is_true(scanned, request.standard)
+  proved require repair.check.passes() or plan.allows(repair.floor, scanned, repair.floor)
 
   // The liters are enough for any filling that keeps to the plan.
   claim before liters(amount, spacing) {
@@ -142,6 +143,18 @@ fn marks_summary(plan: Plan, scanned: Floor, repair: Repair, request: Request) -
         work.fill_before(scanned, poured, scanned.heights.size) <= amount.total
       }
     }
+  }
+
+  // So are the bags, and for the exact heights too.
+  claim before Amount.bags(amount, spacing, bag) {
+    spacing == request.spacing
+      and bag == request.bag
+      and work.fill_before(scanned, repair.floor, scanned.heights.size) <= amount.total
+      and every poured: Floor {
+        if plan.allows(poured, scanned, repair.floor) {
+          work.fill_before(scanned, poured, scanned.heights.size) <= amount.total
+        }
+      }
   }
 
   if repair.check.passes() { return "" }
