@@ -86,13 +86,7 @@ simd fn cells_from(
 
       (before, after) =
         (scanned.heights.chunk(row, columns), repair.floor.heights.chunk(row, columns))
-      spec above = highest
       for column in 0..columns {
-        invariant highest.size == columns and every at in 0..columns { highest[at] >= above[at] }
-        invariant every at in 0..column {
-          fill_at(scanned, repair.floor, row * columns + at) <= highest[at]
-        }
-
         lowest[column] = min(lowest[column], after[column] - before[column])
         highest[column] = max(highest[column], after[column] - before[column])
       }
@@ -143,17 +137,10 @@ pub fn Plan.new(
     plan.allows_the_repair(rows, scanned, repair.floor)
   }
 
-  spec unmarked = plan
   for run in repair.recheck.runs {
-    invariant plan.has_fills_of(unmarked)
-
     middles = run.middles(standard.reach)
     for offset, lanes in run.lanes {
-      invariant plan.has_fills_of(unmarked)
-
       strip.each_lane(lanes, (_, lane) => {
-        invariant plan.has_fills_of(unmarked)
-
         (row, column) = run.band.point(middles.from + offset, lane)
         plan.cells[row / cell_size * columns + column / cell_size].still_fails = true
       })

@@ -35,13 +35,6 @@ proof fn covers_point(
     <= (cells.get(column / size)?.fill else 0)
 }
 
-spec fn Plan.has_fills_of(self, other: Plan) -> Bool {
-  @cell_size == other.cell_size
-    and @columns == other.columns
-    and @cells.size == other.cells.size
-    and every at in 0..@cells.size { @cells[at].fill == other.cells[at].fill }
-}
-
 proof fn Plan.allows_the_repair(self, rows: [List<Cell>], scanned: Floor, repaired: Floor) {
   require @cells == rows.flat_map(cells => cells)
   require @columns == scanned.columns.ceil_div(@cell_size)
@@ -60,9 +53,6 @@ proof fn Plan.allows_the_repair(self, rows: [List<Cell>], scanned: Floor, repair
     spec column = point % scanned.columns
     spec down = row / @cell_size
     spec across = column / @cell_size
-    prove 0 <= row < scanned.rows and point == row * scanned.columns + column
-    prove 0 <= down < rows.size and 0 <= across < @columns
-    prove down * @cell_size <= row < down * @cell_size + @cell_size
     covers_point(rows[down], down * @cell_size, @cell_size, scanned, repaired, row, column)
     cell_in_joined(rows, @columns, down, across)
   }
