@@ -75,6 +75,7 @@ There are two limits to know of:
 | `--tolerance MM` | The widest gap that passes, to one decimal place | 3 |
 | `--grind MM`, `--fill MM` | The deepest work allowed at any point. 0 rules that kind out | 5, 15 |
 | `--pins MM` | Repair by depths at a grid of pins this far apart, a whole multiple of the spacing | |
+| `--bag LITERS` | Count the [bags](#bags) to buy, if each makes this much. From 0.1 to 1000, to one decimal place | |
 | `--repaired PATH` | Save the repaired floor as a scan | |
 | `--failures` | List every failure, before (`fails`) and after (`remains`) the repair | |
 | `--cell POINTS` | Points along the side of each mark on the plan | fits a page |
@@ -134,6 +135,26 @@ working whole squares to their marks can leave a floor worse than it was. Give a
 `Filler` is for the exact heights, and `To marks` is for filling to the plan's marks. That counts each
 filled point at the deepest filling in its square, rounded up to a whole millimeter, whichever mark
 the square shows. Points that the repair doesn't fill aren't counted, even in a marked square.
+
+## Bags
+
+With `--bag`, the totals of a floor that fails say how many bags of filler to buy:
+
+```
+$ tmp/straightedge examples/kitchen.txt --spacing 200 --bag 2
+...
+Filler    1.72 L, with nothing added for waste
+To marks  3.60 L, if filled to the plan's marks
+Bags      2 to buy, of 2.0 L each
+Recheck   0 of 893 placements fail, and the widest gap is 30 (3.0 mm)
+Verdict   The floor FAILS as it is. This repair is SUFFICIENT.
+```
+
+**The bags are counted from `To marks`,** with or without pins, so they're enough whether you fill to
+the exact heights or to the plan's marks. Larger squares on the plan can take more bags, and `--cell 1`
+takes the fewest. It's one order for the whole floor. A part of a bag counts as one, and nothing is
+added for waste. A repair that isn't sufficient gets bags for the work that it does propose. `--at`
+doesn't take `--bag`.
 
 ## Pins
 
@@ -258,10 +279,14 @@ Proved, with or without pins, and with where each proof stops:
 - **The filler is enough** for the repair's exact heights. The total adds up every raised point, and
   is rounded up to the next 0.01 L. The patches' filler adds up to the same, before each is rounded
   up. `To marks` is enough for any filling of the same points that goes past no square's depth.
-  - That a square's depth is its deepest filling, and that `To marks` is no more than is needed, are
-    only tested.
+  - No filling in a square is deeper than the square's depth. That this is no more than its deepest
+    filling, and that `To marks` is no more than is needed, are only tested.
   - Which patch a point or a failure belongs to is only tested, as are a patch's bounds and its
     choice of the worst failure. So is that nothing is raised where there's no floor.
+- **The bags are enough** for the exact heights, and for any filling that `To marks` is enough for.
+  Their count is the fewest that hold the liters that it's given.
+  - That those are no more than `To marks` is only tested. So are when and where the line is printed,
+    and that `--bag` changes nothing else.
 - **A saved repair reads back as the same floor,** with the same gaps. The text that's written is
   each height in decimal, and a file that holds that text is read as that floor.
   - The file mustn't change while it's read. Getting the text onto the disk is only tested, and so
