@@ -242,15 +242,19 @@ change an answer.
 
 ## What's proved and what's tested
 
-The proofs are about every call that returns. Only for the plain check is it also proved that it
-never panics. The claims are beside the code, and their longer proofs are in `src/proofs/`.
+The proofs start from the floor and the options as they were read, and end at the numbers that go
+into the report. **Reading your scan and the command line is only tested,** and so are the printed
+text, the plan's marks and the exit codes. So is that the program finishes without a crash.
+
+The claims are beside the code, and their longer proofs are in `src/proofs/`.
 
 Proved, with or without pins, and with where each proof stops:
-- **The plain check.** The bar spans as many whole steps as fit under its length. Its middle is
-  between its supports, no point is above it, and its gap is the widest space beneath it, rounded
-  up. If it can rest in two ways, the wider gap counts.
+- **The plain check,** which is the one that `--at` shows. The bar spans as many whole steps as fit
+  under its length. Its middle is between its supports, no point is above it, and its gap is the
+  widest space beneath it, rounded up. If it can rest in two ways, the wider gap counts.
 - **A flat floor passes,** at any slope, with any outline and with no tolerance.
-  - Its heights have to lie exactly on a plane. A slope that the scan had to round is only tested.
+  - Its heights have to lie exactly on a plane. A slope that the scan had to round is only tested,
+    and can fail a tolerance under 0.2 mm.
 - **No failure is missed, and none is made up.** A floor passes just when the plain check passes
   wherever the bar fits, in all four directions. `--failures` lists every position that fails. Each
   position that it or a patch names does fail, with the gap that `--at` finds. The widest gap is
@@ -262,35 +266,36 @@ Proved, with or without pins, and with where each proof stops:
   - That a patch doesn't spread through a wall is only tested.
 - **No point is ground or filled deeper than allowed,** and the repaired floor keeps the scan's
   outline. The deepest grinding and filling in the totals are right.
-  - The plan's marks, and the depths that a patch shows, are only tested.
+  - The depths that a patch shows are only tested.
 - **A repair is sufficient just when** the scan fails and the repaired floor passes the plain check
   everywhere. That floor is the one that's reported and saved.
   - That the search finds a repair is only tested, on ordinary humps, hollows and steps.
 - **No placement that passed fails after the repair.** That's checked on every call, by code that's
   proved to miss none, and the program would stop if one did.
-  - That it never has to stop is only tested. So is that the other patches are still mended, with no
-    work for a hopeless one's sake.
+  - That it never has to stop is only tested. So is that when one patch is left alone, the others are
+    still mended, with no work for its sake.
 - **The repaired floor is the one that the pins give.** Each point moves by the weighted mean of the
   pins that were found to reach it, and no pin is deeper than allowed.
-  - Finding just the points that a pin reaches is only tested. So is that the tables print those pins,
-    each in its own patch, and that none has needless depth.
-- **No pin moves floor through a wall.** If none of a room's pins is to be set, nothing in it moves. A
-  room is any part of the floor that no unblocked step leads out of.
-- **The filler is enough** for the repair's exact heights. The total adds up every raised point, and
-  is rounded up to the next 0.01 L. The patches' filler adds up to the same, before each is rounded
-  up. `To marks` is enough for any filling of the same points that goes past no square's depth.
-  - No filling in a square is deeper than the square's depth. That this is no more than its deepest
-    filling, and that `To marks` is no more than is needed, are only tested.
+  - That the pins stand as far apart as you asked is only tested, and so is finding the points that
+    each reaches. So is that the tables show each pin in its own patch, and that none has needless
+    depth.
+- **No pin moves floor through a wall.** That's proved for a room that's walled off completely: no pin
+  outside it moves anything in it.
+  - For a wall that has a doorway, or that can be walked around, it's only tested.
+- **The filler is enough.** `Filler` adds up every raised point at its exact height, and is rounded up
+  to the next 0.01 L. The patches' filler adds up to the same, before each is rounded up. `To marks` is
+  enough to fill those same points to the deepest filling in their square, rounded up to a whole
+  millimeter. It doesn't cover the rest of the square.
+  - That `To marks` is no more than that takes is only tested. So is that nothing is raised where
+    there's no floor.
   - Which patch a point or a failure belongs to is only tested, as are a patch's bounds and its
-    choice of the worst failure. So is that nothing is raised where there's no floor.
-- **The bags are enough** for the exact heights, and for any filling that `To marks` is enough for.
-  Their count is the fewest that hold the liters that it's given.
-  - That those are no more than `To marks` is only tested. So are when and where the line is printed,
-    and that `--bag` changes nothing else.
-- **A saved repair reads back as the same floor,** with the same gaps. The text that's written is
-  each height in decimal, and a file that holds that text is read as that floor.
-  - The file mustn't change while it's read. Getting the text onto the disk is only tested, and so
-    is reading any other text: commas, comments and mistakes.
+    choice of the worst failure.
+- **The bags are enough** for either of those ways of filling.
+  - That one bag fewer wouldn't cover `To marks` is only tested. So is that `--bag` changes nothing
+    else.
+- **A saved repair reads back as the same floor,** with the same gaps, as long as the file isn't
+  changed.
+  - Getting the text onto the disk is only tested.
 
 Two kinds of fact in those proofs come from the build, which tries every value: that an F32 holds
 each difference of two heights exactly, and how each height is spelled and read.
@@ -300,12 +305,12 @@ remaining failure and work or pins to set. So is each index and sum that the pro
 a slip would stop the program.
 
 Also only tested:
-- The program ends, and doesn't panic. The built program is compared with a check in Python, and the
-  vector code with a slow model, up to the longest bar and the greatest heights.
+- The built program is compared with a check in Python, and the vector code with a slow model, up to
+  the longest bar and the greatest heights.
 - The bounds on the errors of the search's estimates. No proof above relies on them. The search, the
   choice of patches to leave alone, the patches and the reading and saving of scans are each compared
   with a plain version, in `src/plain_*.tests`.
 - The search for pins. It has no plain version, but its answers are checked by a slow model.
-- `--repaired` never replaces the scan's file. Only that files are compared first is proved.
-- Reading the command line, the points that bars reach in one direction or none, the plan, turning
-  answers into printed text, and the exit codes.
+- `--repaired` refuses to replace the scan's file. Only that files are compared first is proved. **It
+  can't protect a scan that's piped in:** `cat scan | straightedge - --repaired scan …` replaces it.
+- Finding the points that bars reach in one direction or none, and so the `NOT FULLY CHECKED` warning.
