@@ -230,3 +230,40 @@ test "an export that isn't a scan is refused, or has each point in its true plac
     expect placed_points(found) == placed_points(floor)
   }
 }
+
+// What may come before a comment's words: a # and a space, or a # that ends the line.
+fn is_marked_as_comment(line: Str) -> Bool {
+  words = line.trim_start()
+  words.starts_with("# ") or words == "#" or words == "#\r"
+}
+
+// Whatever a row's first cell holds, and wherever the row is.
+test "no row is dropped unless it's marked as a comment" (seed: u32) {
+  var rng = random.new(seed)
+  floor = regular_floor(seed)
+  for separator in separators {
+    var lines = exported(floor, separator, "\n", none).lines().map(line => copy line)
+    at = rng.below(lines.size)
+    first = ["", " ", "\t"][rng.below(3)]
+      + ["#", "#", "/", ";", "%", "\"", "N", "-"][rng.below(8)]
+      + ["", "N/A", "#", "7", " ", "\t", "\u{a0}"][rng.below(7)]
+    others = lines[at].cut_text(separator).1 else panic("a row has two points")
+    lines[at] = first + separator + ["", others][rng.below(2)] + ["", "\r"][rng.below(2)]
+    text = lines.join("\n")
+    if not is_marked_as_comment(lines[at]) {
+      rows = parse(text).rows catch _ { continue }
+      expect rows == floor.rows
+    } else if floor.rows > 1 {
+      expect parse(text).rows == floor.rows - 1
+    }
+  }
+}
+
+test "nor is any short line that isn't blank" {
+  pieces = ["", " ", "\t", "\r", "#", ",", "0", "x", "N"]
+  for number in 0..pieces.size.pow(4) {
+    line = List.filled_by(4, at => pieces[number / pieces.size.pow(at) % pieces.size]).join("")
+    rows = parse("1 2\n{line}\n3 4\n").rows catch _ { continue }
+    expect (rows == 2) == (line.is_blank() or is_marked_as_comment(line))
+  }
+}
