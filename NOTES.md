@@ -19,6 +19,7 @@
 10. No pin moves floor through a wall.
 11. No pin has needless depth: a millimeter nearer to zero, it would make a passing placement fail.
 12. Asking for bags never changes the repair, the verdict, the exit code or the saved scan.
+13. No row of readings is dropped unless it's marked as a comment.
 
 Rules 1 to 8 hold with or without `--pins`.
 
@@ -38,6 +39,7 @@ Rules 1 to 8 hold with or without `--pins`.
   also separate the points, or there's only one column, `18,5` can't be told from two points.
 - A tab before a row's first point, or two between points with no comma, is an empty cell and is
   refused. Blank lines, and tabs at the end of a row, are skipped.
+- A `#` that's followed by a tab isn't a comment, even if nothing else is on its line.
 - A search ends after 100 rounds in which the failures don't fall by a twentieth. If some remain, the
   patches that are furthest from passing are left alone, and it starts again from the scan without
   their failures or their points. A patch that's left alone isn't tried again.

@@ -60,7 +60,9 @@ Verdict   The floor FAILS as it is. This repair is SUFFICIENT.
 A scan is a text file, or `-` for standard input, with a line for each row of a square grid. A point
 is a height in **whole tenths of a millimeter**, within 10 m of zero, or `x` where there's no floor.
 Spaces, tabs or commas separate points, but a row that has commas needs one between every two. No
-cell may be left empty. Lines end with LF or CR LF, and one that starts with `#` is a comment.
+cell may be left empty. Lines end with LF or CR LF. A comment is a line that starts, after any blanks,
+with `#` and then a space or the line's end. Any other `#`, as in `#N/A` or `#kitchen`, is refused as a
+bad height.
 
 There are two limits to know of:
 - **`x` always means no floor,** even if the scanner wrote it for a missed reading. No bar is laid over

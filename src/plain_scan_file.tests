@@ -40,7 +40,8 @@ pub fn parse(text: [u8]) -> Floor {
   var rows: Size = 0, columns: Size = 0, line = 0
   for raw in (text.strip_prefix("\u{feff}") else text).split('\n') {
     line += 1
-    if raw.trim().starts_with("#") and not raw.trim().has('\r') { continue }
+    first_word = (raw.strip_suffix("\r") else raw).trim_start().cut(' ').0
+    if first_word == "#" and not raw.trim().has('\r') { continue }
     starts_empty = raw.first_where(byte => byte == '\t' or not byte.is_space()) == '\t'
     row = if starts_empty { raw.trim_end() } else { raw.trim() }
     if row.is_empty() and not starts_empty { continue }

@@ -76,12 +76,18 @@ fn read_any_row(row: [u8], line: Int) -> List<Height?> {
   }
 }
 
+// A cell can start with # too, as #N/A does, so a space or the end of the line has to follow.
+fn is_comment(line: [u8]) -> Bool {
+  rest = line.trim_start().strip_prefix("#") else return false
+  rest.starts_with(" ") or rest == "" or rest == "\r"
+}
+
 // Returns none for a blank line or a comment. A tab at the start of a row comes after an empty
 // cell, and a carriage return in a comment may hide rows, so both are kept for the row to be
 // refused.
 fn row_in(line: [u8]) -> [u8]? {
   text = line.trim()
-  if text.starts_with("#") and not text.has('\r') { return none }
+  if is_comment(line) and not text.has('\r') { return none }
   if line[..line.size - line.trim_start().size].has('\t') { return line.trim_end() }
   if text.is_empty() { none } else { text }
 }

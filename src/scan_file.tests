@@ -97,6 +97,7 @@ const odd_words: List<Text> = [
   "\u{e9}",
   "",
   "#",
+  "#N/A",
   "\u{c}1",
   "\u{feff}1",
 ]
