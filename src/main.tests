@@ -962,3 +962,98 @@ test "asking for bags only adds their line, whatever the verdict and the other o
     expect bagged.stdout.contains("\nBags ") == (exit_code != 0)
   })
 }
+
+test "a trough that passes under a shortened bar comes with a warning" with scenarios {
+  stdout = """
+    Floor     9 rows by 9 columns, 700 mm apart
+    Bar       2000 mm, over 3 points, or 3 on a diagonal
+    Passes    a gap of up to 30 (3.0 mm)
+
+       1         6
+    1  . . . . . . . . .
+    2  . . . . . . . . .
+    3  . . . . . . . . .
+    4  . . . . . . . . .
+    5  . . . . . . . . .
+    6  . . . . . . . . .
+    7  . . . . . . . . .
+    8  . . . . . . . . .
+    9  . . . . . . . . .
+
+    Each mark covers 700 mm square, and shows the deepest work in it.
+     -2 grind up to 2 mm   +3 fill up to 3 mm   -- or ++ over 9 mm   . leave
+     XX middle of a bar that still fails   ?? no bar reaches   ## no floor
+
+    Check     0 of 224 placements fail, and the widest gap is 27 (2.7 mm)
+    Short bar spans 1400 mm along rows and columns, and 1979 mm on a diagonal
+    Verdict   The floor PASSES as it is. A full-length bar may find WIDER GAPS.
+
+    """
+  with_tool(() => {
+    input = "431 243 108 27 0 27 108 243 431\n".repeat(9)
+    expect run_command("- --spacing 700", input: input) == CommandResult { stdout }
+  })
+}
+
+test "a bar that spans 95% of its length isn't short, and one a millimeter longer is"
+    with scenarios {
+  input = "# hall, #N/A cells cleared\n#\r\n" + """
+    0 3 6 9 12 15 18 21
+    2 5 8 11 14 17 20 23
+    4 7 10 13 16 19 22 25
+    6 9 12 15 18 21 24 27
+      # 0 0 200 0 0 0 0 0
+    8 11 14 17 20 23 26 29
+    10 13 16 19 22 25 28 31
+    12 15 18 21 24 27 30 33
+    14 17 20 23 26 29 32 35
+    """
+  stdout = """
+    Floor     8 rows by 8 columns, 190 mm apart
+    Bar       1400 mm, over 8 points, or 6 on a diagonal
+    Passes    a gap of up to 30 (3.0 mm)
+
+       1
+    1  . . . .
+    3  . . . .
+    5  . . . .
+    7  . . . .
+
+    Each mark covers 380 mm square, and shows the deepest work in it.
+     -2 grind up to 2 mm   +3 fill up to 3 mm   -- or ++ over 9 mm   . leave
+     XX middle of a bar that still fails   ?? no bar reaches   ## no floor
+
+    Check     0 of 34 placements fail, and the widest gap is 0 (0.0 mm)
+    Verdict   The floor PASSES as it is.
+
+    """
+  warned = """
+    Floor     8 rows by 8 columns, 190 mm apart
+    Bar       1401 mm, over 8 points, or 6 on a diagonal
+    Passes    a gap of up to 30 (3.0 mm)
+
+       1         6
+    1  . . . . . . . .
+    2  . . . . . . . .
+    3  . . . . . . . .
+    4  . . . . . . . .
+    5  . . . . . . . .
+    6  . . . . . . . .
+    7  . . . . . . . .
+    8  . . . . . . . .
+
+    Each mark covers 190 mm square, and shows the deepest work in it.
+     -2 grind up to 2 mm   +3 fill up to 3 mm   -- or ++ over 9 mm   . leave
+     XX middle of a bar that still fails   ?? no bar reaches   ## no floor
+
+    Check     0 of 34 placements fail, and the widest gap is 0 (0.0 mm)
+    Short bar spans 1330 mm along rows and columns, and 1343 mm on a diagonal
+    Verdict   The floor PASSES as it is. A full-length bar may find WIDER GAPS.
+
+    """
+  with_tool(() => {
+    expect run_command("- --spacing 190 --bar 1400 --cell 2 --repaired new.txt", input: input)
+      == CommandResult { stdout }
+    expect run_command("new.txt --spacing 190 --bar 1401") == CommandResult { stdout: warned }
+  })
+}
