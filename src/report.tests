@@ -1,5 +1,7 @@
 // Reads the printed report back, and compares it with the floors that it's about.
+import random
 import ./model
+import ./placement { Reach }
 import ./samples
 
 // `marks` has the plan's two characters for each square, row by row.
@@ -11,10 +13,11 @@ fn printed(
   cell_size: Size,
   spacing: Length = 500,
   bag: BagSize? = none,
+  bar: Length = 1000,  // which any site's bar spans, at 500 mm
 ) -> Printed {
   (floor, standard) = (site.floor, site.standard)
   proposal = repair.propose(Frozen.of(floor), standard, depths)
-  text = full(floor, proposal, Request { spacing, bar: 2000, standard, depths, cell_size, bag })
+  text = full(floor, proposal, Request { spacing, bar, standard, depths, cell_size, bag })
   lines = text.lines().map(line => copy line)
   columns = floor.columns.ceil_div(cell_size)
   marks = lines[5..5 + floor.rows.ceil_div(cell_size)].flat_map(line => {
@@ -96,4 +99,33 @@ test "the filler and the bags are enough for the exact heights, and for the mark
   recheck = report.lines.find_where(text => text.starts_with("Recheck"))
   expect report.lines.count(text => text.contains("Bags")) == Int(recheck is not none)
   if recheck is some(at) { expect report.lines[at - 1] == line }
+}
+
+// The whole millimeters between the ends of the longest bar that goes by steps this far down and
+// across, and is no longer than `bar`.
+fn spanned(bar: Length, down: Int, across: Int) -> Int {
+  var steps = 0, millimeters = bar
+  while ((steps + 1) * down).pow(2) + ((steps + 1) * across).pow(2) <= bar * bar { steps += 1 }
+  while millimeters.pow(2) > (steps * down).pow(2) + (steps * across).pow(2) { millimeters -= 1 }
+  millimeters
+}
+
+test "any verdict comes with a warning just if the bar spans under 95% of its length" (seed: u32) {
+  var rng = random.new(seed)
+  spacing = Length(1 + rng.below([9, 900][rng.below(2)]))
+  bar = Length(3 * spacing + rng.below(1 + rng.below(20 * spacing)))
+  site = samples.random_site(seed)
+  standard = Standard { ..site.standard, reach: Reach.of(bar, spacing) else panic("it's in range") }
+  depths = Depths { grind: 20, fill: 50 }
+  lines = printed(samples.Site { ..site, standard }, depths, 1, spacing, bar: bar).lines
+
+  (straight, diagonal) = (spanned(bar, 0, spacing), spanned(bar, spacing, spacing))
+  is_short = 100 * straight < 95 * bar or 100 * diagonal < 95 * bar
+  expect lines[lines.size - 1].ends_with(". A full-length bar may find WIDER GAPS.") == is_short
+  expect lines.count(line => line.starts_with("Short bar")) == Int(is_short)
+  if is_short {
+    next = lines.find_where(line => line.cut(' ').0 is "Unchecked" | "One" | "Verdict")
+    expect lines[(next else panic("no verdict")) - 1]
+      == "Short bar spans {straight} mm along rows and columns, and {diagonal} mm on a diagonal"
+  }
 }
