@@ -31,7 +31,9 @@ Rules 1 to 8 hold with or without `--pins`.
 - A bar with a blocked step isn't counted, reaches nothing, and is refused by `--at`. A patch doesn't
   spread by a blocked step either.
 - A floor on which the bar fits nowhere is refused, and not passed.
-- The `Unchecked` line comes before the `One way` line, which is just above the verdict.
+- The `Short bar`, `Unchecked` and `One way` lines come in that order, just above the verdict.
+- `Short bar` is printed whatever the floor's shape, even if no bar fits in the direction that's short.
+  Its numbers have no commas. `--at` doesn't print it.
 - A square shows ` ?` only where it would show ` .`. The key explains it only if the plan has it, in
   its last line, above any caution.
 - A slope that the scan had to round can show a gap of up to 0.2 mm, so a finer tolerance may fail it.

@@ -116,8 +116,16 @@ Gap         81 (8.1 mm)
 No bar reaches into a closet that's too small for it, and one only lies along a narrow corridor, where
 it can't find a ridge that runs the same way. An `Unchecked` line counts the points that no bar reaches
 (`??` on the plan), and a `One way` line those that bars reach in only one direction (`?`). With
-either, the verdict ends with `Part of the floor is NOT FULLY CHECKED.` The exit code doesn't depend on
+either, the verdict adds `Part of the floor is NOT FULLY CHECKED.` The exit code doesn't depend on
 this. **Check such places again with a shorter `--bar`.**
+
+### A bar that's shortened
+
+The bar only spans whole steps of the scan, so at `--spacing 700` a 2 m bar spans 1400 mm, and can pass
+a trough that a real one would fail. If its span along rows or on a diagonal is under 95% of `--bar`,
+in whole millimeters, a `Short bar` line gives both, and the verdict ends with `A full-length bar may
+find WIDER GAPS.` The check and the exit code don't depend on this. **Scan again at a closer spacing.**
+For a 2 m bar, 200 mm or 100 mm is close enough, and so is anything up to 70 mm.
 
 ## The repair
 

@@ -152,9 +152,10 @@ test "a sloping flat floor passes, and what the bar can't reach is owned up to" 
       ? bars reach in only one direction
 
     Check     0 of 2 placements fail, and the widest gap is 0 (0.0 mm)
+    Short bar spans 2000 mm along rows and columns, and 1414 mm on a diagonal
     Unchecked 2 points that no bar reaches
     One way   10 points that bars reach in only one direction
-    Verdict   The floor PASSES as it is. Part of the floor is NOT FULLY CHECKED.
+    Verdict   The floor PASSES as it is. Part of the floor is NOT FULLY CHECKED. A full-length bar may find WIDER GAPS.
 
     """
   with_tool(() => {
@@ -229,7 +230,8 @@ test "no bar is laid through a slanting wall" with scenarios {
      XX middle of a bar that still fails   ?? no bar reaches   ## no floor
 
     Check     0 of 102 placements fail, and the widest gap is 0 (0.0 mm)
-    Verdict   The floor PASSES as it is.
+    Short bar spans 2000 mm along rows and columns, and 1414 mm on a diagonal
+    Verdict   The floor PASSES as it is. A full-length bar may find WIDER GAPS.
 
     """
   with_tool(() => {
@@ -326,8 +328,9 @@ test "so does a closet that no bar reaches" with scenarios {
      XX middle of a bar that still fails   ?? no bar reaches   ## no floor
 
     Check     0 of 28 placements fail, and the widest gap is 0 (0.0 mm)
+    Short bar spans 2000 mm along rows and columns, and 1414 mm on a diagonal
     Unchecked 4 points that no bar reaches
-    Verdict   The floor PASSES as it is. Part of the floor is NOT FULLY CHECKED.
+    Verdict   The floor PASSES as it is. Part of the floor is NOT FULLY CHECKED. A full-length bar may find WIDER GAPS.
 
     """
   with_tool(() => {
@@ -374,7 +377,8 @@ test "each filled point is bought for at the deepest mark in its square" with sc
     Filler    2.20 L, with nothing added for waste
     To marks  3.75 L, if filled to the plan's marks
     Recheck   0 of 136 placements fail, and the widest gap is 27 (2.7 mm)
-    Verdict   The floor FAILS as it is. This repair is SUFFICIENT.
+    Short bar spans 2000 mm along rows and columns, and 1414 mm on a diagonal
+    Verdict   The floor FAILS as it is. This repair is SUFFICIENT. A full-length bar may find WIDER GAPS.
 
     """
   with_tool(() => {
@@ -431,7 +435,8 @@ test "a stone that can't be mended is left alone" with scenarios {
     Fill      nothing (15.0 mm allowed)
     Filler    0.00 L, with nothing added for waste
     Recheck   16 of 188 placements fail, and the widest gap is 600 (60.0 mm)
-    Verdict   The floor FAILS, and STILL FAILS after this repair. No passing one was found.
+    Short bar spans 2000 mm along rows and columns, and 1414 mm on a diagonal
+    Verdict   The floor FAILS, and STILL FAILS after this repair. No passing one was found. A full-length bar may find WIDER GAPS.
 
     """
   with_tool(() => {
@@ -498,7 +503,8 @@ test "a dip in the next room is still mended" with scenarios {
     Filler    0.38 L, with nothing added for waste
     To marks  0.50 L, if filled to the plan's marks
     Recheck   11 of 198 placements fail, and the widest gap is 600 (60.0 mm)
-    Verdict   The floor FAILS, and STILL FAILS after this repair. No passing one was found.
+    Short bar spans 2000 mm along rows and columns, and 1414 mm on a diagonal
+    Verdict   The floor FAILS, and STILL FAILS after this repair. No passing one was found. A full-length bar may find WIDER GAPS.
 
     """
   with_tool(() => {
@@ -601,7 +607,8 @@ test "a hollow is filled to two pins, in whole millimeters of the depth that's a
     To marks  4.25 L, if filled to the plan's marks
     Pins      2 to set, 1000 mm apart
     Recheck   0 of 52 placements fail, and the widest gap is 28 (2.8 mm)
-    Verdict   The floor FAILS as it is. This repair is SUFFICIENT.
+    Short bar spans 2000 mm along rows and columns, and 1414 mm on a diagonal
+    Verdict   The floor FAILS as it is. This repair is SUFFICIENT. A full-length bar may find WIDER GAPS.
 
     """
   with_tool(() => {
@@ -660,7 +667,8 @@ test "the last pins stand nearer, and the saved floor is the one that the pins g
     To marks  1.00 L, if filled to the plan's marks
     Pins      2 to set, 1500 mm apart
     Recheck   0 of 56 placements fail, and the widest gap is 29 (2.9 mm)
-    Verdict   The floor FAILS as it is. This repair is SUFFICIENT.
+    Short bar spans 2000 mm along rows and columns, and 1414 mm on a diagonal
+    Verdict   The floor FAILS as it is. This repair is SUFFICIENT. A full-length bar may find WIDER GAPS.
 
     """
   working = """
@@ -743,7 +751,8 @@ test "no pin moves floor through a wall, and another patch's depth is in parenth
     To marks  3.75 L, if filled to the plan's marks
     Pins      2 to set, 1000 mm apart
     Recheck   0 of 103 placements fail, and the widest gap is 28 (2.8 mm)
-    Verdict   The floor FAILS as it is. This repair is SUFFICIENT.
+    Short bar spans 2000 mm along rows and columns, and 1414 mm on a diagonal
+    Verdict   The floor FAILS as it is. This repair is SUFFICIENT. A full-length bar may find WIDER GAPS.
 
     """
   working = """
@@ -818,7 +827,8 @@ test "a patch that pins can't mend is left alone, and the next room's is mended"
     To marks  2.25 L, if filled to the plan's marks
     Pins      1 to set, 1000 mm apart
     Recheck   4 of 56 placements fail, and the widest gap is 44 (4.4 mm)
-    Verdict   The floor FAILS, and STILL FAILS after this repair. No passing one was found.
+    Short bar spans 2000 mm along rows and columns, and 1414 mm on a diagonal
+    Verdict   The floor FAILS, and STILL FAILS after this repair. No passing one was found. A full-length bar may find WIDER GAPS.
 
     """
   with_tool(() => {
@@ -852,7 +862,8 @@ test "a floor that passes gets no pins" with scenarios {
      XX middle of a bar that still fails   ?? no bar reaches   ## no floor
 
     Check     0 of 28 placements fail, and the widest gap is 0 (0.0 mm)
-    Verdict   The floor PASSES as it is.
+    Short bar spans 2000 mm along rows and columns, and 1414 mm on a diagonal
+    Verdict   The floor PASSES as it is. A full-length bar may find WIDER GAPS.
 
     """
   with_tool(() => {
@@ -903,7 +914,8 @@ test "a repair that takes exactly three bags needs three" with scenarios {
     Bags      3 to buy, of 0.5 L each
     Pins      1 to set, 500 mm apart
     Recheck   0 of 28 placements fail, and the widest gap is 30 (3.0 mm)
-    Verdict   The floor FAILS as it is. This repair is SUFFICIENT.
+    Short bar spans 2000 mm along rows and columns, and 1414 mm on a diagonal
+    Verdict   The floor FAILS as it is. This repair is SUFFICIENT. A full-length bar may find WIDER GAPS.
 
     """
   with_tool(() => {

@@ -34,6 +34,17 @@ pub fn Reach.span(self, direction: Direction) -> Span {
   }
 }
 
+// The distance between the bar's first and last points, rounded down to a whole millimeter.
+pub fn Reach.length(self, direction: Direction, spacing: Length) -> Size {
+  claim result * result
+    <= squared_length(@span(direction), direction, spacing)
+    < (result + 1) * (result + 1)
+
+  (down, across) = (direction.row_step, direction.column_step)
+  side = @span(direction) * spacing
+  ((down * down + across * across) * side * side).isqrt()
+}
+
 // The point under a bar's first end, and the way that it runs from there.
 pub data Placement { row: Size, column: Size, direction: Direction }
 

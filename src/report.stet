@@ -173,6 +173,16 @@ fn marks_summary(plan: Plan, scanned: Floor, repair: Repair, request: Request) -
   text
 }
 
+// The bar is laid over whole steps of the scan, which may come to less than its length.
+const min_span_percent = 95
+
+fn short_bar_text(request: Request) -> Text {
+  straight = request.standard.reach.length(:right, request.spacing)
+  diagonal = request.standard.reach.length(:down_right, request.spacing)
+  if 100 * min(straight, diagonal) >= min_span_percent * request.bar { return "" }
+  "Short bar spans {straight} mm along rows and columns, and {diagonal} mm on a diagonal\n"
+}
+
 fn coverage_text(coverage: Coverage) -> Text {
   (unreached, one_way) = (coverage.unreached.count(), coverage.one_way.count())
   var text = ""
@@ -221,9 +231,11 @@ pub fn full(scanned: Floor, repair: Repair, request: Request) -> Text {
   }
 
   if not repair.check.passes() { text.add("Recheck   {summary(repair.recheck)}\n") }
-  warnings = coverage_text(coverage)
-  doubt = if warnings.is_empty() { "" } else { " Part of the floor is NOT FULLY CHECKED." }
-  text + "{warnings}Verdict   {verdict_text(repair.verdict())}{doubt}\n"
+  (short_bar, unchecked) = (short_bar_text(request), coverage_text(coverage))
+  text.add("{short_bar}{unchecked}Verdict   {verdict_text(repair.verdict())}")
+  if not unchecked.is_empty() { text.add(" Part of the floor is NOT FULLY CHECKED.") }
+  if not short_bar.is_empty() { text.add(" A full-length bar may find WIDER GAPS.") }
+  text + "\n"
 }
 
 fn failure_line(word: Str, failure: Failure, floor: Floor, standard: ProofOnly<Standard>) -> Text {
