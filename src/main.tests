@@ -136,6 +136,15 @@ test "the scan is never saved over, and a failed save gets no verdict" with scen
   })
 }
 
+test "nor is a scan that's piped in" with scenarios {
+  with_tool(() => {
+    expect run_command("- --spacing 500 --repaired dip", input: dip)
+      == refused("--repaired won't replace a file when the scan is piped in")
+    expect read_file("dip") == dip
+    expect run_command("dip --spacing 500 --at 3,1,right").stdout.contains("Gap         42 (")
+  })
+}
+
 test "a sloping flat floor passes, and what the bar can't reach is owned up to" with scenarios {
   stdout = """
     Floor     2 rows by 7 columns, 500 mm apart
