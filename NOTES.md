@@ -20,6 +20,7 @@
 11. No pin has needless depth: a millimeter nearer to zero, it would make a passing placement fail.
 12. Asking for bags never changes the repair, the verdict, the exit code or the saved scan.
 13. No row of readings is dropped unless it's marked as a comment.
+14. `--repaired` never replaces my scan, however it's read.
 
 Rules 1 to 8 hold with or without `--pins`.
 
@@ -53,7 +54,10 @@ Rules 1 to 8 hold with or without `--pins`.
   may also widen a gap that already fails.
 - A repair never takes a point more than 10 m from zero, so that it can be read as a scan.
 - `--repaired` saves a passing floor unchanged. It refuses the scan's own file by any name, even if
-  that's given as `- < scan`. It can't tell where a pipe's text came from, as in `cat scan |`.
+  that's given as `- < scan`.
+- A scan counts as piped in unless it comes from a regular file that has a name. So one from a terminal
+  does, and so does a here-string of any length. `--repaired /dev/stdout` is then refused if that's a
+  file with something in it, as after `>> log`.
 - Patches are listed worst first. Each starts at the middle of a failing bar, and takes in the
   failures within about one and a half bars of it. Their bounds can overlap, but their work doesn't.
 - Each point stands for a square that's one spacing wide. Each patch's filler is rounded up by

@@ -83,6 +83,10 @@ There are two limits to know of:
 | `--cell POINTS` | Points along the side of each mark on the plan | fits a page |
 | `--at POSITION` | Only show the plain check of one position | |
 
+`--repaired` never replaces the scan. If the scan is piped in, it can't tell which file that is, so it
+refuses any file that has something in it once the scan is read. Give it a new file, an empty one or a
+device.
+
 It exits with 0 if the floor passes, 1 if it fails and the repair is sufficient, 3 if it still fails
 after the repair, and 2 for bad input or a file that it can't read or write. With `--at`, 0 is a pass
 and 1 is a failure.
@@ -321,6 +325,6 @@ Also only tested:
   choice of patches to leave alone, the patches and the reading and saving of scans are each compared
   with a plain version, in `src/plain_*.tests`.
 - The search for pins. It has no plain version, but its answers are checked by a slow model.
-- `--repaired` refuses to replace the scan's file. Only that files are compared first is proved. **It
-  can't protect a scan that's piped in:** `cat scan | straightedge - --repaired scan …` replaces it.
+- `--repaired` refuses to replace the scan's file, or any file with something in it if the scan is piped
+  in. Only that those checks come before the save is proved, and that the second follows the reading.
 - Finding the points that bars reach in one direction or none, and so the `NOT FULLY CHECKED` warning.

@@ -1,6 +1,7 @@
 // The command line, the files and the exit codes.
 import cli
 import cores
+import file_details
 import io
 import system
 import ./bar
@@ -154,12 +155,31 @@ fn save_repaired(floor: Floor, options: Options) {
 
 fn is_regular_file(path: Path) -> Bool { io.stat(path) is some(stat) and stat.kind is :file }
 
+fn has_contents(path: Path) -> Bool {
+  io.stat(path) is some(stat) and stat.kind is :file and stat.size > 0
+}
+
+// A shell may pass a long here-string in a regular file with no name, so that counts as a pipe.
+fn is_named_file(path: Path) -> Bool {
+  file_details.metadata(path, follow: true) is some(file) and file.kind is :file and file.links > 0
+}
+
+fn Options.scan_path(self) -> Path { @scan.path() else "/dev/stdin" }
+
 // The scan is the only record of the floor as it is, so it mustn't be saved over. Standard input
 // may be that file too. If it's a terminal, writing to it loses nothing.
 fn would_replace_scan(options: Options) -> Bool {
   output = options.repaired else return false
-  scan: Path = options.scan.path() else "/dev/stdin"
+  scan = options.scan_path()
   (io.is_same_file(scan, output.path()) and is_regular_file(scan)) catch e { fail refuse("{e}") }
+}
+
+// Nothing says where a pipe's text came from, so any file that has something in it may be the scan.
+fn may_replace_piped_scan(options: Options) -> Bool {
+  output = options.repaired else return false
+  (not is_named_file(options.scan_path()) and has_contents(output.path())) catch e {
+    fail refuse("{e}")
+  }
 }
 
 fn print(text: Str) {
@@ -276,6 +296,14 @@ fn run(options: Options) -> u8 {
       or (last is_regular_file returned false)
   }
 
+  // With a pipe, the output also has to be empty after the scan is read, since `tee` may fill it.
+  claim before has_contents(_) { read_floor returned _ }
+  claim before check_floor(_, _, asked) {
+    asked.repaired is none
+      or (last is_named_file returned true)
+      or (last has_contents returned false)
+  }
+
   reach = Reach.of(options.bar, options.spacing)
     else fail refuse("--bar has to be from 2.83 to {units.max_span} times --spacing")
   if options.pins is some(pins)
@@ -285,6 +313,10 @@ fn run(options: Options) -> u8 {
 
   if would_replace_scan(options) { fail refuse("--repaired names the scan itself") }
   floor = read_floor(options.scan)
+  if may_replace_piped_scan(options) {
+    fail refuse("--repaired won't replace a file when the scan is piped in")
+  }
+
   standard = Standard { reach, tolerance: options.tolerance.units }
   if options.at is some(placement) {
     return if check_one(placement, floor, standard) { 0 } else { 1 }

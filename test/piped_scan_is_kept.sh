@@ -8,7 +8,6 @@ set -eu
 cp original scan
 ln -s scan link
 ln scan twin
-ln -s /dev/null device
 mkfifo fifo
 "$PROGRAM" scan --spacing 500 --repaired mended > expected || test $? = 1
 
@@ -19,7 +18,7 @@ for way in \
   'timeout 60 cp scan fifo & check fifo' 'check - <<< "$(cat scan)"' \
   ': > scan; { sleep 0.2; tee scan < original; } | check -'
 do
-  for output in scan ./scan link twin copy new empty device; do
+  for output in scan ./scan link twin copy new empty /dev/null; do
     echo "$way, saved as $output"
     cp original copy
     rm -f new
@@ -29,10 +28,10 @@ do
     wait
     for name in scan link twin copy; do cmp original "$name"; done
     case $output in
-      new | empty | device)
+      new | empty | /dev/null)
         test "$code" = 1
         cmp expected report
-        test "$output" = device || cmp mended "$output"
+        test "$output" = /dev/null || cmp mended "$output"
         ;;
       *)
         test "$code" = 2
