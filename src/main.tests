@@ -186,6 +186,21 @@ test "a mark that's rounded up past an allowed depth comes with that depth" with
   })
 }
 
+test "a plan of whole squares warns against working them, even if --cell isn't given"
+    with scenarios {
+  pins = each("", " --pins 500")
+  warning =
+    "Don't work whole squares to their marks: it can make the floor worse. Work to pins (--pins)."
+  with_tool(() => {
+    input = "0 0 -42{" 0".repeat(46)}\n"
+    stdout = run_command("- --spacing 500 --grind 0 --fill 2{pins}", input: input).stdout
+    expect stdout.contains("\nEach mark covers 1000 mm square")
+    expect stdout.contains(" ? bars reach in only one direction\n{warning}\n\n")
+    expect run_command("dip --spacing 500 --grind 0 --fill 1.5 --cell 2").stdout
+      .contains("## no floor\n{warning}\nThe marks are rounded up.")
+  })
+}
+
 const kitchen: [u8] = embed "../examples/kitchen.txt"
 const kitchen_report: [u8] = embed "../examples/kitchen.report"
 
@@ -373,6 +388,7 @@ test "each filled point is bought for at the deepest mark in its square" with sc
     Each mark covers 1000 mm square, and shows the deepest work in it.
      -2 grind up to 2 mm   +3 fill up to 3 mm   -- or ++ over 9 mm   . leave
      XX middle of a bar that still fails   ?? no bar reaches   ## no floor
+    Don't work whole squares to their marks: it can make the floor worse. Work to pins (--pins).
 
     Patch 1: rows 2 to 6, columns 2 to 6
       Failures  41, the worst at 3,3,down-right with gap 85 (8.5 mm)
