@@ -14,9 +14,10 @@ fn printed(
   spacing: Length = 500,
   bag: BagSize? = none,
   bar: Length = 1000,  // which any site's bar spans, at 500 mm
+  pin_step: Size? = none,
 ) -> Printed {
   (floor, standard) = (site.floor, site.standard)
-  proposal = repair.propose(Frozen.of(floor), standard, depths)
+  proposal = repair.propose(Frozen.of(floor), standard, depths, pin_step)
   text = full(floor, proposal, Request { spacing, bar, standard, depths, cell_size, bag })
   lines = text.lines().map(line => copy line)
   columns = floor.columns.ceil_div(cell_size)
@@ -64,6 +65,32 @@ test "warns of just the floor that bars reach in fewer than two directions" (see
   key_end = report.lines.find_where(line => line.ends_with("## no floor")) else panic("no key")
   expect (report.lines[key_end + 1] == "  ? bars reach in only one direction")
     == report.marks.has(" ?")
+}
+
+test "a plan warns against working whole squares just if they're over a point, and there's work" (
+  seed: u32,
+  size: u8,
+  grind: u8,
+  fill: u8,
+  has_pins: Bool,
+) {
+  set_time_limit(120s)
+  (site, cell_size) = (samples.random_site(seed), [1, 2, 3, 40][Int(size) % 4])
+  pin_step: Size? = if has_pins { 1 } else { none }
+  report = printed(site, Depths { grind, fill }, Size(cell_size), pin_step: pin_step)
+  warning =
+    "Don't work whole squares to their marks: it can make the floor worse. Work to pins (--pins)."
+
+  // The work counts even if its square shows XX in place of a depth.
+  is_due = cell_size > 1 and report.repaired != site.floor
+  key_end = report.lines.find_last_where(line => {
+    line.ends_with("## no floor") or line.starts_with("  ? bars")
+  })
+
+  expect report.lines.count(line => line == warning) == Int(is_due)
+  if is_due {
+    expect report.lines[(key_end else panic("no key")) + 1] == warning
+  }
 }
 
 // The liters on the line that starts this way, in hundredths.
