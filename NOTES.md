@@ -63,6 +63,8 @@ Rules 1 to 8 hold with or without `--pins`.
 - Each point stands for a square that's one spacing wide. Each patch's filler is rounded up by
   itself, so the patches can add up to slightly more than the total.
 - A mark on the plan shows only the deepest work in its square, and filling if there's a tie.
+- The caution against working whole squares comes before any other, with pins too. Work that an `XX`
+  hides counts for it.
 - A mark is rounded up to a whole millimeter, so it can pass a limit such as `--grind 6.6`. A line
   under the plan then gives the depth that's allowed.
 - `--pins 0` is refused like any other that isn't a multiple. Pins may be further apart than the floor

@@ -144,7 +144,8 @@ its border can leave the next patch unmended too, and so on across a floor that'
 clear a stone and scan again, or mark a drain or a false reading `x`.
 
 **The plan's marks aren't depths to work to.** Each shows only the deepest work in its square, and
-working whole squares to their marks can leave a floor worse than it was. Give a crew [pins](#pins).
+working whole squares to their marks can leave a floor worse than it was. The report says so under
+the plan's key, if there's any work and a square is more than one point. Give a crew [pins](#pins).
 
 `Filler` is for the exact heights, and `To marks` is for filling to the plan's marks. That counts each
 filled point at the deepest filling in its square, rounded up to a whole millimeter, whichever mark

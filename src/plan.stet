@@ -219,9 +219,14 @@ fn caution(verb: Str, deepest: i32, allowed: Depth) -> Text {
   "The marks are rounded up. Don't {verb} deeper than the {units.millimeters(allowed)} allowed.\n"
 }
 
-// A mark is in whole millimeters, so it can be over an allowed depth that isn't.
+const whole_squares_caution =
+  "Don't work whole squares to their marks: it can make the floor worse. Work to pins (--pins).\n"
+
+// A mark is only the deepest work among its square's points. It's also in whole millimeters, so it
+// can be over an allowed depth that isn't.
 pub fn Plan.cautions(self, depths: Depths) -> Text {
   grind = @cells.map(cell => cell.grind).max() else 0
   fill = @cells.map(cell => cell.fill).max() else 0
-  caution("grind", grind, depths.grind) + caution("fill", fill, depths.fill)
+  squares = if @cell_size > 1 and (grind > 0 or fill > 0) { whole_squares_caution } else { "" }
+  squares + caution("grind", grind, depths.grind) + caution("fill", fill, depths.fill)
 }

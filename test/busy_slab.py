@@ -1,6 +1,6 @@
 #!/usr/bin/env python3
 # The slab that the program is tuned on: 100 m by 100 m, with pillars and 1,000 humps and hollows.
-# The hashes are of what the program wrote before it was tuned, which had no TO_MARKS line. With a
+# The hashes are of what the program wrote before it was tuned, which had no LATER_LINES. With a
 # path, this only saves the slab there, to be timed by hand.
 import hashlib
 import os
@@ -9,7 +9,10 @@ import subprocess
 import sys
 
 SIDE = 2000
-TO_MARKS = b"To marks  7,377.16 L, if filled to the plan's marks\n"
+LATER_LINES = [
+    b"To marks  7,377.16 L, if filled to the plan's marks\n",
+    b"Don't work whole squares to their marks: it can make the floor worse. Work to pins (--pins).\n",
+]
 
 
 def wave(turns):
@@ -46,8 +49,11 @@ def digest(data):
 
 def run(*args):
     done = subprocess.run([os.environ["PROGRAM"], *args, "--spacing", "50"], capture_output=True)
-    assert done.stdout.count(TO_MARKS) == (done.returncode == 1)
-    return done.returncode, digest(done.stdout.replace(TO_MARKS, b""))
+    report = done.stdout
+    for line in LATER_LINES:
+        assert report.count(line) == (done.returncode == 1)
+        report = report.replace(line, b"")
+    return done.returncode, digest(report)
 
 
 with open(sys.argv[1] if sys.argv[1:] else "slab", "w") as scan:
