@@ -1094,3 +1094,73 @@ test "a bar that spans 95% of its length isn't short, and one a millimeter longe
     expect run_command("new.txt --spacing 190 --bar 1401") == CommandResult { stdout: warned }
   })
 }
+
+// A flat square floor, with a square block of this height in its middle.
+fn with_block(side: Size, block_side: Size, height: Int) -> Text {
+  (flat, margin) = ("0 ".repeat(side) + "\n", (side - block_side) / 2)
+  raised = "0 ".repeat(margin) + "{height} ".repeat(block_side) + "0 ".repeat(margin) + "\n"
+  flat.repeat(margin) + raised.repeat(block_side) + flat.repeat(margin)
+}
+
+test "a block that 15 mm of filler mends is still mended with 30 mm" with scenarios {
+  set_time_limit(120s)
+  stdout = """
+    Floor     33 rows by 33 columns, 250 mm apart
+    Bar       2000 mm, over 9 points, or 6 on a diagonal
+    Passes    a gap of up to 30 (3.0 mm)
+
+        1         16        31
+     1  . . . .+1+2+1 . . . .
+     4  . .+3+5+6+6+6+5+3 . .
+     7  .+3+6+9+++++++9+6+3 .
+    10  .+5+9+++++++++++9+5 .
+    13 +1+6+++++++++++++++6+1
+    16 +2+6++++++ .+++++++6+2
+    19 +1+6+++++++++++++++6+1
+    22  .+5+9+++++++++++9+5 .
+    25  .+3+6+9+++++++9+6+3 .
+    28  . .+3+5+6+6+6+5+3 . .
+    31  . . . .+1+2+1 . . . .
+
+    Each mark covers 750 mm square, and shows the deepest work in it.
+     -2 grind up to 2 mm   +3 fill up to 3 mm   -- or ++ over 9 mm   . leave
+     XX middle of a bar that still fails   ?? no bar reaches   ## no floor
+    Don't work whole squares to their marks: it can make the floor worse. Work to pins (--pins).
+
+    Patch 1: rows 3 to 31, columns 3 to 31
+      Failures  134, the worst at 12,16,down with gap 300 (30.0 mm)
+      Grind     nothing
+      Fill      680 points, up to 14.4 mm deep, 296.28 L
+      Remaining none
+
+    Check     134 of 3,218 placements fail, and the widest gap is 300 (30.0 mm)
+    Grind     nothing (0.0 mm allowed)
+    Fill      680 points, up to 14.4 mm deep (30.0 mm allowed)
+    Filler    296.28 L, with nothing added for waste
+    To marks  374.50 L, if filled to the plan's marks
+    Recheck   0 of 3,218 placements fail, and the widest gap is 29 (2.9 mm)
+    Short bar spans 2000 mm along rows and columns, and 1767 mm on a diagonal
+    Verdict   The floor FAILS as it is. This repair is SUFFICIENT. A full-length bar may find WIDER GAPS.
+
+    """
+  with_tool(() => {
+    expect run_command(
+      "- --spacing 250 --grind 0 --fill 30 --cell 3",
+      input: with_block(33, 3, 150),
+    ) == CommandResult { exit_code: 1, stdout }
+  })
+}
+
+test "pins that mend a nib at the default depths still do when more is allowed" with scenarios {
+  (grind, fill) = each((20, 20), (30, 15))
+  with_tool(() => {
+    (options, input) = ("- --spacing 500 --pins 1000", with_block(13, 1, 60))
+    usual = run_command("{options} --repaired usual", input: input)
+    deeper = run_command("{options} --repaired deeper --grind {grind} --fill {fill}", input: input)
+    stdout = usual.stdout
+      .replace("(15.0 mm allowed)", "({fill}.0 mm allowed)")
+      .replace("(5.0 mm allowed)", "({grind}.0 mm allowed)")
+    expect deeper == CommandResult { exit_code: 1, stdout }
+    expect read_file("deeper") == read_file("usual")
+  })
+}
