@@ -150,3 +150,18 @@ pub proof fn a_flat_floor_passes(
     position.has_no_gap(floor, standard.reach, plane)
   }
 }
+
+// Rule 15. The defaults are 5 mm of grinding and 15 mm of filler.
+pub proof fn more_depth_loses_no_repair(
+  floor: Frozen<Floor>,
+  standard: Standard,
+  depths: Depths,
+  less: Depths,
+  pin_step: Size?,
+) {
+  require less.grind == min(depths.grind, 50), less.fill == min(depths.fill, 150)
+  claim if propose(floor, standard, less, pin_step) returns shallow
+      and propose(floor, standard, depths, pin_step) returns deep {
+    if shallow.verdict() == :sufficient { deep.verdict() == :sufficient }
+  }
+}

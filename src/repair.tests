@@ -128,6 +128,22 @@ test "the deepest work that can be allowed is done in full, and no more" {
   expect raised.min() == -grind and raised.max() == fill
 }
 
+// The search is likeliest to go astray at a tall step, under a fine tolerance.
+test "a step that the default depths mend is still mended when more is allowed" (seed: u32) {
+  set_time_limit(120s)
+  var rng = random.new(seed)
+  (from, length, height) = (rng.below(12), 2 + rng.below(8), 100 + rng.below(100))
+  floor = floor_of(1, 18, (_, column) => if from <= column < from + length { height } else { 0 })
+  standard = samples.standard(4 + rng.below(5), 2, 5)
+  (grind, fill) = [(0, 300), (50, 1000), (200, 200), (1000, 150)][rng.below(4)]
+  for pin_step in [none, some(Size(1))] {
+    less = Depths { grind: Depth(min(grind, 50)), fill: Depth(min(fill, 150)) }
+    if propose(Frozen.of(floor), standard, less, pin_step).verdict() != :sufficient { continue }
+    depths = Depths { grind: Depth(grind), fill: Depth(fill) }
+    expect propose(Frozen.of(floor), standard, depths, pin_step).verdict() == :sufficient
+  }
+}
+
 // By the models' floor and gaps, and the plain patches.
 fn expect_sound_pins(floor: Floor, standard: Standard, depths: Depths, step: Size) {
   repair = propose(Frozen.of(floor), standard, depths, step)
