@@ -21,8 +21,9 @@
 12. Asking for bags never changes the repair, the verdict, the exit code or the saved scan.
 13. No row of readings is dropped unless it's marked as a comment.
 14. `--repaired` never replaces my scan, however it's read.
+15. A floor that the default depths mend is still mended when I allow more.
 
-Rules 1 to 8 hold with or without `--pins`.
+Rules 1 to 8, and 15, hold with or without `--pins`.
 
 ## Other rules
 - The bar rests under its own weight. Its overhanging ends count, and a balanced bar counts its wider
@@ -46,6 +47,8 @@ Rules 1 to 8 hold with or without `--pins`.
 - A search ends after 100 rounds in which the failures don't fall by a twentieth. If some remain, the
   patches that are furthest from passing are left alone, and it starts again from the scan without
   their failures or their points. A patch that's left alone isn't tried again.
+- The second try, with the depths cut to their defaults, starts afresh on the whole floor. It's used only
+  if it's sufficient, and not if it just mends more patches. A sufficient first try gets no second.
 - A search for pins starts from that search's repair. It ends after 1,000 such rounds, or as few as 30
   if they're costly. For the first eight searches that fail, only the patches that are over half as far
   from passing as the worst are left alone.

@@ -137,6 +137,11 @@ The search is a heuristic. Its repair may not be the smallest, and its finding n
 none exists. The verdict is about the exact heights that `--repaired` saves, which the plan only
 summarizes, and a repair usually only just passes. For a margin, ask for a smaller tolerance.
 
+Allowing more depth can lead the search astray. So if it finds no sufficient repair, it tries again with
+each depth that's over its default cut to that default, and gives you that repair if it's sufficient.
+The report still shows the depths that you allowed. **Only the defaults are tried:** other smaller depths
+may still succeed where larger ones don't.
+
 A patch is mended whole or left alone. If any of its failures remain, it has no work: none on the
 plan, in the totals or in the saved scan. The other patches are still mended where the search can do
 that without touching it, and no placement that passed fails after the repair. A flaw that lies across
@@ -245,6 +250,8 @@ takes about 40% longer. `test/busy_slab.py PATH` saves the slab, to time it on.
 A floor that can't be repaired is slower, since the search starts again whenever it gives up on some
 patches. That slab takes 2 s and 130 MB with one stone on it, and 20 s with 51. The slowest case found
 is four million points that are rough all over, with one stone, under a 200 mm bar: 35 s and 240 MB.
+If you allow more than a default depth and no sufficient repair is found, the time at the default
+depths is added, with or without pins.
 
 Pins take longer. That hall, of 30 m by 40 m at 50 mm, takes about 1.3 s and 30 MB with pins 200 mm apart,
 and 8 s at 400 mm. The slab takes 15 s and 330 MB with a pin at every point, and 1 minute at 100 mm. At
@@ -285,6 +292,10 @@ Proved, with or without pins, and with where each proof stops:
 - **A repair is sufficient just when** the scan fails and the repaired floor passes the plain check
   everywhere. That floor is the one that's reported and saved.
   - That the search finds a repair is only tested, on ordinary humps, hollows and steps.
+- **A floor that the default depths mend is still mended when you allow more.** So is one that's mended
+  with one depth at its default and the other below, when you raise the first.
+  - That the repair is then the same one is only tested. So is that the second try changes nothing
+    unless the first is insufficient and the second is sufficient.
 - **No placement that passed fails after the repair.** That's checked on every call, by code that's
   proved to miss none, and the program would stop if one did.
   - That it never has to stop is only tested. So is that when one patch is left alone, the others are

@@ -14,7 +14,7 @@ import ./saved_text { is_same_floor, text_of }
 import ./scan_file
 import ./survey { Standard, fails_at, passes_everywhere }
 import ./target { Depths }
-import ./units { BagSize, Depth, Length, Tenths }
+import ./units { BagSize, Depth, Length, Tenths, default_fill, default_grind }
 
 type Millimeters = Tenths where 0 <= it <= 1000
 type CellSize = Int where 1 <= it <= 1_000_000
@@ -40,17 +40,17 @@ PinSpacing is Shown {
 // where there's no floor.
 data Options {
   scan: cli.FileOrDash,
-  spacing: Length,             // millimeters between neighboring points
-  bar: Length = 2000,          // the bar's length in millimeters
+  spacing: Length,  // millimeters between neighboring points
+  bar: Length = 2000,  // the bar's length in millimeters
   tolerance: Millimeters = 3,  // the widest gap that passes
-  grind: Millimeters = 5,      // the deepest that any point may be ground
-  fill: Millimeters = 15,      // the deepest that any point may be filled
-  pins: PinSpacing?,           // repair by depths at a grid of pins, this many millimeters apart
-  bag: BagSize?,               // count the bags of filler to buy, if each makes this many liters
-  cell: CellSize?,             // points along the side of each mark on the plan
-  repaired: cli.File?,         // save the repaired floor as a scan
-  failures: Bool,              // list every failing position and its gap
-  at: Placement?,              // only show the plain check of one position, such as 3,12,down-left
+  grind: Millimeters = default_grind,  // the deepest that any point may be ground
+  fill: Millimeters = default_fill,  // the deepest that any point may be filled
+  pins: PinSpacing?,  // repair by depths at a grid of pins, this many millimeters apart
+  bag: BagSize?,  // count the bags of filler to buy, if each makes this many liters
+  cell: CellSize?,  // points along the side of each mark on the plan
+  repaired: cli.File?,  // save the repaired floor as a scan
+  failures: Bool,  // list every failing position and its gap
+  at: Placement?,  // only show the plain check of one position, such as 3,12,down-left
 }
   where at is none or (repaired is none and not failures),
     "--at checks one position, so it takes neither --repaired nor --failures",

@@ -1,11 +1,13 @@
 // The repair in its plain form: search, give up the patches that are furthest from passing, and
-// search again, until all that still fails is their own failures.
+// search again, until all that still fails is their own failures. If any do, try the default
+// depths.
 import ./floor { Floor }
 import ./plain_patches
 import ./plain_search { Bars, failures_of }
 import ./point_set { PointSet }
 import ./survey { Failure }
-import ./target { Task }
+import ./target { Depths, Task }
+import ./units { Depth }
 
 // The first of the points under a bar that were moved furthest.
 fn most_worked(failure: Failure, floor: Floor, task: Task) -> Size {
@@ -14,7 +16,19 @@ fn most_worked(failure: Failure, floor: Floor, task: Task) -> Size {
   points.sorted_by(point => -Int((floor.heights[point] - task.scanned.heights[point]).abs()))[0]
 }
 
+// The first of these that passes: the repair at the allowed depths, or the one with each of those
+// cut to its default. If neither does, it's the first.
 pub fn repaired(task: Task) -> Floor {
+  less = Depths {
+    grind: Depth(min(task.depths.grind, 50)),
+    fill: Depth(min(task.depths.fill, 150)),
+  }
+
+  floors = [attempted(task), attempted(Task { ..task, depths: less })]
+  floors.first_where(floor => failures_of(floor, task, Bars()).is_empty()) else floors[0]
+}
+
+fn attempted(task: Task) -> Floor {
   (scanned, reach) = (task.scanned, task.standard.reach)
   before = failures_of(scanned, task, Bars())
   owners = plain_patches.owners(scanned, before, reach)

@@ -85,6 +85,29 @@ pub fn propose(
   claim (result.verdict() == :insufficient)
     == not survey.whole_floor(result.floor, standard).runs.is_empty()
 
+  repair = attempt(scanned, standard, depths, pin_step)
+  less = depths.cut_to_defaults()
+  if repair.recheck.passes() or less == depths { return repair }
+
+  // More depth can lead the search astray, so it may still find a repair within the defaults.
+  shallower = attempt(scanned, standard, less, pin_step)
+  if shallower.recheck.passes() { shallower } else { repair }
+}
+
+// Mends as many patches as the search can, at one choice of depths.
+fn attempt(scanned: Frozen<Floor>, standard: Standard, depths: Depths, pin_step: Size?) -> Repair {
+  claim is_within(result.floor, scanned, depths)
+  claim result.is_true(scanned, standard)
+  claim does_no_harm(result.floor, scanned, standard)
+  claim (result.pins is not none) == (pin_step is not none and result.verdict() != :passes)
+  claim if result.pins is some(pins) {
+    pins.grid.step == pin_step and are_sound(pins, result.floor, scanned, depths)
+  }
+
+  claim if result.check.passes() { result.recheck.passes() }
+  claim result.check == survey.whole_floor(scanned, standard)
+  claim result.recheck == survey.whole_floor(result.floor, standard)
+
   layout = Layout.of(scanned, standard.reach)
   check = survey.with_layout(scanned, layout, standard)
   if check.passes() { return Repair { check, floor: scanned, recheck: check } }

@@ -136,12 +136,16 @@ test "a step that the default depths mend is still mended when more is allowed" 
   floor = floor_of(1, 18, (_, column) => if from <= column < from + length { height } else { 0 })
   standard = samples.standard(4 + rng.below(5), 2, 5)
   (grind, fill) = [(0, 300), (50, 1000), (200, 200), (1000, 150)][rng.below(4)]
+  depths = Depths { grind: Depth(grind), fill: Depth(fill) }
+  less = Depths { grind: Depth(min(grind, 50)), fill: Depth(min(fill, 150)) }
   for pin_step in [none, some(Size(1))] {
-    less = Depths { grind: Depth(min(grind, 50)), fill: Depth(min(fill, 150)) }
     if propose(Frozen.of(floor), standard, less, pin_step).verdict() != :sufficient { continue }
-    depths = Depths { grind: Depth(grind), fill: Depth(fill) }
     expect propose(Frozen.of(floor), standard, depths, pin_step).verdict() == :sufficient
   }
+
+  expect propose(Frozen.of(floor), standard, depths).floor.value
+    == plain_repair.repaired(Task { scanned: floor, standard, depths })
+  expect_sound_pins(floor, standard, depths, 1)
 }
 
 // By the models' floor and gaps, and the plain patches.

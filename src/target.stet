@@ -5,10 +5,17 @@
 import ./floor { Floor }
 import ./point_set { PointSet }
 import ./survey { Failure, Standard }
-import ./units { Depth, Height, max_height }
+import ./units { Depth, Height, default_fill, default_grind, max_height }
 
 // The deepest that any point may be ground or filled.
 pub data Depths { grind: Depth, fill: Depth }
+
+pub fn Depths.cut_to_defaults(self) -> Depths {
+  Depths {
+    grind: Depth(min(@grind, default_grind.units)),
+    fill: Depth(min(@fill, default_fill.units)),
+  }
+}
 
 // Whether a point may be left this far above its scanned height.
 pub spec fn Depths.allows(self, offset: Int) -> Bool { -@grind <= offset <= @fill }
