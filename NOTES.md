@@ -1,9 +1,7 @@
 # Notes
 
 ## Open questions about the spec
-- **Should a crew that works to pins be told to buy fewer bags?** The ticket for `--bag` doesn't say
-  which liters to count, and its cases fit both. Rule 6 needs the `To marks` liters, with pins too, so
-  those are counted. With pins 600 mm apart, the kitchen takes 5.06 L and the bags cover 7.76 L.
+None.
 
 ## Rules that must always hold
 1. A perfectly flat floor passes, even when it slopes.
@@ -43,6 +41,7 @@ Rules 1 to 8, and 15, hold with or without `--pins`.
   also separate the points, or there's only one column, `18,5` can't be told from two points.
 - A tab before a row's first point, or two between points with no comma, is an empty cell and is
   refused. Blank lines, and tabs at the end of a row, are skipped.
+- A header row of column numbers is read as floor.
 - A `#` that's followed by a tab isn't a comment, even if nothing else is on its line.
 - A search ends after 100 rounds in which the failures don't fall by a twentieth. If some remain, the
   patches that are furthest from passing are left alone, and it starts again from the scan without
@@ -54,7 +53,7 @@ Rules 1 to 8, and 15, hold with or without `--pins`.
   from passing as the worst are left alone.
 - A patch doesn't borrow floor from one that's left alone: work belongs to the patch that it lies in.
 - A patch that's left alone can still lose some or all of its failures to a neighbor's work. That work
-  may also widen a gap that already fails.
+  may also widen a gap that already fails, and the report doesn't point that out.
 - A repair never takes a point more than 10 m from zero, so that it can be read as a scan.
 - `--repaired` saves a passing floor unchanged. It refuses the scan's own file by any name, even if
   that's given as `- < scan`.
@@ -72,6 +71,7 @@ Rules 1 to 8, and 15, hold with or without `--pins`.
   under the plan then gives the depth that's allowed.
 - `--pins 0` is refused like any other that isn't a multiple. Pins may be further apart than the floor
   is long, and then stand at its ends.
+- The report doesn't say when only the pins' spacing prevents a repair.
 - A pin that reaches any point of a patch that's left alone stays at zero, even if that point's move
   would round to nothing.
 - A pin belongs to the patch that it stands in. Its table covers the smallest rectangle that holds its

@@ -340,3 +340,6 @@ Also only tested:
 - `--repaired` refuses to replace the scan's file, or any file with something in it if the scan is piped
   in. Only that those checks come before the save is proved, and that the second follows the reading.
 - Finding the points that bars reach in one direction or none, and so the `NOT FULLY CHECKED` warning.
+- The `Short bar` warning, though the arithmetic of its spans is proved, and the warning against working
+  whole squares.
+- No row of a scan is dropped unless it's blank or marked as a comment.

@@ -1,5 +1,8 @@
 # Reviews
 
+Nothing below is still open. The bug is fixed, and so are the piped scan, the whole squares (by a
+warning), the lost repair and the shortened bar. The owner settled the other questions as built.
+
 ## 2027-01-07, of 8005b85
 
 One bug was found, in reading a scan.
