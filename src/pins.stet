@@ -246,7 +246,7 @@ pub spec fn is_room(room: PointSet, outline: PointSet) -> Bool {
   }
 }
 
-// Rule 10. A point only moves if its own room has a pin to set.
+// Rule 7, for pins. A point only moves if its own room has a pin to set.
 pub proof fn no_pin_moves_floor_through_a_wall(
   pins: Pins,
   scanned: Floor,

@@ -103,7 +103,7 @@ pub proof fn Position.is_on_grid(
   outline.stays_on_grid(rows, columns, row, column)
 }
 
-// Rule 7.
+// Rule 7, for bars.
 pub proof fn Position.is_not_blocked(self, outline: PointSet, reach: Reach, steps: Int) {
   require @fits(outline, reach), 0 <= steps < reach.span(@direction)
 

@@ -174,7 +174,7 @@ pub proof fn a_flat_floor_passes(
   }
 }
 
-// Rule 15. The defaults are 5 mm of grinding and 15 mm of filler.
+// Rule 13. The defaults are 5 mm of grinding and 15 mm of filler.
 pub proof fn more_depth_loses_no_repair(
   floor: Frozen<Floor>,
   standard: Standard,
