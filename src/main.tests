@@ -21,11 +21,6 @@ pub fn refused(message: Str) -> CommandResult {
   CommandResult { exit_code: 2, stderr: "straightedge: {message}\n" }
 }
 
-// The same report, with this in a `Bags` line just above the totals' line that has the label.
-pub fn with_bags(stdout: Str, bags: Str, above: Str) -> Text {
-  stdout.replace("\n{above} ", "\nBags      {bags}\n{above} ")
-}
-
 test "bad input gets no verdict" with scenarios {
   with_tool(() => {
     expect run_command("gone --spacing 500") == refused("\"gone\": no such file or folder")

@@ -1,7 +1,9 @@
 // The filler to buy, in liters and in bags.
 import server/scenarios { CommandResult, read_file, run_command }
-import ../main { kitchen, with_bags, with_tool }
+import ../main { kitchen, with_tool }
+import ./wording { heading, key, short_bar, whole_squares, wider_gaps, with_bags }
 
+// Three points at +4 and one at +3 make `To marks` 3.75 L, where the exact heights take 2.20 L.
 test "each filled point is bought for at the deepest mark in its square" with scenarios {
   input = """
     0 0 0 0 0 0 0 0
@@ -14,9 +16,7 @@ test "each filled point is bought for at the deepest mark in its square" with sc
     0 0 0 0 0 0 0 0
     """
   stdout = """
-    Floor     8 rows by 8 columns, 500 mm apart
-    Bar       2000 mm, over 5 points, or 3 on a diagonal
-    Passes    a gap of up to 30 (3.0 mm)
+    {heading("8 rows by 8 columns")}
 
        1
     1  . . . .
@@ -24,10 +24,8 @@ test "each filled point is bought for at the deepest mark in its square" with sc
     5  . .+3 .
     7  . . . .
 
-    Each mark covers 1000 mm square, and shows the deepest work in it.
-     -2 grind up to 2 mm   +3 fill up to 3 mm   -- or ++ over 9 mm   . leave
-     XX middle of a bar that still fails   ?? no bar reaches   ## no floor
-    Don't work whole squares to their marks: it can make the floor worse. Work to pins (--pins).
+    {key(1000)}
+    {whole_squares}
 
     Patch 1: rows 2 to 6, columns 2 to 6
       Failures  41, the worst at 3,3,down-right with gap 85 (8.5 mm)
@@ -41,8 +39,8 @@ test "each filled point is bought for at the deepest mark in its square" with sc
     Filler    2.20 L, with nothing added for waste
     To marks  3.75 L, if filled to the plan's marks
     Recheck   0 of 136 placements fail, and the widest gap is 27 (2.7 mm)
-    Short bar spans 2000 mm along rows and columns, and 1414 mm on a diagonal
-    Verdict   The floor FAILS as it is. This repair is SUFFICIENT. A full-length bar may find WIDER GAPS.
+    {short_bar}
+    Verdict   The floor FAILS as it is. This repair is SUFFICIENT. {wider_gaps}
 
     """
   with_tool(() => {
@@ -56,6 +54,7 @@ test "each filled point is bought for at the deepest mark in its square" with sc
   })
 }
 
+// `To marks` is 1.50 L, which is three bags of 0.5 L with nothing over.
 test "a repair that takes exactly three bags needs three" with scenarios {
   input = """
     0 0 0 0 0
@@ -65,9 +64,7 @@ test "a repair that takes exactly three bags needs three" with scenarios {
     0 0 0 0 0
     """
   stdout = """
-    Floor     5 rows by 5 columns, 500 mm apart
-    Bar       2000 mm, over 5 points, or 3 on a diagonal
-    Passes    a gap of up to 30 (3.0 mm)
+    {heading("5 rows by 5 columns")}
 
        1
     1  . . . . .
@@ -76,9 +73,7 @@ test "a repair that takes exactly three bags needs three" with scenarios {
     4  . . . . .
     5  . . . . .
 
-    Each mark covers 500 mm square, and shows the deepest work in it.
-     -2 grind up to 2 mm   +3 fill up to 3 mm   -- or ++ over 9 mm   . leave
-     XX middle of a bar that still fails   ?? no bar reaches   ## no floor
+    {key(500)}
 
     Patch 1: rows 2 to 4, columns 2 to 4
       Failures  8, the worst at 1,3,down with gap 90 (9.0 mm)
@@ -99,8 +94,8 @@ test "a repair that takes exactly three bags needs three" with scenarios {
     Bags      3 to buy, of 0.5 L each
     Pins      1 to set, 500 mm apart
     Recheck   0 of 28 placements fail, and the widest gap is 30 (3.0 mm)
-    Short bar spans 2000 mm along rows and columns, and 1414 mm on a diagonal
-    Verdict   The floor FAILS as it is. This repair is SUFFICIENT. A full-length bar may find WIDER GAPS.
+    {short_bar}
+    Verdict   The floor FAILS as it is. This repair is SUFFICIENT. {wider_gaps}
 
     """
   with_tool(() => {

@@ -1,6 +1,7 @@
 // The plan's marks, and the cautions under its key.
 import server/scenarios { run_command }
 import ../main { with_tool }
+import ./wording { whole_squares }
 
 test "a mark that's rounded up past an allowed depth comes with that depth" with scenarios {
   with_tool(() => {
@@ -18,14 +19,12 @@ test "a mark that's rounded up past an allowed depth comes with that depth" with
 test "a plan of whole squares warns against working them, even if --cell isn't given"
     with scenarios {
   pins = each("", " --pins 500")
-  warning =
-    "Don't work whole squares to their marks: it can make the floor worse. Work to pins (--pins)."
   with_tool(() => {
     input = "0 0 -42{" 0".repeat(46)}\n"
     stdout = run_command("- --spacing 500 --grind 0 --fill 2{pins}", input: input).stdout
     expect stdout.contains("\nEach mark covers 1000 mm square")
-    expect stdout.contains(" ? bars reach in only one direction\n{warning}\n\n")
+    expect stdout.contains(" ? bars reach in only one direction\n{whole_squares}\n\n")
     expect run_command("dip --spacing 500 --grind 0 --fill 1.5 --cell 2").stdout
-      .contains("## no floor\n{warning}\nThe marks are rounded up.")
+      .contains("## no floor\n{whole_squares}\nThe marks are rounded up.")
   })
 }

@@ -1,6 +1,7 @@
 // `--pins`, and the tables that it adds to the report.
 import server/scenarios { CommandResult, run_command }
-import ../main { kitchen, refused, with_bags, with_tool }
+import ../main { kitchen, refused, with_tool }
+import ./wording { heading, key, short_bar, wider_gaps, with_bags }
 
 test "pins that aren't a multiple of the spacing are refused, and so are pins with --at"
     with scenarios {
@@ -49,9 +50,7 @@ test "a floor that passes gets no pins" with scenarios {
     20 23 26 29 32
     """
   stdout = """
-    Floor     5 rows by 5 columns, 500 mm apart
-    Bar       2000 mm, over 5 points, or 3 on a diagonal
-    Passes    a gap of up to 30 (3.0 mm)
+    {heading("5 rows by 5 columns")}
 
        1
     1  . . . . .
@@ -60,13 +59,11 @@ test "a floor that passes gets no pins" with scenarios {
     4  . . . . .
     5  . . . . .
 
-    Each mark covers 500 mm square, and shows the deepest work in it.
-     -2 grind up to 2 mm   +3 fill up to 3 mm   -- or ++ over 9 mm   . leave
-     XX middle of a bar that still fails   ?? no bar reaches   ## no floor
+    {key(500)}
 
     Check     0 of 28 placements fail, and the widest gap is 0 (0.0 mm)
-    Short bar spans 2000 mm along rows and columns, and 1414 mm on a diagonal
-    Verdict   The floor PASSES as it is. A full-length bar may find WIDER GAPS.
+    {short_bar}
+    Verdict   The floor PASSES as it is. {wider_gaps}
 
     """
   with_tool(() => {
@@ -82,6 +79,7 @@ test "pins further apart than the floor is long stand at its corners" with scena
   })
 }
 
+// 2.5 mm is allowed, so the deeper pin is +2.
 test "a hollow is filled to two pins, in whole millimeters of the depth that's allowed"
     with scenarios {
   input = """
@@ -92,9 +90,7 @@ test "a hollow is filled to two pins, in whole millimeters of the depth that's a
     0 0 0 0 0 0 0
     """
   stdout = """
-    Floor     5 rows by 7 columns, 500 mm apart
-    Bar       2000 mm, over 5 points, or 3 on a diagonal
-    Passes    a gap of up to 30 (3.0 mm)
+    {heading("5 rows by 7 columns")}
 
        1         6
     1  . . . . . . .
@@ -103,9 +99,7 @@ test "a hollow is filled to two pins, in whole millimeters of the depth that's a
     4  .+1+1+1+1+1 .
     5  . . . . . . .
 
-    Each mark covers 500 mm square, and shows the deepest work in it.
-     -2 grind up to 2 mm   +3 fill up to 3 mm   -- or ++ over 9 mm   . leave
-     XX middle of a bar that still fails   ?? no bar reaches   ## no floor
+    {key(500)}
 
     Patch 1: rows 2 to 4, columns 2 to 6
       Failures  5, the worst at 1,3,down with gap 48 (4.8 mm)
@@ -125,8 +119,8 @@ test "a hollow is filled to two pins, in whole millimeters of the depth that's a
     To marks  4.25 L, if filled to the plan's marks
     Pins      2 to set, 1000 mm apart
     Recheck   0 of 52 placements fail, and the widest gap is 28 (2.8 mm)
-    Short bar spans 2000 mm along rows and columns, and 1414 mm on a diagonal
-    Verdict   The floor FAILS as it is. This repair is SUFFICIENT. A full-length bar may find WIDER GAPS.
+    {short_bar}
+    Verdict   The floor FAILS as it is. This repair is SUFFICIENT. {wider_gaps}
 
     """
   with_tool(() => {
@@ -140,6 +134,7 @@ test "a hollow is filled to two pins, in whole millimeters of the depth that's a
   })
 }
 
+// The table's lines are at 0, 1500 and 2500 mm. `--at` then shows a row of the saved floor.
 test "the last pins stand nearer, and the saved floor is the one that the pins give"
     with scenarios {
   input = """
@@ -151,9 +146,7 @@ test "the last pins stand nearer, and the saved floor is the one that the pins g
     0 0 0 0 0 0
     """
   stdout = """
-    Floor     6 rows by 6 columns, 500 mm apart
-    Bar       2000 mm, over 5 points, or 3 on a diagonal
-    Passes    a gap of up to 30 (3.0 mm)
+    {heading("6 rows by 6 columns")}
 
        1         6
     1  . . . . . .
@@ -163,9 +156,7 @@ test "the last pins stand nearer, and the saved floor is the one that the pins g
     5  .-1-1-1-1+1
     6  . . . . . .
 
-    Each mark covers 500 mm square, and shows the deepest work in it.
-     -2 grind up to 2 mm   +3 fill up to 3 mm   -- or ++ over 9 mm   . leave
-     XX middle of a bar that still fails   ?? no bar reaches   ## no floor
+    {key(500)}
 
     Patch 1: rows 2 to 5, columns 2 to 6
       Failures  9, the worst at 4,2,right with gap 73 (7.3 mm)
@@ -185,8 +176,8 @@ test "the last pins stand nearer, and the saved floor is the one that the pins g
     To marks  1.00 L, if filled to the plan's marks
     Pins      2 to set, 1500 mm apart
     Recheck   0 of 56 placements fail, and the widest gap is 29 (2.9 mm)
-    Short bar spans 2000 mm along rows and columns, and 1414 mm on a diagonal
-    Verdict   The floor FAILS as it is. This repair is SUFFICIENT. A full-length bar may find WIDER GAPS.
+    {short_bar}
+    Verdict   The floor FAILS as it is. This repair is SUFFICIENT. {wider_gaps}
 
     """
   working = """
@@ -207,6 +198,7 @@ test "the last pins stand nearer, and the saved floor is the one that the pins g
   })
 }
 
+// The two pins face each other across the wall, and each table shows the other as (+1).
 test "no pin moves floor through a wall, and another patch's depth is in parentheses"
     with scenarios {
   input = """
@@ -221,9 +213,7 @@ test "no pin moves floor through a wall, and another patch's depth is in parenth
     120 120 120 120 120 120 120 120 120
     """
   stdout = """
-    Floor     9 rows by 9 columns, 500 mm apart
-    Bar       2000 mm, over 5 points, or 3 on a diagonal
-    Passes    a gap of up to 30 (3.0 mm)
+    {heading("9 rows by 9 columns")}
 
        1         6
     1 ## . . . . . .## .
@@ -236,9 +226,7 @@ test "no pin moves floor through a wall, and another patch's depth is in parenth
     8 ## . . . . . . . .
     9  . . . . . . . . .
 
-    Each mark covers 500 mm square, and shows the deepest work in it.
-     -2 grind up to 2 mm   +3 fill up to 3 mm   -- or ++ over 9 mm   . leave
-     XX middle of a bar that still fails   ?? no bar reaches   ## no floor
+    {key(500)}
 
     Patch 1: rows 2 to 4, columns 2 to 4
       Failures  2, the worst at 1,3,down with gap 37 (3.7 mm)
@@ -269,8 +257,8 @@ test "no pin moves floor through a wall, and another patch's depth is in parenth
     To marks  3.75 L, if filled to the plan's marks
     Pins      2 to set, 1000 mm apart
     Recheck   0 of 103 placements fail, and the widest gap is 28 (2.8 mm)
-    Short bar spans 2000 mm along rows and columns, and 1414 mm on a diagonal
-    Verdict   The floor FAILS as it is. This repair is SUFFICIENT. A full-length bar may find WIDER GAPS.
+    {short_bar}
+    Verdict   The floor FAILS as it is. This repair is SUFFICIENT. {wider_gaps}
 
     """
   working = """
@@ -297,6 +285,7 @@ test "no pin moves floor through a wall, and another patch's depth is in parenth
   })
 }
 
+// 1.5 mm is allowed, and a pin of +1 is too little for the left room, which gets no table.
 test "a patch that pins can't mend is left alone, and the next room's is mended" with scenarios {
   input = """
     0 0 0 0 0 x 0 0 0 0 0
@@ -306,9 +295,7 @@ test "a patch that pins can't mend is left alone, and the next room's is mended"
     0 0 0 0 0 x 0 0 0 0 0
     """
   stdout = """
-    Floor     5 rows by 11 columns, 500 mm apart
-    Bar       2000 mm, over 5 points, or 3 on a diagonal
-    Passes    a gap of up to 30 (3.0 mm)
+    {heading("5 rows by 11 columns")}
 
        1         6         11
     1  . . . . .## . . . . .
@@ -317,9 +304,7 @@ test "a patch that pins can't mend is left alone, and the next room's is mended"
     4  . . . . .## .+1+1+1 .
     5  . . . . .## . . . . .
 
-    Each mark covers 500 mm square, and shows the deepest work in it.
-     -2 grind up to 2 mm   +3 fill up to 3 mm   -- or ++ over 9 mm   . leave
-     XX middle of a bar that still fails   ?? no bar reaches   ## no floor
+    {key(500)}
 
     Patch 1: rows 3 to 3, columns 3 to 3
       Failures  4, the worst at 1,3,down with gap 44 (4.4 mm)
@@ -345,8 +330,8 @@ test "a patch that pins can't mend is left alone, and the next room's is mended"
     To marks  2.25 L, if filled to the plan's marks
     Pins      1 to set, 1000 mm apart
     Recheck   4 of 56 placements fail, and the widest gap is 44 (4.4 mm)
-    Short bar spans 2000 mm along rows and columns, and 1414 mm on a diagonal
-    Verdict   The floor FAILS, and STILL FAILS after this repair. No passing one was found. A full-length bar may find WIDER GAPS.
+    {short_bar}
+    Verdict   The floor FAILS, and STILL FAILS after this repair. No passing one was found. {wider_gaps}
 
     """
   with_tool(() => {

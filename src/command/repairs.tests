@@ -1,6 +1,7 @@
 // What is mended, and what is left alone.
 import server/scenarios { CommandResult, read_file, run_command }
-import ../main { kitchen, with_bags, with_tool }
+import ../main { kitchen, with_tool }
+import ./wording { heading, key, short_bar, whole_squares, wider_gaps, with_bags }
 
 const kitchen_report: [u8] = embed "../../examples/kitchen.report"
 
@@ -22,6 +23,7 @@ test "a repair that the depths rule out is reported, with what remains" with sce
   })
 }
 
+// All 16 failures remain, and there is no work on the plan or in the totals.
 test "a stone that can't be mended is left alone" with scenarios {
   input = """
     0 0 0 0 0 0 0 0 0
@@ -35,9 +37,7 @@ test "a stone that can't be mended is left alone" with scenarios {
     0 0 0 0 0 0 0 0 0
     """
   stdout = """
-    Floor     9 rows by 9 columns, 500 mm apart
-    Bar       2000 mm, over 5 points, or 3 on a diagonal
-    Passes    a gap of up to 30 (3.0 mm)
+    {heading("9 rows by 9 columns")}
 
        1         6
     1  . . . . . . . . .
@@ -50,9 +50,7 @@ test "a stone that can't be mended is left alone" with scenarios {
     8  . . . . . . . . .
     9  . . . . . . . . .
 
-    Each mark covers 500 mm square, and shows the deepest work in it.
-     -2 grind up to 2 mm   +3 fill up to 3 mm   -- or ++ over 9 mm   . leave
-     XX middle of a bar that still fails   ?? no bar reaches   ## no floor
+    {key(500)}
 
     Patch 1: rows 3 to 7, columns 3 to 7
       Failures  16, the worst at 3,5,down with gap 600 (60.0 mm)
@@ -65,8 +63,8 @@ test "a stone that can't be mended is left alone" with scenarios {
     Fill      nothing (15.0 mm allowed)
     Filler    0.00 L, with nothing added for waste
     Recheck   16 of 188 placements fail, and the widest gap is 600 (60.0 mm)
-    Short bar spans 2000 mm along rows and columns, and 1414 mm on a diagonal
-    Verdict   The floor FAILS, and STILL FAILS after this repair. No passing one was found. A full-length bar may find WIDER GAPS.
+    {short_bar}
+    Verdict   The floor FAILS, and STILL FAILS after this repair. No passing one was found. {wider_gaps}
 
     """
   with_tool(() => {
@@ -78,7 +76,8 @@ test "a stone that can't be mended is left alone" with scenarios {
   })
 }
 
-test "a dip in the next room is still mended" with scenarios {
+// The stone's patch has no work, and the dip's has no failure left.
+test "a dip is mended although the stone in the next room can't be" with scenarios {
   input = """
     0 0 0 0 0 0 0 0 0 0 x
     0 0 0 0 0 0 0 0 0 x 0
@@ -93,9 +92,7 @@ test "a dip in the next room is still mended" with scenarios {
     x 0 0 0 0 0 0 0 0 0 0
     """
   stdout = """
-    Floor     11 rows by 11 columns, 500 mm apart
-    Bar       2000 mm, over 5 points, or 3 on a diagonal
-    Passes    a gap of up to 30 (3.0 mm)
+    {heading("11 rows by 11 columns")}
 
         1         6         11
      1  . . . . . . . . . .##
@@ -110,9 +107,7 @@ test "a dip in the next room is still mended" with scenarios {
     10  .## . . . . . . . . .
     11 ## . . . . . . . . . .
 
-    Each mark covers 500 mm square, and shows the deepest work in it.
-     -2 grind up to 2 mm   +3 fill up to 3 mm   -- or ++ over 9 mm   . leave
-     XX middle of a bar that still fails   ?? no bar reaches   ## no floor
+    {key(500)}
     The marks are rounded up. Don't fill deeper than the 1.5 mm allowed.
 
     Patch 1: rows 3 to 5, columns 3 to 5
@@ -133,8 +128,8 @@ test "a dip in the next room is still mended" with scenarios {
     Filler    0.38 L, with nothing added for waste
     To marks  0.50 L, if filled to the plan's marks
     Recheck   11 of 198 placements fail, and the widest gap is 600 (60.0 mm)
-    Short bar spans 2000 mm along rows and columns, and 1414 mm on a diagonal
-    Verdict   The floor FAILS, and STILL FAILS after this repair. No passing one was found. A full-length bar may find WIDER GAPS.
+    {short_bar}
+    Verdict   The floor FAILS, and STILL FAILS after this repair. No passing one was found. {wider_gaps}
 
     """
   with_tool(() => {
@@ -155,6 +150,8 @@ fn with_block(side: Size, block_side: Size, height: Int) -> Text {
   flat.repeat(margin) + raised.repeat(block_side) + flat.repeat(margin)
 }
 
+// The search fails at 30 mm. This is the second try's repair, shown with the depth that was
+// allowed.
 test "a block that 15 mm of filler mends is still mended with 30 mm" with scenarios {
   set_time_limit(120s)
   stdout = """
@@ -175,10 +172,8 @@ test "a block that 15 mm of filler mends is still mended with 30 mm" with scenar
     28  . .+3+5+6+6+6+5+3 . .
     31  . . . .+1+2+1 . . . .
 
-    Each mark covers 750 mm square, and shows the deepest work in it.
-     -2 grind up to 2 mm   +3 fill up to 3 mm   -- or ++ over 9 mm   . leave
-     XX middle of a bar that still fails   ?? no bar reaches   ## no floor
-    Don't work whole squares to their marks: it can make the floor worse. Work to pins (--pins).
+    {key(750)}
+    {whole_squares}
 
     Patch 1: rows 3 to 31, columns 3 to 31
       Failures  134, the worst at 12,16,down with gap 300 (30.0 mm)
@@ -193,7 +188,7 @@ test "a block that 15 mm of filler mends is still mended with 30 mm" with scenar
     To marks  374.50 L, if filled to the plan's marks
     Recheck   0 of 3,218 placements fail, and the widest gap is 29 (2.9 mm)
     Short bar spans 2000 mm along rows and columns, and 1767 mm on a diagonal
-    Verdict   The floor FAILS as it is. This repair is SUFFICIENT. A full-length bar may find WIDER GAPS.
+    Verdict   The floor FAILS as it is. This repair is SUFFICIENT. {wider_gaps}
 
     """
   with_tool(() => {

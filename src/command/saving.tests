@@ -22,7 +22,7 @@ test "the scan is never saved over, and a failed save gets no verdict" with scen
   })
 }
 
-test "nor is a scan that's piped in" with scenarios {
+test "a scan that's piped in is never saved over" with scenarios {
   with_tool(() => {
     expect run_command("- --spacing 500 --repaired dip", input: dip)
       == refused("--repaired won't replace a file when the scan is piped in")

@@ -1,7 +1,9 @@
 // Where the bar is laid beside walls.
 import server/scenarios { CommandResult, run_command }
 import ../main { refused, with_tool }
+import ./wording { heading, key, short_bar, wider_gaps }
 
+// The rooms are flat and 12 mm apart in height, so any bar across the wall would fail.
 test "no bar is laid through a slanting wall" with scenarios {
   input = """
     0 0 0 0 0 0 0 0 x
@@ -15,9 +17,7 @@ test "no bar is laid through a slanting wall" with scenarios {
     x 120 120 120 120 120 120 120 120
     """
   stdout = """
-    Floor     9 rows by 9 columns, 500 mm apart
-    Bar       2000 mm, over 5 points, or 3 on a diagonal
-    Passes    a gap of up to 30 (3.0 mm)
+    {heading("9 rows by 9 columns")}
 
        1         6
     1  . . . . . . . .##
@@ -30,13 +30,11 @@ test "no bar is laid through a slanting wall" with scenarios {
     8  .## . . . . . . .
     9 ## . . . . . . . .
 
-    Each mark covers 500 mm square, and shows the deepest work in it.
-     -2 grind up to 2 mm   +3 fill up to 3 mm   -- or ++ over 9 mm   . leave
-     XX middle of a bar that still fails   ?? no bar reaches   ## no floor
+    {key(500)}
 
     Check     0 of 102 placements fail, and the widest gap is 0 (0.0 mm)
-    Short bar spans 2000 mm along rows and columns, and 1414 mm on a diagonal
-    Verdict   The floor PASSES as it is. A full-length bar may find WIDER GAPS.
+    {short_bar}
+    Verdict   The floor PASSES as it is. {wider_gaps}
 
     """
   with_tool(() => {

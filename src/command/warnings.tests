@@ -1,8 +1,10 @@
 // The report's warnings that a floor wasn't checked as a real bar would check it.
 import server/scenarios { CommandResult, run_command }
 import ../main { with_tool }
+import ./wording { heading, key, short_bar, wider_gaps }
 
-test "a sloping flat floor passes, and what the bar can't reach is owned up to" with scenarios {
+// This has all three warnings, in their order.
+test "a sloping flat floor passes, with warnings of the points that bars miss" with scenarios {
   stdout = """
     Floor     2 rows by 7 columns, 500 mm apart
     Bar       2000 mm, over 5 points, or 3 on a diagonal
@@ -12,16 +14,14 @@ test "a sloping flat floor passes, and what the bar can't reach is owned up to" 
     1  ? ? ? ? ?##??
     2  ? ? ? ? ?##??
 
-    Each mark covers 500 mm square, and shows the deepest work in it.
-     -2 grind up to 2 mm   +3 fill up to 3 mm   -- or ++ over 9 mm   . leave
-     XX middle of a bar that still fails   ?? no bar reaches   ## no floor
+    {key(500)}
       ? bars reach in only one direction
 
     Check     0 of 2 placements fail, and the widest gap is 0 (0.0 mm)
-    Short bar spans 2000 mm along rows and columns, and 1414 mm on a diagonal
+    {short_bar}
     Unchecked 2 points that no bar reaches
     One way   10 points that bars reach in only one direction
-    Verdict   The floor PASSES as it is. Part of the floor is NOT FULLY CHECKED. A full-length bar may find WIDER GAPS.
+    Verdict   The floor PASSES as it is. Part of the floor is NOT FULLY CHECKED. {wider_gaps}
 
     """
   with_tool(() => {
@@ -30,6 +30,7 @@ test "a sloping flat floor passes, and what the bar can't reach is owned up to" 
   })
 }
 
+// The ridge runs along the corridor, so no bar crosses it, and every point is `One way`.
 test "a corridor that's only checked along its length comes with a warning" with scenarios {
   input = """
     0 0 0 0 0 0 0 0 0 0 0 0
@@ -54,9 +55,7 @@ test "a corridor that's only checked along its length comes with a warning" with
     6  ? ? ? ? ? ? ? ? ? ? ? ?
     7  ? ? ? ? ? ? ? ? ? ? ? ?
 
-    Each mark covers 200 mm square, and shows the deepest work in it.
-     -2 grind up to 2 mm   +3 fill up to 3 mm   -- or ++ over 9 mm   . leave
-     XX middle of a bar that still fails   ?? no bar reaches   ## no floor
+    {key(200)}
       ? bars reach in only one direction
 
     Check     0 of 14 placements fail, and the widest gap is 0 (0.0 mm)
@@ -69,7 +68,8 @@ test "a corridor that's only checked along its length comes with a warning" with
   })
 }
 
-test "so does a closet that no bar reaches" with scenarios {
+// The pit in the closet isn't found, so the closet is `Unchecked`.
+test "a closet that no bar reaches comes with a warning" with scenarios {
   input = """
     0 0 0 0 0 x 0 -500
     0 0 0 0 0 x 0 0
@@ -78,9 +78,7 @@ test "so does a closet that no bar reaches" with scenarios {
     0 0 0 0 0 x x x
     """
   stdout = """
-    Floor     5 rows by 8 columns, 500 mm apart
-    Bar       2000 mm, over 5 points, or 3 on a diagonal
-    Passes    a gap of up to 30 (3.0 mm)
+    {heading("5 rows by 8 columns")}
 
        1         6
     1  . . . . .##????
@@ -89,14 +87,12 @@ test "so does a closet that no bar reaches" with scenarios {
     4  . . . . .######
     5  . . . . .######
 
-    Each mark covers 500 mm square, and shows the deepest work in it.
-     -2 grind up to 2 mm   +3 fill up to 3 mm   -- or ++ over 9 mm   . leave
-     XX middle of a bar that still fails   ?? no bar reaches   ## no floor
+    {key(500)}
 
     Check     0 of 28 placements fail, and the widest gap is 0 (0.0 mm)
-    Short bar spans 2000 mm along rows and columns, and 1414 mm on a diagonal
+    {short_bar}
     Unchecked 4 points that no bar reaches
-    Verdict   The floor PASSES as it is. Part of the floor is NOT FULLY CHECKED. A full-length bar may find WIDER GAPS.
+    Verdict   The floor PASSES as it is. Part of the floor is NOT FULLY CHECKED. {wider_gaps}
 
     """
   with_tool(() => {
@@ -105,6 +101,7 @@ test "so does a closet that no bar reaches" with scenarios {
   })
 }
 
+// A real 2 m bar would have a gap of 5.5 mm here.
 test "a trough that passes under a shortened bar comes with a warning" with scenarios {
   stdout = """
     Floor     9 rows by 9 columns, 700 mm apart
@@ -122,13 +119,11 @@ test "a trough that passes under a shortened bar comes with a warning" with scen
     8  . . . . . . . . .
     9  . . . . . . . . .
 
-    Each mark covers 700 mm square, and shows the deepest work in it.
-     -2 grind up to 2 mm   +3 fill up to 3 mm   -- or ++ over 9 mm   . leave
-     XX middle of a bar that still fails   ?? no bar reaches   ## no floor
+    {key(700)}
 
     Check     0 of 224 placements fail, and the widest gap is 27 (2.7 mm)
     Short bar spans 1400 mm along rows and columns, and 1979 mm on a diagonal
-    Verdict   The floor PASSES as it is. A full-length bar may find WIDER GAPS.
+    Verdict   The floor PASSES as it is. {wider_gaps}
 
     """
   with_tool(() => {
@@ -137,6 +132,8 @@ test "a trough that passes under a shortened bar comes with a warning" with scen
   })
 }
 
+// It spans 1330 mm, and only the second report has a `Short bar` line. That one is of the saved
+// scan, so it also shows that the comments were dropped and every row was kept.
 test "a bar that spans 95% of its length isn't short, and one a millimeter longer is"
     with scenarios {
   input = "# hall, #N/A cells cleared\n#\r\n" + """
@@ -161,9 +158,7 @@ test "a bar that spans 95% of its length isn't short, and one a millimeter longe
     5  . . . .
     7  . . . .
 
-    Each mark covers 380 mm square, and shows the deepest work in it.
-     -2 grind up to 2 mm   +3 fill up to 3 mm   -- or ++ over 9 mm   . leave
-     XX middle of a bar that still fails   ?? no bar reaches   ## no floor
+    {key(380)}
 
     Check     0 of 34 placements fail, and the widest gap is 0 (0.0 mm)
     Verdict   The floor PASSES as it is.
@@ -184,13 +179,11 @@ test "a bar that spans 95% of its length isn't short, and one a millimeter longe
     7  . . . . . . . .
     8  . . . . . . . .
 
-    Each mark covers 190 mm square, and shows the deepest work in it.
-     -2 grind up to 2 mm   +3 fill up to 3 mm   -- or ++ over 9 mm   . leave
-     XX middle of a bar that still fails   ?? no bar reaches   ## no floor
+    {key(190)}
 
     Check     0 of 34 placements fail, and the widest gap is 0 (0.0 mm)
     Short bar spans 1330 mm along rows and columns, and 1343 mm on a diagonal
-    Verdict   The floor PASSES as it is. A full-length bar may find WIDER GAPS.
+    Verdict   The floor PASSES as it is. {wider_gaps}
 
     """
   with_tool(() => {
