@@ -21,6 +21,23 @@ test "--at shows the working for one position" with scenarios {
   })
 }
 
+test "--at shows a gap under the overhanging end of a diagonal bar" with scenarios {
+  input = "0 0 0 0 0 0\n".repeat(3) + "0 0 30 0 0 0\n" + "0 0 0 0 0 0\n".repeat(2)
+  stdout = """
+    Bar         1,6,down-left, to 6,1
+    Heights     0 0 0 30 0 0
+    Rests on    1,6 and 4,3
+    Widest at   6,1
+    Working     0 + (30 - 0) * 5 / 3 - 0, rounded up
+    Gap         50 (5.0 mm)
+
+    """
+  with_tool(() => {
+    expect run_command("- --spacing 250 --at 1,6,down-left", input: input)
+      == CommandResult { exit_code: 1, stdout }
+  })
+}
+
 test "--at reproduces each failure that's listed" with scenarios {
   with_tool(() => {
     result = run_command("dip --spacing 500 --failures")

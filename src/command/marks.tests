@@ -1,7 +1,7 @@
 // The plan's marks, and the cautions under its key.
-import server/scenarios { run_command }
+import server/scenarios { CommandResult, run_command }
 import ../main { with_tool }
-import ./wording { whole_squares }
+import ./wording { heading, key, short_bar, whole_squares, wider_gaps }
 
 test "a mark that's rounded up past an allowed depth comes with that depth" with scenarios {
   with_tool(() => {
@@ -13,6 +13,40 @@ test "a mark that's rounded up past an allowed depth comes with that depth" with
       expect not run_command("- --spacing 500 {depths}", input: input).stdout
         .contains("rounded up.")
     }
+  })
+}
+
+// The mark is -3 where 2.5 mm is allowed. No filling is allowed or marked, so that gets no caution.
+test "the caution about a rounded mark comes under the whole key" with scenarios {
+  stdout = """
+    {heading("1 row by 5 columns")}
+
+       1
+    1  ? ?-3 ? ?
+
+    {key(500)}
+      ? bars reach in only one direction
+    The marks are rounded up. Don't grind deeper than the 2.5 mm allowed.
+
+    Patch 1: rows 1 to 1, columns 3 to 3
+      Failures  1, the worst at 1,1,right with gap 80 (8.0 mm)
+      Grind     1 point, up to 2.5 mm deep
+      Fill      nothing
+      Remaining none
+
+    Check     1 of 1 placements fail, and the widest gap is 80 (8.0 mm)
+    Grind     1 point, up to 2.5 mm deep (2.5 mm allowed)
+    Fill      nothing (0.0 mm allowed)
+    Filler    0.00 L, with nothing added for waste
+    Recheck   0 of 1 placements fail, and the widest gap is 30 (3.0 mm)
+    {short_bar}
+    One way   5 points that bars reach in only one direction
+    Verdict   The floor FAILS as it is. This repair is SUFFICIENT. Part of the floor is NOT FULLY CHECKED. {wider_gaps}
+
+    """
+  with_tool(() => {
+    expect run_command("- --spacing 500 --grind 2.5 --fill 0", input: "0 0 40 0 0\n")
+      == CommandResult { exit_code: 1, stdout }
   })
 }
 

@@ -1,9 +1,44 @@
-// Scans that the command refuses, and what it says about them.
-import server/scenarios { run_command }
+// The scans that the command takes, and what it says about those that it refuses.
+import server/scenarios { CommandResult, run_command }
 import ../main { dip, refused, with_tool }
+import ./wording { key, short_bar, wider_gaps }
 
 const expected_height =
   "expected x, or a whole number of tenths of a millimeter from -100000 to 100000"
+
+// The dip's gap is just the tolerance, so the floor passes.
+test "a scan with tabs and CR LF is read from standard input" with scenarios {
+  stdout = """
+    Floor     5 rows by 5 columns, 500 mm apart
+    Bar       2000 mm, over 5 points, or 3 on a diagonal
+    Passes    a gap of up to 42 (4.2 mm)
+
+       1
+    1  . . . . .
+    2  . . . . .
+    3  . . . . .
+    4  . . . . .
+    5  . . . .##
+
+    {key(500)}
+
+    Check     0 of 25 placements fail, and the widest gap is 42 (4.2 mm)
+    {short_bar}
+    Verdict   The floor PASSES as it is. {wider_gaps}
+
+    """
+  with_tool(() => {
+    input = "{dip}\n".replace(" ", "\t").replace("\n", "\r\n")
+    expect run_command("- --spacing 500 --tolerance 4.2", input: input) == CommandResult { stdout }
+  })
+}
+
+test "a refusal's line number counts comments and blank lines" with scenarios {
+  with_tool(() => {
+    expect run_command("- --spacing 500", input: "# hall\n0 0 0 0 0\n\n0 0 0 0\n")
+      == refused("line 4 has 4 points, but the first row has 5")
+  })
+}
 
 test "a decimal comma doesn't make two points of one" with scenarios {
   with_tool(() => {

@@ -14,11 +14,52 @@ test "the README's kitchen gets the whole report that it shows" with scenarios {
   })
 }
 
+// No work is given, so the same seven failures are listed before the repair and after it.
 test "a repair that the depths rule out is reported, with what remains" with scenarios {
+  stdout = """
+    {heading("5 rows by 5 columns")}
+
+       1
+    1  . . . . .
+    2  .XX .XX .
+    3  . .XX . .
+    4  .XX . . .
+    5  . . . .##
+
+    {key(500)}
+
+    Patch 1: rows 2 to 4, columns 2 to 4
+      Failures  7, the worst at 1,3,down with gap 42 (4.2 mm)
+      Grind     nothing
+      Fill      nothing
+      Remaining 7, the worst at 1,3,down with gap 42 (4.2 mm)
+
+    Check     7 of 25 placements fail, and the widest gap is 42 (4.2 mm)
+    Grind     nothing (0.0 mm allowed)
+    Fill      nothing (1.0 mm allowed)
+    Filler    0.00 L, with nothing added for waste
+    Recheck   7 of 25 placements fail, and the widest gap is 42 (4.2 mm)
+    {short_bar}
+    Verdict   The floor FAILS, and STILL FAILS after this repair. No passing one was found. {wider_gaps}
+
+    """
+  failures = """
+    fails 1,3,down gap 42
+    fails 1,1,down-right gap 42
+    fails 1,5,down-left gap 42
+    fails 2,2,down-right gap 42
+    fails 2,4,down-left gap 42
+    fails 3,1,right gap 42
+    fails 3,3,down-left gap 42
+
+    """
   with_tool(() => {
-    result = run_command("dip --spacing 500 --grind 0 --fill 1 --failures --repaired tried")
-    expect result.exit_code == 3 and not result.stdout.contains("SUFFICIENT")
-    expect result.stdout.contains("\nremains 3,1,right gap 42\n")
+    listed = stdout + failures + failures.replace("fails", "remains")
+    for saving in ["", " --repaired tried"] {
+      expect run_command("dip --spacing 500 --grind 0 --fill 1 --failures{saving}")
+        == CommandResult { exit_code: 3, stdout: listed }
+    }
+
     expect run_command("tried --spacing 500 --at 3,1,right").stdout.contains("Gap         42 (")
   })
 }
