@@ -2,7 +2,7 @@ import random
 import ./target { Depths }
 import ./units { Depth }
 import ./plain_patches
-import ./samples { floor_of }
+import ./samples { floor_of, repair_of }
 import ./scan_file
 
 fn patches_with_pits(first_column: Int, second_column: Int) -> List<Patch> {
@@ -19,11 +19,7 @@ fn patches_with_pits(first_column: Int, second_column: Int) -> List<Patch> {
   })
 
   standard = samples.standard(3, 2, 30)
-  group(
-    floor,
-    repair.propose(Frozen.of(floor), standard, Depths { grind: 0, fill: 20 }),
-    standard.reach,
-  )
+  group(floor, repair_of(floor, standard, Depths { grind: 0, fill: 20 }), standard.reach)
 }
 
 test "pits that are far apart are separate patches, each with its own recheck" {
@@ -42,14 +38,14 @@ test "pits are one patch only if they're close" {
 test "a patch doesn't reach through a wall" {
   floor = scan_file.parse("0 0 -40 0 0\nx x x x x\n0 0 -50 0 0")
   standard = samples.standard(4, 2, 30)
-  proposal = repair.propose(Frozen.of(floor), standard, Depths { grind: 0, fill: 50 })
+  proposal = repair_of(floor, standard, Depths { grind: 0, fill: 50 })
   expect group(floor, proposal, standard.reach).size == 2
 }
 
 test "nor does it reach through a slanting one" {
   floor = scan_file.parse("0 -40 0 x x x\nx x x 0 -50 0")
   standard = samples.standard(2, 2, 30)
-  proposal = repair.propose(Frozen.of(floor), standard, Depths { grind: 0, fill: 50 })
+  proposal = repair_of(floor, standard, Depths { grind: 0, fill: 50 })
   expect group(floor, proposal, standard.reach).size == 2
 }
 
@@ -57,7 +53,7 @@ test "each room with a failure has patches of its own" (seed: u32) {
   var rng = random.new(seed)
   (floor, rooms) = samples.random_rooms(seed, (_, _, _) => if rng.below(40) == 0 { 150 } else { 0 })
   standard = samples.standard(3, 2, 10)
-  proposal = repair.propose(Frozen.of(floor), standard, Depths { grind: 0, fill: 150 })
+  proposal = repair_of(floor, standard, Depths { grind: 0, fill: 150 })
   (patches, failures) = (group(floor, proposal, standard.reach), proposal.check.failures(floor))
   for room in Set.of(rooms.filter_map(room => room)) {
     own = patches.filter(patch => patch.before.worst is some(worst) and rooms[worst.start] == room)
@@ -69,7 +65,7 @@ test "each room with a failure has patches of its own" (seed: u32) {
 
 test "the patches account for every failure and all of the work" (seed: u32, grind: u8, fill: u8) {
   samples.Site { floor, standard } = samples.random_site(seed)
-  proposal = repair.propose(Frozen.of(floor), standard, Depths { grind, fill })
+  proposal = repair_of(floor, standard, Depths { grind, fill })
   patches = group(floor, proposal, standard.reach)
   expect patches.all(patch => patch.before.count > 0)
   expect patches.sum(patch => patch.before.count) == proposal.check.failure_count()
@@ -83,7 +79,7 @@ test "the patches account for every failure and all of the work" (seed: u32, gri
 test "gives the plain patches" (seed: u32, grind: u8, fill: u8) {
   set_time_limit(120s)
   samples.Site { floor, standard } = samples.varied_site(seed)
-  proposal = repair.propose(Frozen.of(floor), standard, Depths { grind, fill })
+  proposal = repair_of(floor, standard, Depths { grind, fill })
   expect group(floor, proposal, standard.reach)
     == plain_patches.group(floor, proposal, standard.reach)
 }
@@ -97,8 +93,7 @@ test "gives the plain patches among walls, where a repair has to feather far out
   })
 
   standard = samples.standard(3, 2, 10)
-  proposal =
-    repair.propose(Frozen.of(floor), standard, Depths { grind: 0, fill: Depth(rng.below(200)) })
+  proposal = repair_of(floor, standard, Depths { grind: 0, fill: Depth(rng.below(200)) })
   expect group(floor, proposal, standard.reach)
     == plain_patches.group(floor, proposal, standard.reach)
 }
@@ -106,6 +101,6 @@ test "gives the plain patches among walls, where a repair has to feather far out
 test "a wide hollow is one patch, though its worst bar is off center" {
   floor = floor_of(1, 40, (_, column) => if 18 <= column <= 21 { -60 } else { 0 })
   standard = samples.standard(8, 5, 30)
-  proposal = repair.propose(Frozen.of(floor), standard, Depths { grind: 50, fill: 150 })
+  proposal = repair_of(floor, standard, Depths { grind: 50, fill: 150 })
   expect group(floor, proposal, standard.reach).size == 1
 }

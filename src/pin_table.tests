@@ -2,9 +2,8 @@
 import random
 import ./pin_model
 import ./plain_patches
-import ./repair
 import ./report
-import ./samples
+import ./samples { repair_of }
 import ./target { Depths }
 
 const spacing = 250
@@ -44,7 +43,7 @@ test "the printed pins give the repaired floor, each in the patch that it stands
 
   (standard, depths) = (samples.standard(3, 2, 30), Depths { grind: 30, fill: 150 })
   step = 1 + rng.below(3)
-  proposal = repair.propose(Frozen.of(floor), standard, depths, step)
+  proposal = repair_of(floor, standard, depths, step)
   request = report.Request { spacing, bar: 750, standard, depths, cell_size: 1 }
   text = report.full(floor, proposal, request)
 

@@ -1,11 +1,11 @@
 import ./target { Depths }
 import ./scan_file
-import ./samples
+import ./samples { repair_of }
 
 // The plan's grid, without its key.
 fn drawn(scan: Str, depths: Depths, cell_size: Size) -> List<Text> {
   (floor, standard) = (scan_file.parse(scan), samples.standard(2, 2, 0))
-  proposal = repair.propose(Frozen.of(floor), standard, depths)
+  proposal = repair_of(floor, standard, depths)
   plan = Plan(floor, proposal, standard, Coverage.of(floor, standard.reach), cell_size)
   plan.draw(100).cut_text("\n\n").0.lines().map(line => copy line)
 }

@@ -3,18 +3,15 @@ import ./model
 import ./pin_model
 import ./plain_patches
 import ./plain_repair
-import ./samples { blemished, floor_of }
+import ./samples { blemished, floor_of, repair_of }
 import ./units { Depth, max_depth, max_height }
 
-fn repair_of(floor: Floor, standard: Standard, grind: Depth, fill: Depth) -> Repair {
-  propose(Frozen.of(floor), standard, Depths { grind, fill })
-}
-
 const usual = samples.standard(8, 5, 30)
+const usual_depths = Depths { grind: 50, fill: 150 }
 
 test "stays within the depths, and its verdict is the model's" (seed: u32, grind: u8, fill: u8) {
   samples.Site { floor, standard } = samples.random_site(seed)
-  repair = repair_of(floor, standard, grind, fill)
+  repair = repair_of(floor, standard, Depths { grind, fill })
   expect repair.floor.outline == floor.outline
   for point, height in repair.floor.heights {
     expect -Int(grind) <= height - floor.heights[point] <= fill
@@ -28,7 +25,7 @@ test "stays within the depths, and its verdict is the model's" (seed: u32, grind
 
 test "gives the plain repair's floor" (seed: u32, grind: u8, fill: u8) {
   samples.Site { floor, standard } = samples.random_site(seed)
-  expect repair_of(floor, standard, grind, fill).floor.value
+  expect repair_of(floor, standard, Depths { grind, fill }).floor.value
     == plain_repair.repaired(Task { scanned: floor, standard, depths: Depths { grind, fill } })
 }
 
@@ -51,7 +48,10 @@ test "no placement that passed fails, and no patch that fails has work" (
   fill: u8,
 ) {
   samples.Site { floor, standard } = samples.random_site(seed)
-  expect_no_harm(floor, standard, repair_of(floor, standard, grind % 40, fill % 80))
+  expect_no_harm(floor, standard, repair_of(floor, standard, Depths {
+    grind: grind % 40,
+    fill: fill % 80,
+  }))
 }
 
 test "nor among walls, where a repair has to feather far out" (seed: u32, fill: u8) {
@@ -61,7 +61,7 @@ test "nor among walls, where a repair has to feather far out" (seed: u32, fill: 
   })
 
   standard = samples.standard(3, 2, 10)
-  repair = repair_of(floor, standard, 0, fill)
+  repair = repair_of(floor, standard, Depths { grind: 0, fill })
   expect_no_harm(floor, standard, repair)
   expect repair.floor.value
     == plain_repair.repaired(Task { scanned: floor, standard, depths: Depths { grind: 0, fill } })
@@ -77,22 +77,22 @@ test "a flaw is mended just as if the stone across the room weren't there" (seed
   stony.heights[stone] = i32(stone_height)
 
   standard = samples.standard(4, 2, 30)
-  alone = repair_of(clean, standard, 50, 150)
+  alone = repair_of(clean, standard, usual_depths)
   expect alone.verdict() != :insufficient
 
   var expected = copy alone.floor.heights
   expected[stone] = i32(stone_height)
-  expect repair_of(stony, standard, 50, 150).floor.heights == expected
+  expect repair_of(stony, standard, usual_depths).floor.heights == expected
 }
 
 test "a floor that passes is left alone" {
-  repair = repair_of(blemished(-30, 2), usual, 50, 150)
+  repair = repair_of(blemished(-30, 2), usual, usual_depths)
   expect repair.verdict() == :passes and repair.floor.value == blemished(-30, 2)
 }
 
 test "a lone spike is ground and a lone pit is filled, and nothing else is touched" {
   floor = blemished(each(50, -80), 1)
-  repair = repair_of(floor, usual, 50, 150)
+  repair = repair_of(floor, usual, usual_depths)
   expect repair.verdict() == :sufficient
   for point, height in floor.heights {
     expect (repair.floor.heights[point] == height) == (point != 10 * 21 + 10)
@@ -101,18 +101,21 @@ test "a lone spike is ground and a lone pit is filled, and nothing else is touch
 
 test "humps and dips are repaired, even by only grinding or only filling" {
   (grind, fill) = each((50, 150), (0, 150), (100, 0))
-  expect repair_of(blemished(each(70, -70), 3), usual, Depth(grind), Depth(fill)).verdict()
-    == :sufficient
+  expect repair_of(blemished(each(70, -70), 3), usual, Depths {
+    grind: Depth(grind),
+    fill: Depth(fill),
+  }).verdict() == :sufficient
 }
 
 test "a pit that's deeper than the depths can mend isn't called repaired" {
-  expect repair_of(blemished(-231, 1), usual, 50, 150).verdict() == :insufficient
+  expect repair_of(blemished(-231, 1), usual, usual_depths).verdict() == :insufficient
 }
 
 test "a repair stays inside the range that a scan can hold" {
   edge = each(max_height, -max_height)
   floor = floor_of(1, 9, (_, column) => if column < 5 { edge } else { edge - edge / 1000 * column })
-  expect repair_of(floor, usual, max_depth, max_depth).verdict() == :sufficient
+  expect repair_of(floor, usual, Depths { grind: max_depth, fill: max_depth }).verdict()
+    == :sufficient
 }
 
 test "the deepest work that can be allowed is done in full, and no more" {
@@ -139,18 +142,18 @@ test "a step that the default depths mend is still mended when more is allowed" 
   depths = Depths { grind: Depth(grind), fill: Depth(fill) }
   less = Depths { grind: Depth(min(grind, 50)), fill: Depth(min(fill, 150)) }
   for pin_step in [none, some(Size(1))] {
-    if propose(Frozen.of(floor), standard, less, pin_step).verdict() != :sufficient { continue }
-    expect propose(Frozen.of(floor), standard, depths, pin_step).verdict() == :sufficient
+    if repair_of(floor, standard, less, pin_step).verdict() != :sufficient { continue }
+    expect repair_of(floor, standard, depths, pin_step).verdict() == :sufficient
   }
 
-  expect propose(Frozen.of(floor), standard, depths).floor.value
+  expect repair_of(floor, standard, depths).floor.value
     == plain_repair.repaired(Task { scanned: floor, standard, depths })
   expect_sound_pins(floor, standard, depths, 1)
 }
 
 // By the models' floor and gaps, and the plain patches.
 fn expect_sound_pins(floor: Floor, standard: Standard, depths: Depths, step: Size) {
-  repair = propose(Frozen.of(floor), standard, depths, step)
+  repair = repair_of(floor, standard, depths, step)
   expect (repair.pins is none) == (repair.verdict() == :passes)
   pins = (repair.pins else return).depths.map(depth => Int(depth))
   weights = pin_model.weights(floor, step)

@@ -2,7 +2,7 @@
 import random
 import ./model
 import ./placement { Reach }
-import ./samples
+import ./samples { repair_of }
 
 // `marks` has the plan's two characters for each square, row by row.
 data Printed { lines: List<Text>, marks: List<Text>, repaired: Floor }
@@ -17,7 +17,7 @@ fn printed(
   pin_step: Size? = none,
 ) -> Printed {
   (floor, standard) = (site.floor, site.standard)
-  proposal = repair.propose(Frozen.of(floor), standard, depths, pin_step)
+  proposal = repair_of(floor, standard, depths, pin_step)
   text = full(floor, proposal, Request { spacing, bar, standard, depths, cell_size, bag })
   lines = text.lines().map(line => copy line)
   columns = floor.columns.ceil_div(cell_size)

@@ -1,9 +1,11 @@
-// Floors for tests.
+// Floors for tests, and their repairs.
 import random
 import ./floor { Floor }
 import ./placement { Reach }
 import ./point_set { PointSet }
+import ./repair { Repair }
 import ./survey { Standard }
+import ./target { Depths }
 import ./units { Height, max_height }
 
 // A floor whose height at each row and column is `height_at`, or none where there's no floor.
@@ -28,6 +30,15 @@ pub fn blemished(height: Int, radius: Int) -> Floor {
 
 pub fn standard(straight: Int, diagonal: Int, tolerance: Size) -> Standard {
   Standard { reach: Reach { straight, diagonal }, tolerance }
+}
+
+pub fn repair_of(
+  floor: Floor,
+  held_to: Standard,
+  depths: Depths,
+  pin_step: Size? = none,
+) -> Repair {
+  repair.propose(Frozen.of(floor), held_to, depths, pin_step)
 }
 
 pub data Site { floor: Floor, standard: Standard }
