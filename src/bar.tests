@@ -25,13 +25,16 @@ test "a slope that the scan rounded leaves at most 0.2 mm" (thousandths: i16, ex
   expect lay(profile).gap <= 2
 }
 
-test "agrees with the model, from either end" (ends: [Height; 3], more: List<Height>) {
+test "the plain check agrees with the model, from either end" (
+  ends: [Height; 3],
+  more: List<Height>,
+) {
   profile = copy ends[..] + more.first_items(30)
   expect lay(profile).gap == model.gap(profile.map(height => Int(height)))
   expect lay(profile.reversed()).gap == lay(profile).gap
 }
 
-test "agrees with the model on every small profile, where ties are common" {
+test "the plain check agrees with the model on every small profile, where ties are common" {
   for size in 3..=7 {
     for code in 0..3.pow(size) {
       heights = List.filled_by(size, k => code / 3.pow(k) % 3 * 7)

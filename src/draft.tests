@@ -2,7 +2,7 @@ import random
 import ./samples
 import ./target { Depths }
 
-test "keeps its floor feathered, and finds each bar that a pin makes fail" (seed: u32, size: u8) {
+test "a draft stays feathered, and finds each bar that a pin makes fail" (seed: u32, size: u8) {
   var rng = random.new(seed)
   (floor, _) = samples.random_rooms(seed, (_, _, _) => 0)
   standard = samples.standard(2 + rng.below(8), 2 + rng.below(5), 10)

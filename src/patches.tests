@@ -42,7 +42,7 @@ test "a patch doesn't reach through a wall" {
   expect group(floor, proposal, standard.reach).size == 2
 }
 
-test "nor does it reach through a slanting one" {
+test "a patch doesn't reach through a slanting wall" {
   floor = scan_file.parse("0 -40 0 x x x\nx x x 0 -50 0")
   standard = samples.standard(2, 2, 30)
   proposal = repair_of(floor, standard, Depths { grind: 0, fill: 50 })
@@ -76,7 +76,7 @@ test "the patches account for every failure and all of the work" (seed: u32, gri
   expect patches.sum(patch => patch.work.grind.total) == whole.grind.total
 }
 
-test "gives the plain patches" (seed: u32, grind: u8, fill: u8) {
+test "the patches are the plain ones" (seed: u32, grind: u8, fill: u8) {
   set_time_limit(120s)
   samples.Site { floor, standard } = samples.varied_site(seed)
   proposal = repair_of(floor, standard, Depths { grind, fill })
@@ -84,7 +84,7 @@ test "gives the plain patches" (seed: u32, grind: u8, fill: u8) {
     == plain_patches.group(floor, proposal, standard.reach)
 }
 
-test "gives the plain patches among walls, where a repair has to feather far out" (seed: u32) {
+test "the patches are the plain ones where a repair feathers far out among walls" (seed: u32) {
   var rng = random.new(seed)
   (rows, columns, walls) = (10 + rng.below(30), 50 + rng.below(30), 5 + rng.below(20))
   floor = floor_of(rows, columns, (row, column) => {

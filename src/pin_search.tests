@@ -14,7 +14,7 @@ fn searched(task: Task, step: Size) -> Floor {
   grid.feathered(task.scanned, search(Job { task, grid, wanted }, runs, task.scanned.heights))
 }
 
-test "humps and dips are mended, even by only grinding or only filling" {
+test "pins mend humps and dips, even by only grinding or only filling" {
   (grind, fill) = each((50, 150), (0, 150), (100, 0))
   floor = samples.blemished(each(70, -70), 4)
   depths = Depths { grind: Depth(grind), fill: Depth(fill) }
@@ -39,7 +39,7 @@ test "a pin that reaches a point that's kept stays at zero" {
   expect searched(task, 2).heights[2..5] == floor.heights[2..5]
 }
 
-test "it starts from the repair that it's given" {
+test "the search for pins starts from the repair that it's given" {
   floor = floor_of(1, 9, (_, column) => if column == 4 { -50 } else { 0 })
   task = Task { scanned: floor, standard: usual, depths: Depths { grind: 50, fill: 50 } }
   (grid, wanted) = (Grid(floor, 1), Layout.of(floor, usual.reach))

@@ -23,7 +23,7 @@ test "pins that don't reach a point have no say in it, and a pin on x reaches no
   expect Grid(floor, 4).feathered(floor, [1, -2, 9]).heights == [10, 10, 0, -20, -20, -20, 0, 0, 0]
 }
 
-test "gives the model's floor, among holes of any number" (seed: u32) {
+test "feathering gives the model's floor, among holes of any number" (seed: u32) {
   var rng = random.new(seed)
   (holes, step) = (rng.below(6) * 10, 1 + rng.below(9))
   floor = floor_of(1 + rng.below(14), 1 + rng.below(14), (_, _) => {

@@ -3,7 +3,7 @@ import ./pins { Grid }
 import ./samples
 import ./target { Depths, Task }
 
-test "finds a rest with the plain check's gap" (seed: u32) {
+test "a failing bar's rest has the plain check's gap" (seed: u32) {
   samples.Site { floor, standard } = samples.random_site(seed)
   for failure in survey.whole_floor(floor, standard).failures(floor) {
     expect rest_of(failure, floor, standard.reach).gap == failure.gap

@@ -9,7 +9,11 @@ import ./units { Depth, max_depth, max_height }
 const usual = samples.standard(8, 5, 30)
 const usual_depths = Depths { grind: 50, fill: 150 }
 
-test "stays within the depths, and its verdict is the model's" (seed: u32, grind: u8, fill: u8) {
+test "a repair stays within the depths, and its verdict is the model's" (
+  seed: u32,
+  grind: u8,
+  fill: u8,
+) {
   samples.Site { floor, standard } = samples.random_site(seed)
   repair = repair_of(floor, standard, Depths { grind, fill })
   expect repair.floor.outline == floor.outline
@@ -23,7 +27,7 @@ test "stays within the depths, and its verdict is the model's" (seed: u32, grind
   expect repair.recheck.placements == measured.size
 }
 
-test "gives the plain repair's floor" (seed: u32, grind: u8, fill: u8) {
+test "a repair gives the plain repair's floor" (seed: u32, grind: u8, fill: u8) {
   samples.Site { floor, standard } = samples.random_site(seed)
   expect repair_of(floor, standard, Depths { grind, fill }).floor.value
     == plain_repair.repaired(Task { scanned: floor, standard, depths: Depths { grind, fill } })
@@ -54,7 +58,10 @@ test "no placement that passed fails, and no patch that fails has work" (
   }))
 }
 
-test "nor among walls, where a repair has to feather far out" (seed: u32, fill: u8) {
+test "a repair that feathers far out among walls does no harm, and is the plain one" (
+  seed: u32,
+  fill: u8,
+) {
   var rng = random.new(seed)
   (floor, _) = samples.random_rooms(seed, (_, _, _) => {
     if rng.below(150) == 0 { rng.below(300) - 100 } else { 0 }
@@ -182,7 +189,11 @@ test "pins give the floor, do no harm and have no needless depth" (seed: u32, gr
   expect_sound_pins(floor, standard, Depths { grind, fill }, 1 + Int(seed) % 3)
 }
 
-test "and so they do among walls" (seed: u32, grind: u8, fill: u8) {
+test "among walls, pins give the floor, do no harm and have no needless depth" (
+  seed: u32,
+  grind: u8,
+  fill: u8,
+) {
   set_time_limit(120s)
   var rng = random.new(seed)
   (floor, _) = samples.random_rooms(seed, (room, _, _) => {

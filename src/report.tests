@@ -36,7 +36,10 @@ fn squares_of(floor: Floor, cell_size: Size) -> List<List<Int>> {
     .values()
 }
 
-test "warns of just the floor that bars reach in fewer than two directions" (seed: u32, size: u8) {
+test "a report warns of just the floor that bars reach in fewer than two directions" (
+  seed: u32,
+  size: u8,
+) {
   site = samples.random_site(seed)
   (floor, reach, cell_size) = (site.floor, site.standard.reach, 1 + Int(size) % 3)
   report = printed(site, Depths { grind: 50, fill: 150 }, cell_size)

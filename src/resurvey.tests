@@ -47,12 +47,12 @@ fn finds_all(floor: Floor, standard: Standard) -> Bool {
     == failures_in(survey.whole_floor(floor, standard).runs, floor)
 }
 
-test "over the whole floor, it finds just what a survey does" (seed: u32) {
+test "a resurvey of the whole floor finds just what a survey does" (seed: u32) {
   samples.Site { floor, standard } = samples.varied_site(seed)
   expect finds_all(floor, standard)
 }
 
-test "so it does with the longest bar that's screened, and with a longer one" {
+test "a resurvey agrees with a survey under the longest bar that's screened, and a longer one" {
   var rng = random.new(1)
   floor = floor_of(2, 150, (_, _) => rng.below(28))
   expect finds_all(floor, samples.standard(screen.max_span + each(0, 1), 70, 27))

@@ -260,7 +260,7 @@ test "no row is dropped unless it's marked as a comment" (seed: u32) {
   }
 }
 
-test "nor is any short line that isn't blank" {
+test "no short line is dropped unless it's blank or marked as a comment" {
   pieces = ["", " ", "\t", "\r", "#", ",", "0", "x", "N"]
   for number in 0..pieces.size.pow(4) {
     line = List.filled_by(4, at => pieces[number / pieces.size.pow(at) % pieces.size]).join("")

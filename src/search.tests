@@ -8,7 +8,11 @@ fn agrees_with_plain(task: Task, side: Size) -> Bool {
     == plain_search.search(task).heights
 }
 
-test "gives the plain search's floor, in tiles of any size" (seed: u32, grind: u8, fill: u8) {
+test "the search gives the plain search's floor, in tiles of any size" (
+  seed: u32,
+  grind: u8,
+  fill: u8,
+) {
   set_time_limit(120s)
   samples.Site { floor, standard } = samples.varied_site(seed)
   task = Task { scanned: floor, standard, depths: Depths { grind, fill } }

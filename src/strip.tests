@@ -18,13 +18,18 @@ fn rough_heights(size: Size, roughness: Roughness, seed: u32) -> List<Height> {
   heights
 }
 
-test "every lane agrees with the plain check" (roughness: Roughness, seed: u32, a: u8, b: u8) {
+test "every lane of a strip agrees with the plain check" (
+  roughness: Roughness,
+  seed: u32,
+  a: u8,
+  b: u8,
+) {
   (span, stride) = (2 + Int(a) % 44, 1 + Int(b) % 20)
   heights = rough_heights(span * stride + width, roughness, seed)
   expect gaps(heights, stride, span) == plain_gaps(heights, stride, span)
 }
 
-test "on a dome, where every point is a possible support, the lanes agree too" {
+test "a strip agrees with the plain check on a dome, where every point is a possible support" {
   span = each(39, 40)
   heights = List.filled_by(span + width, i => Height(i * i * i / 50 - 9 * (i - 27) * (i - 27)))
   expect gaps(heights, 1, span) == plain_gaps(heights, 1, span)

@@ -2,7 +2,7 @@ import ./model
 import ./placement { Placement }
 import ./samples { floor_of }
 
-test "finds just the model's failures, with the same gaps" (seed: u32) {
+test "a survey finds just the model's failures, with the same gaps" (seed: u32) {
   samples.Site { floor, standard } = samples.random_site(seed)
   expected = model.measure_all(floor, standard.reach.straight, standard.reach.diagonal)
   found = whole_floor(floor, standard)
@@ -18,7 +18,7 @@ test "finds just the model's failures, with the same gaps" (seed: u32) {
   expect named == failing.map(each => (each.row, each.column, each.direction, each.gap))
 }
 
-test "finds the model's gaps on larger floors, and at any height" (seed: u32) {
+test "a survey finds the model's gaps on larger floors, and at any height" (seed: u32) {
   samples.Site { floor, standard } = samples.varied_site(seed)
   expected = model.measure_all(floor, standard.reach.straight, standard.reach.diagonal)
   found = whole_floor(floor, standard)

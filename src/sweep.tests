@@ -18,7 +18,7 @@ fn any_lines(steps: Size, seed: u32) -> List<Height> {
   heights
 }
 
-test "every lane agrees with the plain check" (seed: u32, a: u8, b: u8) {
+test "every lane of a sweep agrees with the plain check" (seed: u32, a: u8, b: u8) {
   (span, count) = (2 + Int(a) % 44, Int(b) % 30)
   var rng = random.new(seed)
   fits =
@@ -27,7 +27,11 @@ test "every lane agrees with the plain check" (seed: u32, a: u8, b: u8) {
   expect gaps(heights, span, fits) == plain_gaps(heights, span, fits)
 }
 
-test "long bars agree too, whether or not they're swept" (seed: u32, a: u8, b: u8) {
+test "long bars agree with the plain check, whether or not they're swept" (
+  seed: u32,
+  a: u8,
+  b: u8,
+) {
   (span, count) = (60 + Int(a), 1 + Int(b) % 12)
   (heights, fits) = (any_lines(count + span, seed), List.filled(count, u16(0x8001)))
   expect gaps(heights, span, fits) == plain_gaps(heights, span, fits)

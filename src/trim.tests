@@ -4,7 +4,7 @@ import ./pins { Grid }
 import ./samples
 import ./target { Depths, Task }
 
-test "leaves a floor that passes, and no pin that could be nearer to zero" (seed: u32, size: u8) {
+test "a trimmed floor passes, and has no pin that could be nearer to zero" (seed: u32, size: u8) {
   set_time_limit(120s)
   var rng = random.new(seed)
   (rows, columns, step) = (1 + rng.below(11), 1 + rng.below(20), 1 + Int(size) % 4)
