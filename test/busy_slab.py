@@ -1,7 +1,7 @@
 #!/usr/bin/env python3
 # The slab that the program is tuned on: 100 m by 100 m, with pillars and 1,000 humps and hollows.
-# The hashes are of what the program wrote before it was tuned, which had no LATER_LINES. With a
-# path, this only saves the slab there, to be timed by hand.
+# The hashes are of its whole report, its saved repair, and that repair's report, so tuning can't
+# change an answer unnoticed. With a path, this only saves the slab there, to be timed by hand.
 import hashlib
 import os
 import random
@@ -9,10 +9,6 @@ import subprocess
 import sys
 
 SIDE = 2000
-LATER_LINES = [
-    b"To marks  7,377.16 L, if filled to the plan's marks\n",
-    b"Don't work whole squares to their marks: it can make the floor worse. Work to pins (--pins).\n",
-]
 
 
 def wave(turns):
@@ -49,11 +45,7 @@ def digest(data):
 
 def run(*args):
     done = subprocess.run([os.environ["PROGRAM"], *args, "--spacing", "50"], capture_output=True)
-    report = done.stdout
-    for line in LATER_LINES:
-        assert report.count(line) == (done.returncode == 1)
-        report = report.replace(line, b"")
-    return done.returncode, digest(report)
+    return done.returncode, digest(done.stdout)
 
 
 with open(sys.argv[1] if sys.argv[1:] else "slab", "w") as scan:
@@ -62,4 +54,4 @@ if not sys.argv[1:]:
     first = run("slab", "--failures", "--repaired", "repaired")
     with open("repaired", "rb") as scan:
         found = (first, digest(scan.read()), run("repaired"))
-    assert found == ((1, "94582f0d01c548f2"), "78d61e0900a90a28", (0, "3f2e092713a51904")), found
+    assert found == ((1, "c63a875ba2d1c4c1"), "78d61e0900a90a28", (0, "3f2e092713a51904")), found
