@@ -1,7 +1,6 @@
 // The command line, the files and the exit codes.
 import cli
 import cores
-import file_details
 import io
 import system
 import ./bar
@@ -15,7 +14,7 @@ import ./scan_file
 import ./survey { Standard, fails_at, passes_everywhere }
 import ./target { Depths }
 import ./units { BagSize, Depth, Length, Tenths, default_fill, default_grind }
-import ./scan_reader
+import ./scan_guard
 
 type Millimeters = Tenths where 0 <= it <= 1000
 type CellSize = Int where 1 <= it <= 1_000_000
@@ -84,11 +83,12 @@ const refusal_exit_code: u8 = 2
 
 fn refuse(message: Text) -> Refusal { Refusal { message } }
 
-fn read_floor(scan: cli.FileOrDash) -> Floor {
-  scan_reader.read(scan.path()) catch e {
+fn read_floor(options: Options) -> Floor {
+  scan_guard.read_floor(options.scan.path(), options.repaired?.path()) catch e {
     fail match e {
       io.Error(failure) => refuse("{failure}")
       scan_file.ScanError(mistake) => refuse(mistake.message())
+      scan_guard.Clash(clash) => refuse(clash.message)
     }
   }
 }
@@ -96,35 +96,6 @@ fn read_floor(scan: cli.FileOrDash) -> Floor {
 fn save_repaired(floor: Floor, options: Options) {
   file = options.repaired else return
   io.save_or_print(file.path(), add => scan_file.write(floor, add)) catch e { fail refuse("{e}") }
-}
-
-fn is_regular_file(path: Path) -> Bool { io.stat(path) is some(stat) and stat.kind is :file }
-
-fn has_contents(path: Path) -> Bool {
-  io.stat(path) is some(stat) and stat.kind is :file and stat.size > 0
-}
-
-// A shell may pass a long here-string in a regular file with no name, so that counts as a pipe.
-fn is_named_file(path: Path) -> Bool {
-  file_details.metadata(path, follow: true) is some(file) and file.kind is :file and file.links > 0
-}
-
-fn Options.scan_path(self) -> Path { @scan.path() else "/dev/stdin" }
-
-// The scan is the only record of the floor as it is, so it mustn't be saved over. Standard input
-// may be that file too. If it's a terminal, writing to it loses nothing.
-fn would_replace_scan(options: Options) -> Bool {
-  output = options.repaired else return false
-  scan = options.scan_path()
-  (io.is_same_file(scan, output.path()) and is_regular_file(scan)) catch e { fail refuse("{e}") }
-}
-
-// Nothing says where a pipe's text came from, so any file that has something in it may be the scan.
-fn may_replace_piped_scan(options: Options) -> Bool {
-  output = options.repaired else return false
-  (not is_named_file(options.scan_path()) and has_contents(output.path())) catch e {
-    fail refuse("{e}")
-  }
 }
 
 fn print(text: Str) {
@@ -234,19 +205,11 @@ fn run(options: Options) -> u8 {
     (any read_floor returned scanned { floor == scanned }) and is_asked_for(standard, options)
   }
 
-  // Nothing is saved until the system has said that the output is another file, or a stream.
+  // Nothing is saved until the guard has let that scan and that output through.
   claim before check_floor(_, _, asked) {
-    asked.repaired is none
-      or (last io.is_same_file returned false)
-      or (last is_regular_file returned false)
-  }
-
-  // With a pipe, the output also has to be empty after the scan is read, since `tee` may fill it.
-  claim before has_contents(_) { read_floor returned _ }
-  claim before check_floor(_, _, asked) {
-    asked.repaired is none
-      or (last is_named_file returned true)
-      or (last has_contents returned false)
+    any scan_guard.read_floor(scan, output) returned _ {
+      scan == asked.scan.path() and output == asked.repaired?.path()
+    }
   }
 
   reach = Reach.of(options.bar, options.spacing)
@@ -256,12 +219,7 @@ fn run(options: Options) -> u8 {
     fail refuse("--pins {pins_misfit}")
   }
 
-  if would_replace_scan(options) { fail refuse("--repaired names the scan itself") }
-  floor = read_floor(options.scan)
-  if may_replace_piped_scan(options) {
-    fail refuse("--repaired won't replace a file when the scan is piped in")
-  }
-
+  floor = read_floor(options)
   standard = Standard { reach, tolerance: options.tolerance.units }
   if options.at is some(placement) {
     return if check_one(placement, floor, standard) { 0 } else { 1 }
