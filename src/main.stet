@@ -5,6 +5,7 @@ import io
 import system
 import ./bar
 import ./floor { Floor }
+import ./pin_spacing { PinSpacing }
 import ./placement { Placement, Reach }
 import ./plan
 import ./repair { Repair, Verdict }
@@ -18,21 +19,6 @@ import ./scan_guard
 
 type Millimeters = Tenths where 0 <= it <= 1000
 type CellSize = Int where 1 <= it <= 1_000_000
-
-// The millimeters between pins.
-data PinSpacing { millimeters: Size }
-
-const pins_misfit = "must be a positive whole multiple of --spacing"
-
-PinSpacing is FromText {
-  misfit = pins_misfit
-
-  fn read(text: Str) -> PinSpacing? { PinSpacing { millimeters: try Size.of(try text.to_int()) } }
-}
-
-PinSpacing is Shown {
-  fn text(self) -> Text { "{@millimeters}" }
-}
 
 // Slides a straightedge over a scanned floor, and marks where to grind or fill.
 //
@@ -82,6 +68,11 @@ type Refusal { message: Text }
 const refusal_exit_code: u8 = 2
 
 fn refuse(message: Text) -> Refusal { Refusal { message } }
+
+fn Options.pin_step(self) -> Size? {
+  pins = try @pins
+  pins.step(@spacing) else fail refuse("--pins {pin_spacing.requirement}")
+}
 
 fn read_floor(options: Options) -> Floor {
   scan_guard.read_floor(options.scan.path(), options.repaired?.path()) catch e {
@@ -142,16 +133,22 @@ fn save_and_describe(
   texts[1]
 }
 
-fn check_floor(floor: Frozen<Floor>, standard: Standard, options: Options) -> Verdict {
+fn check_floor(
+  floor: Frozen<Floor>,
+  standard: Standard,
+  pin_step: Size?,
+  options: Options,
+) -> Verdict {
+  proved require pin_step == options.pins.map(pins => pins.millimeters / options.spacing)
   claim if succeeds { (result == :passes) == passes_everywhere(floor, standard) }
 
   // What's saved and what's reported are one floor, which is within the depths that were asked for.
-  claim before repair.propose(scanned, held_to, depths, pin_step) {
+  claim before repair.propose(scanned, held_to, depths, step) {
     scanned == floor
       and held_to == standard
       and depths.grind == options.grind.units
       and depths.fill == options.fill.units
-      and pin_step == options.pins.map(pins => pins.millimeters / options.spacing)
+      and step == options.pins.map(pins => pins.millimeters / options.spacing)
   }
 
   claim repair.propose.calls.size <= 1
@@ -171,7 +168,6 @@ fn check_floor(floor: Frozen<Floor>, standard: Standard, options: Options) -> Ve
   }
 
   depths = Depths { grind: Depth(options.grind.units), fill: Depth(options.fill.units) }
-  pin_step = options.pins.map(pins => pins.millimeters / options.spacing)
   proposal = repair.propose(floor, standard, depths, pin_step)
   if proposal.check.placements == 0 { fail refuse("the bar doesn't fit anywhere on this floor") }
 
@@ -197,7 +193,7 @@ spec fn is_asked_for(standard: Standard, options: Options) -> Bool {
 
 fn run(options: Options) -> u8 {
   // The floor that's checked is the one that was read, under the bar that was asked for.
-  claim before check_floor(floor, standard, _) {
+  claim before check_floor(floor, standard, _, _) {
     (any read_floor returned scanned { floor.value == scanned }) and is_asked_for(standard, options)
   }
 
@@ -206,7 +202,7 @@ fn run(options: Options) -> u8 {
   }
 
   // Nothing is saved until the guard has let that scan and that output through.
-  claim before check_floor(_, _, asked) {
+  claim before check_floor(_, _, _, asked) {
     any scan_guard.read_floor(scan, output) returned _ {
       scan == asked.scan.path() and output == asked.repaired?.path()
     }
@@ -214,18 +210,14 @@ fn run(options: Options) -> u8 {
 
   reach = Reach.of(options.bar, options.spacing)
     else fail refuse("--bar has to be from 2.83 to {units.max_span} times --spacing")
-  if options.pins is some(pins)
-      and (pins.millimeters == 0 or pins.millimeters % options.spacing != 0) {
-    fail refuse("--pins {pins_misfit}")
-  }
-
+  pin_step = options.pin_step()
   floor = read_floor(options)
   standard = Standard { reach, tolerance: options.tolerance.units }
   if options.at is some(placement) {
     return if check_one(placement, floor, standard) { 0 } else { 1 }
   }
 
-  exit_code(check_floor(Frozen.of(floor), standard, options))
+  exit_code(check_floor(Frozen.of(floor), standard, pin_step, options))
 }
 
 fn main() -> u8 {
