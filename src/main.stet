@@ -110,6 +110,9 @@ fn check_one(placement: Placement, floor: Floor, standard: Standard) -> Bool {
   rest.gap <= standard.tolerance
 }
 
+// Each gives the text that it has to print, which for saving is none.
+type Chore = save | describe
+
 // Saving mostly waits for the disk, so the report is written meanwhile. It isn't printed yet.
 fn save_and_describe(
   floor: Floor,
@@ -124,13 +127,15 @@ fn save_and_describe(
   }
 
   if options.repaired is none { return report.full(floor, proposal, request) }
-  texts = cores.map([true, false], is_saving => {
-    if not is_saving { return report.full(floor, proposal, request) }
-    save_repaired(proposal.floor, options)
-    ""
+  outputs = cores.map(Chore.all, chore => match chore {
+    :save => {
+      save_repaired(proposal.floor, options)
+      ""
+    }
+    :describe => report.full(floor, proposal, request)
   })
 
-  texts[1]
+  outputs.join("")
 }
 
 fn check_floor(
