@@ -5,6 +5,7 @@ import ./floor { Floor }
 import ./layout { Coverage }
 import ./patches { Patch, Tally }
 import ./pin_table { Tables }
+import ./pins { Pins }
 import ./placement { Placement }
 import ./plan { Plan }
 import ./repair { Repair, Verdict }
@@ -113,17 +114,34 @@ fn heading(floor: Floor, request: Request) -> Text {
     """
 }
 
-fn repair_summary(scanned: Floor, repair: Repair, request: Request) -> Text {
+// Each patch, with the table of its pins if it has any.
+fn patches_text(scanned: Floor, repair: Repair, request: Request) -> Text {
   proved require repair.is_true(scanned, request.standard)
 
+  tables = if repair.pins is some(pins) {
+    Tables(pins, scanned, repair.check, request.standard.reach)
+  } else {
+    none
+  }
+
+  var text = ""
+  for index, patch in patches.group(scanned, repair, request.standard.reach) {
+    text.add(patch_text(index + 1, patch, scanned, repair.floor, request))
+    if tables is some(pin_tables) { text.add(pin_tables.text_for(patch, request.spacing)) }
+    text.push('\n')
+  }
+
+  text
+}
+
+fn work_lines(scanned: Floor, repaired: Floor, request: Request) -> Text {
   // The liters are for all that the repair raises, on squares of the scan's spacing.
   claim before liters(amount, spacing) {
-    amount.total == work.fill_before(scanned, repair.floor, scanned.heights.size)
+    amount.total == work.fill_before(scanned, repaired, scanned.heights.size)
       and spacing == request.spacing
   }
 
-  if repair.check.passes() { return "" }
-  total = work.between(scanned, repair.floor)
+  total = work.between(scanned, repaired)
   """
     Grind     {amount_text(total.grind)} ({millimeters(request.depths.grind)} allowed)
     Fill      {amount_text(total.fill)} ({millimeters(request.depths.fill)} allowed)
@@ -132,12 +150,30 @@ fn repair_summary(scanned: Floor, repair: Repair, request: Request) -> Text {
     """
 }
 
-fn marks_summary(plan: Plan, scanned: Floor, repair: Repair, request: Request) -> Text {
+fn marks_line(to_marks: Amount, spacing: Length) -> Text {
+  claim before liters(amount, side) { amount == to_marks and side == spacing }
+
+  "To marks  {liters(to_marks, spacing)}, if filled to the plan's marks\n"
+}
+
+fn bags_line(amount: Amount, spacing: Length, bag: BagSize) -> Text {
+  "Bags      {amount.bags(spacing, bag).with_commas()} to buy, of {bag} L each\n"
+}
+
+fn pins_line(pins: Pins, spacing: Length) -> Text {
+  "Pins      {pins.count_to_set().with_commas()} to set, {pins.grid.step * spacing} mm apart\n"
+}
+
+// The lines that follow the check's, for a floor that fails it.
+fn repair_totals(plan: Plan, scanned: Floor, repair: Repair, request: Request) -> Text {
   proved require repair.is_true(scanned, request.standard)
-  proved require repair.check.passes() or plan.allows(repair.floor, scanned, repair.floor)
+  proved require plan.allows(repair.floor, scanned, repair.floor)
+  claim before work_lines(from, to, asked) {
+    from == scanned and to == repair.floor.value and asked == request
+  }
 
   // The liters are enough for any filling that keeps to the plan.
-  claim before liters(amount, spacing) {
+  claim before marks_line(amount, spacing) {
     spacing == request.spacing and every poured: Floor {
       if plan.allows(poured, scanned, repair.floor) {
         work.fill_before(scanned, poured, scanned.heights.size) <= amount.total
@@ -157,20 +193,12 @@ fn marks_summary(plan: Plan, scanned: Floor, repair: Repair, request: Request) -
       }
   }
 
-  if repair.check.passes() { return "" }
+  var text = work_lines(scanned, repair.floor, request)
   to_marks = Amount { total: plan.fill_to_marks(scanned, repair.floor) }
-  var text = ""
-  if to_marks.total > 0 {
-    text.add("To marks  {liters(to_marks, request.spacing)}, if filled to the plan's marks\n")
-  }
-
-  // The bags have to last whether the crew fills to the exact heights or to the marks.
-  if request.bag is some(bag) {
-    count = to_marks.bags(request.spacing, bag)
-    text.add("Bags      {count.with_commas()} to buy, of {bag} L each\n")
-  }
-
-  text
+  if to_marks.total > 0 { text.add(marks_line(to_marks, request.spacing)) }
+  if request.bag is some(bag) { text.add(bags_line(to_marks, request.spacing, bag)) }
+  if repair.pins is some(pins) { text.add(pins_line(pins, request.spacing)) }
+  text + "Recheck   {summary(repair.recheck)}\n"
 }
 
 // The bar is laid over whole steps of the scan, which may come to less than its length.
@@ -206,31 +234,18 @@ pub fn full(scanned: Floor, repair: Repair, request: Request) -> Text {
   plan = Plan(scanned, repair, request.standard, coverage, request.cell_size)
   var text = "{heading(scanned, request)}\n{plan.draw(request.spacing)}"
   text.add("{plan.cautions(request.depths)}\n")
-  (grouped, totals) = parallel.both_complete(
-    () => patches.group(scanned, repair, request.standard.reach),
-    () => repair_summary(scanned, repair, request) + marks_summary(plan, scanned, repair, request),
-  )
-
-  tables = if repair.pins is some(pins) {
-    Tables(pins, scanned, repair.check, request.standard.reach)
+  check_line = "Check     {summary(repair.check)}\n"
+  if repair.check.passes() {
+    text.add(check_line)
   } else {
-    none
+    (patch_list, totals) = parallel.both_complete(
+      () => patches_text(scanned, repair, request),
+      () => repair_totals(plan, scanned, repair, request),
+    )
+
+    text.add("{patch_list}{check_line}{totals}")
   }
 
-  for index, patch in grouped {
-    text.add(patch_text(index + 1, patch, scanned, repair.floor, request))
-    if tables is some(pin_tables) { text.add(pin_tables.text_for(patch, request.spacing)) }
-    text.push('\n')
-  }
-
-  text.add("Check     {summary(repair.check)}\n")
-  text.add(totals)
-  if repair.pins is some(pins) {
-    apart = pins.grid.step * request.spacing
-    text.add("Pins      {pins.count_to_set().with_commas()} to set, {apart} mm apart\n")
-  }
-
-  if not repair.check.passes() { text.add("Recheck   {summary(repair.recheck)}\n") }
   (short_bar, unchecked) = (short_bar_text(request), coverage_text(coverage))
   text.add("{short_bar}{unchecked}Verdict   {verdict_text(repair.verdict())}")
   if not unchecked.is_empty() { text.add(" Part of the floor is NOT FULLY CHECKED.") }
