@@ -32,20 +32,32 @@ data Cell {
   still_fails: Bool = false,
 }
 
-const one_way_mark = " ?"
+// What a cell shows. The depths are in tenths of a millimeter.
+type Mark = still_fails | grind(Size) | fill(Size) | unreached | one_way | leave | no_floor
+
+fn Cell.mark(self) -> Mark {
+  if @still_fails { return :still_fails }
+  if @grind > @fill { return :grind(Size(@grind)) }
+  if @fill > 0 { return :fill(Size(@fill)) }
+  if @is_unreached { return :unreached }
+  if @is_one_way { :one_way } else if @has_floor { :leave } else { :no_floor }
+}
 
 fn depth_mark(sign: Str, tenths: Size) -> Text {
   millimeters = tenths.ceil_div(10)
   if millimeters <= max_mark { "{sign}{millimeters}" } else { sign + sign }
 }
 
-fn Cell.mark(self) -> Text {
-  (grind, fill) = (Size(@grind), Size(@fill))
-  if @still_fails { return "XX" }
-  if grind > fill { return depth_mark("-", grind) }
-  if fill > 0 { return depth_mark("+", fill) }
-  if @is_unreached { return "??" }
-  if @is_one_way { one_way_mark } else if @has_floor { " ." } else { "##" }
+fn Mark.symbol(self) -> Text {
+  match self {
+    :still_fails => "XX"
+    :grind(depth) => depth_mark("-", depth)
+    :fill(depth) => depth_mark("+", depth)
+    :unreached => "??"
+    :one_way => " ?"
+    :leave => " ."
+    :no_floor => "##"
+  }
 }
 
 pub data Plan { cell_size: Size, columns: Size, cells: List<Cell> }
@@ -196,7 +208,7 @@ pub fn Plan.draw(self, spacing: Length) -> Text {
       text.add("{index / @columns * @cell_size + 1} ".pad_start(margin))
     }
 
-    text.add(cell.mark())
+    text.add(cell.mark().symbol())
     if (index + 1) % @columns == 0 { text.push('\n') }
   }
 
@@ -207,8 +219,8 @@ pub fn Plan.draw(self, spacing: Length) -> Text {
      XX middle of a bar that still fails   ?? no bar reaches   ## no floor
 
     """
-  if @cells.any(cell => cell.mark() == one_way_mark) {
-    text.add(" {one_way_mark} bars reach in only one direction\n")
+  if @cells.any(cell => cell.mark() is :one_way) {
+    text.add(" {Mark.one_way.symbol()} bars reach in only one direction\n")
   }
 
   text

@@ -45,9 +45,11 @@ fn liters(amount: Amount, spacing: Length) -> Text {
   "{(centiliters / 100).with_commas()}.{(centiliters % 100).zero_pad(2)} L"
 }
 
+fn points_text(count: Size) -> Text { count.with_noun("point", "points") }
+
 fn amount_text(amount: Amount) -> Text {
   if amount.points == 0 { return "nothing" }
-  "{amount.points.with_noun("point", "points")}, up to {millimeters(amount.deepest)} deep"
+  "{points_text(amount.points)}, up to {millimeters(amount.deepest)} deep"
 }
 
 fn tally_text(tally: Tally, floor: Floor, standard: ProofOnly<Standard>) -> Text {
@@ -85,12 +87,6 @@ fn patch_text(
       Remaining {tally_text(patch.after, repaired, standard)}
 
     """
-}
-
-table verdict_text(verdict: Verdict) -> Str {
-  :passes       => "The floor PASSES as it is."
-  :sufficient   => "The floor FAILS as it is. This repair is SUFFICIENT."
-  :insufficient => "The floor FAILS, and STILL FAILS after this repair. No passing one was found."
 }
 
 // What the user asked for. `cell_size` is the number of points along the side of a plan's mark.
@@ -204,26 +200,60 @@ fn repair_totals(plan: Plan, scanned: Floor, repair: Repair, request: Request) -
 // The bar is laid over whole steps of the scan, which may come to less than its length.
 const min_span_percent = 95
 
-fn short_bar_text(request: Request) -> Text {
-  straight = request.standard.reach.length(:right, request.spacing)
-  diagonal = request.standard.reach.length(:down_right, request.spacing)
-  if 100 * min(straight, diagonal) >= min_span_percent * request.bar { return "" }
-  "Short bar spans {straight} mm along rows and columns, and {diagonal} mm on a diagonal\n"
+// The ways in which the check fell short of a real bar's. The spans are in millimeters, and the
+// counts are of points.
+data Shortfalls {
+  straight: Size,
+  diagonal: Size,
+  is_bar_short: Bool,
+  unreached: Size,
+  one_way: Size,
 }
 
-fn coverage_text(coverage: Coverage) -> Text {
-  (unreached, one_way) = (coverage.unreached.count(), coverage.one_way.count())
+fn Shortfalls.new(coverage: Coverage, request: Request) -> Shortfalls {
+  straight = request.standard.reach.length(:right, request.spacing)
+  diagonal = request.standard.reach.length(:down_right, request.spacing)
+  Shortfalls {
+    straight,
+    diagonal,
+    is_bar_short: 100 * min(straight, diagonal) < min_span_percent * request.bar,
+    unreached: coverage.unreached.count(),
+    one_way: coverage.one_way.count(),
+  }
+}
+
+fn Shortfalls.lines(self) -> Text {
   var text = ""
-  if unreached > 0 {
-    text.add("Unchecked {unreached.with_noun("point", "points")} that no bar reaches\n")
+  if @is_bar_short {
+    text.add("Short bar spans {@straight} mm along rows and columns, ")
+    text.add("and {@diagonal} mm on a diagonal\n")
   }
 
-  if one_way > 0 {
-    points = one_way.with_noun("point", "points")
-    text.add("One way   {points} that bars reach in only one direction\n")
+  if @unreached > 0 {
+    text.add("Unchecked {points_text(@unreached)} that no bar reaches\n")
+  }
+
+  if @one_way > 0 {
+    text.add("One way   {points_text(@one_way)} that bars reach in only one direction\n")
   }
 
   text
+}
+
+table verdict_text(verdict: Verdict) -> Str {
+  :passes       => "The floor PASSES as it is."
+  :sufficient   => "The floor FAILS as it is. This repair is SUFFICIENT."
+  :insufficient => "The floor FAILS, and STILL FAILS after this repair. No passing one was found."
+}
+
+fn verdict_line(verdict: Verdict, shortfalls: Shortfalls) -> Text {
+  var text = "Verdict   {verdict_text(verdict)}"
+  if shortfalls.unreached > 0 or shortfalls.one_way > 0 {
+    text.add(" Part of the floor is NOT FULLY CHECKED.")
+  }
+
+  if shortfalls.is_bar_short { text.add(" A full-length bar may find WIDER GAPS.") }
+  text + "\n"
 }
 
 // The plan, the patches, the totals and the verdict.
@@ -246,11 +276,8 @@ pub fn full(scanned: Floor, repair: Repair, request: Request) -> Text {
     text.add("{patch_list}{check_line}{totals}")
   }
 
-  (short_bar, unchecked) = (short_bar_text(request), coverage_text(coverage))
-  text.add("{short_bar}{unchecked}Verdict   {verdict_text(repair.verdict())}")
-  if not unchecked.is_empty() { text.add(" Part of the floor is NOT FULLY CHECKED.") }
-  if not short_bar.is_empty() { text.add(" A full-length bar may find WIDER GAPS.") }
-  text + "\n"
+  shortfalls = Shortfalls(coverage, request)
+  text + shortfalls.lines() + verdict_line(repair.verdict(), shortfalls)
 }
 
 fn failure_line(word: Str, failure: Failure, floor: Floor, standard: ProofOnly<Standard>) -> Text {
