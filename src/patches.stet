@@ -1,8 +1,6 @@
 // Groups the failures, and the work that mends them, into patches around the worst spots.
 //
-// The middle of the worst failing bar starts a patch. So does that of each next worst, unless a
-// patch already starts nearby. Every point then goes to the nearest start, by a walk that can't
-// cross a wall. Joining all the bars that overlap would make most rooms a single patch.
+// Every point goes to the nearest start, by a walk that can't cross a wall.
 part proofs/patches
 
 import masks
@@ -12,35 +10,13 @@ import ./floor { Floor }
 import ./placement { Reach }
 import ./point_set { PointSet }
 import ./repair { Repair }
+import ./starts { Starts }
 import ./strip { each_lane, has_lane, lanes_before_step, width }
 import ./survey { Failure, Run, Standard, Survey }
+import ./tally { Tally, may_reach }
 import ./walk { Nearest, Walk, unreached }
 import ./units { Length }
 import ./work { Work, fill_at, fill_before, fill_in }
-
-// `worst` is the first of the failures with the widest gap.
-pub data Tally { count: Size = 0, worst: Failure? = none }
-
-pub spec fn Tally.is_true(self, floor: Floor, standard: Standard) -> Bool {
-  if @worst is some(failure) { failure.is_true(floor, standard) }
-}
-
-inline fn Tally.consider(edit self, failure: Failure, floor: Floor) {
-  claim @worst == old @worst or @worst == failure
-
-  if @worst is some(known) and not failure.is_worse_than(known, floor) { return }
-  @worst = failure
-}
-
-inline fn Tally.add(edit self, failure: Failure, floor: Floor) {
-  @count += 1
-  @consider(failure, floor)
-}
-
-fn Tally.add_all(edit self, other: Tally, floor: Floor) {
-  @count += other.count
-  if other.worst is some(failure) { @consider(failure, floor) }
-}
 
 // The bounds take in all of its work, and the middle of each of its failing bars.
 pub data Patch {
@@ -72,76 +48,6 @@ fn Patch.add_all(edit self, other: Patch, floor: Floor) {
   @work.add_all(other.work)
   @before.add_all(other.before, floor)
   @after.add_all(other.after, floor)
-}
-
-// Whether any of the `count` gaps from `first` on may be `gap` or more.
-inline fn may_reach(gaps: [i32], first: Size, count: Size, gap: i32) -> Bool {
-  if first + width > gaps.size { return true }
-  (masks.bitmask_x16(k => gaps[first + k] >= gap) & ~(u16.max_value() <<% 1 <<% (count - 1))) != 0
-}
-
-// The worst of a run's failures whose middle isn't `taken`, if any has a gap of `least` or more.
-simd fn worst_of(run: Run, taken: [u16], least: i32, floor: Floor) -> Failure? {
-  var worst = Tally {}, widest = least, first_gap: Size = 0
-  for offset, lanes in run.lanes {
-    if (lanes & ~taken[offset]) != 0
-        and may_reach(run.gaps, first_gap, lanes.count_ones(), widest) {
-      each_lane(lanes, (index, lane) => {
-        gap = run.gaps[first_gap + index]
-        if gap >= widest and not has_lane(taken[offset], lane) {
-          worst.consider(run.failure(offset, lane, gap, floor), floor)
-          widest = gap
-        }
-      })
-    }
-
-    first_gap += lanes.count_ones()
-  }
-
-  worst.worst
-}
-
-pub fn middle_of(failure: Failure, floor: Floor, reach: Reach) -> (Size, Size) {
-  middle = failure.middle(floor, reach)
-  (middle / floor.columns, middle % floor.columns)
-}
-
-// The walks from the patches' starts, in the order that they were chosen, and all that they reach.
-data Starts { walks: List<Walk>, reached: PointSet }
-
-fn choose_starts(check: Survey, floor: Floor, reach: Reach) -> Starts {
-  // Bars that fail at opposite edges of one flaw have their middles a bar's length apart, plus the
-  // flaw's width.
-  radius = reach.straight * 3 / 2
-  var reached = PointSet.empty(floor.rows, floor.columns), walks = List<Walk>()
-
-  // Each run waits with its worst failure. If a patch reaches that first, it tries its next worst.
-  var waiting = Heap<(Failure, Size)>()
-  worsts = parallel.map(check.runs, run => {
-    worst_of(run, List.filled(run.lanes.size, u16(0)), run.gaps.max() else 0, floor)
-  })
-
-  for index, worst in worsts {
-    if worst is some(failure) {
-      waiting.push((failure, index), (a, b) => a.0.is_worse_than(b.0, floor))
-    }
-  }
-
-  while waiting.pop((a, b) => a.0.is_worse_than(b.0, floor)) is some((failure, index)) {
-    (row, column) = middle_of(failure, floor, reach)
-    if not reached.has(row, column) {
-      start = Walk(floor, row, column, radius)
-      start.add_to(edit reached)
-      walks.push(start)
-    }
-
-    run = check.runs[index]
-    if worst_of(run, run.middles(reach).lanes_in(reached), 0, floor) is some(next) {
-      waiting.push((next, index), (a, b) => a.0.is_worse_than(b.0, floor))
-    }
-  }
-
-  Starts { walks, reached }
 }
 
 // The floor is shared out this many rows at a time, so that no list has an item for every point.
@@ -437,7 +343,7 @@ fn far_owners(
 // Shares out the whole floor as `group` does, and also returns the number of patches. A point has
 // no owner if it's cut off from every failure.
 pub fn divide(floor: Floor, check: Survey, reach: Reach) -> (Owners, Size) {
-  (starts, columns) = (choose_starts(check, floor, reach), floor.columns)
+  (starts, columns) = (Starts.choose(check, floor, reach), floor.columns)
   var nearest = List.filled(floor.heights.size, unreached)
   for number, start in starts.walks {
     start.compete(u32(number), 0, floor.rows, columns, edit nearest)
@@ -524,7 +430,7 @@ pub fn group(scanned: Floor, repair: Repair, reach: Reach) -> List<Patch> {
 
   if repair.check.passes() { return [] }
 
-  starts = choose_starts(repair.check, scanned, reach)
+  starts = Starts.choose(repair.check, scanned, reach)
   beyond = scanned.outline.without(starts.reached)
   slices = cut_into_slices(starts, repair, reach)
   shares =

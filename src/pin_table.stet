@@ -4,6 +4,7 @@ import ./floor { Floor }
 import ./patches { Owners, Patch }
 import ./pins { Pins }
 import ./placement { Reach }
+import ./starts
 import ./survey { Survey }
 import ./units { Length }
 
@@ -57,7 +58,7 @@ fn aligned(rows: [List<Text>]) -> Text {
 // It's empty if the patch has no pins to set.
 pub fn Tables.text_for(self, patch: Patch, spacing: Length) -> Text {
   worst = patch.before.worst else panic("a failure starts each patch")
-  (middle_row, middle_column) = patches.middle_of(worst, @scanned, @reach)
+  (middle_row, middle_column) = starts.middle_of(worst, @scanned, @reach)
   owner = @owners.at(middle_row, middle_column) else panic("a patch owns its failures")
   Plot { count, area } = @plots.get(owner) else return ""
 

@@ -1,10 +1,11 @@
 // The patches in their plain form, with every failure sorted and a walk from point to point.
 import ./floor { Floor }
 import ./model
-import ./patches { Patch, Tally }
+import ./patches { Patch }
 import ./placement { Reach }
 import ./repair { Repair }
 import ./survey { Failure }
+import ./tally { Tally }
 
 fn add(edit tally: Tally, failure: Failure) {
   tally.count += 1

@@ -3,13 +3,14 @@ import parallel
 import ./bar { Profile, Rest }
 import ./floor { Floor }
 import ./layout { Coverage }
-import ./patches { Patch, Tally }
+import ./patches { Patch }
 import ./pin_table { Tables }
 import ./pins { Pins }
 import ./placement { Placement }
 import ./plan { Plan }
 import ./repair { Repair, Verdict }
 import ./survey { Failure, Standard, Survey }
+import ./tally { Tally }
 import ./target { Depths }
 import ./units { BagSize, Length, millimeters }
 import ./work { Amount, Work }
