@@ -12,6 +12,18 @@ import ./units { Height }
 // The rows `top..bottom` of the columns `left..right`.
 pub data Area { top: Int, bottom: Int, left: Int, right: Int }
 
+// It has no point, and adds nothing to an area that takes it in.
+pub const no_area = Area { top: Int.max_value(), bottom: 0, left: Int.max_value(), right: 0 }
+
+pub inline fn Area.of_point(row: Int, column: Int) -> Area {
+  Area { top: row, bottom: row + 1, left: column, right: column + 1 }
+}
+
+pub inline fn Area.take_in(edit self, other: Area) {
+  (@top, @bottom) = (min(@top, other.top), max(@bottom, other.bottom))
+  (@left, @right) = (min(@left, other.left), max(@right, other.right))
+}
+
 pub fn whole_area(floor: Floor) -> Area {
   Area { top: 0, bottom: floor.rows, left: 0, right: floor.columns }
 }

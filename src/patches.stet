@@ -5,7 +5,7 @@ part proofs/patches
 
 import masks
 import parallel
-import ./band { Band }
+import ./band { Area, Band }
 import ./floor { Floor }
 import ./placement { Reach }
 import ./point_set { PointSet }
@@ -18,24 +18,18 @@ import ./walk { Nearest, Walk, unreached }
 import ./units { Length }
 import ./work { Work, fill_at, fill_before, fill_in }
 
-// The bounds take in all of its work, and the middle of each of its failing bars.
+// `number` is its start's, which is how `Owners` knows it. The report may list it in another place.
+// `area` takes in all of its work, and the middle of each of its failing bars.
 pub data Patch {
-  top: Size,
-  bottom: Size,
-  left: Size,
-  right: Size,
+  number: Size,
+  area: Area = band.no_area,
   work: Work = Work {},
   before: Tally = Tally {},
   after: Tally = Tally {},
 }
 
-fn Patch.at(start: Walk) -> Patch {
-  Patch { top: start.row, bottom: start.row, left: start.column, right: start.column }
-}
-
-inline fn Patch.stretch_to(edit self, row: Size, column: Size) {
-  (@top, @bottom) = (min(@top, row), max(@bottom, row))
-  (@left, @right) = (min(@left, column), max(@right, column))
+inline fn Patch.stretch_to(edit self, row: Int, column: Int) {
+  @area.take_in(Area.of_point(row, column))
 }
 
 fn Patch.add_all(edit self, other: Patch, floor: Floor) {
@@ -43,8 +37,7 @@ fn Patch.add_all(edit self, other: Patch, floor: Floor) {
   claim @before.worst == old @before.worst or @before.worst == other.before.worst
   claim @after.worst == old @after.worst or @after.worst == other.after.worst
 
-  @stretch_to(other.top, other.left)
-  @stretch_to(other.bottom, other.right)
+  @area.take_in(other.area)
   @work.add_all(other.work)
   @before.add_all(other.before, floor)
   @after.add_all(other.after, floor)
@@ -127,10 +120,9 @@ inline fn Owners.each_rim(self, row: Int, beyond: PointSet, floor: Floor, visit:
 }
 
 inline fn Patch.stretch_over(edit self, band: Band, step: Int, lanes: u16) {
-  (first_row, first_column) = band.point(step, lanes.trailing_zeros())
+  (top, left) = band.point(step, lanes.trailing_zeros())
   (last_row, last_column) = band.point(step, lanes.bit_width() - 1)
-  (@top, @bottom) = (min(@top, Size(first_row)), max(@bottom, Size(last_row)))
-  (@left, @right) = (min(@left, Size(first_column)), max(@right, Size(last_column)))
+  @area.take_in(Area { top, bottom: last_row + 1, left, right: last_column + 1 })
 }
 
 type Stage = before | after
@@ -275,7 +267,7 @@ fn share_out(
     == fill_in_rows(scanned, repair.floor, slice.top, min(slice.top + slice_rows, scanned.rows))
 
   (top, bottom, columns) = (slice.top, min(slice.top + slice_rows, scanned.rows), scanned.columns)
-  var share = Share { patches: slice.walks.map(index => Patch.at(walks[index])) }
+  var share = Share { patches: slice.walks.map(number => Patch { number }) }
   var nearest = List.filled((bottom - top) * columns, unreached)
   for number, index in slice.walks {
     walks[index].compete(u32(number), top, bottom, columns, edit nearest)
@@ -436,7 +428,7 @@ pub fn group(scanned: Floor, repair: Repair, reach: Reach) -> List<Patch> {
   shares =
     parallel.map(slices, slice => share_out(slice, starts.walks, beyond, scanned, repair, reach))
 
-  var patches = starts.walks.map(start => Patch.at(start))
+  var patches = List.filled_by(starts.walks.size, number => Patch { number })
   for at, slice in slices {
     invariant filler_of(patches)
         + shares[..at].sum(share => far_filler(share.far_work, scanned, repair.floor))

@@ -24,7 +24,7 @@ fn patches_with_pits(first_column: Int, second_column: Int) -> List<Patch> {
 
 test "pits that are far apart are separate patches, each with its own recheck" {
   [deep, shallow] = patches_with_pits(5, 22) else panic("expected two patches")
-  expect (shallow.top, shallow.bottom, shallow.left, shallow.right) == (2, 5, 3, 6)
+  expect shallow.area == Area { top: 2, bottom: 6, left: 3, right: 7 }
   expect shallow.before.count == 14 and shallow.before.worst?.gap == 40
   expect shallow.after == Tally {} and shallow.work.fill.points == 1
   expect deep.before.worst?.gap == 90 and deep.after.count > 0

@@ -4,21 +4,14 @@ import ./floor { Floor }
 import ./patches { Owners, Patch }
 import ./pins { Pins }
 import ./placement { Reach }
-import ./starts
 import ./survey { Survey }
 import ./units { Length }
 
 // How many pins a patch has to set, and the rows and columns of pins that hold them.
-data Plot { count: Size, area: Area }
+data Plot { count: Size = 0, area: Area = band.no_area }
 
 // `plots` has the patches that have pins to set, by their numbers in `owners`.
-pub type Tables {
-  pins: read Pins,
-  scanned: read Floor,
-  reach: Reach,
-  owners: Owners,
-  plots: Map<Size, Plot>,
-}
+pub type Tables { pins: read Pins, scanned: read Floor, owners: Owners, plots: Map<Size, Plot> }
 
 fn owner_of(pin: Size, pins: Pins, owners: Owners) -> Size {
   (row, column) = pins.grid.point_of(pin)
@@ -31,15 +24,12 @@ pub fn Tables.new(pins: Pins, scanned: Floor, check: Survey, reach: Reach) -> Ta
   for pin, depth in pins.depths {
     if depth == 0 { continue }
     (row, column) = pins.grid.place_of(pin)
-    alone = Area { top: row, bottom: row + 1, left: column, right: column + 1 }
-    edit plot = plots.get_or_insert(owner_of(pin, pins, owners), Plot { count: 0, area: alone })
+    edit plot = plots.get_or_insert(owner_of(pin, pins, owners), Plot {})
     plot.count += 1
-    plot.area.bottom = row + 1
-    (plot.area.left, plot.area.right) =
-      (min(plot.area.left, column), max(plot.area.right, column + 1))
+    plot.area.take_in(Area.of_point(row, column))
   }
 
-  Tables { pins, scanned, reach, owners, plots }
+  Tables { pins, scanned, owners, plots }
 }
 
 fn Tables.entry(self, pin: Size, owner: Size) -> Text {
@@ -57,10 +47,7 @@ fn aligned(rows: [List<Text>]) -> Text {
 
 // It's empty if the patch has no pins to set.
 pub fn Tables.text_for(self, patch: Patch, spacing: Length) -> Text {
-  worst = patch.before.worst else panic("a failure starts each patch")
-  (middle_row, middle_column) = starts.middle_of(worst, @scanned, @reach)
-  owner = @owners.at(middle_row, middle_column) else panic("a patch owns its failures")
-  Plot { count, area } = @plots.get(owner) else return ""
+  Plot { count, area } = @plots.get(patch.number) else return ""
 
   // Nobody is given pins to set in a patch that still fails.
   if patch.after.count > 0 { panic("a patch that's left alone has pins to set") }
@@ -71,7 +58,7 @@ pub fn Tables.text_for(self, patch: Patch, spacing: Length) -> Text {
   for column in left..right { rows[0].push("{grid.across.at(column) * spacing}") }
   for row in max(area.top - 1, 0)..min(area.bottom + 1, grid.down.count()) {
     var entries: List<Text> = ["{grid.down.at(row) * spacing}"]
-    for column in left..right { entries.push(@entry(grid.pin_at(row, column), owner)) }
+    for column in left..right { entries.push(@entry(grid.pin_at(row, column), patch.number)) }
     rows.push(entries)
   }
 

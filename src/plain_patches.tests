@@ -1,4 +1,5 @@
 // The patches in their plain form, with every failure sorted and a walk from point to point.
+import ./band { Area }
 import ./floor { Floor }
 import ./model
 import ./patches { Patch }
@@ -15,8 +16,9 @@ fn add(edit tally: Tally, failure: Failure) {
 
 fn stretch(edit patch: Patch, point: Size, floor: Floor) {
   (row, column) = (point / floor.columns, point % floor.columns)
-  (patch.top, patch.bottom) = (min(patch.top, row), max(patch.bottom, row))
-  (patch.left, patch.right) = (min(patch.left, column), max(patch.right, column))
+  edit area = patch.area
+  (area.top, area.bottom) = (min(area.top, row), max(area.bottom, row + 1))
+  (area.left, area.right) = (min(area.left, column), max(area.right, column + 1))
 }
 
 // The patch that a point is nearest to, and the number of steps to its start.
@@ -64,7 +66,8 @@ fn divide(floor: Floor, failures: [Failure], reach: Reach, edit nearest: [Neares
     nearest[start] = Nearest { patch: u32(patches.size), steps: 0 }
     spread(floor, [start], radius, edit nearest)
     (top, left) = (start / floor.columns, start % floor.columns)
-    patches.push(Patch { top, bottom: top, left, right: left })
+    area = Area { top, bottom: top + 1, left, right: left + 1 }
+    patches.push(Patch { number: patches.size, area })
   }
 
   // A repair can feather out further than the failures did.

@@ -1,5 +1,6 @@
 // The words that the command prints.
 import parallel
+import ./band { Area }
 import ./bar { Profile, Rest }
 import ./floor { Floor }
 import ./layout { Coverage }
@@ -60,13 +61,7 @@ fn tally_text(tally: Tally, floor: Floor, standard: ProofOnly<Standard>) -> Text
   "{tally.count.with_commas()}, the worst at {worst.placement(floor)} with gap {gap_text(Size(worst.gap))}"
 }
 
-fn patch_text(
-  number: Int,
-  patch: Patch,
-  scanned: Floor,
-  repaired: Floor,
-  request: Request,
-) -> Text {
+fn patch_text(place: Int, patch: Patch, scanned: Floor, repaired: Floor, request: Request) -> Text {
   proved require patch.before.is_true(scanned, request.standard)
   proved require patch.after.is_true(repaired, request.standard)
 
@@ -74,6 +69,7 @@ fn patch_text(
   require patch.after.count == 0 or patch.work == Work {}
 
   standard: ProofOnly<Standard> = proof_only(request.standard)
+  Area { top, bottom, left, right } = patch.area
   filler = if patch.work.fill.total == 0 {
     ""
   } else {
@@ -81,7 +77,7 @@ fn patch_text(
   }
 
   """
-    Patch {number}: rows {patch.top + 1} to {patch.bottom + 1}, columns {patch.left + 1} to {patch.right + 1}
+    Patch {place}: rows {top + 1} to {bottom}, columns {left + 1} to {right}
       Failures  {tally_text(patch.before, scanned, standard)}
       Grind     {amount_text(patch.work.grind)}
       Fill      {amount_text(patch.work.fill)}{filler}

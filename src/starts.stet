@@ -33,7 +33,7 @@ simd fn worst_of(run: Run, taken: [u16], least: i32, floor: Floor) -> Failure? {
   worst.worst
 }
 
-pub fn middle_of(failure: Failure, floor: Floor, reach: Reach) -> (Size, Size) {
+fn middle_of(failure: Failure, floor: Floor, reach: Reach) -> (Size, Size) {
   middle = failure.middle(floor, reach)
   (middle / floor.columns, middle % floor.columns)
 }
