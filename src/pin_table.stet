@@ -1,25 +1,29 @@
 // The tables that tell the crew each patch's pins.
 import ./band { Area }
 import ./floor { Floor }
-import ./patches { Owners, Patch }
+import ./owners { Owners }
+import ./patches { Patch }
 import ./pins { Pins }
-import ./placement { Reach }
-import ./survey { Survey }
 import ./units { Length }
 
 // How many pins a patch has to set, and the rows and columns of pins that hold them.
 data Plot { count: Size = 0, area: Area = band.no_area }
 
 // `plots` has the patches that have pins to set, by their numbers in `owners`.
-pub type Tables { pins: read Pins, scanned: read Floor, owners: Owners, plots: Map<Size, Plot> }
+pub type Tables {
+  pins: read Pins,
+  scanned: read Floor,
+  owners: read Owners,
+  plots: Map<Size, Plot>,
+}
 
 fn owner_of(pin: Size, pins: Pins, owners: Owners) -> Size {
   (row, column) = pins.grid.point_of(pin)
   owners.at(row, column) else panic("a pin to set is cut off from every failure")
 }
 
-pub fn Tables.new(pins: Pins, scanned: Floor, check: Survey, reach: Reach) -> Tables {
-  (owners, _) = patches.divide(scanned, check, reach)
+// A pin to set moves the point that it stands at, so only the moved points need owners.
+pub fn Tables.new(pins: Pins, scanned: Floor, owners: Owners) -> Tables {
   var plots = Map<Size, Plot>()
   for pin, depth in pins.depths {
     if depth == 0 { continue }

@@ -111,14 +111,11 @@ fn heading(floor: Floor, request: Request) -> Text {
 fn patches_text(scanned: Floor, repair: Repair, request: Request) -> Text {
   proved require repair.is_true(scanned, request.standard)
 
-  tables = if repair.pins is some(pins) {
-    Tables(pins, scanned, repair.check, request.standard.reach)
-  } else {
-    none
-  }
-
+  reach = request.standard.reach
+  owners = patches.owners_for(scanned, repair, reach)
+  tables = if repair.pins is some(pins) { Tables(pins, scanned, owners) } else { none }
   var text = ""
-  for index, patch in patches.group(scanned, repair, request.standard.reach) {
+  for index, patch in patches.group(scanned, repair, owners, reach) {
     text.add(patch_text(index + 1, patch, scanned, repair.floor, request))
     if tables is some(pin_tables) { text.add(pin_tables.text_for(patch, request.spacing)) }
     text.push('\n')

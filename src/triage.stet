@@ -5,7 +5,7 @@
 // plain_repair.tests has the same choices in their plain form.
 import ./floor { Floor }
 import ./layout { Layout }
-import ./patches { Owners }
+import ./owners { Owners }
 import ./point_set { PointSet }
 import ./strip { each_lane, has_lane }
 import ./survey { Run, Survey }
@@ -25,10 +25,10 @@ pub type Triage {
 const fresh_starts_with_pins = 8
 
 pub fn Triage.new(task: Task, layout: Layout, check: Survey, has_pins: Bool) -> Triage {
-  (owners, count) = patches.divide(task.scanned, check, task.standard.reach)
+  owners = Owners(task.scanned, check, task.standard.reach, wanted: task.scanned.outline)
   Triage {
+    is_given_up: List.filled(owners.patch_count, false),
     owners,
-    is_given_up: List.filled(count, false),
     cutoff: Int.max_value(),
     fresh_starts: if has_pins { fresh_starts_with_pins } else { 0 },
     kept: PointSet.empty(task.scanned.rows, task.scanned.columns),

@@ -1,6 +1,8 @@
 // Adds up grinding and filling. Each point stands for a square that's one spacing wide.
 import masks
+import ./band
 import ./floor { Floor }
+import ./point_set { PointSet }
 import ./strip { width }
 import ./units { BagSize, Height, Length, max_height }
 
@@ -88,6 +90,26 @@ pub inline fn of_strip(raised: [i32; width]) -> Work {
     grind: Amount { points: grinds, deepest: -Int(least), total: -Int(ground) },
     fill: Amount { points: fills, deepest: Size(most), total: Size(filled) },
   }
+}
+
+// Sets the bit of each point of a row that was moved.
+simd fn mark_moved(edit words: [u64], row: Size, scanned: Floor, repaired: Floor) {
+  for left in 0..scanned.columns by width {
+    before = band.heights_at(scanned.heights, row * scanned.columns + left)
+    after = band.heights_at(repaired.heights, row * scanned.columns + left)
+    in_row = u16.max_value() >> max(left + width - scanned.columns, 0)
+    words[left / 64] |= u64(masks.bitmask_x16(k => before[k] != after[k]) & in_row) << (left % 64)
+  }
+}
+
+pub fn moved_points(scanned: Floor, repaired: Floor) -> PointSet {
+  var moved = PointSet.empty(scanned.rows, scanned.columns)
+  per_row = moved.words_per_row
+  moved.words.parallel_chunks(per_row, (first, edit words) => {
+    mark_moved(edit words, first / per_row, scanned, repaired)
+  })
+
+  moved
 }
 
 pub spec fn fill_at(scanned: Floor, repaired: Floor, point: Int) -> Int {

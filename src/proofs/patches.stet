@@ -1,5 +1,5 @@
-// Each raised point's filler goes to one patch, either at once or by way of `far_work`, and each
-// failure that a patch names is copied from a run.
+// Each raised point's filler goes to one patch, and each failure that a patch names is copied from
+// a run.
 part of patches
 
 spec fn fill_between(scanned: Floor, repaired: Floor, from: Int, to: Int) -> Int {
@@ -8,14 +8,6 @@ spec fn fill_between(scanned: Floor, repaired: Floor, from: Int, to: Int) -> Int
 
 spec fn fill_in_rows(scanned: Floor, repaired: Floor, top: Int, bottom: Int) -> Int {
   fill_between(scanned, repaired, top * scanned.columns, bottom * scanned.columns)
-}
-
-spec fn far_filler(points: [(Int, Int)], scanned: Floor, repaired: Floor) -> Int {
-  points.sum(point => fill_at(scanned, repaired, point.0 * scanned.columns + point.1))
-}
-
-spec fn Share.filler(self, scanned: Floor, repaired: Floor) -> Int {
-  filler_of(@patches) + far_filler(@far_work, scanned, repaired)
 }
 
 // The strip has the `count` points from `first` on.
@@ -57,16 +49,6 @@ proof fn strip_is_filled(
 
   if end > 0 {
     strip_is_filled(scanned, repaired, first, count, raised, end - 1)
-  }
-}
-
-proof fn far_work_adds_up(shares: [Share], scanned: Floor, repaired: Floor) {
-  decreases shares.size
-  claim far_filler(shares.flat_map(share => share.far_work), scanned, repaired)
-    == shares.sum(share => far_filler(share.far_work, scanned, repaired))
-
-  if shares.size > 0 {
-    far_work_adds_up(shares[..shares.size - 1], scanned, repaired)
   }
 }
 
