@@ -10,8 +10,9 @@ import ./placement { Reach }
 import ./strip { has_lane, width }
 import ./survey { Run }
 import ./sweep { Row, higher, lower }
-import ./target { Task }
+import ./task { Task }
 import ./units { Height, Span, max_height }
+import ./target
 
 pub type Wide = [F64; width]
 
@@ -103,7 +104,7 @@ inline fn may_need_lift(
   masks.bitmask_x16(k => excess[k] > -rounding)
 }
 
-// Moves each line as `Task.line_for` does.
+// Moves each line as `target.line_for` does.
 inline fn lift(scanned: [Height], edit start: Wide, slope: Wide, limits: Limits) {
   var highest = [-F64.infinity(); width], lowest = [F64.infinity(); width]
   var steps: F64 = 0.0
@@ -297,8 +298,8 @@ pub simd fn Ballot.add_run(edit self, run: Run, area: Area, floor: Floor, task: 
   find_extremes(@scanned[..size], edit @blocks)
 
   limits = Limits {
-    above: F64(task.depths.grind) + task.near(),
-    below: F64(task.depths.fill) + task.near(),
+    above: F64(task.depths.grind) + target.leeway(task),
+    below: F64(task.depths.fill) + target.leeway(task),
   }
 
   failing = run.lanes[bars.from - run.from..bars.to - run.from]

@@ -1,5 +1,6 @@
+import ./depths { Depths }
 import ./samples
-import ./target { Depths }
+import ./target
 
 test "each point's votes are the plain sum's, to within the stated error" (
   seed: u32,
@@ -11,7 +12,7 @@ test "each point's votes are the plain sum's, to within the stated error" (
   found = survey.whole_floor(floor, standard)
   var totals = List.filled(floor.heights.size, 0.0), counts = List.filled(floor.heights.size, 0)
   for failure in found.failures(floor) {
-    line = task.line_for(failure, floor)
+    line = target.line_for(task, failure, floor)
     for step in 0..=standard.reach.span(failure.direction) {
       totals[failure.start + step * floor.stride(failure.direction)] += line.at(step)
       counts[failure.start + step * floor.stride(failure.direction)] += 1

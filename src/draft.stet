@@ -6,7 +6,7 @@ import ./pins { Grid, PinDepth, are_allowed }
 import ./resurvey
 import ./strip { width }
 import ./survey { Run }
-import ./target { Task }
+import ./task { Task }
 import ./units { Height }
 
 // The pins of `grid` have to make the bars of `wanted` pass.

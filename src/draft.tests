@@ -1,6 +1,6 @@
 import random
+import ./depths { Depths }
 import ./samples
-import ./target { Depths }
 
 test "a draft stays feathered, and finds each bar that a pin makes fail" (seed: u32, size: u8) {
   var rng = random.new(seed)

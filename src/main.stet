@@ -4,6 +4,7 @@ import cores
 import io
 import system
 import ./bar
+import ./depths { Depths, default_fill, default_grind }
 import ./floor { Floor }
 import ./pin_spacing { PinSpacing }
 import ./placement { Placement, Reach }
@@ -12,10 +13,9 @@ import ./repair { Repair, Verdict }
 import ./report
 import ./saved_text { is_same_floor, text_of }
 import ./scan_file
-import ./survey { Standard, fails_at, passes_everywhere }
-import ./target { Depths }
-import ./units { BagSize, Depth, Length, Tenths, default_fill, default_grind }
 import ./scan_guard
+import ./survey { Standard, fails_at, passes_everywhere }
+import ./units { BagSize, Depth, Length, Tenths }
 
 type Millimeters = Tenths where 0 <= it <= 1000
 type CellSize = Int where 1 <= it <= 1_000_000

@@ -1,9 +1,9 @@
 import random
-import ./target { Depths }
-import ./units { Depth }
+import ./depths { Depths }
 import ./plain_patches
 import ./samples { floor_of, repair_of }
 import ./scan_file
+import ./units { Depth }
 
 fn patches_of(floor: Floor, repair: Repair, reach: Reach) -> List<Patch> {
   group(floor, repair, owners_for(floor, repair, reach), reach)

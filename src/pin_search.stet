@@ -8,6 +8,7 @@
 // until one pin gives way, and its neighbors needn't.
 import parallel
 import ./band { Stretch }
+import ./depths { Depths }
 import ./draft { Draft, Job }
 import ./floor { Floor }
 import ./pins { PinDepth, are_allowed }
@@ -15,7 +16,6 @@ import ./pull { Pull }
 import ./search { failure_count }
 import ./strip { each_lane }
 import ./survey { Run }
-import ./target { Depths }
 import ./trim { trim }
 import ./units { Height, max_height }
 

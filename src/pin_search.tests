@@ -1,8 +1,9 @@
+import ./depths { Depths }
 import ./layout { Layout }
 import ./pins { Grid }
 import ./point_set { PointSet }
 import ./samples { floor_of }
-import ./target { Depths, Task }
+import ./task { Task }
 import ./units { Depth }
 
 const usual = samples.standard(8, 5, 30)

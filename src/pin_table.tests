@@ -1,10 +1,10 @@
 // Reads the tables back from the printed report, as a crew would.
 import random
+import ./depths { Depths }
 import ./pin_model
 import ./plain_patches
 import ./report
 import ./samples { repair_of }
-import ./target { Depths }
 
 const spacing = 250
 

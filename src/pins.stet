@@ -3,9 +3,9 @@ part proofs/pins
 
 import parallel
 import ./band { Area }
+import ./depths { Depths }
 import ./floor { Floor }
 import ./point_set { PointSet }
-import ./target { Depths }
 import ./units { Height }
 
 // Where pins stand along one side of a scan of `size` points: at the first, at every `step` after

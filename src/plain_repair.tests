@@ -1,12 +1,13 @@
 // The repair in its plain form: search, give up the patches that are furthest from passing, and
 // search again, until all that still fails is their own failures. If any do, try the default
 // depths.
+import ./depths { Depths }
 import ./floor { Floor }
 import ./plain_patches
 import ./plain_search { Bars, failures_of }
 import ./point_set { PointSet }
 import ./survey { Failure }
-import ./target { Depths, Task }
+import ./task { Task }
 import ./units { Depth }
 
 // The first of the points under a bar that were moved furthest.

@@ -2,7 +2,8 @@
 // are listed, and the whole floor is surveyed after each round.
 import ./floor { Direction, Floor }
 import ./survey { Failure }
-import ./target { Task, slack_steps }
+import ./target { slack_steps }
+import ./task { Task }
 
 // Some bars, by their first points and their directions.
 pub type Bars = Set<(Size, Direction)>
@@ -19,7 +20,7 @@ pub fn search(task: Task, excused: Bars = Bars()) -> Floor {
   while idle_rounds < 100 {
     var totals = List.filled(pressure.size, 0.0), counts = List.filled(pressure.size, 0)
     for failure in failures {
-      line = task.line_for(failure, floor)
+      line = target.line_for(task, failure, floor)
       for step in 0..=task.standard.reach.span(failure.direction) {
         point = failure.start + step * floor.stride(failure.direction)
         totals[point] += line.at(step)
@@ -36,7 +37,7 @@ pub fn search(task: Task, excused: Bars = Bars()) -> Floor {
 
       had_slack = pressure[point] < slack_steps
       if had_slack { pressure[point] += 1 }
-      height = task.height_for(point, totals[point] / F64(count), pressure[point])
+      height = target.height_for(task, point, totals[point] / F64(count), pressure[point])
       if replace(edit floor.heights[point], height) != height or had_slack { has_changed = true }
     }
 

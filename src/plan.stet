@@ -3,15 +3,15 @@
 part proofs/plan
 
 import parallel
+import ./depths { Depths }
 import ./floor { Floor }
 import ./layout { Coverage }
 import ./point_set { PointSet }
 import ./repair { Repair }
+import ./strip
 import ./survey { Standard }
-import ./target { Depths }
 import ./units { Depth, Length }
 import ./work { fill_at, fill_before }
-import ./strip
 
 const default_cells = 48
 const label_every = 5

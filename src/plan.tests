@@ -1,6 +1,6 @@
-import ./target { Depths }
-import ./scan_file
+import ./depths { Depths }
 import ./samples { repair_of }
+import ./scan_file
 
 // The plan's grid, without its key.
 fn drawn(scan: Str, depths: Depths, cell_size: Size) -> List<Text> {

@@ -1,7 +1,8 @@
+import ./depths { Depths }
 import ./layout { Layout }
 import ./pins { Grid }
 import ./samples
-import ./target { Depths, Task }
+import ./task { Task }
 
 test "a failing bar's rest has the plain check's gap" (seed: u32) {
   samples.Site { floor, standard } = samples.random_site(seed)

@@ -1,6 +1,7 @@
 // Proposes grinding and filling, and then rechecks the floor that would result.
 //
 // The search is a heuristic, so nothing relies on it. The verdict comes from a fresh survey.
+import ./depths { Depths }
 import ./draft { Job }
 import ./floor { Floor, Plane }
 import ./layout { Layout }
@@ -10,7 +11,7 @@ import ./placement { Position }
 import ./resurvey
 import ./search
 import ./survey { Run, Standard, Survey, fails_at, passes_everywhere }
-import ./target { Depths, Task }
+import ./task { Task }
 import ./triage { Triage }
 
 // Only heights differ, and none by more than the depths allow.

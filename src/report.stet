@@ -2,6 +2,7 @@
 import parallel
 import ./band { Area }
 import ./bar { Profile, Rest }
+import ./depths { Depths }
 import ./floor { Floor }
 import ./layout { Coverage }
 import ./patches { Patch }
@@ -12,7 +13,6 @@ import ./plan { Plan }
 import ./repair { Repair, Verdict }
 import ./survey { Failure, Standard, Survey }
 import ./tally { Tally }
-import ./target { Depths }
 import ./units { BagSize, Length, millimeters }
 import ./work { Amount, Work }
 

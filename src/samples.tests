@@ -1,11 +1,11 @@
 // Floors for tests, and their repairs.
 import random
+import ./depths { Depths }
 import ./floor { Floor }
 import ./placement { Reach }
 import ./point_set { PointSet }
 import ./repair { Repair }
 import ./survey { Standard }
-import ./target { Depths }
 import ./units { Height, max_height }
 
 // A floor whose height at each row and column is `height_at`, or none where there's no floor.

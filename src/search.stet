@@ -6,17 +6,18 @@
 // point is under a failing bar, so the worst spots are worked first and the rest is left alone if
 // it can be. plain_search.tests has the same search in its plain form.
 import parallel
+import ./ballot
 import ./band { Area, Stretch }
+import ./depths { Depths }
 import ./floor { Floor }
 import ./layout { Layout }
 import ./placement { Reach }
+import ./resurvey
 import ./strip { width }
 import ./survey { Run }
-import ./target { Depths, Task }
+import ./task { Task }
 import ./tile { Outcome, Round, Tile, all_within }
 import ./units { Height }
-import ./ballot
-import ./resurvey
 
 // The search gives up after this many rounds in which the failures don't fall by a twentieth.
 const patience = 100

@@ -1,6 +1,6 @@
+import ./depths { Depths }
 import ./plain_search
 import ./samples
-import ./target { Depths }
 
 fn agrees_with_plain(task: Task, side: Size) -> Bool {
   layout = Layout.of(task.scanned, task.standard.reach)

@@ -3,11 +3,13 @@
 import masks
 import ./ballot { Ballot, Votes, Wide }
 import ./band { Area, Band, Stretch }
+import ./depths { Depths }
 import ./floor { Direction, Floor }
 import ./strip { each_lane, has_lane, width }
 import ./survey { Failure, Run }
 import ./sweep { Row, higher, lower }
-import ./target { Depths, Line, Task, slack_steps }
+import ./target { Line, slack_steps }
+import ./task { Task }
 import ./units { Height, max_height }
 
 // What every tile reads in a round. `max_error` is how far off an average of votes can be.
@@ -105,7 +107,7 @@ fn exact_aim(row: Int, column: Int, runs: [Size], round: Round, edit known: Know
       start = row * floor.columns + column - (step - from) * floor.stride(direction)
       failure = Failure { start, direction, gap: 0 }
       rank = failure.rank(floor)
-      wanted = known.get_or_insert_by(rank, () => round.task.line_for(failure, floor))
+      wanted = known.get_or_insert_by(rank, () => target.line_for(round.task, failure, floor))
       votes.push((rank, wanted.at(step - from)))
     }
   }
@@ -116,7 +118,7 @@ fn exact_aim(row: Int, column: Int, runs: [Size], round: Round, edit known: Know
   total / F64(votes.size)
 }
 
-// `Task.height_for` for a strip, and the lanes in which rounding could have changed it. A move is
+// `target.height_for` for a strip, and the lanes in which rounding could have changed it. A move is
 // small beside a height, so F32s can hold it.
 inline fn estimate(
   votes: Votes,
@@ -217,7 +219,7 @@ fn Tile.call_exactly(edit self, close_calls: [Strip], round: Round) {
       point = row * round.floor.columns + column
       pressure = @pressure[(row - @area.top) * @pitch() + column - @area.left]
       aim = exact_aim(row, column, @runs, round, edit known)
-      height = round.task.height_for(point, aim, pressure)
+      height = target.height_for(round.task, point, aim, pressure)
       offsets[lane] = i16(height - round.task.scanned.heights[point])
       changed |= u16(height != round.floor.heights[point]) << lane
     })

@@ -9,7 +9,7 @@ import ./owners { Owners }
 import ./point_set { PointSet }
 import ./strip { each_lane, has_lane }
 import ./survey { Run, Survey }
-import ./target { Task }
+import ./task { Task }
 
 pub type Triage {
   owners: Owners,

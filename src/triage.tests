@@ -1,5 +1,5 @@
+import ./depths { Depths }
 import ./samples
-import ./target { Depths }
 
 // Three rooms, one below another, with a dip of these depths in each.
 fn rooms(dips: [Int]) -> Floor {

@@ -1,8 +1,9 @@
 import random
+import ./depths { Depths }
 import ./layout { Layout }
 import ./pins { Grid }
 import ./samples
-import ./target { Depths, Task }
+import ./task { Task }
 
 test "a trimmed floor passes, and has no pin that could be nearer to zero" (seed: u32, size: u8) {
   set_time_limit(120s)

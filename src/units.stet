@@ -19,10 +19,6 @@ pub type Length = Int where 1 <= it <= 100_000
 
 pub type Tenths = Decimal(1)
 
-// The millimeters of work that are allowed unless the command line says otherwise.
-pub const default_grind: Tenths = 5
-pub const default_fill: Tenths = 15
-
 // The liters that one bag of filler makes when it's mixed.
 pub type BagSize = Tenths where 0.1 <= it <= 1000
 
