@@ -1,6 +1,9 @@
 // Proposes grinding and filling, and then rechecks the floor that would result.
 //
 // The search is a heuristic, so nothing relies on it. The verdict comes from a fresh survey.
+//
+// `propose` chooses the depths to try. At each, `mend_at_depths` chooses the patches to leave
+// alone. For each such choice, `search_once` looks for a floor that passes everywhere else.
 import ./depths { Depths }
 import ./draft { Job }
 import ./floor { Floor, Plane }
@@ -86,17 +89,22 @@ pub fn propose(
   claim (result.verdict() == :insufficient)
     == not survey.whole_floor(result.floor, standard).runs.is_empty()
 
-  repair = attempt(scanned, standard, depths, pin_step)
+  repair = mend_at_depths(scanned, standard, depths, pin_step)
   less = depths.cut_to_defaults()
   if repair.recheck.passes() or less == depths { return repair }
 
   // More depth can lead the search astray, so it may still find a repair within the defaults.
-  shallower = attempt(scanned, standard, less, pin_step)
+  shallower = mend_at_depths(scanned, standard, less, pin_step)
   if shallower.recheck.passes() { shallower } else { repair }
 }
 
 // Mends as many patches as the search can, at one choice of depths.
-fn attempt(scanned: Frozen<Floor>, standard: Standard, depths: Depths, pin_step: Size?) -> Repair {
+fn mend_at_depths(
+  scanned: Frozen<Floor>,
+  standard: Standard,
+  depths: Depths,
+  pin_step: Size?,
+) -> Repair {
   claim is_within(result.floor, scanned, depths)
   claim result.is_true(scanned, standard)
   claim does_no_harm(result.floor, scanned, standard)
@@ -115,32 +123,35 @@ fn attempt(scanned: Frozen<Floor>, standard: Standard, depths: Depths, pin_step:
 
   task = Task { scanned, standard, depths }
   grid = pin_step.map(step => Frozen.of(Grid(scanned, step)))
-  var (floor, pins) = searched(task, grid, layout, check.runs)
-  var recheck = survey.with_layout(floor, layout, standard)
-  if recheck.passes() {
+
+  // Most floors are mended by the first search, and never need a triage.
+  var triage: Triage? = none, runs = check.runs.map(run => run.without_gaps())
+  loop {
+    (floor, pins) =
+      search_once(Task { ..task, kept: triage?.kept }, grid, triage?.wanted else layout, runs)
+    recheck = survey.with_layout(floor, layout, standard)
+    if not recheck.passes() and triage is none {
+      triage = Triage(task, layout, check, has_pins: grid is not none)
+    }
+
+    // Each search starts from the scan again, so no work is left over from a patch that's given up.
+    if edit triage is some(choices) and choices.give_up(floor, recheck, task, check) {
+      starts = check.runs.map(run => run.stretch())
+      runs = resurvey.runs_among(starts, scanned, choices.wanted, standard)
+      continue
+    }
+
+    if not recheck.runs.all(run => run.fails_on(scanned, layout, standard)) {
+      panic("the repair makes a passing placement fail")
+    }
+
     return Repair { check, floor: Frozen.of(floor), recheck, pins }
   }
-
-  // Each search starts from the scan again, so no work is left over from a patch that's given up.
-  var triage = Triage(task, layout, check, has_pins: grid is not none)
-  while triage.give_up(floor, recheck, task, check) {
-    invariant is_within(floor, scanned, depths) and recheck.is_true(floor, standard)
-    invariant recheck == survey.whole_floor(floor, standard)
-
-    starts = check.runs.map(run => run.stretch())
-    runs = resurvey.runs_among(starts, scanned, triage.wanted, standard)
-    (floor, pins) = searched(Task { ..task, kept: triage.kept }, grid, triage.wanted, runs)
-    recheck = survey.with_layout(floor, layout, standard)
-  }
-
-  if not recheck.runs.all(run => run.fails_on(scanned, layout, standard)) {
-    panic("the repair makes a passing placement fail")
-  }
-
-  Repair { check, floor: Frozen.of(floor), recheck, pins }
 }
 
-fn searched(task: Task, pin_grid: Frozen<Grid>?, layout: Layout, runs: [Run]) -> (Floor, Pins?) {
+// Starts from the scan, on which `runs` are the bars of `wanted` that fail. Its answer may fail
+// too.
+fn search_once(task: Task, pin_grid: Frozen<Grid>?, wanted: Layout, runs: [Run]) -> (Floor, Pins?) {
   claim is_within(result.0, task.scanned, task.depths)
   claim (result.1 is none) == (pin_grid is none)
   claim if result.1 is some(pins) {
@@ -150,9 +161,9 @@ fn searched(task: Task, pin_grid: Frozen<Grid>?, layout: Layout, runs: [Run]) ->
   }
 
   scanned = task.scanned
-  heights = search.search(task, layout, runs, search.tile_side(task.standard.reach))
+  heights = search.search(task, wanted, runs, search.tile_side(task.standard.reach))
   if pin_grid is some(grid) {
-    depths = pin_search.search(Job { task, grid: grid.value, wanted: layout }, runs, heights)
+    depths = pin_search.search(Job { task, grid: grid.value, wanted }, runs, heights)
     return (grid.feathered(scanned, depths), Pins { grid, depths })
   }
 
