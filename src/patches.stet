@@ -198,6 +198,7 @@ simd fn Share.add_work(edit self, row: Int, owners: Owners, scanned: Floor, repa
 }
 
 fn share_of(slice: Slice, owners: Owners, scanned: Floor, repair: Repair, reach: Reach) -> Share {
+  proved require slice.top < scanned.rows
   claim result.is_from(repair, scanned)
   claim filler_of(result.patches)
     == fill_in_rows(scanned, repair.floor, slice.top, min(slice.top + slice_rows, scanned.rows))
