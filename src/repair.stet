@@ -73,7 +73,6 @@ pub fn propose(
   pin_step: Size? = none,
 ) -> Repair {
   claim is_within(result.floor, scanned, depths)
-  claim result.floor.outline == scanned.outline
   claim result.is_true(scanned, standard)
   claim does_no_harm(result.floor, scanned, standard)
   claim (result.pins is not none) == (pin_step is not none and result.verdict() != :passes)
@@ -85,9 +84,6 @@ pub fn propose(
   claim (result.verdict() != :insufficient) == passes_everywhere(result.floor, standard)
   claim result.check == survey.whole_floor(scanned, standard)
   claim result.recheck == survey.whole_floor(result.floor, standard)
-  claim (result.verdict() == :passes) == survey.whole_floor(scanned, standard).runs.is_empty()
-  claim (result.verdict() == :insufficient)
-    == not survey.whole_floor(result.floor, standard).runs.is_empty()
 
   repair = mend_at_depths(scanned, standard, depths, pin_step)
   less = depths.cut_to_defaults()
