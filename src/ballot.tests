@@ -12,7 +12,7 @@ test "each point's votes are the plain sum's, to within the stated error" (
   found = survey.whole_floor(floor, standard)
   var totals = List.filled(floor.heights.size, 0.0), counts = List.filled(floor.heights.size, 0)
   for failure in found.failures(floor) {
-    line = target.line_for(task, failure, floor)
+    line = target.line_for(task, failure.placement(floor), floor)
     for step in 0..=standard.reach.span(failure.direction) {
       totals[failure.start + step * floor.stride(failure.direction)] += line.at(step)
       counts[failure.start + step * floor.stride(failure.direction)] += 1

@@ -117,7 +117,7 @@ fn pulls_of(run: Run, nth: Size, skipped: Size, floor: Floor, job: Job) -> List<
     each_lane(lanes, (_, lane) => {
       count += 1
       if count % nth == 0 {
-        pull.add_pulls(edit pulls, run.failure(offset, lane, 0, floor), floor, job)
+        pull.add_pulls(edit pulls, run.placement(offset, lane), floor, job)
       }
     })
   }

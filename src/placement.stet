@@ -149,6 +149,14 @@ fn read_position(digits: Str) -> Size? {
   Size.of(Int(number) - 1)
 }
 
+// The number of the point under its first end.
+pub inline fn Placement.start(self, floor: Floor) -> Size { @row * floor.columns + @column }
+
+// A number that puts bars in the order that they're listed: by row, direction and column.
+pub inline fn Placement.rank(self, floor: Floor) -> Int {
+  (@row * Direction.all.size + Int(@direction)) * floor.columns + @column
+}
+
 // The row and column that are this many steps along the bar.
 pub fn Placement.after(self, steps: Int) -> (Int, Int) {
   (@row + steps * @direction.row_step, @column + steps * @direction.column_step)

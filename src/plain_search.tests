@@ -20,7 +20,7 @@ pub fn search(task: Task, excused: Bars = Bars()) -> Floor {
   while idle_rounds < 100 {
     var totals = List.filled(pressure.size, 0.0), counts = List.filled(pressure.size, 0)
     for failure in failures {
-      line = target.line_for(task, failure, floor)
+      line = target.line_for(task, failure.placement(floor), floor)
       for step in 0..=task.standard.reach.span(failure.direction) {
         point = failure.start + step * floor.stride(failure.direction)
         totals[point] += line.at(step)

@@ -2,8 +2,7 @@
 import ./draft { Job }
 import ./floor { Floor }
 import ./bar { Rest }
-import ./placement { Reach }
-import ./survey { Failure }
+import ./placement { Placement, Reach }
 import ./units { Height, Span }
 
 // The bar lies on one point before `split` and one from there on. This finds them as strip.stet
@@ -28,9 +27,9 @@ fn rest_across(heights: [Height], stride: Size, span: Span, split: Size) -> Rest
   }
 }
 
-pub fn rest_of(failure: Failure, floor: Floor, reach: Reach) -> Rest {
-  (heights, stride) = (floor.heights[failure.start..], floor.stride(failure.direction))
-  span = reach.span(failure.direction)
+pub fn rest_of(placement: Placement, floor: Floor, reach: Reach) -> Rest {
+  (heights, stride) = (floor.heights[placement.start(floor)..], floor.stride(placement.direction))
+  span = reach.span(placement.direction)
   rest = rest_across(heights, stride, span, span / 2 + 1)
 
   // If it's balanced on its middle, it can tip the other way too.
@@ -72,12 +71,12 @@ const margin = 6
 const min_leverage: F32 = 0.3
 
 // Adds the least moves of the pins that would make the bar pass, if it went on resting as it does.
-pub fn add_pulls(edit pulls: List<Pull>, failure: Failure, floor: Floor, job: Job) {
+pub fn add_pulls(edit pulls: List<Pull>, placement: Placement, floor: Floor, job: Job) {
   reach = job.task.standard.reach
-  (rest, first) = (rest_of(failure, floor, reach), pulls.size)
-  for (step, lever) in levers(rest, reach.span(failure.direction)) {
+  (rest, first) = (rest_of(placement, floor, reach), pulls.size)
+  for (step, lever) in levers(rest, reach.span(placement.direction)) {
     if lever == 0.0 { continue }
-    point = failure.start + step * floor.stride(failure.direction)
+    point = placement.start(floor) + step * floor.stride(placement.direction)
     job.grid.each_share_at(point / floor.columns, point % floor.columns, (pin, share) => {
       match pulls[first..].find_where(pull => pull.pin == pin) {
         some(at) => pulls[first + at].lever += lever * share

@@ -3,11 +3,12 @@ import ./layout { Layout }
 import ./pins { Grid }
 import ./samples
 import ./task { Task }
+import ./survey
 
 test "a failing bar's rest has the plain check's gap" (seed: u32) {
   samples.Site { floor, standard } = samples.random_site(seed)
   for failure in survey.whole_floor(floor, standard).failures(floor) {
-    expect rest_of(failure, floor, standard.reach).gap == failure.gap
+    expect rest_of(failure.placement(floor), floor, standard.reach).gap == failure.gap
   }
 }
 
@@ -22,12 +23,8 @@ test "the pulls of a bar over a hollow or a hump would just close its gap, with 
 
   (grid, wanted) = (Grid(floor, 2), Layout.of(floor, task.standard.reach))
   var pulls = List<Pull>(), rises = [F32(0.0); 3]
-  add_pulls(edit pulls, Failure { start: 0, direction: :right, gap: 0 }, floor, Job {
-    task,
-    grid,
-    wanted,
-  })
-
+  placement = Placement { row: 0, column: 0, direction: :right }
+  add_pulls(edit pulls, placement, floor, Job { task, grid, wanted })
   for pull in pulls { rises[pull.pin] += 10.0 * pull.rise }
 
   bulge = F32(middle) + rises[1] - (rises[0] + rises[2]) / 2.0

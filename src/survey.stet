@@ -114,6 +114,11 @@ pub fn Run.middles(self, reach: Reach) -> Stretch {
   Stretch { band: @band, from, to: from + @lanes.size }
 }
 
+pub inline fn Run.placement(self, offset: Int, lane: Int) -> Placement {
+  (row, column) = @band.point(@from + offset, lane)
+  Placement { row, column, direction: @band.direction }
+}
+
 pub inline fn Run.failure(self, offset: Int, lane: Int, gap: i32, floor: Floor) -> Failure {
   spec position = @band.position(@from + offset, lane)
   claim result.gap == gap
@@ -162,10 +167,7 @@ pub fn Survey.passes(self) -> Bool { @runs.is_empty() }
 
 pub fn Survey.failure_count(self) -> Size { @runs.sum(run => run.failure_count) }
 
-// A number that puts failures in the order that they're listed: by row, direction and column.
-pub fn Failure.rank(self, floor: Floor) -> Int {
-  (@start / floor.columns * 3 + Int(@direction)) * floor.columns + @start
-}
+fn Failure.rank(self, floor: Floor) -> Int { @placement(floor).rank(floor) }
 
 // Of two failures with the same gap, the one that's listed first counts as the worse.
 pub inline fn Failure.is_worse_than(self, other: Failure, floor: Floor) -> Bool {

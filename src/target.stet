@@ -3,7 +3,7 @@
 // These functions define the search's answers, down to how each float is rounded. The vector code
 // estimates the same numbers, and comes here when an estimate is too close to call.
 import ./floor { Floor }
-import ./survey { Failure }
+import ./placement { Placement }
 import ./task { Task }
 import ./units { Height }
 
@@ -31,13 +31,14 @@ fn least_squares(heights: [Height], stride: Size, span: Size) -> Line {
 
 // The best fit, raised toward any point that can't be ground down near it, and lowered toward any
 // that can't be filled up near it. Otherwise the floor would hardly move to meet such a point.
-pub fn line_for(task: Task, failure: Failure, floor: Floor) -> Line {
-  (stride, span) = (floor.stride(failure.direction), task.standard.reach.span(failure.direction))
-  fit = least_squares(floor.heights[failure.start..], stride, span)
+pub fn line_for(task: Task, bar: Placement, floor: Floor) -> Line {
+  (stride, span) = (floor.stride(bar.direction), task.standard.reach.span(bar.direction))
+  start = bar.start(floor)
+  fit = least_squares(floor.heights[start..], stride, span)
 
   var above = -F64.infinity(), below = -F64.infinity()
   for step in 0..=span {
-    offset = F64(task.scanned.heights[failure.start + step * stride]) - fit.at(step)
+    offset = F64(task.scanned.heights[start + step * stride]) - fit.at(step)
     if offset > above { above = offset }
     if -offset > below { below = -offset }
   }

@@ -6,7 +6,7 @@ import ./band { Area, Band, Stretch }
 import ./depths { Depths }
 import ./floor { Direction, Floor }
 import ./strip { each_lane, has_lane, width }
-import ./survey { Failure, Run }
+import ./survey { Run }
 import ./sweep { Row, higher, lower }
 import ./target { Line, slack_steps }
 import ./task { Task }
@@ -103,11 +103,11 @@ fn exact_aim(row: Int, column: Int, runs: [Size], round: Round, edit known: Know
     if Band.of_line(direction, line) != run.band { continue }
     bars = run.stretch().limited_to(step - round.task.standard.reach.span(direction), step + 1)
     for from in bars.from..bars.to {
-      if not has_lane(run.lanes[from - run.from], line - run.band.first_line) { continue }
-      start = row * floor.columns + column - (step - from) * floor.stride(direction)
-      failure = Failure { start, direction, gap: 0 }
-      rank = failure.rank(floor)
-      wanted = known.get_or_insert_by(rank, () => target.line_for(round.task, failure, floor))
+      (offset, lane) = (from - run.from, line - run.band.first_line)
+      if not has_lane(run.lanes[offset], lane) { continue }
+      bar = run.placement(offset, lane)
+      rank = bar.rank(floor)
+      wanted = known.get_or_insert_by(rank, () => target.line_for(round.task, bar, floor))
       votes.push((rank, wanted.at(step - from)))
     }
   }

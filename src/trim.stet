@@ -2,9 +2,9 @@
 // to zero would make a wanted bar fail.
 import ./draft { Draft, Job }
 import ./pins { PinDepth }
+import ./placement { Placement }
 import ./pull
 import ./strip { each_lane }
-import ./survey { Failure }
 
 // Pins that are this many rows or columns of pins apart never move the floor under the same bar.
 fn spread_of(job: Job) -> (Size, Size) {
@@ -20,18 +20,17 @@ fn team_of(pin: Size, job: Job) -> (Size, Size) {
 }
 
 // The one pin of a team that can move the floor under this bar.
-fn pin_under(bar: Failure, team: (Size, Size), job: Job) -> Size {
-  (placement, grid) = (bar.placement(job.task.scanned), job.grid)
-  far_column = placement.after(job.task.standard.reach.span(bar.direction)).1
-  (top, left) =
-    (placement.row / grid.down.step, min(placement.column, far_column) / grid.across.step)
+fn pin_under(bar: Placement, team: (Size, Size), job: Job) -> Size {
+  grid = job.grid
+  far_column = bar.after(job.task.standard.reach.span(bar.direction)).1
+  (top, left) = (bar.row / grid.down.step, min(bar.column, far_column) / grid.across.step)
   (down, across) = spread_of(job)
   grid.pin_at(top + (team.0 - top).floor_mod(down), left + (team.1 - left).floor_mod(across))
 }
 
 // For some pins, a bar that failed when that pin was last tried. It usually fails the next time
 // too, and then no other has to be looked at.
-type Blockers = Map<Size, Failure>
+type Blockers = Map<Size, Placement>
 
 // Brings each pin of a team a millimeter nearer to zero if it can be, and returns whether any was.
 fn trim_team(
@@ -61,7 +60,7 @@ fn trim_team(
   for run in draft.failures_among(tried.keys().flat_map(pin => job.bars_over(pin)), job) {
     for offset, lanes in run.lanes {
       each_lane(lanes, (_, lane) => {
-        bar = run.failure(offset, lane, 0, draft.floor)
+        bar = run.placement(offset, lane)
         pin = pin_under(bar, team, job)
         depth = tried.swap_remove(pin) else return
         blockers[pin] = bar

@@ -4,6 +4,7 @@ import ./layout { Layout }
 import ./pins { Grid }
 import ./samples
 import ./task { Task }
+import ./survey
 
 test "a trimmed floor passes, and has no pin that could be nearer to zero" (seed: u32, size: u8) {
   set_time_limit(120s)
