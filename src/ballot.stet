@@ -205,9 +205,10 @@ inline fn votes_at(sums: [Sums], step: Int, span: Span) -> Votes {
   votes
 }
 
-// Each row has a strip's width to spare on both sides, for the lanes that are outside the area.
-// Nothing reads those, and the rest is cleared as it's read, so one grid serves many areas.
-type Grid {
+// Each point's votes. A row has a strip's width to spare on both sides, for the lanes that are
+// outside the area. Nothing reads those, and the rest is cleared as it's read, so one sheet serves
+// many areas.
+type Sheet {
   pitch: Size,
   totals: List<F64>,
   counts: List<F32>,
@@ -216,9 +217,9 @@ type Grid {
 
 const no_extent = (Int.max_value(), 0)
 
-// The lists after `grid` are only room for one run at a time.
+// The lists after `sheet` are only room for one run at a time.
 pub type Ballot {
-  grid: Grid,
+  sheet: Sheet,
   heights: List<Height> = [],
   scanned: List<Height> = [],
   blocks: List<Extremes> = [],
@@ -227,18 +228,18 @@ pub type Ballot {
 
 pub fn Ballot.new(rows: Size, columns: Size) -> Ballot {
   pitch = columns.round_up(width) + 2 * width
-  grid = Grid {
+  sheet = Sheet {
     pitch,
     totals: List.filled(rows * pitch, 0.0),
     counts: List.filled(rows * pitch, 0.0),
     extents: List.filled(rows, no_extent),
   }
 
-  Ballot { grid }
+  Ballot { sheet }
 }
 
 // Rows and columns are counted from the area's corner.
-inline fn Grid.add(edit self, row: Int, column: Int, total: Wide, count: Row) {
+inline fn Sheet.add(edit self, row: Int, column: Int, total: Wide, count: Row) {
   at = row * @pitch + width + column
   edit totals = @totals[at..at + width]
   for k in 0..width { totals[k] += total[k] }
@@ -249,7 +250,7 @@ inline fn Grid.add(edit self, row: Int, column: Int, total: Wide, count: Row) {
 }
 
 // Adds the votes for the steps of `voted`, from bars whose sums start at the step `origin`.
-inline fn Grid.add_sums(
+inline fn Sheet.add_sums(
   edit self,
   sums: [Sums],
   origin: Int,
@@ -306,17 +307,17 @@ pub simd fn Ballot.add_run(edit self, run: Run, area: Area, floor: Floor, task: 
   @sums.grow_to(failing.size + 1, no_sums())
   edit sums = @sums[..failing.size + 1]
   running_sums(@heights[..size], @scanned[..size], @blocks, failing, span, limits, edit sums)
-  @grid.add_sums(sums, bars.from, covered.limited_to(inside.from, inside.to), span, area)
+  @sheet.add_sums(sums, bars.from, covered.limited_to(inside.from, inside.to), span, area)
 }
 
 // Passes `visit` the row and column of each strip of the area that has votes, and clears them.
 pub inline fn Ballot.drain(edit self, area: Area, visit: fn(Int, Int, Votes)) {
   for row in 0..area.bottom - area.top {
-    (from, to) = replace(edit @grid.extents[row], no_extent)
+    (from, to) = replace(edit @sheet.extents[row], no_extent)
     for column in max(from, 0) & -width..min(to, area.right - area.left) by width {
-      at = row * @grid.pitch + width + column
-      edit totals = @grid.totals[at..at + width]
-      edit counts = @grid.counts[at..at + width]
+      at = row * @sheet.pitch + width + column
+      edit totals = @sheet.totals[at..at + width]
+      edit counts = @sheet.counts[at..at + width]
       if masks.bitmask_x16(k => counts[k] > 0.0) == 0 { continue }
 
       var votes = Votes { total: [0.0; width], count: [0.0; width] }

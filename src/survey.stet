@@ -81,7 +81,7 @@ pub spec fn Run.has(self, position: Position) -> Bool {
 }
 
 // Where a failure's gap is in `gaps`.
-pub spec fn Run.rank(self, offset: Int, lane: Int) -> Int {
+pub spec fn Run.gap_index(self, offset: Int, lane: Int) -> Int {
   if not (0 <= offset < @lanes.size and 0 <= lane <= width) { return -1 }
   lanes_before_step(@lanes, offset) + lanes_before(@lanes[offset], lane)
 }
@@ -93,7 +93,7 @@ pub spec fn Run.is_true(self, floor: Floor, standard: Standard) -> Bool {
       position = @band.position(@from + offset, lane)
       if has_lane(@lanes[offset], lane) {
         fails_at(position, floor, standard)
-          and @gaps.get(@rank(offset, lane)) is some(gap)
+          and @gaps.get(@gap_index(offset, lane)) is some(gap)
           and gap == position.gap(floor, standard.reach)
       }
     }

@@ -49,23 +49,23 @@ fn Tile.pitch(self) -> Size { (@area.right - @area.left).round_up(width) }
 pub data Outcome { has_changed: Bool = false, moved: List<Stretch> = [] }
 
 // For each band that crosses an area, the steps from its first changed height to its last.
-type Reaches { lowest_bands: [Int; 4], bands: Size, steps: List<(Int, Int)> }
+type MovedSteps { lowest_bands: [Int; 4], bands: Size, steps: List<(Int, Int)> }
 
-fn Reaches.new(area: Area) -> Reaches {
+fn MovedSteps.new(area: Area) -> MovedSteps {
   var lowest_bands = [0; 4]
   for direction in Direction.all { lowest_bands[Int(direction)] = area.lines(direction).0 >> 4 }
   bands = (area.bottom - area.top + area.right - area.left) / width + 2
-  Reaches { lowest_bands, bands, steps: List.filled(4 * bands, (Int.max_value(), 0)) }
+  MovedSteps { lowest_bands, bands, steps: List.filled(4 * bands, (Int.max_value(), 0)) }
 }
 
-inline fn Reaches.add(edit self, direction: Direction, row: Int, column: Int) {
+inline fn MovedSteps.add(edit self, direction: Direction, row: Int, column: Int) {
   (line, step) = band.locate(direction, row, column)
   edit steps = @steps[Int(direction) * @bands + (line >> 4) - @lowest_bands[Int(direction)]]
   steps = (min(steps.0, step), max(steps.1, step + 1))
 }
 
 // A strip is in at most two bands of a direction, so its first and last changes stand for all.
-inline fn Reaches.add_strip(edit self, strip: Strip, area: Area) {
+inline fn MovedSteps.add_strip(edit self, strip: Strip, area: Area) {
   (row, column, changed) = (area.top + strip.row, area.left + strip.column, strip.lanes)
   (first, last) = (column + changed.trailing_zeros(), column + changed.bit_width() - 1)
   @add(:down, row, first)
@@ -77,7 +77,7 @@ inline fn Reaches.add_strip(edit self, strip: Strip, area: Area) {
   @add(:down_left, row, last)
 }
 
-fn Reaches.list_in(self, edit moved: List<Stretch>) {
+fn MovedSteps.list_in(self, edit moved: List<Stretch>) {
   for direction in Direction.all {
     for index, (from, to) in @steps.chunk(Int(direction), @bands) {
       first_line = (@lowest_bands[Int(direction)] + index) * width
@@ -247,9 +247,9 @@ fn Tile.plan_moves(
   has_pressed = @count_votes(edit ballot, round, edit room, edit close_calls)
   @call_exactly(close_calls, round)
 
-  var reaches = Reaches(@area)
-  for move in @moves { reaches.add_strip(move.strip, @area) }
-  reaches.list_in(edit outcome.moved)
+  var moved_steps = MovedSteps(@area)
+  for move in @moves { moved_steps.add_strip(move.strip, @area) }
+  moved_steps.list_in(edit outcome.moved)
   outcome.has_changed |= has_pressed or not @moves.is_empty()
   @runs.clear()
 }

@@ -148,8 +148,8 @@ spec fn are_kept(kept: [i32], steps: [u16], gaps: [Lanes], end: Int, end_lane: I
   every offset in 0..steps.size {
     every lane in 0..width {
       if has_lane(steps[offset], lane) and (offset < end or offset == end and lane < end_lane) {
-        rank = lanes_before_step(steps, offset) + lanes_before(steps[offset], lane)
-        offset < gaps.size and rank < kept.size and kept[rank] == gaps[offset][lane]
+        index = lanes_before_step(steps, offset) + lanes_before(steps[offset], lane)
+        offset < gaps.size and index < kept.size and kept[index] == gaps[offset][lane]
       }
     }
   }
@@ -217,7 +217,7 @@ pub spec fn Run.has_failure(self, offset: Int, lane: Int, failure: Failure, floo
   0 <= offset < @lanes.size
     and 0 <= lane < width
     and has_lane(@lanes[offset], lane)
-    and @gaps.get(@rank(offset, lane)) == failure.gap
+    and @gaps.get(@gap_index(offset, lane)) == failure.gap
     and if 0 <= position.column < floor.columns { failure.position(floor) == position }
 }
 
@@ -240,7 +240,7 @@ spec fn Run.is_listed(
   every offset in 0..@lanes.size {
     every lane in 0..width {
       if has_lane(@lanes[offset], lane) and (offset < end or offset == end and lane < end_lane) {
-        at = first + @rank(offset, lane)
+        at = first + @gap_index(offset, lane)
         0 <= at < failures.size and @has_failure(offset, lane, failures[at], floor)
       }
     }
