@@ -14,6 +14,7 @@ import ./floor { Floor }
 import ./pins { PinDepth, are_allowed }
 import ./pull { Pull }
 import ./search { failure_count }
+import ./stall { Stall }
 import ./strip { each_lane }
 import ./survey { Run }
 import ./trim { trim }
@@ -164,9 +165,6 @@ fn turn_dials(
   changed
 }
 
-// What the search has spent since the failures last fell by a twentieth, to `fewest`.
-data Stall { fewest: Size, rounds: Size = 0, effort: Size = 0 }
-
 // A flaw that the pins can only just mend may take hundreds of rounds, but those rounds are cheap.
 // Where much of the floor is hopeless, the search is stopped by its effort.
 const min_patience = 30
@@ -174,9 +172,9 @@ const max_patience = 1000
 const effort_per_point = 1000
 const min_effort = 400_000_000
 
-fn Stall.is_too_long(self, floor: Floor) -> Bool {
+fn is_too_long(stall: Stall, floor: Floor) -> Bool {
   allowed = max(effort_per_point * floor.heights.size, min_effort)
-  @rounds >= if @effort < allowed { max_patience } else { min_patience }
+  stall.rounds >= if stall.effort < allowed { max_patience } else { min_patience }
 }
 
 // Listening to a bar costs about as much as sliding 16 of them four steps.
@@ -198,16 +196,14 @@ pub fn search(job: Job, first_runs: [Run], heights: [Height]) -> List<PinDepth> 
   var draft = Draft(job), dials = dials_for(job)
   first_pins = imitate(heights, edit dials, edit draft, job)
   var runs = draft.failures_among(bars_to_recheck(first_runs, first_pins, job), job)
-  var stall = Stall { fewest: failure_count(runs) }, round: Size = 0
-  while not runs.is_empty() and not stall.is_too_long(draft.floor) {
+  var stall = Stall(failure_count(runs)), round: Size = 0
+  while not runs.is_empty() and not is_too_long(stall, draft.floor) {
     changed = turn_dials(edit dials, edit draft, runs, round, job)
     starts = bars_to_recheck(runs, changed, job)
-    (round, stall.rounds) = (round + 1, stall.rounds + 1)
-    stall.effort += effort_of(runs, starts, job)
-
+    effort = effort_of(runs, starts, job)
     runs = draft.failures_among(starts, job)
-    failures = failure_count(runs)
-    if 20 * failures < 19 * stall.fewest { stall = Stall { fewest: failures } }
+    stall.add_round(failure_count(runs), effort)
+    round += 1
   }
 
   if runs.is_empty() { trim(edit draft, job) }

@@ -13,13 +13,14 @@ import ./floor { Floor }
 import ./layout { Layout }
 import ./placement { Reach }
 import ./resurvey
+import ./stall { Stall }
 import ./strip { width }
 import ./survey { Run }
 import ./task { Task }
 import ./tile { Outcome, Round, Tile, all_within }
 import ./units { Height }
 
-// The search gives up after this many rounds in which the failures don't fall by a twentieth.
+// The search gives up once it has stalled for this many rounds.
 const patience = 100
 
 // A bar is fitted once for each tile that it crosses, and a tile's votes should stay in the cache.
@@ -139,8 +140,8 @@ pub fn search(task: Task, layout: Layout, first_runs: [Run], side: Size) -> List
   max_error = ballot.max_error(side, reach)
   var floor = copy_of(task.scanned), tiling = Tiling(task.scanned, side)
   var runs = first_runs.map(run => run.without_gaps())
-  var fewest = failure_count(runs), idle_rounds = 0
-  while idle_rounds < patience {
+  var stall = Stall(failure_count(runs))
+  while stall.rounds < patience {
     invariant all_within(tiling.tiles, task.depths)
 
     tiling.deal(runs, floor, reach)
@@ -155,9 +156,7 @@ pub fn search(task: Task, layout: Layout, first_runs: [Run], side: Size) -> List
     }
 
     runs = resurvey.runs_among(starts, floor, layout, task.standard)
-    failures = failure_count(runs)
-    idle_rounds += 1
-    if 20 * failures < 19 * fewest { (fewest, idle_rounds) = (failures, 0) }
+    stall.add_round(failure_count(runs))
   }
 
   take floor.heights
