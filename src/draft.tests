@@ -18,5 +18,5 @@ test "a draft stays feathered, and finds each bar that a pin makes fail" (seed: 
 
   expect draft.floor == grid.feathered(floor, draft.depths)
   expect draft.failures_among(starts, job).sum(run => run.failure_count)
-    == survey.whole_floor(draft.floor, standard).failure_count()
+    == survey.whole_floor(draft.floor, standard).failure_count
 }

@@ -73,8 +73,8 @@ test "the patches account for every failure and all of the work" (seed: u32, gri
   proposal = repair_of(floor, standard, Depths { grind, fill })
   patches = patches_of(floor, proposal, standard.reach)
   expect patches.all(patch => patch.before.count > 0)
-  expect patches.sum(patch => patch.before.count) == proposal.check.failure_count()
-  expect patches.sum(patch => patch.after.count) == proposal.recheck.failure_count()
+  expect patches.sum(patch => patch.before.count) == proposal.check.failure_count
+  expect patches.sum(patch => patch.after.count) == proposal.recheck.failure_count
 
   whole = work.between(floor, proposal.floor)
   expect patches.sum(patch => patch.work.fill.total) == whole.fill.total

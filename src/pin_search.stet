@@ -13,10 +13,9 @@ import ./draft { Draft, Job }
 import ./floor { Floor }
 import ./pins { PinDepth, are_allowed }
 import ./pull { Pull }
-import ./search { failure_count }
 import ./stall { Stall }
 import ./strip { each_lane }
-import ./survey { Run }
+import ./survey { Run, failure_count }
 import ./trim { trim }
 import ./units { Height, max_height }
 

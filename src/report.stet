@@ -37,9 +37,9 @@ pub fn working(placement: Placement, profile: Profile, rest: Rest) -> Text {
     """
 }
 
-fn summary(survey: Survey) -> Text {
-  counts = "{survey.failure_count().with_commas()} of {survey.placements.with_commas()}"
-  "{counts} placements fail, and the widest gap is {gap_text(survey.widest_gap)}"
+fn summary(check: Survey) -> Text {
+  counts = "{check.failure_count.with_commas()} of {check.placements.with_commas()}"
+  "{counts} placements fail, and the widest gap is {gap_text(check.widest_gap)}"
 }
 
 fn liters(amount: Amount, spacing: Length) -> Text {

@@ -15,7 +15,7 @@ import ./placement { Reach }
 import ./resurvey
 import ./stall { Stall }
 import ./strip { width }
-import ./survey { Run }
+import ./survey { Run, failure_count }
 import ./task { Task }
 import ./tile { Outcome, Round, Tile, all_within }
 import ./units { Height }
@@ -127,8 +127,6 @@ fn copy_of(floor: Floor) -> Floor {
 
   Floor { rows: floor.rows, columns: floor.columns, heights, outline: floor.outline }
 }
-
-pub fn failure_count(runs: [Run]) -> Size { runs.sum(run => run.failure_count) }
 
 // Starts from the runs of the scan's survey, and returns new heights. They're the same for any
 // `side`.

@@ -128,7 +128,14 @@ pub inline fn Run.failure(self, offset: Int, lane: Int, gap: i32, floor: Floor) 
   Failure { start: row * floor.columns + column, direction: @band.direction, gap }
 }
 
-pub data Survey { placements: Size = 0, widest_gap: Size = 0, runs: List<Run> = [] }
+pub fn failure_count(runs: [Run]) -> Size { runs.sum(run => run.failure_count) }
+
+pub data Survey {
+  placements: Size = 0,
+  failure_count: Size = 0,
+  widest_gap: Size = 0,
+  runs: List<Run> = [],
+}
 
 pub spec fn Survey.has_only_failures(self, floor: Floor, standard: Standard) -> Bool {
   every run in @runs { run.is_true(floor, standard) }
@@ -164,8 +171,6 @@ pub spec fn Survey.is_true(self, floor: Floor, standard: Standard) -> Bool {
 }
 
 pub fn Survey.passes(self) -> Bool { @runs.is_empty() }
-
-pub fn Survey.failure_count(self) -> Size { @runs.sum(run => run.failure_count) }
 
 fn Failure.rank(self, floor: Floor) -> Int { @placement(floor).rank(floor) }
 
@@ -215,7 +220,7 @@ pub fn Survey.failures(self, floor: Floor) -> List<Failure> {
   }
 
   var failures = List<Failure>()
-  failures.reserve_exact(@failure_count())
+  failures.reserve_exact(@failure_count)
   for index, run in @runs {
     invariant are_listed(@runs[..index], failures, floor)
 
@@ -350,7 +355,7 @@ fn survey_piece(piece: Stretch, floor: Floor, layout: Layout, standard: Standard
 
   proof runs_have_failures(runs, bare, piece, measured, floor, standard)
   proof widest_is_true(measured.widest_gap, measured.gaps, piece, floor, standard.reach)
-  Survey { widest_gap: measured.widest_gap, runs }
+  Survey { failure_count: failure_count(runs), widest_gap: measured.widest_gap, runs }
 }
 
 // Puts pieces that are near each other together, so that all four directions find the heights in a
@@ -395,6 +400,7 @@ pub fn with_layout(floor: Floor, layout: Layout, standard: Standard) -> Survey {
     invariant every done in 0..at { total.has_failures_in(pieces[done], floor, standard) }
 
     spec before = total
+    total.failure_count += part.failure_count
     total.widest_gap = max(total.widest_gap, part.widest_gap)
     total.runs.append(take part.runs)
     proof joins_runs(before.runs, all[at].runs, total.runs)

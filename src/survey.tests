@@ -46,7 +46,7 @@ test "flat rooms pass at any levels, however the walls between them slant" (seed
 test "a twist that rows and columns can't see fails on the diagonals" {
   floor = floor_of(9, 9, (row, column) => 5 * row * column)
   found = whole_floor(floor, samples.standard(8, 5, 29))
-  expect found.failure_count() == 32
+  expect found.failure_count == 32
   expect found.failures(floor).all(failure => failure.direction is :down_right | :down_left)
 }
 
