@@ -26,7 +26,7 @@ test "each point's votes are the plain sum's, to within the stated error" (
     for left in 0..floor.columns by side {
       (bottom, right) = (min(top + side, floor.rows), min(left + side, floor.columns))
       area = Area { top, bottom, left, right }
-      for run in found.runs { ballot.add_run(run, area, floor, task) }
+      for run in found.runs { ballot.add_run(run.bars, area, floor, task) }
       ballot.drain(area, (row, column, votes) => {
         for k in 0..min(width, right - column) {
           point = row * floor.columns + column + k

@@ -10,7 +10,7 @@ import ./owners { Owners, slice_rows, slices_of }
 import ./placement { Reach }
 import ./repair { Repair }
 import ./strip { each_lane, has_lane, lanes_before_step, width }
-import ./survey { Failure, Run, Standard, Survey }
+import ./survey { Failure, MeasuredRun, Standard, Survey }
 import ./tally { Tally, may_reach }
 import ./units { Length }
 import ./work { Work, fill_at, fill_before, fill_in }
@@ -50,12 +50,12 @@ fn cut_into_slices(repair: Repair, reach: Reach) -> List<Slice> {
   floor = repair.floor
   var slices = List.filled_by(floor.rows.ceil_div(slice_rows), at => Slice { top: at * slice_rows })
   for index, run in repair.check.runs {
-    (from, to) = slices_of(run.middles(reach).area(floor))
+    (from, to) = slices_of(run.bars.middles(reach).area(floor))
     for edit slice in slices[from..to] { slice.before.push(index) }
   }
 
   for index, run in repair.recheck.runs {
-    (from, to) = slices_of(run.middles(reach).area(floor))
+    (from, to) = slices_of(run.bars.middles(reach).area(floor))
     for edit slice in slices[from..to] { slice.after.push(index) }
   }
 
@@ -77,7 +77,7 @@ inline fn Patch.tally(self, stage: Stage) -> edit Tally {
   if stage is :before { @before } else { @after }
 }
 
-inline fn runs_of(repair: Repair, stage: Stage) -> [Run] {
+inline fn runs_of(repair: Repair, stage: Stage) -> [MeasuredRun] {
   if stage is :before { repair.check.runs } else { repair.recheck.runs }
 }
 
@@ -96,26 +96,26 @@ simd fn Share.add_run(
   claim if (old self).is_from(repair, floor) { @is_from(repair, floor) }
 
   run = runs_of(repair, stage)[number]
-  middles = run.middles(reach)
-  inside = if run.band.direction is :right {
+  middles = run.bars.middles(reach)
+  inside = if run.bars.band.direction is :right {
     middles
   } else {
     middles.limited_to(top, min(top + slice_rows, floor.rows))
   }
 
-  var next_gap = strip.count_lanes(run.lanes[..inside.from - middles.from])
+  var next_gap = strip.count_lanes(run.bars.lanes[..inside.from - middles.from])
   for step in inside.from..inside.to {
-    invariant next_gap == lanes_before_step(run.lanes, step - middles.from)
+    invariant next_gap == lanes_before_step(run.bars.lanes, step - middles.from)
     invariant if (old self).is_from(repair, floor) { @is_from(repair, floor) }
 
     (offset, first_gap) = (step - middles.from, next_gap)
-    lanes = run.lanes[offset]
+    lanes = run.bars.lanes[offset]
     proof strip.counts_lanes(lanes)
     if lanes == 0 { continue }
     next_gap += lanes.count_ones()
 
     // Most steps are all in one patch, and hold nothing as bad as its worst.
-    if owners.place_of_all(run.band, step, lanes) is some(place) {
+    if owners.place_of_all(run.bars.band, step, lanes) is some(place) {
       edit patch = @patches[place]
       if not may_reach(
         run.gaps,
@@ -123,7 +123,7 @@ simd fn Share.add_run(
         lanes.count_ones(),
         patch.tally(stage).worst?.gap else 0,
       ) {
-        patch.stretch_over(run.band, step, lanes)
+        patch.stretch_over(run.bars.band, step, lanes)
         patch.tally(stage).count += lanes.count_ones()
         continue
       }
@@ -132,8 +132,8 @@ simd fn Share.add_run(
     each_lane(lanes, (index, lane) => {
       invariant if (old self).is_from(repair, floor) { @is_from(repair, floor) }
 
-      (row, column) = run.band.point(step, lane)
-      failure = run.failure(offset, lane, run.gaps[first_gap + index], floor)
+      (row, column) = run.bars.band.point(step, lane)
+      failure = run.failure(offset, lane, first_gap + index, floor)
       proof is_listed_at(repair, stage, number, offset, lane, failure, floor)
       place =
         owners.place_at(row, column) else panic("a walk has reached each of the scan's failures")

@@ -11,7 +11,7 @@ const usual = samples.standard(8, 5, 30)
 // It's given no head start.
 fn searched(task: Task, step: Size) -> Floor {
   (grid, wanted) = (Grid(task.scanned, step), Layout.of(task.scanned, task.standard.reach))
-  runs = survey.whole_floor(task.scanned, task.standard).runs
+  runs = survey.whole_floor(task.scanned, task.standard).runs_without_gaps()
   grid.feathered(task.scanned, search(Job { task, grid, wanted }, runs, task.scanned.heights))
 }
 
@@ -44,7 +44,7 @@ test "the search for pins starts from the repair that it's given" {
   floor = floor_of(1, 9, (_, column) => if column == 4 { -50 } else { 0 })
   task = Task { scanned: floor, standard: usual, depths: Depths { grind: 50, fill: 50 } }
   (grid, wanted) = (Grid(floor, 1), Layout.of(floor, usual.reach))
-  (job, runs) = (Job { task, grid, wanted }, survey.whole_floor(floor, usual).runs)
+  (job, runs) = (Job { task, grid, wanted }, survey.whole_floor(floor, usual).runs_without_gaps())
   expect search(job, runs, [0; 9]) == [0, 0, 0, 0, 2, 0, 0, 0, 0]
   expect search(job, runs, [-50; 9]) == [-2, -2, -2, -2, 0, -2, -2, -2, -2]
 }

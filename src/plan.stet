@@ -150,10 +150,10 @@ pub fn Plan.new(
   }
 
   for run in repair.recheck.runs {
-    middles = run.middles(standard.reach)
-    for offset, lanes in run.lanes {
+    middles = run.bars.middles(standard.reach)
+    for offset, lanes in run.bars.lanes {
       strip.each_lane(lanes, (_, lane) => {
-        (row, column) = run.band.point(middles.from + offset, lane)
+        (row, column) = run.bars.band.point(middles.from + offset, lane)
         plan.cells[row / cell_size * columns + column / cell_size].still_fails = true
       })
     }

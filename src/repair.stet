@@ -121,7 +121,7 @@ fn mend_at_depths(
   grid = pin_step.map(step => Frozen.of(Grid(scanned, step)))
 
   // Most floors are mended by the first search, and never need a triage.
-  var triage: Triage? = none, runs = check.runs.map(run => run.without_gaps())
+  var triage: Triage? = none, runs = check.runs_without_gaps()
   loop {
     (floor, pins) =
       search_once(Task { ..task, kept: triage?.kept }, grid, triage?.wanted else layout, runs)
@@ -132,12 +132,12 @@ fn mend_at_depths(
 
     // Each search starts from the scan again, so no work is left over from a patch that's given up.
     if edit triage is some(choices) and choices.give_up(floor, recheck, task, check) {
-      starts = check.runs.map(run => run.stretch())
+      starts = check.runs.map(run => run.bars.stretch())
       runs = resurvey.runs_among(starts, scanned, choices.wanted, standard)
       continue
     }
 
-    if not recheck.runs.all(run => run.fails_on(scanned, layout, standard)) {
+    if not recheck.runs.all(run => run.bars.fails_on(scanned, layout, standard)) {
       panic("the repair makes a passing placement fail")
     }
 

@@ -132,7 +132,7 @@ test "the deepest work that can be allowed is done in full, and no more" {
   task = Task { scanned: floor, standard: usual, depths }
 
   // This floor is hopeless, so only the search's own answer has any work.
-  runs = survey.whole_floor(floor, usual).runs
+  runs = survey.whole_floor(floor, usual).runs_without_gaps()
   heights = search_once(task, none, Layout.of(floor, usual.reach), runs).0.heights
   raised = List.filled_by(heights.size, point => Int(heights[point] - floor.heights[point]))
   expect raised.min() == -grind and raised.max() == fill

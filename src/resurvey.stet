@@ -131,8 +131,7 @@ fn pieces_of(take starts: List<Stretch>, layout: Layout) -> List<Stretch> {
 const min_job_pieces = 8
 const max_jobs = 128
 
-// Finds every failure that starts in one of these stretches, and perhaps others near them. The runs
-// have no gaps.
+// Finds every failure that starts in one of these stretches, and perhaps others near them.
 pub fn runs_among(
   take starts: List<Stretch>,
   floor: Floor,

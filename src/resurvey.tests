@@ -1,13 +1,20 @@
 import random
 import ./band { Band }
 import ./floor { Direction }
+import ./placement { Placement }
 import ./samples { floor_of }
-import ./survey { Failure, Survey }
 
-// Runs from between rounds have no gaps, so each is given as 0.
-fn failures_in(take runs: List<Run>, floor: Floor) -> List<Failure> {
-  for edit run in runs { run.gaps = List.filled(run.failure_count, 0) }
-  Survey { runs }.failures(floor)
+// In the order that failures are listed.
+fn bars_in(runs: [Run], floor: Floor) -> List<Placement> {
+  var bars = List<Placement>()
+  for run in runs {
+    for offset, lanes in run.lanes {
+      each_lane(lanes, (_, lane) => bars.push(run.placement(offset, lane)))
+    }
+  }
+
+  expect bars.size == survey.failure_count(runs)
+  bars.sorted_by(bar => bar.rank(floor))
 }
 
 test "a survey around a point finds every failure that covers it" (seed: u32, choice: u16) {
@@ -23,11 +30,11 @@ test "a survey around a point finds every failure that covers it" (seed: u32, ch
   })
 
   runs = runs_among(starts, floor, Layout.of(floor, standard.reach), standard)
-  nearby = failures_in(runs, floor)
+  nearby = bars_in(runs, floor)
   for failure in survey.whole_floor(floor, standard).failures(floor) {
     for steps in 0..=standard.reach.span(failure.direction) {
       if failure.start + steps * floor.stride(failure.direction) == point {
-        expect nearby.has(Failure { ..failure, gap: 0 })
+        expect nearby.has(failure.placement(floor))
       }
     }
   }
@@ -43,8 +50,8 @@ fn finds_all(floor: Floor, standard: Standard) -> Bool {
     }
   }
 
-  failures_in(runs_among(starts, floor, Layout.of(floor, standard.reach), standard), floor)
-    == failures_in(survey.whole_floor(floor, standard).runs, floor)
+  bars_in(runs_among(starts, floor, Layout.of(floor, standard.reach), standard), floor)
+    == survey.whole_floor(floor, standard).failures(floor).map(failure => failure.placement(floor))
 }
 
 test "a resurvey of the whole floor finds just what a survey does" (seed: u32) {

@@ -137,7 +137,7 @@ pub fn search(task: Task, layout: Layout, first_runs: [Run], side: Size) -> List
   reach = task.standard.reach
   max_error = ballot.max_error(side, reach)
   var floor = copy_of(task.scanned), tiling = Tiling(task.scanned, side)
-  var runs = first_runs.map(run => run.without_gaps())
+  var runs = copy first_runs
   var stall = Stall(failure_count(runs))
   while stall.rounds < patience {
     invariant all_within(tiling.tiles, task.depths)

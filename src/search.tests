@@ -4,7 +4,7 @@ import ./samples
 
 fn agrees_with_plain(task: Task, side: Size) -> Bool {
   layout = Layout.of(task.scanned, task.standard.reach)
-  search(task, layout, survey.whole_floor(task.scanned, task.standard).runs, side)
+  search(task, layout, survey.whole_floor(task.scanned, task.standard).runs_without_gaps(), side)
     == plain_search.search(task).heights
 }
 

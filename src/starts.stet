@@ -8,20 +8,20 @@ import ./floor { Floor }
 import ./placement { Reach }
 import ./point_set { PointSet }
 import ./strip { each_lane, has_lane }
-import ./survey { Failure, Run, Survey }
+import ./survey { Failure, MeasuredRun, Survey }
 import ./tally { Tally, may_reach }
 import ./walk { Walk }
 
 // The worst of a run's failures whose middle isn't `taken`, if any has a gap of `least` or more.
-simd fn worst_of(run: Run, taken: [u16], least: i32, floor: Floor) -> Failure? {
+simd fn worst_of(run: MeasuredRun, taken: [u16], least: i32, floor: Floor) -> Failure? {
   var worst = Tally {}, widest = least, first_gap: Size = 0
-  for offset, lanes in run.lanes {
+  for offset, lanes in run.bars.lanes {
     if (lanes & ~taken[offset]) != 0
         and may_reach(run.gaps, first_gap, lanes.count_ones(), widest) {
       each_lane(lanes, (index, lane) => {
         gap = run.gaps[first_gap + index]
         if gap >= widest and not has_lane(taken[offset], lane) {
-          worst.consider(run.failure(offset, lane, gap, floor), floor)
+          worst.consider(run.failure(offset, lane, first_gap + index, floor), floor)
           widest = gap
         }
       })
@@ -50,7 +50,7 @@ pub fn Starts.choose(check: Survey, floor: Floor, reach: Reach) -> Starts {
   // Each run waits with its worst failure. If a patch reaches that first, it tries its next worst.
   var waiting = Heap<(Failure, Size)>()
   worsts = parallel.map(check.runs, run => {
-    worst_of(run, List.filled(run.lanes.size, u16(0)), run.gaps.max() else 0, floor)
+    worst_of(run, List.filled(run.bars.lanes.size, u16(0)), run.gaps.max() else 0, floor)
   })
 
   for index, worst in worsts {
@@ -68,7 +68,7 @@ pub fn Starts.choose(check: Survey, floor: Floor, reach: Reach) -> Starts {
     }
 
     run = check.runs[index]
-    if worst_of(run, run.middles(reach).lanes_in(reached), 0, floor) is some(next) {
+    if worst_of(run, run.bars.middles(reach).lanes_in(reached), 0, floor) is some(next) {
       waiting.push((next, index), (a, b) => a.0.is_worse_than(b.0, floor))
     }
   }

@@ -67,10 +67,9 @@ pub fn Failure.middle(self, floor: Floor, reach: Reach) -> Size {
   @start + reach.span(@direction) / 2 * floor.stride(@direction)
 }
 
-// Failures that are close together in one band, with their gaps in order if it's from a survey.
-// `lanes` has a bit for each failing bar, at each step from `from` on, and neither its first nor
-// its last step is empty.
-pub data Run { band: Band, from: Int, lanes: List<u16>, failure_count: Size, gaps: List<i32> = [] }
+// Failing bars that are close together in one band. `lanes` has a bit for each, at each step from
+// `from` on, and neither its first nor its last step is empty.
+pub data Run { band: Band, from: Int, lanes: List<u16>, failure_count: Size }
 
 // It has the bit for this position.
 pub spec fn Run.has(self, position: Position) -> Bool {
@@ -78,30 +77,6 @@ pub spec fn Run.has(self, position: Position) -> Bool {
   @band.has(position)
     and 0 <= offset < @lanes.size
     and has_lane(@lanes[offset], line_of(position) - @band.first_line)
-}
-
-// Where a failure's gap is in `gaps`.
-pub spec fn Run.gap_index(self, offset: Int, lane: Int) -> Int {
-  if not (0 <= offset < @lanes.size and 0 <= lane <= width) { return -1 }
-  lanes_before_step(@lanes, offset) + lanes_before(@lanes[offset], lane)
-}
-
-// It has a failure, and each that it has is a real one, with the plain check's gap.
-pub spec fn Run.is_true(self, floor: Floor, standard: Standard) -> Bool {
-  @lanes.size > 0 and @lanes[0] != 0 and every offset in 0..@lanes.size {
-    every lane in 0..width {
-      position = @band.position(@from + offset, lane)
-      if has_lane(@lanes[offset], lane) {
-        fails_at(position, floor, standard)
-          and @gaps.get(@gap_index(offset, lane)) is some(gap)
-          and gap == position.gap(floor, standard.reach)
-      }
-    }
-  }
-}
-
-pub fn Run.without_gaps(self) -> Run {
-  Run { band: @band, from: @from, lanes: @lanes, failure_count: @failure_count }
 }
 
 pub fn Run.stretch(self) -> Stretch {
@@ -119,22 +94,56 @@ pub inline fn Run.placement(self, offset: Int, lane: Int) -> Placement {
   Placement { row, column, direction: @band.direction }
 }
 
-pub inline fn Run.failure(self, offset: Int, lane: Int, gap: i32, floor: Floor) -> Failure {
-  spec position = @band.position(@from + offset, lane)
-  claim result.gap == gap
-  claim if 0 <= position.column < floor.columns { result.position(floor) == position }
+pub fn failure_count(runs: [Run]) -> Size { runs.sum(run => run.failure_count) }
 
-  (row, column) = @band.point(@from + offset, lane)
-  Failure { start: row * floor.columns + column, direction: @band.direction, gap }
+// A run with its bars' gaps, in order. A survey has these, but a search only needs the bars.
+pub data MeasuredRun { bars: Run, gaps: List<i32> }
+
+// Where a failure's gap is in `gaps`.
+pub spec fn MeasuredRun.gap_index(self, offset: Int, lane: Int) -> Int {
+  if not (0 <= offset < @bars.lanes.size and 0 <= lane <= width) { return -1 }
+  lanes_before_step(@bars.lanes, offset) + lanes_before(@bars.lanes[offset], lane)
 }
 
-pub fn failure_count(runs: [Run]) -> Size { runs.sum(run => run.failure_count) }
+// It has a failure, and each that it has is a real one, with the plain check's gap.
+pub spec fn MeasuredRun.is_true(self, floor: Floor, standard: Standard) -> Bool {
+  @bars.lanes.size > 0 and @bars.lanes[0] != 0 and every offset in 0..@bars.lanes.size {
+    every lane in 0..width {
+      position = @bars.band.position(@bars.from + offset, lane)
+      if has_lane(@bars.lanes[offset], lane) {
+        fails_at(position, floor, standard)
+          and @gaps.get(@gap_index(offset, lane)) is some(gap)
+          and gap == position.gap(floor, standard.reach)
+      }
+    }
+  }
+}
+
+// The failure in one lane of a step, whose gap is at `index`.
+pub inline fn MeasuredRun.failure(
+  self,
+  offset: Int,
+  lane: Int,
+  index: Int,
+  floor: Floor,
+) -> Failure {
+  spec position = @bars.band.position(@bars.from + offset, lane)
+  claim @gaps.get(index) == result.gap
+  claim if 0 <= position.column < floor.columns { result.position(floor) == position }
+
+  (row, column) = @bars.band.point(@bars.from + offset, lane)
+  Failure {
+    start: row * floor.columns + column,
+    direction: @bars.band.direction,
+    gap: @gaps[index],
+  }
+}
 
 pub data Survey {
   placements: Size = 0,
   failure_count: Size = 0,
   widest_gap: Size = 0,
-  runs: List<Run> = [],
+  runs: List<MeasuredRun> = [],
 }
 
 pub spec fn Survey.has_only_failures(self, floor: Floor, standard: Standard) -> Bool {
@@ -147,8 +156,8 @@ pub spec fn Survey.has_every_failure(self, floor: Floor, standard: Standard) -> 
   }
 }
 
-pub spec fn is_among(position: Position, runs: [Run]) -> Bool {
-  any run in runs { run.has(position) }
+pub spec fn is_among(position: Position, runs: [MeasuredRun]) -> Bool {
+  any run in runs { run.bars.has(position) }
 }
 
 pub spec fn Survey.has_widest_gap(self, floor: Floor, reach: Reach) -> Bool {
@@ -172,6 +181,8 @@ pub spec fn Survey.is_true(self, floor: Floor, standard: Standard) -> Bool {
 
 pub fn Survey.passes(self) -> Bool { @runs.is_empty() }
 
+pub fn Survey.runs_without_gaps(self) -> List<Run> { @runs.map(run => run.bars) }
+
 fn Failure.rank(self, floor: Floor) -> Int { @placement(floor).rank(floor) }
 
 // Of two failures with the same gap, the one that's listed first counts as the worse.
@@ -179,25 +190,25 @@ pub inline fn Failure.is_worse_than(self, other: Failure, floor: Floor) -> Bool 
   @gap > other.gap or (@gap == other.gap and @rank(floor) < other.rank(floor))
 }
 
-fn Run.add_failures(self, floor: Floor, edit failures: List<Failure>) {
+fn MeasuredRun.add_failures(self, floor: Floor, edit failures: List<Failure>) {
   spec first = (old failures).size
   claim (old failures).is_prefix_of(failures)
   claim every at in first..failures.size { @lists(failures[at], floor) }
-  claim @is_listed(failures, first, floor, @lanes.size, 0)
+  claim @is_listed(failures, first, floor, @bars.lanes.size, 0)
 
   start = failures.size
-  for offset, lanes in @lanes {
-    invariant failures.size == start + lanes_before_step(@lanes, offset)
+  for offset, lanes in @bars.lanes {
+    invariant failures.size == start + lanes_before_step(@bars.lanes, offset)
     invariant (old failures).is_prefix_of(failures)
       and @is_listed(failures, start, floor, offset, 0)
     invariant every at in start..failures.size { @lists(failures[at], floor) }
 
     each_lane(lanes, (index, lane) => {
-      invariant failures.size == start + lanes_before_step(@lanes, offset) + index
+      invariant failures.size == start + lanes_before_step(@bars.lanes, offset) + index
       invariant (old failures).is_prefix_of(failures)
         and @is_listed(failures, start, floor, offset, lane)
 
-      failure = @failure(offset, lane, @gaps[failures.size - start], floor)
+      failure = @failure(offset, lane, failures.size - start, floor)
       prove @has_failure(offset, lane, failure, floor)
       failures.push(failure)
     })
@@ -237,7 +248,7 @@ pub fn Survey.failures(self, floor: Floor) -> List<Failure> {
 // A run ends at this many steps in a row with no failure.
 const run_break = 32
 
-// Groups a stretch's failing lanes into runs, which have no gaps yet.
+// Groups a stretch's failing lanes into runs.
 pub simd fn add_runs(edit runs: List<Run>, stretch: Stretch, failing: [u16]) {
   claim if (old runs).is_empty() { are_cut_from(runs, stretch, failing, failing.size) }
 
@@ -259,23 +270,26 @@ pub simd fn add_runs(edit runs: List<Run>, stretch: Stretch, failing: [u16]) {
   }
 }
 
-fn Run.keep_gaps(edit self, gaps: [Lanes]) {
-  proved require @gaps.is_empty()
-  claim @band == old @band and @from == old @from and @lanes == old @lanes
-  claim are_kept(@gaps, @lanes, gaps, @lanes.size, 0)
+// `gaps` has every lane's, from the run's first step on.
+fn MeasuredRun.new(take bars: Run, gaps: [Lanes]) -> MeasuredRun {
+  claim result.bars == old bars
+  claim are_kept(result.gaps, result.bars.lanes, gaps, result.bars.lanes.size, 0)
 
-  @gaps.reserve_exact(@failure_count)
-  for offset, lanes in @lanes {
-    invariant @gaps.size == lanes_before_step(@lanes, offset)
-      and are_kept(@gaps, @lanes, gaps, offset, 0)
+  var kept = List<i32>()
+  kept.reserve_exact(bars.failure_count)
+  for offset, lanes in bars.lanes {
+    invariant kept.size == lanes_before_step(bars.lanes, offset)
+      and are_kept(kept, bars.lanes, gaps, offset, 0)
 
     each_lane(lanes, (index, lane) => {
-      invariant @gaps.size == lanes_before_step(@lanes, offset) + index
-      invariant are_kept(@gaps, @lanes, gaps, offset, lane)
+      invariant kept.size == lanes_before_step(bars.lanes, offset) + index
+      invariant are_kept(kept, bars.lanes, gaps, offset, lane)
 
-      @gaps.push(gaps[offset][lane])
+      kept.push(gaps[offset][lane])
     })
   }
+
+  MeasuredRun { bars, gaps: kept }
 }
 
 // For each step of a stretch, the gap in each lane, and the lanes that fail.
@@ -345,17 +359,25 @@ fn survey_piece(piece: Stretch, floor: Floor, layout: Layout, standard: Standard
   claim has_no_gap_over(result.widest_gap, piece, floor, standard.reach)
 
   measured = measure(piece, floor, layout, standard)
-  var runs = List<Run>()
-  add_runs(edit runs, piece, measured.failing)
-  spec bare = runs
-  for index, edit run in runs {
-    run.keep_gaps(measured.gaps[run.from - piece.from..])
-    proof run_is_true(run, bare[index], piece, measured, floor, standard)
+  var found = List<Run>()
+  add_runs(edit found, piece, measured.failing)
+  count = failure_count(found)
+  spec bare = found
+  var runs = List<MeasuredRun>()
+  for index, bars in take found {
+    invariant runs.size == index and every at in 0..index {
+      runs[at].bars == bare[at] and runs[at].is_true(floor, standard)
+    }
+
+    gaps = measured.gaps[bars.from - piece.from..]
+    run = MeasuredRun(bars, gaps)
+    proof run_is_true(run, piece, measured, floor, standard)
+    runs.push(run)
   }
 
   proof runs_have_failures(runs, bare, piece, measured, floor, standard)
   proof widest_is_true(measured.widest_gap, measured.gaps, piece, floor, standard.reach)
-  Survey { failure_count: failure_count(runs), widest_gap: measured.widest_gap, runs }
+  Survey { failure_count: count, widest_gap: measured.widest_gap, runs }
 }
 
 // Puts pieces that are near each other together, so that all four directions find the heights in a

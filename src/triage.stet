@@ -62,12 +62,12 @@ fn Triage.culprit(self, run: Run, offset: Int, lane: Int, tried: Floor, task: Ta
 fn Triage.excesses(self, tried: Floor, recheck: Survey, task: Task) -> List<Int> {
   var excesses = List.filled(@is_given_up.size, 0)
   for run in recheck.runs {
-    wanted = @wanted.lanes_that_fit(run.stretch())
+    wanted = @wanted.lanes_that_fit(run.bars.stretch())
     var first_gap: Size = 0
-    for offset, lanes in run.lanes {
+    for offset, lanes in run.bars.lanes {
       each_lane(lanes, (index, lane) => {
         if not has_lane(wanted[offset], lane) { return }
-        edit excess = excesses[@culprit(run, offset, lane, tried, task)]
+        edit excess = excesses[@culprit(run.bars, offset, lane, tried, task)]
         excess = max(excess, run.gaps[first_gap + index] - task.standard.tolerance)
       })
 
@@ -97,8 +97,8 @@ pub fn Triage.give_up(edit self, tried: Floor, recheck: Survey, task: Task, chec
   }
 
   for run in check.runs {
-    for offset, lanes in run.middles(task.standard.reach).lanes_in(@kept) {
-      @wanted.remove(run.band, run.from + offset, lanes & run.lanes[offset])
+    for offset, lanes in run.bars.middles(task.standard.reach).lanes_in(@kept) {
+      @wanted.remove(run.bars.band, run.bars.from + offset, lanes & run.bars.lanes[offset])
     }
   }
 

@@ -127,7 +127,6 @@ proof fn widest_is_true(widest: Int, gaps: [Lanes], piece: Stretch, floor: Floor
 spec fn Run.is_cut_from(self, stretch: Stretch, failing: [u16]) -> Bool {
   start = @from - stretch.from
   @band == stretch.band
-    and @gaps.is_empty()
     and 0 <= start < start + @lanes.size <= failing.size
     and @lanes[0] != 0
     and every offset in 0..@lanes.size { @lanes[offset] == failing[start + offset] }
@@ -155,22 +154,21 @@ spec fn are_kept(kept: [i32], steps: [u16], gaps: [Lanes], end: Int, end_lane: I
   }
 }
 
-spec fn Run.has_bits_of(self, other: Run) -> Bool {
-  @band == other.band and @from == other.from and @lanes == other.lanes
-}
-
 proof fn run_is_true(
-  run: Run,
-  bare: Run,
+  run: MeasuredRun,
   piece: Stretch,
   measured: Measured,
   floor: Floor,
   standard: Standard,
 ) {
-  require measured.is_true(piece, floor, standard),
-    bare.is_cut_from(piece, measured.failing),
-    run.has_bits_of(bare)
-  require are_kept(run.gaps, run.lanes, measured.gaps[run.from - piece.from..], run.lanes.size, 0)
+  require measured.is_true(piece, floor, standard), run.bars.is_cut_from(piece, measured.failing)
+  require are_kept(
+    run.gaps,
+    run.bars.lanes,
+    measured.gaps[run.bars.from - piece.from..],
+    run.bars.lanes.size,
+    0,
+  )
   claim run.is_true(floor, standard)
 }
 
@@ -181,7 +179,7 @@ spec fn Survey.has_failures_in(self, piece: Stretch, floor: Floor, standard: Sta
 }
 
 proof fn runs_have_failures(
-  runs: [Run],
+  runs: [MeasuredRun],
   bare: [Run],
   piece: Stretch,
   measured: Measured,
@@ -190,7 +188,7 @@ proof fn runs_have_failures(
 ) {
   require measured.is_true(piece, floor, standard),
     are_cut_from(bare, piece, measured.failing, measured.failing.size)
-  require runs.size == bare.size, every at in 0..runs.size { runs[at].has_bits_of(bare[at]) }
+  require runs.size == bare.size, every at in 0..runs.size { runs[at].bars == bare[at] }
   claim every position: Position {
     if piece.has(position) and fails_at(position, floor, standard) { is_among(position, runs) }
   } by {
@@ -199,7 +197,7 @@ proof fn runs_have_failures(
   }
 }
 
-proof fn joins_runs(earlier: [Run], later: [Run], runs: [Run]) {
+proof fn joins_runs(earlier: [MeasuredRun], later: [MeasuredRun], runs: [MeasuredRun]) {
   require runs == earlier + later
   claim every position: Position {
     if is_among(position, earlier) or is_among(position, later) { is_among(position, runs) }
@@ -212,24 +210,30 @@ proof fn Survey.passes_if_floor_does(self, floor: Floor, standard: Standard) {
 }
 
 // `failure` is what the run says about one of its lanes.
-pub spec fn Run.has_failure(self, offset: Int, lane: Int, failure: Failure, floor: Floor) -> Bool {
-  position = @band.position(@from + offset, lane)
-  0 <= offset < @lanes.size
+pub spec fn MeasuredRun.has_failure(
+  self,
+  offset: Int,
+  lane: Int,
+  failure: Failure,
+  floor: Floor,
+) -> Bool {
+  position = @bars.band.position(@bars.from + offset, lane)
+  0 <= offset < @bars.lanes.size
     and 0 <= lane < width
-    and has_lane(@lanes[offset], lane)
+    and has_lane(@bars.lanes[offset], lane)
     and @gaps.get(@gap_index(offset, lane)) == failure.gap
     and if 0 <= position.column < floor.columns { failure.position(floor) == position }
 }
 
-pub spec fn Run.lists(self, failure: Failure, floor: Floor) -> Bool {
+pub spec fn MeasuredRun.lists(self, failure: Failure, floor: Floor) -> Bool {
   opaque
-  any offset in 0..@lanes.size {
+  any offset in 0..@bars.lanes.size {
     any lane in 0..width { @has_failure(offset, lane, failure, floor) }
   }
 }
 
 // From `first` on, the list has its failures up to the lane `end_lane` of the step `end`.
-spec fn Run.is_listed(
+spec fn MeasuredRun.is_listed(
   self,
   failures: [Failure],
   first: Int,
@@ -237,9 +241,10 @@ spec fn Run.is_listed(
   end: Int,
   end_lane: Int,
 ) -> Bool {
-  every offset in 0..@lanes.size {
+  every offset in 0..@bars.lanes.size {
     every lane in 0..width {
-      if has_lane(@lanes[offset], lane) and (offset < end or offset == end and lane < end_lane) {
+      if has_lane(@bars.lanes[offset], lane)
+          and (offset < end or offset == end and lane < end_lane) {
         at = first + @gap_index(offset, lane)
         0 <= at < failures.size and @has_failure(offset, lane, failures[at], floor)
       }
@@ -247,7 +252,7 @@ spec fn Run.is_listed(
   }
 }
 
-spec fn are_listed(runs: [Run], failures: [Failure], floor: Floor) -> Bool {
+spec fn are_listed(runs: [MeasuredRun], failures: [Failure], floor: Floor) -> Bool {
   (every failure in failures {
     any run in runs { run.lists(failure, floor) }
   })
@@ -259,7 +264,7 @@ spec fn are_listed(runs: [Run], failures: [Failure], floor: Floor) -> Bool {
 }
 
 // Only the number of `grid`'s columns matters.
-pub proof fn Run.lists_true_failure(
+pub proof fn MeasuredRun.lists_true_failure(
   self,
   failure: Failure,
   grid: Floor,
@@ -269,12 +274,12 @@ pub proof fn Run.lists_true_failure(
   require @is_true(floor, standard), @lists(failure, grid), grid.columns == floor.columns
   claim failure.is_true(floor, standard)
 
-  prove every offset in 0..@lanes.size {
+  prove every offset in 0..@bars.lanes.size {
     every lane in 0..width {
       if @has_failure(offset, lane, failure, grid) { failure.is_true(floor, standard) }
     }
   } by {
-    position = @band.position(@from + offset, lane)
+    position = @bars.band.position(@bars.from + offset, lane)
     position.is_on_grid(floor.outline, floor.rows, floor.columns, standard.reach, 0)
   }
 }
