@@ -58,6 +58,22 @@ pub inline fn Owners.place_of_all(self, band: Band, step: Int, lanes: u16) -> Si
   if differences == 0 { place_in(entry) } else { none }
 }
 
+// All the points of some patches. `is_chosen` has an item for each patch.
+pub fn Owners.points_of(self, is_chosen: [Bool]) -> PointSet {
+  var points = PointSet.empty(@entries.size / @columns, @columns)
+  per_row = points.words_per_row
+  points.words.parallel_chunks(per_row, (first, edit words) => {
+    row = first / per_row
+    for column in 0..@columns {
+      if @at(row, column) is some(patch) and is_chosen[patch] {
+        words[column / 64] |= u64(1) << (column % 64)
+      }
+    }
+  })
+
+  points
+}
+
 // Fills in the entries of a slice, for the points that its patches' walks reach.
 simd fn settle_slice(
   edit entries: [Entry],
@@ -130,7 +146,7 @@ fn Owners.carry_over(edit self, from: Owned, slice: Int, edit arrivals: Arrivals
 }
 
 // Takes the points of `beyond` that are a step from the frontier, each for the first to get there.
-fn Owners.step_out(
+simd fn Owners.step_out(
   edit self,
   frontier: [Owned],
   edit beyond: PointSet,

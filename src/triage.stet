@@ -90,12 +90,7 @@ pub fn Triage.give_up(edit self, tried: Floor, recheck: Survey, task: Task, chec
   @cutoff = min(@cutoff, worst) / 2
   for patch, excess in excesses { @is_given_up[patch] |= excess > @cutoff }
 
-  for row in 0..tried.rows {
-    for column in 0..tried.columns {
-      if @owners.at(row, column) is some(patch) and @is_given_up[patch] { @kept.add(row, column) }
-    }
-  }
-
+  @kept = @owners.points_of(@is_given_up)
   for run in check.runs {
     for offset, lanes in run.bars.middles(task.standard.reach).lanes_in(@kept) {
       @wanted.remove(run.bars.band, run.bars.from + offset, lanes & run.bars.lanes[offset])
