@@ -27,12 +27,8 @@ Comments in the code cite these by number.
 These are the ones that neither SPEC.md nor README.md gives.
 
 ### Scans and options
-- A height with decimals or a comma in it, or a row of another length, is refused. But if commas
-  also separate the points, or there's only one column, `18,5` can't be told from two points.
-- A header row of column numbers is read as floor.
 - A tab before a row's first point, or two between points with no comma, is an empty cell and is
-  refused. Blank lines, and tabs at the end of a row, are skipped.
-- A `#` that's followed by a tab isn't a comment, even if nothing else is on its line.
+  refused. Tabs at the end of a row are skipped.
 - `--pins 0` is refused like any other that isn't a multiple. Pins may be further apart than the floor
   is long, and then stand at its ends.
 - `--bag` is read by its value, as the depths are, so `12.50` is 12.5 and `12.55` is refused.

@@ -1,9 +1,17 @@
 # straightedge
 
-Slides an imaginary straightedge over a scanned concrete floor, along every row, column and diagonal.
-It groups the failures, proposes where to grind or fill, and rechecks the floor that would result.
+This command is for a foreman or a flooring contractor who has a height scan of a concrete slab, and
+needs to know whether it's flat enough before the flooring arrives.
+
+On site, you'd lay a long straight bar on the slab in a few places, and measure the gap under it.
+`straightedge` does that at every position in the scan, along every row, column and diagonal. It groups
+the failures into patches, marks on a plan where to grind or fill, and says how much filler to buy. Then
+it checks the floor that the repair would leave.
 
 ## Running it
+
+From the top of this project, build the program and run it on the sample kitchen, whose points are
+200 mm apart. The last line of the report is the verdict.
 
 ```
 $ stet build -o tmp/straightedge
@@ -57,19 +65,6 @@ Recheck   0 of 893 placements fail, and the widest gap is 30 (3.0 mm)
 Verdict   The floor FAILS as it is. This repair is SUFFICIENT.
 ```
 
-A scan is a text file, or `-` for standard input, with a line for each row of a square grid. A point
-is a height in **whole tenths of a millimeter**, within 10 m of zero, or `x` where there's no floor.
-Spaces, tabs or commas separate points, but a row that has commas needs one between every two. No
-cell may be left empty. Lines end with LF or CR LF. A comment is a line that starts, after any blanks,
-with `#` and then a space or the line's end. Any other `#`, as in `#N/A` or `#kitchen`, is refused as a
-bad height.
-
-There are two limits to know of:
-- **`x` always means no floor,** even if the scanner wrote it for a missed reading. No bar is laid over
-  one, so scattered ones lose most of the placements.
-- **A scan is checked as it stands,** even if it was cut short after a row or inside its last number.
-  Compare the size on the report's first line with what was scanned.
-
 | Option | Meaning | Default |
 |-|-|-|
 | `--spacing MM` | The distance between neighboring points | required |
@@ -90,6 +85,26 @@ device.
 It exits with 0 if the floor passes, 1 if it fails and the repair is sufficient, 3 if it still fails
 after the repair, and 2 for bad input or a file that it can't read or write. With `--at`, 0 is a pass
 and 1 is a failure.
+
+## Scans
+
+A scan is a text file, or `-` for standard input, with a line for each row of a square grid. A point
+is a height in **whole tenths of a millimeter**, within 10 m of zero, or `x` where there's no floor.
+Spaces, tabs or commas separate points, but a row that has commas needs one between every two. Every row
+has to be the same length, and no cell may be left empty. Lines end with LF or CR LF. A comment is a line
+that starts, after any blanks, with `#` and then a space or the line's end. Any other `#`, as in `#N/A`
+or `#kitchen`, or before a tab, is refused as a bad height.
+
+The program can't detect the mistakes below, so compare the size on the report's first line with what
+was scanned.
+- **A header row of column numbers is read as floor.** Delete it, or make it a comment.
+- **A blank line doesn't separate two rooms.** It's skipped, so bars are laid from one room into the
+  other. Put a row of `x` between them, or give each its own file.
+- **Where commas separate the points, `18,5` is two points,** and not a height with a decimal comma. It's
+  two points in a scan with only one column as well. Anywhere else it's refused, as `18.5` always is.
+- **`x` always means no floor,** even if the scanner wrote it for a missed reading. No bar is laid over
+  one, so scattered ones lose most of the placements.
+- **A scan is checked as it stands,** even if it was cut short after a row or inside its last number.
 
 ## The check
 

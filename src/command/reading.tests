@@ -74,3 +74,16 @@ test "a row that starts with # is refused, and not dropped as a comment" with sc
     }
   })
 }
+
+test "a header row is floor, a blank line is no wall, and 18,5 among commas is two points"
+    with scenarios {
+  with_tool(() => {
+    for (input, size) in [
+      ("1 2 3 4 5\n0 0 0 0 0\n", "2 rows by 5 columns"),
+      ("0 0 0 0 0\n\n0 0 0 0 0\n", "2 rows by 5 columns"),
+      ("18,5,18,5,18,5\n", "1 row by 6 columns"),
+    ] {
+      expect run_command("- --spacing 500", input: input).stdout.starts_with("Floor     {size},")
+    }
+  })
+}
