@@ -257,20 +257,24 @@ apart mend 39, and pins 100 mm apart mend them all.
 
 ## Speed
 
-A slab of 100 m by 100 m at 50 mm has 4 million points and 15 million placements. On four cores with
-AVX-512, one with 1,000 flaws, under which a seventh of the placements fail, is repaired and saved in
-about 0.55 s and 73 MB. Checking the saved scan takes 0.04 s and 30 MB. With AVX2 alone, the repair
-takes about 40% longer. `test/busy_slab.py PATH` saves the slab, to time it on.
+These times were measured on four cores with AVX-512, and a busy machine can take half as long again.
+
+A slab of 100 m by 100 m at 50 mm has 4 million points and 15 million placements. One with 1,000 flaws,
+under which a seventh of the placements fail, is repaired and saved in about 0.55 s and 85 MB. Checking
+the saved scan takes 0.04 s and 30 MB. With AVX2 alone, the repair takes about 40% longer.
+`test/busy_slab.py PATH` saves the slab, to time it on.
 
 A floor that can't be repaired is slower, since the search starts again whenever it gives up on some
-patches. That slab takes 2 s and 130 MB with one stone on it, and 20 s with 51. The slowest case found
-is four million points that are rough all over, with one stone, under a 200 mm bar: 35 s and 240 MB.
-If you allow more than a default depth and no sufficient repair is found, the time at the default
-depths is added, with or without pins.
+patches. With one stone on it, that slab takes from under 1 s to about 12 s, depending on where the stone
+lies and how tall it is, and about 100 MB. One scattering of 51 stones took 15 s, and another took 20 s.
+The slowest case found without pins is four million points that are rough all over, with one stone, under
+a 200 mm bar. That takes about 45 s and 220 MB. If you allow more than a default depth and no sufficient
+repair is found, the time at the default depths is added, with or without pins.
 
-Pins take longer. That hall, of 30 m by 40 m at 50 mm, takes about 1.3 s and 30 MB with pins 200 mm apart,
-and 8 s at 400 mm. The slab takes 15 s and 330 MB with a pin at every point, and 1 minute at 100 mm. At
-200 mm it takes 2.5 minutes, and its flaws are so crowded that nine patches in ten are left alone.
+Pins take longer. The hall of `test/hall.py`, which is 30 m by 40 m at 50 mm, takes about 1 s and 30 MB
+with pins 200 mm apart, and 5 to 8 s at 400 mm. The slab takes 8 to 15 s and 330 MB with a pin at every
+point, and up to a minute at 100 mm. At 200 mm it takes 2 to 2.5 minutes, and its flaws are so crowded
+that nine patches in ten are left alone.
 
 The check slides 16 neighboring bars at once in vector lanes, on all cores. Between the rounds of a
 repair, only the bars over points that moved are looked at again, 32 at a time. The vector code
