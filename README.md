@@ -281,84 +281,85 @@ repair, only the bars over points that moved are looked at again, 32 at a time. 
 estimates where that's quicker, and goes back to exact arithmetic wherever an estimate's error could
 change an answer.
 
-## What's proved and what's tested
+## What's proved
 
-The proofs start from the floor and the options as they were read, and end at the numbers that go
-into the report. **Reading your scan and the command line is only tested,** and so are the printed
-text, the plan's marks and the exit codes. So is that the program finishes without a crash.
+The compiler proves these things for every floor, with or without pins. The proofs start from the floor
+and the options as they were read, and end at the numbers that go into the report. The claims are beside
+the code, and their longer proofs are in `src/proofs/`.
 
-The claims are beside the code, and their longer proofs are in `src/proofs/`.
+**The plain check, which `--at` shows, lays the bar and measures its gap correctly.** The bar spans as many whole
+steps as fit under its length. Its middle is between its supports, no point is above it, and its gap is
+the widest space beneath it, rounded up. If it can rest in two ways, the wider gap counts. It's only laid
+over floor, and never through a wall.
 
-Proved, with or without pins, and with where each proof stops:
-- **The plain check,** which is the one that `--at` shows. The bar spans as many whole steps as fit
-  under its length. Its middle is between its supports, no point is above it, and its gap is the
-  widest space beneath it, rounded up. If it can rest in two ways, the wider gap counts.
-- **A flat floor passes,** at any slope, with any outline and with no tolerance.
-  - Its heights have to lie exactly on a plane. A slope that the scan had to round is only tested,
-    and can fail a tolerance under 0.2 mm.
-- **No failure is missed, and none is made up.** A floor passes just when the plain check passes
-  wherever the bar fits, in all four directions. `--failures` lists every position that fails. Each
-  position that it or a patch names does fail, with the gap that `--at` finds. The widest gap is
-  right too. This takes in the vector code and its rounding.
-  - The counts of placements and of failures are only tested. So are the list's order, that nothing
-    is in it twice, and that a floor on which the bar fits nowhere is refused.
-- **No bar is laid through a wall.** Wherever these proofs say that the bar fits, it's over floor and
-  none of its steps is blocked. `--at` refuses any other position.
-  - That a patch doesn't spread through a wall is only tested.
-- **No point is ground or filled deeper than allowed,** and the repaired floor keeps the scan's
-  outline. The deepest grinding and filling in the totals are right.
-  - The depths that a patch shows are only tested.
-- **A repair is sufficient just when** the scan fails and the repaired floor passes the plain check
-  everywhere. That floor is the one that's reported and saved.
-  - That the search finds a repair is only tested, on ordinary humps, hollows and steps.
-- **A floor that the default depths mend is still mended when you allow more.** So is one that's mended
-  with one depth at its default and the other below, when you raise the first.
-  - That the repair is then the same one is only tested. So is that the second try changes nothing
-    unless the first is insufficient and the second is sufficient.
-- **No placement that passed fails after the repair.** That's checked on every call, by code that's
-  proved to miss none, and the program would stop if one did.
-  - That it never has to stop is only tested. So is that when one patch is left alone, the others are
-    still mended, with no work for its sake.
-- **The repaired floor is the one that the pins give.** Each point moves by the weighted mean of the
-  pins that were found to reach it, and no pin is deeper than allowed.
-  - That the pins stand as far apart as you asked is only tested, and so is finding the points that
-    each reaches. So is that the tables show each pin in its own patch, and that none has needless
-    depth.
-- **No pin moves floor through a wall.** That's proved for a room that's walled off completely: no pin
-  outside it moves anything in it.
-  - For a wall that has a doorway, or that can be walked around, it's only tested.
-- **The filler is enough.** `Filler` adds up every raised point at its exact height, and is rounded up
-  to the next 0.01 L. The patches' filler adds up to the same, before each is rounded up. `To marks` is
-  enough to fill those same points to the deepest filling in their square, rounded up to a whole
-  millimeter. It doesn't cover the rest of the square.
-  - That `To marks` is no more than that takes is only tested. So is that nothing is raised where
-    there's no floor.
-  - Which patch a point or a failure belongs to is only tested, as are a patch's bounds and its
-    choice of the worst failure.
-- **The bags are enough** for either of those ways of filling.
-  - That one bag fewer wouldn't cover `To marks` is only tested. So is that `--bag` changes nothing
-    else.
-- **A saved repair reads back as the same floor,** with the same gaps, as long as the file isn't
-  changed.
-  - Getting the text onto the disk is only tested.
+**No failure is missed, and none is made up.** A floor passes just when the plain check passes wherever
+the bar fits, in all four directions. `--failures` lists every position that fails. Each position that it
+or a patch names does fail, with the gap that `--at` finds, and the widest gap is right too. This takes in
+the vector code and its rounding. A floor whose heights lie exactly on a plane passes at any slope, with
+any outline and with no tolerance.
 
-Two kinds of fact in those proofs come from the build, which tries every value: that an F32 holds
-each difference of two heights exactly, and how each height is spelled and read.
+**A repair is called sufficient just when the scan fails and the repaired floor passes everywhere.** That
+floor is the one that's reported and saved. Its saved text reads back as the same floor, with the same
+gaps.
 
-Checked at run time: a new floor's outline fits its grid, and no patch in the report has both a
-remaining failure and work or pins to set. So is each index and sum that the prover didn't settle, where
-a slip would stop the program.
+**No point is ground or filled deeper than you allowed.** The repaired floor keeps the scan's outline, and
+the deepest grinding and filling in the totals are right.
 
-Also only tested:
-- The built program is compared with a check in Python, and the vector code with a slow model, up to
-  the longest bar and the greatest heights.
-- The bounds on the errors of the search's estimates. No proof above relies on them. The search, the
-  choice of patches to leave alone, the patches and the reading and saving of scans are each compared
-  with a plain version, in `src/plain_*.tests`.
-- The search for pins. It has no plain version, but its answers are checked by a slow model.
-- `--repaired` refuses to replace the scan's file, or any file with something in it if the scan is piped
-  in. Only that those checks come before the save is proved, and that the second follows the reading.
-- Finding the points that bars reach in one direction or none, and so the `NOT FULLY CHECKED` warning.
-- The `Short bar` warning, though the arithmetic of its spans is proved, and the warning against working
-  whole squares.
-- No row of a scan is dropped unless it's blank or marked as a comment.
+**A floor that the default depths mend is still mended when you allow more.** So is one that's mended with
+one depth at its default and the other below, when you raise the first.
+
+**With pins, the repaired floor is the one that the pins give.** Each point moves by the weighted mean of
+the pins that were found to reach it, and no pin is deeper than allowed. If a room is walled off
+completely, no pin outside it moves anything in it.
+
+**The filler and the bags are enough.** `Filler` adds up every raised point at its exact height, and is
+rounded up to the next 0.01 L. The patches' filler adds up to the same, before each is rounded up.
+`To marks` is enough to fill those same points to the deepest filling in their square, rounded up to a
+whole millimeter, though not the rest of the square. The bags cover either way of filling.
+
+Two kinds of fact in those proofs come from the build, which tries every value: that an F32 holds each
+difference of two heights exactly, and how each height is spelled and read.
+
+## What's checked on every run
+
+The program stops with an error rather than give you a repair that makes a passing placement fail, and
+the code that looks for such a placement is proved to miss none. It also stops if a patch has both a
+remaining failure and work or pins to set, if a new floor's outline doesn't fit its grid, or if an index
+or a sum is out of range. That it always finishes, and never has to stop in these ways, is only tested.
+
+## What's only tested
+
+**Reading your scan and the command line is only tested.** That includes the rule that no row is dropped
+unless it's blank or a comment. So are the printed text, the plan's marks, the exit codes, and getting a
+saved repair onto the disk. Tests show that `--repaired` refuses to replace the scan's file, or any file
+with something in it if the scan is piped in. It's only proved that those two checks come before the save,
+and that the second follows the reading.
+
+**The check's counts and warnings are only tested.** Tests cover the numbers of placements and failures,
+that `--failures` lists each one once and in order, and that a floor on which the bar fits nowhere is
+refused. They cover the points that bars reach in one direction or none, the warning against working whole
+squares, and the `Short bar` warning, though the arithmetic of its spans is proved. A slope that the scan
+had to round is only tested too, and can fail a tolerance under 0.2 mm.
+
+**That the search finds a repair is only tested,** on ordinary humps, hollows and steps. So is that when
+one patch is left alone, the others are still mended, with no work for its sake. Tests show that the second
+try gives the same repair as the default depths do, and that it changes nothing unless the first is
+insufficient and the second is sufficient. They also cover the bounds on the errors of the search's
+estimates, which no proof relies on.
+
+**Which patch a point or a failure belongs to is only tested.** So are a patch's bounds, its depths and its
+choice of the worst failure, and that it doesn't spread through a wall.
+
+**Where the pins stand, and which points each reaches, is only tested.** That includes a wall that has a
+doorway, or that can be walked around. Tests also show that the tables give each pin in its own patch, and
+that none has needless depth.
+
+**That you aren't told to buy too much is only tested.** Tests show that `To marks` is no more than filling
+to the marks takes, that one bag fewer wouldn't cover it, that nothing is raised where there's no floor,
+and that `--bag` changes nothing else.
+
+The tests compare the built program with a check in Python, and the vector code with a slow model, up to
+the longest bar and the greatest heights. The search, the choice of patches to leave alone, the patches,
+and the reading and saving of scans are each compared with a plain version, in `src/plain_*.tests`. The
+search for pins has no plain version, but a slow model checks its answers. The tests of the whole command
+are in `src/command/`, by subject. To run everything, use `stet prove` and `stet test --scripts`.
