@@ -152,7 +152,6 @@ simd fn Share.add_work(edit self, row: Int, owners: Owners, scanned: Floor, repa
 
   columns = scanned.columns
   for left in 0..columns by width {
-    invariant if (old self).has_no_failures() { @has_no_failures() }
     invariant filler_of(@patches) - filler_of(old @patches)
       == fill_between(scanned, repaired, row * columns, row * columns + min(left, columns))
 

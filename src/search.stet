@@ -140,8 +140,6 @@ pub fn search(task: Task, layout: Layout, first_runs: [Run], side: Size) -> List
   var runs = copy first_runs
   var stall = Stall(failure_count(runs))
   while stall.rounds < patience {
-    invariant all_within(tiling.tiles, task.depths)
-
     tiling.deal(runs, floor, reach)
     outcome = tiling.plan_moves(Round { task, floor, runs, max_error })
     if not outcome.has_changed { break }

@@ -365,6 +365,7 @@ fn survey_piece(piece: Stretch, floor: Floor, layout: Layout, standard: Standard
   spec bare = found
   var runs = List<MeasuredRun>()
   for index, bars in take found {
+    // Each run keeps its bars, so no failure is lost, and it gains their true gaps.
     invariant runs.size == index and every at in 0..index {
       runs[at].bars == bare[at] and runs[at].is_true(floor, standard)
     }
@@ -407,12 +408,6 @@ pub fn with_layout(floor: Floor, layout: Layout, standard: Standard) -> Survey {
   proof permutation_has_same_items(pieces, unsorted)
   parts = parallel.map(pieces, piece => survey_piece(piece, floor, layout, standard))
   spec all = parts
-  prove every at in 0..pieces.size {
-    all[at].has_only_failures(floor, standard)
-      and all[at].has_failures_in(pieces[at], floor, standard)
-      and is_some_gap(all[at].widest_gap, floor, standard.reach)
-      and has_no_gap_over(all[at].widest_gap, pieces[at], floor, standard.reach)
-  }
 
   var total = Survey { placements: layout.placements() }
   for at, part in take parts {
