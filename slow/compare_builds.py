@@ -16,18 +16,44 @@ TURNS = 41
 SLOWEST = 1.03  # NEW's time over OLD's. Anything less can be noise.
 
 
-def floor(side, heights):
-    """A square floor of zeros, but for some heights by row and column."""
-    return "".join(" ".join(str(heights.get((row, column), 0)) for column in range(side)) + "\n"
-                   for row in range(side))
+def floor(rows, columns, points, background=lambda row, column: 0):
+    """A scan with some points given by row and column, and `background` for the rest."""
+    return "".join(
+        " ".join(str(points.get((row, column), background(row, column))) for column in range(columns))
+        + "\n" for row in range(rows))
+
+
+def busy_slab():
+    script = os.path.join(os.path.dirname(os.path.abspath(__file__)), "../test/busy_slab.py")
+    return subprocess.check_output([sys.executable, script, "/dev/stdout"], text=True)
 
 
 def cases():
-    """Each has a name, a scan and some options."""
-    stone = {(1000, 1000): 400}
-    yield "one stone", floor(2000, stone), []
-    yield "one stone, short bar", floor(2000, stone), ["--bar", "500"]
-    yield "one stone, 4,000 by 4,000", floor(4000, stone), []
+    """Each has a name, a scan and some options. Between them they take each way through a repair:
+    a pass, a floor that's mended, and one whose points are shared among few patches or many."""
+    draw = random.Random(1).randrange
+
+    def scattered(count, height):
+        return {(draw(2000), draw(2000)): height for _ in range(count)}
+
+    def rooms(row, column):
+        is_wall = row % 200 == 50 or column % 200 == 50
+        return "x" if is_wall and not (120 <= row % 200 < 140 or 120 <= column % 200 < 140) else 0
+
+    stone, short_bar = {(1000, 1000): 400}, ["--bar", "500"]
+    yield "one stone", floor(2000, 2000, stone), []
+    yield "one stone, short bar", floor(2000, 2000, stone), short_bar
+    yield "one stone, 4,000 by 4,000", floor(4000, 4000, stone), []
+    yield "one stone, uneven", floor(2000, 2000, stone, lambda *_: draw(9)), []
+    yield "one stone, in a corner", floor(2000, 2000, {(20, 20): 400}), short_bar
+    yield "one stone, in a corridor", floor(100_000, 40, {(1000, 20): 400}), short_bar
+    yield "one stone, among rooms", floor(2000, 2000, stone, rooms), short_bar
+    yield "one stone, with pins", floor(2000, 2000, stone), [*short_bar, "--pins", "200"]
+    yield "20 stones", floor(2000, 2000, scattered(20, 400)), short_bar
+    yield "one stone and 3,000 bumps", floor(2000, 2000, scattered(3000, 45) | stone), short_bar
+    yield "20 bumps", floor(2000, 2000, scattered(20, 45)), []
+    yield "the busy slab", busy_slab(), []
+    yield "a floor that passes", floor(2000, 2000, {}), []
 
 
 def run(build, args):
