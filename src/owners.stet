@@ -155,21 +155,21 @@ simd fn Owners.step_out(
 ) -> List<Owned> {
   var next = List<Owned>()
   for from in frontier {
-    for row in from.row - 1..from.row + 2 {
-      each_lane(u16.wrap(beyond.bits_at(row, from.column - 1)) & 0b111, (_, lane) => {
-        if floor.blocks(from.row, from.column, row - from.row, lane - 1) { return }
-        (column, slice) = (from.column - 1 + lane, row / slice_rows)
-        entry = if slice == from.row / slice_rows {
-          from.entry
-        } else {
-          @carry_over(from, slice, edit arrivals)
-        }
+    each_lane(beyond.square_at(from.row, from.column), (_, bit) => {
+      (row_step, column_step) = ((bit >> 2) - 1, (bit & 3) - 1)
+      if floor.blocks(from.row, from.column, row_step, column_step) { return }
+      (row, column) = (from.row + row_step, from.column + column_step)
+      slice = row / slice_rows
+      entry = if slice == from.row / slice_rows {
+        from.entry
+      } else {
+        @carry_over(from, slice, edit arrivals)
+      }
 
-        @entries[row * @columns + column] = entry
-        beyond.remove(row, column)
-        next.push(Owned { row, column, entry })
-      })
-    }
+      @entries[row * @columns + column] = entry
+      beyond.remove(row, column)
+      next.push(Owned { row, column, entry })
+    })
   }
 
   next

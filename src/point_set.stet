@@ -93,6 +93,27 @@ pub inline fn PointSet.bits_around(self, row: Int, column: Int) -> u64 {
   around
 }
 
+// A point and its eight neighbors. The bit `4 * down + across` is for the one that's so many steps
+// from their top left corner.
+pub inline fn PointSet.square_at(self, row: Int, column: Int) -> u16 {
+  (word, offset) = (row * @words_per_row + (column >> 6), column & 63)
+
+  // Nearly every square has its three rows on the grid, and each within one word.
+  is_plain = 0 < offset < 63 and @words_per_row <= word < @words.size - @words_per_row
+  var square: u16 = 0
+  for down in 0..3 {
+    bits = if is_plain {
+      @words[word + (down - 1) * @words_per_row] >> (offset - 1)
+    } else {
+      @bits_at(row + down - 1, column - 1)
+    }
+
+    square |= u16(bits & 0b111) << (4 * down)
+  }
+
+  square
+}
+
 // The 64 bits of two neighboring words that start at the bit `offset % 64` of the lower.
 inline fn joined(low: u64, high: u64, offset: Int) -> u64 {
   claim every k in 0..64 {
