@@ -2,6 +2,7 @@
 //
 // The starts' own walks settle the points near them. Any point beyond those goes to the first patch
 // that gets there, when they all spread out from their rims a step at a time.
+import hint
 import masks
 import parallel
 import ./band { Area, Band }
@@ -137,6 +138,8 @@ type Arrivals = Map<(Int, Size), Entry>
 // Returns the entry that a point's patch has in the next slice, and adds it to that one's roster
 // when it first arrives. It does no harm if its walk has put it there too.
 fn Owners.carry_over(edit self, from: Owned, slice: Int, edit arrivals: Arrivals) -> Entry {
+  hint.no_inline()  // It's rare, and its Map would take the registers that `step_out` needs.
+
   patch = @at(from.row, from.column) else panic("a patch spreads from its own points")
   edit roster = @rosters[slice]
   arrivals.get_or_insert_by((slice, patch), () => {
@@ -166,12 +169,13 @@ simd fn Owners.step_out(
         @carry_over(from, slice, edit arrivals)
       }
 
-      @entries[row * @columns + column] = entry
       beyond.remove(row, column)
       next.push(Owned { row, column, entry })
     })
   }
 
+  // Most of these writes miss the cache. In a loop of their own, they wait for memory together.
+  for Owned { row, column, entry } in next { @entries[row * @columns + column] = entry }
   next
 }
 
