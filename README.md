@@ -269,7 +269,8 @@ patches. With one stone on it, that slab takes from under 1 s to about 12 s, dep
 lies and how tall it is, and about 100 MB. One scattering of 51 stones took 15 s, and another took 20 s.
 The slowest case found without pins is four million points that are rough all over, with one stone, under
 a 200 mm bar. That takes about 45 s and 220 MB. If you allow more than a default depth and no sufficient
-repair is found, the time at the default depths is added, with or without pins.
+repair is found, the time at the default depths is added, with or without pins. A floor of the slab's size
+that's flat but for one stone takes only about 0.15 s.
 
 Pins take longer. The hall of `test/hall.py`, which is 30 m by 40 m at 50 mm, takes about 1 s and 30 MB
 with pins 200 mm apart, and 5 to 8 s at 400 mm. The slab takes 8 to 15 s and 330 MB with a pin at every
@@ -363,3 +364,7 @@ the longest bar and the greatest heights. The search, the choice of patches to l
 and the reading and saving of scans are each compared with a plain version, in `src/plain_*.tests`. The
 search for pins has no plain version, but a slow model checks its answers. The tests of the whole command
 are in `src/command/`, by subject. To run everything, use `stet prove` and `stet test --scripts`.
+
+No test depends on the clock. To see whether a change has slowed anything, build the program before and
+after it, and run `slow/compare_builds.py OLD NEW` on a quiet machine. It takes about six minutes to compare
+their times and their answers, on 13 large floors.
