@@ -2,7 +2,6 @@
 //
 // The starts' own walks settle the points near them. Any point beyond those goes to the first patch
 // that gets there, when they all spread out from their rims a step at a time.
-import hint
 import masks
 import parallel
 import ./band { Area, Band }
@@ -113,8 +112,8 @@ fn Owners.near(walks: [Walk], floor: Floor) -> Owners {
   Owners { patch_count: walks.size, rosters, columns, entries }
 }
 
-// A point that has an owner.
-data Owned { row: Int, column: Int, entry: Entry }
+// A point, and the number of its patch.
+data Owned { row: Int, column: Int, patch: Size }
 
 // The points of a row that have an owner, and are next to one in `beyond`.
 fn Owners.rims(self, row: Int, beyond: PointSet, floor: Floor) -> List<Owned> {
@@ -124,7 +123,8 @@ fn Owners.rims(self, row: Int, beyond: PointSet, floor: Floor) -> List<Owned> {
     if bits != 0 { bits &= beyond.bits_around(row, left) }
     while bits != 0 {
       column = left + masks.first_set_bit(bits)
-      rims.push(Owned { row, column, entry: @entries[row * @columns + column] })
+      patch = @at(row, column) else panic("a walk has reached each rim")
+      rims.push(Owned { row, column, patch })
       bits = masks.clear_first_set_bit(bits)
     }
   }
@@ -132,51 +132,44 @@ fn Owners.rims(self, row: Int, beyond: PointSet, floor: Floor) -> List<Owned> {
   rims
 }
 
-// The entries of the patches that have spread into a slice, by the slice's number and the patch's.
-type Arrivals = Map<(Int, Size), Entry>
-
-// Returns the entry that a point's patch has in the next slice, and adds it to that one's roster
-// when it first arrives. It does no harm if its walk has put it there too.
-fn Owners.carry_over(edit self, from: Owned, slice: Int, edit arrivals: Arrivals) -> Entry {
-  hint.no_inline()  // It's rare, and its Map would take the registers that `step_out` needs.
-
-  patch = @at(from.row, from.column) else panic("a patch spreads from its own points")
-  edit roster = @rosters[slice]
-  arrivals.get_or_insert_by((slice, patch), () => {
-    roster.push(patch)
-    Entry(roster.size)
-  })
-}
-
 // Takes the points of `beyond` that are a step from the frontier, each for the first to get there.
-simd fn Owners.step_out(
-  edit self,
-  frontier: [Owned],
-  edit beyond: PointSet,
-  edit arrivals: Arrivals,
-  floor: Floor,
-) -> List<Owned> {
+// It can visit nearly every point of a floor, on one core, so it leaves the rest to `Owners.enter`.
+simd fn step_out(frontier: [Owned], edit beyond: PointSet, floor: Floor) -> List<Owned> {
   var next = List<Owned>()
   for from in frontier {
     each_lane(beyond.square_at(from.row, from.column), (_, bit) => {
       (row_step, column_step) = ((bit >> 2) - 1, (bit & 3) - 1)
       if floor.blocks(from.row, from.column, row_step, column_step) { return }
       (row, column) = (from.row + row_step, from.column + column_step)
-      slice = row / slice_rows
-      entry = if slice == from.row / slice_rows {
-        from.entry
-      } else {
-        @carry_over(from, slice, edit arrivals)
-      }
-
       beyond.remove(row, column)
-      next.push(Owned { row, column, entry })
+      next.push(Owned { row, column, patch: from.patch })
     })
   }
 
-  // Most of these writes miss the cache. In a loop of their own, they wait for memory together.
-  for Owned { row, column, entry } in next { @entries[row * @columns + column] = entry }
   next
+}
+
+// The entries of the patches that have spread in a slice, by the slice's number and the patch's.
+type Arrivals = Map<(Int, Size), Entry>
+
+// Writes the entries of some points, and adds a patch to a slice's roster when it first spreads
+// there. It does no harm if its walk has put it there too.
+fn Owners.enter(edit self, points: [Owned], edit arrivals: Arrivals) {
+  // Most points have the same slice and patch as the one before.
+  var latest = (-1, Size(0)), entry = Entry(0)
+  for Owned { row, column, patch } in points {
+    slice = row / slice_rows
+    if (slice, patch) != latest {
+      latest = (slice, patch)
+      edit roster = @rosters[slice]
+      entry = arrivals.get_or_insert_by(latest, () => {
+        roster.push(patch)
+        Entry(roster.size)
+      })
+    }
+
+    @entries[row * @columns + column] = entry
+  }
 }
 
 // Gives out points beyond the starts' walks, until each wanted one has an owner or is cut off.
@@ -187,7 +180,8 @@ fn Owners.spread(edit self, reached: PointSet, wanted: PointSet, floor: Floor) {
   var beyond = floor.outline.without(reached), arrivals = Arrivals()
   var frontier = parallel.filled_by(floor.rows, row => @rims(row, beyond, floor)).flatten()
   while missing > 0 and not frontier.is_empty() {
-    frontier = @step_out(frontier, edit beyond, edit arrivals, floor)
+    frontier = step_out(frontier, edit beyond, floor)
+    @enter(frontier, edit arrivals)
     missing -= frontier.count(point => wanted.has(point.row, point.column))
   }
 }
