@@ -366,5 +366,5 @@ search for pins has no plain version, but a slow model checks its answers. The t
 are in `src/command/`, by subject. To run everything, use `stet prove` and `stet test --scripts`.
 
 No test depends on the clock. To see whether a change has slowed anything, build the program before and
-after it, and run `slow/compare_builds.py OLD NEW` on a quiet machine. It takes about six minutes to compare
+after it, and run `slow/compare_builds.py OLD NEW` on a quiet machine. It takes about eight minutes to compare
 their times and their answers, on 13 large floors.

@@ -12,7 +12,8 @@ import sys
 import tempfile
 import time
 
-TURNS = 41
+MIN_TURNS = 41
+MIN_SECONDS = 25  # for each floor, since the shortest runs are the noisiest
 SLOWEST = 1.03  # NEW's time over OLD's. Anything less can be noise.
 
 
@@ -72,7 +73,8 @@ def answer(build, args, folder):
 
 def median_times(builds, args):
     times = [[] for _ in builds]
-    for _ in range(TURNS):
+    end = time.monotonic() + MIN_SECONDS
+    while len(times[0]) < MIN_TURNS or time.monotonic() < end:
         for index in random.sample(range(len(builds)), len(builds)):
             start = time.perf_counter()
             run(builds[index], args)
